@@ -1,0 +1,59 @@
+// The vector loop that relabels: each lane picks its own random subset of an exact size.
+//
+// It's selection sampling (Knuth's Algorithm S). A lane takes each value with the probability
+// wanted / left, so it needs no shuffle and no memory, and all lanes read the same value at once.
+import ./streams { Batch, Streams, lanes }
+
+// Values that may trade places, and how many of them a trial picks. A draw has 32 bits, which
+// limits how many it can choose among.
+pub data Pool { values: List<Int>, quota: Size } where quota <= values.size < 1 << 32
+
+// Returns each lane's sum of the values that it picked from all the pools. The additions aren't
+// checked, so the values' magnitudes have to add up to an Int.
+pub simd fn sum_picks(pools: [Pool], batch: Batch) -> [Int; lanes] {
+  var streams = Streams(batch), sums = [0; lanes]
+  for pool in pools {
+    picks = pick_from(pool, edit streams)
+    for lane in 0..lanes { sums[lane] +%= picks.sums[lane] }
+  }
+
+  sums
+}
+
+// `left` is the same in every lane, and is kept as a row so that it stays in a vector register.
+data Picks { left: [u64; lanes], wanted: [Int; lanes], sums: [Int; lanes] }
+
+inline fn pick_from(pool: Pool, edit streams: Streams) -> Picks {
+  values = pool.values
+  var picks = Picks {
+    left: [u64(values.size); lanes],
+    wanted: [pool.quota; lanes],
+    sums: [0; lanes],
+  }
+
+  // A random word serves two values, with its low half and then its high half.
+  var at: Size = 0
+  while at + 2 <= values.size {
+    var words = streams.next()
+    picks.offer(values[at], words)
+    for lane in 0..lanes { words[lane] >>= 32 }
+    picks.offer(values[at + 1], words)
+    at += 2
+  }
+
+  if at < values.size { picks.offer(values[at], streams.next()) }
+  picks
+}
+
+// Each lane draws a place below `left` from its word's low half, and takes the value if that's one
+// of the first `wanted` places.
+inline fn Picks.offer(edit self, value: Int, words: [u64; lanes]) {
+  for lane in 0..lanes {
+    // With both factors masked, this is a single 32-bit multiplication.
+    place = Int(((words[lane] & 0xffff_ffff) * (@left[lane] & 0xffff_ffff)) >> 32)
+    mask = if place < @wanted[lane] { -1 } else { 0 }
+    @sums[lane] +%= value & mask
+    @wanted[lane] +%= mask
+    @left[lane] -%= 1
+  }
+}
