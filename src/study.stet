@@ -5,7 +5,7 @@ import ./sample { Sample }
 pub data Group { sums: List<Int> } where sums.size > 0
 
 // The number of measurements.
-pub fn Group.size(self) -> Int { @sums.size }
+pub fn Group.size(self) -> Size { @sums.size }
 
 pub fn Group.total(self) -> Int { @sums.sum() }
 

@@ -1,0 +1,77 @@
+// A slow and obvious version of the trials, which runs one at a time and gives each value a label.
+// It calls none of the program's code.
+
+pub type Generator { a: u64, b: u64, c: u64, counter: u64 }
+
+const golden_ratio: u64 = 0x9e37_79b9_7f4a_7c15
+
+fn scramble(state: u64) -> u64 {
+  first = (state ^ (state >> 30)) *% 0xbf58_476d_1ce4_e5b9
+  second = (first ^ (first >> 27)) *% 0x94d0_49bb_1331_11eb
+  second ^ (second >> 31)
+}
+
+pub fn Generator.new(seed: u64, salt: u64, trial: Int) -> Generator {
+  start = scramble(seed +% salt *% golden_ratio) +% u64(trial) *% 3 *% golden_ratio
+  Generator {
+    a: scramble(start +% golden_ratio),
+    b: scramble(start +% 2 *% golden_ratio),
+    c: scramble(start +% 3 *% golden_ratio),
+    counter: 1,
+  }
+}
+
+fn Generator.next(edit self) -> u64 {
+  word = @a +% @b +% @counter
+  self = Generator {
+    a: @b ^ (@b >> 11),
+    b: @c *% 9,
+    c: @c.rotate_left(24) +% word,
+    counter: @counter + 1,
+  }
+
+  word
+}
+
+// Returns `size` labels, of which `quota` are true.
+fn Generator.labels(edit self, size: Int, quota: Int) -> List<Bool> {
+  var labels = List<Bool>(), word: u64 = 0, wanted = quota
+  for at in 0..size {
+    word = if at % 2 == 0 { @next() } else { word / (1 << 32) }
+    is_picked = Int(word % (1 << 32)) * (size - at) / (1 << 32) < wanted
+    labels.push(is_picked)
+    if is_picked { wanted -= 1 }
+  }
+
+  labels
+}
+
+pub data Groups { before: List<Int>, after: List<Int> }
+
+pub fn relabel(groups: Groups, seed: u64, trial: Int) -> Groups {
+  var generator = Generator(seed, 1, trial), result = Groups { before: [], after: [] }
+  values = groups.before + groups.after
+  for at, is_after in generator.labels(values.size, groups.after.size) {
+    if is_after { result.after.push(values[at]) } else { result.before.push(values[at]) }
+  }
+
+  result
+}
+
+// The distance between the two means, as a numerator and a denominator.
+fn distance(before: [Int], after: [Int]) -> (i128, i128) {
+  numerator = i128(after.sum()) * before.size - i128(before.sum()) * after.size
+  (numerator.abs(), before.size * after.size)
+}
+
+pub fn count_extreme(groups: Groups, seed: u64, first: Int, end: Int) -> Int {
+  (measured, measured_over) = distance(groups.before, groups.after)
+  var count = 0
+  for trial in first..end {
+    relabeled = relabel(groups, seed, trial)
+    (by_chance, by_chance_over) = distance(relabeled.before, relabeled.after)
+    if by_chance * measured_over >= measured * by_chance_over { count += 1 }
+  }
+
+  count
+}

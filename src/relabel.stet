@@ -1,0 +1,52 @@
+// Counts the random relabelings whose means are at least as far apart as the measured ones.
+import parallel
+import ./picks { Pool }
+import ./streams { Batch, lanes }
+import ./study { Study }
+
+// The totals that no relabeling changes, and the measured sum of the after group.
+data Totals { before_size: Size, after_size: Size, both_sum: Int, after_sum: Int }
+
+pub type Relabeler { totals: Totals, pools: List<Pool> }
+
+pub fn Relabeler.new(study: Study) -> Relabeler {
+  totals = Totals {
+    before_size: study.before.size(),
+    after_size: study.after.size(),
+    both_sum: study.before.total() + study.after.total(),
+    after_sum: study.after.total(),
+  }
+
+  pool = Pool { values: study.before.sums + study.after.sums, quota: study.after.sums.size }
+  Relabeler { totals, pools: [pool] }
+}
+
+// Enough parts to keep a large machine's cores busy. The count doesn't depend on it.
+const parts = 128
+
+// Runs the trials from `first` up to, but not including, `end`.
+pub fn Relabeler.count_extreme(self, seed: u64, first: Int, end: Int) -> Int {
+  require 0 <= first <= end
+
+  parallel.fold(
+    (end - first).ceil_div(lanes),
+    parts,
+    0,
+    (edit count, index) => {
+      first_trial = first + index * lanes
+      sums = @after_sums(Batch { seed, purpose: :relabel, first_trial })
+      count += sums.first_items(end - first_trial).count(sum => @totals.is_extreme(sum))
+    },
+    (edit count, take part) => { count += part },
+  )
+}
+
+// Returns the sum of the values that each lane labels "after".
+fn Relabeler.after_sums(self, batch: Batch) -> [Int; lanes] { picks.sum_picks(@pools, batch) }
+
+fn Totals.is_extreme(self, after_sum: Int) -> Bool { @gap(after_sum) >= @gap(@after_sum) }
+
+// The distance between the two means, times both sizes. That's a whole number, so ties are exact.
+fn Totals.gap(self, after_sum: Int) -> i128 {
+  (i128(after_sum) * (@before_size + @after_size) - i128(@both_sum) * @after_size).abs()
+}
