@@ -4,12 +4,20 @@
 import cli
 import io
 import system
+import ./analysis { Settings }
 import ./report
 import ./sample { BadLine, Sample }
 import ./study { Study }
+import ./verdict { Alpha, Budget }
 
 // Says how firm the difference between two sets of measurements is. Each file has a value per line.
-data Options { before: cli.File, after: cli.File }
+data Options {
+  before: cli.File,
+  after: cli.File,
+  alpha: Alpha = 0.05,       // call the groups different if the p-value is below this
+  budget: Budget = 100_000,  // run at most this many trials of each kind
+  seed: u64 = 1,             // the same seed gives the same report
+}
 
 Options is cli.Cli { before as "BEFORE", after as "AFTER" }
 
@@ -44,7 +52,9 @@ fn read_study(options: Options) -> Study {
 }
 
 fn run(options: Options) {
-  text = report.describe(read_study(options))
+  study = read_study(options)
+  settings = Settings { seed: options.seed, alpha: options.alpha, budget: options.budget }
+  text = report.describe(study, settings, analysis.analyze(study, settings))
   io.with_stdout(print => print(text)) catch e {
     fail Failure { exit_code: output_lost, message: "the report is incomplete: {e}" }
   }

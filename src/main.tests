@@ -1,5 +1,6 @@
 // These tests run the real main on a simulated machine.
 import server/scenarios { CommandResult, run_command, start_command }
+import ./plain
 
 // Runs the command on two files, named a and b, with these contents.
 fn resample(before: Str, after: Str, options: Str = "") -> CommandResult {
@@ -46,4 +47,29 @@ test "a missing file, help, and a reader that goes away" with scenarios {
     process.close_output()
     expect process.wait_for_exit(1m) == 141
   })
+}
+
+const low = "1\n2\n3\n4\n5\n6\n7\n8\n"
+const high = "11\n12\n13\n14\n15\n16\n17\n18\n"
+
+test "each verdict is reported" with scenarios {
+  (after, options, verdict) = each(
+    (high, "", "different. The p-value has settled below 0.05."),
+    (low, "--alpha 0.1", "within chance. The p-value has settled above 0.1."),
+    (high, "--budget 100", "undecided. The budget ran out before the p-value settled"),
+  )
+  expect resample(low, after, options).stdout.contains("\nVerdict: {verdict}")
+}
+
+test "the printed count is the plain version's, with decimal ties counted" with scenarios {
+  seed: u64 = each(0, 7, u64.max_value())
+  extreme = plain.count_extreme(plain.Groups { before: [1, 2, 0], after: [3, 0, 4] }, seed, 0, 999)
+  expect resample("0.1\n0.2\n0\n", "0.3\n0\n0.4\n", "--budget 999 --seed {seed}").stdout
+    .contains("as extreme in {extreme} of 999 relabelings")
+}
+
+test "an option that's out of range is refused" with scenarios {
+  result =
+    resample(low, high, each("--alpha 0", "--alpha 1", "--alpha nan", "--budget 0", "--seed -1"))
+  expect result.exit_code == 2 and result.stdout == ""
 }

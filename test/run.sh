@@ -22,6 +22,7 @@ seq 1 20 > before
 seq 11 30 > after
 expect_exit 0 "$PROGRAM" before after
 expect_text out 'Before: 20 values'
+expect_text out 'Verdict: different.'
 
 # A pipe can stand for a file.
 cat after | "$PROGRAM" before /dev/stdin | diff out -

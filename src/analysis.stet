@@ -1,0 +1,17 @@
+// Runs all the trials for a study.
+import ./relabel { Relabeler }
+import ./study { Study }
+import ./verdict { Alpha, Budget, Outcome }
+
+pub data Settings { seed: u64, alpha: Alpha, budget: Budget }
+
+pub data Analysis { outcome: Outcome }
+
+pub fn analyze(study: Study, settings: Settings) -> Analysis {
+  relabeler = Relabeler(study)
+  outcome = verdict.decide(settings.alpha, settings.budget, (first, end) => {
+    relabeler.count_extreme(settings.seed, first, end)
+  })
+
+  Analysis { outcome }
+}
