@@ -46,6 +46,25 @@ fn Generator.labels(edit self, size: Int, quota: Int) -> List<Bool> {
   labels
 }
 
+// Returns `size` tosses of a coin, with true for heads.
+fn Generator.coins(edit self, size: Int) -> List<Bool> {
+  var coins = List<Bool>()
+  while coins.size < size {
+    for digit in @next().to_radix(2, 64).bytes { coins.push(digit == '1') }
+  }
+
+  coins[..size]
+}
+
+pub fn keep_heads<T: Copy>(items: [T], seed: u64, salt: u64, trial: Int) -> List<T> {
+  var generator = Generator(seed, salt, trial), kept = List<T>()
+  for at, is_heads in generator.coins(items.size) {
+    if is_heads { kept.push(items[at]) }
+  }
+
+  kept
+}
+
 pub data Groups { before: List<Int>, after: List<Int> }
 
 pub fn relabel(groups: Groups, seed: u64, trial: Int) -> Groups {

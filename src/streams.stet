@@ -10,6 +10,8 @@ pub const lanes = 8
 // Each use of random numbers gets unrelated ones from the same seed.
 pub table Purpose | salt: u64 {
   relabel         | 1
+  weigh_before    | 2
+  weigh_after     | 3
 }
 
 // Names the trials from first_trial to first_trial + lanes - 1.
