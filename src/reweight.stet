@@ -1,0 +1,120 @@
+// Intervals for the means, their difference and their ratio, by the double-or-nothing bootstrap.
+//
+// A trial gives each value a weight of 0 or 2, by the toss of a coin. Those have the mean and the
+// variance of the ordinary bootstrap's weights, but cost one random bit each, and give intervals
+// that hold up better in small groups (Hartigan 1969, "Using subsample values as typical values").
+// The 2 cancels out of a mean, so a trial just takes the mean of the values that it kept.
+import parallel
+import sorted/numbers
+import ./coins
+import ./streams { Batch, lanes }
+import ./study { Group, Study }
+import ./verdict { Alpha, Budget }
+
+pub table Quantity | title: Str {
+  before           | "mean before"
+  after            | "mean after"
+  difference       | "after - before"
+  ratio            | "after / before"
+}
+
+pub data Interval { low: F64, high: F64 }
+
+// Why an estimate has no interval.
+pub type NoInterval = too_few_values | too_few_trials | before_near_zero
+pub type Bounds = between(Interval) | missing(NoInterval)
+
+// All but a ratio are in the study's units. A ratio has no value if the mean before is 0.
+pub data Estimate { quantity: Quantity, value: F64?, bounds: Bounds }
+
+// The trials that should fall beyond each end of an interval, and the fewest that will do.
+const tail_trials = 250.0
+const min_tail_trials = 5
+
+// Every trial's result is kept in memory, so a tiny alpha mustn't ask for billions.
+const max_trials = 1_000_000
+
+pub fn trials_for(alpha: Alpha, budget: Budget) -> Int {
+  (2.0 * tail_trials / alpha).round().to_int_clamped(1, min(budget, max_trials))
+}
+
+// Returns an estimate for each Quantity, in order.
+pub fn estimate(study: Study, seed: u64, alpha: Alpha, trials: Size) -> List<Estimate> {
+  measured = Means { before: Mean.of(study.before), after: Mean.of(study.after) }
+  has_spread = study.before.sums.size > 1 and study.after.sums.size > 1
+  reweighted = if has_spread { reweight(study, seed, trials) } else { List<Means>() }
+  Quantity.all.map(quantity => {
+    bounds: Bounds = if has_spread {
+      find_bounds(quantity, measured, reweighted, alpha)
+    } else {
+      :missing(:too_few_values)
+    }
+
+    Estimate { quantity, value: measured.value(quantity), bounds }
+  })
+}
+
+data Mean { sum: Int, size: Int }
+data Means { before: Mean, after: Mean }
+
+fn Mean.of(group: Group) -> Mean { Mean { sum: group.total(), size: group.size() } }
+
+fn Mean.value(self) -> F64 { F64(@sum) / F64(@size) }
+
+fn Means.value(self, quantity: Quantity) -> F64? {
+  // Subtracting whole numbers keeps a small difference between two large means.
+  (before, after) = (i128(@before.sum) * @after.size, i128(@after.sum) * @before.size)
+  match quantity {
+    :before => @before.value()
+    :after => @after.value()
+    :difference => F64(after - before) / (F64(@before.size) * F64(@after.size))
+    :ratio => if before == 0 { none } else { F64(after) / F64(before) }
+  }
+}
+
+// A trial that keeps nothing of a group has no mean, and is left out.
+fn reweight(study: Study, seed: u64, trials: Size) -> List<Means> {
+  batches = parallel.filled_by(trials.ceil_div(lanes), index => {
+    first_trial = index * lanes
+    (
+      weigh(study.before, Batch { seed, purpose: :weigh_before, first_trial }),
+      weigh(study.after, Batch { seed, purpose: :weigh_after, first_trial }),
+    )
+  })
+
+  var kept = List<Means>()
+  for trial in 0..trials {
+    (before, after) = batches[trial / lanes]
+    means = Means { before: before[trial % lanes], after: after[trial % lanes] }
+    if means.before.size > 0 and means.after.size > 0 { kept.push(means) }
+  }
+
+  kept
+}
+
+fn weigh(group: Group, batch: Batch) -> [Mean; lanes] {
+  sums = coins.sum_heads(group.sums, batch)
+  sizes = coins.count_heads(group.sums.size, batch)
+  var means = [Mean { sum: 0, size: 0 }; lanes]
+  for lane in 0..lanes { means[lane] = Mean { sum: sums[lane], size: sizes[lane] } }
+  means
+}
+
+// Leaves alpha / 2 of the trials beyond each end.
+fn find_bounds(quantity: Quantity, measured: Means, trials: [Means], alpha: Alpha) -> Bounds {
+  tail = (F64(trials.size) * alpha / 2.0).floor().to_int() else panic("it's a share of a size")
+  if tail < min_tail_trials { return :missing(:too_few_trials) }
+
+  // A ratio passes through infinity as its divisor reaches 0, so a trial that gets there or past
+  // it is beyond both ends.
+  var values = trials.filter_map(trial => {
+    has_crossed_zero = trial.before.sum.sign() != measured.before.sum.sign()
+    if quantity is :ratio and has_crossed_zero { none } else { trial.value(quantity) }
+  })
+
+  beyond = tail - (trials.size - values.size)
+  if beyond < 0 { return :missing(:before_near_zero) }
+
+  numbers.sort_floats(edit values)
+  :between(Interval { low: values[beyond], high: values[values.size - 1 - beyond] })
+}

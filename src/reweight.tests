@@ -1,0 +1,75 @@
+import random
+import ./examples { study_of }
+import ./plain
+
+fn estimate_of(study: Study, quantity: Quantity, trials: Size = 2000) -> Estimate {
+  estimate(study, 1, 0.05, trials)[Int(quantity)]
+}
+
+fn Estimate.interval(self) -> Interval {
+  :between(interval) = @bounds else panic("expected an interval")
+  interval
+}
+
+fn mean(values: [Int]) -> F64 { F64(values.sum()) / F64(values.size) }
+
+test trials_for {
+  0.05, 100_000         => 10_000
+  0.05, 77              => 77
+  5e-324, 1_000_000_000 => 1_000_000
+}
+
+test "the intervals are the percentiles of the plain version's trials" (seed: u64) {
+  (before, after) = ([31, 47, 12], [59, 26, 53, 58, 97, 93, 23])
+  var trials = List<[F64; 4]>()
+  for trial in 0..403 {
+    kept_before = plain.keep_heads(before, seed, 2, trial)
+    kept_after = plain.keep_heads(after, seed, 3, trial)
+    if kept_before.is_empty() or kept_after.is_empty() { continue }
+    (old_mean, new_mean) = (mean(kept_before), mean(kept_after))
+    trials.push([old_mean, new_mean, new_mean - old_mean, new_mean / old_mean])
+  }
+
+  for at, found in estimate(study_of(before, after), seed, 0.25, 403) {
+    values = trials.map(trial => trial[at]).sorted_by(value => value)
+    expect found.interval().low.is_near(values[values.size / 8], 1e-9)
+    expect found.interval().high.is_near(values[values.size - 1 - values.size / 8], 1e-9)
+  }
+}
+
+test "about 95% of the intervals hold the true value" {
+  set_time_limit(120s)
+  var rng = random.new(1), hits = [0; 4]
+  truths = [1000.0, 1200.0, 200.0, 1.2]
+  for run in 0..400 {
+    before = List.filled_by(10, _ => (1000.0 + 100.0 * rng.normal()).round().to_int_clamped())
+    after = List.filled_by(15, _ => (1200.0 + 200.0 * rng.normal()).round().to_int_clamped())
+    for at, found in estimate(study_of(before, after), u64(run), 0.05, 800) {
+      if found.interval().low <= truths[at] <= found.interval().high { hits[at] += 1 }
+    }
+  }
+
+  // That's three standard errors on each side of 380.
+  for count in hits { expect 367 <= count <= 393 }
+}
+
+test "a small difference between large means isn't lost" {
+  large = 100_000_000_000_000_000
+  found = estimate_of(study_of([large, large], [large + 1, large + 1]), :difference)
+  expect found.value == 1.0 and found.interval() == Interval { low: 1.0, high: 1.0 }
+}
+
+test "a ratio has no interval if the mean before could be 0" {
+  after = [5, 6, 7]
+  expect estimate_of(study_of([-3, 1, 2], after), :ratio)
+    == Estimate { quantity: :ratio, value: none, bounds: :missing(:before_near_zero) }
+  expect estimate_of(study_of([-3, 1, 5], after), :ratio)
+    == Estimate { quantity: :ratio, value: 6.0, bounds: :missing(:before_near_zero) }
+  expect estimate_of(study_of([-1, -2], after), :ratio).interval()
+    == Interval { low: -7.0, high: -2.5 }
+}
+
+test "one value, or a handful of trials, gives no interval" {
+  expect estimate_of(study_of([1], [2, 3]), :difference).bounds == :missing(:too_few_values)
+  expect estimate_of(study_of([1, 2], [2, 3]), :after, 100).bounds == :missing(:too_few_trials)
+}
