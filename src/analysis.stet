@@ -1,11 +1,12 @@
 // Runs all the trials for a study.
 import ./relabel { Relabeler }
+import ./reweight { Estimate }
 import ./study { Study }
 import ./verdict { Alpha, Budget, Outcome }
 
 pub data Settings { seed: u64, alpha: Alpha, budget: Budget }
 
-pub data Analysis { outcome: Outcome }
+pub data Analysis { outcome: Outcome, reweightings: Int, estimates: List<Estimate> }
 
 pub fn analyze(study: Study, settings: Settings) -> Analysis {
   relabeler = Relabeler(study)
@@ -13,5 +14,7 @@ pub fn analyze(study: Study, settings: Settings) -> Analysis {
     relabeler.count_extreme(settings.seed, first, end)
   })
 
-  Analysis { outcome }
+  reweightings = reweight.trials_for(settings.alpha, settings.budget)
+  estimates = reweight.estimate(study, settings.seed, settings.alpha, reweightings)
+  Analysis { outcome, reweightings, estimates }
 }

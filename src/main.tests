@@ -73,3 +73,41 @@ test "an option that's out of range is refused" with scenarios {
     resample(low, high, each("--alpha 0", "--alpha 1", "--alpha nan", "--budget 0", "--seed -1"))
   expect result.exit_code == 2 and result.stdout == ""
 }
+
+test "the whole report" with scenarios {
+  stdout = """
+    Before: 8 values
+    After:  8 values
+
+                    estimate  95% interval
+    mean before         4.50  2.33 to 6.50
+    mean after          14.5  12.5 to 16.5
+    after - before      10.0  7.00 to 13.0
+    after / before      3.22  2.13 to 6.20
+    The intervals come from 10,000 reweightings.
+
+    Chance looked as extreme in 0 of 2,000 relabelings (p = 0.000500, seed 1).
+    Verdict: different. The p-value has settled below 0.05.
+
+    """
+  expect resample(low, high) == CommandResult { stdout }
+}
+
+test "the report says why an interval is missing" with scenarios {
+  (before, options, reason) = each(
+    ("4", "", "a group has only one value"),
+    (low, "--budget 50", "too few trials for this level"),
+    ("-1\n1\n", "", "the mean before could be 0"),
+  )
+  expect resample(before, high, options).stdout.contains("  none: {reason}\n")
+}
+
+test "five values are too few for a 95% interval, and six are enough" with scenarios {
+  (before, is_warned) = each(("1\n2\n3\n4\n5\n", true), ("1\n2\n3\n4\n5\n6\n", false))
+  expect resample(before, high).stdout.contains("the intervals are too narrow") == is_warned
+}
+
+test "a difference too large for an F64 is still reported" with scenarios {
+  expect resample("-1.5e308\n-1.5e308\n", "1.5e308\n1.5e308\n").stdout
+    .contains("3.00000e308 to 3.00000e308")
+}

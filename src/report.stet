@@ -1,19 +1,75 @@
 // Words the results for a person.
+import unicode
 import ./analysis { Analysis, Settings }
 import ./digits
+import ./reweight { Estimate, NoInterval }
 import ./study { Group, Study }
 import ./verdict { Outcome, Verdict }
 
 pub fn describe(study: Study, settings: Settings, analysis: Analysis) -> Text {
   var sections: List<Text> = [
     "Before: {describe_group(study.before)}\nAfter:  {describe_group(study.after)}",
+    describe_estimates(study, settings, analysis),
     describe_outcome(analysis.outcome, settings),
   ]
-  if study.is_rounded {
-    sections.push("Note: Values were rounded to the nearest 1e{study.exponent}.")
-  }
+  notes = list_notes(study, settings, analysis)
+  if not notes.is_empty() { sections.push(notes.map(note => "Note: {note}").join("\n")) }
 
   sections.join("\n\n") + "\n"
+}
+
+fn describe_estimates(study: Study, settings: Settings, analysis: Analysis) -> Text {
+  percent = (100.0 - 100.0 * settings.alpha).round_to(12)
+  var rows: List<List<Text>> = [["", "estimate", "{percent}% interval"]]
+  for estimate in analysis.estimates { rows.push(estimate_row(estimate, study.exponent)) }
+  var text: Text = unicode.format_table(rows, [:left, :right, :left]).trim_end()
+  if has_intervals(analysis) {
+    text += "\nThe intervals come from {counted(analysis.reweightings, "reweighting")}."
+  }
+
+  text
+}
+
+fn has_intervals(analysis: Analysis) -> Bool {
+  analysis.estimates.any(estimate => estimate.bounds is :between(_))
+}
+
+fn estimate_row(estimate: Estimate, study_exponent: Int) -> List<Text> {
+  exponent = if estimate.quantity is :ratio { 0 } else { study_exponent }
+  width = if estimate.bounds is :between(interval) { interval.high - interval.low } else { 0.0 }
+  value = estimate.value.map(x => show_within(x, width, exponent)) else "none"
+  bounds = match estimate.bounds {
+    :between(ends) =>
+      "{show_within(ends.low, width, exponent)} to {show_within(ends.high, width, exponent)}"
+    :missing(reason) => "none: {explain(reason)}"
+  }
+
+  [estimate.quantity.title, value, bounds]
+}
+
+// Shows enough digits to resolve a tenth of the interval's width, and never fewer than three.
+fn show_within(x: F64, width: F64, exponent: Int) -> Text {
+  if width == 0.0 { return digits.show(x, 6, exponent) }
+  digits.show(x, max(3, digits.first_place(x) - digits.first_place(width) + 2), exponent)
+}
+
+table explain(reason: NoInterval) -> Str {
+  :too_few_values   => "a group has only one value"
+  :too_few_trials   => "too few trials for this level"
+  :before_near_zero => "the mean before could be 0"
+}
+
+fn list_notes(study: Study, settings: Settings, analysis: Analysis) -> List<Text> {
+  var notes = List<Text>()
+  if study.is_rounded {
+    notes.push("Values were rounded to the nearest 1e{study.exponent}.")
+  }
+
+  if has_intervals(analysis) and reweight.is_too_small(study, settings.alpha) {
+    notes.push("A group is too small for this level, so the intervals are too narrow.")
+  }
+
+  notes
 }
 
 fn describe_outcome(outcome: Outcome, settings: Settings) -> Text {

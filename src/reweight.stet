@@ -38,6 +38,12 @@ pub fn trials_for(alpha: Alpha, budget: Budget) -> Int {
   (2.0 * tail_trials / alpha).round().to_int_clamped(1, min(budget, max_trials))
 }
 
+// No interval reaches past a group's least and greatest values, and n values all fall on one side
+// of their center with a chance of 2 in 2^n. So below some size, it misses more often than alpha.
+pub fn is_too_small(study: Study, alpha: Alpha) -> Bool {
+  F64(2).ldexp(-min(study.before.sums.size, study.after.sums.size)) > alpha
+}
+
 // Returns an estimate for each Quantity, in order.
 pub fn estimate(study: Study, seed: u64, alpha: Alpha, trials: Size) -> List<Estimate> {
   measured = Means { before: Mean.of(study.before), after: Mean.of(study.after) }
