@@ -6,7 +6,7 @@ import io
 import system
 import ./analysis { Settings }
 import ./report
-import ./sample { BadLine, Sample }
+import ./sample { BadLine, Layout, Sample }
 import ./study { Study }
 import ./verdict { Alpha, Budget }
 
@@ -14,6 +14,7 @@ import ./verdict { Alpha, Budget }
 data Options {
   before: cli.File,
   after: cli.File,
+  clusters: Bool,            // lines are ID VALUE, and values with the same id stay together
   alpha: Alpha = 0.05,       // call the groups different if the p-value is below this
   budget: Budget = 100_000,  // run at most this many trials of each kind
   seed: u64 = 1,             // the same seed gives the same report
@@ -27,8 +28,8 @@ const bad_data: u8 = 1
 const unreadable: u8 = 2
 const output_lost: u8 = 3
 
-fn read_sample(path: Path, name: Str) -> Sample {
-  var sample = Sample.new(), line_number = 0
+fn read_sample(path: Path, name: Str, layout: Layout) -> Sample {
+  var sample = Sample(layout), line_number = 0
   io.reader(path).each_line(line => {
     line_number += 1
     sample.add_line(line)
@@ -46,8 +47,9 @@ fn read_sample(path: Path, name: Str) -> Sample {
 }
 
 fn read_study(options: Options) -> Study {
-  before = read_sample(options.before.path(), options.before.text())
-  after = read_sample(options.after.path(), options.after.text())
+  layout: Layout = if options.clusters { :clusters } else { :independent }
+  before = read_sample(options.before.path(), options.before.text(), layout)
+  after = read_sample(options.after.path(), options.after.text(), layout)
   Study.new(before, after) catch e { fail Failure { exit_code: bad_data, message: "{e}" } }
 }
 

@@ -63,7 +63,7 @@ test "each verdict is reported" with scenarios {
 
 test "the printed count is the plain version's, with decimal ties counted" with scenarios {
   seed: u64 = each(0, 7, u64.max_value())
-  extreme = plain.count_extreme(plain.Groups { before: [1, 2, 0], after: [3, 0, 4] }, seed, 0, 999)
+  extreme = plain.count_extreme(plain.Groups.of_values([1, 2, 0], [3, 0, 4]), seed, 0, 999)
   expect resample("0.1\n0.2\n0\n", "0.3\n0\n0.4\n", "--budget 999 --seed {seed}").stdout
     .contains("as extreme in {extreme} of 999 relabelings")
 }
@@ -95,7 +95,7 @@ test "the whole report" with scenarios {
 
 test "the report says why an interval is missing" with scenarios {
   (before, options, reason) = each(
-    ("4", "", "a group has only one value"),
+    ("4", "", "a group has only one value or cluster"),
     (low, "--budget 50", "too few trials for this level"),
     ("-1\n1\n", "", "the mean before could be 0"),
   )
@@ -110,4 +110,24 @@ test "five values are too few for a 95% interval, and six are enough" with scena
 test "a difference too large for an F64 is still reported" with scenarios {
   expect resample("-1.5e308\n-1.5e308\n", "1.5e308\n1.5e308\n").stdout
     .contains("3.00000e308 to 3.00000e308")
+}
+
+test "an id and its value may have spaces or a comma between them" with scenarios {
+  expect resample("x 1\ny,2\nx\t3\n", "z , 4\n", "--clusters").stdout
+    .starts_with("Before: 3 values in 2 clusters\nAfter:  1 value in 1 cluster\n")
+}
+
+test "a line with no id, or with more than an id and a value, is refused" with scenarios {
+  (line, bad) = each(
+    ("5", BadLine.no_id),
+    (",5", BadLine.no_id),
+    ("x 1,5", BadLine.not_a_number),
+    ("x,,5", BadLine.not_a_number),
+  )
+  expect resample(line, "y 1", "--clusters") == refusal("a:1: {bad.message}")
+}
+
+test "a cluster can't be in both groups" with scenarios {
+  expect resample("x 1\ny 2\n", "z 3\ny 4\n", "--clusters")
+    == refusal("cluster y is in both files, but a cluster has to be in one group")
 }

@@ -65,30 +65,43 @@ pub fn keep_heads<T: Copy>(items: [T], seed: u64, salt: u64, trial: Int) -> List
   kept
 }
 
-pub data Groups { before: List<Int>, after: List<Int> }
+pub type Cluster = List<Int>
+pub data Groups { before: List<Cluster>, after: List<Cluster> }
 
+pub fn Groups.of_values(before: [Int], after: [Int]) -> Groups {
+  Groups { before: before.map(value => alone(value)), after: after.map(value => alone(value)) }
+}
+
+fn alone(value: Int) -> Cluster { [value] }
+
+// Deals out the clusters of each size again, with as many in each group as there were.
 pub fn relabel(groups: Groups, seed: u64, trial: Int) -> Groups {
   var generator = Generator(seed, 1, trial), result = Groups { before: [], after: [] }
-  values = groups.before + groups.after
-  for at, is_after in generator.labels(values.size, groups.after.size) {
-    if is_after { result.after.push(values[at]) } else { result.before.push(values[at]) }
+  clusters = groups.before + groups.after
+  for size in Set.of(clusters.map(cluster => cluster.size)) {
+    alike = clusters.filter(cluster => cluster.size == size)
+    quota = groups.after.count(cluster => cluster.size == size)
+    for at, is_after in generator.labels(alike.size, quota) {
+      if is_after { result.after.push(alike[at]) } else { result.before.push(alike[at]) }
+    }
   }
 
   result
 }
 
 // The distance between the two means, as a numerator and a denominator.
-fn distance(before: [Int], after: [Int]) -> (i128, i128) {
+fn distance(groups: Groups) -> (i128, i128) {
+  (before, after) =
+    (groups.before.flat_map(values => values), groups.after.flat_map(values => values))
   numerator = i128(after.sum()) * before.size - i128(before.sum()) * after.size
   (numerator.abs(), before.size * after.size)
 }
 
 pub fn count_extreme(groups: Groups, seed: u64, first: Int, end: Int) -> Int {
-  (measured, measured_over) = distance(groups.before, groups.after)
+  (measured, measured_over) = distance(groups)
   var count = 0
   for trial in first..end {
-    relabeled = relabel(groups, seed, trial)
-    (by_chance, by_chance_over) = distance(relabeled.before, relabeled.after)
+    (by_chance, by_chance_over) = distance(relabel(groups, seed, trial))
     if by_chance * measured_over >= measured * by_chance_over { count += 1 }
   }
 

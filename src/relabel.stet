@@ -17,8 +17,20 @@ pub fn Relabeler.new(study: Study) -> Relabeler {
     after_sum: study.after.total(),
   }
 
-  pool = Pool { values: study.before.sums + study.after.sums, quota: study.after.sums.size }
-  Relabeler { totals, pools: [pool] }
+  Relabeler { totals, pools: pools_by_size(study) }
+}
+
+// A cluster only trades places with one of the same size. So each group keeps its number of values
+// as well as its number of clusters. Pools are in the order that their sizes first appear.
+fn pools_by_size(study: Study) -> List<Pool> {
+  var sums = Map<Size, List<Int>>(), quotas = Map<Size, Int>()
+  for at, size in study.before.sizes { sums.get_or_insert(size, []).push(study.before.sums[at]) }
+  for at, size in study.after.sizes {
+    sums.get_or_insert(size, []).push(study.after.sums[at])
+    quotas.increment(size)
+  }
+
+  sums.map((size, values) => Pool { values, quota: quotas.get(size) else 0 })
 }
 
 // Enough parts to keep a large machine's cores busy. The count doesn't depend on it.

@@ -1,9 +1,13 @@
-import ./examples { study_of }
+import ./examples { clustered_study, study_of }
 import ./plain
 
 // With so few values, ties are common.
 type Value = Int where -3 <= it <= 6
 type Values = List<Value> where it.size > 0
+type SmallCluster = List<Value> where 1 <= it.size <= 3
+type Clusters = List<SmallCluster> where 1 <= it.size <= 9
+
+fn widen(values: [Value]) -> List<Int> { values.map(value => Int(value)) }
 
 fn extreme_of(study: Study, trials: Int) -> Int { Relabeler(study).count_extreme(1, 0, trials) }
 
@@ -14,26 +18,55 @@ test "the count of extreme trials is the plain version's" (
   first: u32,
   trials: u8,
 ) {
-  groups = plain.Groups { before: before.map(value => value), after: after.map(value => value) }
+  (old_values, new_values) = (widen(before), widen(after))
   end = Int(first) + trials
-  expect Relabeler(study_of(groups.before, groups.after)).count_extreme(seed, first, end)
-    == plain.count_extreme(groups, seed, first, end)
+  expect Relabeler(study_of(old_values, new_values)).count_extreme(seed, first, end)
+    == plain.count_extreme(plain.Groups.of_values(old_values, new_values), seed, first, end)
 }
 
 test "so it is for long groups, and for values whose total barely fits" {
-  groups = each(
-    plain.Groups {
-      before: List.filled_by(301, at => at * 7919 % 1000),
-      after: List.filled_by(200, at => at * 6007 % 1040),
-    },
-    plain.Groups {
-      before: [-299_999_999_999_999_999, 1, 2],
-      after: [299_999_999_999_999_998, 400_000_000_000_000_000],
-    },
+  (before, after): (List<Int>, List<Int>) = each(
+    (List.filled_by(301, at => at * 7919 % 1000), List.filled_by(200, at => at * 6007 % 1040)),
+    ([-299_999_999_999_999_999, 1, 2], [299_999_999_999_999_998, 400_000_000_000_000_000]),
   )
-  expected = plain.count_extreme(groups, 1, 0, 203)
+  expected = plain.count_extreme(plain.Groups.of_values(before, after), 1, 0, 203)
   expect 0 < expected < 203
-  expect extreme_of(study_of(groups.before, groups.after), 203) == expected
+  expect extreme_of(study_of(before, after), 203) == expected
+}
+
+test "so it is for clusters" (before: Clusters, after: Clusters, seed: u64, trials: u8) {
+  groups = plain.Groups {
+    before: before.map(values => widen(values)),
+    after: after.map(values => widen(values)),
+  }
+
+  expect Relabeler(clustered_study(groups)).count_extreme(seed, 0, trials)
+    == plain.count_extreme(groups, seed, 0, trials)
+}
+
+// Each value is a different bit, so a lane's sum shows exactly which values it labeled "after".
+fn clusters_of_bits(first_bit: Int, shapes: Clusters) -> List<plain.Cluster> {
+  var clusters = List<plain.Cluster>()
+  for at, shape in shapes {
+    clusters.push(List.filled_by(shape.size, place => 1 << (first_bit + 3 * at + place)))
+  }
+
+  clusters
+}
+
+test "a relabeling keeps both groups' sizes, and splits no cluster" (
+  before: Clusters,
+  after: Clusters,
+  seed: u64,
+) {
+  groups = plain.Groups { before: clusters_of_bits(0, before), after: clusters_of_bits(27, after) }
+  batch = Batch { seed, purpose: :relabel, first_trial: 0 }
+  clusters = (groups.before + groups.after).map(cluster => cluster.sum())
+  for labels in Relabeler(clustered_study(groups)).after_sums(batch) {
+    expect labels.count_ones() == after.sum(cluster => cluster.size)
+    expect clusters.count(bits => (labels & bits) == bits) == after.size
+    expect clusters.count(bits => (labels & bits) == 0) == before.size
+  }
 }
 
 test "when the means are equal, every trial is extreme" {

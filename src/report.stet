@@ -3,12 +3,13 @@ import unicode
 import ./analysis { Analysis, Settings }
 import ./digits
 import ./reweight { Estimate, NoInterval }
+import ./sample { Layout }
 import ./study { Group, Study }
 import ./verdict { Outcome, Verdict }
 
 pub fn describe(study: Study, settings: Settings, analysis: Analysis) -> Text {
   var sections: List<Text> = [
-    "Before: {describe_group(study.before)}\nAfter:  {describe_group(study.after)}",
+    describe_groups(study),
     describe_estimates(study, settings, analysis),
     describe_outcome(analysis.outcome, settings),
   ]
@@ -16,6 +17,22 @@ pub fn describe(study: Study, settings: Settings, analysis: Analysis) -> Text {
   if not notes.is_empty() { sections.push(notes.map(note => "Note: {note}").join("\n")) }
 
   sections.join("\n\n") + "\n"
+}
+
+fn describe_groups(study: Study) -> Text {
+  """
+    Before: {describe_group(study.before, study.layout)}
+    After:  {describe_group(study.after, study.layout)}
+    """
+}
+
+fn describe_group(group: Group, layout: Layout) -> Text {
+  values = counted(group.size(), "value")
+  if layout is :independent {
+    values
+  } else {
+    "{values} in {counted(group.sums.size, layout.unit)}"
+  }
 }
 
 fn describe_estimates(study: Study, settings: Settings, analysis: Analysis) -> Text {
@@ -54,7 +71,7 @@ fn show_within(x: F64, width: F64, exponent: Int) -> Text {
 }
 
 table explain(reason: NoInterval) -> Str {
-  :too_few_values   => "a group has only one value"
+  :too_few_values   => "a group has only one value or cluster"
   :too_few_trials   => "too few trials for this level"
   :before_near_zero => "the mean before could be 0"
 }
@@ -89,8 +106,6 @@ fn describe_verdict(verdict: Verdict, alpha: F64) -> Text {
     :undecided => "undecided. The budget ran out before the p-value settled on one side of {alpha}."
   }
 }
-
-fn describe_group(group: Group) -> Text { counted(group.size(), "value") }
 
 fn counted(count: Int, noun: Str) -> Text {
   if count == 1 { "1 {noun}" } else { "{count.with_commas()} {noun}s" }

@@ -4,6 +4,8 @@
 // variance of the ordinary bootstrap's weights, but cost one random bit each, and give intervals
 // that hold up better in small groups (Hartigan 1969, "Using subsample values as typical values").
 // The 2 cancels out of a mean, so a trial just takes the mean of the values that it kept.
+// A cluster's values share one coin.
+import arrays
 import parallel
 import sorted/numbers
 import ./coins
@@ -80,11 +82,12 @@ fn Means.value(self, quantity: Quantity) -> F64? {
 
 // A trial that keeps nothing of a group has no mean, and is left out.
 fn reweight(study: Study, seed: u64, trials: Size) -> List<Means> {
+  (before_walk, after_walk) = (Walk(study.before), Walk(study.after))
   batches = parallel.filled_by(trials.ceil_div(lanes), index => {
     first_trial = index * lanes
     (
-      weigh(study.before, Batch { seed, purpose: :weigh_before, first_trial }),
-      weigh(study.after, Batch { seed, purpose: :weigh_after, first_trial }),
+      before_walk.weigh(Batch { seed, purpose: :weigh_before, first_trial }),
+      after_walk.weigh(Batch { seed, purpose: :weigh_after, first_trial }),
     )
   })
 
@@ -98,9 +101,24 @@ fn reweight(study: Study, seed: u64, trials: Size) -> List<Means> {
   kept
 }
 
-fn weigh(group: Group, batch: Batch) -> [Mean; lanes] {
-  sums = coins.sum_heads(group.sums, batch)
-  sizes = coins.count_heads(group.sums.size, batch)
+// If all clusters have one size, counting heads saves a second walk through them.
+type Sizes = same(Int) | varied(List<Int>)
+data Walk { sums: [Int], sizes: Sizes }
+
+fn Walk.new(group: Group) -> Walk {
+  first = group.sizes[0]
+  is_same = group.sizes.all(size => size == first)
+  sizes: Sizes = if is_same { :same(first) } else { :varied(group.sizes.map(size => Int(size))) }
+  Walk { sums: group.sums, sizes }
+}
+
+fn Walk.weigh(self, batch: Batch) -> [Mean; lanes] {
+  sums = coins.sum_heads(@sums, batch)
+  sizes = match @sizes {
+    :same(size) => arrays.map(coins.count_heads(@sums.size, batch), heads => heads * size)
+    :varied(sizes_by_cluster) => coins.sum_heads(sizes_by_cluster, batch)
+  }
+
   var means = [Mean { sum: 0, size: 0 }; lanes]
   for lane in 0..lanes { means[lane] = Mean { sum: sums[lane], size: sizes[lane] } }
   means

@@ -1,5 +1,5 @@
 import random
-import ./examples { study_of }
+import ./examples { clustered_study, study_of }
 import ./plain
 
 fn estimate_of(study: Study, quantity: Quantity, trials: Size = 2000) -> Estimate {
@@ -19,22 +19,35 @@ test trials_for {
   5e-324, 1_000_000_000 => 1_000_000
 }
 
-test "the intervals are the percentiles of the plain version's trials" (seed: u64) {
-  (before, after) = ([31, 47, 12], [59, 26, 53, 58, 97, 93, 23])
+fn expect_plain_intervals(study: Study, groups: plain.Groups, seed: u64) {
   var trials = List<[F64; 4]>()
   for trial in 0..403 {
-    kept_before = plain.keep_heads(before, seed, 2, trial)
-    kept_after = plain.keep_heads(after, seed, 3, trial)
+    kept_before = plain.keep_heads(groups.before, seed, 2, trial).flat_map(values => values)
+    kept_after = plain.keep_heads(groups.after, seed, 3, trial).flat_map(values => values)
     if kept_before.is_empty() or kept_after.is_empty() { continue }
     (old_mean, new_mean) = (mean(kept_before), mean(kept_after))
     trials.push([old_mean, new_mean, new_mean - old_mean, new_mean / old_mean])
   }
 
-  for at, found in estimate(study_of(before, after), seed, 0.25, 403) {
+  for at, found in estimate(study, seed, 0.25, 403) {
     values = trials.map(trial => trial[at]).sorted_by(value => value)
     expect found.interval().low.is_near(values[values.size / 8], 1e-9)
     expect found.interval().high.is_near(values[values.size - 1 - values.size / 8], 1e-9)
   }
+}
+
+test "the intervals are the percentiles of the plain version's trials" (seed: u64) {
+  (before, after) = ([31, 47, 12], [59, 26, 53, 58, 97, 93, 23])
+  expect_plain_intervals(study_of(before, after), plain.Groups.of_values(before, after), seed)
+}
+
+test "so they are for clusters, of one size or of several" (seed: u64) {
+  groups = plain.Groups {
+    before: [[31, 47], [12, 15], [90, 2], [44, 41]],
+    after: [[59], [26, 53, 58], [97, 93], [23], [84, 62, 64, 33]],
+  }
+
+  expect_plain_intervals(clustered_study(groups), groups, seed)
 }
 
 test "about 95% of the intervals hold the true value" {

@@ -1,16 +1,46 @@
 // Reads one group's measurements, a line at a time.
 import ./decimal
 
-pub type Sample { pub readonly numbers: List<decimal.Number> = [] }
+// How the values belong together. `unit` is what a trial relabels or reweights as a whole.
+pub table Layout | unit: Str {
+  independent    | "value"
+  clusters       | "cluster"
+}
+
+// Where lines have ids, `ids` numbers them in order of first use, and `owners` has the number of
+// each value's id.
+pub type Sample {
+  pub readonly layout: Layout,
+  pub readonly numbers: List<decimal.Number> = [],
+  pub readonly ids: Map<List<u8>, Size> = Map(),
+  pub readonly owners: List<Size> = [],
+}
 
 pub table BadLine | message: Str {
   not_a_number    | "expected a number, such as 12.5 or 1e-3, in the range of a 64-bit float"
+  no_id           | "expected an id and then a number, with a space or a comma between them"
 }
 
-pub fn Sample.new() -> Sample { Sample {} }
+const separators = ascii_set(" \t,")
+
+pub fn Sample.new(layout: Layout) -> Sample { Sample { layout } }
 
 pub fn Sample.add_line(edit self, line: [u8]) {
   text = line.trim()
   if text.is_empty() or text.starts_with("#") { return }
-  @numbers.push(decimal.parse(text) else fail BadLine.not_a_number)
+  if @layout is :independent {
+    @numbers.push(decimal.parse(text) else fail BadLine.not_a_number)
+    return
+  }
+
+  (id, value) = split_id(text) else fail BadLine.no_id
+  @numbers.push(decimal.parse(value) else fail BadLine.not_a_number)
+  @owners.push(@ids.get_or_insert(id, @ids.size))
+}
+
+fn split_id(text: [u8]) -> ([u8], [u8])? {
+  id_end = try text.find_in(separators)
+  if id_end == 0 { return none }
+  rest = text[id_end..].trim_start()
+  (text[..id_end], (rest.strip_prefix(",") else rest).trim_start())
 }
