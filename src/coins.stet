@@ -1,5 +1,5 @@
-// The vector loop that reweights: each lane tosses a coin for each value, and keeps it on heads.
-// A random word has the coins for 64 values, with the first in its top bit.
+// The vector loop that reweights, and that swaps pairs: each lane tosses a coin for each value, and
+// keeps it on heads. A random word has the coins for 64 values, with the first in its top bit.
 import ./streams { Batch, Streams, lanes }
 
 // Returns each lane's sum of the values that it kept. The same batch always tosses the same coins.

@@ -34,3 +34,11 @@ pub fn clustered_study(groups: Groups) -> Study {
     sample_of(:clusters, lines_with_ids("a", groups.after)),
   )
 }
+
+// The after file lists the pairs in the opposite order.
+pub fn paired_study(groups: Groups) -> Study {
+  Study(
+    sample_of(:pairs, lines_with_ids("p", groups.before)),
+    sample_of(:pairs, lines_with_ids("p", groups.after).reversed()),
+  )
+}

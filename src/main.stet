@@ -14,13 +14,18 @@ import ./verdict { Alpha, Budget }
 data Options {
   before: cli.File,
   after: cli.File,
+  pairs: Bool,               // lines are ID VALUE, and each id was measured both before and after
   clusters: Bool,            // lines are ID VALUE, and values with the same id stay together
   alpha: Alpha = 0.05,       // call the groups different if the p-value is below this
   budget: Budget = 100_000,  // run at most this many trials of each kind
   seed: u64 = 1,             // the same seed gives the same report
-}
+} where not (pairs and clusters), "give either --pairs or --clusters"
 
 Options is cli.Cli { before as "BEFORE", after as "AFTER" }
+
+fn Options.layout(self) -> Layout {
+  if @pairs { :pairs } else if @clusters { :clusters } else { :independent }
+}
 
 data Failure { exit_code: u8, message: Text }
 
@@ -47,7 +52,7 @@ fn read_sample(path: Path, name: Str, layout: Layout) -> Sample {
 }
 
 fn read_study(options: Options) -> Study {
-  layout: Layout = if options.clusters { :clusters } else { :independent }
+  layout = options.layout()
   before = read_sample(options.before.path(), options.before.text(), layout)
   after = read_sample(options.after.path(), options.after.text(), layout)
   Study.new(before, after) catch e { fail Failure { exit_code: bad_data, message: "{e}" } }

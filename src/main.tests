@@ -95,7 +95,7 @@ test "the whole report" with scenarios {
 
 test "the report says why an interval is missing" with scenarios {
   (before, options, reason) = each(
-    ("4", "", "a group has only one value or cluster"),
+    ("4", "", "a group has only one value, pair or cluster"),
     (low, "--budget 50", "too few trials for this level"),
     ("-1\n1\n", "", "the mean before could be 0"),
   )
@@ -129,5 +129,27 @@ test "a line with no id, or with more than an id and a value, is refused" with s
 
 test "a cluster can't be in both groups" with scenarios {
   expect resample("x 1\ny 2\n", "z 3\ny 4\n", "--clusters")
-    == refusal("cluster y is in both files, but a cluster has to be in one group")
+    == refusal("cluster y is in both files: rename one, or use --pairs")
+}
+
+test "pairs are matched by id, and show a shift that's lost among the values" with scenarios {
+  before = List.filled_by(10, id => "{id} {100 * id}").join("\n")
+  after = List.filled_by(10, id => "{id} {100 * id + 1}").reversed().join("\n")
+  stdout = resample(before, after, "--pairs").stdout
+  expect stdout.starts_with("Before: 10 values in 10 pairs\n")
+  expect stdout.contains("1.00000 to 1.00000") and stdout.contains("Verdict: different.")
+}
+
+test "a pair needs both of its sides, with as many values on each" with scenarios {
+  (after, message) = each(
+    ("x 1", "pair y isn't in the after file"),
+    ("x 1\ny 2\nz 3", "pair z isn't in the before file"),
+    ("y 1\nx 2\ny 3", "pair y has more values in one file than in the other"),
+  )
+  expect resample("x 1\ny 2", after, "--pairs") == refusal(message)
+}
+
+test "--pairs and --clusters don't go together" with scenarios {
+  result = resample("x 1", "x 2", "--pairs --clusters")
+  expect result.exit_code == 2 and result.stderr.contains("give either --pairs or --clusters")
 }

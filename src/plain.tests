@@ -66,7 +66,7 @@ pub fn keep_heads<T: Copy>(items: [T], seed: u64, salt: u64, trial: Int) -> List
 }
 
 pub type Cluster = List<Int>
-pub data Groups { before: List<Cluster>, after: List<Cluster> }
+pub data Groups { before: List<Cluster>, after: List<Cluster>, is_paired: Bool = false }
 
 pub fn Groups.of_values(before: [Int], after: [Int]) -> Groups {
   Groups { before: before.map(value => alone(value)), after: after.map(value => alone(value)) }
@@ -74,9 +74,22 @@ pub fn Groups.of_values(before: [Int], after: [Int]) -> Groups {
 
 fn alone(value: Int) -> Cluster { [value] }
 
+fn relabel(groups: Groups, seed: u64, trial: Int) -> Groups {
+  var generator = Generator(seed, 1, trial)
+  if groups.is_paired { swap_pairs(groups, edit generator) } else { deal(groups, edit generator) }
+}
+
+fn swap_pairs(take groups: Groups, edit generator: Generator) -> Groups {
+  for at, is_heads in generator.coins(groups.before.size) {
+    if is_heads { swap(edit groups.before[at], edit groups.after[at]) }
+  }
+
+  groups
+}
+
 // Deals out the clusters of each size again, with as many in each group as there were.
-pub fn relabel(groups: Groups, seed: u64, trial: Int) -> Groups {
-  var generator = Generator(seed, 1, trial), result = Groups { before: [], after: [] }
+fn deal(groups: Groups, edit generator: Generator) -> Groups {
+  var result = Groups { before: [], after: [] }
   clusters = groups.before + groups.after
   for size in Set.of(clusters.map(cluster => cluster.size)) {
     alike = clusters.filter(cluster => cluster.size == size)

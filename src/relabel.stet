@@ -1,5 +1,7 @@
 // Counts the random relabelings whose means are at least as far apart as the measured ones.
+import arrays
 import parallel
+import ./coins
 import ./picks { Pool }
 import ./streams { Batch, lanes }
 import ./study { Study }
@@ -7,7 +9,11 @@ import ./study { Study }
 // The totals that no relabeling changes, and the measured sum of the after group.
 data Totals { before_size: Size, after_size: Size, both_sum: Int, after_sum: Int }
 
-pub type Relabeler { totals: Totals, pools: List<Pool> }
+// A trial either deals out each pool again, or tosses a coin for each pair, and swaps its sides on
+// heads. A pair's gain is what that adds to the after group's sum.
+type Moves = deal(pools: List<Pool>) | swap(gains: List<Int>)
+
+pub type Relabeler { totals: Totals, moves: Moves }
 
 pub fn Relabeler.new(study: Study) -> Relabeler {
   totals = Totals {
@@ -17,7 +23,14 @@ pub fn Relabeler.new(study: Study) -> Relabeler {
     after_sum: study.after.total(),
   }
 
-  Relabeler { totals, pools: pools_by_size(study) }
+  moves: Moves = match study.layout {
+    :independent | :clusters => :deal(pools_by_size(study))
+    :pairs => :swap(
+      List.filled_by(study.before.sums.size, at => study.before.sums[at] - study.after.sums[at])
+    )
+  }
+
+  Relabeler { totals, moves }
 }
 
 // A cluster only trades places with one of the same size. So each group keeps its number of values
@@ -54,7 +67,12 @@ pub fn Relabeler.count_extreme(self, seed: u64, first: Int, end: Int) -> Int {
 }
 
 // Returns the sum of the values that each lane labels "after".
-fn Relabeler.after_sums(self, batch: Batch) -> [Int; lanes] { picks.sum_picks(@pools, batch) }
+fn Relabeler.after_sums(self, batch: Batch) -> [Int; lanes] {
+  match @moves {
+    :deal(pools) => picks.sum_picks(pools, batch)
+    :swap(gains) => arrays.map(coins.sum_heads(gains, batch), gain => @totals.after_sum + gain)
+  }
+}
 
 fn Totals.is_extreme(self, after_sum: Int) -> Bool { @gap(after_sum) >= @gap(@after_sum) }
 

@@ -1,4 +1,4 @@
-import ./examples { clustered_study, study_of }
+import ./examples { clustered_study, paired_study, study_of }
 import ./plain
 
 // With so few values, ties are common.
@@ -44,6 +44,20 @@ test "so it is for clusters" (before: Clusters, after: Clusters, seed: u64, tria
     == plain.count_extreme(groups, seed, 0, trials)
 }
 
+type Pair = List<(Value, Value)> where 1 <= it.size <= 3
+type Pairs = List<Pair> where it.size > 0
+
+test "so it is for pairs" (pairs: Pairs, seed: u64, trials: u8) {
+  groups = plain.Groups {
+    before: pairs.map(pair => pair.map(values => Int(values.0))),
+    after: pairs.map(pair => pair.map(values => Int(values.1))),
+    is_paired: true,
+  }
+
+  expect Relabeler(paired_study(groups)).count_extreme(seed, 0, trials)
+    == plain.count_extreme(groups, seed, 0, trials)
+}
+
 // Each value is a different bit, so a lane's sum shows exactly which values it labeled "after".
 fn clusters_of_bits(first_bit: Int, shapes: Clusters) -> List<plain.Cluster> {
   var clusters = List<plain.Cluster>()
@@ -66,6 +80,17 @@ test "a relabeling keeps both groups' sizes, and splits no cluster" (
     expect labels.count_ones() == after.sum(cluster => cluster.size)
     expect clusters.count(bits => (labels & bits) == bits) == after.size
     expect clusters.count(bits => (labels & bits) == 0) == before.size
+  }
+}
+
+test "a relabeling puts one whole side of each pair in each group" (shapes: Clusters, seed: u64) {
+  groups = plain.Groups { before: clusters_of_bits(0, shapes), after: clusters_of_bits(27, shapes) }
+  batch = Batch { seed, purpose: :relabel, first_trial: 0 }
+  for labels in Relabeler(paired_study(groups)).after_sums(batch) {
+    for at in 0..shapes.size {
+      (before, after) = (groups.before[at].sum(), groups.after[at].sum())
+      expect [before, after].has(labels & (before | after))
+    }
   }
 }
 

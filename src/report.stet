@@ -71,7 +71,7 @@ fn show_within(x: F64, width: F64, exponent: Int) -> Text {
 }
 
 table explain(reason: NoInterval) -> Str {
-  :too_few_values   => "a group has only one value or cluster"
+  :too_few_values   => "a group has only one value, pair or cluster"
   :too_few_trials   => "too few trials for this level"
   :before_near_zero => "the mean before could be 0"
 }

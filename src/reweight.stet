@@ -4,12 +4,12 @@
 // variance of the ordinary bootstrap's weights, but cost one random bit each, and give intervals
 // that hold up better in small groups (Hartigan 1969, "Using subsample values as typical values").
 // The 2 cancels out of a mean, so a trial just takes the mean of the values that it kept.
-// A cluster's values share one coin.
+// A cluster's values share one coin, and so do a pair's two sides.
 import arrays
 import parallel
 import sorted/numbers
 import ./coins
-import ./streams { Batch, lanes }
+import ./streams { Batch, Purpose, lanes }
 import ./study { Group, Study }
 import ./verdict { Alpha, Budget }
 
@@ -83,11 +83,12 @@ fn Means.value(self, quantity: Quantity) -> F64? {
 // A trial that keeps nothing of a group has no mean, and is left out.
 fn reweight(study: Study, seed: u64, trials: Size) -> List<Means> {
   (before_walk, after_walk) = (Walk(study.before), Walk(study.after))
+  after_purpose: Purpose = if study.layout is :pairs { :weigh_before } else { :weigh_after }
   batches = parallel.filled_by(trials.ceil_div(lanes), index => {
     first_trial = index * lanes
     (
       before_walk.weigh(Batch { seed, purpose: :weigh_before, first_trial }),
-      after_walk.weigh(Batch { seed, purpose: :weigh_after, first_trial }),
+      after_walk.weigh(Batch { seed, purpose: after_purpose, first_trial }),
     )
   })
 

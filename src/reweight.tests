@@ -1,5 +1,5 @@
 import random
-import ./examples { clustered_study, study_of }
+import ./examples { clustered_study, paired_study, study_of }
 import ./plain
 
 fn estimate_of(study: Study, quantity: Quantity, trials: Size = 2000) -> Estimate {
@@ -20,10 +20,11 @@ test trials_for {
 }
 
 fn expect_plain_intervals(study: Study, groups: plain.Groups, seed: u64) {
+  after_salt: u64 = if groups.is_paired { 2 } else { 3 }
   var trials = List<[F64; 4]>()
   for trial in 0..403 {
     kept_before = plain.keep_heads(groups.before, seed, 2, trial).flat_map(values => values)
-    kept_after = plain.keep_heads(groups.after, seed, 3, trial).flat_map(values => values)
+    kept_after = plain.keep_heads(groups.after, seed, after_salt, trial).flat_map(values => values)
     if kept_before.is_empty() or kept_after.is_empty() { continue }
     (old_mean, new_mean) = (mean(kept_before), mean(kept_after))
     trials.push([old_mean, new_mean, new_mean - old_mean, new_mean / old_mean])
@@ -48,6 +49,16 @@ test "so they are for clusters, of one size or of several" (seed: u64) {
   }
 
   expect_plain_intervals(clustered_study(groups), groups, seed)
+}
+
+test "so they are for pairs" (seed: u64) {
+  groups = plain.Groups {
+    before: [[31], [12, 15], [90], [44], [27]],
+    after: [[35], [11, 19], [97], [43], [28]],
+    is_paired: true,
+  }
+
+  expect_plain_intervals(paired_study(groups), groups, seed)
 }
 
 test "about 95% of the intervals hold the true value" {

@@ -5,6 +5,7 @@ import ./decimal
 pub table Layout | unit: Str {
   independent    | "value"
   clusters       | "cluster"
+  pairs          | "pair"
 }
 
 // Where lines have ids, `ids` numbers them in order of first use, and `owners` has the number of
