@@ -57,16 +57,17 @@ fn parse_mantissa(text: [u8]) -> Number {
 pub data Scaled { values: List<Int>, exponent: Int, is_rounded: Bool }
 
 // Uses the numbers' own last place if their total then fits, or else the finest place that does.
-pub fn scale(numbers: [Number]) -> Scaled {
-  var exponent = last_place(numbers) else 0
+// A caller that will divide the values can ask for as many spare places as fit.
+pub fn scale(numbers: [Number], with_spare_places: Bool = false) -> Scaled {
+  last_places =
+    numbers.filter_map(number => if number.digits == 0 { none } else { number.exponent })
+  finest_possible = (last_places.max() else 0) - total_digits
+  own_place = last_places.min() else 0
+  var exponent = if with_spare_places { finest_possible } else { max(finest_possible, own_place) }
   loop {
     if scale_to(numbers, exponent) is some(scaled) { return scaled }
     exponent += 1
   }
-}
-
-fn last_place(numbers: [Number]) -> Int? {
-  numbers.filter_map(number => if number.digits == 0 { none } else { number.exponent }).min()
 }
 
 // Returns none if the total would be too large.

@@ -16,10 +16,13 @@ data Options {
   after: cli.File,
   pairs: Bool,               // lines are ID VALUE, and each id was measured both before and after
   clusters: Bool,            // lines are ID VALUE, and values with the same id stay together
+  average: Bool,             // count each id's values in a file as one value, their mean
   alpha: Alpha = 0.05,       // call the groups different if the p-value is below this
   budget: Budget = 100_000,  // run at most this many trials of each kind
   seed: u64 = 1,             // the same seed gives the same report
-} where not (pairs and clusters), "give either --pairs or --clusters"
+}
+  where not (pairs and clusters), "give either --pairs or --clusters",
+    pairs or clusters or not average, "--average needs --pairs or --clusters"
 
 Options is cli.Cli { before as "BEFORE", after as "AFTER" }
 
@@ -55,7 +58,9 @@ fn read_study(options: Options) -> Study {
   layout = options.layout()
   before = read_sample(options.before.path(), options.before.text(), layout)
   after = read_sample(options.after.path(), options.after.text(), layout)
-  Study.new(before, after) catch e { fail Failure { exit_code: bad_data, message: "{e}" } }
+  Study(before, after, is_averaged: options.average) catch e {
+    fail Failure { exit_code: bad_data, message: "{e}" }
+  }
 }
 
 fn run(options: Options) {

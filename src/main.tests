@@ -144,7 +144,7 @@ test "a pair needs both of its sides, with as many values on each" with scenario
   (after, message) = each(
     ("x 1", "pair y isn't in the after file"),
     ("x 1\ny 2\nz 3", "pair z isn't in the before file"),
-    ("y 1\nx 2\ny 3", "pair y has more values in one file than in the other"),
+    ("y 1\nx 2\ny 3", "pair y has more values in one file: try --average"),
   )
   expect resample("x 1\ny 2", after, "--pairs") == refusal(message)
 }
@@ -152,4 +152,27 @@ test "a pair needs both of its sides, with as many values on each" with scenario
 test "--pairs and --clusters don't go together" with scenarios {
   result = resample("x 1", "x 2", "--pairs --clusters")
   expect result.exit_code == 2 and result.stderr.contains("give either --pairs or --clusters")
+}
+
+test "--average gives the report that the means themselves would" with scenarios {
+  layout = each("--pairs", "--clusters")
+  (x, y, z) = if layout == "--pairs" { ("a", "b", "c") } else { ("x", "y", "z") }
+  averaged = resample(
+    "a 1\na 2\nb 7\nc 1\nc 1\nc 1\nc 2\n",
+    "{z} 4\n{x} 3\n{y} 9\n{y} 8\n",
+    "{layout} --average",
+  )
+  by_hand = resample("a 1.5\nb 7\nc 1.25\n", "{z} 4\n{x} 3\n{y} 8.5\n", layout)
+  expect averaged.stdout.starts_with("Before: 3 averages in 3 ")
+  expect averaged.stdout.replace("averages", "values") == by_hand.stdout
+}
+
+test "an average that has to be rounded is reported" with scenarios {
+  expect resample("a 1\na 1\na 0\n", "b 1\n", "--clusters --average").stdout
+    .contains("Note: Values were rounded to the nearest 1e-17.\n")
+}
+
+test "--average needs ids" with scenarios {
+  result = resample("1", "2", "--average")
+  expect result.exit_code == 2 and result.stderr.contains("--average needs --pairs or --clusters")
 }

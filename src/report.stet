@@ -3,7 +3,6 @@ import unicode
 import ./analysis { Analysis, Settings }
 import ./digits
 import ./reweight { Estimate, NoInterval }
-import ./sample { Layout }
 import ./study { Group, Study }
 import ./verdict { Outcome, Verdict }
 
@@ -21,18 +20,15 @@ pub fn describe(study: Study, settings: Settings, analysis: Analysis) -> Text {
 
 fn describe_groups(study: Study) -> Text {
   """
-    Before: {describe_group(study.before, study.layout)}
-    After:  {describe_group(study.after, study.layout)}
+    Before: {describe_group(study, study.before)}
+    After:  {describe_group(study, study.after)}
     """
 }
 
-fn describe_group(group: Group, layout: Layout) -> Text {
-  values = counted(group.size(), "value")
-  if layout is :independent {
-    values
-  } else {
-    "{values} in {counted(group.sums.size, layout.unit)}"
-  }
+fn describe_group(study: Study, group: Group) -> Text {
+  values = counted(group.size(), if study.is_averaged { "average" } else { "value" })
+  if study.layout is :independent { return values }
+  "{values} in {counted(group.sums.size, study.layout.unit)}"
 }
 
 fn describe_estimates(study: Study, settings: Settings, analysis: Analysis) -> Text {

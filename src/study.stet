@@ -19,6 +19,7 @@ pub type Study {
   pub readonly after: Group,
   pub readonly exponent: Int,
   pub readonly is_rounded: Bool,
+  pub readonly is_averaged: Bool,
 } where layout is not :pairs or before.sizes == after.sizes
 
 pub type Side = before | after
@@ -35,21 +36,29 @@ BadStudy is Shown {
       :empty(side) => "the {side.name} file has no values"
       :cluster_in_both(id) => "cluster {id} is in both files: rename one, or use --pairs"
       :unpaired(id, side) => "pair {id} isn't in the {side.name} file"
-      :uneven_pair(id) => "pair {id} has more values in one file than in the other"
+      :uneven_pair(id) => "pair {id} has more values in one file: try --average"
     }
   }
 }
 
-pub fn Study.new(before: Sample, after: Sample) -> Study {
+// With `is_averaged`, the values that share an id in a file are replaced by one, their mean.
+pub fn Study.new(before: Sample, after: Sample, is_averaged: Bool = false) -> Study {
   require before.layout == after.layout
 
   if before.numbers.is_empty() { fail BadStudy.empty(:before) }
   if after.numbers.is_empty() { fail BadStudy.empty(:after) }
   if before.layout is :clusters { check_apart(before, after) }
 
-  scaled = decimal.scale(before.numbers + after.numbers)
-  before_group = group_of(before, scaled.values[..before.numbers.size])
+  scaled = decimal.scale(before.numbers + after.numbers, with_spare_places: is_averaged)
+  var before_group = group_of(before, scaled.values[..before.numbers.size])
   var after_group = group_of(after, scaled.values[before.numbers.size..])
+  var is_rounded = scaled.is_rounded
+  if is_averaged {
+    is_rounded =
+      is_rounded or not (before_group.has_whole_means() and after_group.has_whole_means())
+    (before_group, after_group) = (before_group.averaged(), after_group.averaged())
+  }
+
   if before.layout is :pairs {
     after_group = after_group.reordered(find_partners(before, after))
     for id, at in before.ids {
@@ -64,7 +73,8 @@ pub fn Study.new(before: Sample, after: Sample) -> Study {
     before: before_group,
     after: after_group,
     exponent: scaled.exponent,
-    is_rounded: scaled.is_rounded,
+    is_rounded,
+    is_averaged,
   }
 }
 
@@ -82,6 +92,18 @@ fn find_partners(before: Sample, after: Sample) -> List<Size> {
   }
 
   before.ids.map((id, _) => after.ids.get(id) else fail BadStudy.unpaired(id.utf8_lossy(), :after))
+}
+
+fn Group.has_whole_means(self) -> Bool {
+  every at in 0..@sums.size { @sums[at] % @sizes[at] == 0 }
+}
+
+fn Group.averaged(self) -> Group {
+  means = List.filled_by(@sums.size, at => {
+    Int(i128(@sums[at]).div_round(@sizes[at], :half_even) else panic("a cluster isn't empty"))
+  })
+
+  Group { sums: means, sizes: List.filled(means.size, 1) }
 }
 
 fn Group.reordered(self, order: [Size]) -> Group {
