@@ -6,7 +6,13 @@ import ./verdict { Alpha, Budget, Outcome }
 
 pub data Settings { seed: u64, alpha: Alpha, budget: Budget }
 
-pub data Analysis { outcome: Outcome, reweightings: Int, estimates: List<Estimate> }
+pub data Analysis {
+  outcome: Outcome,
+  least_p_value: F64,
+  stuck_clusters: Int,
+  reweightings: Int,
+  estimates: List<Estimate>,
+}
 
 pub fn analyze(study: Study, settings: Settings) -> Analysis {
   relabeler = Relabeler(study)
@@ -16,5 +22,11 @@ pub fn analyze(study: Study, settings: Settings) -> Analysis {
 
   reweightings = reweight.trials_for(settings.alpha, settings.budget)
   estimates = reweight.estimate(study, settings.seed, settings.alpha, reweightings)
-  Analysis { outcome, reweightings, estimates }
+  Analysis {
+    outcome,
+    least_p_value: relabeler.least_p_value(),
+    stuck_clusters: relabeler.count_stuck(),
+    reweightings,
+    estimates,
+  }
 }

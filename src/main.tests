@@ -176,3 +176,15 @@ test "--average needs ids" with scenarios {
   result = resample("1", "2", "--average")
   expect result.exit_code == 2 and result.stderr.contains("--average needs --pairs or --clusters")
 }
+
+test "the report says when no values could have shown a difference" with scenarios {
+  expect resample("1\n2\n3\n", "101\n102\n103\n").stdout.contains(
+    "Note: There are so few ways to relabel these groups that p can't settle below 0.100."
+  )
+}
+
+test "the report counts the clusters that had none to trade with" with scenarios {
+  (before, after) = ("a 1\nb 2\nb 3\n", "x 4\ny 5\ny 6\ny 7\n")
+  expect resample(before, after, "--clusters").stdout.contains("Note: 2 clusters never moved")
+  expect not resample(before, after, "--clusters --average").stdout.contains("never moved")
+}

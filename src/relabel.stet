@@ -46,6 +46,33 @@ fn pools_by_size(study: Study) -> List<Pool> {
   sums.map((size, values) => Pool { values, quota: quotas.get(size) else 0 })
 }
 
+// No values could give this study a lower p-value. The measured labeling is always extreme, and so
+// is its mirror image, if the groups can trade all their values.
+pub fn Relabeler.least_p_value(self) -> F64 {
+  match @moves {
+    :swap(gains) => F64(2).ldexp(-gains.size)
+    :deal(pools) => {
+      has_mirror = pools.all(pool => 2 * pool.quota == pool.values.size)
+      var least = if has_mirror { 2.0 } else { 1.0 }
+      for pool in pools { least /= count_subsets(pool.values.size, pool.quota) }
+      least
+    }
+  }
+}
+
+// It's an infinity if there are too many for an F64.
+fn count_subsets(size: Size, quota: Size) -> F64 {
+  var subsets = 1.0
+  for picked in 1..=quota { subsets = subsets * F64(size - quota + picked) / F64(picked) }
+  subsets
+}
+
+// The clusters that never change groups, because the other group has none of their size.
+pub fn Relabeler.count_stuck(self) -> Int {
+  :deal(pools) = @moves else return 0
+  pools.sum(pool => if 0 < pool.quota < pool.values.size { 0 } else { pool.values.size })
+}
+
 // Enough parts to keep a large machine's cores busy. The count doesn't depend on it.
 const parts = 128
 

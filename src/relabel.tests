@@ -103,3 +103,13 @@ test "the share of extreme trials is near the exact p-value" {
   // Of the 20 ways to split these, only this one and its mirror image are as far apart.
   expect 1870 < extreme_of(study_of([1, 2, 3], [4, 5, 6]), 20_000) < 2130
 }
+
+test "the least p-value counts the relabelings, and their mirror images" {
+  expect Relabeler(study_of([1, 2, 3], [4, 5, 6])).least_p_value() == 0.1
+  expect Relabeler(study_of([1], List.filled(19, 2))).least_p_value() == 0.05
+  expect Relabeler(study_of(List.filled(900, 1), List.filled(900, 2))).least_p_value() == 0.0
+
+  groups = plain.Groups { before: [[1], [2, 3], [4]], after: [[5], [6, 7], [8]] }
+  expect Relabeler(paired_study(groups)).least_p_value() == 2.0 / 8.0
+  expect Relabeler(clustered_study(groups)).least_p_value().is_near(2.0 / 12.0, 1e-12)
+}

@@ -74,6 +74,16 @@ table explain(reason: NoInterval) -> Str {
 
 fn list_notes(study: Study, settings: Settings, analysis: Analysis) -> List<Text> {
   var notes = List<Text>()
+  if analysis.least_p_value >= settings.alpha {
+    least = digits.show(analysis.least_p_value, 3)
+    notes.push("There are so few ways to relabel these groups that p can't settle below {least}.")
+  }
+
+  if analysis.stuck_clusters > 0 {
+    stuck = counted(analysis.stuck_clusters, "cluster")
+    notes.push("{stuck} never moved, having none of the same size to trade with. Try --average.")
+  }
+
   if study.is_rounded {
     notes.push("Values were rounded to the nearest 1e{study.exponent}.")
   }
