@@ -56,9 +56,14 @@ fn parse_mantissa(text: [u8]) -> Number {
 // Each value stands for value × 10^exponent.
 pub data Scaled { values: List<Int>, exponent: Int, is_rounded: Bool }
 
+spec fn magnitude(values: [Int]) -> Int { values.sum(value => max(value, -value)) }
+
 // Uses the numbers' own last place if their total then fits, or else the finest place that does.
 // A caller that will divide the values can ask for as many spare places as fit.
 pub fn scale(numbers: [Number], with_spare_places: Bool = false) -> Scaled {
+  claim result.values.size == numbers.size
+  claim magnitude(result.values) <= max_total
+
   last_places =
     numbers.filter_map(number => if number.digits == 0 { none } else { number.exponent })
   finest_possible = (last_places.max() else 0) - total_digits
@@ -72,8 +77,14 @@ pub fn scale(numbers: [Number], with_spare_places: Bool = false) -> Scaled {
 
 // Returns none if the total would be too large.
 fn scale_to(numbers: [Number], exponent: Int) -> Scaled? {
+  claim if result is some(scaled) {
+    scaled.values.size == numbers.size and magnitude(scaled.values) <= max_total
+  }
+
   var values = List<Int>(), total = 0, is_rounded = false
-  for number in numbers {
+  for at, number in numbers {
+    invariant values.size == at and total == magnitude(values) <= max_total
+
     value = try number.in_units_of(exponent)
     if value.abs() > max_total - total { return none }
     total += Int(value.abs())

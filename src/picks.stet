@@ -23,7 +23,15 @@ pub simd fn sum_picks(pools: [Pool], batch: Batch) -> [Int; lanes] {
 // `left` is the same in every lane, and is kept as a row so that it stays in a vector register.
 data Picks { left: [u64; lanes], wanted: [Int; lanes], sums: [Int; lanes] }
 
+// With this many values to come, no lane has taken too many, or can no longer take enough.
+spec fn Picks.can_finish(self, left: Int) -> Bool {
+  every lane in 0..lanes { @left[lane] == left and 0 <= @wanted[lane] <= left }
+}
+
 inline fn pick_from(pool: Pool, edit streams: Streams) -> Picks {
+  // Whatever its random numbers, a lane ends with its quota exactly filled.
+  claim every lane in 0..lanes { result.wanted[lane] == 0 }
+
   values = pool.values
   var picks = Picks {
     left: [u64(values.size); lanes],
@@ -34,6 +42,8 @@ inline fn pick_from(pool: Pool, edit streams: Streams) -> Picks {
   // A random word serves two values, with its low half and then its high half.
   var at: Size = 0
   while at + 2 <= values.size {
+    invariant at <= values.size and picks.can_finish(values.size - at)
+
     var words = streams.next()
     picks.offer(values[at], words)
     for lane in 0..lanes { words[lane] >>= 32 }
@@ -48,6 +58,15 @@ inline fn pick_from(pool: Pool, edit streams: Streams) -> Picks {
 // Each lane draws a place below `left` from its word's low half, and takes the value if that's one
 // of the first `wanted` places.
 inline fn Picks.offer(edit self, value: Int, words: [u64; lanes]) {
+  proved require 0 < @left[0] < 1 << 32 and @can_finish(@left[0])
+  claim @can_finish(old @left[0] - 1)
+
+  // A lane takes the whole value and counts it, or does neither.
+  claim every lane in 0..lanes {
+    (@wanted[lane] == old @wanted[lane] - 1 and @sums[lane] == old @sums[lane] +% value)
+      or (@wanted[lane] == old @wanted[lane] and @sums[lane] == old @sums[lane])
+  }
+
   for lane in 0..lanes {
     // With both factors masked, this is a single 32-bit multiplication.
     place = Int(((words[lane] & 0xffff_ffff) * (@left[lane] & 0xffff_ffff)) >> 32)

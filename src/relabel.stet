@@ -101,7 +101,21 @@ fn Relabeler.after_sums(self, batch: Batch) -> [Int; lanes] {
   }
 }
 
-fn Totals.is_extreme(self, after_sum: Int) -> Bool { @gap(after_sum) >= @gap(@after_sum) }
+fn Totals.is_extreme(self, after_sum: Int) -> Bool {
+  claim result == (@means_apart(after_sum) >= @means_apart(@after_sum))
+
+  // The measured labeling and its equals are never overlooked.
+  claim if after_sum == @after_sum { result }
+
+  @gap(after_sum) >= @gap(@after_sum)
+}
+
+// |after_sum / after_size - before_sum / before_size|, multiplied by both sizes.
+spec fn Totals.means_apart(self, after_sum: Int) -> Int {
+  before_sum = @both_sum - after_sum
+  difference = after_sum * @before_size - before_sum * @after_size
+  max(difference, -difference)
+}
 
 // The distance between the two means, times both sizes. That's a whole number, so ties are exact.
 fn Totals.gap(self, after_sum: Int) -> i128 {

@@ -17,6 +17,14 @@ pub data Outcome { verdict: Verdict, tally: Tally }
 
 // `count_extreme(first, end)` runs the trials in first..end. Each round doubles their number.
 pub fn decide(alpha: Alpha, budget: Budget, count_extreme: fn(Int, Int) -> Int) -> Outcome {
+  claim 1 <= result.tally.trials <= budget
+  claim (result.verdict is :undecided) == not result.tally.is_settled(alpha)
+  claim if result.verdict is :undecided { result.tally.trials == budget }
+
+  // Nobody is told of a difference that chance often matched, or the other way around.
+  claim if result.verdict is :different { result.tally.is_below(alpha) }
+  claim if result.verdict is :within_chance { not result.tally.is_below(alpha) }
+
   var tally = Tally { trials: 0, extreme: 0 }
   while tally.trials < budget {
     end = tally.trials + min(max(tally.trials, first_round), budget - tally.trials)
