@@ -1,0 +1,33 @@
+#!/bin/sh
+# Runs a million values in each group through each layout. The values are spread evenly from 100 to
+# 200, and those after are 1 higher, which is far more than chance would give.
+set -eu
+
+generate() {
+  awk -v shift="$1" -v prefix="$2" -v per_id="$3" 'BEGIN {
+    for (i = 0; i < 1000000; i++) {
+      if (per_id) printf "%s%d ", prefix, i / per_id
+      printf "%.3f\n", 100 + shift + (i * 7919 % 100000) / 1000
+    }
+  }'
+}
+
+check() {
+  "$PROGRAM" before after --budget 2000 "$@" > out
+  for pattern in '^Before: 1,000,000 values' '^after - before  *1\.00' ' 0 of 2,000 relabelings' \
+    '^Verdict: different'; do
+    grep -q "$pattern" out || { echo "expected '$pattern' with '$*', but got:"; cat out; exit 1; }
+  done
+}
+
+generate 0 '' 0 > before
+generate 1 '' 0 > after
+check
+
+generate 0 p 1 > before
+generate 1 p 1 > after
+check --pairs
+
+generate 0 b 10 > before
+generate 1 a 10 > after
+check --clusters

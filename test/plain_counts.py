@@ -1,0 +1,108 @@
+#!/usr/bin/env python3
+"""Compares the built program's counts with a plain version that uses exact fractions.
+
+Unlike the tests in src/, this runs the program as it was built, on all cores and then on one.
+"""
+import os
+import random
+import re
+import subprocess
+from fractions import Fraction
+
+MASK = 2**64 - 1
+TRIALS = 203  # This leaves the last batch of lanes partly used.
+
+
+def split_mix(key, position):
+    word = (key + position * 0x9E3779B97F4A7C15) & MASK
+    word = ((word ^ word >> 30) * 0xBF58476D1CE4E5B9) & MASK
+    word = ((word ^ word >> 27) * 0x94D049BB133111EB) & MASK
+    return word ^ word >> 31
+
+
+def random_words(seed, trial):
+    a, b, c = (split_mix(split_mix(seed, 1), 3 * trial + step) for step in (1, 2, 3))
+    counter = 1
+    while True:
+        word = (a + b + counter) & MASK
+        a, b, c = b ^ b >> 11, (c * 9) & MASK, ((c << 24 | c >> 40) + word) & MASK
+        counter += 1
+        yield word
+
+
+def deal(before, after, words):
+    dealt = ([], [])
+    for size in dict.fromkeys(map(len, before + after)):
+        pool = [cluster for cluster in before + after if len(cluster) == size]
+        wanted = sum(len(cluster) == size for cluster in after)
+        for at, cluster in enumerate(pool):
+            word = next(words) if at % 2 == 0 else word >> 32
+            is_after = word % 2**32 * (len(pool) - at) < wanted * 2**32
+            wanted -= is_after
+            dealt[is_after].append(cluster)
+    return dealt
+
+
+def swap(before, after, words):
+    swapped = []
+    for at, pair in enumerate(zip(before, after)):
+        if at % 64 == 0:
+            coins = f"{next(words):064b}"
+        swapped.append(pair[::-1] if coins[at % 64] == "1" else pair)
+    return zip(*swapped)
+
+
+def distance(before, after):
+    def mean(clusters):
+        return Fraction(sum(map(sum, clusters)), sum(map(len, clusters)))
+
+    return abs(mean(after) - mean(before))
+
+
+def write(name, clusters, layout):
+    """The clusters hold whole numbers, which are written as tenths."""
+    with open(name, "w") as file:
+        for at, cluster in enumerate(clusters):
+            label = {"": "", "--pairs": f"p{at} ", "--clusters": f"{name}{at} "}[layout]
+            file.writelines(f"{label}{value / 10}\n" for value in cluster)
+
+
+def check(layout, count, rng):
+    def clusters(sizes):
+        return [[rng.randint(-3, 9) for _ in range(size)] for size in sizes]
+
+    def sizes(count):
+        return [rng.randint(1, 3) if layout else 1 for _ in range(count)]
+
+    before = clusters(sizes(count))
+    after = clusters(map(len, before) if layout == "--pairs" else sizes(rng.randint(1, 2 * count)))
+    write("before", before, layout)
+    write("after", after, layout)
+
+    seed = rng.getrandbits(64)
+    relabel = swap if layout == "--pairs" else deal
+    expected = sum(
+        distance(*relabel(before, after, random_words(seed, trial))) >= distance(before, after)
+        for trial in range(TRIALS)
+    )
+
+    options = f"before after {layout} --seed {seed} --budget {TRIALS}".split()
+    report = subprocess.check_output([os.environ["PROGRAM"], *options], text=True)
+    found = re.search(rf"extreme in (\d+) of {TRIALS} ", report)
+    assert found and int(found[1]) == expected, f"{options}: expected {expected}, but got\n{report}"
+    return report
+
+
+def check_all():
+    rng = random.Random(1)
+    return [
+        check(layout, count, rng)
+        for layout in ("", "--clusters", "--pairs")
+        for count in (1, 2, 3, 8, 63, 64, 65, 300)
+    ]
+
+
+on_all_cores = check_all()
+if hasattr(os, "sched_setaffinity"):
+    os.sched_setaffinity(0, {min(os.sched_getaffinity(0))})
+    assert check_all() == on_all_cores, "the reports depend on the number of cores"
