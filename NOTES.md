@@ -16,3 +16,22 @@
    overspent.
 5. A relabeling that ties with what I measured counts as extreme, so ties can't fake a difference.
 6. None of my values is dropped, misread or rounded without my being told.
+
+## Other rules
+- Values are exact while their magnitudes add up to at most 10^18 units of the last decimal place
+  that any of them uses. Otherwise all are rounded, half to even, to the finest place where they do,
+  and the report says so. So it does when `--average` has to round a mean.
+- A value is a decimal number in the range of a 64-bit float. `nan`, `inf`, units and a header line
+  are refused. Ids are compared byte for byte, and hold no space, tab or comma.
+- A mean is over values, so a larger cluster weighs more, unless `--average` is given.
+- The order of the lines is part of the input: another order gives other trials for the same seed.
+- The verdict is looked at after 2,000 relabelings, after each doubling, and when the budget ends.
+  The printed p is (extreme + 1) / (trials + 1).
+- There are 500 / alpha reweightings, but no more than the budget or a million. One that keeps
+  nothing of a group is counted, but left out of the percentiles.
+- There are no intervals if a group has one value, pair or cluster, or if fewer than five trials
+  would fall beyond each end. The ratio has none if the mean before reaches 0 in more trials than
+  would fall beyond one end.
+- The report has a note if there are too few relabelings for p to be below alpha, if some clusters
+  had none to trade with, or if a group is too small for the intervals' level (under six, at 95%).
+- Without `--pairs`, the two groups together hold fewer than 2^32 values, or clusters of one size.
