@@ -1,5 +1,4 @@
 // Counts the random relabelings whose means are at least as far apart as the measured ones.
-import arrays
 import parallel
 import ./coins
 import ./picks { Pool }
@@ -97,7 +96,11 @@ pub fn Relabeler.count_extreme(self, seed: u64, first: Int, end: Int) -> Int {
 fn Relabeler.after_sums(self, batch: Batch) -> [Int; lanes] {
   match @moves {
     :deal(pools) => picks.sum_picks(pools, batch)
-    :swap(gains) => arrays.map(coins.sum_heads(gains, batch), gain => @totals.after_sum + gain)
+    :swap(gains) => {
+      var sums = coins.sum_heads(gains, batch)
+      for edit sum in sums { sum += @totals.after_sum }
+      sums
+    }
   }
 }
 

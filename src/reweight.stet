@@ -5,7 +5,6 @@
 // that hold up better in small groups (Hartigan 1969, "Using subsample values as typical values").
 // The 2 cancels out of a mean, so a trial just takes the mean of the values that it kept.
 // A cluster's values share one coin, and so do a pair's two sides.
-import arrays
 import parallel
 import sorted/numbers
 import ./coins
@@ -116,7 +115,11 @@ fn Walk.new(group: Group) -> Walk {
 fn Walk.weigh(self, batch: Batch) -> [Mean; lanes] {
   sums = coins.sum_heads(@sums, batch)
   sizes = match @sizes {
-    :same(size) => arrays.map(coins.count_heads(@sums.size, batch), heads => heads * size)
+    :same(size) => {
+      var counts = coins.count_heads(@sums.size, batch)
+      for edit count in counts { count *= size }
+      counts
+    }
     :varied(sizes_by_cluster) => coins.sum_heads(sizes_by_cluster, batch)
   }
 
