@@ -34,5 +34,10 @@ expect_text err 'words:1: expected a number'
 expect_exit 2 "$PROGRAM" before missing
 expect_text err 'no such file or folder'
 
+if [ -e /dev/full ]; then
+  expect_exit 3 sh -c '"$PROGRAM" before after > /dev/full'
+  expect_text err 'the report is incomplete'
+fi
+
 expect_exit 0 "$PROGRAM" --help
 expect_text out usage
