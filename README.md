@@ -49,10 +49,12 @@ option or a file that can't be read, and 3 if the report couldn't be written.
 A relabeling is extreme if its means are at least as far apart as yours, in either direction. The
 p-value is the share that are. Trials double until the verdict is one of these:
 
-- **different:** p is below alpha. More trials have at most a 1 in 1,000 chance of changing that.
-- **within chance:** p is above alpha, just as surely. That doesn't show that the groups are alike,
-  and the interval says how large a difference could still be there.
+- **different:** p has settled below alpha.
+- **within chance:** p has settled above alpha. That doesn't show that the groups are alike, and the
+  interval says how large a difference could still be there.
 - **undecided:** the budget ran out first. A larger one helps, unless p is alpha itself.
+
+At most 1 run in 1,000 settles on a verdict that endless trials wouldn't give.
 
 The intervals are percentiles of the double-or-nothing bootstrap, which gives each value, pair or
 cluster a weight of 0 or 2. Like a t interval, they run narrow for a small and skewed group: with ten
