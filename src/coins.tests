@@ -1,17 +1,46 @@
 import ./plain
 
-test "each lane keeps the values that the plain version keeps" (seed: u64, first: u32, size: u8) {
-  values = List.filled_by(size, at => (at * at * 7919 % 1001 - 500) * 1_000_000_000_007)
-  batch = Batch { seed, purpose: :weigh_before, first_trial: first }
-  (sums, counts) = (sum_heads(values, batch), count_heads(size, batch))
-  for lane in 0..lanes {
-    kept = plain.keep_heads(values, seed, 2, Int(first) + lane)
-    expect sums[lane] == kept.sum() and counts[lane] == kept.size
+fn expect_plain_heads(series: [List<Int>; 2], seed: u64, first: Int, count: Size) {
+  trials = Trials { seed, purpose: :weigh_before, first, count }
+  heads = toss<2>(trials, series[0].size, (which, start, edit values) => {
+    values.copy_from(series[which][start..start + values.size])
+  })
+
+  expect heads.size == count
+  for trial in 0..count {
+    for which, values in series {
+      kept = plain.keep_heads(values, seed, 2, first + trial)
+      expect heads[trial].sums[which] == kept.sum() and heads[trial].count == kept.size
+    }
   }
 }
 
-test "counting agrees with summing at the edges of a word" {
-  size: Size = each(0, 1, 63, 64, 65, 128, 129)
-  batch = Batch { seed: 1, purpose: :weigh_after, first_trial: 0 }
-  expect count_heads(size, batch) == sum_heads(List.filled(size, 1), batch)
+fn scattered(size: Size, factor: Int) -> List<Int> {
+  List.filled_by(size, at => (at * at * 7919 % 1001 - 500) * factor)
+}
+
+test "each lane keeps the values that the plain version keeps" (seed: u64, first: u32, size: u8) {
+  expect_plain_heads([scattered(size, 1), scattered(size, 1_000_000_000_007)], seed, first, row)
+}
+
+test "counting agrees with summing at the edges of a word, a tile and a slab" {
+  size: Size =
+    each(0, 1, 63, 64, 65, 128, 129, tile_size - 1, tile_size, tile_size + 1, slab_size + 1)
+  expect_plain_heads([scattered(size, 47), List.filled(size, 1)], 1, 0, 2)
+}
+
+test "a few large values of any width are kept whole" (values: List<i32>, at: u8, width: u8) {
+  var with_outliers = values.map(value => Int(value % 20_000))
+  with_outliers.insert(Int(at) % (values.size + 1), 1 << (width % 60))
+  with_outliers.push(1 - (1 << (width % 60)))
+  expect_plain_heads([with_outliers, with_outliers.map(value => -value)], 1, 0, row)
+}
+
+test "so it is for any number of trials" {
+  expect_plain_heads(
+    [scattered(70, 1), scattered(70, 99)],
+    1,
+    5,
+    each(0, 1, row + 1, row * rows_per_task + 1),
+  )
 }

@@ -2,7 +2,7 @@
 //
 // It's selection sampling (Knuth's Algorithm S). A lane takes each value with the probability
 // wanted / left, so it needs no shuffle and no memory, and all lanes read the same value at once.
-import ./streams { Batch, Streams, lanes }
+import ./streams { Streams, Trials, lanes }
 
 // Values that may trade places, and how many of them a trial picks. A draw has 32 bits, which
 // limits how many it can choose among.
@@ -10,10 +10,11 @@ pub data Pool { values: List<Int>, quota: Size } where quota <= values.size < 1 
 
 // Returns each lane's sum of the values that it picked from all the pools. The additions aren't
 // checked, so the values' magnitudes have to add up to an Int.
-pub simd fn sum_picks(pools: [Pool], batch: Batch) -> [Int; lanes] {
-  var streams = Streams(batch), sums = [0; lanes]
+pub simd fn sum_picks(pools: [Pool], trials: Trials) -> [Int; lanes] {
+  var streams = Streams(trials), sums = [0; lanes], counter: u64 = 1
   for pool in pools {
-    picks = pick_from(pool, edit streams)
+    picks = pick_from(pool, counter, edit streams)
+    counter += u64(pool.values.size.ceil_div(2))
     for lane in 0..lanes { sums[lane] +%= picks.sums[lane] }
   }
 
@@ -28,9 +29,9 @@ spec fn Picks.can_finish(self, left: Int) -> Bool {
   every lane in 0..lanes { @left[lane] == left and 0 <= @wanted[lane] <= left }
 }
 
-inline fn pick_from(pool: Pool, edit streams: Streams) -> Picks {
+inline fn pick_from(pool: Pool, counter: u64, edit streams: Streams) -> Picks {
   // Whatever its random numbers, a lane ends with its quota exactly filled.
-  claim every lane in 0..lanes { result.wanted[lane] == 0 }
+  tested claim every lane in 0..lanes { result.wanted[lane] == 0 }
 
   values = pool.values
   var picks = Picks {
@@ -44,14 +45,17 @@ inline fn pick_from(pool: Pool, edit streams: Streams) -> Picks {
   while at + 2 <= values.size {
     invariant at <= values.size and picks.can_finish(values.size - at)
 
-    var words = streams.next()
+    var words = streams.next(counter +% u64(at / 2))
     picks.offer(values[at], words)
     for lane in 0..lanes { words[lane] >>= 32 }
     picks.offer(values[at + 1], words)
     at += 2
   }
 
-  if at < values.size { picks.offer(values[at], streams.next()) }
+  if at < values.size {
+    picks.offer(values[at], streams.next(counter +% u64(at / 2)))
+  }
+
   picks
 }
 
@@ -59,10 +63,10 @@ inline fn pick_from(pool: Pool, edit streams: Streams) -> Picks {
 // of the first `wanted` places.
 inline fn Picks.offer(edit self, value: Int, words: [u64; lanes]) {
   proved require 0 < @left[0] < 1 << 32 and @can_finish(@left[0])
-  claim @can_finish(old @left[0] - 1)
+  tested claim @can_finish(old @left[0] - 1)
 
   // A lane takes the whole value and counts it, or does neither.
-  claim every lane in 0..lanes {
+  tested claim every lane in 0..lanes {
     (@wanted[lane] == old @wanted[lane] - 1 and @sums[lane] == old @sums[lane] +% value)
       or (@wanted[lane] == old @wanted[lane] and @sums[lane] == old @sums[lane])
   }

@@ -11,7 +11,7 @@ test "every lane picks exactly its quota from each pool" (seed: u64, shapes: [(P
     pools.push(pool_of_bits(20 * at, size, Int(quota) % (size + 1)))
   }
 
-  for picked in sum_picks(pools, Batch { seed, purpose: :relabel, first_trial: 0 }) {
+  for picked in sum_picks(pools, Trials { seed, purpose: :relabel, first: 0, count: lanes }) {
     for pool in pools {
       expect pool.values.count(bit => (picked & bit) != 0) == pool.quota
     }
@@ -21,8 +21,8 @@ test "every lane picks exactly its quota from each pool" (seed: u64, shapes: [(P
 test "every subset is about as likely as any other" {
   pools = [pool_of_bits(0, 7, 3)]
   var counts = Map<Int, Int>()
-  for first_trial in 0..35_000 by lanes {
-    for picked in sum_picks(pools, Batch { seed: 1, purpose: :relabel, first_trial }) {
+  for first in 0..35_000 by lanes {
+    for picked in sum_picks(pools, Trials { seed: 1, purpose: :relabel, first, count: lanes }) {
       counts.increment(picked)
     }
   }

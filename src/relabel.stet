@@ -2,7 +2,7 @@
 import parallel
 import ./coins
 import ./picks { Pool }
-import ./streams { Batch, lanes }
+import ./streams { Trials, lanes }
 import ./study { Study }
 
 // The totals that no relabeling changes, and the measured sum of the after group.
@@ -72,34 +72,44 @@ pub fn Relabeler.count_stuck(self) -> Int {
   pools.sum(pool => if 0 < pool.quota < pool.values.size { 0 } else { pool.values.size })
 }
 
-// Enough parts to keep a large machine's cores busy. The count doesn't depend on it.
-const parts = 128
+// Each trial in progress takes a little memory, so a long round is run this many at a time.
+const trials_at_once = 8192
 
 // Runs the trials from `first` up to, but not including, `end`.
 pub fn Relabeler.count_extreme(self, seed: u64, first: Int, end: Int) -> Int {
   require 0 <= first <= end
 
-  parallel.fold(
-    (end - first).ceil_div(lanes),
-    parts,
-    0,
-    (edit count, index) => {
-      first_trial = first + index * lanes
-      sums = @after_sums(Batch { seed, purpose: :relabel, first_trial })
-      count += sums.first_items(end - first_trial).count(sum => @totals.is_extreme(sum))
-    },
-    (edit count, take part) => { count += part },
-  )
+  var count = 0
+  for start in first..end by trials_at_once {
+    trials = Trials {
+      seed,
+      purpose: :relabel,
+      first: start,
+      count: min(trials_at_once, end - start),
+    }
+
+    count += @after_sums(trials).count(sum => @totals.is_extreme(sum))
+  }
+
+  count
 }
 
-// Returns the sum of the values that each lane labels "after".
-fn Relabeler.after_sums(self, batch: Batch) -> [Int; lanes] {
+// Returns the sum of the values that each trial labels "after".
+fn Relabeler.after_sums(self, trials: Trials) -> List<Int> {
   match @moves {
-    :deal(pools) => picks.sum_picks(pools, batch)
+    :deal(pools) => {
+      batches = parallel.filled_by(trials.count.ceil_div(lanes), at => {
+        picks.sum_picks(pools, Trials { ..trials, first: trials.first + at * lanes })
+      })
+
+      List.filled_by(trials.count, at => batches[at / lanes][at % lanes])
+    }
     :swap(gains) => {
-      var sums = coins.sum_heads(gains, batch)
-      for edit sum in sums { sum += @totals.after_sum }
-      sums
+      heads = coins.toss<1>(trials, gains.size, (_, start, edit values) => {
+        values.copy_from(gains[start..start + values.size])
+      })
+
+      heads.map(swapped => @totals.after_sum + swapped.sums[0])
     }
   }
 }

@@ -74,9 +74,9 @@ test "a relabeling keeps both groups' sizes, and splits no cluster" (
   seed: u64,
 ) {
   groups = plain.Groups { before: clusters_of_bits(0, before), after: clusters_of_bits(27, after) }
-  batch = Batch { seed, purpose: :relabel, first_trial: 0 }
+  trials = Trials { seed, purpose: :relabel, first: 0, count: lanes }
   clusters = (groups.before + groups.after).map(cluster => cluster.sum())
-  for labels in Relabeler(clustered_study(groups)).after_sums(batch) {
+  for labels in Relabeler(clustered_study(groups)).after_sums(trials) {
     expect labels.count_ones() == after.sum(cluster => cluster.size)
     expect clusters.count(bits => (labels & bits) == bits) == after.size
     expect clusters.count(bits => (labels & bits) == 0) == before.size
@@ -85,8 +85,8 @@ test "a relabeling keeps both groups' sizes, and splits no cluster" (
 
 test "a relabeling puts one whole side of each pair in each group" (shapes: Clusters, seed: u64) {
   groups = plain.Groups { before: clusters_of_bits(0, shapes), after: clusters_of_bits(27, shapes) }
-  batch = Batch { seed, purpose: :relabel, first_trial: 0 }
-  for labels in Relabeler(paired_study(groups)).after_sums(batch) {
+  trials = Trials { seed, purpose: :relabel, first: 0, count: lanes }
+  for labels in Relabeler(paired_study(groups)).after_sums(trials) {
     for at in 0..shapes.size {
       (before, after) = (groups.before[at].sum(), groups.after[at].sum())
       expect [before, after].has(labels & (before | after))

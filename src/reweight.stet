@@ -5,10 +5,9 @@
 // that hold up better in small groups (Hartigan 1969, "Using subsample values as typical values").
 // The 2 cancels out of a mean, so a trial just takes the mean of the values that it kept.
 // A cluster's values share one coin, and so do a pair's two sides.
-import parallel
 import sorted/numbers
-import ./coins
-import ./streams { Batch, Purpose, lanes }
+import ./coins { Heads }
+import ./streams { Trials }
 import ./study { Group, Study }
 import ./verdict { Alpha, Budget }
 
@@ -80,52 +79,50 @@ fn Means.value(self, quantity: Quantity) -> F64? {
 }
 
 // A trial that keeps nothing of a group has no mean, and is left out.
-fn reweight(study: Study, seed: u64, trials: Size) -> List<Means> {
-  (before_walk, after_walk) = (Walk(study.before), Walk(study.after))
-  after_purpose: Purpose = if study.layout is :pairs { :weigh_before } else { :weigh_after }
-  batches = parallel.filled_by(trials.ceil_div(lanes), index => {
-    first_trial = index * lanes
-    (
-      before_walk.weigh(Batch { seed, purpose: :weigh_before, first_trial }),
-      after_walk.weigh(Batch { seed, purpose: after_purpose, first_trial }),
-    )
-  })
-
-  var kept = List<Means>()
-  for trial in 0..trials {
-    (before, after) = batches[trial / lanes]
-    means = Means { before: before[trial % lanes], after: after[trial % lanes] }
-    if means.before.size > 0 and means.after.size > 0 { kept.push(means) }
+fn reweight(study: Study, seed: u64, count: Size) -> List<Means> {
+  trials = Trials { seed, purpose: :weigh_before, first: 0, count }
+  var means = if study.layout is :pairs {
+    weigh_pairs(study, trials)
+  } else {
+    before = weigh_group(study.before, trials)
+    after = weigh_group(study.after, Trials { ..trials, purpose: :weigh_after })
+    List.filled_by(count, at => Means { before: before[at], after: after[at] })
   }
 
-  kept
-}
-
-// If all clusters have one size, counting heads saves a second walk through them.
-type Sizes = same(Int) | varied(List<Int>)
-data Walk { sums: [Int], sizes: Sizes }
-
-fn Walk.new(group: Group) -> Walk {
-  first = group.sizes[0]
-  is_same = group.sizes.all(size => size == first)
-  sizes: Sizes = if is_same { :same(first) } else { :varied(group.sizes.map(size => Int(size))) }
-  Walk { sums: group.sums, sizes }
-}
-
-fn Walk.weigh(self, batch: Batch) -> [Mean; lanes] {
-  sums = coins.sum_heads(@sums, batch)
-  sizes = match @sizes {
-    :same(size) => {
-      var counts = coins.count_heads(@sums.size, batch)
-      for edit count in counts { count *= size }
-      counts
-    }
-    :varied(sizes_by_cluster) => coins.sum_heads(sizes_by_cluster, batch)
-  }
-
-  var means = [Mean { sum: 0, size: 0 }; lanes]
-  for lane in 0..lanes { means[lane] = Mean { sum: sums[lane], size: sizes[lane] } }
+  means.retain(trial => trial.before.size > 0 and trial.after.size > 0)
   means
+}
+
+// If all clusters have one size, counting heads saves a walk through their sizes.
+fn weigh_group(group: Group, trials: Trials) -> List<Mean> {
+  if group.common_size() is some(size) {
+    return toss([group.sums[..]], trials)
+      .map(kept => Mean { sum: kept.sums[0], size: kept.count * size })
+  }
+
+  sizes = group.sizes.map(size => Int(size))
+  toss([group.sums[..], sizes[..]], trials)
+    .map(kept => Mean { sum: kept.sums[0], size: kept.sums[1] })
+}
+
+fn weigh_pairs(study: Study, trials: Trials) -> List<Means> {
+  (before, after) = (study.before.sums[..], study.after.sums[..])
+  if study.before.common_size() is some(size) {
+    return toss([before, after], trials).map(kept => Means.of_pairs(kept.sums, kept.count * size))
+  }
+
+  sizes = study.before.sizes.map(size => Int(size))
+  toss([before, after, sizes[..]], trials).map(kept => Means.of_pairs(kept.sums, kept.sums[2]))
+}
+
+fn Means.of_pairs(sums: [Int], size: Int) -> Means {
+  Means { before: Mean { sum: sums[0], size }, after: Mean { sum: sums[1], size } }
+}
+
+fn toss<n>(series: [[Int]; n], trials: Trials) -> List<Heads<n>> {
+  coins.toss<n>(trials, series[0].size, (which, start, edit values) => {
+    values.copy_from(series[which][start..start + values.size])
+  })
 }
 
 // Leaves alpha / 2 of the trials beyond each end.

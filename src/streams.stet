@@ -14,16 +14,17 @@ pub table Purpose | salt: u64 {
   weigh_after     | 3
 }
 
-// Names the trials from first_trial to first_trial + lanes - 1.
-pub data Batch { seed: u64, purpose: Purpose, first_trial: Int } where first_trial >= 0
+// Names `count` trials in a row.
+pub data Trials { seed: u64, purpose: Purpose, first: Int, count: Size } where first >= 0
 
-pub type Streams { a: [u64; lanes], b: [u64; lanes], c: [u64; lanes], counter: u64 }
+pub type Streams { a: [u64; lanes], b: [u64; lanes], c: [u64; lanes] }
 
-pub fn Streams.new(batch: Batch) -> Streams {
-  key = split_mix(batch.seed, batch.purpose.salt)
-  var streams = Streams { a: [0; lanes], b: [0; lanes], c: [0; lanes], counter: 1 }
+// The first lane is for the trial that comes `skipped` after the first of `trials`.
+pub fn Streams.new(trials: Trials, skipped: Size = 0) -> Streams {
+  key = split_mix(trials.seed, trials.purpose.salt)
+  var streams = Streams.zeros()
   for lane in 0..lanes {
-    position = (u64(batch.first_trial) + u64(lane)) *% 3
+    position = (u64(trials.first) + u64(skipped + lane)) *% 3
     streams.a[lane] = split_mix(key, position +% 1)
     streams.b[lane] = split_mix(key, position +% 2)
     streams.c[lane] = split_mix(key, position +% 3)
@@ -32,18 +33,41 @@ pub fn Streams.new(batch: Batch) -> Streams {
   streams
 }
 
-// Returns 64 random bits for each lane.
-pub inline fn Streams.next(edit self) -> [u64; lanes] {
+pub inline fn Streams.zeros() -> Streams { Streams { a: [0; lanes], b: [0; lanes], c: [0; lanes] } }
+
+// A local that's only copied a lane at a time stays in registers. With `=`, a loop stores it in
+// every pass.
+pub inline fn Streams.copy_from(edit self, other: Streams) {
+  for lane in 0..lanes {
+    @a[lane] = other.a[lane]
+    @b[lane] = other.b[lane]
+    @c[lane] = other.c[lane]
+  }
+}
+
+// Returns 64 random bits for each lane. `counter` is 1 in the first call, 2 in the next, and so on.
+// That's the same for all trials, so a caller can work it out once for many batches.
+pub inline fn Streams.next(edit self, counter: u64) -> [u64; lanes] {
   var words = [u64(0); lanes]
   for lane in 0..lanes {
-    words[lane] = @a[lane] +% @b[lane] +% @counter
+    words[lane] = @a[lane] +% counter +% @b[lane]
     @a[lane] = @b[lane] ^ (@b[lane] >> 11)
     @b[lane] = @c[lane] +% (@c[lane] <<% 3)
     @c[lane] = @c[lane].rotate_left(24) +% words[lane]
   }
 
-  @counter +%= 1
   words
+}
+
+// Each word's low half, and then its high half. That's how a vector holds them, so it's free.
+pub inline fn halves(words: [u64; lanes]) -> [u32; 2 * lanes] {
+  var halves = [u32(0); 2 * lanes]
+  for lane in 0..lanes {
+    halves[2 * lane] = u32.wrap(words[lane])
+    halves[2 * lane + 1] = u32.wrap(words[lane] >> 32)
+  }
+
+  halves
 }
 
 // The word at this position, counting from 1, of the SplitMix64 sequence that starts from `key`.

@@ -6,17 +6,17 @@ test "SplitMix64 gives its published sequence" {
 
 test "a trial gets the same numbers in whichever lane it runs" (seed: u64, trial: u32) {
   lane = each(1..lanes)
-  var early = Streams(Batch { seed, purpose: :relabel, first_trial: trial })
-  var late = Streams(Batch { seed, purpose: :relabel, first_trial: Int(trial) + lane })
-  for _ in 0..5 { expect early.next()[lane] == late.next()[0] }
+  trials = Trials { seed, purpose: :relabel, first: trial, count: lanes }
+  var early = Streams(trials), late = Streams(Trials { ..trials, first: Int(trial) + lane })
+  for counter in u64(1)..=5 { expect early.next(counter)[lane] == late.next(counter)[0] }
 }
 
 test "nearby seeds, purposes and trials share no numbers" {
   var seen = Set<u64>()
   for seed in 0..4 {
     for purpose in Purpose.all {
-      var streams = Streams(Batch { seed: u64(seed), purpose, first_trial: 0 })
-      for _ in 0..10 { seen.extend(streams.next()) }
+      var streams = Streams(Trials { seed: u64(seed), purpose, first: 0, count: lanes })
+      for counter in u64(1)..=10 { seen.extend(streams.next(counter)) }
     }
   }
 

@@ -11,6 +11,11 @@ pub fn Group.size(self) -> Size { @sizes.sum() }
 
 pub fn Group.total(self) -> Int { @sums.sum() }
 
+// The size that all of its clusters have, if there is one.
+pub fn Group.common_size(self) -> Size? {
+  if @sizes.all(size => size == @sizes[0]) { @sizes[0] } else { none }
+}
+
 // Values are in units of 10^exponent. Their magnitudes add up to at most decimal.max_total.
 // In a study of pairs, a pair's two sides are at the same index of the two groups.
 pub type Study {
