@@ -1,82 +1,79 @@
-// The vector loop that relabels: each lane picks its own random subset of an exact size.
+// Relabels: each trial picks its own random subset of an exact size.
 //
-// It's selection sampling (Knuth's Algorithm S). A lane takes each value with the probability
+// It's selection sampling (Knuth's Algorithm S). A trial takes each value with the probability
 // wanted / left, so it needs no shuffle and no memory, and all lanes read the same value at once.
+// What's the same for all trials is worked out once, a tile of values at a time.
+import parallel
+import ./draws { Picker, Step }
 import ./streams { Streams, Trials, lanes }
 
-// Values that may trade places, and how many of them a trial picks. A draw has 32 bits, which
+// How many values may trade places, and how many of them a trial picks. A draw has 32 bits, which
 // limits how many it can choose among.
-pub data Pool { values: List<Int>, quota: Size } where quota <= values.size < 1 << 32
+pub data Pool { size: Size, quota: Size } where quota <= size < 1 << 32
 
-// Returns each lane's sum of the values that it picked from all the pools. The additions aren't
-// checked, so the values' magnitudes have to add up to an Int.
-pub simd fn sum_picks(pools: [Pool], trials: Trials) -> [Int; lanes] {
-  var streams = Streams(trials), sums = [0; lanes], counter: u64 = 1
-  for pool in pools {
-    picks = pick_from(pool, counter, edit streams)
-    counter += u64(pool.values.size.ceil_div(2))
-    for lane in 0..lanes { sums[lane] +%= picks.sums[lane] }
+const tile_size = 1536
+
+// The cores prepare about this many values together, and then share out the trials.
+const slab_size = 32 * tile_size
+
+// Returns each trial's sum of the values that it picked from all the pools.
+// `unpack(pool, start, edit values)` copies out a run of a pool's values. The additions aren't
+// checked, so the values' magnitudes have to add up to less than 2^62.
+pub fn sum_picks(
+  pools: [Pool],
+  trials: Trials,
+  unpack: pure fn(Size, Size, edit [Int]),
+) -> List<Int> {
+  var twins = parallel.filled_by(trials.count.ceil_div(2 * lanes), at => [
+    Picker { streams: Streams(trials, 2 * at * lanes) },
+    Picker { streams: Streams(trials, (2 * at + 1) * lanes) },
+  ])
+
+  for slab in list_spans(pools).chunks_by(span => span.counter / (slab_size / 2)) {
+    tiles = parallel.map(slab, span => {
+      var values = [0; tile_size]
+      unpack(span.pool, span.start, edit values[..span.size])
+      Tile(pools[span.pool], span, values[..span.size])
+    })
+
+    twins.parallel_each((_, edit pickers) => {
+      for tile in tiles { tile.offer_to(edit pickers) }
+    })
   }
 
-  sums
+  List.filled_by(trials.count, at => twins[at / (2 * lanes)][at / lanes % 2].picks.sums[at % lanes])
 }
 
-// `left` is the same in every lane, and is kept as a row so that it stays in a vector register.
-data Picks { left: [u64; lanes], wanted: [Int; lanes], sums: [Int; lanes] }
+// A tile's place in its pool, and the counter of its first random word.
+data Span { pool: Size, start: Size, size: Size, counter: u64 }
 
-// With this many values to come, no lane has taken too many, or can no longer take enough.
-spec fn Picks.can_finish(self, left: Int) -> Bool {
-  every lane in 0..lanes { @left[lane] == left and 0 <= @wanted[lane] <= left }
+fn list_spans(pools: [Pool]) -> List<Span> {
+  var spans = List<Span>(), counter: u64 = 1
+  for at, pool in pools {
+    for start in 0..pool.size by tile_size {
+      size = min(pool.size - start, tile_size)
+      spans.push(Span { pool: at, start, size, counter })
+      counter += u64(size.ceil_div(2))
+    }
+  }
+
+  spans
 }
 
-inline fn pick_from(pool: Pool, counter: u64, edit streams: Streams) -> Picks {
-  // Whatever its random numbers, a lane ends with its quota exactly filled.
-  tested claim every lane in 0..lanes { result.wanted[lane] == 0 }
+// Only a pool's first tile has a quota.
+data Tile { quota: Size?, steps: List<Step> }
 
-  values = pool.values
-  var picks = Picks {
-    left: [u64(values.size); lanes],
-    wanted: [pool.quota; lanes],
-    sums: [0; lanes],
+fn Tile.new(pool: Pool, span: Span, values: [Int]) -> Tile {
+  Tile {
+    quota: if span.start == 0 { pool.quota } else { none },
+    steps: draws.list_steps(values, pool.size - span.start, span.counter),
   }
-
-  // A random word serves two values, with its low half and then its high half.
-  var at: Size = 0
-  while at + 2 <= values.size {
-    invariant at <= values.size and picks.can_finish(values.size - at)
-
-    var words = streams.next(counter +% u64(at / 2))
-    picks.offer(values[at], words)
-    for lane in 0..lanes { words[lane] >>= 32 }
-    picks.offer(values[at + 1], words)
-    at += 2
-  }
-
-  if at < values.size {
-    picks.offer(values[at], streams.next(counter +% u64(at / 2)))
-  }
-
-  picks
 }
 
-// Each lane draws a place below `left` from its word's low half, and takes the value if that's one
-// of the first `wanted` places.
-inline fn Picks.offer(edit self, value: Int, words: [u64; lanes]) {
-  proved require 0 < @left[0] < 1 << 32 and @can_finish(@left[0])
-  tested claim @can_finish(old @left[0] - 1)
-
-  // A lane takes the whole value and counts it, or does neither.
-  tested claim every lane in 0..lanes {
-    (@wanted[lane] == old @wanted[lane] - 1 and @sums[lane] == old @sums[lane] +% value)
-      or (@wanted[lane] == old @wanted[lane] and @sums[lane] == old @sums[lane])
+fn Tile.offer_to(self, edit pickers: [Picker; 2]) {
+  if @quota is some(quota) {
+    for edit picker in pickers { picker.picks.start_pool(quota) }
   }
 
-  for lane in 0..lanes {
-    // With both factors masked, this is a single 32-bit multiplication.
-    place = Int(((words[lane] & 0xffff_ffff) * (@left[lane] & 0xffff_ffff)) >> 32)
-    mask = if place < @wanted[lane] { -1 } else { 0 }
-    @sums[lane] +%= value & mask
-    @wanted[lane] +%= mask
-    @left[lane] -%= 1
-  }
+  draws.offer_steps(@steps, edit pickers)
 }

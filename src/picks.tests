@@ -1,33 +1,57 @@
+import ./plain
+
 type PoolSize = Int where 0 <= it <= 20
 
 // Each value is a different bit, so a sum shows exactly which values were picked.
-fn pool_of_bits(first_bit: Int, size: Size, quota: Size) -> Pool {
-  Pool { values: List.filled_by(size, at => 1 << (first_bit + at)), quota }
+fn pick_bits(pools: [Pool], seed: u64, count: Size) -> List<Int> {
+  sum_picks(
+    pools,
+    Trials { seed, purpose: :relabel, first: 0, count },
+    (pool, start, edit values) => {
+      for at, edit value in values { value = 1 << (20 * pool + start + at) }
+    },
+  )
 }
 
 test "every lane picks exactly its quota from each pool" (seed: u64, shapes: [(PoolSize, u8); 3]) {
-  var pools = List<Pool>()
-  for at, (size, quota) in shapes {
-    pools.push(pool_of_bits(20 * at, size, Int(quota) % (size + 1)))
-  }
-
-  for picked in sum_picks(pools, Trials { seed, purpose: :relabel, first: 0, count: lanes }) {
-    for pool in pools {
-      expect pool.values.count(bit => (picked & bit) != 0) == pool.quota
+  pools = shapes.map(((size, quota)) => Pool { size, quota: Int(quota) % (size + 1) })
+  for picked in pick_bits(pools, seed, lanes) {
+    for at, pool in pools {
+      expect ((picked >> (20 * at)) & 0xf_ffff).count_ones() == pool.quota
     }
   }
 }
 
 test "every subset is about as likely as any other" {
-  pools = [pool_of_bits(0, 7, 3)]
   var counts = Map<Int, Int>()
-  for first in 0..35_000 by lanes {
-    for picked in sum_picks(pools, Trials { seed: 1, purpose: :relabel, first, count: lanes }) {
-      counts.increment(picked)
-    }
-  }
+  for picked in pick_bits([Pool { size: 7, quota: 3 }], 1, 35_000) { counts.increment(picked) }
 
   // With 34 degrees of freedom, chi-squared is above 65 once in 1,000.
   expect counts.size == 35
   expect counts.values().sum(count => (count - 1000) * (count - 1000)) < 65 * 1000
+}
+
+// All the pools take their values from the start of `values`.
+fn expect_plain_picks(pools: [Pool], values: [Int], seed: u64, count: Size) {
+  trials = Trials { seed, purpose: :relabel, first: 0, count }
+  sums =
+    sum_picks(pools, trials, (_, start, edit run) => run.copy_from(values[start..start + run.size]))
+  for trial in 0..count {
+    var generator = plain.Generator(seed, 1, trial), expected = 0
+    for pool in pools {
+      for at, is_picked in generator.labels(pool.size, pool.quota) {
+        if is_picked { expected += values[at] }
+      }
+    }
+
+    expect sums[trial] == expected
+  }
+}
+
+fn scattered(size: Size) -> List<Int> { List.filled_by(size, at => at * at * 7919 % 50_021 - 999) }
+
+test "the picks are the plain version's across tiles and slabs, and after an odd pool" {
+  size: Size = each(tile_size - 1, tile_size, tile_size + 1, slab_size + 3)
+  pools = [Pool { size: 5, quota: 2 }, Pool { size, quota: size / 3 }, Pool { size: 4, quota: 2 }]
+  expect_plain_picks(pools, scattered(size), 1, 2 * lanes + 1)
 }

@@ -34,7 +34,7 @@ fn Generator.next(edit self) -> u64 {
 }
 
 // Returns `size` labels, of which `quota` are true.
-fn Generator.labels(edit self, size: Int, quota: Int) -> List<Bool> {
+pub fn Generator.labels(edit self, size: Int, quota: Int) -> List<Bool> {
   var labels = List<Bool>(), word: u64 = 0, wanted = quota
   for at in 0..size {
     word = if at % 2 == 0 { @next() } else { word / (1 << 32) }

@@ -1,8 +1,7 @@
 // Counts the random relabelings whose means are at least as far apart as the measured ones.
-import parallel
 import ./coins
 import ./picks { Pool }
-import ./streams { Trials, lanes }
+import ./streams { Trials }
 import ./study { Study }
 
 // The totals that no relabeling changes, and the measured sum of the after group.
@@ -10,7 +9,7 @@ data Totals { before_size: Size, after_size: Size, both_sum: Int, after_sum: Int
 
 // A trial either deals out each pool again, or tosses a coin for each pair, and swaps its sides on
 // heads. A pair's gain is what that adds to the after group's sum.
-type Moves = deal(pools: List<Pool>) | swap(gains: List<Int>)
+type Moves = deal(pools: List<Pool>, sums: List<List<Int>>) | swap(gains: List<Int>)
 
 pub type Relabeler { totals: Totals, moves: Moves }
 
@@ -23,7 +22,7 @@ pub fn Relabeler.new(study: Study) -> Relabeler {
   }
 
   moves: Moves = match study.layout {
-    :independent | :clusters => :deal(pools_by_size(study))
+    :independent | :clusters => deal_by_size(study)
     :pairs => :swap(
       List.filled_by(study.before.sums.size, at => study.before.sums[at] - study.after.sums[at])
     )
@@ -34,7 +33,7 @@ pub fn Relabeler.new(study: Study) -> Relabeler {
 
 // A cluster only trades places with one of the same size. So each group keeps its number of values
 // as well as its number of clusters. Pools are in the order that their sizes first appear.
-fn pools_by_size(study: Study) -> List<Pool> {
+fn deal_by_size(study: Study) -> Moves {
   var sums = Map<Size, List<Int>>(), quotas = Map<Size, Int>()
   for at, size in study.before.sizes { sums.get_or_insert(size, []).push(study.before.sums[at]) }
   for at, size in study.after.sizes {
@@ -42,7 +41,8 @@ fn pools_by_size(study: Study) -> List<Pool> {
     quotas.increment(size)
   }
 
-  sums.map((size, values) => Pool { values, quota: quotas.get(size) else 0 })
+  pools = sums.map((size, values) => Pool { size: values.size, quota: quotas.get(size) else 0 })
+  :deal(pools, sums.values())
 }
 
 // No values could give this study a lower p-value. The measured labeling is always extreme, and so
@@ -50,10 +50,10 @@ fn pools_by_size(study: Study) -> List<Pool> {
 pub fn Relabeler.least_p_value(self) -> F64 {
   match @moves {
     :swap(gains) => F64(2).ldexp(-gains.size)
-    :deal(pools) => {
-      has_mirror = pools.all(pool => 2 * pool.quota == pool.values.size)
+    :deal(pools, _) => {
+      has_mirror = pools.all(pool => 2 * pool.quota == pool.size)
       var least = if has_mirror { 2.0 } else { 1.0 }
-      for pool in pools { least /= count_subsets(pool.values.size, pool.quota) }
+      for pool in pools { least /= count_subsets(pool.size, pool.quota) }
       least
     }
   }
@@ -68,8 +68,8 @@ fn count_subsets(size: Size, quota: Size) -> F64 {
 
 // The clusters that never change groups, because the other group has none of their size.
 pub fn Relabeler.count_stuck(self) -> Int {
-  :deal(pools) = @moves else return 0
-  pools.sum(pool => if 0 < pool.quota < pool.values.size { 0 } else { pool.values.size })
+  :deal(pools, _) = @moves else return 0
+  pools.sum(pool => if 0 < pool.quota < pool.size { 0 } else { pool.size })
 }
 
 // Each trial in progress takes a little memory, so a long round is run this many at a time.
@@ -97,13 +97,9 @@ pub fn Relabeler.count_extreme(self, seed: u64, first: Int, end: Int) -> Int {
 // Returns the sum of the values that each trial labels "after".
 fn Relabeler.after_sums(self, trials: Trials) -> List<Int> {
   match @moves {
-    :deal(pools) => {
-      batches = parallel.filled_by(trials.count.ceil_div(lanes), at => {
-        picks.sum_picks(pools, Trials { ..trials, first: trials.first + at * lanes })
-      })
-
-      List.filled_by(trials.count, at => batches[at / lanes][at % lanes])
-    }
+    :deal(pools, sums) => picks.sum_picks(pools, trials, (pool, start, edit values) => {
+      values.copy_from(sums[pool][start..start + values.size])
+    })
     :swap(gains) => {
       heads = coins.toss<1>(trials, gains.size, (_, start, edit values) => {
         values.copy_from(gains[start..start + values.size])

@@ -1,5 +1,6 @@
 import ./examples { clustered_study, paired_study, study_of }
 import ./plain
+import ./streams { lanes }
 
 // With so few values, ties are common.
 type Value = Int where -3 <= it <= 6
