@@ -58,9 +58,14 @@ inline fn Picks.offer_step(edit self, step: Step, words: [u64; lanes]) {
   @offer(step.values[1], step.left[1], high_halves)
 }
 
-// Each lane draws a place below `left` from its word's low half, and takes the value if that's one
-// of the first places that it wants.
-pub inline fn Picks.offer(edit self, value: Int, left: u64, words: [u64; lanes]) {
+// A lane draws a place below `left` from its word's low half, and takes the value if that's one of
+// the first places that it wants. If both factors come from rows, this is one 32-bit
+// multiplication.
+pub inline fn takes(word: u64, left: u64, wanted: u64) -> Bool {
+  (word & 0xffff_ffff) * (left & 0xffff_ffff) < wanted
+}
+
+inline fn Picks.offer(edit self, value: Int, left: u64, words: [u64; lanes]) {
   tested claim if left < one and old @can_finish(left) { @can_finish(max(Int(left) - 1, 0)) }
 
   // A lane takes the whole value and counts it, or does neither.
@@ -69,10 +74,9 @@ pub inline fn Picks.offer(edit self, value: Int, left: u64, words: [u64; lanes])
       or (@wanted[lane] == old @wanted[lane] and @sums[lane] == old @sums[lane])
   }
 
-  // With both factors in rows and masked, their product is a single 32-bit multiplication.
   lefts = [left; lanes]
   for lane in 0..lanes {
-    is_taken = (words[lane] & 0xffff_ffff) * (lefts[lane] & 0xffff_ffff) < @wanted[lane]
+    is_taken = takes(words[lane], lefts[lane], @wanted[lane])
     @sums[lane] = if is_taken { @sums[lane] +% value } else { @sums[lane] }
     @wanted[lane] = if is_taken { @wanted[lane] -% one } else { @wanted[lane] }
   }

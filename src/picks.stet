@@ -4,14 +4,13 @@
 // wanted / left, so it needs no shuffle and no memory, and all lanes read the same value at once.
 // What's the same for all trials is worked out once, a tile of values at a time.
 import parallel
+import ./bands { Bands, tile_size }
 import ./draws { Picker, Step }
 import ./streams { Streams, Trials, lanes }
 
 // How many values may trade places, and how many of them a trial picks. A draw has 32 bits, which
 // limits how many it can choose among.
 pub data Pool { size: Size, quota: Size } where quota <= size < 1 << 32
-
-const tile_size = 1536
 
 // The cores prepare about this many values together, and then share out the trials.
 const slab_size = 32 * tile_size
@@ -61,13 +60,17 @@ fn list_spans(pools: [Pool]) -> List<Span> {
 }
 
 // Only a pool's first tile has a quota.
-data Tile { quota: Size?, steps: List<Step> }
+data Tile { quota: Size?, method: Method }
+type Method = by_rule(List<Step>) | by_bands(Bands)
 
 fn Tile.new(pool: Pool, span: Span, values: [Int]) -> Tile {
-  Tile {
-    quota: if span.start == 0 { pool.quota } else { none },
-    steps: draws.list_steps(values, pool.size - span.start, span.counter),
+  left = pool.size - span.start
+  method: Method = match take Bands.of(values, left, span.counter) {
+    some(banded) => :by_bands(banded)
+    none => :by_rule(draws.list_steps(values, left, span.counter))
   }
+
+  Tile { quota: if span.start == 0 { pool.quota } else { none }, method }
 }
 
 fn Tile.offer_to(self, edit pickers: [Picker; 2]) {
@@ -75,5 +78,8 @@ fn Tile.offer_to(self, edit pickers: [Picker; 2]) {
     for edit picker in pickers { picker.picks.start_pool(quota) }
   }
 
-  draws.offer_steps(@steps, edit pickers)
+  match @method {
+    :by_rule(steps) => draws.offer_steps(steps, edit pickers)
+    :by_bands(banded) => for edit picker in pickers { banded.offer_to(edit picker) }
+  }
 }

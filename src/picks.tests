@@ -55,3 +55,14 @@ test "the picks are the plain version's across tiles and slabs, and after an odd
   pools = [Pool { size: 5, quota: 2 }, Pool { size, quota: size / 3 }, Pool { size: 4, quota: 2 }]
   expect_plain_picks(pools, scattered(size), 1, 2 * lanes + 1)
 }
+
+test "so they are when an outlier keeps one tile of a long pool from using bands" {
+  var values = scattered(8 * tile_size)
+  values[tile_size + 5] = 1 << 50
+  expect_plain_picks(
+    [Pool { size: values.size, quota: each(3, 6000, values.size - 3) }],
+    values,
+    1,
+    3,
+  )
+}

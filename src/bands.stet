@@ -1,0 +1,200 @@
+// A quicker way to make the same picks as draws.stet, for a long pool.
+//
+// A draw takes its value if it's below wanted / left. While many values are left, that hardly
+// moves: all through a block of values, it stays in a narrow band that's known at the start. So
+// each draw is only compared with the top of the band. That's right unless some draw fell inside
+// the band, which is rare, and then the block is done again by the rule itself.
+import hint
+import cpu/simd512
+import ./draws { Picker, one }
+import ./streams { Streams, halves, lanes }
+
+// A value is stored as its offset from the tile's least, plus this. So one 32-bit sum both counts a
+// block's picks and adds them up.
+const count_shift = 25
+const count_unit = 1 << count_shift
+
+// With fewer values left than this, too many blocks would be done twice.
+const min_left = 6000
+
+// `pair` has the two values that a random word serves, the first in its low half.
+data Step { counter: u64, pair: u64 }
+
+// `inverse` is 2^(32 + shift) / (left - 2n), rounded up.
+data Block<n> { steps: [Step; n], left: u32, inverse: u32 }
+
+// A band is as wide as its block is long, so blocks get shorter as the pool runs out.
+type Blocks =
+  | of_16(List<Block<8>>)
+  | of_24(List<Block<12>>)
+  | of_32(List<Block<16>>)
+  | of_48(List<Block<24>>)
+
+// Every length of block divides this, and there are few enough that all their sums fit in 32 bits.
+pub const tile_size = 1536
+
+// `width` is at least that of any of its blocks' bands, with room for their rounding.
+type Tile { left: Size, least: Int, shift: Int where 0 <= it < 32, width: u32 }
+
+pub type Bands { tile: Tile, blocks: Blocks }
+
+// `left` counts the pool's values from the first of these on. Returns none if they don't suit
+// bands.
+pub fn Bands.of(values: [Int], left: Size, counter: u64) -> Bands? {
+  if values.size != tile_size or left - tile_size < min_left { return none }
+
+  least = values.min() else panic("a tile isn't empty")
+  fewest = left - tile_size
+  shift = fewest.bit_width() - 2
+  tile = Tile { left, least, shift, width: 0 }
+  (length, blocks): (Int, Blocks) = match left {
+    0..40_000 => (16, :of_16(try tile.list_blocks<8>(values, counter)))
+    40_000..200_000 => (24, :of_24(try tile.list_blocks<12>(values, counter)))
+    200_000..700_000 => (32, :of_32(try tile.list_blocks<16>(values, counter)))
+    else => (48, :of_48(try tile.list_blocks<24>(values, counter)))
+  }
+
+  // Rounding `inverse` up raises the top of a band by under left / 2^shift, which is under 6.
+  Bands { tile: Tile { ..tile, width: u32((length << 32) / fewest + 8) }, blocks }
+}
+
+// Returns none if a block's offsets could add up to count_unit.
+fn Tile.list_blocks<n>(self, values: [Int], counter: u64) -> List<Block<n>>? {
+  var blocks = List<Block<n>>()
+  blocks.reserve_exact(values.size / (2 * n))
+  for start in 0..values.size by 2 * n {
+    run = values[start..start + 2 * n]
+    var steps = [Step { counter: 0, pair: 0 }; n], total: u64 = 0, all_bits: u64 = 0
+    for word in 0..n {
+      (first, second) = (u64.wrap(run[2 * word] -% @least), u64.wrap(run[2 * word + 1] -% @least))
+      total +%= first +% second
+      all_bits |= first | second
+      steps[word] = Step {
+        counter: counter +% u64(start / 2 + word),
+        pair: (first | count_unit) | ((second | count_unit) <<% 32),
+      }
+    }
+
+    if (total | all_bits) >= count_unit { return none }
+    left = @left - start
+    blocks.push(Block {
+      steps,
+      left: u32(left),
+      inverse: u32((1 << (32 + @shift)) / (left - 2 * n) + 1),
+    })
+  }
+
+  blocks
+}
+
+pub fn Bands.offer_to(self, edit picker: Picker) {
+  match @blocks {
+    :of_16(blocks) => offer_blocks(@tile, blocks, edit picker)
+    :of_24(blocks) => offer_blocks(@tile, blocks, edit picker)
+    :of_32(blocks) => offer_blocks(@tile, blocks, edit picker)
+    :of_48(blocks) => offer_blocks(@tile, blocks, edit picker)
+  }
+}
+
+// A row has a place for each of a word's two draws. Counts and sums are the same in both places.
+const row = 2 * lanes
+
+simd fn offer_blocks<n>(tile: Tile, blocks: [Block<n>], edit picker: Picker) {
+  simd512.enable()
+  var streams = Streams.zeros(), wanted = [u32(0); row], total = [u32(0); row]
+  streams.copy_from(picker.streams)
+  wanted_before = halves(picker.picks.wanted)
+  for k in 0..row { wanted[k] = wanted_before[k | 1] }
+
+  // If a lane wants nearly all that's left, its band may not fit in 32 bits.
+  var most_wanted: u32 = 0
+  for k in 0..row { most_wanted = max(most_wanted, wanted[k]) }
+  always_in_doubt = tile.left - Int(most_wanted) < tile_size + 8 * n
+
+  for block in blocks {
+    var at_start = Streams.zeros()
+    at_start.copy_from(streams)
+    top = block.band_top(wanted, tile.shift)
+    var taken = [u32(0); row], highest = [u32(0); row]
+    for word in 0..n {
+      (places, values) =
+        (halves(streams.next(block.steps[word].counter)), halves([block.steps[word].pair; lanes]))
+      for k in 0..row {
+        is_taken = places[k] <= top[k]
+        taken[k] = if is_taken { taken[k] +% values[k] } else { taken[k] }
+        highest[k] = if is_taken { max(highest[k], places[k]) } else { highest[k] }
+      }
+    }
+
+    var in_doubt: u32 = 0
+    for k in 0..row {
+      in_doubt |= if highest[k] +% tile.width >= top[k] { u32(1) << k } else { 0 }
+    }
+
+    if in_doubt != 0 or always_in_doubt {
+      hint.cold_path()
+      redone = block.take_by_rule(wanted, edit at_start)
+      for k in 0..row { taken[k] = redone[k] }
+    }
+
+    for k in 0..row {
+      both = taken[k] +% taken[k ^ 1]
+      wanted[k] -%= both >> count_shift
+      total[k] +%= both
+    }
+  }
+
+  picker.streams.copy_from(streams)
+  for lane in 0..lanes {
+    count = wanted_before[2 * lane + 1] -% wanted[2 * lane]
+    offsets = total[2 * lane] -% (count <<% count_shift)
+    picker.picks.sums[lane] +%= tile.least *% Int(count) +% Int(offsets)
+    picker.picks.wanted[lane] = u64(wanted[2 * lane]) * one
+  }
+}
+
+// All through the block, wanted / left is at most (wanted at its start) / (left at its end), and at
+// least (wanted - 2n) / (left at its end). Returns the first of those, times 2^32.
+inline fn Block.band_top<n>(self, wanted: [u32; row], shift: Int) -> [u32; row] {
+  require 0 <= shift < 32
+
+  var products = [u64(0); lanes], top = [u32(0); row]
+  for lane in 0..lanes {
+    products[lane] = (u64(wanted[2 * lane]) * u64(@inverse)) >> shift
+  }
+
+  low_halves = halves(products)
+  for k in 0..row { top[k] = low_halves[k & ~1] }
+  top
+}
+
+// Returns each lane's sums of the stored values that it takes, for its first draws and its second.
+inline fn Block.take_by_rule<n>(self, wanted: [u32; row], edit streams: Streams) -> [u32; row] {
+  var still = [u64(0); lanes], left = [u64(@left); lanes], pairs = [[u64(0); lanes]; 2]
+  for lane in 0..lanes { still[lane] = u64(wanted[2 * lane]) * one }
+  for word in 0..n {
+    var words = streams.next(@steps[word].counter)
+    for draw in 0..2 {
+      for lane in 0..lanes {
+        is_taken = draws.takes(words[lane], left[lane], still[lane])
+        pairs[draw][lane] = if is_taken {
+          pairs[draw][lane] +% @steps[word].pair
+        } else {
+          pairs[draw][lane]
+        }
+
+        still[lane] = if is_taken { still[lane] -% one } else { still[lane] }
+        left[lane] -%= 1
+        words[lane] >>= 32
+      }
+    }
+  }
+
+  (firsts, seconds) = (halves(pairs[0]), halves(pairs[1]))
+  var taken = [u32(0); row]
+  for k in 0..row {
+    taken[k] = if k % 2 == 0 { firsts[k] } else { seconds[k] }
+  }
+
+  taken
+}
