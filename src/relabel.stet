@@ -8,10 +8,10 @@ import ./study { Study }
 data Totals { before_size: Size, after_size: Size, both_sum: Int, after_sum: Int }
 
 // A trial either deals out each pool again, or tosses a coin for each pair, and swaps its sides on
-// heads. A pair's gain is what that adds to the after group's sum.
-type Moves = deal(pools: List<Pool>, sums: List<List<Int>>) | swap(gains: List<Int>)
+// heads. With no `sums` for each pool, there's just one, of the before group and then the after.
+type Moves = deal(pools: List<Pool>, sums: List<List<Int>>?) | swap
 
-pub type Relabeler { totals: Totals, moves: Moves }
+pub type Relabeler { study: read Study, totals: Totals, moves: Moves }
 
 pub fn Relabeler.new(study: Study) -> Relabeler {
   totals = Totals {
@@ -23,33 +23,38 @@ pub fn Relabeler.new(study: Study) -> Relabeler {
 
   moves: Moves = match study.layout {
     :independent | :clusters => deal_by_size(study)
-    :pairs => :swap(
-      List.filled_by(study.before.sums.size, at => study.before.sums[at] - study.after.sums[at])
-    )
+    :pairs => :swap
   }
 
-  Relabeler { totals, moves }
+  Relabeler { study, totals, moves }
 }
 
 // A cluster only trades places with one of the same size. So each group keeps its number of values
 // as well as its number of clusters. Pools are in the order that their sizes first appear.
 fn deal_by_size(study: Study) -> Moves {
-  var sums = Map<Size, List<Int>>(), quotas = Map<Size, Int>()
-  for at, size in study.before.sizes { sums.get_or_insert(size, []).push(study.before.sums[at]) }
-  for at, size in study.after.sizes {
-    sums.get_or_insert(size, []).push(study.after.sums[at])
-    quotas.increment(size)
+  (before, after) = (study.before, study.after)
+  if before.sizes.common_value() is some(size) and after.sizes.common_value() == size {
+    return :deal([Pool { size: before.units() + after.units(), quota: after.units() }], none)
   }
 
-  pools = sums.map((size, values) => Pool { size: values.size, quota: quotas.get(size) else 0 })
-  :deal(pools, sums.values())
+  var sums = Map<Int, List<Int>>()
+  before.each_unit((sum, size) => sums.get_or_insert(size, []).push(sum))
+  before_counts = sums.map((_, values) => values.size)
+  after.each_unit((sum, size) => sums.get_or_insert(size, []).push(sum))
+
+  by_pool = sums.values()
+  pools = List.filled_by(by_pool.size, at => {
+    Pool { size: by_pool[at].size, quota: by_pool[at].size - (before_counts.get(at) else 0) }
+  })
+
+  :deal(pools, by_pool)
 }
 
 // No values could give this study a lower p-value. The measured labeling is always extreme, and so
 // is its mirror image, if the groups can trade all their values.
 pub fn Relabeler.least_p_value(self) -> F64 {
   match @moves {
-    :swap(gains) => F64(2).ldexp(-gains.size)
+    :swap => F64(2).ldexp(-@study.before.units())
     :deal(pools, _) => {
       has_mirror = pools.all(pool => 2 * pool.quota == pool.size)
       var least = if has_mirror { 2.0 } else { 1.0 }
@@ -62,7 +67,11 @@ pub fn Relabeler.least_p_value(self) -> F64 {
 // It's an infinity if there are too many for an F64.
 fn count_subsets(size: Size, quota: Size) -> F64 {
   var subsets = 1.0
-  for picked in 1..=quota { subsets = subsets * F64(size - quota + picked) / F64(picked) }
+  for picked in 1..=quota {
+    subsets = subsets * F64(size - quota + picked) / F64(picked)
+    if subsets == F64.infinity() { break }
+  }
+
   subsets
 }
 
@@ -97,17 +106,35 @@ pub fn Relabeler.count_extreme(self, seed: u64, first: Int, end: Int) -> Int {
 // Returns the sum of the values that each trial labels "after".
 fn Relabeler.after_sums(self, trials: Trials) -> List<Int> {
   match @moves {
-    :deal(pools, sums) => picks.sum_picks(pools, trials, (pool, start, edit values) => {
-      values.copy_from(sums[pool][start..start + values.size])
+    :deal(pools, sums) => picks.sum_picks(pools, trials, (pool, start, edit values) => match sums {
+      some(by_pool) => values.copy_from(by_pool[pool][start..start + values.size])
+      none => unpack_both(@study, start, edit values)
     })
-    :swap(gains) => {
-      heads = coins.toss<1>(trials, gains.size, (_, start, edit values) => {
-        values.copy_from(gains[start..start + values.size])
-      })
-
+    :swap => {
+      heads = coins.toss<1>(
+        trials,
+        @study.before.units(),
+        (_, start, edit gains) => unpack_gains(@study, start, edit gains),
+      )
       heads.map(swapped => @totals.after_sum + swapped.sums[0])
     }
   }
+}
+
+// Counts `start` through the before group and on into the after group.
+fn unpack_both(study: Study, start: Size, edit values: [Int]) {
+  seam = study.before.units()
+  from_before = (seam - start).clamp(0, values.size)
+  study.before.sums.unpack(min(start, seam), edit values[..from_before])
+  study.after.sums.unpack(max(start - seam, 0), edit values[from_before..])
+}
+
+// A pair's gain is what swapping its sides adds to the after group's sum.
+fn unpack_gains(study: Study, start: Size, edit gains: [Int]) {
+  var after = List.filled(gains.size, 0)
+  study.before.sums.unpack(start, edit gains)
+  study.after.sums.unpack(start, edit after)
+  for at, edit gain in gains { gain -= after[at] }
 }
 
 fn Totals.is_extreme(self, after_sum: Int) -> Bool {

@@ -28,7 +28,7 @@ fn describe_groups(study: Study) -> Text {
 fn describe_group(study: Study, group: Group) -> Text {
   values = counted(group.size(), if study.is_averaged { "average" } else { "value" })
   if study.layout is :independent { return values }
-  "{values} in {counted(group.sums.size, study.layout.unit)}"
+  "{values} in {counted(group.units(), study.layout.unit)}"
 }
 
 fn describe_estimates(study: Study, settings: Settings, analysis: Analysis) -> Text {

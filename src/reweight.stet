@@ -41,13 +41,13 @@ pub fn trials_for(alpha: Alpha, budget: Budget) -> Int {
 // No interval reaches past a group's least and greatest values, and n values all fall on one side
 // of their center with a chance of 2 in 2^n. So below some size, it misses more often than alpha.
 pub fn is_too_small(study: Study, alpha: Alpha) -> Bool {
-  F64(2).ldexp(-min(study.before.sums.size, study.after.sums.size)) > alpha
+  F64(2).ldexp(-min(study.before.units(), study.after.units())) > alpha
 }
 
 // Returns an estimate for each Quantity, in order.
 pub fn estimate(study: Study, seed: u64, alpha: Alpha, trials: Size) -> List<Estimate> {
   measured = Means { before: Mean.of(study.before), after: Mean.of(study.after) }
-  has_spread = study.before.sums.size > 1 and study.after.sums.size > 1
+  has_spread = study.before.units() > 1 and study.after.units() > 1
   reweighted = if has_spread { reweight(study, seed, trials) } else { List<Means>() }
   Quantity.all.map(quantity => {
     bounds: Bounds = if has_spread {
@@ -95,34 +95,44 @@ fn reweight(study: Study, seed: u64, count: Size) -> List<Means> {
 
 // If all clusters have one size, counting heads saves a walk through their sizes.
 fn weigh_group(group: Group, trials: Trials) -> List<Mean> {
-  if group.common_size() is some(size) {
-    return toss([group.sums[..]], trials)
-      .map(kept => Mean { sum: kept.sums[0], size: kept.count * size })
+  if group.sizes.common_value() is some(size) {
+    heads = coins.toss<1>(
+      trials,
+      group.units(),
+      (_, start, edit values) => group.sums.unpack(start, edit values),
+    )
+    return heads.map(kept => Mean { sum: kept.sums[0], size: kept.count * size })
   }
 
-  sizes = group.sizes.map(size => Int(size))
-  toss([group.sums[..], sizes[..]], trials)
-    .map(kept => Mean { sum: kept.sums[0], size: kept.sums[1] })
+  heads = coins.toss<2>(trials, group.units(), (series, start, edit values) => {
+    if series == 0 {
+      group.sums.unpack(start, edit values)
+    } else {
+      group.sizes.unpack(start, edit values)
+    }
+  })
+
+  heads.map(kept => Mean { sum: kept.sums[0], size: kept.sums[1] })
 }
 
 fn weigh_pairs(study: Study, trials: Trials) -> List<Means> {
-  (before, after) = (study.before.sums[..], study.after.sums[..])
-  if study.before.common_size() is some(size) {
-    return toss([before, after], trials).map(kept => Means.of_pairs(kept.sums, kept.count * size))
+  match study.before.sizes.common_value() {
+    some(size) =>
+      toss_pairs<2>(study, trials).map(kept => Means.of_pairs(kept.sums, kept.count * size))
+    none => toss_pairs<3>(study, trials).map(kept => Means.of_pairs(kept.sums, kept.sums[2]))
   }
+}
 
-  sizes = study.before.sizes.map(size => Int(size))
-  toss([before, after, sizes[..]], trials).map(kept => Means.of_pairs(kept.sums, kept.sums[2]))
+fn toss_pairs<n>(study: Study, trials: Trials) -> List<Heads<n>> {
+  coins.toss<n>(trials, study.before.units(), (series, start, edit values) => match series {
+    0 => study.before.sums.unpack(start, edit values)
+    1 => study.after.sums.unpack(start, edit values)
+    else => study.before.sizes.unpack(start, edit values)
+  })
 }
 
 fn Means.of_pairs(sums: [Int], size: Int) -> Means {
   Means { before: Mean { sum: sums[0], size }, after: Mean { sum: sums[1], size } }
-}
-
-fn toss<n>(series: [[Int]; n], trials: Trials) -> List<Heads<n>> {
-  coins.toss<n>(trials, series[0].size, (which, start, edit values) => {
-    values.copy_from(series[which][start..start + values.size])
-  })
 }
 
 // Leaves alpha / 2 of the trials beyond each end.

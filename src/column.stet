@@ -1,0 +1,151 @@
+// A long list of whole numbers, in few bits each. Timings with three decimals take about 17.
+
+const block_size = 4096
+
+// Each value is stored as its offset from `base`, in `width` bits. Eight bytes can be read from
+// where any of them starts. Offsets wrap, so a width of 64 holds any value.
+type Block { base: Int, width: Int where 0 <= it <= 64, bytes: List<u8> }
+
+// A wider offset might not be within eight bytes, unless it fills them.
+const max_packed_width = 56
+
+// The last values wait in `tail` until they fill a block.
+pub type Column { blocks: List<Block> = [], tail: List<Int> = [], pub readonly total: Int = 0 }
+
+pub fn Column.new() -> Column { Column {} }
+
+pub fn Column.of(values: [Int]) -> Column {
+  var column = Column()
+  column.extend(values)
+  column
+}
+
+pub fn Column.filled(size: Size, value: Int) -> Column {
+  Column {
+    blocks: List.filled(size / block_size, Block.blank(value, 0)),
+    tail: List.filled(size % block_size, value),
+    total: size * value,
+  }
+}
+
+pub fn Column.size(self) -> Size { @blocks.size * block_size + @tail.size }
+
+pub simd fn Column.extend(edit self, values: [Int]) {
+  @total += values.sum()
+  var rest = values
+  while @tail.size + rest.size >= block_size {
+    room = block_size - @tail.size
+    @tail.extend(rest[..room])
+    @blocks.push(Block.of(@tail))
+    @tail.clear()
+    rest = rest[room..]
+  }
+
+  @tail.extend(rest)
+}
+
+pub inline fn Column.push(edit self, value: Int) {
+  @total += value
+  @tail.push(value)
+  if @tail.size == block_size { @extend([]) }
+}
+
+// Copies out the values from `start` on.
+pub fn Column.unpack(self, start: Size, edit values: [Int]) {
+  require start + values.size <= @size()
+
+  var done = 0
+  while done < values.size {
+    (number, at) = ((start + done) / block_size, (start + done) % block_size)
+    count = min(values.size - done, block_size - at)
+    if number < @blocks.size {
+      @blocks[number].unpack(at, edit values[done..done + count])
+    } else {
+      values[done..].copy_from(@tail[at..at + count])
+    }
+
+    done += count
+  }
+}
+
+// Calls `f` with the start and the values of each of some runs that cover the column.
+pub fn Column.each_run(self, f: fn(Size, [Int])) {
+  var values = [0; block_size]
+  for start in 0..@size() by block_size {
+    count = min(@size() - start, block_size)
+    @unpack(start, edit values[..count])
+    f(start, values[..count])
+  }
+}
+
+// The same values may be packed in different ways.
+pub fn Column.matches(self, other: Column) -> Bool {
+  if @blocks.size != other.blocks.size or @tail != other.tail { return false }
+
+  every at in 0..@blocks.size {
+    @blocks[at] == other.blocks[at] or @blocks[at].values() == other.blocks[at].values()
+  }
+}
+
+// The value at every place, if that's known to be the same.
+pub fn Column.common_value(self) -> Int? {
+  first = if @blocks.is_empty() { try @tail.first() } else { @blocks[0].base }
+  is_common = @blocks.all(block => block.width == 0 and block.base == first)
+    and @tail.all(value => value == first)
+  if is_common { first } else { none }
+}
+
+inline fn Block.blank(base: Int, bits: Int) -> Block {
+  width = if bits > max_packed_width { 64 } else { bits }
+  Block { base, width, bytes: List.filled(block_size / 8 * width + 8, 0) }
+}
+
+inline fn Block.of(values: [Int]) -> Block {
+  var least = Int.max_value(), greatest = Int.min_value()
+  for value in values {
+    (least, greatest) = (min(least, value), max(greatest, value))
+  }
+
+  var block = Block.blank(least, u64.wrap(greatest -% least).bit_width())
+  block.pack(values)
+  block
+}
+
+fn Block.pack(edit self, values: [Int]) {
+  (base, width) = (@base, @width)
+  edit bytes = @bytes[..]
+  if width == 0 { return }
+  if width == 64 {
+    for at, value in values { bytes.store_le64(8 * at, u64.wrap(value -% base)) }
+    return
+  }
+
+  var pending: u64 = 0, bit: Size = 0
+  for value in values {
+    pending |= u64.wrap(value -% base) <<% (bit % 8)
+    bytes.store_le64(bit / 8, pending)
+    pending >>= (bit % 8 + width) & 56
+    bit += width
+  }
+}
+
+inline fn Block.mask(self) -> u64 {
+  if @width == 64 { u64.max_value() } else { (u64(1) << @width) - 1 }
+}
+
+fn Block.unpack(self, start: Size, edit values: [Int]) {
+  require start + values.size <= block_size
+
+  (base, width, mask, bytes) = (@base, @width, @mask(), @bytes[..])
+  if width == 0 { return values.fill(base) }
+  for at in 0..values.size {
+    bit = (start + at) * width
+    values[at] = base +% Int.wrap((bytes.load_le64(bit / 8) >> (bit % 8)) & mask)
+  }
+}
+
+fn Block.values(self) -> List<Int> {
+  var values = List.filled(block_size, 0)
+  @unpack(0, edit values)
+  values
+}

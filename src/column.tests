@@ -1,0 +1,43 @@
+fn spread(size: Size, base: Int, bits: Int) -> List<Int> {
+  var values = List.filled_by(size, at => base + at * at * 7919 % (1 << min(bits, 30)))
+  if size > 9 { values[9] = base + (1 << bits) - 1 }
+  values
+}
+
+fn Column.values(self) -> List<Int> {
+  var values = List<Int>()
+  @each_run((start, run) => {
+    expect start == values.size
+    values.extend(run)
+  })
+
+  values
+}
+
+test "values of any width come back as they went in" {
+  values = spread(block_size + 3, -77, each(0, 1, 7, 8, 17, 31, 33, 55, 56, 57, 62))
+  column = Column.of(values)
+  expect column.size() == values.size and column.total == values.sum()
+  expect column.values() == values
+}
+
+test "a column can be written and read in any runs" (cut: u16, start: u16, count: u16) {
+  values = spread(2 * block_size + 100, 1_000_000_000_000, 17)
+  var column = Column.of(values[..Int(cut) % values.size])
+  column.extend(values[Int(cut) % values.size..])
+
+  wanted = values[Int(start) % values.size..].first_items(count)
+  var found = List.filled(wanted.size, 0)
+  column.unpack(Int(start) % values.size, edit found)
+  expect found == wanted
+}
+
+test "a column has a common value only if all its values are that" {
+  var values = List.filled(2 * block_size + 1, 5)
+  expect Column.of(values).matches(Column.filled(values.size, 5))
+    and Column.of(values).common_value() == 5
+
+  values[each(0, block_size + 1, 2 * block_size)] = 6
+  expect not Column.of(values).matches(Column.filled(values.size, 5))
+  expect Column.of(values).common_value() is none and Column().common_value() is none
+}
