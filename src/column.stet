@@ -78,6 +78,17 @@ pub fn Column.each_run(self, f: fn(Size, [Int])) {
   }
 }
 
+pub fn Column.multiply(edit self, factor: Int) {
+  if factor == 1 { return }
+
+  @total *= factor
+  for edit block in @blocks {
+    block = Block.of(block.values().map(value => value * factor))
+  }
+
+  for edit value in @tail { value *= factor }
+}
+
 // The same values may be packed in different ways.
 pub fn Column.matches(self, other: Column) -> Bool {
   if @blocks.size != other.blocks.size or @tail != other.tail { return false }

@@ -1,7 +1,7 @@
 // Reads decimal numbers, and turns them into whole multiples of one power of ten. Sums of those are
 // exact in any order, so 0.1 + 0.2 ties with 0.3, and no processor can disagree with another.
 
-const total_digits = 18
+pub const total_digits = 18
 
 // The magnitudes of all the scaled values add up to at most this, so any sum of them fits an Int.
 pub const max_total = 1_000_000_000_000_000_000

@@ -1,10 +1,11 @@
 // resample BEFORE AFTER
 //
-// Reads the command line and the two files, and prints the report. No other module uses a port.
+// Reads the command line and the two files, and prints the report. Only quick.stet also uses ports.
 import cli
 import io
 import system
 import ./analysis { Settings }
+import ./quick
 import ./report
 import ./sample { BadLine, Layout, Sample }
 import ./study { Study }
@@ -56,6 +57,10 @@ fn read_sample(path: Path, name: Str, layout: Layout) -> Sample {
 
 fn read_study(options: Options) -> Study {
   layout = options.layout()
+  quickly_read =
+    quick.read_study(options.before.path(), options.after.path(), layout, options.average)
+  if take quickly_read is some(study) { return study }
+
   before = read_sample(options.before.path(), options.before.text(), layout)
   after = read_sample(options.after.path(), options.after.text(), layout)
   Study(before, after, is_averaged: options.average) catch e {

@@ -27,8 +27,7 @@ const separators = ascii_set(" \t,")
 pub fn Sample.new(layout: Layout) -> Sample { Sample { layout } }
 
 pub fn Sample.add_line(edit self, line: [u8]) {
-  text = line.trim()
-  if text.is_empty() or text.starts_with("#") { return }
+  text = content_of(line) else return
   if @layout is :independent {
     @numbers.push(decimal.parse(text) else fail BadLine.not_a_number)
     return
@@ -37,6 +36,12 @@ pub fn Sample.add_line(edit self, line: [u8]) {
   (id, value) = split_id(text) else fail BadLine.no_id
   @numbers.push(decimal.parse(value) else fail BadLine.not_a_number)
   @owners.push(@ids.get_or_insert(id, @ids.size))
+}
+
+// Returns none for a blank line or a comment.
+pub fn content_of(line: [u8]) -> [u8]? {
+  text = line.trim()
+  if text.is_empty() or text.starts_with("#") { none } else { text }
 }
 
 fn split_id(text: [u8]) -> ([u8], [u8])? {

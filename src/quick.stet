@@ -1,0 +1,124 @@
+// Reads two ordinary files on all cores, a piece at a time, and keeps only what the trials need.
+//
+// It gives up on anything else: a pipe, a mistake, a very long line, or values that have to be
+// rounded. sample.stet then reads the files from the start, a line at a time, and words any
+// mistake.
+import cores
+import io
+import ./column { Column }
+import ./exact { Scale }
+import ./lines { margin }
+import ./pieces
+import ./sample { Layout }
+import ./study { Group, Study }
+
+// A piece and what's made of it fit in a core's cache.
+const usual_piece_size = 64 * 1024
+
+// A piece has the lines that start in it, and the last of them may run on for this many bytes.
+const max_overhang = 1024
+
+type GaveUp {}
+
+// Returns the study that Study.new would, or none. It doesn't depend on `piece_size`.
+pub fn read_study(
+  before: Path,
+  after: Path,
+  layout: Layout,
+  is_averaged: Bool,
+  piece_size: Size = usual_piece_size,
+) -> Study? {
+  if layout is not :independent { return none }
+  {
+    (before_input, after_input) = (Input(before, piece_size), Input(after, piece_size))
+    join(layout, read_values(before_input), read_values(after_input), is_averaged)
+  } catch _ {
+    none
+  }
+}
+
+// What's been read of a group.
+data Tally { scale: Scale = Scale {}, sums: Column = Column(), sizes: Column = Column() }
+
+// Makes room for more numbers, and puts them in the same units.
+fn Tally.admit(edit self, scale: Scale, edit sums: [Int]) {
+  joined = @scale.joined(scale) else fail GaveUp {}
+  @sums.multiply(@scale.factor_to(joined))
+  @scale = joined
+  factor = scale.factor_to(joined)
+  if factor > 1 {
+    for edit sum in sums { sum *= factor }
+  }
+}
+
+fn read_values(input: Input) -> Tally {
+  var tally = cores.fold(
+    input.starts(),
+    :in_order,
+    Tally {},
+    start => {
+      piece = input.read_piece(start)
+      pieces.read_values(piece.text, piece.from, piece.to) else fail GaveUp {}
+    },
+    (edit tally, take found) => {
+      tally.admit(found.scale, edit found.values)
+      tally.sums.extend(found.values)
+    },
+  )
+
+  tally.sizes = Column.filled(tally.sums.size(), 1)
+  tally
+}
+
+fn join(layout: Layout, take before: Tally, take after: Tally, is_averaged: Bool) -> Study {
+  if before.sums.size() == 0 or after.sums.size() == 0 { fail GaveUp {} }
+
+  joined = before.scale.joined(after.scale) else fail GaveUp {}
+  scale = if is_averaged { joined.with_spare_places() } else { joined }
+  Study.of_groups(
+    layout,
+    before.into_group(scale),
+    after.into_group(scale),
+    scale.exponent,
+    false,
+    is_averaged,
+  )
+}
+
+fn Tally.into_group(take self, scale: Scale) -> Group {
+  @sums.multiply(@scale.factor_to(scale))
+  Group { sums: take @sums, sizes: take @sizes }
+}
+
+type Input { file: io.File, size: Size, piece_size: Size }
+
+// A pipe isn't even opened, since it can only be read once.
+fn Input.new(path: Path, piece_size: Size) -> Input {
+  if io.stat(path)?.kind != :file { fail GaveUp {} }
+  file = io.open(path)
+  size = file.size()
+  Input { file, size, piece_size }
+}
+
+fn Input.starts(self) -> List<Int> {
+  List.filled_by(@size.ceil_div(@piece_size), at => at * @piece_size)
+}
+
+// text[from..to] is whole lines, each with its LF, and has a margin on both sides.
+data Piece { text: List<u8>, from: Size, to: Size }
+
+const byte_order_mark: [u8; 3] = [0xef, 0xbb, 0xbf]
+
+fn Input.read_piece(self, start: Int) -> Piece {
+  // Outside the file, `text` has line feeds.
+  (first, end) = (start - margin, min(start + @piece_size, @size))
+  (read_from, read_to) = (max(first, 0), min(end + max_overhang + margin, @size))
+  var text = @file.read_exact(read_from, read_to - read_from) else fail GaveUp {}
+  if first < 0 { text = List.filled(-first, u8('\n')) + text }
+  if read_to == @size { text.grow_by(1 + margin, '\n') }
+
+  to = end - first + (text[end - first - 1..text.size - margin].find('\n') else fail GaveUp {})
+  var from = margin + text[margin - 1..].find_or_end('\n')
+  if start == 0 and text[from..].starts_with(byte_order_mark) { from += byte_order_mark.size }
+  Piece { text, from, to }
+}

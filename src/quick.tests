@@ -1,0 +1,128 @@
+// Compares the quick reader with the plain one, which takes a line at a time.
+import sim
+import system { FakeDisk }
+import ./sample { Sample }
+
+with Fs, Disk, FileInfo, FileControl = FakeDisk.new()
+
+fn plain_sample(path: Path, layout: Layout) -> Sample {
+  var sample = Sample(layout)
+  io.open(path).each_line(line => sample.add_line(line))
+  sample
+}
+
+fn is_same(quick: Group, plain: Group) -> Bool {
+  quick.sums.matches(plain.sums)
+    and quick.sizes.matches(plain.sizes)
+    and quick.total() == plain.total()
+    and quick.size() == plain.size()
+}
+
+// Returns whether the quick reader took the files. If it did, it has to agree with the plain one.
+fn compare(
+  before: [u8],
+  after: [u8],
+  layout: Layout,
+  piece_size: Size,
+  is_averaged: Bool = false,
+) -> Bool {
+  (Fs.files["a"], Fs.files["b"]) = (copy before, copy after)
+  quick = read_study("a", "b", layout, is_averaged, piece_size) else return false
+  plain = Study(plain_sample("a", layout), plain_sample("b", layout), is_averaged)
+  expect quick.exponent == plain.exponent and quick.is_rounded == plain.is_rounded
+  expect is_same(quick.before, plain.before) and is_same(quick.after, plain.after)
+  true
+}
+
+fn any_digits(most: Int) -> Text {
+  List.filled_by(Sim.below(most + 1), _ => Text(sim.one_of(["0", "0", "1", "5", "9"]))).join("")
+}
+
+// Its digits span so few places that no file of them needs rounding.
+fn any_number() -> Text {
+  whole = "{sim.one_of(["", "", "", "-", "+"])}{Sim.below(10)}{any_digits(4)}"
+  match Sim.below(8) {
+    0 => whole
+    1 => "{whole}{sim.one_of(["e2", "E-1", "e+0"])}"
+    2 => "{sim.one_of(["", "-"])}.{Sim.below(10)}{any_digits(6)}"
+    else => "{whole}.{any_digits(4)}"
+  }
+}
+
+fn any_file(lines: [Text]) -> Text {
+  var text: Text = sim.one_of(["", "", "\u{feff}"])
+  ending = sim.one_of(["\n", "\n", "\r\n"])
+  for line in lines {
+    text.add(match Sim.below(24) {
+      0 => "{sim.one_of(["", " ", "# 1", "#x 2.5", "\r"])}{ending}{line}{ending}"
+      1 => " {line}\t{ending}"
+      else => "{line}{ending}"
+    })
+  }
+
+  if Sim.below(3) == 0 { text.trim_end() } else { text }
+}
+
+fn any_values(count: Int) -> Text { any_file(List.filled_by(count, _ => any_number())) }
+
+test "values of any form are read as the plain reader reads them" (count: u8, piece_size: u8) {
+  (before, after) = (any_values(1 + Int(count)), any_values(1 + Sim.below(5)))
+  expect compare(before, after, :independent, 1 + Int(piece_size))
+}
+
+// Changes a few bytes to ones that are easy to misread.
+fn damaged(text: Str) -> List<u8> {
+  var bytes = copy text.bytes
+  for _ in 0..=Sim.below(2) {
+    bytes[Sim.below(bytes.size)] =
+      sim.one_of(concat(["\n\r\t ,.-+#e/:0", [u8(0), 0x0b, 0xb0, 0xff]]))
+  }
+
+  bytes
+}
+
+test "a damaged file is never read in another way than the plain reader's" (piece_size: u8) {
+  _ = compare(damaged(any_values(3)), "1", :independent, 1 + Int(piece_size))
+}
+
+test "so it is for every short line" {
+  set_time_limit(120s)
+  marks = ["", "0", "75", ".", "-", " ", "\r"]
+  for first in marks {
+    for second in marks {
+      for third in marks {
+        for lead in ["", "1234", "123456"] {
+          _ = compare("2\n{first}{lead}{second}{third}\n", "1", :independent, 64)
+        }
+      }
+    }
+  }
+}
+
+test "the unit is the last place that any value uses, in any piece of either file" {
+  ones = "1.000\n".repeat(4200)
+  (before, after) = each(
+    (ones + "0.25\n", "3"),
+    ("0.25\n" + ones, "3"),
+    (ones, "0.25"),
+    ("0\n0.00\n1200\n", "0e5\n3e3"),
+    ("0", "-0.0"),
+    ("1e300", "25e299"),
+    ("999999999999999999", "-1"),
+  )
+  expect compare(before, after, :independent, 1000)
+}
+
+test "what's unusual is left to the plain reader" {
+  (before, after) = each(
+    ("999999999999999999", "-2"),
+    ("999999999999999999\n".repeat(20), "1"),
+    ("1e300\n1e-300", "1"),
+    ("0.1000000000000000005", "0"),
+    ("1\n# {"x".repeat(2 * max_overhang)}\n", "1"),
+    ("1\n1e309", "1"),
+    ("1", "# none"),
+    ("", "1"),
+  )
+  expect not compare(before, after, :independent, 500)
+}
