@@ -28,6 +28,16 @@ pub fn Column.filled(size: Size, value: Int) -> Column {
   }
 }
 
+// Zeros, with room to add values like those of `like` without repacking.
+pub fn Column.zeros(like: Column) -> Column {
+  Column {
+    blocks: like.blocks.map(
+      block => Block.blank(0, (u64(max(block.base, 0)) +% block.mask()).bit_width())
+    ),
+    tail: List.filled(like.tail.size, 0),
+  }
+}
+
 pub fn Column.size(self) -> Size { @blocks.size * block_size + @tail.size }
 
 pub simd fn Column.extend(edit self, values: [Int]) {
@@ -50,6 +60,25 @@ pub inline fn Column.push(edit self, value: Int) {
   if @tail.size == block_size { @extend([]) }
 }
 
+// Adds to the value at a place, or starts a new one if that's the column's size.
+pub inline fn Column.add(edit self, at: Size, amount: Int) {
+  (number, place) = (at / block_size, at % block_size)
+  if number < @blocks.size {
+    @total += amount
+    @blocks[number].add(place, amount)
+  } else if place < @tail.size {
+    @total += amount
+    @tail[place] += amount
+  } else {
+    @push(amount)
+  }
+}
+
+pub inline fn Column.prefetch(self, at: Size) {
+  block = @blocks.get(at / block_size) else return
+  block.bytes.prefetch(at % block_size * block.width / 8)
+}
+
 // Copies out the values from `start` on.
 pub fn Column.unpack(self, start: Size, edit values: [Int]) {
   require start + values.size <= @size()
@@ -69,7 +98,7 @@ pub fn Column.unpack(self, start: Size, edit values: [Int]) {
 }
 
 // Calls `f` with the start and the values of each of some runs that cover the column.
-pub fn Column.each_run(self, f: fn(Size, [Int])) {
+pub fn Column.each_run<E>(self, f: fn(Size, [Int]) fails E) {
   var values = [0; block_size]
   for start in 0..@size() by block_size {
     count = min(@size() - start, block_size)
@@ -142,6 +171,29 @@ fn Block.pack(edit self, values: [Int]) {
 
 inline fn Block.mask(self) -> u64 {
   if @width == 64 { u64.max_value() } else { (u64(1) << @width) - 1 }
+}
+
+inline fn Block.add(edit self, at: Size, amount: Int) {
+  bit = at * @width
+  word = @bytes.load_le64(bit / 8)
+  if ((word >> (bit % 8)) & @mask()) +% u64.wrap(amount) > @mask() {
+    return @add_and_widen(at, amount)
+  }
+
+  @bytes.store_le64(bit / 8, word +% (u64.wrap(amount) <<% (bit % 8)))
+}
+
+// The block's range at least doubles, in the direction that the value went, so this is rare.
+fn Block.add_and_widen(edit self, at: Size, amount: Int) {
+  var values = @values(), base = @base, width = @width
+  values[at] += amount
+  while width < 64 and u64.wrap(values[at] -% base) >> width != 0 {
+    if amount < 0 { base -%= 1 << width }
+    width = if width < max_packed_width { width + 1 } else { 64 }
+  }
+
+  self = Block.blank(base, width)
+  @pack(values)
 }
 
 fn Block.unpack(self, start: Size, edit values: [Int]) {

@@ -41,3 +41,20 @@ test "a column has a common value only if all its values are that" {
   expect not Column.of(values).matches(Column.filled(values.size, 5))
   expect Column.of(values).common_value() is none and Column().common_value() is none
 }
+
+test "adding widens a block, up or down" (steps: List<(u16, i32, u8)>, bits: u8) {
+  var values = spread(block_size + 2, 0, bits % 20)
+  var column = Column.of(values)
+  var from_zeros = Column.zeros(column)
+  var added = List.filled(values.size, 0)
+  for (place, digits, shift) in steps.first_items(8) {
+    (at, amount) = (Int(place) % values.size, Int(digits) << (shift % 28))
+    column.add(at, amount)
+    from_zeros.add(at, amount)
+    values[at] += amount
+    added[at] += amount
+  }
+
+  expect column.values() == values and column.total == values.sum()
+  expect from_zeros.values() == added and from_zeros.matches(Column.of(added))
+}

@@ -7,8 +7,9 @@ import cores
 import io
 import ./column { Column }
 import ./exact { Scale }
+import ./ids { Ids, Shape }
 import ./lines { margin }
-import ./pieces
+import ./pieces { Runs }
 import ./sample { Layout }
 import ./study { Group, Study }
 
@@ -28,10 +29,15 @@ pub fn read_study(
   is_averaged: Bool,
   piece_size: Size = usual_piece_size,
 ) -> Study? {
-  if layout is not :independent { return none }
   {
     (before_input, after_input) = (Input(before, piece_size), Input(after, piece_size))
-    join(layout, read_values(before_input), read_values(after_input), is_averaged)
+    (before_tally, after_tally) = match layout {
+      :independent => (read_values(before_input), read_values(after_input))
+      :clusters => read_clusters(before_input, after_input)
+      :pairs => read_pairs(before_input, after_input, is_averaged)
+    }
+
+    join(layout, before_tally, after_tally, is_averaged)
   } catch _ {
     none
   }
@@ -68,6 +74,100 @@ fn read_values(input: Input) -> Tally {
 
   tally.sizes = Column.filled(tally.sums.size(), 1)
   tally
+}
+
+fn read_clusters(before: Input, after: Input) -> (Tally, Tally) {
+  (before_tally, ids) = read_new_ids(before, Ids())
+  (before_tally, read_new_ids(after, ids).0)
+}
+
+// Once there are this many ids, the rest of a file is expected to have new ones at the same rate.
+const ids_for_a_forecast = 32_768
+
+// Adds a file's ids to `known`, which mustn't have any of them yet.
+fn read_new_ids(input: Input, take known: Ids) -> (Tally, Ids) {
+  first_number = known.count
+  cores.fold(
+    input.starts(),
+    :in_order,
+    (Tally {}, known),
+    start => {
+      (text, runs) = input.read_runs(start)
+      shape = if runs.ids.is_empty() { none } else { Shape.of(text, runs.ids) }
+      (start, text, runs, shape)
+    },
+    (edit state, take piece) => {
+      edit tally = state.0
+      edit ids = state.1
+      (start, text, runs_, some(shape)) = take piece else return
+      var runs = runs_
+      count = ids.count - first_number
+      expected = if count < ids_for_a_forecast {
+        0
+      } else {
+        first_number + (count.mul_div(input.size, start, :half_even) else 0) * 33 / 32
+      }
+
+      if not ids.make_room(shape, runs.ids.size, expected) { fail GaveUp {} }
+
+      numbers = ids.add_all(text, runs.ids)
+      if numbers.any(number => number < first_number) { fail GaveUp {} }
+      tally.add_runs(runs.scale, numbers, first_number, edit runs.sums, runs.sizes)
+    },
+  )
+}
+
+fn read_pairs(before: Input, after: Input, is_averaged: Bool) -> (Tally, Tally) {
+  (before_tally, ids) = read_new_ids(before, Ids())
+  var after_tally = cores.fold(
+    after.starts(),
+    :any_order,
+    Tally { sums: Column.zeros(before_tally.sums), sizes: Column.zeros(before_tally.sizes) },
+    start => {
+      (text, runs) = after.read_runs(start)
+      numbers = if runs.ids.is_empty() {
+        List<u32>()
+      } else {
+        ids.find_all(text, runs.ids, Shape.of(text, runs.ids)) else fail GaveUp {}
+      }
+
+      (runs.scale, numbers, take runs.sums, take runs.sizes)
+    },
+    (edit tally, take found) => tally.add_runs(found.0, found.1, 0, edit found.2, found.3),
+  )
+
+  if is_averaged {
+    after_tally.sizes.each_run((_, sizes) => {
+      if sizes.has(0) { fail GaveUp {} }
+    })
+  } else {
+    if not after_tally.sizes.matches(before_tally.sizes) { fail GaveUp {} }
+    after_tally.sizes = before_tally.sizes
+  }
+
+  (before_tally, after_tally)
+}
+
+simd fn Tally.add_runs(
+  edit self,
+  scale: Scale,
+  numbers: [u32],
+  first_number: Size,
+  edit sums: [Int],
+  sizes: [u32],
+) {
+  @admit(scale, edit sums)
+  for at, number in numbers {
+    if at + 16 < numbers.size { @sums.prefetch(numbers[at + 16] - first_number) }
+    @sums.add(number - first_number, sums[at])
+    @sizes.add(number - first_number, sizes[at])
+  }
+}
+
+fn Input.read_runs(self, start: Int) -> (List<u8>, Runs) {
+  piece = @read_piece(start)
+  runs = pieces.read_runs(piece.text, piece.from, piece.to) else fail GaveUp {}
+  (take piece.text, runs)
 }
 
 fn join(layout: Layout, take before: Tally, take after: Tally, is_averaged: Bool) -> Study {

@@ -126,3 +126,107 @@ test "what's unusual is left to the plain reader" {
   )
   expect not compare(before, after, :independent, 500)
 }
+
+// Ids of many sizes, which differ early, late or only in size.
+fn any_id(style: Int, number: Int) -> Text {
+  match style {
+    0 => "{number}"
+    1 => "request-{number.zero_pad(3)}"
+    2 => "{number}-of-a-rather-long-name"
+    3 => "a-rather-long-name-{"x".repeat(number % 20)}{number / 20}"
+    4 => "é#!\u{0}{number}"
+    else => any_id(number % 5, number)
+  }
+}
+
+// Each id has `sizes` lines, which are together or not.
+fn any_lines_with_ids(names: [Text], sizes: [Int]) -> Text {
+  var all = List<Text>()
+  usual = sim.one_of([" ", ",", "\t"])
+  for at, name in names {
+    for _ in 0..sizes[at] {
+      separator = if Sim.below(8) == 0 { sim.one_of([",", "  ", " , ", "\t"]) } else { usual }
+      all.push("{name}{separator}{any_number()}")
+    }
+  }
+
+  for _ in 0..sim.one_of([0, 2, all.size]) { all.swap(Sim.below(all.size), Sim.below(all.size)) }
+  any_file(all)
+}
+
+fn any_files(layout: Layout, count: Int, is_averaged: Bool) -> (Text, Text) {
+  style = Sim.below(6)
+  names = List.filled_by(2 * count, number => any_id(style, number))
+  sizes = List.filled_by(2 * count, _ => 1 + Sim.below(3))
+  (
+    any_lines_with_ids(names[..count], sizes),
+    any_lines_with_ids(
+      if layout is :pairs { names[..count] } else { names[count..] },
+      if layout is :pairs and not is_averaged { sizes[..count] } else { sizes[count..] },
+    ),
+  )
+}
+
+test "ids are read as the plain reader reads them" (
+  count: u8,
+  piece_size: u8,
+  is_paired: Bool,
+  is_averaged: Bool,
+) {
+  layout: Layout = if is_paired { :pairs } else { :clusters }
+  (before, after) = any_files(layout, 1 + Int(count) % 64, is_averaged)
+  expect compare(before, after, layout, 1 + Int(piece_size), is_averaged)
+}
+
+test "damaged files with ids are never read in another way" (
+  piece_size: u8,
+  is_paired: Bool,
+  is_averaged: Bool,
+) {
+  layout: Layout = if is_paired { :pairs } else { :clusters }
+  (before, after) = any_files(layout, 2, is_averaged)
+  _ = compare(damaged(before), after, layout, 1 + Int(piece_size), is_averaged)
+  _ = compare(before, damaged(after), layout, 1 + Int(piece_size), is_averaged)
+}
+
+test "so it is for every short line after one with the same id" {
+  set_time_limit(120s)
+  marks = ["", "x", "5", " ", ",", "#", "-"]
+  for first in marks {
+    for second in marks {
+      for third in marks {
+        for last in ["", "7.5", "12345678"] {
+          _ = compare("x 1\n{first}{second}{third}{last}\n", "z 1", :clusters, 64)
+        }
+      }
+    }
+  }
+}
+
+test "ids that don't match up are left to the plain reader" {
+  (layout, after, is_averaged): (Layout, Str, Bool) = each(
+    (:clusters, "id3 1\nid2 1", false),
+    (:clusters, "{"x".repeat(ids.max_id_size + 1)} 1", false),
+    (:pairs, "id1 1", false),
+    (:pairs, "id1 1", true),
+    (:pairs, "id1 1\nid1 1", false),
+    (:pairs, "id1 1\nid2 1\nid1 1", false),
+    (:pairs, "id1 1\nid3 1", false),
+    (:pairs, "id1 1\nxd2 1", false),
+    (:pairs, "id1 1\nid22 1", false),
+    (:pairs, "id1 1\ni 1", false),
+  )
+  expect not compare("id1 1\nid2 2\n", after, layout, 64, is_averaged)
+}
+
+test "averages have as many places as fit, even for zeros" {
+  expect compare(each("a 0\n", "a 1\na 0\na 0", "a 999999999999999999"), "b 0", :clusters, 64, true)
+}
+
+test "thousands of pairs are matched, when each comes up again later" {
+  set_time_limit(120s)
+  before = List.filled_by(2 * 4200, at => "r{at % 4200} {at * 7 % 1000 - 300}.5\n").join("")
+  after =
+    List.filled_by(2 * 4200, at => "r{at * 11 % 4200} {(at * 7919 % 9001 - 4500) * at}\n").join("")
+  expect compare(before, after, :pairs, 20_000)
+}

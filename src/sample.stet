@@ -22,7 +22,7 @@ pub table BadLine | message: Str {
   no_id           | "expected an id and then a number, with a space or a comma between them"
 }
 
-const separators = ascii_set(" \t,")
+pub const separators = ascii_set(" \t,")
 
 pub fn Sample.new(layout: Layout) -> Sample { Sample { layout } }
 
@@ -44,7 +44,7 @@ pub fn content_of(line: [u8]) -> [u8]? {
   if text.is_empty() or text.starts_with("#") { none } else { text }
 }
 
-fn split_id(text: [u8]) -> ([u8], [u8])? {
+pub fn split_id(text: [u8]) -> ([u8], [u8])? {
   id_end = try text.find_in(separators)
   if id_end == 0 { return none }
   rest = text[id_end..].trim_start()
