@@ -60,23 +60,32 @@ pub inline fn Column.push(edit self, value: Int) {
   if @tail.size == block_size { @extend([]) }
 }
 
-// Adds to the value at a place, or starts a new one if that's the column's size.
-pub inline fn Column.add(edit self, at: Size, amount: Int) {
-  (number, place) = (at / block_size, at % block_size)
-  if number < @blocks.size {
-    @total += amount
-    @blocks[number].add(place, amount)
-  } else if place < @tail.size {
-    @total += amount
-    @tail[place] += amount
-  } else {
-    @push(amount)
+// Adds each amount to the value at its place, or starts a new one if that's the column's size.
+pub simd fn Column.add_all(edit self, places: [u32], amounts: [Int]) {
+  require places.size == amounts.size
+
+  for at, place in places {
+    if at + ahead < places.size { @prefetch(places[at + ahead]) }
+    (number, within, amount) = (Int(place) / block_size, Int(place) % block_size, amounts[at])
+    if number < @blocks.size {
+      @blocks[number].add(within, amount)
+    } else if within < @tail.size {
+      @tail[within] += amount
+    } else {
+      @tail.push(amount)
+      if @tail.size == block_size { @extend([]) }
+    }
   }
+
+  @total += amounts.sum()
 }
 
-pub inline fn Column.prefetch(self, at: Size) {
-  block = @blocks.get(at / block_size) else return
-  block.bytes.prefetch(at % block_size * block.width / 8)
+// How many places ahead to ask for memory.
+const ahead = 24
+
+inline fn Column.prefetch(self, at: u32) {
+  block = @blocks.get(Int(at) / block_size) else return
+  block.bytes.prefetch(Int(at) % block_size * block.width / 8)
 }
 
 // Copies out the values from `start` on.
@@ -174,6 +183,8 @@ inline fn Block.mask(self) -> u64 {
 }
 
 inline fn Block.add(edit self, at: Size, amount: Int) {
+  require at < block_size
+
   bit = at * @width
   word = @bytes.load_le64(bit / 8)
   if ((word >> (bit % 8)) & @mask()) +% u64.wrap(amount) > @mask() {

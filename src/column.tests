@@ -49,8 +49,8 @@ test "adding widens a block, up or down" (steps: List<(u16, i32, u8)>, bits: u8)
   var added = List.filled(values.size, 0)
   for (place, digits, shift) in steps.first_items(8) {
     (at, amount) = (Int(place) % values.size, Int(digits) << (shift % 28))
-    column.add(at, amount)
-    from_zeros.add(at, amount)
+    column.add_all([u32(at)], [amount])
+    from_zeros.add_all([u32(at)], [amount])
     values[at] += amount
     added[at] += amount
   }

@@ -1,56 +1,103 @@
 // Reads the numbers at the ends of many lines at once.
 import masks
+import masks
+import cpu/simd
 import cpu/simd512
 import ./decimal
+import ./words { Row, each_byte, row }
 
 // Whole words are read around a line, so there have to be this many bytes before and after it.
 pub const margin = 16
 
 // Line i starts at starts[i], and its LF is just before starts[i + 1]. If it ends with a number of
-// up to eight characters, that's digits[i] × 10^exponents[i], and widths[i] counts its characters
-// and any CR. Otherwise widths[i] is 0. What comes before the number may make it part of something
-// else.
-pub data Lines { starts: List<u32>, digits: List<Int>, exponents: List<i16>, widths: List<u8> }
+// up to seven digits, that's digits[i] × 10^exponents[i], and leads[i] counts the bytes before it,
+// which may make it part of something else. Otherwise leads[i] is -1. After `count`, the lists have
+// junk to fill their last row.
+pub data Lines {
+  count: Size,
+  starts: List<u32>,
+  digits: List<Int> = [],
+  exponents: List<i16> = [],
+  leads: List<i32> = [],
+}
 
 // text[from..to] has to be whole lines, each with its LF.
 pub simd fn Lines.of(text: [u8], from: Size, to: Size) -> Lines {
-  require margin <= from <= to <= text.size - margin, text.size < 1 << 32
+  require margin <= from <= to <= text.size - margin, text.size < 1 << 31
 
   simd512.enable()
-  starts = find_starts(text, from, to)
+  simd.enable_gathers()
+  var starts = find_starts(text, from, to)
   count = starts.size - 1
-  var digits = List.filled_by(count, at => Int.wrap(text.load_le64(Int(starts[at + 1]) - 9)))
-  var exponents = List.filled(count, i16(0)), widths = List.filled(count, u8(0))
-  read_endings(edit digits, edit exponents, edit widths)
-  Lines { starts, digits, exponents, widths }
-}
+  starts.grow_by(row, u32(to))
 
-inline fn find_starts(text: [u8], from: Size, to: Size) -> List<u32> {
-  require from <= to <= text.size < 1 << 32
-
-  lines = text[from..to]
-  var starts = List.filled(lines.count(byte => byte == '\n') + 4, u32(from))
-  var found: Size = 1
-  var at = from
-  while at + 64 <= to {
-    var ends = masks.bitmask_x64(k => text[at + k] == '\n')
-    found_after = found + ends.count_ones()
-
-    // Taking four at a time, even if some are junk, leaves fewer branches to guess.
-    while found < found_after {
-      edit four = starts[found..found + 4]
-      for k in 0..4 {
-        four[k] = u32.wrap(at + 1 + masks.first_set_bit(ends))
-        ends = masks.clear_first_set_bit(ends)
-      }
-
-      found += 4
-    }
-
-    (found, at) = (found_after, at + 64)
+  // One long loop would leave the processor waiting on each row in turn.
+  var digits = List<Int>(), exponents = List<i16>(), leads = List<i32>()
+  digits.reserve_exact(count + row)
+  for at in 0..count by row {
+    next_starts = starts[at + 1..at + 1 + row]
+    var places = [0; row], endings = [0; row]
+    for k in 0..row { places[k] = Int(next_starts[k]) - 9 }
+    gathered = words.gather(text, places)
+    for k in 0..row { endings[k] = Int.wrap(gathered[k]) }
+    digits.extend(endings)
   }
 
-  starts.truncate(found)
+  exponents.reserve_exact(count + row)
+  leads.reserve_exact(count + row)
+  for at in 0..count by row {
+    nine = starts[at..at + row + 1]
+    edit row_digits = digits[at..at + row]
+    var endings = [u64(0); row], row_exponents = [i16(0); row], row_leads = [i32(0); row]
+    for k in 0..row { endings[k] = u64.wrap(row_digits[k]) }
+    found = read_endings(endings)
+    for k in 0..row {
+      lead = Int(nine[k + 1]) - Int(nine[k]) - 1 -% found.widths[k]
+      row_leads[k] = i32.wrap(if found.widths[k] == 0 { -1 } else { lead })
+      row_exponents[k] = i16.wrap(found.exponents[k])
+    }
+
+    for k in 0..row { row_digits[k] = found.digits[k] }
+    exponents.extend(row_exponents)
+    leads.extend(row_leads)
+  }
+
+  Lines { count, starts, digits, exponents, leads }
+}
+
+pub fn Lines.line(self, text: [u8], at: Size) -> [u8] { text[@starts[at]..@starts[at + 1] - 1] }
+
+const window = 1024
+
+inline fn find_starts(text: [u8], from: Size, to: Size) -> List<u32> {
+  require from <= to <= text.size < 1 << 31
+
+  var starts: List<u32> = [u32(from)], found = [u32(0); window + 4], at = from
+  starts.reserve((to - from) / 4)
+  while at + 64 <= to {
+    window_end = min(at + window, to)
+    var count: Size = 0
+    while at + 64 <= window_end {
+      var ends = masks.bitmask_x64(k => text[at + k] == '\n'), next = count
+      count += ends.count_ones()
+
+      // Taking four at a time, even if some are junk, leaves fewer branches to guess.
+      while ends != 0 {
+        edit four = found[next..next + 4]
+        for k in 0..4 {
+          four[k] = u32.wrap(at + 1 + masks.first_set_bit(ends))
+          ends = masks.clear_first_set_bit(ends)
+        }
+
+        next += 4
+      }
+
+      at += 64
+    }
+
+    starts.extend(found[..count])
+  }
+
   for end in at..to {
     if text[end] == '\n' { starts.push(u32(end + 1)) }
   }
@@ -58,54 +105,67 @@ inline fn find_starts(text: [u8], from: Size, to: Size) -> List<u32> {
   starts
 }
 
-const each_byte: u64 = 0x0101_0101_0101_0101
+// A width counts a number's characters and any CR after it, and is 0 if there's no number.
+data Endings { digits: [Int; row], exponents: [Int; row], widths: [Int; row] }
 
-// `digits` starts out with each line's last eight bytes, the last of them on top.
-inline fn read_endings(edit digits: [Int], edit exponents: [i16], edit widths: [u8]) {
-  require digits.size == exponents.size == widths.size
+// Each word has a line's last eight bytes.
+inline fn read_endings(endings: Row) -> Endings {
+  var decimals = [u64(0); row], signs = [0; row], exponents = [0; row], widths = [0; row]
+  for k in 0..row {
+    // With the last character lowest, borrows run back along the line.
+    reversed = endings[k].swap_bytes()
+    has_cr = (reversed & 0xff) == '\r'
+    var bytes = (if has_cr { reversed >> 8 } else { reversed }) ^ (each_byte * '0')
 
-  for at in 0..digits.size {
-    ending = u64.wrap(digits[at])
-    has_cr = ending >> 56 == '\r'
-    var bytes = (if has_cr { ending <<% 8 } else { ending }) ^ (each_byte * '0')
+    // If the last digits follow a point, drop it by moving down all that's before it.
+    last = digits_mask(bytes)
+    has_point = is_next(bytes, last, '.')
+    if has_point { bytes = (bytes & last) | ((bytes >> 8) & ~last) }
 
-    // If the last digits follow a point, drop it by moving up all that's before it.
-    last_bits = digit_bits(bytes)
-    has_point = shifted_up(bytes, last_bits) >> 56 == ('.' ^ '0')
-    earlier = shifted_down(u64.max_value(), last_bits)
-    if has_point {
-      bytes = (bytes & ~earlier) | (((bytes <<% 8) | 0xff) & earlier)
-    }
-
-    bits = digit_bits(bytes)
-    is_negative = shifted_up(bytes, bits) >> 56 == ('-' ^ '0')
-    value = Int.wrap(join_digits(bytes & ~shifted_down(u64.max_value(), bits)))
-    width = (bits >> 3) + Int(has_point) + Int(is_negative) + Int(has_cr)
-    digits[at] = if is_negative { 0 -% value } else { value }
-    exponents[at] = i16.wrap(if has_point { -(last_bits >> 3) } else { 0 })
-    widths[at] = u8.wrap(if bits == 0 { 0 } else { width })
+    all = digits_mask(bytes)
+    signs[k] = if is_next(bytes, all, '-') { -1 } else { 0 }
+    decimals[k] = bytes & all
+    exponents[k] = if has_point { -(last & each_byte).count_ones() } else { 0 }
+    widths[k] = (all & each_byte).count_ones() -% signs[k]
+    widths[k] = if has_point { widths[k] +% 1 } else { widths[k] }
+    widths[k] = if has_cr { widths[k] +% 1 } else { widths[k] }
+    widths[k] = if all == 0 { 0 } else { widths[k] }
   }
+
+  var digits = join_digits(decimals)
+  for k in 0..row { digits[k] = (digits[k] ^ signs[k]) -% signs[k] }
+  Endings { digits, exponents, widths }
 }
 
-// Eight times the count of bytes on top that are below 10.
-inline fn digit_bits(bytes: u64) -> Int {
-  ((((bytes & (each_byte * 0x7f)) +% each_byte * 0x76) | bytes)
-    & (each_byte * 0x80)).leading_zeros()
+// A mask for the lowest bytes, up to seven of them, that are all below 10.
+inline fn digits_mask(bytes: u64) -> u64 {
+  too_large = (((bytes & (each_byte * 0x7f)) +% each_byte * 0x76) | bytes) & (each_byte * 0x80)
+  stops = too_large | (1 << 63)
+  ((stops -% 1) & ~stops) >> 7
 }
 
-inline fn shifted_up(word: u64, bits: Int) -> u64 {
-  if 0 <= bits < 64 { word <<% bits } else { 0 }
+// Whether the byte just above a mask's was this character.
+inline fn is_next(bytes: u64, mask: u64, character: u8) -> Bool {
+  ((bytes ^ (each_byte * (character ^ '0'))) & ((mask <<% 8) | 0xff) & ~mask) == 0
 }
 
-inline fn shifted_down(word: u64, bits: Int) -> u64 {
-  if 0 <= bits < 64 { word >> bits } else { 0 }
-}
+// Each byte is a digit, with the last one lowest.
+inline fn join_digits(decimals: Row) -> [Int; row] {
+  var ones = [u8(0); 8 * row]
+  var twos = [i16(0); 4 * row]
+  var fours = [i32(0); 2 * row]
+  var joined = [0; row]
+  for k in 0..row {
+    for byte in 0..8 { ones[8 * k + byte] = u8.wrap(decimals[k] >> (8 * byte)) }
+  }
 
-// Each byte is a digit, with the first one lowest.
-inline fn join_digits(bytes: u64) -> u64 {
-  twos = (bytes *% 10 +% (bytes >> 8)) & 0x00ff_00ff_00ff_00ff
-  fours = (twos *% 100 +% (twos >> 16)) & 0x0000_ffff_0000_ffff
-  (fours & 0xffff_ffff) *% 10_000 +% (fours >> 32)
+  for k in 0..4 * row { twos[k] = i16(ones[2 * k]) + i16(ones[2 * k + 1]) * 10 }
+  for k in 0..2 * row { fours[k] = i32(twos[2 * k]) + i32(twos[2 * k + 1]) * 100 }
+  for k in 0..row {
+    joined[k] = Int(u32.wrap(fours[2 * k])) + Int(u32.wrap(fours[2 * k + 1])) * 10_000
+  }
+
+  joined
 }
 
 // Makes a number of any form the one at this place. Returns false if it isn't a number, or has too

@@ -1,122 +1,169 @@
 // Reads a piece of a file into whole numbers. It returns none for whatever is unusual, such as a
 // mistake or a value that has to be rounded, and leaves that to sample.stet.
+import masks
+import cpu/simd
+import cpu/simd512
 import ./exact { Scale }
-import ./ids { Id, first_bytes, padded_word }
 import ./lines { Lines }
-import ./sample { separators }
+import ./names { Names, Spans, max_id_size }
+import ./sample
+import ./words { row }
 
 pub data Values { scale: Scale, values: List<Int> }
 
 // Reads text[from..to], which has a value on each line.
-pub fn read_values(text: [u8], from: Size, to: Size) -> Values? {
-  var found = Lines.of(text, from, to)
-  if not are_all_short_numbers(found.starts, found.widths) {
-    var kept: Size = 0
-    for at in 0..found.widths.size {
-      line = text[found.starts[at]..found.starts[at + 1] - 1]
-      if 0 < line.size == found.widths[at] {
+pub simd fn read_values(text: [u8], from: Size, to: Size) -> Values? {
+  var found = Lines.of(text, from, to), kept = found.count
+  if found.leads[..kept].any(lead => lead != 0) {
+    kept = 0
+    for at in 0..found.count {
+      if found.leads[at] == 0 {
         found.move_number(at, kept)
       } else {
-        content = sample.content_of(line) else continue
+        content = sample.content_of(found.line(text, at)) else continue
         if not found.set_number(kept, content) { return none }
       }
 
       kept += 1
     }
-
-    found.digits.truncate(kept)
   }
 
-  scale = try exact.align(edit found.digits, found.exponents[..found.digits.size])
+  found.digits.truncate(kept)
+  scale = try exact.align(edit found.digits, found.exponents[..kept])
   Values { scale, values: take found.digits }
 }
 
-simd fn are_all_short_numbers(starts: [u32], widths: [u8]) -> Bool {
-  require starts.size == widths.size + 1
+// Lines in a row that have the same id make a run, or now and then several. Each run has an id, a
+// sum and a size.
+pub data Runs { scale: Scale, ids: Names, sums: List<Int>, sizes: List<Int> }
 
-  var others: u32 = 0
-  for at, width in widths {
-    others |= u32(width == 0) | ((starts[at + 1] -% starts[at] -% 1) ^ u32(width))
-  }
-
-  others == 0
-}
-
-// Lines in a row that have the same id are a run. Each run has an id, a sum and a size.
-pub data Runs { scale: Scale, ids: List<Id>, sums: List<Int>, sizes: List<u32> }
+// `bounds` says where each run's numbers start, and where the last one's end.
+data Cuts { spans: Spans, bounds: List<u32> }
 
 // Reads text[from..to], which has an id and a value on each line.
 pub simd fn read_runs(text: [u8], from: Size, to: Size) -> Runs? {
-  var found = Lines.of(text, from, to), ids = List<Id>(), sizes = List<u32>(), kept: Size = 0
-  var last = Key {}
-  for at in 0..found.widths.size {
-    (start, end) = (Int(found.starts[at]), Int(found.starts[at + 1]) - 1)
-    var key = Key(text, start, end - found.widths[at] - start - 1)
-    is_short = found.widths[at] > 0 and key.size > 0 and separators.has(text[start + key.size])
-    if is_short and key.is_same(last, text) {
-      if kept < at { found.move_number(at, kept) }
-      kept += 1
-      continue
-    }
-
-    if is_short and key.is_plain(text) {
-      if kept < at { found.move_number(at, kept) }
-    } else {
-      line = text[start..end]
-      (id, value) = try sample.split_id(sample.content_of(line) else continue)
-      if not found.set_number(kept, value) { return none }
-      key = Key(text, end - line.trim_start().size, id.size)
-      if key.is_same(last, text) {
-        kept += 1
-        continue
-      }
-    }
-
-    ids.push(Id(text, key.start, key.size))
-    sizes.push(u32(kept))
-    (last, kept) = (key, kept + 1)
+  simd512.enable()
+  var found = Lines.of(text, from, to)
+  cuts = cut_short_lines(text, found) else try cut_any_lines(text, edit found)
+  Cuts { spans, bounds } = take cuts
+  ids = Names.of(text, spans)
+  (count, kept) = (bounds.size - 1, Int(bounds[bounds.size - 1]))
+  found.digits.truncate(kept)
+  scale = try exact.align(edit found.digits, found.exponents[..kept])
+  if count == kept {
+    return Runs { scale, ids, sums: take found.digits, sizes: List.filled(count, 1) }
   }
 
-  scale = try exact.align(edit found.digits[..kept], found.exponents[..kept])
-  var sums = take found.digits
-  for run in 0..ids.size {
-    (first, end) = (Int(sizes[run]), if run + 1 < ids.size { Int(sizes[run + 1]) } else { kept })
-    var sum = sums[first]
-    for value in sums[first + 1..end] { sum +%= value }
-    (sums[run], sizes[run]) = (sum, u32(end - first))
+  // The scale holds the total of their magnitudes, so no sum can overflow.
+  var sums = List.filled(count, 0), sizes = List.filled(count, 0)
+  for run in 0..count {
+    numbers = found.digits[bounds[run]..bounds[run + 1]]
+    var sum = 0
+    for number in numbers { sum +%= number }
+    (sums[run], sizes[run]) = (sum, numbers.size)
   }
 
-  sums.truncate(ids.size)
   Runs { scale, ids, sums, sizes }
 }
 
-// What may be an id, with its first two words at hand.
-data Key { start: Int = 0, size: Int = 0, first: u64 = 0, second: u64 = 0 }
-
-inline fn Key.new(text: [u8], start: Int, size: Int) -> Key {
-  Key {
-    start,
-    size,
-    first: padded_word(text, start, size),
-    second: padded_word(text, start + 8, size - 8),
-  }
-}
-
-inline fn Key.is_same(self, other: Key, text: [u8]) -> Bool {
-  @size == other.size
-    and ((@first ^ other.first) | (@second ^ other.second)) == 0
-    and (@size <= 16 or text[@start..@start + @size] == text[other.start..other.start + @size])
-}
-
-const each_byte: u64 = 0x0101_0101_0101_0101
-
-// Whether no byte is a comma or comes before it in ASCII, as spaces and # do.
-inline fn Key.is_plain(self, text: [u8]) -> Bool {
-  var low: u64 = 0
-  for at in 0..@size by 8 {
-    word = text.load_le64(@start + at)
-    low |= (word -% each_byte * (',' + 1)) & ~word & first_bytes[min(@size - at, 8)]
+// Returns none unless every line is just an id, one separator and a short number.
+simd fn cut_short_lines(text: [u8], found: Lines) -> Cuts? {
+  simd512.enable()
+  var shortest = i32.max_value(), longest = i32(0)
+  for lead in found.leads[..found.count] {
+    (shortest, longest) = (min(shortest, lead), max(longest, lead))
   }
 
-  (low & (each_byte * 0x80)) == 0
+  if shortest < 2 or longest > max_id_size { return none }
+
+  // A line that starts as the one before it does needs no more checks.
+  var bounds = find_changes(text, found, longest)
+  spans = if bounds.size == found.count {
+    Spans(found.starts[..found.count], found.leads[..found.count].map(lead => u32.wrap(lead -% 1)))
+  } else {
+    Spans(bounds.map(line => found.starts[line]), bounds.map(line => u32(found.leads[line] - 1)))
+  }
+
+  if not spans.are_plain(text) { return none }
+
+  bounds.push(u32(found.count))
+  Cuts { spans, bounds }
+}
+
+// Lists the lines whose leads aren't the same bytes as the line before has.
+simd fn find_changes(text: [u8], found: Lines, longest: Int) -> List<u32> {
+  require text.size >= 8
+
+  simd512.enable()
+  simd.enable_gathers()
+  var changed = List.filled(found.count.ceil_div(row), u8(0))
+  (all_starts, all_leads) = (found.starts[..], found.leads[..])
+  for offset in 0..longest by 8 {
+    var earlier = [u64(0); row], earlier_leads = [0; row]
+    for number, edit bits in changed {
+      (starts, short_leads) = (all_starts.chunk(number, row), all_leads.chunk(number, row))
+      var places = [0; row], leads = [0; row], now = [u64(0); row], mask: u8 = 0
+      for k in 0..row {
+        (places[k], leads[k]) = (Int(starts[k]) +% offset, Int(short_leads[k]))
+      }
+
+      gathered = words.gather(text, places)
+      for k in 0..row { now[k] = gathered[k] & words.first_bytes(leads[k] -% offset) }
+      for k in 0..row {
+        word_above = if k == 0 { earlier[row - 1] } else { now[k - 1] }
+        lead_above = if k == 0 { earlier_leads[row - 1] } else { leads[k - 1] }
+        mask |= if ((now[k] ^ word_above) | u64.wrap(leads[k] ^ lead_above)) != 0 {
+          u8(1) << k
+        } else {
+          0
+        }
+      }
+
+      bits |= mask
+      (earlier, earlier_leads) = (now, leads)
+    }
+  }
+
+  var changes = List<u32>()
+  for number, bits in changed {
+    if bits == 0xff {
+      var all = [u32(0); row]
+      for k in 0..row { all[k] = u32.wrap(number * row + k) }
+      changes.extend(all)
+      continue
+    }
+
+    var rest = u64(bits)
+    while rest != 0 {
+      changes.push(u32(number * row + masks.first_set_bit(rest)))
+      rest = masks.clear_first_set_bit(rest)
+    }
+  }
+
+  changes.truncate(changes.partition_point(line => line < found.count))
+  changes
+}
+
+// Reads each line's number again, and moves it over those of lines that had none.
+fn cut_any_lines(text: [u8], edit found: Lines) -> Cuts? {
+  var starts = List<u32>()
+  var sizes = List<u32>()
+  var bounds = List<u32>()
+  var kept: Size = 0
+  var last = text[..0]
+  for at in 0..found.count {
+    line = found.line(text, at)
+    (id, value) = try sample.split_id(sample.content_of(line) else continue)
+    if id.size > max_id_size or not found.set_number(kept, value) { return none }
+    if id != last {
+      starts.push(u32(found.starts[at] + line.size - line.trim_start().size))
+      sizes.push(u32(id.size))
+      bounds.push(u32(kept))
+    }
+
+    (last, kept) = (id, kept + 1)
+  }
+
+  bounds.push(u32(kept))
+  Cuts { spans: Spans(starts, sizes), bounds }
 }

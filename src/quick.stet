@@ -7,7 +7,7 @@ import cores
 import io
 import ./column { Column }
 import ./exact { Scale }
-import ./ids { Ids, Shape }
+import ./ids { Ids }
 import ./lines { margin }
 import ./pieces { Runs }
 import ./sample { Layout }
@@ -91,30 +91,34 @@ fn read_new_ids(input: Input, take known: Ids) -> (Tally, Ids) {
     input.starts(),
     :in_order,
     (Tally {}, known),
-    start => {
-      (text, runs) = input.read_runs(start)
-      shape = if runs.ids.is_empty() { none } else { Shape.of(text, runs.ids) }
-      (start, text, runs, shape)
-    },
-    (edit state, take piece) => {
-      edit tally = state.0
+    start => (start, input.read_runs(start)),
+    (edit state, take found) => {
+      (start, Runs { scale, ids: batch, sums, sizes }) = take found
       edit ids = state.1
-      (start, text, runs_, some(shape)) = take piece else return
-      var runs = runs_
       count = ids.count - first_number
       expected = if count < ids_for_a_forecast {
         0
       } else {
-        first_number + (count.mul_div(input.size, start, :half_even) else 0) * 33 / 32
+        first_number + input.forecast(count, start)
       }
 
-      if not ids.make_room(shape, runs.ids.size, expected) { fail GaveUp {} }
+      var numbers = ids.add_all(batch, expected) else fail GaveUp {}
+      for edit number in numbers {
+        number = u32.of(Int(number) - first_number) else fail GaveUp {}
+      }
 
-      numbers = ids.add_all(text, runs.ids)
-      if numbers.any(number => number < first_number) { fail GaveUp {} }
-      tally.add_runs(runs.scale, numbers, first_number, edit runs.sums, runs.sizes)
+      if ids.count - first_number == count + numbers.size {
+        state.0.append(scale, sums, sizes)
+      } else {
+        state.0.add(scale, numbers, sums, sizes)
+      }
     },
   )
+}
+
+// How many ids the file would have, with a few to spare, if it has `count` before `start`.
+fn Input.forecast(self, count: Size, start: Int) -> Size {
+  Size(i128(count) * @size * 65 / 64 / start)
 }
 
 fn read_pairs(before: Input, after: Input, is_averaged: Bool) -> (Tally, Tally) {
@@ -124,16 +128,11 @@ fn read_pairs(before: Input, after: Input, is_averaged: Bool) -> (Tally, Tally) 
     :any_order,
     Tally { sums: Column.zeros(before_tally.sums), sizes: Column.zeros(before_tally.sizes) },
     start => {
-      (text, runs) = after.read_runs(start)
-      numbers = if runs.ids.is_empty() {
-        List<u32>()
-      } else {
-        ids.find_all(text, runs.ids, Shape.of(text, runs.ids)) else fail GaveUp {}
-      }
-
+      runs = after.read_runs(start)
+      numbers = ids.find_all(runs.ids) else fail GaveUp {}
       (runs.scale, numbers, take runs.sums, take runs.sizes)
     },
-    (edit tally, take found) => tally.add_runs(found.0, found.1, 0, edit found.2, found.3),
+    (edit tally, take found) => tally.add(found.0, found.1, take found.2, found.3),
   )
 
   if is_averaged {
@@ -148,26 +147,21 @@ fn read_pairs(before: Input, after: Input, is_averaged: Bool) -> (Tally, Tally) 
   (before_tally, after_tally)
 }
 
-simd fn Tally.add_runs(
-  edit self,
-  scale: Scale,
-  numbers: [u32],
-  first_number: Size,
-  edit sums: [Int],
-  sizes: [u32],
-) {
+fn Tally.append(edit self, scale: Scale, take sums: List<Int>, sizes: [Int]) {
   @admit(scale, edit sums)
-  for at, number in numbers {
-    if at + 16 < numbers.size { @sums.prefetch(numbers[at + 16] - first_number) }
-    @sums.add(number - first_number, sums[at])
-    @sizes.add(number - first_number, sizes[at])
-  }
+  @sums.extend(sums)
+  @sizes.extend(sizes)
 }
 
-fn Input.read_runs(self, start: Int) -> (List<u8>, Runs) {
+fn Tally.add(edit self, scale: Scale, places: [u32], take sums: List<Int>, sizes: [Int]) {
+  @admit(scale, edit sums)
+  @sums.add_all(places, sums)
+  @sizes.add_all(places, sizes)
+}
+
+fn Input.read_runs(self, start: Int) -> Runs {
   piece = @read_piece(start)
-  runs = pieces.read_runs(piece.text, piece.from, piece.to) else fail GaveUp {}
-  (take piece.text, runs)
+  pieces.read_runs(piece.text, piece.from, piece.to) else fail GaveUp {}
 }
 
 fn join(layout: Layout, take before: Tally, take after: Tally, is_averaged: Bool) -> Study {

@@ -1,6 +1,7 @@
 // Compares the quick reader with the plain one, which takes a line at a time.
 import sim
 import system { FakeDisk }
+import ./names { max_id_size }
 import ./sample { Sample }
 
 with Fs, Disk, FileInfo, FileControl = FakeDisk.new()
@@ -206,7 +207,7 @@ test "so it is for every short line after one with the same id" {
 test "ids that don't match up are left to the plain reader" {
   (layout, after, is_averaged): (Layout, Str, Bool) = each(
     (:clusters, "id3 1\nid2 1", false),
-    (:clusters, "{"x".repeat(ids.max_id_size + 1)} 1", false),
+    (:clusters, "{"x".repeat(max_id_size + 1)} 1", false),
     (:pairs, "id1 1", false),
     (:pairs, "id1 1", true),
     (:pairs, "id1 1\nid1 1", false),

@@ -22,7 +22,7 @@ pub table BadLine | message: Str {
   no_id           | "expected an id and then a number, with a space or a comma between them"
 }
 
-pub const separators = ascii_set(" \t,")
+const separators = ascii_set(" \t,")
 
 pub fn Sample.new(layout: Layout) -> Sample { Sample { layout } }
 
