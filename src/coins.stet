@@ -12,8 +12,8 @@ import ./tables { Lookups, Table, groups_per_word, tile_size, tile_words }
 const row = 2 * lanes
 
 // The cores work out the tables for this many values together, and then share out the trials.
-const slab_size = 32 * tile_size
-const rows_per_task = 16
+const slab_size = 16 * tile_size
+const rows_per_task = 8
 
 // How many heads a trial tossed, and the sum that it kept of each of n series of values.
 pub data Heads<n> { count: Int, sums: [Int; n] }
@@ -46,9 +46,7 @@ pub fn toss<n>(
       tile
     })
 
-    tossers.parallel_chunks(rows_per_task, (_, edit task) => {
-      for tile in tiles { toss_tile(tile, edit task) }
-    })
+    tossers.parallel_chunks(rows_per_task, (_, edit task) => toss_tiles(tiles, edit task))
   }
 
   List.filled_by(trials.count, at => {
@@ -65,13 +63,21 @@ data Tosser<n> { early: Streams, late: Streams, counts: [Int; row], sums: [[Int;
 // `lookups` has an item for each series.
 data Tile { start: Size, size: Int where 0 < it <= tile_size, lookups: List<Lookups> }
 
-simd fn toss_tile<n>(tile: Tile, edit tossers: [Tosser<n>]) {
+// How each group of a tile's coins fell, for one row of trials.
+type Falls = [[[u32; row]; groups_per_word]; tile_words]
+
+simd fn toss_tiles<n>(tiles: [Tile], edit tossers: [Tosser<n>]) {
+  simd512.enable()
+  var falls: Falls = [[[0; row]; groups_per_word]; tile_words]
+  for tile in tiles { toss_tile(tile, edit tossers, edit falls) }
+}
+
+inline fn toss_tile<n>(tile: Tile, edit tossers: [Tosser<n>], edit falls: Falls) {
   require tile.lookups.size == n
 
-  simd512.enable()
   lookups = tile.lookups[..]
   words = (tile.size + 63) / 64
-  var counters = [u64(0); tile_words], falls = [[[u32(0); row]; groups_per_word]; tile_words]
+  var counters = [u64(0); tile_words]
   for word in 0..words { counters[word] = u64(tile.start / 64 + word + 1) }
 
   for edit tosser in tossers {

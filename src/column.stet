@@ -1,4 +1,7 @@
 // A long list of whole numbers, in few bits each. Timings with three decimals take about 17.
+import cpu/simd
+import cpu/simd512
+import ./words { row }
 
 const block_size = 4096
 
@@ -41,6 +44,7 @@ pub fn Column.zeros(like: Column) -> Column {
 pub fn Column.size(self) -> Size { @blocks.size * block_size + @tail.size }
 
 pub simd fn Column.extend(edit self, values: [Int]) {
+  simd512.enable()
   @total += values.sum()
   var rest = values
   while @tail.size + rest.size >= block_size {
@@ -160,21 +164,40 @@ inline fn Block.of(values: [Int]) -> Block {
   block
 }
 
-fn Block.pack(edit self, values: [Int]) {
+inline fn Block.pack(edit self, values: [Int]) {
+  require values.size == block_size
+
   (base, width) = (@base, @width)
-  edit bytes = @bytes[..]
   if width == 0 { return }
   if width == 64 {
-    for at, value in values { bytes.store_le64(8 * at, u64.wrap(value -% base)) }
+    for at, value in values { @bytes.store_le64(8 * at, u64.wrap(value -% base)) }
     return
   }
 
-  var pending: u64 = 0, bit: Size = 0
-  for value in values {
-    pending |= u64.wrap(value -% base) <<% (bit % 8)
+  // Narrow offsets are joined in twos first, which vectors can do.
+  var fields = [u64(0); block_size]
+  if 2 * width > max_packed_width {
+    for at in 0..block_size { fields[at] = u64.wrap(values[at] -% base) }
+    write_fields(fields, width, edit @bytes)
+  } else {
+    for at in 0..block_size / 2 {
+      fields[at] =
+        u64.wrap(values[2 * at] -% base) | (u64.wrap(values[2 * at + 1] -% base) <<% width)
+    }
+
+    write_fields(fields[..block_size / 2], 2 * width, edit @bytes)
+  }
+}
+
+inline fn write_fields(fields: [u64], width: Int, edit bytes: [u8]) {
+  require 0 < width <= max_packed_width, fields.size <= block_size
+
+  var pending: u64 = 0
+  for at, field in fields {
+    bit = at * width
+    pending |= field <<% (bit % 8)
     bytes.store_le64(bit / 8, pending)
     pending >>= (bit % 8 + width) & 56
-    bit += width
   }
 }
 
@@ -207,14 +230,33 @@ fn Block.add_and_widen(edit self, at: Size, amount: Int) {
   @pack(values)
 }
 
-fn Block.unpack(self, start: Size, edit values: [Int]) {
-  require start + values.size <= block_size
+simd fn Block.unpack(self, start: Size, edit values: [Int]) {
+  require start + values.size <= block_size, @bytes.size >= 8
 
+  simd512.enable()
+  simd.enable_gathers()
   (base, width, mask, bytes) = (@base, @width, @mask(), @bytes[..])
   if width == 0 { return values.fill(base) }
-  for at in 0..values.size {
-    bit = (start + at) * width
-    values[at] = base +% Int.wrap((bytes.load_le64(bit / 8) >> (bit % 8)) & mask)
+
+  // A row of values takes `width` whole bytes, so each lane's shift stays the same.
+  var places = [0; row], shifts = [0; row]
+  for k in 0..row {
+    (places[k], shifts[k]) = ((start + k) * width / 8, (start + k) * width % 8)
+  }
+
+  for at in 0..values.size by row {
+    gathered = words.gather(bytes, places)
+    var found = [0; row]
+    for k in 0..row {
+      found[k] = base +% Int.wrap((gathered[k] >> (shifts[k] & 7)) & mask)
+      places[k] +%= width
+    }
+
+    if at + row <= values.size {
+      for k in 0..row { values[at + k] = found[k] }
+    } else {
+      values[at..].copy_from(found[..values.size - at])
+    }
   }
 }
 

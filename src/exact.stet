@@ -1,5 +1,6 @@
 // The unit that some numbers share, while none of them has to be rounded. decimal.scale finds the
 // same unit from all the numbers at once.
+import cpu/simd512
 import ./decimal { max_total }
 
 // `exponent` is the last place that any of the numbers uses, and means nothing if all are 0.
@@ -40,6 +41,7 @@ pub fn Scale.with_spare_places(self) -> Scale {
 pub simd fn align(edit digits: [Int], exponents: [i16]) -> Scale? {
   require digits.size == exponents.size
 
+  simd512.enable()
   var finest = i16.max_value(), coarsest = i16.min_value()
   for exponent in exponents {
     (finest, coarsest) = (min(finest, exponent), max(coarsest, exponent))

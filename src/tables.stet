@@ -8,7 +8,7 @@ import cpu/simd512
 pub const groups_per_word = 4
 
 // A tile's tables fit in the first-level cache.
-pub const tile_words = 16
+pub const tile_words = 32
 pub const tile_size = 64 * tile_words
 
 // Entry 16 × quad + way is for that quad's heads being the bits of `way`.
