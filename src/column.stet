@@ -92,6 +92,18 @@ inline fn Column.prefetch(self, at: u32) {
   block.bytes.prefetch(Int(at) % block_size * block.width / 8)
 }
 
+// Returns the values at these places.
+pub simd fn Column.gather(self, places: [u32]) -> List<Int> {
+  var values = List.filled(places.size, 0)
+  for at, place in places {
+    if at + ahead < places.size { @prefetch(places[at + ahead]) }
+    (number, within) = (Int(place) / block_size, Int(place) % block_size)
+    values[at] = if @blocks.get(number) is some(block) { block.get(within) } else { @tail[within] }
+  }
+
+  values
+}
+
 // Copies out the values from `start` on.
 pub fn Column.unpack(self, start: Size, edit values: [Int]) {
   require start + values.size <= @size()
@@ -203,6 +215,13 @@ inline fn write_fields(fields: [u64], width: Int, edit bytes: [u8]) {
 
 inline fn Block.mask(self) -> u64 {
   if @width == 64 { u64.max_value() } else { (u64(1) << @width) - 1 }
+}
+
+inline fn Block.get(self, at: Size) -> Int {
+  require at < block_size
+
+  bit = at * @width
+  @base +% Int.wrap((@bytes.load_le64(bit / 8) >> (bit % 8)) & @mask())
 }
 
 inline fn Block.add(edit self, at: Size, amount: Int) {

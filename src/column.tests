@@ -19,6 +19,7 @@ test "values of any width come back as they went in" {
   column = Column.of(values)
   expect column.size() == values.size and column.total == values.sum()
   expect column.values() == values
+  expect column.gather([9, 4098, 0, 4095]) == [values[9], values[4098], values[0], values[4095]]
 }
 
 test "a column can be written and read in any runs" (cut: u16, start: u16, count: u16) {

@@ -1,11 +1,12 @@
-// Numbers ids in the order that they first appear. Each takes about five bytes more than its rest.
+// Numbers ids in the order that they first appear.
 import masks
+import parallel
 import cpu/simd512
-import ./names { Names, Shape }
+import ./names { Names }
 import ./words
 
 // A slot has 32 bits, for an id's number and some of its hash.
-const max_ids = 1 << 30
+const max_ids = 1 << 29
 
 // A bucket is one cache line of slots, which fill up in order. A full one spills into the next.
 const bucket_size = 16
@@ -15,45 +16,52 @@ type Bucket = [u32; bucket_size]
 // A slot is 0, or has 1 + an id's number in its low `number_bits`, and some of its hash above that.
 type NumberBits = Int where 0 <= it < 32
 
-pub type Ids {
-  pub readonly count: Size = 0,
-  shape: Shape = Shape {},
-  rests: List<u8> = [],
-  buckets: List<Bucket> = [],
-  number_bits: NumberBits = 0,
-}
+// Buckets are filled a part at a time, which fits in a core's cache.
+const part_size = 24 * 1024
+
+pub type Ids { known: Names = Names {}, buckets: List<Bucket> = [], number_bits: NumberBits = 0 }
 
 pub fn Ids.new() -> Ids { Ids {} }
 
-fn Ids.capacity(self) -> Size { @buckets.size * ids_per_bucket }
+// A table that's only for find_all, in which an id's number is its place among these. Of an id that
+// comes up several times, only one place is ever found. Returns none if there are too many.
+pub fn Ids.of(take known: Names) -> Ids? {
+  if known.hashes.size > max_ids { return none }
+
+  var ids = Ids { known }
+  if ids.count() > 0 { ids.rebuild(ids.count()) }
+  ids.known.hashes = []
+  ids
+}
+
+pub fn Ids.count(self) -> Size { @known.hashes.size }
 
 // Returns the number of each id, and gives the next number to each new one. Returns none if there
-// are too many. If the table has to grow, it grows to hold at least `expected`.
-pub simd fn Ids.add_all(edit self, batch: Names, expected: Size) -> List<u32>? {
+// are too many.
+pub simd fn Ids.add_all(edit self, batch: Names) -> List<u32>? {
   simd512.enable()
-  if batch.hashes.is_empty() { return List<u32>() }
-  if @count + batch.hashes.size > max_ids { return none }
-  @make_room(batch, expected)
+  (first, hashes) = (@count(), batch.hashes[..])
+  if first + hashes.size > max_ids { return none }
+  if first + hashes.size > @buckets.size * ids_per_bucket { @rebuild(2 * (first + hashes.size)) }
 
-  // All the rests go after the known ones, and move down over any that turn out to be known.
-  (first, stride, bits) = (@count, @shape.stride(), @number_bits)
-  edit rests = @rests[..]
+  // All the ids go after the known ones, and move down over any that turn out to be known.
+  @known.append(batch)
+  (stride, bits) = (@known.shape.stride(), @number_bits)
+  edit rests = @known.rests[..]
   edit buckets = @buckets[..]
-  names.repack(batch.rests, batch.hashes.size, batch.shape, @shape, edit rests[first * stride..])
-
-  var numbers = List.filled(batch.hashes.size, u32(0)), count = first
-  hashes = batch.hashes[..]
+  var numbers = List.filled(hashes.size, u32(0)), count = first
   for at, hash in hashes {
     prefetch_ahead(buckets, hashes, at)
-    (bucket, known) =
+    (bucket, found) =
       probe(buckets, bits, hash, likely => is_same(rests, likely, rests, first + at, stride))
-    if known is some(number) {
-      numbers[at] = u32(number)
+    if found is some(number) {
+      numbers[at] = number
       continue
     }
 
     if count < first + at {
       rests.copy_items((first + at) * stride, count * stride, stride)
+      @known.hashes[count] = hash
     }
 
     place(edit buckets[bucket], bits, hash, count)
@@ -61,7 +69,7 @@ pub simd fn Ids.add_all(edit self, batch: Names, expected: Size) -> List<u32>? {
     count += 1
   }
 
-  @count = count
+  @known.truncate(count)
   numbers
 }
 
@@ -69,13 +77,13 @@ pub simd fn Ids.add_all(edit self, batch: Names, expected: Size) -> List<u32>? {
 pub simd fn Ids.find_all(self, batch: Names) -> List<u32>? {
   simd512.enable()
   if batch.hashes.is_empty() { return List<u32>() }
-  if @count == 0 or @shape.joined(batch.shape) != @shape { return none }
+  if @buckets.is_empty() or @known.shape.joined(batch.shape) != @known.shape { return none }
 
-  (rests, buckets, hashes) = (@rests[..], @buckets[..], batch.hashes[..])
-  (stride, bits) = (@shape.stride(), @number_bits)
+  (rests, buckets, hashes) = (@known.rests[..], @buckets[..], batch.hashes[..])
+  (stride, bits) = (@known.shape.stride(), @number_bits)
   var wanted = List.filled(hashes.size * stride + 8, u8(0))
   var numbers = List.filled(hashes.size, u32(0))
-  names.repack(batch.rests, hashes.size, batch.shape, @shape, edit wanted)
+  names.repack(batch.rests, hashes.size, batch.shape, @known.shape, edit wanted)
 
   // Each pass asks for memory well before it reads it. The first one goes by the hashes alone.
   for at, hash in hashes {
@@ -98,44 +106,69 @@ pub simd fn Ids.find_all(self, batch: Names) -> List<u32>? {
   numbers
 }
 
-fn Ids.make_room(edit self, batch: Names, expected: Size) {
-  needed = @count + batch.hashes.size
-  if needed > @capacity() {
-    @rehash(min(max(max(needed, 2 * @capacity()), expected), max_ids))
+fn Ids.rebuild(edit self, capacity: Size) {
+  total = capacity.ceil_div(ids_per_bucket)
+  @number_bits = (total * ids_per_bucket).bit_width()
+  @buckets = List.filled(total, [0; bucket_size])
+
+  parts = total.ceil_div(part_size).round_up(if total > part_size { 4 } else { 1 })
+  bounds = List.filled_by(parts + 1, part => total * part / parts)
+  (hashes, bits) = (@known.hashes[..], @number_bits)
+  spilled = parallel.map_parts(edit @buckets, bounds, (part, edit buckets) => {
+    fill_part(edit buckets, bounds[part], total, bits, hashes)
+  })
+
+  for number in spilled.flatten() {
+    bucket = probe(@buckets, bits, hashes[number], _ => false).0
+    place(edit @buckets[bucket], bits, hashes[number], number)
   }
-
-  shape = if @count == 0 { batch.shape } else { @shape.joined(batch.shape) }
-  size = @capacity() * shape.stride() + 8
-  if shape == @shape and @rests.size == size { return }
-
-  var rests = List.filled(size, u8(0))
-  if @count > 0 { names.repack(@rests, @count, @shape, shape, edit rests) }
-  (@shape, @rests) = (shape, rests)
 }
 
-simd fn Ids.rehash(edit self, capacity: Size) {
+// Places the ids whose homes are in these buckets. Returns those that spilled past the last of
+// them.
+simd fn fill_part(
+  edit buckets: [Bucket],
+  first: Size,
+  total: Size,
+  bits: NumberBits,
+  hashes: [u32],
+) -> List<Size> {
+  require buckets.size > 0
+
   simd512.enable()
-  @buckets = List.filled(capacity.ceil_div(ids_per_bucket), [0; bucket_size])
-  @number_bits = @capacity().bit_width()
-  for first in 0..@count by 4096 {
-    hashes = names.hash_rests(@rests[first * @shape.stride()..], min(@count - first, 4096), @shape)
-    for at, hash in hashes {
-      prefetch_ahead(@buckets, hashes, at)
-      bucket = probe(@buckets, @number_bits, hash, _ => false).0
-      place(edit @buckets[bucket], @number_bits, hash, first + at)
+  least = u32((first << 32).ceil_div(total))
+  spread = u32(((first + buckets.size) << 32).ceil_div(total) - 1) - least
+  var spilled = List<Size>()
+  for start in 0..hashes.size by 64 {
+    var ours = if start + 64 <= hashes.size {
+      masks.bitmask_x64(k => hashes[start + k] -% least <= spread)
+    } else {
+      masks.bitmask_x64(k => start + k < hashes.size and hashes[start + k] -% least <= spread)
+    }
+
+    while ours != 0 {
+      number = start + masks.first_set_bit(ours)
+      ours = masks.clear_first_set_bit(ours)
+      var bucket = home_of(total, hashes[number]) - first
+      while bucket < buckets.size and buckets[bucket][bucket_size - 1] != 0 { bucket += 1 }
+      if bucket < buckets.size {
+        place(edit buckets[bucket], bits, hashes[number], number)
+      } else {
+        spilled.push(number)
+      }
     }
   }
+
+  spilled
 }
 
-inline fn home_of(buckets: [Bucket], hash: u32) -> Size {
-  Size((u64(hash) *% u64(buckets.size)) >> 32)
-}
+inline fn home_of(buckets: Size, hash: u32) -> Size { Size((u64(hash) *% u64(buckets)) >> 32) }
 
 // How many ids ahead to ask for memory.
-const ahead = 24
+const ahead = 40
 
 inline fn prefetch_ahead(buckets: [Bucket], hashes: [u32], at: Size) {
-  if hashes.get(at + ahead) is some(hash) { buckets.prefetch(home_of(buckets, hash)) }
+  if hashes.get(at + ahead) is some(hash) { buckets.prefetch(home_of(buckets.size, hash)) }
 }
 
 // Looks for a number that might be for an id with this hash, and that `is_it` accepts. Also returns
@@ -147,7 +180,7 @@ inline fn probe(
   is_it: fn(u32) -> Bool,
 ) -> (Size, u32?) {
   (tag, limit) = (hash <<% bits, (u32(1) << bits) - 1)
-  var bucket = home_of(buckets, hash)
+  var bucket = home_of(buckets.size, hash)
   loop {
     slots = buckets[bucket]
     var matches: u64 = masks.bitmask_x16(k => (slots[k] ^ tag) -% 1 < limit)

@@ -1,6 +1,7 @@
 // resample BEFORE AFTER
 //
-// Reads the command line and the two files, and prints the report. Only quick.stet also uses ports.
+// Reads the command line and the two files, and prints the report. Only input.stet also reads
+// files.
 import cli
 import io
 import system

@@ -140,13 +140,30 @@ inline fn mix(hash: u64, word: u64) -> u64 {
   ((product ^ (product >> 32)) *% 0xbf58_476d_1ce4_e5b9) >> 32
 }
 
-// Returns the hashes of the first `count` of these rests' ids.
-pub fn hash_rests(rests: [u8], count: Size, shape: Shape) -> List<u32> {
-  var text = List.filled(count * shape.longest + 8, u8(0))
-  repack(rests, count, shape, Shape { longest: shape.longest }, edit text)
-  starts = List.filled_by(count, at => u32(at * shape.longest))
-  sizes = List.filled_by(count, at => u32(text.chunk(at, shape.longest).find_or_end(' ')))
-  Names.of(text, Spans(starts, sizes)).hashes
+pub fn Names.append(edit self, batch: Names) {
+  if batch.hashes.is_empty() { return }
+
+  (count, more) = (@hashes.size, batch.hashes.size)
+  shape = if count == 0 { batch.shape } else { @shape.joined(batch.shape) }
+  if shape != @shape {
+    var rests = List.filled(count * shape.stride() + 8, u8(0))
+    if count > 0 { repack(@rests, count, @shape, shape, edit rests) }
+    (@shape, @rests) = (shape, rests)
+  }
+
+  @hashes.extend(batch.hashes)
+  if batch.shape == @shape {
+    @rests.truncate(count * @shape.stride())
+    @rests.extend(batch.rests)
+  } else {
+    @rests.grow_by(more * @shape.stride(), 0)
+    repack(batch.rests, more, batch.shape, @shape, edit @rests[count * @shape.stride()..])
+  }
+}
+
+pub fn Names.truncate(edit self, count: Size) {
+  @hashes.truncate(count)
+  @rests.truncate(count * @shape.stride() + 8)
 }
 
 // Copies `count` rests to a shape that theirs has joined.

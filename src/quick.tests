@@ -1,8 +1,11 @@
 // Compares the quick reader with the plain one, which takes a line at a time.
+import io
 import sim
 import system { FakeDisk }
+import ./input { max_overhang }
 import ./names { max_id_size }
 import ./sample { Sample }
+import ./study { Group }
 
 with Fs, Disk, FileInfo, FileControl = FakeDisk.new()
 
@@ -158,7 +161,8 @@ fn any_lines_with_ids(names: [Text], sizes: [Int]) -> Text {
 fn any_files(layout: Layout, count: Int, is_averaged: Bool) -> (Text, Text) {
   style = Sim.below(6)
   names = List.filled_by(2 * count, number => any_id(style, number))
-  sizes = List.filled_by(2 * count, _ => 1 + Sim.below(3))
+  most = sim.one_of([1, 3])
+  sizes = List.filled_by(2 * count, _ => 1 + Sim.below(most))
   (
     any_lines_with_ids(names[..count], sizes),
     any_lines_with_ids(
@@ -212,6 +216,7 @@ test "ids that don't match up are left to the plain reader" {
     (:pairs, "id1 1", true),
     (:pairs, "id1 1\nid1 1", false),
     (:pairs, "id1 1\nid2 1\nid1 1", false),
+    (:pairs, "id1 1\nid2 1\nid3 1", false),
     (:pairs, "id1 1\nid3 1", false),
     (:pairs, "id1 1\nxd2 1", false),
     (:pairs, "id1 1\nid22 1", false),
@@ -230,4 +235,22 @@ test "thousands of pairs are matched, when each comes up again later" {
   after =
     List.filled_by(2 * 4200, at => "r{at * 11 % 4200} {(at * 7919 % 9001 - 4500) * at}\n").join("")
   expect compare(before, after, :pairs, 20_000)
+}
+
+test "pairs of one line each are matched in the quicker way, and no others are" {
+  (before, after, is_single) = each(
+    ("x 1\ny 2\nz 3", "z 4\nx 5.5\ny 6", true),
+    ("x 1\nx 2", "x 3\nx 4", false),
+    ("x 1\ny 2\nx 3", "x 4\ny 5\nx 6", false),
+    ("x 1\ny 2", "x 4\ny 5\nx 6", false),
+    ("x 1\ny 2\nx 3", "x 4\ny 5", false),
+  )
+  piece_size: Size = each(4, 64)
+  expect compare(before, after, :pairs, piece_size, true)
+  found = single_pairs.read(Input("a", piece_size), Input("b", piece_size))
+  expect (found is not none) == is_single
+}
+
+test "an id that's twice in one file doesn't stand in for one that's missing" {
+  expect not compare("x 1\ny 2\nx 3", "x 4\ny 5\nz 6", :pairs, 64, each(true, false))
 }

@@ -1,0 +1,74 @@
+// Matches pairs that have just one line in each file, which is usual, and lets all cores share the
+// work. The after file is read first, so that looking up each line of the before file in turn gives
+// both groups in that file's order.
+import cores
+import ./column { Column }
+import ./ids { Ids }
+import ./input { Input }
+import ./names { Names }
+import ./tally { GaveUp, Tally }
+
+data Matched { before: Tally = Tally {}, after_values: Column = Column(), seen: List<u64> }
+
+// Returns none unless each id has exactly one line in each file.
+pub fn read(before: Input, after: Input) -> (Tally, Tally)? {
+  (unordered, ids) = try read_unordered(after)
+  count = unordered.sums.size()
+  var matched = cores.fold(
+    before.starts(),
+    :in_order,
+    Matched { seen: List.filled(count.ceil_div(64), 0) },
+    start => {
+      runs = before.read_runs(start)
+      if runs.sizes.sum() > runs.sizes.size { fail NotSingle {} }
+      numbers = ids.find_all(runs.ids) else fail GaveUp {}
+      (runs.scale, take runs.sums, unordered.sums.gather(numbers), numbers)
+    },
+    (edit matched, take found) => {
+      matched.before.append(found.0, take found.1, [])
+      matched.after_values.extend(found.2)
+      for number in found.3 {
+        (word, bit) = (number / 64, u64(1) << (number % 64))
+        if (matched.seen[word] & bit) != 0 { fail NotSingle {} }
+        matched.seen[word] |= bit
+      }
+    },
+  ) catch NotSingle(_) {
+    return none
+  }
+
+  // No line of the after file was matched twice, so now none is left over, such as a repeated id's.
+  if matched.after_values.size() != count { return none }
+
+  matched.before.sizes = Column.filled(count, 1)
+  after_tally = Tally {
+    scale: unordered.scale,
+    sums: take matched.after_values,
+    sizes: Column.filled(count, 1),
+  }
+
+  (take matched.before, after_tally)
+}
+
+type NotSingle {}
+
+fn read_unordered(input: Input) -> (Tally, Ids)? {
+  (tally, names) = cores.fold(
+    input.starts(),
+    :in_order,
+    (Tally {}, Names {}),
+    start => {
+      runs = input.read_runs(start)
+      if runs.sizes.sum() > runs.sizes.size { fail NotSingle {} }
+      (runs.scale, take runs.sums, take runs.ids)
+    },
+    (edit state, take found) => {
+      state.0.append(found.0, take found.1, [])
+      state.1.append(found.2)
+    },
+  ) catch NotSingle(_) {
+    return none
+  }
+
+  (tally, Ids.of(names) else fail GaveUp {})
+}
