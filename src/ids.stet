@@ -2,7 +2,7 @@
 import masks
 import parallel
 import cpu/simd512
-import ./names { Names }
+import ./names { Names, Rests }
 import ./words
 
 // A slot has 32 bits, for an id's number and some of its hash.
@@ -19,22 +19,27 @@ type NumberBits = Int where 0 <= it < 32
 // Buckets are filled a part at a time, which fits in a core's cache.
 const part_size = 24 * 1024
 
-pub type Ids { known: Names = Names {}, buckets: List<Bucket> = [], number_bits: NumberBits = 0 }
+// `hashes` is only kept for the table to grow by.
+pub type Ids {
+  rests: Rests = Rests {},
+  hashes: List<u32> = [],
+  buckets: List<Bucket> = [],
+  number_bits: NumberBits = 0,
+}
 
 pub fn Ids.new() -> Ids { Ids {} }
 
 // A table that's only for find_all, in which an id's number is its place among these. Of an id that
 // comes up several times, only one place is ever found. Returns none if there are too many.
-pub fn Ids.of(take known: Names) -> Ids? {
-  if known.hashes.size > max_ids { return none }
+pub fn Ids.of(take rests: Rests, hashes: [List<u32>]) -> Ids? {
+  if rests.count > max_ids { return none }
+  if rests.count == 0 { return Ids() }
 
-  var ids = Ids { known }
-  if ids.count() > 0 { ids.rebuild(ids.count()) }
-  ids.known.hashes = []
-  ids
+  (buckets, number_bits) = fill_buckets(rests.count, hashes.map(batch => batch[..]))
+  Ids { rests, buckets, number_bits }
 }
 
-pub fn Ids.count(self) -> Size { @known.hashes.size }
+pub fn Ids.count(self) -> Size { @rests.count }
 
 // Returns the number of each id, and gives the next number to each new one. Returns none if there
 // are too many.
@@ -42,12 +47,12 @@ pub simd fn Ids.add_all(edit self, batch: Names) -> List<u32>? {
   simd512.enable()
   (first, hashes) = (@count(), batch.hashes[..])
   if first + hashes.size > max_ids { return none }
-  if first + hashes.size > @buckets.size * ids_per_bucket { @rebuild(2 * (first + hashes.size)) }
+  if first + hashes.size > @buckets.size * ids_per_bucket { @grow_to(2 * (first + hashes.size)) }
 
   // All the ids go after the known ones, and move down over any that turn out to be known.
-  @known.append(batch)
-  (stride, bits) = (@known.shape.stride(), @number_bits)
-  edit rests = @known.rests[..]
+  @rests.append(batch.rests)
+  (stride, bits) = (@rests.shape.stride(), @number_bits)
+  edit rests = @rests.bytes[..]
   edit buckets = @buckets[..]
   var numbers = List.filled(hashes.size, u32(0)), count = first
   for at, hash in hashes {
@@ -61,15 +66,15 @@ pub simd fn Ids.add_all(edit self, batch: Names) -> List<u32>? {
 
     if count < first + at {
       rests.copy_items((first + at) * stride, count * stride, stride)
-      @known.hashes[count] = hash
     }
 
+    @hashes.push(hash)
     place(edit buckets[bucket], bits, hash, count)
     numbers[at] = u32(count)
     count += 1
   }
 
-  @known.truncate(count)
+  @rests.truncate(count)
   numbers
 }
 
@@ -77,13 +82,13 @@ pub simd fn Ids.add_all(edit self, batch: Names) -> List<u32>? {
 pub simd fn Ids.find_all(self, batch: Names) -> List<u32>? {
   simd512.enable()
   if batch.hashes.is_empty() { return List<u32>() }
-  if @buckets.is_empty() or @known.shape.joined(batch.shape) != @known.shape { return none }
+  if @buckets.is_empty() or @rests.shape.joined(batch.rests.shape) != @rests.shape { return none }
 
-  (rests, buckets, hashes) = (@known.rests[..], @buckets[..], batch.hashes[..])
-  (stride, bits) = (@known.shape.stride(), @number_bits)
-  var wanted = List.filled(hashes.size * stride + 8, u8(0))
-  var numbers = List.filled(hashes.size, u32(0))
-  names.repack(batch.rests, hashes.size, batch.shape, @known.shape, edit wanted)
+  (rests, buckets, hashes) = (@rests.bytes[..], @buckets[..], batch.hashes[..])
+  (stride, bits) = (@rests.shape.stride(), @number_bits)
+  var reshaped = Rests { shape: @rests.shape }, numbers = List.filled(hashes.size, u32(0))
+  reshaped.extend(batch.rests)
+  wanted = reshaped.bytes[..]
 
   // Each pass asks for memory well before it reads it. The first one goes by the hashes alone.
   for at, hash in hashes {
@@ -106,39 +111,62 @@ pub simd fn Ids.find_all(self, batch: Names) -> List<u32>? {
   numbers
 }
 
-fn Ids.rebuild(edit self, capacity: Size) {
-  total = capacity.ceil_div(ids_per_bucket)
-  @number_bits = (total * ids_per_bucket).bit_width()
-  @buckets = List.filled(total, [0; bucket_size])
-
-  parts = total.ceil_div(part_size).round_up(if total > part_size { 4 } else { 1 })
-  bounds = List.filled_by(parts + 1, part => total * part / parts)
-  (hashes, bits) = (@known.hashes[..], @number_bits)
-  spilled = parallel.map_parts(edit @buckets, bounds, (part, edit buckets) => {
-    fill_part(edit buckets, bounds[part], total, bits, hashes)
-  })
-
-  for number in spilled.flatten() {
-    bucket = probe(@buckets, bits, hashes[number], _ => false).0
-    place(edit @buckets[bucket], bits, hashes[number], number)
-  }
+fn Ids.grow_to(edit self, capacity: Size) {
+  (@buckets, @number_bits) = fill_buckets(capacity, [@hashes[..]])
 }
 
-// Places the ids whose homes are in these buckets. Returns those that spilled past the last of
-// them.
+// The ids are numbered in the order of their hashes, through all the batches.
+fn fill_buckets(capacity: Size, batches: [[u32]]) -> (List<Bucket>, NumberBits) {
+  total = capacity.ceil_div(ids_per_bucket)
+  bits: NumberBits = (total * ids_per_bucket).bit_width()
+  var buckets = List.filled(total, [u32(0); bucket_size])
+
+  parts = if total > part_size { total.ceil_div(part_size).round_up(4) } else { 1 }
+  bounds = List.filled_by(parts + 1, part => total * part / parts)
+  spills = parallel.map_parts(edit buckets, bounds, (part, edit ours) => {
+    var spilled = List<Spill>(), first_number = 0
+    for hashes in batches {
+      fill_part(
+        Part { first: bounds[part], total, bits },
+        edit ours,
+        hashes,
+        first_number,
+        edit spilled,
+      )
+      first_number += hashes.size
+    }
+
+    spilled
+  })
+
+  for Spill { hash, number } in spills.flatten() {
+    bucket = probe(buckets, bits, hash, _ => false).0
+    place(edit buckets[bucket], bits, hash, number)
+  }
+
+  (buckets, bits)
+}
+
+// Where some buckets start, among all of a table's.
+data Part { first: Size, total: Size, bits: NumberBits }
+
+// An id that found no room before the end of its part.
+data Spill { hash: u32, number: Size }
+
+// Places the ids whose homes are in these buckets.
 simd fn fill_part(
+  part: Part,
   edit buckets: [Bucket],
-  first: Size,
-  total: Size,
-  bits: NumberBits,
   hashes: [u32],
-) -> List<Size> {
+  first_number: Size,
+  edit spilled: List<Spill>,
+) {
   require buckets.size > 0
 
   simd512.enable()
+  Part { first, total, bits } = part
   least = u32((first << 32).ceil_div(total))
   spread = u32(((first + buckets.size) << 32).ceil_div(total) - 1) - least
-  var spilled = List<Size>()
   for start in 0..hashes.size by 64 {
     var ours = if start + 64 <= hashes.size {
       masks.bitmask_x64(k => hashes[start + k] -% least <= spread)
@@ -147,19 +175,17 @@ simd fn fill_part(
     }
 
     while ours != 0 {
-      number = start + masks.first_set_bit(ours)
+      at = start + masks.first_set_bit(ours)
       ours = masks.clear_first_set_bit(ours)
-      var bucket = home_of(total, hashes[number]) - first
+      var bucket = home_of(total, hashes[at]) - first
       while bucket < buckets.size and buckets[bucket][bucket_size - 1] != 0 { bucket += 1 }
       if bucket < buckets.size {
-        place(edit buckets[bucket], bits, hashes[number], number)
+        place(edit buckets[bucket], bits, hashes[at], first_number + at)
       } else {
-        spilled.push(number)
+        spilled.push(Spill { hash: hashes[at], number: first_number + at })
       }
     }
   }
-
-  spilled
 }
 
 inline fn home_of(buckets: Size, hash: u32) -> Size { Size((u64(hash) *% u64(buckets)) >> 32) }

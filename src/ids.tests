@@ -14,7 +14,7 @@ test "ids with the same hash are told apart, and spill past the table's end" {
   var with_unknown = Names.of(text, Spans(starts[49..51], sizes[49..51]))
   known.hashes.fill(u32.max_value())
   with_unknown.hashes.fill(u32.max_value())
-  expect known.shape == Shape { prefix: "name-".bytes, longest: 17 }
+  expect known.rests.shape == Shape { prefix: "name-".bytes, longest: 17 }
 
   numbers = List.filled_by(100, at => u32(at % 50))
   expect table.add_all(known) == numbers and table.find_all(known) == numbers
@@ -29,6 +29,6 @@ test "ids keep their numbers when the table grows, even if they spill from one p
   known.hashes.fill(each(0, (1 << 30) - 1, 1 << 30, u32.max_value()))
   numbers = table.add_all(known)
 
-  table.rebuild(each(40, 2 * part_size * ids_per_bucket))
+  table.grow_to(each(40, 2 * part_size * ids_per_bucket))
   expect numbers == List.filled_by(40, at => u32(at)) and table.find_all(known) == numbers
 }

@@ -4,9 +4,6 @@ import ./lines { margin }
 import ./pieces { Runs, Values }
 import ./tally { GaveUp }
 
-// A piece and what's made of it fit in a core's cache.
-pub const usual_piece_size = 128 * 1024
-
 // A piece has the lines that start in it, and the last of them may run on for this many bytes.
 pub const max_overhang = 1024
 

@@ -58,8 +58,13 @@ fn read_sample(path: Path, name: Str, layout: Layout) -> Sample {
 
 fn read_study(options: Options) -> Study {
   layout = options.layout()
-  quickly_read =
-    quick.read_study(options.before.path(), options.after.path(), layout, options.average)
+  quickly_read = quick.read_study(
+    options.before.path(),
+    options.after.path(),
+    layout,
+    options.average,
+    quick.usual_piece_size(layout),
+  )
   if take quickly_read is some(study) { return study }
 
   before = read_sample(options.before.path(), options.before.text(), layout)

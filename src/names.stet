@@ -81,8 +81,11 @@ pub fn Shape.joined(self, other: Shape) -> Shape {
 // has.
 pub fn Shape.stride(self) -> Size { @longest - @prefix.size }
 
-// `rests` has eight spare bytes at its end, so that a word can be read or written at any rest.
-pub data Names { shape: Shape = Shape {}, rests: List<u8> = [], hashes: List<u32> = [] }
+// Some ids' rests, and then eight spare bytes, so that a word can be read or written at any of
+// them.
+pub data Rests { shape: Shape = Shape {}, count: Size = 0, bytes: List<u8> = [] }
+
+pub data Names { rests: Rests = Rests {}, hashes: List<u32> = [] }
 
 pub simd fn Names.of(text: [u8], spans: Spans) -> Names {
   require text.size >= 8
@@ -131,7 +134,7 @@ pub simd fn Names.of(text: [u8], spans: Spans) -> Names {
     }
   }
 
-  Names { shape, rests, hashes }
+  Names { rests: Rests { shape, count: spans.count, bytes: rests }, hashes }
 }
 
 // Returns 32 bits.
@@ -140,45 +143,54 @@ inline fn mix(hash: u64, word: u64) -> u64 {
   ((product ^ (product >> 32)) *% 0xbf58_476d_1ce4_e5b9) >> 32
 }
 
-pub fn Names.append(edit self, batch: Names) {
-  if batch.hashes.is_empty() { return }
+// `expected` is about how many there will be in the end. Saying so saves the memory of regrowing.
+pub fn Rests.append(edit self, more: Rests, expected: Size = 0) {
+  if more.count == 0 { return }
 
-  (count, more) = (@hashes.size, batch.hashes.size)
-  shape = if count == 0 { batch.shape } else { @shape.joined(batch.shape) }
+  shape = if @count == 0 { more.shape } else { @shape.joined(more.shape) }
   if shape != @shape {
-    var rests = List.filled(count * shape.stride() + 8, u8(0))
-    if count > 0 { repack(@rests, count, @shape, shape, edit rests) }
-    (@shape, @rests) = (shape, rests)
+    var wider = Rests { shape }
+    wider.bytes.reserve_exact(expected * shape.stride())
+    wider.extend(self)
+    self = wider
   }
 
-  @hashes.extend(batch.hashes)
-  if batch.shape == @shape {
-    @rests.truncate(count * @shape.stride())
-    @rests.extend(batch.rests)
-  } else {
-    @rests.grow_by(more * @shape.stride(), 0)
-    repack(batch.rests, more, batch.shape, @shape, edit @rests[count * @shape.stride()..])
+  @extend(more)
+}
+
+// Their shape has to have joined this one.
+pub fn Rests.extend(edit self, more: Rests) {
+  if more.count == 0 { return }
+
+  (stride, first) = (@shape.stride(), @count)
+  @count += more.count
+  if more.shape == @shape {
+    @bytes.truncate(first * stride)
+    return @bytes.extend(more.bytes)
+  }
+
+  @bytes.grow_to(@count * stride + 8, 0)
+  unshared = more.shape.prefix[@shape.prefix.size..] + List.filled(8, u8(0))
+  (lead, their_stride) = (unshared.size - 8, more.shape.stride())
+  for at in 0..more.count {
+    start = (first + at) * stride
+    write_padded(edit @bytes, start, lead, unshared, 0, lead)
+    write_padded(
+      edit @bytes,
+      start + lead,
+      stride - lead,
+      more.bytes,
+      at * their_stride,
+      their_stride,
+    )
   }
 }
 
-pub fn Names.truncate(edit self, count: Size) {
-  @hashes.truncate(count)
-  @rests.truncate(count * @shape.stride() + 8)
-}
+pub fn Rests.truncate(edit self, count: Size) {
+  require count <= @count
 
-// Copies `count` rests to a shape that theirs has joined.
-pub fn repack(rests: [u8], count: Size, from: Shape, to: Shape, edit out: [u8]) {
-  (stride, new_stride) = (from.stride(), to.stride())
-  if from == to {
-    return out[..count * stride].copy_from(rests[..count * stride])
-  }
-
-  unshared = from.prefix[to.prefix.size..] + List.filled(8, u8(0))
-  lead = unshared.size - 8
-  for at in 0..count {
-    write_padded(edit out, at * new_stride, lead, unshared, 0, lead)
-    write_padded(edit out, at * new_stride + lead, new_stride - lead, rests, at * stride, stride)
-  }
+  @count = count
+  @bytes.truncate(count * @shape.stride() + 8)
 }
 
 // Fills `room` bytes of `out` with `size` bytes of text and then spaces. It may spoil the next

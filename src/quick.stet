@@ -6,12 +6,17 @@
 import cores
 import ./column { Column }
 import ./ids { Ids }
-import ./input { Input, usual_piece_size }
+import ./input { Input }
 import ./pieces { Runs }
 import ./sample { Layout }
 import ./single_pairs
 import ./study { Study }
 import ./tally { GaveUp, Tally }
+
+// A piece has several thousand lines, so that all that's made of it fits in a core's cache.
+pub fn usual_piece_size(layout: Layout) -> Size {
+  if layout is :independent { 32 * 1024 } else { 128 * 1024 }
+}
 
 // Returns the study that Study.new would, or none. It doesn't depend on `piece_size`.
 pub fn read_study(
@@ -19,7 +24,7 @@ pub fn read_study(
   after: Path,
   layout: Layout,
   is_averaged: Bool,
-  piece_size: Size = usual_piece_size,
+  piece_size: Size,
 ) -> Study? {
   {
     (before_input, after_input) = (Input(before, piece_size), Input(after, piece_size))

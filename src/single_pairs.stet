@@ -5,7 +5,7 @@ import cores
 import ./column { Column }
 import ./ids { Ids }
 import ./input { Input }
-import ./names { Names }
+import ./names { Rests }
 import ./tally { GaveUp, Tally }
 
 data Matched { before: Tally = Tally {}, after_values: Column = Column(), seen: List<u64> }
@@ -52,23 +52,28 @@ pub fn read(before: Input, after: Input) -> (Tally, Tally)? {
 
 type NotSingle {}
 
+// Each piece's hashes stay in a list of their own, whose memory the columns can use later.
+data Unordered { tally: Tally = Tally {}, rests: Rests = Rests {}, hashes: List<List<u32>> = [] }
+
 fn read_unordered(input: Input) -> (Tally, Ids)? {
-  (tally, names) = cores.fold(
-    input.starts(),
+  starts = input.starts()
+  file = cores.fold(
+    starts,
     :in_order,
-    (Tally {}, Names {}),
+    Unordered {},
     start => {
       runs = input.read_runs(start)
       if runs.sizes.sum() > runs.sizes.size { fail NotSingle {} }
       (runs.scale, take runs.sums, take runs.ids)
     },
-    (edit state, take found) => {
-      state.0.append(found.0, take found.1, [])
-      state.1.append(found.2)
+    (edit all, take found) => {
+      all.tally.append(found.0, take found.1, [])
+      all.rests.append(found.2.rests, expected: found.2.rests.count * starts.size * 9 / 8)
+      all.hashes.push(take found.2.hashes)
     },
   ) catch NotSingle(_) {
     return none
   }
 
-  (tally, Ids.of(names) else fail GaveUp {})
+  (take file.tally, Ids.of(take file.rests, file.hashes) else fail GaveUp {})
 }
