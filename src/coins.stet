@@ -15,6 +15,9 @@ const row = 2 * lanes
 const slab_size = 16 * tile_size
 const rows_per_task = 8
 
+// It isn't worth moving rows to another core to toss for fewer values than this in all.
+const min_task_size = 64 * 1024
+
 // How many heads a trial tossed, and the sum that it kept of each of n series of values.
 pub data Heads<n> { count: Int, sums: [Int; n] }
 
@@ -26,7 +29,7 @@ pub fn toss<n>(
   size: Size,
   unpack: pure fn(Size, Size, edit [Int]),
 ) -> List<Heads<n>> {
-  var tossers = parallel.filled_by(trials.count.ceil_div(row), at => Tosser {
+  var tossers = List.filled_by(trials.count.ceil_div(row), at => Tosser {
     early: Streams(trials, at * row),
     late: Streams(trials, at * row + lanes),
     counts: [0; row],
@@ -46,13 +49,16 @@ pub fn toss<n>(
       tile
     })
 
-    tossers.parallel_chunks(rows_per_task, (_, edit task) => toss_tiles(tiles, edit task))
+    per_task = max(rows_per_task, min_task_size / tiles.sum(tile => tile.size))
+    tossers.parallel_chunks(per_task, (_, edit task) => toss_tiles(tiles, edit task))
   }
 
   List.filled_by(trials.count, at => {
-    tosser = tossers[at / row]
-    var heads = Heads { count: tosser.counts[at % row], sums: [0; n] }
-    for series in 0..n { heads.sums[series] = tosser.sums[series][at % row] }
+    var heads = Heads { count: tossers[at / row].counts[at % row], sums: [0; n] }
+    for series in 0..n {
+      heads.sums[series] = tossers[at / row].sums[series][at % row]
+    }
+
     heads
   })
 }

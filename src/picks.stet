@@ -13,7 +13,10 @@ import ./streams { Streams, Trials, lanes }
 pub data Pool { size: Size, quota: Size } where quota <= size < 1 << 32
 
 // The cores prepare about this many values together, and then share out the trials.
-const slab_size = 32 * tile_size
+const slab_size = 16 * tile_size
+
+// It isn't worth moving trials to another core to offer them fewer values than this in all.
+const min_task_size = 8192
 
 // Returns each trial's sum of the values that it picked from all the pools.
 // `unpack(pool, start, edit values)` copies out a run of a pool's values. The additions aren't
@@ -23,7 +26,7 @@ pub fn sum_picks(
   trials: Trials,
   unpack: pure fn(Size, Size, edit [Int]),
 ) -> List<Int> {
-  var twins = parallel.filled_by(trials.count.ceil_div(2 * lanes), at => [
+  var twins = List.filled_by(trials.count.ceil_div(2 * lanes), at => [
     Picker { streams: Streams(trials, 2 * at * lanes) },
     Picker { streams: Streams(trials, (2 * at + 1) * lanes) },
   ])
@@ -35,8 +38,11 @@ pub fn sum_picks(
       Tile(pools[span.pool], span, values[..span.size])
     })
 
-    twins.parallel_each((_, edit pickers) => {
-      for tile in tiles { tile.offer_to(edit pickers) }
+    per_task = min_task_size.ceil_div(slab.sum(span => span.size))
+    twins.parallel_chunks(per_task, (_, edit task) => {
+      for edit pickers in task {
+        for tile in tiles { tile.offer_to(edit pickers) }
+      }
     })
   }
 

@@ -3,6 +3,7 @@
 // Every trial has its own SFC64 generator, which starts from three words of a SplitMix64 sequence.
 // So its numbers depend on the seed and the trial's index, and not on the lane or core that runs
 // it.
+import cpu/simd512
 
 // One AVX-512 vector or two of AVX2's. With more lanes, the state no longer fits in registers.
 pub const lanes = 8
@@ -20,11 +21,13 @@ pub data Trials { seed: u64, purpose: Purpose, first: Int, count: Size } where f
 pub type Streams { a: [u64; lanes], b: [u64; lanes], c: [u64; lanes] }
 
 // The first lane is for the trial that comes `skipped` after the first of `trials`.
-pub fn Streams.new(trials: Trials, skipped: Size = 0) -> Streams {
+pub simd fn Streams.new(trials: Trials, skipped: Size = 0) -> Streams {
+  simd512.enable()
   key = split_mix(trials.seed, trials.purpose.salt)
   var streams = Streams.zeros()
+  first = u64(trials.first) + u64(skipped)
   for lane in 0..lanes {
-    position = (u64(trials.first) + u64(skipped + lane)) *% 3
+    position = (first +% u64(lane)) *% 3
     streams.a[lane] = split_mix(key, position +% 1)
     streams.b[lane] = split_mix(key, position +% 2)
     streams.c[lane] = split_mix(key, position +% 3)
@@ -71,7 +74,7 @@ pub inline fn halves(words: [u64; lanes]) -> [u32; 2 * lanes] {
 }
 
 // The word at this position, counting from 1, of the SplitMix64 sequence that starts from `key`.
-fn split_mix(key: u64, position: u64) -> u64 {
+inline fn split_mix(key: u64, position: u64) -> u64 {
   var word = key +% position *% 0x9e37_79b9_7f4a_7c15
   word = (word ^ (word >> 30)) *% 0xbf58_476d_1ce4_e5b9
   word = (word ^ (word >> 27)) *% 0x94d0_49bb_1331_11eb
