@@ -4,7 +4,6 @@
 // moves: all through a block of values, it stays in a narrow band that's known at the start. So
 // each draw is only compared with the top of the band. That's right unless some draw fell inside
 // the band, which is rare, and then the block is done again by the rule itself.
-import hint
 import cpu/simd512
 import ./draws { Picker, one }
 import ./streams { Streams, halves, lanes }
@@ -111,37 +110,24 @@ simd fn offer_blocks<n>(tile: Tile, blocks: [Block<n>], edit picker: Picker) {
   for k in 0..row { most_wanted = max(most_wanted, wanted[k]) }
   always_in_doubt = tile.left - Int(most_wanted) < tile_size + 8 * n
 
-  for block in blocks {
-    var at_start = Streams.zeros()
-    at_start.copy_from(streams)
-    top = block.band_top(wanted, tile.shift)
-    var taken = [u32(0); row], highest = [u32(0); row]
-    for word in 0..n {
-      (places, values) =
-        (halves(streams.next(block.steps[word].counter)), halves([block.steps[word].pair; lanes]))
-      for k in 0..row {
-        is_taken = places[k] <= top[k]
-        taken[k] = if is_taken { taken[k] +% values[k] } else { taken[k] }
-        highest[k] = if is_taken { max(highest[k], places[k]) } else { highest[k] }
-      }
+  var at: Size = 0
+  while at < blocks.size {
+    // A block that's in doubt ends this loop, so that the rare case takes none of its registers.
+    while at < blocks.size and not always_in_doubt {
+      var ahead = Streams.zeros()
+      ahead.copy_from(streams)
+      (taken, is_sure) = blocks[at].take_by_band(tile, wanted, edit ahead)
+      if not is_sure { break }
+
+      streams.copy_from(ahead)
+      count_in(taken, edit wanted, edit total)
+      at += 1
     }
 
-    var in_doubt: u32 = 0
-    for k in 0..row {
-      in_doubt |= if highest[k] +% tile.width >= top[k] { u32(1) << k } else { 0 }
-    }
-
-    if in_doubt != 0 or always_in_doubt {
-      hint.cold_path()
-      redone = block.take_by_rule(wanted, edit at_start)
-      for k in 0..row { taken[k] = redone[k] }
-    }
-
-    for k in 0..row {
-      both = taken[k] +% taken[k ^ 1]
-      wanted[k] -%= both >> count_shift
-      total[k] +%= both
-    }
+    if at == blocks.size { break }
+    redone = blocks[at].take_by_rule(wanted, edit streams)
+    count_in(redone, edit wanted, edit total)
+    at += 1
   }
 
   picker.streams.copy_from(streams)
@@ -151,6 +137,41 @@ simd fn offer_blocks<n>(tile: Tile, blocks: [Block<n>], edit picker: Picker) {
     picker.picks.sums[lane] +%= tile.least *% Int(count) +% Int(offsets)
     picker.picks.wanted[lane] = u64(wanted[2 * lane]) * one
   }
+}
+
+inline fn count_in(taken: [u32; row], edit wanted: [u32; row], edit total: [u32; row]) {
+  for k in 0..row {
+    both = taken[k] +% taken[k ^ 1]
+    wanted[k] -%= both >> count_shift
+    total[k] +%= both
+  }
+}
+
+// Returns what take_by_rule would, and true, unless some draw fell inside its band.
+inline fn Block.take_by_band<n>(
+  self,
+  tile: Tile,
+  wanted: [u32; row],
+  edit streams: Streams,
+) -> ([u32; row], Bool) {
+  top = @band_top(wanted, tile.shift)
+  var taken = [u32(0); row], highest = [u32(0); row]
+  for word in 0..n {
+    places = halves(streams.next(@steps[word].counter))
+    values = halves([@steps[word].pair; lanes])
+    for k in 0..row {
+      is_taken = places[k] <= top[k]
+      taken[k] = if is_taken { taken[k] +% values[k] } else { taken[k] }
+      highest[k] = if is_taken { max(highest[k], places[k]) } else { highest[k] }
+    }
+  }
+
+  var in_doubt: u32 = 0
+  for k in 0..row {
+    in_doubt |= if highest[k] +% tile.width >= top[k] { u32(1) << k } else { 0 }
+  }
+
+  (taken, in_doubt == 0)
 }
 
 // All through the block, wanted / left is at most (wanted at its start) / (left at its end), and at

@@ -1,6 +1,5 @@
 // Reads the numbers at the ends of many lines at once.
 import masks
-import masks
 import cpu/simd
 import cpu/simd512
 import ./decimal
