@@ -161,8 +161,8 @@ inline fn Block.take_by_band<n>(
     values = halves([@steps[word].pair; lanes])
     for k in 0..row {
       is_taken = places[k] <= top[k]
-      taken[k] = if is_taken { taken[k] +% values[k] } else { taken[k] }
-      highest[k] = if is_taken { max(highest[k], places[k]) } else { highest[k] }
+      taken[k] +%= if is_taken { values[k] } else { 0 }
+      highest[k] = max(highest[k], if is_taken { places[k] } else { 0 })
     }
   }
 

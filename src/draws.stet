@@ -77,8 +77,8 @@ inline fn Picks.offer(edit self, value: Int, left: u64, words: [u64; lanes]) {
   lefts = [left; lanes]
   for lane in 0..lanes {
     is_taken = takes(words[lane], lefts[lane], @wanted[lane])
-    @sums[lane] = if is_taken { @sums[lane] +% value } else { @sums[lane] }
-    @wanted[lane] = if is_taken { @wanted[lane] -% one } else { @wanted[lane] }
+    @sums[lane] +%= if is_taken { value } else { 0 }
+    @wanted[lane] -%= if is_taken { one } else { 0 }
   }
 }
 
