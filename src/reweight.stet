@@ -67,7 +67,7 @@ fn Mean.of(group: Group) -> Mean { Mean { sum: group.total(), size: group.size()
 
 fn Mean.value(self) -> F64 { F64(@sum) / F64(@size) }
 
-fn Means.value(self, quantity: Quantity) -> F64? {
+inline fn Means.value(self, quantity: Quantity) -> F64? {
   // Subtracting whole numbers keeps a small difference between two large means.
   (before, after) = (i128(@before.sum) * @after.size, i128(@after.sum) * @before.size)
   match quantity {
@@ -78,19 +78,35 @@ fn Means.value(self, quantity: Quantity) -> F64? {
   }
 }
 
+// A trial in progress takes more memory than its result does, so no more than this run together.
+const trials_at_once = 16_384
+
 // A trial that keeps nothing of a group has no mean, and is left out.
 fn reweight(study: Study, seed: u64, count: Size) -> List<Means> {
-  trials = Trials { seed, purpose: :weigh_before, first: 0, count }
-  var means = if study.layout is :pairs {
-    weigh_pairs(study, trials)
-  } else {
-    before = weigh_group(study.before, trials)
-    after = weigh_group(study.after, Trials { ..trials, purpose: :weigh_after })
-    List.filled_by(count, at => Means { before: before[at], after: after[at] })
+  var means = List<Means>()
+  means.reserve_exact(count)
+  for first in 0..count by trials_at_once {
+    trials = Trials {
+      seed,
+      purpose: :weigh_before,
+      first,
+      count: min(trials_at_once, count - first),
+    }
+
+    for trial in weigh(study, trials) {
+      if trial.before.size > 0 and trial.after.size > 0 { means.push(trial) }
+    }
   }
 
-  means.retain(trial => trial.before.size > 0 and trial.after.size > 0)
   means
+}
+
+fn weigh(study: Study, trials: Trials) -> List<Means> {
+  if study.layout is :pairs { return weigh_pairs(study, trials) }
+
+  before = weigh_group(study.before, trials)
+  after = weigh_group(study.after, Trials { ..trials, purpose: :weigh_after })
+  List.filled_by(trials.count, at => Means { before: before[at], after: after[at] })
 }
 
 // If all clusters have one size, counting heads saves a walk through their sizes.

@@ -61,6 +61,23 @@ test "so they are for pairs" (seed: u64) {
   expect_plain_intervals(paired_study(groups), groups, seed)
 }
 
+test "no trial is lost or repeated when there are too many to run together" {
+  set_time_limit(120s)
+  (before, after) = ([31, 47, 12], [59, 26, 53, 58])
+  var expected = List<Means>()
+  for trial in 0..trials_at_once + 20 {
+    kept_before = plain.keep_heads(before, 1, 2, trial)
+    kept_after = plain.keep_heads(after, 1, 3, trial)
+    if kept_before.is_empty() or kept_after.is_empty() { continue }
+    expected.push(Means {
+      before: Mean { sum: kept_before.sum(), size: kept_before.size },
+      after: Mean { sum: kept_after.sum(), size: kept_after.size },
+    })
+  }
+
+  expect reweight(study_of(before, after), 1, trials_at_once + 20) == expected
+}
+
 test "about 95% of the intervals hold the true value" {
   set_time_limit(120s)
   var rng = random.new(1), hits = [0; 4]
