@@ -19,6 +19,9 @@ type NumberBits = Int where 0 <= it < 32
 // Buckets are filled a part at a time, which fits in a core's cache.
 const part_size = 24 * 1024
 
+// Each part looks through all the hashes, so a huge table has larger parts and not more of them.
+const max_parts = 16
+
 // `hashes` is only kept for the table to grow by.
 pub type Ids {
   rests: Rests = Rests {},
@@ -121,7 +124,7 @@ fn fill_buckets(capacity: Size, batches: [[u32]]) -> (List<Bucket>, NumberBits) 
   bits: NumberBits = (total * ids_per_bucket).bit_width()
   var buckets = List.filled(total, [u32(0); bucket_size])
 
-  parts = if total > part_size { total.ceil_div(part_size).round_up(4) } else { 1 }
+  parts = if total > part_size { min(total.ceil_div(part_size).round_up(4), max_parts) } else { 1 }
   bounds = List.filled_by(parts + 1, part => total * part / parts)
   spills = parallel.map_parts(edit buckets, bounds, (part, edit ours) => {
     var spilled = List<Spill>(), first_number = 0
