@@ -59,12 +59,21 @@ def distance(before, after):
     return abs(mean(after) - mean(before))
 
 
-def write(name, clusters, layout):
+def write(name, clusters, layout, order=None):
     """The clusters hold whole numbers, which are written as tenths."""
     with open(name, "w") as file:
-        for at, cluster in enumerate(clusters):
+        for at in order or range(len(clusters)):
             label = {"": "", "--pairs": f"p{at} ", "--clusters": f"{name}{at} "}[layout]
-            file.writelines(f"{label}{value / 10}\n" for value in cluster)
+            file.writelines(f"{label}{value / 10}\n" for value in clusters[at])
+
+
+def run(layout, seed, trials):
+    """Returns the program's count of extreme trials, and its report."""
+    options = f"before after {layout} --seed {seed} --budget {trials}".split()
+    report = subprocess.check_output([os.environ["PROGRAM"], *options], text=True)
+    found = re.search(rf"extreme in (\d+) of {trials} ", report)
+    assert found, f"{options}: expected a count, but got\n{report}"
+    return int(found[1]), report
 
 
 def check(layout, count, rng):
@@ -86,11 +95,41 @@ def check(layout, count, rng):
         for trial in range(TRIALS)
     )
 
-    options = f"before after {layout} --seed {seed} --budget {TRIALS}".split()
-    report = subprocess.check_output([os.environ["PROGRAM"], *options], text=True)
-    found = re.search(rf"extreme in (\d+) of {TRIALS} ", report)
-    assert found and int(found[1]) == expected, f"{options}: expected {expected}, but got\n{report}"
+    found, report = run(layout, seed, TRIALS)
+    assert found == expected, f"{layout} --seed {seed}: expected {expected}, but got\n{report}"
     return report
+
+
+def check_large(layout, count, rng):
+    """Some of the program only runs on files that are too large for many plain trials.
+
+    So this takes one trial, and changes a value to make it tie with what was measured, or miss by
+    one unit either way. The program only counts all three correctly if its sum is exactly right.
+    """
+    most = 3 if layout == "--clusters" else 1
+    before, after = (
+        [
+            [round(rng.lognormvariate(9.8, 0.5)) for _ in range(1 + at % most)]
+            for at in range(count)
+        ]
+        for _ in range(2)
+    )
+
+    seed, trial = rng.getrandbits(64), rng.randrange(1, TRIALS)
+    relabel = swap if layout == "--pairs" else deal
+    new_before, new_after = relabel(before, after, random_words(seed, trial))
+    stayed = set(map(id, new_after))
+    moved = next(cluster for cluster in after if id(cluster) not in stayed)
+    tying_value = moved[0] + sum(map(sum, new_after)) - sum(map(sum, after))
+
+    write("before", before, layout)
+    order = rng.sample(range(count), count) if layout == "--pairs" else None
+    for miss in (-1, 0, 1):
+        moved[0] = tying_value + miss
+        write("after", after, layout, order)
+        is_extreme = distance(new_before, new_after) >= distance(before, after)
+        added = run(layout, seed, trial + 1)[0] - run(layout, seed, trial)[0]
+        assert added == is_extreme, f"{layout} --seed {seed}: trial {trial} has the wrong sum"
 
 
 def check_all():
@@ -101,6 +140,9 @@ def check_all():
         for count in (1, 2, 3, 8, 63, 64, 65, 300)
     ]
 
+
+for number, large in enumerate([("", 400_001), ("--pairs", 300_001), ("--clusters", 70_001)]):
+    check_large(*large, random.Random(number))
 
 on_all_cores = check_all()
 if hasattr(os, "sched_setaffinity"):
