@@ -1,7 +1,7 @@
 # resample
 
 Compares measurements from before and after a change, and says how firm the difference is. It runs
-thousands of random relabelings and reweightings, eight at a time in SIMD lanes, on every core.
+thousands of random relabelings and reweightings, side by side in SIMD lanes, on every core.
 
     stet build -o tmp/resample
     printf '%s\n' 102.1 99.8 103.5 101.2 100.4 104.0 101.9 100.7 102.8 101.1 > tmp/before.txt
@@ -23,8 +23,19 @@ That prints:
     Chance looked as extreme in 0 of 2,000 relabelings (p = 0.000500, seed 1).
     Verdict: different. The p-value has settled below 0.05.
 
-Two files of a million values each take about 2 seconds and 250 MB on four 2.5 GHz cores. A p-value
-that's close to alpha takes more trials, and so more time.
+## Speed
+These are for request timings with three decimals, on four cores with AVX-512.
+
+| In each file | Time | Memory |
+|-|-|-|
+| 2 million values, 1% apart | 0.7 s | 18 MB |
+| 2 million pairs, in different orders | 0.25 s | 54 MB |
+| 20,000 clusters of 50 to 150 values | 0.03 s | 9 MB |
+| 200,000 values, with p so near alpha that all 100,000 relabelings are run | 2.7 s | 8 MB |
+
+With only AVX2, they take about two to five times as long. A pipe, an id of over 128 bytes, a line of over
+1 KB or values that have to be rounded can make the program read both files a line at a time, on one
+core. That gives the same report, but takes longer and several times the memory.
 
 ## Input and options
 Each file has one value per line. Blank lines, and lines that start with `#`, are skipped. With
@@ -64,23 +75,29 @@ interval for the difference, and not by the verdict.
 
 ## What's proved, and what's tested
 Proved, for every input:
-- In the vector loop that deals out values or clusters, each lane takes or leaves each one whole,
-  and ends with exactly its quota, whatever its random numbers. That the quotas are the groups'
-  sizes, and that values are put in the right clusters, is only tested.
+- In one draw of the rule that deals out values or clusters, each lane takes or leaves that one
+  whole. If it could still end with exactly its quota before the draw, it can after, whatever its
+  random number. That a whole relabeling ends with its quota is only tested, and so is the shortcut
+  that large groups take in place of most draws (src/bands.stet).
 - The verdict is undecided exactly when the stopping test isn't met, and then the whole budget was
   spent. The count of relabelings is never above the budget. Any other verdict is on the side of
   alpha that the count is. The stopping test's formula is only tested.
 - Given its sum, a relabeling counts as extreme exactly when its means are at least as far apart as
   the measured ones, including ties.
-- Scaling the values to whole numbers drops none, and leaves a total that fits in 64 bits.
+- Where files are read a line at a time, scaling the values to whole numbers drops none, and leaves
+  a total that fits in 64 bits. For the quick reader, which takes most files, that's only tested.
 
 Only tested:
 - For a given seed, the count of extreme trials equals a plain version's, for values, pairs and
   clusters. One plain version is in src/plain.tests. Another, in test/plain_counts.py, checks the
   built program on one core and on several, with the vector instructions of the machine it runs on.
+  On large files, it checks the exact sum of one trial.
+- The shortcut for large groups makes the same picks as the rule.
 - Real relabelings keep both groups' sizes, split no cluster, and swap only within pairs.
 - Subsets are equally likely. The intervals match a plain version's, and on normal data they hold
   the true value about 95% of the time.
-- Reading, rounding and averaging the values, and the report's wording.
+- Reading, rounding and averaging the values, and the report's wording. The quick reader is compared
+  with the line-at-a-time one, on generated files and damaged ones.
 
-Checked at run time: indexes, and arithmetic outside the vector loops.
+Checked at run time: indexes, and arithmetic other than that of the vector loops, the hashes and the
+bit-packing.
