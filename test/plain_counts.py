@@ -1,7 +1,8 @@
 #!/usr/bin/env python3
 """Compares the built program's counts with a plain version that uses exact fractions.
 
-Unlike the tests in src/, this runs the program as it was built, on all cores and then on one.
+Unlike the tests in src/, this runs the program as it was built, on all cores and then on one. It
+also builds it for processors that have fewer vector instructions, and expects the same reports.
 """
 import os
 import random
@@ -11,6 +12,16 @@ from fractions import Fraction
 
 MASK = 2**64 - 1
 TRIALS = 203  # This leaves the last batch of lanes partly used.
+
+
+def build(name, option):
+    program = os.path.abspath(name)
+    subprocess.run(["stet", "build", option, "-o", program], cwd=os.environ["TREE"], check=True)
+    return program
+
+
+# The first uses the widest vectors that this machine has, and the last uses none.
+PROGRAMS = [os.environ["PROGRAM"], build("avx2", "--no-avx512"), build("scalar", "--dev")]
 
 
 def split_mix(key, position):
@@ -70,7 +81,10 @@ def write(name, clusters, layout, order=None):
 def run(layout, seed, trials):
     """Returns the program's count of extreme trials, and its report."""
     options = f"before after {layout} --seed {seed} --budget {trials}".split()
-    report = subprocess.check_output([os.environ["PROGRAM"], *options], text=True)
+    report, *others = (subprocess.check_output([each, *options], text=True) for each in PROGRAMS)
+    for program, other in zip(PROGRAMS[1:], others):
+        assert other == report, f"{options}: expected\n{report}but {program} gave\n{other}"
+
     found = re.search(rf"extreme in (\d+) of {trials} ", report)
     assert found, f"{options}: expected a count, but got\n{report}"
     return int(found[1]), report
