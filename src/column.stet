@@ -1,6 +1,9 @@
 // A long list of whole numbers, in few bits each. Timings with three decimals take about 17.
+part proofs/column
+
 import cpu/simd
 import cpu/simd512
+import cursor/low_bits
 import ./words { row }
 
 const block_size = 4096
@@ -8,6 +11,16 @@ const block_size = 4096
 // Each value is stored as its offset from `base`, in `width` bits. Eight bytes can be read from
 // where any of them starts. Offsets wrap, so a width of 64 holds any value.
 type Block { base: Int, width: Int where 0 <= it <= 64, bytes: List<u8> }
+  claim @width <= max_packed_width or @width == 64
+  claim @bytes.size == block_size / 8 * @width + 8
+
+spec fn Block.value(self, at: Int) -> Int {
+  @base +% Int.wrap(field_at(@bytes, at * @width, @width))
+}
+
+spec fn Block.holds(self, values: [Int]) -> Bool {
+  values.size == block_size and every at in 0..block_size { @value(at) == values[at] }
+}
 
 // A wider offset might not be within eight bytes, unless it fills them.
 const max_packed_width = 56
@@ -161,28 +174,58 @@ pub fn Column.common_value(self) -> Int? {
 }
 
 inline fn Block.blank(base: Int, bits: Int) -> Block {
+  claim result.base == base and result.width >= min(bits, 64)
+  claim every at in 0..block_size { result.value(at) == base } by {
+    blank_field(result.bytes, at * result.width, result.width)
+  }
+
   width = if bits > max_packed_width { 64 } else { bits }
   Block { base, width, bytes: List.filled(block_size / 8 * width + 8, 0) }
 }
 
 inline fn Block.of(values: [Int]) -> Block {
+  claim result.holds(values)
+
   var least = Int.max_value(), greatest = Int.min_value()
-  for value in values {
+  for at, value in values {
+    invariant every done in 0..at { least <= values[done] <= greatest }
+
     (least, greatest) = (min(least, value), max(greatest, value))
   }
 
   var block = Block.blank(least, u64.wrap(greatest -% least).bit_width())
+  prove every value in values { fits(u64.wrap(value -% least), block.width) } by {
+    offset_fits(value, least, greatest, block.width)
+  }
+
   block.pack(values)
   block
 }
 
 inline fn Block.pack(edit self, values: [Int]) {
   require values.size == block_size
+  proved require every value in values { fits(u64.wrap(value -% @base), @width) }
+  claim @holds(values)
 
   (base, width) = (@base, @width)
   if width == 0 { return }
   if width == 64 {
-    for at, value in values { @bytes.store_le64(8 * at, u64.wrap(value -% base)) }
+    for at, value in values {
+      invariant @bytes.size == old @bytes.size
+      invariant every done in 0..at {
+        field_at(@bytes, done * 64, 64) == u64.wrap(values[done] -% base)
+      }
+
+      spec before = @bytes
+      @bytes.store_le64(8 * at, u64.wrap(value -% base))
+      proof stored_word(before, @bytes, 8 * at, u64.wrap(value -% base))
+      prove every done in 0..at {
+        field_at(@bytes, done * 64, 64) == field_at(before, done * 64, 64)
+      } by {
+        same_field(before, @bytes, done * 64, 64)
+      }
+    }
+
     return
   }
 
@@ -197,52 +240,111 @@ inline fn Block.pack(edit self, values: [Int]) {
         u64.wrap(values[2 * at] -% base) | (u64.wrap(values[2 * at + 1] -% base) <<% width)
     }
 
+    prove every at in 0..block_size / 2 { fits(fields[at], 2 * width) } by {
+      joined_offsets(u64.wrap(values[2 * at] -% base), u64.wrap(values[2 * at + 1] -% base), width)
+    }
+
     write_fields(fields[..block_size / 2], 2 * width, edit @bytes)
+    prove every at in 0..block_size {
+      field_at(@bytes, at * width, width) == u64.wrap(values[at] -% base)
+    } by {
+      pair = at / 2
+      (first, second) = (u64.wrap(values[2 * pair] -% base), u64.wrap(values[2 * pair + 1] -% base))
+      split_field(@bytes, pair * (2 * width), width, first, second)
+      cases at % 2 == 0
+    }
   }
 }
 
 inline fn write_fields(fields: [u64], width: Int, edit bytes: [u8]) {
   require 0 < width <= max_packed_width, fields.size <= block_size
+  proved require every field in fields { fits(field, width) }
+  claim every at in 0..fields.size { field_at(bytes, at * width, width) == fields[at] }
 
   var pending: u64 = 0
   for at, field in fields {
+    invariant is_pending(pending, bytes, at * width)
+    invariant every done in 0..at { field_at(bytes, done * width, width) == fields[done] }
+
     bit = at * width
+    spec before = bytes
+    spec carried = pending
     pending |= field <<% (bit % 8)
     bytes.store_le64(bit / 8, pending)
+    proof stored_word(before, bytes, bit / 8, pending)
+    proof appended_field(before, bytes, bit, width, carried, field)
     pending >>= (bit % 8 + width) & 56
+    prove every done in 0..at {
+      field_at(bytes, done * width, width) == field_at(before, done * width, width)
+    } by {
+      scaling_keeps_order(done, at, width)
+      same_field(before, bytes, done * width, width)
+    }
   }
 }
 
 inline fn Block.mask(self) -> u64 {
+  claim result == low_bits.low_mask(@width)
+
   if @width == 64 { u64.max_value() } else { (u64(1) << @width) - 1 }
 }
 
 inline fn Block.get(self, at: Size) -> Int {
   require at < block_size
+  claim result == @value(at)
 
   bit = at * @width
+  proof loaded_field(@bytes, bit, @width)
   @base +% Int.wrap((@bytes.load_le64(bit / 8) >> (bit % 8)) & @mask())
 }
 
 inline fn Block.add(edit self, at: Size, amount: Int) {
   require at < block_size
+  claim @value(at) == (old self).value(at) + amount
+  claim every other in 0..block_size { other == at or @value(other) == (old self).value(other) }
 
   bit = at * @width
   word = @bytes.load_le64(bit / 8)
-  if ((word >> (bit % 8)) & @mask()) +% u64.wrap(amount) > @mask() {
-    return @add_and_widen(at, amount)
-  }
+  offset = u64.wrap((@get(at) + amount) -% @base)
+  if offset > @mask() { return @add_and_widen(at, amount) }
 
-  @bytes.store_le64(bit / 8, word +% (u64.wrap(amount) <<% (bit % 8)))
+  spec before = @bytes
+  proof loaded_field(@bytes, bit, @width)
+  changed = word +% (u64.wrap(amount) <<% (bit % 8))
+  @bytes.store_le64(bit / 8, changed)
+  proof stored_word(before, @bytes, bit / 8, changed)
+  prove offset == field_at(before, bit, @width) +% u64.wrap(amount)
+  proof added_to_field(before, @bytes, bit, @width, u64.wrap(amount))
+  prove every other in 0..block_size {
+    other == at
+      or field_at(@bytes, other * @width, @width) == field_at(before, other * @width, @width)
+  } by {
+    scaling_keeps_order(other, at, @width)
+    same_field(before, @bytes, other * @width, @width)
+  }
 }
 
 // The block's range at least doubles, in the direction that the value went, so this is rare.
 fn Block.add_and_widen(edit self, at: Size, amount: Int) {
+  claim @value(at) == (old self).value(at) + amount
+  claim every other in 0..block_size { other == at or @value(other) == (old self).value(other) }
+
   var values = @values(), base = @base, width = @width
   values[at] += amount
   while width < 64 and u64.wrap(values[at] -% base) >> width != 0 {
+    invariant 0 <= width <= max_packed_width or width == 64
+    invariant every other in 0..block_size {
+      other == at or fits(u64.wrap(values[other] -% base), width)
+    }
+
+    spec (old_base, old_width) = (base, width)
     if amount < 0 { base -%= 1 << width }
     width = if width < max_packed_width { width + 1 } else { 64 }
+    prove every other in 0..block_size {
+      other == at or fits(u64.wrap(values[other] -% base), width)
+    } by {
+      still_fits(values[other], old_base, old_width, base, width)
+    }
   }
 
   self = Block.blank(base, width)
@@ -251,6 +353,7 @@ fn Block.add_and_widen(edit self, at: Size, amount: Int) {
 
 simd fn Block.unpack(self, start: Size, edit values: [Int]) {
   require start + values.size <= block_size, @bytes.size >= 8
+  claim every at in 0..values.size { values[at] == @value(start + at) }
 
   simd512.enable()
   simd.enable_gathers()
@@ -264,7 +367,19 @@ simd fn Block.unpack(self, start: Size, edit values: [Int]) {
   }
 
   for at in 0..values.size by row {
+    invariant every done in 0..min(at, values.size) { values[done] == @value(start + done) }
+    invariant every k in 0..row { 8 * places[k] + shifts[k] == (start + at + k) * width }
+
     gathered = words.gather(bytes, places)
+    prove every k in 0..row {
+      if at + k < values.size {
+        (gathered[k] >> (shifts[k] & 7)) & mask == field_at(bytes, (start + at + k) * width, width)
+      }
+    } by {
+      scaling_keeps_order(start + at + k, block_size, width)
+      loaded_field(bytes, (start + at + k) * width, width)
+    }
+
     var found = [0; row]
     for k in 0..row {
       found[k] = base +% Int.wrap((gathered[k] >> (shifts[k] & 7)) & mask)
@@ -280,6 +395,8 @@ simd fn Block.unpack(self, start: Size, edit values: [Int]) {
 }
 
 fn Block.values(self) -> List<Int> {
+  claim @holds(result)
+
   var values = List.filled(block_size, 0)
   @unpack(0, edit values)
   values
