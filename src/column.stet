@@ -26,41 +26,84 @@ spec fn Block.holds(self, values: [Int]) -> Bool {
 const max_packed_width = 56
 
 // The last values wait in `tail` until they fill a block.
-pub type Column { blocks: List<Block> = [], tail: List<Int> = [], pub readonly total: Int = 0 }
+pub type Column {
+  blocks: List<Block> = [],
+  tail: List<Int> = [],
+  pub readonly total: Int = 0,
+  pub readonly values: ProofOnly<List<Int>> = proof_only([]),
+}
+  claim @tail.size < block_size and is_packed(@values, @blocks, @tail)
+  claim @total == @values.sum()
 
-pub fn Column.new() -> Column { Column {} }
+spec fn is_packed(values: [Int], blocks: [Block], tail: [Int]) -> Bool {
+  values.size == blocks.size * block_size + tail.size and every at, value in values {
+    value
+      == if at < blocks.size * block_size {
+        blocks[at / block_size].value(at % block_size)
+      } else {
+        tail[at - blocks.size * block_size]
+      }
+  }
+}
+
+pub fn Column.new() -> Column {
+  claim result.values == []
+
+  Column {}
+}
 
 pub fn Column.of(values: [Int]) -> Column {
+  claim result.values == values
+
   var column = Column()
   column.extend(values)
   column
 }
 
 pub fn Column.filled(size: Size, value: Int) -> Column {
+  claim result.values.size == size and every each in result.values { each == value }
+
+  spec values = range_list(0, size).map(_ => value)
+  proof sum_bounds(values, each => each, value, value)
   Column {
     blocks: List.filled(size / block_size, Block.blank(value, 0)),
     tail: List.filled(size % block_size, value),
     total: size * value,
+    values: proof_only(values),
   }
 }
 
 // Zeros, with room to add values like those of `like` without repacking.
 pub fn Column.zeros(like: Column) -> Column {
+  claim result.values.size == like.values.size and every value in result.values { value == 0 }
+
+  spec values = like.values.map(_ => 0)
+  proof sum_bounds(values, each => each, 0, 0)
   Column {
     blocks: like.blocks.map(
       block => Block.blank(0, (u64(max(block.base, 0)) +% block.mask()).bit_width())
     ),
     tail: List.filled(like.tail.size, 0),
+    values: proof_only(values),
   }
 }
 
-pub fn Column.size(self) -> Size { @blocks.size * block_size + @tail.size }
+pub fn Column.size(self) -> Size {
+  claim result == @values.size
+
+  @blocks.size * block_size + @tail.size
+}
 
 pub simd fn Column.extend(edit self, values: [Int]) {
+  claim @values == old @values + values
+
   simd512.enable()
   @total += values.sum()
+  @values = proof_only(@values + values)
   var rest = values
   while @tail.size + rest.size >= block_size {
+    invariant @tail.size < block_size and is_packed(@values, @blocks, @tail + rest)
+
     room = block_size - @tail.size
     @tail.extend(rest[..room])
     @blocks.push(Block.of(@tail))
@@ -72,29 +115,60 @@ pub simd fn Column.extend(edit self, values: [Int]) {
 }
 
 pub inline fn Column.push(edit self, value: Int) {
+  claim @values == old @values + [value]
+
+  if @tail.size + 1 == block_size { return @extend([value]) }
+
   @total += value
   @tail.push(value)
-  if @tail.size == block_size { @extend([]) }
+  @values = proof_only(@values + [value])
+}
+
+pub spec fn with_amounts(values: [Int], places: [u32], amounts: [Int]) -> [Int] {
+  require places.size == amounts.size
+
+  last = places.size - 1
+  if last < 0 { return values }
+  before = with_amounts(values, places[..last], amounts[..last])
+  if places[last] >= before.size { return before + [amounts[last]] }
+  before.with_item_at(places[last], before[places[last]] + amounts[last])
 }
 
 // Adds each amount to the value at its place, or starts a new one if that's the column's size.
 pub simd fn Column.add_all(edit self, places: [u32], amounts: [Int]) {
   require places.size == amounts.size
+  claim @values == with_amounts(old @values, places, amounts)
+  claim @total == old @total + amounts.sum()
 
   for at, place in places {
+    invariant @values == with_amounts(old @values, places[..at], amounts[..at])
+    invariant @total == old @total + amounts[..at].sum()
+
     if at + ahead < places.size { @prefetch(places[at + ahead]) }
-    (number, within, amount) = (Int(place) / block_size, Int(place) % block_size, amounts[at])
-    if number < @blocks.size {
-      @blocks[number].add(within, amount)
-    } else if within < @tail.size {
-      @tail[within] += amount
+    @add(place, amounts[at])
+  }
+}
+
+inline fn Column.add(edit self, place: u32, amount: Int) {
+  claim place <= old @values.size
+  claim @values
+    == if place == old @values.size {
+      old @values + [amount]
     } else {
-      @tail.push(amount)
-      if @tail.size == block_size { @extend([]) }
+      (old @values).with_item_at(place, (old @values)[place] + amount)
     }
+
+  (number, within) = (Int(place) / block_size, Int(place) % block_size)
+  if number < @blocks.size {
+    @blocks[number].add(within, amount)
+  } else if place == @size() {
+    return @push(amount)
+  } else {
+    @tail[place - @blocks.size * block_size] += amount
   }
 
-  @total += amounts.sum()
+  @total += amount
+  @values = proof_only(@values.with_item_at(place, @values[place] + amount))
 }
 
 // How many places ahead to ask for memory.
@@ -107,11 +181,20 @@ inline fn Column.prefetch(self, at: u32) {
 
 // Returns the values at these places.
 pub simd fn Column.gather(self, places: [u32]) -> List<Int> {
+  claim result.size == places.size
+  claim every at, place in places { @values.get(place) == result[at] }
+
   var values = List.filled(places.size, 0)
   for at, place in places {
+    invariant every done in 0..at { @values.get(places[done]) == values[done] }
+
     if at + ahead < places.size { @prefetch(places[at + ahead]) }
     (number, within) = (Int(place) / block_size, Int(place) % block_size)
-    values[at] = if @blocks.get(number) is some(block) { block.get(within) } else { @tail[within] }
+    values[at] = if @blocks.get(number) is some(block) {
+      block.get(within)
+    } else {
+      @tail[place - @blocks.size * block_size]
+    }
   }
 
   values
@@ -120,9 +203,13 @@ pub simd fn Column.gather(self, places: [u32]) -> List<Int> {
 // Copies out the values from `start` on.
 pub fn Column.unpack(self, start: Size, edit values: [Int]) {
   require start + values.size <= @size()
+  claim values == @values[start..start + values.size]
 
   var done = 0
   while done < values.size {
+    invariant 0 <= done <= values.size
+    invariant every at in 0..done { values[at] == @values[start + at] }
+
     (number, at) = ((start + done) / block_size, (start + done) % block_size)
     count = min(values.size - done, block_size - at)
     if number < @blocks.size {
@@ -146,18 +233,29 @@ pub fn Column.each_run<E>(self, f: fn(Size, [Int]) fails E) {
 }
 
 pub fn Column.multiply(edit self, factor: Int) {
+  claim @values == (old @values).map(value => value * factor)
+
   if factor == 1 { return }
 
   @total *= factor
-  for edit block in @blocks {
+  for number, edit block in @blocks {
+    invariant @blocks[number..] == (old @blocks)[number..]
+    invariant every at in 0..number * block_size {
+      @blocks[at / block_size].value(at % block_size) == @values[at] * factor
+    }
+
     block = Block.of(block.values().map(value => value * factor))
   }
 
   for edit value in @tail { value *= factor }
+  proof sum_scaled(@values, factor, value => value, value => value * factor)
+  @values = proof_only(@values.map(value => value * factor))
 }
 
 // The same values may be packed in different ways.
 pub fn Column.matches(self, other: Column) -> Bool {
+  claim if result { @values == other.values }
+
   if @blocks.size != other.blocks.size or @tail != other.tail { return false }
 
   every at in 0..@blocks.size {
@@ -167,6 +265,10 @@ pub fn Column.matches(self, other: Column) -> Bool {
 
 // The value at every place, if that's known to be the same.
 pub fn Column.common_value(self) -> Int? {
+  claim if result is some(common) {
+    every value in @values { value == common }
+  }
+
   first = if @blocks.is_empty() { try @tail.first() } else { @blocks[0].base }
   is_common = @blocks.all(block => block.width == 0 and block.base == first)
     and @tail.all(value => value == first)

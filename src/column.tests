@@ -4,7 +4,7 @@ fn spread(size: Size, base: Int, bits: Int) -> List<Int> {
   values
 }
 
-fn Column.values(self) -> List<Int> {
+fn Column.unpacked(self) -> List<Int> {
   var values = List<Int>()
   @each_run((start, run) => {
     expect start == values.size
@@ -18,7 +18,7 @@ test "values of any width come back as they went in" {
   values = spread(block_size + 3, -77, each(0, 1, 7, 8, 17, 31, 33, 55, 56, 57, 62))
   column = Column.of(values)
   expect column.size() == values.size and column.total == values.sum()
-  expect column.values() == values
+  expect column.unpacked() == values
   expect column.gather([9, 4098, 0, 4095]) == [values[9], values[4098], values[0], values[4095]]
 }
 
@@ -56,6 +56,22 @@ test "adding widens a block, up or down" (steps: List<(u16, i32, u8)>, bits: u8)
     added[at] += amount
   }
 
-  expect column.values() == values and column.total == values.sum()
-  expect from_zeros.values() == added and from_zeros.matches(Column.of(added))
+  expect column.unpacked() == values and column.total == values.sum()
+  expect from_zeros.unpacked() == added and from_zeros.matches(Column.of(added))
+}
+
+test "multiplying changes every value and the total" {
+  values = spread(block_size + 3, -77, each(0, 17, 40))
+  var column = Column.of(values)
+  column.multiply(1000)
+  expect column.unpacked() == values.map(value => 1000 * value)
+  expect column.total == 1000 * values.sum()
+}
+
+test "pushing and adding start new values across the end of a block" {
+  values = spread(block_size + 3, -77, 17)
+  var pushed = Column(), added = Column()
+  for value in values { pushed.push(value) }
+  added.add_all(List.filled_by(values.size, at => u32(at)), values)
+  expect pushed.unpacked() == values and added.unpacked() == values
 }
