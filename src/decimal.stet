@@ -1,5 +1,6 @@
 // Reads decimal numbers, and turns them into whole multiples of one power of ten. Sums of those are
 // exact in any order, so 0.1 + 0.2 ties with 0.3, and no processor can disagree with another.
+import ./magnitudes { magnitude }
 
 pub const total_digits = 18
 
@@ -55,8 +56,6 @@ fn parse_mantissa(text: [u8]) -> Number {
 
 // Each value stands for value × 10^exponent.
 pub data Scaled { values: List<Int>, exponent: Int, is_rounded: Bool }
-
-spec fn magnitude(values: [Int]) -> Int { values.sum(value => max(value, -value)) }
 
 // Uses the numbers' own last place if their total then fits, or else the finest place that does.
 // A caller that will divide the values can ask for as many spare places as fit.

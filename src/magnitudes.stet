@@ -1,0 +1,28 @@
+// The bound that keeps every sum of some values from overflowing, and lemmas about it.
+
+pub spec fn magnitude_of(value: Int) -> Int { max(value, -value) }
+
+pub spec fn magnitude(values: [Int]) -> Int {
+  claim result >= 0 and -result <= values.sum() <= result
+
+  values.sum(value => magnitude_of(value))
+}
+
+pub proof fn of_parts(values: [Int], start: Int, end: Int) {
+  require 0 <= start <= end <= values.size
+  claim magnitude(values[..end]) == magnitude(values[..start]) + magnitude(values[start..end])
+  claim magnitude(values[..end]) <= magnitude(values)
+}
+
+pub proof fn of_items(values: [Int]) {
+  claim every value in values { magnitude_of(value) <= magnitude(values) }
+}
+
+pub proof fn of_multiples(values: [Int], multiples: [Int], factor: Int) {
+  require factor >= 0, multiples.size == values.size
+  require every at, value in values { multiples[at] == value * factor }
+  claim magnitude(multiples) == magnitude(values) * factor
+
+  last = values.size - 1
+  if last >= 0 { of_multiples(values[..last], multiples[..last], factor) }
+}
