@@ -40,9 +40,11 @@ pub spec fn Scale.can_become(self, finer: Scale) -> Bool {
   @magnitude == 0 or finer.exponent <= @exponent
 }
 
-pub spec fn Scale.magnitude_in(self, finer: Scale) -> Int {
-  @magnitude * 10.power(max(@exponent - finer.exponent, 0))
+pub spec fn Scale.convert(self, amount: Int, finer: Scale) -> Int {
+  amount * 10.power(max(@exponent - finer.exponent, 0))
 }
+
+pub spec fn Scale.magnitude_in(self, finer: Scale) -> Int { @convert(@magnitude, finer) }
 
 // What to multiply the numbers by, to put them in the units of a scale that they've joined.
 pub fn Scale.factor_to(self, finer: Scale) -> Int {
@@ -68,9 +70,107 @@ pub fn Scale.with_spare_places(self) -> Scale {
   scale
 }
 
+// Whole numbers in the units of a scale, which covers their total.
+pub type Numbers { pub readonly scale: Scale, pub readonly values: List<Int> }
+  claim magnitude(@values) <= @scale.magnitude
+
+// Whether two lists have the same numbers in the same order, in units of these powers of ten.
+pub spec fn are_same_numbers(a: [Int], a_exponent: Int, b: [Int], b_exponent: Int) -> Bool {
+  a.size == b.size and every at, value in a { is_same_number(value, a_exponent, b[at], b_exponent) }
+}
+
+// Each number is digits × 10^exponent. Returns none if they'd have to be rounded.
+pub fn Numbers.of(take digits: List<Int>, exponents: [i16]) -> Numbers? {
+  claim if result is some(numbers) {
+    numbers.values.size == digits.size == exponents.size and every at, value in numbers.values {
+      is_same_number(value, numbers.scale.exponent, digits[at], exponents[at])
+    }
+  }
+
+  scale = try align(edit digits, exponents)
+  Numbers { scale, values: digits }
+}
+
+// The values are in units of 10^exponent. Returns none if their total is too large.
+pub simd fn Numbers.in_units(take values: List<Int>, exponent: Int) -> Numbers? {
+  claim if result is some(numbers) {
+    numbers.values == values and numbers.scale.exponent == exponent
+  }
+
+  simd512.enable()
+  Numbers { scale: Scale { exponent, magnitude: try total_magnitude(values) }, values }
+}
+
+// Adds up the numbers between each bound and the next.
+pub simd fn Numbers.sum_runs(self, bounds: [u32]) -> Numbers {
+  require bounds.size > 0, bounds[0] == 0, bounds[bounds.size - 1] == @values.size
+  claim result.scale == @scale and result.values.size == bounds.size - 1
+  claim every run, sum in result.values {
+    bounds[run] <= bounds[run + 1] <= @values.size
+      and sum == @values[bounds[run]..bounds[run + 1]].sum()
+  }
+
+  claim result.values.sum() == @values.sum()
+
+  simd512.enable()
+  var sums = List.filled(bounds.size - 1, 0)
+  for run in 0..sums.size {
+    invariant bounds[run] <= @values.size
+    invariant magnitude(sums[..run]) <= magnitude(@values[..bounds[run]])
+    invariant sums[..run].sum() == @values[..bounds[run]].sum()
+    invariant every done in 0..run {
+      bounds[done] <= bounds[done + 1] <= @values.size
+        and sums[done] == @values[bounds[done]..bounds[done + 1]].sum()
+    }
+
+    numbers = @values[bounds[run]..bounds[run + 1]]
+    proof magnitudes.of_parts(@values, bounds[run], bounds[run + 1])
+    sums[run] = magnitudes.add_up(numbers)
+  }
+
+  Numbers { scale: @scale, values: sums }
+}
+
+pub fn Numbers.into_units(take self, finer: Scale) -> List<Int> {
+  proved require @scale.can_become(finer)
+  claim are_same_numbers(result, finer.exponent, @values, @scale.exponent)
+  claim magnitude(result) <= @scale.magnitude_in(finer)
+  claim result.sum() == @scale.convert(@values.sum(), finer)
+
+  factor = @scale.factor_to(finer)
+  spec before = @values
+  scale = @scale
+  var values = take @values
+  if factor > 1 {
+    for at, edit value in values {
+      invariant values[at..] == before[at..]
+      invariant every done in 0..at { values[done] == before[done] * factor }
+
+      value *= factor
+    }
+  }
+
+  proof rescaled(before, scale, values, finer, factor)
+  values
+}
+
+pub proof fn rescaled(values: [Int], scale: Scale, multiples: [Int], finer: Scale, factor: Int) {
+  require magnitude(values) <= scale.magnitude, scale.can_become(finer)
+  require factor == if scale.magnitude == 0 { 1 } else { 10.power(scale.exponent - finer.exponent) }
+  require multiples.size == values.size,
+    every at, value in values { multiples[at] == value * factor }
+  claim are_same_numbers(multiples, finer.exponent, values, scale.exponent)
+  claim magnitude(multiples) <= scale.magnitude_in(finer)
+  claim multiples.sum() == scale.convert(values.sum(), finer)
+
+  magnitudes.of_items(values)
+  magnitudes.of_multiples(values, multiples, factor)
+  mul_monotonic(magnitude(values), scale.magnitude, factor)
+}
+
 // Each number is digits × 10^exponent. This changes `digits` to whole multiples of one unit, or
 // returns none if that would take rounding.
-pub simd fn align(edit digits: [Int], exponents: [i16]) -> Scale? {
+simd fn align(edit digits: [Int], exponents: [i16]) -> Scale? {
   require digits.size == exponents.size < 1 << 31
   claim if result is some(scale) { scale.magnitude == magnitude(digits) }
 

@@ -1,7 +1,8 @@
 // A file that any core can read any piece of.
 import io
+import ./exact { Numbers }
 import ./lines { margin }
-import ./pieces { Runs, Values }
+import ./pieces { Runs }
 import ./tally { GaveUp }
 
 // A piece has the lines that start in it, and the last of them may run on for this many bytes.
@@ -21,7 +22,7 @@ pub fn Input.starts(self) -> List<Int> {
   List.filled_by(@size.ceil_div(@piece_size), at => at * @piece_size)
 }
 
-pub fn Input.read_values(self, start: Int) -> Values {
+pub fn Input.read_values(self, start: Int) -> Numbers {
   piece = @read_piece(start)
   pieces.read_values(piece.text, piece.from, piece.to) else fail GaveUp {}
 }

@@ -3,16 +3,14 @@
 import masks
 import cpu/simd
 import cpu/simd512
-import ./exact { Scale }
+import ./exact { Numbers }
 import ./lines { Lines }
 import ./names { Names, Spans, max_id_size }
 import ./sample
 import ./words { row }
 
-pub data Values { scale: Scale, values: List<Int> }
-
 // Reads text[from..to], which has a value on each line.
-pub simd fn read_values(text: [u8], from: Size, to: Size) -> Values? {
+pub simd fn read_values(text: [u8], from: Size, to: Size) -> Numbers? {
   var found = Lines.of(text, from, to), kept = found.count
   if found.leads[..kept].any(lead => lead != 0) {
     kept = 0
@@ -29,19 +27,20 @@ pub simd fn read_values(text: [u8], from: Size, to: Size) -> Values? {
   }
 
   found.digits.truncate(kept)
-  scale = try exact.align(edit found.digits, found.exponents[..kept])
-  Values { scale, values: take found.digits }
+  Numbers.of(take found.digits, found.exponents[..kept])
 }
 
 // Lines in a row that have the same id make a run, or now and then several. Each run has an id, a
 // sum and a size.
-pub data Runs { scale: Scale, ids: Names, sums: List<Int>, sizes: List<Int> }
+pub data Runs { ids: Names, sums: Numbers, sizes: List<Int> }
 
 // `bounds` says where each run's numbers start, and where the last one's end.
 data Cuts { spans: Spans, bounds: List<u32> }
 
 // Reads text[from..to], which has an id and a value on each line.
 pub simd fn read_runs(text: [u8], from: Size, to: Size) -> Runs? {
+  claim if result is some(runs) { runs.sums.values.size == runs.sizes.size }
+
   simd512.enable()
   var found = Lines.of(text, from, to)
   cuts = cut_short_lines(text, found) else try cut_any_lines(text, edit found)
@@ -49,21 +48,13 @@ pub simd fn read_runs(text: [u8], from: Size, to: Size) -> Runs? {
   ids = Names.of(text, spans)
   (count, kept) = (bounds.size - 1, Int(bounds[bounds.size - 1]))
   found.digits.truncate(kept)
-  scale = try exact.align(edit found.digits, found.exponents[..kept])
+  numbers = try Numbers.of(take found.digits, found.exponents[..kept])
   if count == kept {
-    return Runs { scale, ids, sums: take found.digits, sizes: List.filled(count, 1) }
+    return Runs { ids, sums: numbers, sizes: List.filled(count, 1) }
   }
 
-  // The scale holds the total of their magnitudes, so no sum can overflow.
-  var sums = List.filled(count, 0), sizes = List.filled(count, 0)
-  for run in 0..count {
-    numbers = found.digits[bounds[run]..bounds[run + 1]]
-    var sum = 0
-    for number in numbers { sum +%= number }
-    (sums[run], sizes[run]) = (sum, numbers.size)
-  }
-
-  Runs { scale, ids, sums, sizes }
+  sizes = List.filled_by(count, run => Int(bounds[run + 1]) - bounds[run])
+  Runs { ids, sums: numbers.sum_runs(bounds), sizes }
 }
 
 // Returns none unless every line is just an id, one separator and a short number.

@@ -45,12 +45,9 @@ fn read_values(input: Input) -> Tally {
   var tally = cores.fold(
     input.starts(),
     :in_order,
-    Tally {},
+    Tally(),
     start => input.read_values(start),
-    (edit tally, take found) => {
-      tally.admit(found.scale, edit found.values)
-      tally.sums.extend(found.values)
-    },
+    (edit tally, take found) => tally.append(found, []),
   )
 
   tally.sizes = Column.filled(tally.sums.size(), 1)
@@ -68,10 +65,10 @@ fn read_new_ids(input: Input, take known: Ids) -> (Tally, Ids) {
   cores.fold(
     input.starts(),
     :in_order,
-    (Tally {}, known),
+    (Tally(), known),
     start => input.read_runs(start),
     (edit state, take runs) => {
-      Runs { scale, ids: batch, sums, sizes } = take runs
+      Runs { ids: batch, sums, sizes } = take runs
       edit ids = state.1
       count = ids.count()
       var numbers = ids.add_all(batch) else fail GaveUp {}
@@ -80,9 +77,9 @@ fn read_new_ids(input: Input, take known: Ids) -> (Tally, Ids) {
       }
 
       if ids.count() == count + numbers.size {
-        state.0.append(scale, sums, sizes)
+        state.0.append(sums, sizes)
       } else {
-        state.0.add(scale, numbers, sums, sizes)
+        state.0.add(numbers, sums, sizes)
       }
     },
   )
@@ -93,13 +90,13 @@ fn read_pairs(before: Input, after: Input, is_averaged: Bool) -> (Tally, Tally) 
   var after_tally = cores.fold(
     after.starts(),
     :any_order,
-    Tally { sums: Column.zeros(before_tally.sums), sizes: Column.zeros(before_tally.sizes) },
+    Tally.zeros(before_tally),
     start => {
       runs = after.read_runs(start)
       numbers = ids.find_all(runs.ids) else fail GaveUp {}
-      (runs.scale, numbers, take runs.sums, take runs.sizes)
+      (numbers, take runs.sums, take runs.sizes)
     },
-    (edit tally, take found) => tally.add(found.0, found.1, take found.2, found.3),
+    (edit tally, take found) => tally.add(found.0, take found.1, found.2),
   )
 
   if is_averaged {

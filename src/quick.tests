@@ -254,3 +254,8 @@ test "pairs of one line each are matched in the quicker way, and no others are" 
 test "an id that's twice in one file doesn't stand in for one that's missing" {
   expect not compare("x 1\ny 2\nx 3", "x 4\ny 5\nz 6", :pairs, 64, each(true, false))
 }
+
+test "pairs are still right if matching one large value twice would pass the limit" {
+  large = "600000000000000000"
+  expect compare("x 1\ny 2\nx 3", "x {large}\ny 5\nx 6", :pairs, 64)
+}

@@ -3,12 +3,13 @@
 // both groups in that file's order.
 import cores
 import ./column { Column }
+import ./exact { Numbers }
 import ./ids { Ids }
 import ./input { Input }
 import ./names { Rests }
 import ./tally { GaveUp, Tally }
 
-data Matched { before: Tally = Tally {}, after_values: Column = Column(), seen: List<u64> }
+data Matched { before: Tally = Tally(), after: Tally = Tally(), seen: List<u64> }
 
 // Returns none unless each id has exactly one line in each file.
 pub fn read(before: Input, after: Input) -> (Tally, Tally)? {
@@ -22,38 +23,38 @@ pub fn read(before: Input, after: Input) -> (Tally, Tally)? {
       runs = before.read_runs(start)
       if runs.sizes.sum() > runs.sizes.size { fail NotSingle {} }
       numbers = ids.find_all(runs.ids) else fail GaveUp {}
-      (runs.scale, take runs.sums, unordered.sums.gather(numbers), numbers)
+
+      // Their total fit when the after file was read, so if it doesn't now, one was matched twice.
+      partners = Numbers.in_units(unordered.sums.gather(numbers), unordered.scale.exponent)
+        else fail NotSingle {}
+      (take runs.sums, partners, numbers)
     },
     (edit matched, take found) => {
-      matched.before.append(found.0, take found.1, [])
-      matched.after_values.extend(found.2)
-      for number in found.3 {
+      matched.before.append(take found.0, [])
+      for number in found.2 {
         (word, bit) = (number / 64, u64(1) << (number % 64))
         if (matched.seen[word] & bit) != 0 { fail NotSingle {} }
         matched.seen[word] |= bit
       }
+
+      matched.after.append(take found.1, [])
     },
   ) catch NotSingle(_) {
     return none
   }
 
   // No line of the after file was matched twice, so now none is left over, such as a repeated id's.
-  if matched.after_values.size() != count { return none }
+  if matched.after.sums.size() != count { return none }
 
   matched.before.sizes = Column.filled(count, 1)
-  after_tally = Tally {
-    scale: unordered.scale,
-    sums: take matched.after_values,
-    sizes: Column.filled(count, 1),
-  }
-
-  (take matched.before, after_tally)
+  matched.after.sizes = Column.filled(count, 1)
+  (take matched.before, take matched.after)
 }
 
 type NotSingle {}
 
 // Each piece's hashes stay in a list of their own, whose memory the columns can use later.
-data Unordered { tally: Tally = Tally {}, rests: Rests = Rests {}, hashes: List<List<u32>> = [] }
+data Unordered { tally: Tally = Tally(), rests: Rests = Rests {}, hashes: List<List<u32>> = [] }
 
 fn read_unordered(input: Input) -> (Tally, Ids)? {
   starts = input.starts()
@@ -64,12 +65,12 @@ fn read_unordered(input: Input) -> (Tally, Ids)? {
     start => {
       runs = input.read_runs(start)
       if runs.sizes.sum() > runs.sizes.size { fail NotSingle {} }
-      (runs.scale, take runs.sums, take runs.ids)
+      (take runs.sums, take runs.ids)
     },
     (edit all, take found) => {
-      all.tally.append(found.0, take found.1, [])
-      all.rests.append(found.2.rests, expected: found.2.rests.count * starts.size * 9 / 8)
-      all.hashes.push(take found.2.hashes)
+      all.tally.append(take found.0, [])
+      all.rests.append(found.1.rests, expected: found.1.rests.count * starts.size * 9 / 8)
+      all.hashes.push(take found.1.hashes)
     },
   ) catch NotSingle(_) {
     return none
