@@ -275,6 +275,22 @@ pub fn Column.common_value(self) -> Int? {
   if is_common { first } else { none }
 }
 
+pub fn Column.is_positive(self) -> Bool {
+  claim if result {
+    every value in @values { value > 0 }
+  }
+
+  @tail.all(value => value > 0) and @blocks.all(block => block.is_positive())
+}
+
+simd fn Block.is_positive(self) -> Bool {
+  claim if result {
+    every at in 0..block_size { @value(at) > 0 }
+  }
+
+  if @width == 0 { @base > 0 } else { @values().all(value => value > 0) }
+}
+
 inline fn Block.blank(base: Int, bits: Int) -> Block {
   claim result.base == base and result.width >= min(bits, 64)
   claim every at in 0..block_size { result.value(at) == base } by {

@@ -75,3 +75,11 @@ test "pushing and adding start new values across the end of a block" {
   added.add_all(List.filled_by(values.size, at => u32(at)), values)
   expect pushed.unpacked() == values and added.unpacked() == values
 }
+
+test "a column is positive only if all its values are" {
+  var values = spread(2 * block_size + 1, 1, each(0, 9))
+  expect Column.of(values).is_positive()
+
+  values[each(0, block_size + 1, 2 * block_size)] = 0
+  expect not Column.of(values).is_positive()
+}

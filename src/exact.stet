@@ -46,6 +46,17 @@ pub spec fn Scale.convert(self, amount: Int, finer: Scale) -> Int {
 
 pub spec fn Scale.magnitude_in(self, finer: Scale) -> Int { @convert(@magnitude, finer) }
 
+pub proof fn converts_in_steps(scale: Scale, middle: Scale, finer: Scale) {
+  require scale.can_become(middle), middle.can_become(finer)
+  require scale.magnitude_in(middle) <= middle.magnitude
+  claim scale.can_become(finer)
+  claim scale.magnitude_in(finer) == middle.convert(scale.magnitude_in(middle), finer)
+
+  if scale.magnitude > 0 {
+    power_of_sum(10, scale.exponent - middle.exponent, max(middle.exponent - finer.exponent, 0))
+  }
+}
+
 // What to multiply the numbers by, to put them in the units of a scale that they've joined.
 pub fn Scale.factor_to(self, finer: Scale) -> Int {
   claim result == if @magnitude == 0 { 1 } else { 10.power(@exponent - finer.exponent) }

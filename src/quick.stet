@@ -5,6 +5,7 @@
 // mistake.
 import cores
 import ./column { Column }
+import ./exact { are_same_numbers }
 import ./ids { Ids }
 import ./input { Input }
 import ./pieces { Runs }
@@ -112,10 +113,22 @@ fn read_pairs(before: Input, after: Input, is_averaged: Bool) -> (Tally, Tally) 
 }
 
 fn join(layout: Layout, take before: Tally, take after: Tally, is_averaged: Bool) -> Study {
+  // Every number is kept as it was, in its own group.
+  claim if succeeds and not is_averaged {
+    are_same_numbers(
+      result.before.sums.values, result.exponent, before.sums.values, before.scale.exponent,
+    )
+      and are_same_numbers(
+        result.after.sums.values, result.exponent, after.sums.values, after.scale.exponent,
+      )
+  }
+
   if before.sums.size() == 0 or after.sums.size() == 0 { fail GaveUp {} }
 
   joined = before.scale.joined(after.scale) else fail GaveUp {}
   scale = if is_averaged { joined.with_spare_places() } else { joined }
+  proof exact.converts_in_steps(before.scale, joined, scale)
+  proof exact.converts_in_steps(after.scale, joined, scale)
   Study.of_groups(
     layout,
     before.into_group(scale),

@@ -38,9 +38,9 @@ fn deal_by_size(study: Study) -> Moves {
   }
 
   var sums = Map<Int, List<Int>>()
-  before.each_unit((sum, size) => sums.get_or_insert(size, []).push(sum))
+  before.each_unit((_, sum, size) => sums.get_or_insert(size, []).push(sum))
   before_counts = sums.map((_, values) => values.size)
-  after.each_unit((sum, size) => sums.get_or_insert(size, []).push(sum))
+  after.each_unit((_, sum, size) => sums.get_or_insert(size, []).push(sum))
 
   by_pool = sums.values()
   pools = List.filled_by(by_pool.size, at => {

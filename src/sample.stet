@@ -16,6 +16,7 @@ pub type Sample {
   pub readonly ids: Map<List<u8>, Size> = Map(),
   pub readonly owners: List<Size> = [],
 }
+  claim @layout is :independent or @owners.size == @numbers.size
 
 pub table BadLine | message: Str {
   not_a_number    | "expected a number, such as 12.5 or 1e-3, in the range of a 64-bit float"

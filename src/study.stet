@@ -1,11 +1,13 @@
 // The two groups, in the form that trials walk through.
 import ./column { Column }
-import ./decimal
+import ./decimal { max_total }
+import ./magnitudes { magnitude, magnitude_of }
 import ./sample { Layout, Sample }
 
 // A trial only sees each cluster's sum and its number of values, so it can't split one. An
 // independent value is a cluster of one.
-pub data Group { sums: Column, sizes: Column } where sums.size() == sizes.size() > 0
+pub data Group { sums: Column, sizes: Column }
+  where sums.size() == sizes.size() > 0, sizes.is_positive(), sizes.total <= max_total
 
 // The number of measurements.
 pub fn Group.size(self) -> Size { @sizes.total }
@@ -15,7 +17,7 @@ pub fn Group.units(self) -> Size { @sums.size() }
 
 pub fn Group.total(self) -> Int { @sums.total }
 
-// Values are in units of 10^exponent. Their magnitudes add up to at most decimal.max_total.
+// Values are in units of 10^exponent.
 // In a study of pairs, a pair's two sides are at the same index of the two groups.
 pub type Study {
   pub readonly layout: Layout,
@@ -25,6 +27,8 @@ pub type Study {
   pub readonly is_rounded: Bool,
   pub readonly is_averaged: Bool,
 } where layout is not :pairs or before.sizes.matches(after.sizes)
+  // However the files were read, no sum of their values can overflow.
+  claim magnitude(@before.sums.values) + magnitude(@after.sums.values) <= max_total
 
 pub type Side = before | after
 
@@ -49,15 +53,27 @@ BadStudy is Shown {
 pub fn Study.new(before: Sample, after: Sample, is_averaged: Bool = false) -> Study {
   require before.layout == after.layout
 
+  // Every value that was read is counted, in its own group.
+  claim if succeeds and not is_averaged {
+    result.before.size() == before.numbers.size and result.after.size() == after.numbers.size
+  }
+
   if before.numbers.is_empty() { fail BadStudy.empty(:before) }
   if after.numbers.is_empty() { fail BadStudy.empty(:after) }
   if before.layout is :clusters { check_apart(before, after) }
 
   scaled = decimal.scale(before.numbers + after.numbers, with_spare_places: is_averaged)
   before_group = group_of(before, scaled.values[..before.numbers.size])
-  var after_group = group_of(after, scaled.values[before.numbers.size..])
+  after_values = scaled.values[before.numbers.size..]
+  proof magnitudes.of_parts(scaled.values, before.numbers.size, scaled.values.size)
+  after_group = if before.layout is :pairs {
+    partners = find_partners(before, after)
+    add_up_by_owner(after_values, after.owners.map(owner => partners[owner]), partners.size)
+  } else {
+    group_of(after, after_values)
+  }
+
   if before.layout is :pairs {
-    after_group = after_group.reordered(find_partners(before, after))
     for id, at in before.ids {
       if not is_averaged and before_group.sizes[at] != after_group.sizes[at] {
         fail BadStudy.uneven_pair(id.utf8_lossy())
@@ -84,6 +100,10 @@ pub fn Study.of_groups(
   is_rounded: Bool,
   is_averaged: Bool,
 ) -> Study {
+  proved require magnitude(before.sums.values) + magnitude(after.sums.values) <= max_total
+  claim result.before.units() == before.units() and result.after.units() == after.units()
+  claim is_averaged or (identical(result.before, before) and identical(result.after, after))
+
   if not is_averaged {
     return Study { layout, before, after, exponent, is_rounded, is_averaged }
   }
@@ -100,25 +120,49 @@ pub fn Study.of_groups(
   }
 }
 
-// Calls `f` with the sum and the size of each cluster.
-pub fn Group.each_unit(self, f: fn(Int, Int)) {
-  var sizes = List<Int>()
-  @sums.each_run((start, sums) => {
-    sizes.grow_to(sums.size, 0)
-    @sizes.unpack(start, edit sizes[..sums.size])
-    for at, sum in sums { f(sum, sizes[at]) }
-  })
+// Calls `f` with the place, the sum and the size of each cluster.
+pub inline fn Group.each_unit(self, f: fn(Int, Int, Int)) {
+  var sums = [0; run_size], sizes = [0; run_size]
+  for at in 0..@units() {
+    invariant every k in at..min(at.round_up(run_size), @units()) {
+      sums[k % run_size] == @sums.values[k] and sizes[k % run_size] == @sizes.values[k]
+    }
+
+    if at % run_size == 0 {
+      count = min(@units() - at, run_size)
+      @sums.unpack(at, edit sums[..count])
+      @sizes.unpack(at, edit sizes[..count])
+    }
+
+    f(at, sums[at % run_size], sizes[at % run_size])
+  }
 }
+
+// How many clusters to unpack at a time.
+const run_size = 1024
 
 // Also returns whether every mean is a whole number.
 fn Group.averaged(self) -> (Group, Bool) {
+  claim result.0.units() == @units()
+  claim magnitude(result.0.sums.values) <= magnitude(@sums.values)
+
   var means = Column(), is_whole = true
-  @each_unit((sum, size) => {
+  @each_unit((_at, sum, size) => {
+    invariant means.values.size == _at
+    invariant magnitude(means.values) <= magnitude(@sums.values[.._at])
+
     if sum % size != 0 { is_whole = false }
-    means.push(Int(i128(sum).div_round(size, :half_even) else panic("a cluster isn't empty")))
+    means.push(mean_of(sum, size))
   })
 
   (Group { sums: means, sizes: Column.filled(@units(), 1) }, is_whole)
+}
+
+fn mean_of(sum: Int, size: Int) -> Int {
+  require size > 0
+  claim magnitude_of(result) <= magnitude_of(sum)
+
+  Int(i128(sum).div_round(size, :half_even) else never)
 }
 
 // A cluster with values in both groups couldn't be given one label.
@@ -128,33 +172,50 @@ fn check_apart(before: Sample, after: Sample) {
   }
 }
 
-// Returns the number that each of before's ids has in `after`.
+// Returns the number that each of after's ids has in `before`.
 fn find_partners(before: Sample, after: Sample) -> List<Size> {
-  for id, _ in after.ids {
-    if not before.ids.has(id) { fail BadStudy.unpaired(id.utf8_lossy(), :before) }
+  partners = after.ids.map(
+    (id, _) => before.ids.get(id) else fail BadStudy.unpaired(id.utf8_lossy(), :before)
+  )
+  for id, _ in before.ids {
+    if not after.ids.has(id) { fail BadStudy.unpaired(id.utf8_lossy(), :after) }
   }
 
-  before.ids.map((id, _) => after.ids.get(id) else fail BadStudy.unpaired(id.utf8_lossy(), :after))
+  partners
 }
 
 data LooseGroup { sums: List<Int>, sizes: List<Int> }
 
 fn LooseGroup.packed(self) -> Group { Group { sums: Column.of(@sums), sizes: Column.of(@sizes) } }
 
-fn LooseGroup.reordered(self, order: [Size]) -> LooseGroup {
-  LooseGroup { sums: order.map(at => @sums[at]), sizes: order.map(at => @sizes[at]) }
+spec fn LooseGroup.accounts_for(self, values: [Int]) -> Bool {
+  @sums.sum() == values.sum()
+    and @sizes.sum() == values.size
+    and magnitude(@sums) <= magnitude(values)
 }
 
 fn group_of(sample: Sample, values: [Int]) -> LooseGroup {
+  require values.size == sample.numbers.size
+  claim result.accounts_for(values)
+
   if sample.layout is :independent {
     return LooseGroup { sums: values, sizes: List.filled(values.size, 1) }
   }
 
-  var sums = List.filled(sample.ids.size, 0), sizes = List.filled(sample.ids.size, 0)
-  for at, owner in sample.owners {
-    sums[owner] += values[at]
-    sizes[owner] += 1
+  add_up_by_owner(values, sample.owners, sample.ids.size)
+}
+
+fn add_up_by_owner(values: [Int], owners: [Size], count: Size) -> LooseGroup {
+  require values.size == owners.size
+  claim result.accounts_for(values)
+
+  var group = LooseGroup { sums: List.filled(count, 0), sizes: List.filled(count, 0) }
+  for at, owner in owners {
+    invariant group.accounts_for(values[..at])
+
+    group.sums[owner] += values[at]
+    group.sizes[owner] += 1
   }
 
-  LooseGroup { sums, sizes }
+  group
 }
