@@ -23,7 +23,7 @@ fn expect_picks_by_rule(values: [Int], left: Size, wanted: [Int], seed: u64) {
   for lane in 0..lanes { picker.picks.wanted[lane] = u64(wanted[lane]) * one }
 
   var by_rule = [picker; 2]
-  draws.offer_steps(draws.list_steps(values, left, 77), edit by_rule)
+  draws.Steps.of(values, left, 77).offer_to(edit by_rule)
   banded = Bands.of(values, left, 77) else panic("these values suit bands")
   banded.offer_to(edit picker)
   expect picker == by_rule[0]

@@ -1,6 +1,8 @@
 // The vector loop that offers values to a batch of trials, and decides each draw by the rule
 // itself.
 import cpu/simd512
+import ./magnitudes { magnitude, magnitude_of }
+import ./model { Deal }
 import ./streams { Streams, lanes }
 
 // The count of values that a lane still wants is kept times this, to compare with a draw.
@@ -11,6 +13,47 @@ pub data Picker { streams: Streams, picks: Picks = Picks {} }
 
 pub fn Picks.start_pool(edit self, quota: Size) { @wanted = [u64(quota) * one; lanes] }
 
+// A run of a pool's values. `left` counts the pool's values from the first of these on, and
+// `counter` is for the first random word. Only a pool's last run can end in the middle of a word.
+pub spec data Run { values: List<Int>, left: Int, counter: u64 }
+
+pub spec fn Run.is_valid(self) -> Bool {
+  @values.size <= @left < one and (@values.size % 2 == 0 or @values.size == @left)
+}
+
+// What the plain version would do with a run, in a lane's place.
+pub spec fn Picker.deal(self, lane: Int, run: Run) -> Deal {
+  require 0 <= lane < lanes
+
+  Deal {
+    generator: @streams.lane(lane, run.counter),
+    size: run.left,
+    quota: @picks.wanted[lane] / one,
+  }
+}
+
+// Every lane can still end with its quota, and no pick can make its sum wrap.
+pub spec fn Picker.is_ready(self, run: Run) -> Bool {
+  @picks.can_finish(run.left)
+    and every sum in @picks.sums { magnitude_of(sum) + magnitude(run.values) <= Int.max_value() }
+}
+
+// Whether a lane has got from `before` to here, by dealing the first `count` values of a run.
+pub spec fn Picks.has_dealt(self, before: Picker, lane: Int, run: Run, count: Int) -> Bool {
+  require 0 <= lane < lanes, 0 <= count <= run.values.size
+
+  deal = before.deal(lane, run)
+  @wanted[lane] == deal.wanted(count) * one
+    and @sums[lane] == before.picks.sums[lane] + deal.sum(run.values[..count])
+}
+
+// Whether every lane has done with a run just what the plain version would.
+pub spec fn Picker.has_dealt(self, before: Picker, run: Run) -> Bool {
+  words = run.values.size.ceil_div(2)
+  @streams.is_after(before.streams, run.counter, words)
+    and every lane in 0..lanes { @picks.has_dealt(before, lane, run, run.values.size) }
+}
+
 // With this many values to come, no lane has taken too many, or can no longer take enough.
 pub spec fn Picks.can_finish(self, left: Int) -> Bool {
   every lane in 0..lanes { @wanted[lane] % one == 0 and @wanted[lane] <= left * one }
@@ -18,19 +61,40 @@ pub spec fn Picks.can_finish(self, left: Int) -> Bool {
 
 // A random word serves two values, with its low half and then its high half. `left` counts the
 // values to come, from each one on. Reading all this takes less time than working it out.
-pub data Step { counter: u64, left: [u64; 2], values: [Int; 2] }
+data Step { counter: u64, left: [u64; 2], values: [Int; 2] }
+
+pub type Steps { list: List<Step>, pub readonly run: ProofOnly<Run> }
+  claim @run.is_valid() and @list.size == @run.values.size.ceil_div(2)
+  claim every word, step in @list { step.is_for(@run, word) }
+
+spec fn Step.is_for(self, run: Run, word: Int) -> Bool {
+  @counter == run.counter + word
+    and @left[0] == run.left - 2 * word
+    and @left[1] == run.left - 2 * word - 1
+    and @values[0] == run.values.get(2 * word)
+    and @values[1] == (run.values.get(2 * word + 1) else 0)
+}
 
 // An odd last value is followed by one that no lane wants, since each has its quota by then.
-pub fn list_steps(values: [Int], left: Size, counter: u64) -> List<Step> {
-  List.filled_by(values.size.ceil_div(2), word => Step {
+pub fn Steps.of(values: [Int], left: Size, counter: u64) -> Steps {
+  spec run = Run { values, left, counter }
+  proved require run.is_valid()
+  claim result.run == run
+
+  list = List.filled_by(values.size.ceil_div(2), word => Step {
     counter: counter + u64(word),
     left: [u64(left - 2 * word), u64(left - 2 * word - 1)],
     values: [values[2 * word], if 2 * word + 1 < values.size { values[2 * word + 1] } else { 0 }],
   })
+
+  Steps { list, run: proof_only(run) }
 }
 
 // Each draw has to wait for the last one, so it takes two batches to keep a core busy.
-pub simd fn offer_steps(steps: [Step], edit pickers: [Picker; 2]) {
+pub simd fn Steps.offer_to(self, edit pickers: [Picker; 2]) {
+  proved require pickers[0].is_ready(@run) and pickers[1].is_ready(@run)
+  claim pickers[0].has_dealt(old pickers[0], @run) and pickers[1].has_dealt(old pickers[1], @run)
+
   simd512.enable()
   var first = Streams.zeros()
   var second = Streams.zeros()
@@ -40,9 +104,16 @@ pub simd fn offer_steps(steps: [Step], edit pickers: [Picker; 2]) {
   second.copy_from(pickers[1].streams)
   first_picks.copy_from(pickers[0].picks)
   second_picks.copy_from(pickers[1].picks)
-  for step in steps {
-    first_picks.offer_step(step, first.next(step.counter))
-    second_picks.offer_step(step, second.next(step.counter))
+  for _word, step in @list {
+    spec count = min(2 * _word, @run.values.size)
+
+    invariant first.is_after(pickers[0].streams, @run.counter, _word)
+    invariant second.is_after(pickers[1].streams, @run.counter, _word)
+    invariant every lane in 0..lanes { first_picks.has_dealt(pickers[0], lane, @run, count) }
+    invariant every lane in 0..lanes { second_picks.has_dealt(pickers[1], lane, @run, count) }
+
+    first_picks.offer_step(step, edit first, proof_only(pickers[0]), @run, proof_only(_word))
+    second_picks.offer_step(step, edit second, proof_only(pickers[1]), @run, proof_only(_word))
   }
 
   pickers[0].streams.copy_from(first)
@@ -51,17 +122,80 @@ pub simd fn offer_steps(steps: [Step], edit pickers: [Picker; 2]) {
   pickers[1].picks.copy_from(second_picks)
 }
 
-inline fn Picks.offer_step(edit self, step: Step, words: [u64; lanes]) {
+inline fn Picks.offer_step(
+  edit self,
+  step: Step,
+  edit streams: Streams,
+  start: ProofOnly<Picker>,
+  run: ProofOnly<Run>,
+  word: ProofOnly<Int>,
+) {
+  proved require run.is_valid() and start.is_ready(run)
+  proved require 0 <= 2 * word < run.values.size and step.is_for(run, word)
+  proved require streams.is_after(start.streams, run.counter, word)
+  proved require every lane in 0..lanes { @has_dealt(start, lane, run, 2 * word) }
+  claim streams.is_after(start.streams, run.counter, word + 1)
+  claim every lane in 0..lanes {
+    @has_dealt(start, lane, run, min(2 * word + 2, run.values.size))
+  }
+
+  words = streams.next(step.counter)
   var high_halves = [u64(0); lanes]
   for lane in 0..lanes { high_halves[lane] = words[lane] >> 32 }
+  spec at_first = self
   @offer(step.values[0], step.left[0], words)
+  spec at_second = self
+  prove every lane in 0..lanes { @has_dealt(start, lane, run, 2 * word + 1) } by {
+    deals_one_more(at_first, self, start, lane, run, 2 * word, words[lane])
+  }
+
   @offer(step.values[1], step.left[1], high_halves)
+  prove every lane in 0..lanes {
+    @has_dealt(start, lane, run, min(2 * word + 2, run.values.size))
+  } by {
+    model.can_always_finish(start.deal(lane, run), 2 * word + 1)
+    if 2 * word + 1 < run.values.size {
+      deals_one_more(at_second, self, start, lane, run, 2 * word + 1, high_halves[lane])
+    }
+  }
+}
+
+// Whether a lane has got from `before` to here by one draw.
+spec fn Picks.has_drawn(self, before: Picks, lane: Int, value: Int, left: Int, word: u64) -> Bool {
+  require 0 <= lane < lanes
+
+  if (word % one) * (left % one) < before.wanted[lane] {
+    @wanted[lane] == before.wanted[lane] -% one
+      and @sums[lane] == Int.wrap(before.sums[lane] + value)
+  } else {
+    @wanted[lane] == before.wanted[lane] and @sums[lane] == before.sums[lane]
+  }
+}
+
+proof fn deals_one_more(
+  before: Picks,
+  after: Picks,
+  start: Picker,
+  lane: Int,
+  run: Run,
+  at: Int,
+  word: u64,
+) {
+  require 0 <= lane < lanes, 0 <= at < run.values.size, run.is_valid(), start.is_ready(run)
+  require before.has_dealt(start, lane, run, at), word % one == start.deal(lane, run).draw(at)
+  require after.has_drawn(before, lane, run.values[at], run.left - at, word)
+  claim after.has_dealt(start, lane, run, at + 1)
+
+  model.can_always_finish(start.deal(lane, run), at + 1)
+  magnitudes.of_parts(run.values, 0, at + 1)
 }
 
 // A lane draws a place below `left` from its word's low half, and takes the value if that's one of
 // the first places that it wants. If both factors come from rows, this is one 32-bit
 // multiplication.
 pub inline fn takes(word: u64, left: u64, wanted: u64) -> Bool {
+  claim result == ((word % one) * (left % one) < wanted)
+
   (word & 0xffff_ffff) * (left & 0xffff_ffff) < wanted
 }
 
@@ -74,6 +208,8 @@ inline fn Picks.offer(edit self, value: Int, left: u64, words: [u64; lanes]) {
       or (@wanted[lane] == old @wanted[lane] and @sums[lane] == old @sums[lane])
   }
 
+  claim every lane in 0..lanes { @has_drawn(old self, lane, value, left, words[lane]) }
+
   lefts = [left; lanes]
   for lane in 0..lanes {
     is_taken = takes(words[lane], lefts[lane], @wanted[lane])
@@ -84,6 +220,8 @@ inline fn Picks.offer(edit self, value: Int, left: u64, words: [u64; lanes]) {
 
 // Like Streams.copy_from, this keeps a local in registers.
 pub inline fn Picks.copy_from(edit self, other: Picks) {
+  claim self == other
+
   for lane in 0..lanes {
     @wanted[lane] = other.wanted[lane]
     @sums[lane] = other.sums[lane]

@@ -5,7 +5,7 @@
 // What's the same for all trials is worked out once, a tile of values at a time.
 import parallel
 import ./bands { Bands, tile_size }
-import ./draws { Picker, Step }
+import ./draws { Picker, Steps }
 import ./streams { Streams, Trials, lanes }
 
 // How many values may trade places, and how many of them a trial picks. A draw has 32 bits, which
@@ -67,13 +67,13 @@ fn list_spans(pools: [Pool]) -> List<Span> {
 
 // Only a pool's first tile has a quota.
 data Tile { quota: Size?, method: Method }
-type Method = by_rule(List<Step>) | by_bands(Bands)
+type Method = by_rule(Steps) | by_bands(Bands)
 
 fn Tile.new(pool: Pool, span: Span, values: [Int]) -> Tile {
   left = pool.size - span.start
   method: Method = match take Bands.of(values, left, span.counter) {
     some(banded) => :by_bands(banded)
-    none => :by_rule(draws.list_steps(values, left, span.counter))
+    none => :by_rule(Steps.of(values, left, span.counter))
   }
 
   Tile { quota: if span.start == 0 { pool.quota } else { none }, method }
@@ -85,7 +85,7 @@ fn Tile.offer_to(self, edit pickers: [Picker; 2]) {
   }
 
   match @method {
-    :by_rule(steps) => draws.offer_steps(steps, edit pickers)
+    :by_rule(steps) => steps.offer_to(edit pickers)
     :by_bands(banded) => for edit picker in pickers { banded.offer_to(edit picker) }
   }
 }

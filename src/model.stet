@@ -1,0 +1,136 @@
+// The plain version of a trial, which takes one value at a time. It's never built: the claims on
+// the vector code say that it gives these answers. Its sums are exact, and it calls none of the
+// program's code.
+import ./magnitudes { magnitude }
+
+// SFC64.
+pub spec data Generator { a: u64, b: u64, c: u64, counter: u64 }
+
+const golden_ratio: u64 = 0x9e37_79b9_7f4a_7c15
+
+// The word at this position of the SplitMix64 sequence that starts from `key`.
+pub spec fn split_mix(key: u64, position: u64) -> u64 {
+  state = key +% position *% golden_ratio
+  first = (state ^ (state >> 30)) *% 0xbf58_476d_1ce4_e5b9
+  second = (first ^ (first >> 27)) *% 0x94d0_49bb_1331_11eb
+  second ^ (second >> 31)
+}
+
+pub spec fn Generator.for_trial(seed: u64, salt: u64, trial: Int) -> Generator {
+  opaque
+
+  claim result.counter == 1
+
+  key = split_mix(seed, salt)
+  Generator {
+    a: split_mix(key, u64.wrap(3 * trial + 1)),
+    b: split_mix(key, u64.wrap(3 * trial + 2)),
+    c: split_mix(key, u64.wrap(3 * trial + 3)),
+    counter: 1,
+  }
+}
+
+pub spec fn Generator.word(self) -> u64 {
+  opaque
+
+  @a +% @b +% @counter
+}
+
+pub spec fn Generator.next(self) -> Generator {
+  opaque
+
+  claim result.counter == @counter +% 1
+
+  Generator {
+    a: @b ^ (@b >> 11),
+    b: @c *% 9,
+    c: @c.rotate_left(24) +% @word(),
+    counter: @counter +% 1,
+  }
+}
+
+pub spec fn Generator.after(self, words: Int) -> Generator {
+  claim result.counter == u64.wrap(@counter + max(words, 0))
+
+  if words <= 0 { self } else { @after(words - 1).next() }
+}
+
+pub proof fn words_add_up(generator: Generator, first: Int, more: Int) {
+  require first >= 0, more >= 0
+  claim generator.after(first).after(more) == generator.after(first + more)
+}
+
+// Picks `quota` of a pool's `size` values, by selection sampling.
+pub spec data Deal { generator: Generator, size: Int, quota: Int }
+
+// A random word serves two values, with its low half and then its high half.
+pub spec fn Deal.draw(self, at: Int) -> Int {
+  claim 0 <= result < 1 << 32
+
+  word = @generator.after(at / 2).word()
+  if at % 2 == 0 { word % (1 << 32) } else { word / (1 << 32) }
+}
+
+// A draw chooses one of the places that are left, and the first of them are the wanted ones.
+pub spec fn is_wanted(draw: Int, left: Int, wanted: Int) -> Bool {
+  draw * left < wanted * (1 << 32)
+}
+
+// How many values are still wanted when the one at `at` comes up.
+pub spec fn Deal.wanted(self, at: Int) -> Int {
+  claim @quota - max(at, 0) <= result <= @quota
+
+  if at <= 0 { return @quota }
+  before = @wanted(at - 1)
+  if is_wanted(@draw(at - 1), @size - (at - 1), before) { before - 1 } else { before }
+}
+
+pub spec fn Deal.takes(self, at: Int) -> Bool { is_wanted(@draw(at), @size - at, @wanted(at)) }
+
+// The sum of those that it takes, of the pool's first values.
+pub spec fn Deal.sum(self, values: [Int]) -> Int {
+  claim -magnitude(values) <= result <= magnitude(values)
+
+  last = values.size - 1
+  if last < 0 { return 0 }
+  @sum(values[..last]) + if @takes(last) { values[last] } else { 0 }
+}
+
+// It never takes too many, or leaves too few to choose from.
+pub proof fn can_always_finish(deal: Deal, at: Int) {
+  require 0 <= deal.quota <= deal.size, 0 <= at <= deal.size
+  claim 0 <= deal.wanted(at) <= deal.size - at
+
+  if at > 0 { can_always_finish(deal, at - 1) }
+}
+
+// Whatever its random numbers are, a deal takes exactly its quota.
+pub proof fn takes_its_quota(deal: Deal) {
+  require 0 <= deal.quota <= deal.size
+  claim range_list(0, deal.size).count(at => deal.takes(at)) == deal.quota
+
+  prove every end in 0..deal.size + 1 {
+    range_list(0, end).count(at => deal.takes(at)) == deal.quota - deal.wanted(end)
+  }
+
+  can_always_finish(deal, deal.size)
+}
+
+// What's left of a deal, after an even number of values.
+pub spec fn Deal.rest(self, start: Int) -> Deal {
+  Deal { generator: @generator.after(start / 2), size: @size - start, quota: @wanted(start) }
+}
+
+pub proof fn rest_goes_on(deal: Deal, values: [Int], start: Int, end: Int) {
+  require 0 <= start <= end <= values.size, start % 2 == 0
+  decreases end
+  claim deal.rest(start).wanted(end - start) == deal.wanted(end)
+  claim deal.sum(values[..end])
+    == deal.sum(values[..start]) + deal.rest(start).sum(values[start..end])
+
+  if end > start {
+    rest_goes_on(deal, values, start, end - 1)
+    words_add_up(deal.generator, start / 2, (end - 1 - start) / 2)
+    prove deal.rest(start).draw(end - 1 - start) == deal.draw(end - 1)
+  }
+}
