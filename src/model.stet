@@ -96,6 +96,13 @@ pub spec fn Deal.sum(self, values: [Int]) -> Int {
   @sum(values[..last]) + if @takes(last) { values[last] } else { 0 }
 }
 
+pub proof fn takes_one_more(deal: Deal, values: [Int], at: Int) {
+  require 0 <= at < values.size
+  claim deal.wanted(at + 1) == deal.wanted(at) - Int(deal.takes(at))
+  claim deal.sum(values[..at + 1])
+    == deal.sum(values[..at]) + if deal.takes(at) { values[at] } else { 0 }
+}
+
 // It never takes too many, or leaves too few to choose from.
 pub proof fn can_always_finish(deal: Deal, at: Int) {
   require 0 <= deal.quota <= deal.size, 0 <= at <= deal.size

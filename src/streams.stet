@@ -40,6 +40,26 @@ pub spec fn Streams.is_after(self, start: Streams, counter: u64, words: Int) -> 
   }
 }
 
+pub proof fn goes_on(
+  start: Streams,
+  middle: Streams,
+  end: Streams,
+  counter: u64,
+  words: Int,
+  more: Int,
+) {
+  require words >= 0, more >= 0, middle.is_after(start, counter, words)
+  require end.is_after(middle, u64.wrap(counter + words), more)
+  claim end.is_after(start, counter, words + more)
+
+  prove every lane in 0..lanes {
+    end.lane(lane, u64.wrap(counter + words + more))
+      == start.lane(lane, counter).after(words + more)
+  } by {
+    model.words_add_up(start.lane(lane, counter), words, more)
+  }
+}
+
 // The first lane is for the trial that comes `skipped` after the first of `trials`.
 pub simd fn Streams.new(trials: Trials, skipped: Size = 0) -> Streams {
   claim every lane in 0..lanes { result.lane(lane, 1) == trials.generator(skipped + lane) } by {
