@@ -141,3 +141,39 @@ pub proof fn rest_goes_on(deal: Deal, values: [Int], start: Int, end: Int) {
     prove deal.rest(start).draw(end - 1 - start) == deal.draw(end - 1)
   }
 }
+
+// Some values that may trade places, and how many of them are labeled "after".
+pub spec data Pool { values: List<Int>, quota: Int }
+
+// Each pool starts on a new random word.
+pub spec fn count_words(pools: [Pool]) -> Int {
+  claim result >= 0
+
+  pools.sum(pool => pool.values.size.ceil_div(2))
+}
+
+// How a trial deals out one of the pools.
+pub spec fn Generator.deal(self, pools: [Pool], at: Int) -> Deal {
+  require 0 <= at < pools.size
+
+  Deal {
+    generator: @after(count_words(pools[..at])),
+    size: pools[at].values.size,
+    quota: pools[at].quota,
+  }
+}
+
+// The sum of the values that a trial takes from the first `count` pools.
+pub spec fn Generator.sum_deals(self, pools: [Pool], count: Int) -> Int {
+  require count <= pools.size
+  claim count < 0 or -pooled_magnitude(pools[..count]) <= result <= pooled_magnitude(pools[..count])
+
+  if count <= 0 { return 0 }
+  @sum_deals(pools, count - 1) + @deal(pools, count - 1).sum(pools[count - 1].values)
+}
+
+pub spec fn pooled_magnitude(pools: [Pool]) -> Int {
+  claim result >= 0
+
+  pools.sum(pool => magnitude(pool.values))
+}

@@ -1,5 +1,6 @@
 // Counts the random relabelings whose means are at least as far apart as the measured ones.
 import ./coins
+import ./column { Column }
 import ./picks { Pool }
 import ./streams { Trials }
 import ./study { Study }
@@ -8,8 +9,11 @@ import ./study { Study }
 data Totals { before_size: Size, after_size: Size, both_sum: Int, after_sum: Int }
 
 // A trial either deals out each pool again, or tosses a coin for each pair, and swaps its sides on
-// heads. With no `sums` for each pool, there's just one, of the before group and then the after.
-type Moves = deal(pools: List<Pool>, sums: List<List<Int>>?) | swap
+// heads. If all clusters have one size, the only pool is the study's own groups.
+type Moves = deal_all | deal_by_size(List<Alike>) | swap
+
+// The sums of each group's clusters of one size.
+data Alike { before: Column = Column(), after: Column = Column() }
 
 pub type Relabeler { study: read Study, totals: Totals, moves: Moves }
 
@@ -22,7 +26,7 @@ pub fn Relabeler.new(study: Study) -> Relabeler {
   }
 
   moves: Moves = match study.layout {
-    :independent | :clusters => deal_by_size(study)
+    :independent | :clusters => plan_deals(study)
     :pairs => :swap
   }
 
@@ -31,37 +35,38 @@ pub fn Relabeler.new(study: Study) -> Relabeler {
 
 // A cluster only trades places with one of the same size. So each group keeps its number of values
 // as well as its number of clusters. Pools are in the order that their sizes first appear.
-fn deal_by_size(study: Study) -> Moves {
+fn plan_deals(study: Study) -> Moves {
   (before, after) = (study.before, study.after)
   if before.sizes.common_value() is some(size) and after.sizes.common_value() == size {
-    return :deal([Pool { size: before.units() + after.units(), quota: after.units() }], none)
+    return :deal_all
   }
 
-  var sums = Map<Int, List<Int>>()
-  before.each_unit((_, sum, size) => sums.get_or_insert(size, []).push(sum))
-  before_counts = sums.map((_, values) => values.size)
-  after.each_unit((_, sum, size) => sums.get_or_insert(size, []).push(sum))
+  var by_size = Map<Int, Alike>()
+  before.each_unit(
+    (_, sum, size) => by_size.get_or_insert_by(size, () => Alike {}).before.push(sum)
+  )
+  after.each_unit((_, sum, size) => by_size.get_or_insert_by(size, () => Alike {}).after.push(sum))
+  :deal_by_size(by_size.values())
+}
 
-  by_pool = sums.values()
-  pools = List.filled_by(by_pool.size, at => {
-    Pool { size: by_pool[at].size, quota: by_pool[at].size - (before_counts.get(at) else 0) }
-  })
-
-  :deal(pools, by_pool)
+fn Relabeler.pools(self) -> List<Pool> {
+  match @moves {
+    :deal_all => [Pool { before: @study.before.sums, after: @study.after.sums }]
+    :deal_by_size(all) => all.map(alike => Pool { before: alike.before, after: alike.after })
+    :swap => []
+  }
 }
 
 // No values could give this study a lower p-value. The measured labeling is always extreme, and so
 // is its mirror image, if the groups can trade all their values.
 pub fn Relabeler.least_p_value(self) -> F64 {
-  match @moves {
-    :swap => F64(2).ldexp(-@study.before.units())
-    :deal(pools, _) => {
-      has_mirror = pools.all(pool => 2 * pool.quota == pool.size)
-      var least = if has_mirror { 2.0 } else { 1.0 }
-      for pool in pools { least /= count_subsets(pool.size, pool.quota) }
-      least
-    }
-  }
+  if @moves is :swap { return F64(2).ldexp(-@study.before.units()) }
+
+  pools = @pools()
+  has_mirror = pools.all(pool => 2 * pool.quota() == pool.size())
+  var least = if has_mirror { 2.0 } else { 1.0 }
+  for pool in pools { least /= count_subsets(pool.size(), pool.quota()) }
+  least
 }
 
 // It's an infinity if there are too many for an F64.
@@ -77,8 +82,7 @@ fn count_subsets(size: Size, quota: Size) -> F64 {
 
 // The clusters that never change groups, because the other group has none of their size.
 pub fn Relabeler.count_stuck(self) -> Int {
-  :deal(pools, _) = @moves else return 0
-  pools.sum(pool => if 0 < pool.quota < pool.size { 0 } else { pool.size })
+  @pools().sum(pool => if 0 < pool.quota() < pool.size() { 0 } else { pool.size() })
 }
 
 // Each trial in progress takes a little memory, so a long round is run this many at a time.
@@ -106,10 +110,7 @@ pub fn Relabeler.count_extreme(self, seed: u64, first: Int, end: Int) -> Int {
 // Returns the sum of the values that each trial labels "after".
 fn Relabeler.after_sums(self, trials: Trials) -> List<Int> {
   match @moves {
-    :deal(pools, sums) => picks.sum_picks(pools, trials, (pool, start, edit values) => match sums {
-      some(by_pool) => values.copy_from(by_pool[pool][start..start + values.size])
-      none => unpack_both(@study, start, edit values)
-    })
+    :deal_all | :deal_by_size(_) => picks.sum_picks(@pools(), trials)
     :swap => {
       heads = coins.toss<1>(
         trials,
@@ -119,14 +120,6 @@ fn Relabeler.after_sums(self, trials: Trials) -> List<Int> {
       heads.map(swapped => @totals.after_sum + swapped.sums[0])
     }
   }
-}
-
-// Counts `start` through the before group and on into the after group.
-fn unpack_both(study: Study, start: Size, edit values: [Int]) {
-  seam = study.before.units()
-  from_before = (seam - start).clamp(0, values.size)
-  study.before.sums.unpack(min(start, seam), edit values[..from_before])
-  study.after.sums.unpack(max(start - seam, 0), edit values[from_before..])
 }
 
 // A pair's gain is what swapping its sides adds to the after group's sum.

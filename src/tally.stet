@@ -100,5 +100,7 @@ pub fn Tally.into_group(take self, scale: Scale) -> Group {
   Tally { scale: own_scale, sums, sizes } = take self
   var scaled = sums
   rescale(edit scaled, own_scale, scale)
+
+  // allow(slow-guard): it's one pass over the sizes, for the whole file.
   Group { sums: scaled, sizes }
 }
