@@ -1,7 +1,9 @@
 // The plain version of a trial, which takes one value at a time. It's never built: the claims on
 // the vector code say that it gives these answers. Its sums are exact, and it calls none of the
 // program's code.
-import ./magnitudes { magnitude }
+part proofs/model
+
+import ./magnitudes { magnitude, magnitude_of }
 
 // SFC64.
 pub spec data Generator { a: u64, b: u64, c: u64, counter: u64 }
@@ -176,4 +178,76 @@ pub spec fn pooled_magnitude(pools: [Pool]) -> Int {
   claim result >= 0
 
   pools.sum(pool => magnitude(pool.values))
+}
+
+// The sum and the size of each of a group's clusters. An independent value is a cluster of one.
+pub spec data Group { sums: List<Int>, sizes: List<Int> } where sums.size == sizes.size
+
+// The sums of the clusters that have this size, among the first `count`.
+pub spec fn Group.of_size(self, size: Int, count: Int) -> [Int] {
+  require count <= @sums.size
+
+  if count <= 0 { return [] }
+  earlier = @of_size(size, count - 1)
+  if @sizes[count - 1] == size { earlier + [@sums[count - 1]] } else { earlier }
+}
+
+pub spec fn Group.share(self, size: Int) -> [Int] { @of_size(size, @sums.size) }
+
+// Each size once, in the order that they first appear.
+pub spec fn distinct(sizes: [Int]) -> [Int] {
+  last = sizes.last() else return []
+  earlier = distinct(sizes[..sizes.size - 1])
+  if earlier.has(last) { earlier } else { earlier + [last] }
+}
+
+pub spec data Groups { before: Group, after: Group }
+
+pub spec fn Groups.sizes(self) -> [Int] { distinct(@before.sizes + @after.sizes) }
+
+pub spec fn Groups.pool(self, size: Int) -> Pool {
+  Pool { values: @before.share(size) + @after.share(size), quota: @after.share(size).size }
+}
+
+// A cluster only trades places with one of the same size.
+pub spec fn Groups.pools(self) -> [Pool] { @sizes().map(size => @pool(size)) }
+
+// Every cluster is in exactly one pool, and that's the one for its size.
+pub proof fn each_cluster_has_one_pool(groups: Groups) {
+  claim every size in groups.before.sizes + groups.after.sizes {
+    groups.sizes().count_of(size) == 1
+  }
+
+  claim groups.pools().sum(pool => pool.values.size)
+    == groups.before.sums.size + groups.after.sums.size
+  claim pooled_magnitude(groups.pools())
+    == magnitude(groups.before.sums) + magnitude(groups.after.sums)
+
+  sizes = groups.sizes()
+  each_once(groups.before.sizes + groups.after.sizes)
+  shares_add_up(groups.before, sizes, groups.before.sums.size)
+  shares_add_up(groups.after, sizes, groups.after.sums.size)
+  pools_add_up(groups, sizes)
+}
+
+// How many clusters of each size a trial labels "after".
+pub spec fn Generator.count_taken(self, groups: Groups, pool: Int) -> Int {
+  require 0 <= pool < groups.pools().size
+
+  deal = @deal(groups.pools(), pool)
+  range_list(0, deal.size).count(at => deal.takes(at))
+}
+
+// Whatever its random numbers are, a trial labels as many clusters "after" as were measured after,
+// and as many values. All the others are labeled "before".
+pub proof fn dealing_keeps_both_sizes(generator: Generator, groups: Groups) {
+  spec pools = range_list(0, groups.sizes().size)
+  claim pools.sum(pool => generator.count_taken(groups, pool)) == groups.after.sizes.size
+  claim pools.sum(pool => groups.sizes()[pool] * generator.count_taken(groups, pool))
+    == groups.after.sizes.sum()
+
+  sizes = groups.sizes()
+  each_once(groups.before.sizes + groups.after.sizes)
+  shares_add_up(groups.after, sizes, groups.after.sums.size)
+  quotas_add_up(generator, groups, sizes.size)
 }

@@ -1,6 +1,7 @@
 // Counts the random relabelings whose means are at least as far apart as the measured ones.
 import ./coins
 import ./column { Column }
+import ./model
 import ./picks { Pool }
 import ./streams { Trials }
 import ./study { Study }
@@ -16,6 +17,20 @@ type Moves = deal_all | deal_by_size(List<Alike>) | swap
 data Alike { before: Column = Column(), after: Column = Column() }
 
 pub type Relabeler { study: read Study, totals: Totals, moves: Moves }
+  claim (@moves is :swap) == (@study.layout is :pairs) and @moves.suit(@study.plain())
+
+spec fn Moves.suit(self, groups: model.Groups) -> Bool {
+  match self {
+    :deal_all => groups.pools() == [
+      model.Pool { values: groups.before.sums + groups.after.sums, quota: groups.after.sums.size },
+    ]
+    :deal_by_size(all) => all.size == groups.sizes().size and every at, alike in all {
+      alike.before.values == groups.before.share(groups.sizes()[at])
+        and alike.after.values == groups.after.share(groups.sizes()[at])
+    }
+    :swap => true
+  }
+}
 
 pub fn Relabeler.new(study: Study) -> Relabeler {
   totals = Totals {
@@ -36,20 +51,72 @@ pub fn Relabeler.new(study: Study) -> Relabeler {
 // A cluster only trades places with one of the same size. So each group keeps its number of values
 // as well as its number of clusters. Pools are in the order that their sizes first appear.
 fn plan_deals(study: Study) -> Moves {
+  spec groups = study.plain()
+  claim result is not :swap and result.suit(groups)
+
   (before, after) = (study.before, study.after)
   if before.sizes.common_value() is some(size) and after.sizes.common_value() == size {
+    proof model.is_only_size(groups.before.sizes + groups.after.sizes, size)
+    proof model.has_one_size(groups.before, size, before.units())
+    proof model.has_one_size(groups.after, size, after.units())
     return :deal_all
   }
 
   var by_size = Map<Int, Alike>()
-  before.each_unit(
-    (_, sum, size) => by_size.get_or_insert_by(size, () => Alike {}).before.push(sum)
-  )
-  after.each_unit((_, sum, size) => by_size.get_or_insert_by(size, () => Alike {}).after.push(sum))
+  before.each_unit((_at, sum, size) => {
+    invariant is_sorted_out(by_size, groups, _at, 0)
+
+    proof is_new_or_known(groups, _at, 0, size)
+    by_size.get_or_insert_by(size, () => Alike {}).before.push(sum)
+  })
+
+  after.each_unit((_at, sum, size) => {
+    invariant is_sorted_out(by_size, groups, before.units(), _at)
+
+    proof is_new_or_known(groups, before.units(), _at, size)
+    by_size.get_or_insert_by(size, () => Alike {}).after.push(sum)
+  })
+
   :deal_by_size(by_size.values())
 }
 
+// Whether it has the first so many clusters of each group.
+spec fn is_sorted_out(
+  by_size: Map<Int, Alike>,
+  groups: model.Groups,
+  before: Int,
+  after: Int,
+) -> Bool {
+  0 <= before <= groups.before.sums.size
+    and 0 <= after <= groups.after.sums.size
+    and by_size.entry_list().map(entry => entry.key)
+      == model.distinct(groups.before.sizes[..before] + groups.after.sizes[..after])
+    and every size, alike in by_size {
+      alike.before.values == groups.before.of_size(size, before)
+        and alike.after.values == groups.after.of_size(size, after)
+    }
+}
+
+proof fn is_new_or_known(groups: model.Groups, before: Int, after: Int, size: Int) {
+  require 0 <= before <= groups.before.sums.size, 0 <= after <= groups.after.sums.size
+
+  spec seen = groups.before.sizes[..before] + groups.after.sizes[..after]
+  claim if model.distinct(seen).has(size) {
+    model.distinct(seen + [size]) == model.distinct(seen)
+  } else {
+    model.distinct(seen + [size]) == model.distinct(seen) + [size]
+      and groups.before.of_size(size, before) == []
+      and groups.after.of_size(size, after) == []
+  }
+
+  model.distinct_has(seen, size)
+  model.lacks_size(groups.before, size, before)
+  model.lacks_size(groups.after, size, after)
+}
+
 fn Relabeler.pools(self) -> List<Pool> {
+  claim @moves is :swap or picks.plain_pools(result) == @study.plain().pools()
+
   match @moves {
     :deal_all => [Pool { before: @study.before.sums, after: @study.after.sums }]
     :deal_by_size(all) => all.map(alike => Pool { before: alike.before, after: alike.after })
@@ -109,6 +176,12 @@ pub fn Relabeler.count_extreme(self, seed: u64, first: Int, end: Int) -> Int {
 
 // Returns the sum of the values that each trial labels "after".
 fn Relabeler.after_sums(self, trials: Trials) -> List<Int> {
+  claim @moves is :swap or result.size == trials.count
+  claim @moves is :swap or every at, sum in result {
+    sum == trials.generator(at).sum_deals(@study.plain().pools(), @study.plain().pools().size)
+  }
+
+  proof model.each_cluster_has_one_pool(@study.plain())
   match @moves {
     :deal_all | :deal_by_size(_) => picks.sum_picks(@pools(), trials)
     :swap => {

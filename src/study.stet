@@ -2,6 +2,7 @@
 import ./column { Column }
 import ./decimal { max_total }
 import ./magnitudes { magnitude, magnitude_of }
+import ./model
 import ./sample { Layout, Sample }
 
 // A trial only sees each cluster's sum and its number of values, so it can't split one. An
@@ -29,6 +30,14 @@ pub type Study {
 } where layout is not :pairs or before.sizes.matches(after.sizes)
   // However the files were read, no sum of their values can overflow.
   claim magnitude(@before.sums.values) + magnitude(@after.sums.values) <= max_total
+
+pub spec fn Group.plain(self) -> model.Group {
+  model.Group { sums: @sums.values, sizes: @sizes.values }
+}
+
+pub spec fn Study.plain(self) -> model.Groups {
+  model.Groups { before: @before.plain(), after: @after.plain() }
+}
 
 pub type Side = before | after
 
