@@ -251,3 +251,23 @@ pub proof fn dealing_keeps_both_sizes(generator: Generator, groups: Groups) {
   shares_add_up(groups.after, sizes, groups.after.sums.size)
   quotas_add_up(generator, groups, sizes.size)
 }
+
+// A random word has the coins for 64 values, with the first in its top bit.
+pub spec fn Generator.is_heads(self, at: Int) -> Bool {
+  has_bit(@after(at / 64).word(), 63 - at % 64)
+}
+
+pub spec fn Generator.count_heads(self, coins: Int) -> Int {
+  claim 0 <= result <= max(coins, 0)
+
+  if coins <= 0 { 0 } else { @count_heads(coins - 1) + Int(@is_heads(coins - 1)) }
+}
+
+// The sum of the values whose coins are heads.
+pub spec fn Generator.sum_heads(self, values: [Int]) -> Int {
+  claim -magnitude(values) <= result <= magnitude(values)
+
+  last = values.size - 1
+  if last < 0 { return 0 }
+  @sum_heads(values[..last]) + if @is_heads(last) { values[last] } else { 0 }
+}
