@@ -2,10 +2,8 @@ import ./plain
 
 fn expect_plain_heads(series: [List<Int>; 2], seed: u64, first: Int, count: Size) {
   trials = Trials { seed, purpose: :weigh_before, first, count }
-  heads = toss<2>(trials, series[0].size, (which, start, edit values) => {
-    values.copy_from(series[which][start..start + values.size])
-  })
-
+  (first_column, second_column) = (Column.of(series[0]), Column.of(series[1]))
+  heads = toss<2>(trials, series[0].size, [:of(first_column), :of(second_column)])
   expect heads.size == count
   for trial in 0..count {
     for which, values in series {

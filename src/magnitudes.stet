@@ -43,3 +43,8 @@ pub proof fn of_multiples(values: [Int], multiples: [Int], factor: Int) {
   last = values.size - 1
   if last >= 0 { of_multiples(values[..last], multiples[..last], factor) }
 }
+
+pub proof fn of_positives(values: [Int]) {
+  require every value in values { value > 0 }
+  claim magnitude(values) == values.sum()
+}

@@ -271,3 +271,50 @@ pub spec fn Generator.sum_heads(self, values: [Int]) -> Int {
   if last < 0 { return 0 }
   @sum_heads(values[..last]) + if @is_heads(last) { values[last] } else { 0 }
 }
+
+pub proof fn coins_go_on(generator: Generator, values: [Int], start: Int, end: Int) {
+  require 0 <= start <= end <= values.size, start % 64 == 0
+  decreases end
+
+  spec rest = generator.after(start / 64)
+  claim generator.count_heads(end) == generator.count_heads(start) + rest.count_heads(end - start)
+  claim generator.sum_heads(values[..end])
+    == generator.sum_heads(values[..start]) + rest.sum_heads(values[start..end])
+
+  if end > start {
+    coins_go_on(generator, values, start, end - 1)
+    words_add_up(generator, start / 64, (end - 1 - start) / 64)
+    prove rest.is_heads(end - 1 - start) == generator.is_heads(end - 1)
+  }
+}
+
+pub spec fn differences(values: [Int], less: [Int]) -> [Int] {
+  claim result.size == min(values.size, less.size)
+  claim every at, difference in result { difference == values[at] - less[at] }
+
+  range_list(0, min(values.size, less.size)).map(at => values[at] - less[at])
+}
+
+// The sum of the after group, once each pair whose coin is heads has swapped its two sides.
+pub spec fn Generator.sum_swaps(self, before: [Int], after: [Int]) -> Int {
+  require before.size == after.size
+
+  last = after.size - 1
+  if last < 0 { return 0 }
+  @sum_swaps(before[..last], after[..last])
+    + if @is_heads(last) { before[last] } else { after[last] }
+}
+
+// A swap adds the difference between the pair's sides.
+pub proof fn swaps_add_differences(generator: Generator, before: [Int], after: [Int]) {
+  require before.size == after.size
+  claim generator.sum_swaps(before, after)
+    == after.sum() + generator.sum_heads(differences(before, after))
+  claim magnitude(differences(before, after)) <= magnitude(before) + magnitude(after)
+
+  last = after.size - 1
+  if last >= 0 {
+    swaps_add_differences(generator, before[..last], after[..last])
+    prove differences(before, after)[..last] == differences(before[..last], after[..last])
+  }
+}

@@ -185,22 +185,17 @@ fn Relabeler.after_sums(self, trials: Trials) -> List<Int> {
   match @moves {
     :deal_all | :deal_by_size(_) => picks.sum_picks(@pools(), trials)
     :swap => {
-      heads = coins.toss<1>(
-        trials,
-        @study.before.units(),
-        (_, start, edit gains) => unpack_gains(@study, start, edit gains),
+      // A pair's gain is what swapping its sides adds to the after group's sum.
+      gains: coins.Series = :differences(@study.before.sums, @study.after.sums)
+      proof model.swaps_add_differences(
+        trials.generator(0),
+        @study.before.sums.values,
+        @study.after.sums.values,
       )
+      heads = coins.toss<1>(trials, @study.before.units(), [gains])
       heads.map(swapped => @totals.after_sum + swapped.sums[0])
     }
   }
-}
-
-// A pair's gain is what swapping its sides adds to the after group's sum.
-fn unpack_gains(study: Study, start: Size, edit gains: [Int]) {
-  var after = List.filled(gains.size, 0)
-  study.before.sums.unpack(start, edit gains)
-  study.after.sums.unpack(start, edit after)
-  for at, edit gain in gains { gain -= after[at] }
 }
 
 fn Totals.is_extreme(self, after_sum: Int) -> Bool {

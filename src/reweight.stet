@@ -7,6 +7,8 @@
 // A cluster's values share one coin, and so do a pair's two sides.
 import sorted/numbers
 import ./coins { Heads }
+import ./decimal
+import ./magnitudes
 import ./streams { Trials }
 import ./study { Group, Study }
 import ./verdict { Alpha, Budget }
@@ -111,40 +113,31 @@ fn weigh(study: Study, trials: Trials) -> List<Means> {
 
 // If all clusters have one size, counting heads saves a walk through their sizes.
 fn weigh_group(group: Group, trials: Trials) -> List<Mean> {
+  proved require magnitudes.magnitude(group.sums.values) <= decimal.max_total
+
   if group.sizes.common_value() is some(size) {
-    heads = coins.toss<1>(
-      trials,
-      group.units(),
-      (_, start, edit values) => group.sums.unpack(start, edit values),
-    )
+    heads = coins.toss<1>(trials, group.units(), [:of(group.sums)])
     return heads.map(kept => Mean { sum: kept.sums[0], size: kept.count * size })
   }
 
-  heads = coins.toss<2>(trials, group.units(), (series, start, edit values) => {
-    if series == 0 {
-      group.sums.unpack(start, edit values)
-    } else {
-      group.sizes.unpack(start, edit values)
-    }
-  })
-
+  proof magnitudes.of_positives(group.sizes.values)
+  heads = coins.toss<2>(trials, group.units(), [:of(group.sums), :of(group.sizes)])
   heads.map(kept => Mean { sum: kept.sums[0], size: kept.sums[1] })
 }
 
 fn weigh_pairs(study: Study, trials: Trials) -> List<Means> {
-  match study.before.sizes.common_value() {
-    some(size) =>
-      toss_pairs<2>(study, trials).map(kept => Means.of_pairs(kept.sums, kept.count * size))
-    none => toss_pairs<3>(study, trials).map(kept => Means.of_pairs(kept.sums, kept.sums[2]))
-  }
-}
+  require study.layout is :pairs
 
-fn toss_pairs<n>(study: Study, trials: Trials) -> List<Heads<n>> {
-  coins.toss<n>(trials, study.before.units(), (series, start, edit values) => match series {
-    0 => study.before.sums.unpack(start, edit values)
-    1 => study.after.sums.unpack(start, edit values)
-    else => study.before.sizes.unpack(start, edit values)
-  })
+  (before, after) = (study.before, study.after)
+  if before.sizes.common_value() is some(size) {
+    heads = coins.toss<2>(trials, before.units(), [:of(before.sums), :of(after.sums)])
+    return heads.map(kept => Means.of_pairs(kept.sums, kept.count * size))
+  }
+
+  proof magnitudes.of_positives(before.sizes.values)
+  heads =
+    coins.toss<3>(trials, before.units(), [:of(before.sums), :of(after.sums), :of(before.sizes)])
+  heads.map(kept => Means.of_pairs(kept.sums, kept.sums[2]))
 }
 
 fn Means.of_pairs(sums: [Int], size: Int) -> Means {
