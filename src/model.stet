@@ -201,7 +201,8 @@ pub spec fn distinct(sizes: [Int]) -> [Int] {
   if earlier.has(last) { earlier } else { earlier + [last] }
 }
 
-pub spec data Groups { before: Group, after: Group }
+pub spec data Groups { before: Group, after: Group, is_paired: Bool }
+  where not is_paired or before.sizes == after.sizes
 
 pub spec fn Groups.sizes(self) -> [Int] { distinct(@before.sizes + @after.sizes) }
 
@@ -316,5 +317,39 @@ pub proof fn swaps_add_differences(generator: Generator, before: [Int], after: [
   if last >= 0 {
     swaps_add_differences(generator, before[..last], after[..last])
     prove differences(before, after)[..last] == differences(before[..last], after[..last])
+  }
+}
+
+// The sum of the values that a trial labels "after".
+pub spec fn Groups.relabel(self, generator: Generator) -> Int {
+  opaque
+
+  if @is_paired {
+    generator.sum_swaps(@before.sums, @after.sums)
+  } else {
+    generator.sum_deals(@pools(), @pools().size)
+  }
+}
+
+// The distance between the two means, times both sizes, if the after group has this sum. No
+// relabeling changes the sizes.
+pub spec fn Groups.distance(self, after_sum: Int) -> Int {
+  before_sum = @before.sums.sum() + @after.sums.sum() - after_sum
+  magnitude_of(after_sum * @before.sizes.sum() - before_sum * @after.sizes.sum())
+}
+
+// A tie with what was measured is extreme.
+pub spec fn Groups.is_extreme(self, seed: u64, trial: Int) -> Bool {
+  @distance(@relabel(Generator.for_trial(seed, 1, trial))) >= @distance(@after.sums.sum())
+}
+
+// Of the trials before `end`.
+pub spec fn Groups.count_extreme(self, seed: u64, end: Int) -> Int {
+  claim 0 <= result <= max(end, 0)
+
+  if end <= 0 {
+    0
+  } else {
+    @count_extreme(seed, end - 1) + Int(@is_extreme(seed, end - 1))
   }
 }

@@ -16,8 +16,12 @@ type Moves = deal_all | deal_by_size(List<Alike>) | swap
 // The sums of each group's clusters of one size.
 data Alike { before: Column = Column(), after: Column = Column() }
 
-pub type Relabeler { study: read Study, totals: Totals, moves: Moves }
+pub type Relabeler { pub readonly study: read Study, totals: Totals, moves: Moves }
   claim (@moves is :swap) == (@study.layout is :pairs) and @moves.suit(@study.plain())
+  claim @totals.before_size == @study.before.sizes.values.sum()
+  claim @totals.after_size == @study.after.sizes.values.sum()
+  claim @totals.both_sum == @study.before.sums.values.sum() + @study.after.sums.values.sum()
+  claim @totals.after_sum == @study.after.sums.values.sum()
 
 spec fn Moves.suit(self, groups: model.Groups) -> Bool {
   match self {
@@ -33,6 +37,8 @@ spec fn Moves.suit(self, groups: model.Groups) -> Bool {
 }
 
 pub fn Relabeler.new(study: Study) -> Relabeler {
+  claim result.study.plain() == study.plain()
+
   totals = Totals {
     before_size: study.before.size(),
     after_size: study.after.size(),
@@ -158,9 +164,13 @@ const trials_at_once = 4096
 // Runs the trials from `first` up to, but not including, `end`.
 pub fn Relabeler.count_extreme(self, seed: u64, first: Int, end: Int) -> Int {
   require 0 <= first <= end
+  spec plain = @study.plain()
+  claim result == plain.count_extreme(seed, end) - plain.count_extreme(seed, first)
 
   var count = 0
   for start in first..end by trials_at_once {
+    invariant count == plain.count_extreme(seed, min(start, end)) - plain.count_extreme(seed, first)
+
     trials = Trials {
       seed,
       purpose: :relabel,
@@ -168,7 +178,11 @@ pub fn Relabeler.count_extreme(self, seed: u64, first: Int, end: Int) -> Int {
       count: min(trials_at_once, end - start),
     }
 
-    count += @after_sums(trials).count(sum => @totals.is_extreme(sum))
+    for _at, sum in @after_sums(trials) {
+      invariant count == plain.count_extreme(seed, start + _at) - plain.count_extreme(seed, first)
+
+      if @totals.is_extreme(sum) { count += 1 }
+    }
   }
 
   count
@@ -176,26 +190,25 @@ pub fn Relabeler.count_extreme(self, seed: u64, first: Int, end: Int) -> Int {
 
 // Returns the sum of the values that each trial labels "after".
 fn Relabeler.after_sums(self, trials: Trials) -> List<Int> {
-  claim @moves is :swap or result.size == trials.count
-  claim @moves is :swap or every at, sum in result {
-    sum == trials.generator(at).sum_deals(@study.plain().pools(), @study.plain().pools().size)
+  claim result.size == trials.count
+  claim every at, sum in result { sum == @study.plain().relabel(trials.generator(at)) }
+
+  if @moves is not :swap {
+    proof model.each_cluster_has_one_pool(@study.plain())
+    return picks.sum_picks(@pools(), trials)
   }
 
-  proof model.each_cluster_has_one_pool(@study.plain())
-  match @moves {
-    :deal_all | :deal_by_size(_) => picks.sum_picks(@pools(), trials)
-    :swap => {
-      // A pair's gain is what swapping its sides adds to the after group's sum.
-      gains: coins.Series = :differences(@study.before.sums, @study.after.sums)
-      proof model.swaps_add_differences(
-        trials.generator(0),
-        @study.before.sums.values,
-        @study.after.sums.values,
-      )
-      heads = coins.toss<1>(trials, @study.before.units(), [gains])
-      heads.map(swapped => @totals.after_sum + swapped.sums[0])
-    }
+  // A pair's gain is what swapping its sides adds to the after group's sum.
+  (before, after) = (@study.before.sums, @study.after.sums)
+  proof model.swaps_add_differences(trials.generator(0), before.values, after.values)
+  heads = coins.toss<1>(trials, before.size(), [:differences(before, after)])
+  prove every at, swapped in heads {
+    @totals.after_sum + swapped.sums[0] == @study.plain().relabel(trials.generator(at))
+  } by {
+    model.swaps_add_differences(trials.generator(at), before.values, after.values)
   }
+
+  heads.map(swapped => @totals.after_sum + swapped.sums[0])
 }
 
 fn Totals.is_extreme(self, after_sum: Int) -> Bool {

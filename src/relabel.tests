@@ -114,3 +114,10 @@ test "the least p-value counts the relabelings, and their mirror images" {
   expect Relabeler(paired_study(groups)).least_p_value() == 2.0 / 8.0
   expect Relabeler(clustered_study(groups)).least_p_value().is_near(2.0 / 12.0, 1e-12)
 }
+
+test "no trial is lost or repeated when there are too many to run together" {
+  set_time_limit(120s)
+  (before, after, end) = ([1, 2, 6], [3, 0, 9], trials_at_once + 27)
+  expect Relabeler(study_of(before, after)).count_extreme(1, 7, end)
+    == plain.count_extreme(plain.Groups.of_values(before, after), 1, 7, end)
+}

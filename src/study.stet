@@ -36,7 +36,7 @@ pub spec fn Group.plain(self) -> model.Group {
 }
 
 pub spec fn Study.plain(self) -> model.Groups {
-  model.Groups { before: @before.plain(), after: @after.plain() }
+  model.Groups { before: @before.plain(), after: @after.plain(), is_paired: @layout is :pairs }
 }
 
 pub type Side = before | after
