@@ -2,7 +2,7 @@
 import ./relabel { Relabeler }
 import ./reweight { Estimate }
 import ./study { Study }
-import ./verdict { Alpha, Budget, Outcome }
+import ./verdict { Alpha, Budget, Outcome, Rounds, meets_stopping_test, trials_at }
 
 pub data Settings { seed: u64, alpha: Alpha, budget: Budget }
 
@@ -14,11 +14,55 @@ pub data Analysis {
   estimates: List<Estimate>,
 }
 
+// Whether the plain version's count would settle the verdict after this many trials.
+spec fn settles(study: Study, settings: Settings, trials: Int) -> Bool {
+  require 0 <= trials <= settings.budget
+
+  meets_stopping_test(trials, study.plain().count_extreme(settings.seed, trials), settings.alpha)
+}
+
 pub fn analyze(study: Study, settings: Settings) -> Analysis {
+  spec tally = result.outcome.tally
+  spec found = result.outcome.verdict
+
+  // For a given seed, the count of extreme trials is the plain version's, so each is counted once.
+  claim tally.extreme == study.plain().count_extreme(settings.seed, tally.trials)
+
+  // The budget is never overspent. If it runs out before the verdict settles, that's undecided.
+  claim 1 <= tally.trials <= settings.budget
+  claim (found is :undecided) == not settles(study, settings, tally.trials)
+  claim if found is :undecided { tally.trials == settings.budget }
+
+  // It stops at a look, and no earlier one would have settled.
+  claim any last in 0..tally.trials {
+    tally.trials == trials_at(last, settings.budget) and every look in 0..last {
+      not settles(study, settings, trials_at(look, settings.budget))
+    }
+  }
+
+  // A settled verdict is on the side of alpha that the count is.
+  claim found is :undecided
+    or (found is :different) == (F64(tally.extreme) < settings.alpha * F64(tally.trials))
+
   relabeler = Relabeler(study)
-  outcome = verdict.decide(settings.alpha, settings.budget, (first, end) => {
-    relabeler.count_extreme(settings.seed, first, end)
-  })
+  var rounds = Rounds(settings.alpha, settings.budget)
+  while not rounds.are_over() {
+    invariant identical(rounds.alpha, settings.alpha) and rounds.budget == settings.budget
+    invariant every look in rounds.looks {
+      look.extreme == study.plain().count_extreme(settings.seed, look.trials)
+    }
+
+    rounds.add(relabeler.count_extreme(settings.seed, rounds.tally.trials, rounds.next_end()))
+  }
+
+  outcome = rounds.outcome()
+  spec last_look = rounds.looks.size - 1
+  prove outcome.tally.trials == trials_at(last_look, settings.budget)
+  prove every look in 0..last_look {
+    not settles(study, settings, trials_at(look, settings.budget))
+  } by {
+    prove rounds.looks[look].trials == trials_at(look, settings.budget)
+  }
 
   reweightings = reweight.trials_for(settings.alpha, settings.budget)
   estimates = reweight.estimate(study, settings.seed, settings.alpha, reweightings)
