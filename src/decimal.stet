@@ -57,11 +57,21 @@ fn parse_mantissa(text: [u8]) -> Number {
 // Each value stands for value × 10^exponent.
 pub data Scaled { values: List<Int>, exponent: Int, is_rounded: Bool }
 
+// Whether the value is just that number, in units of 10^exponent.
+spec fn Number.is_exactly(self, value: Int, exponent: Int) -> Bool {
+  if @digits == 0 { return value == 0 }
+  @exponent >= exponent and value == @digits * 10.power(@exponent - exponent)
+}
+
 // Uses the numbers' own last place if their total then fits, or else the finest place that does.
 // A caller that will divide the values can ask for as many spare places as fit.
 pub fn scale(numbers: [Number], with_spare_places: Bool = false) -> Scaled {
   claim result.values.size == numbers.size
   claim magnitude(result.values) <= max_total
+
+  // No value changes unless the result says so.
+  claim result.is_rounded
+    or every at, number in numbers { number.is_exactly(result.values[at], result.exponent) }
 
   last_places =
     numbers.filter_map(number => if number.digits == 0 { none } else { number.exponent })
@@ -77,12 +87,16 @@ pub fn scale(numbers: [Number], with_spare_places: Bool = false) -> Scaled {
 // Returns none if the total would be too large.
 fn scale_to(numbers: [Number], exponent: Int) -> Scaled? {
   claim if result is some(scaled) {
-    scaled.values.size == numbers.size and magnitude(scaled.values) <= max_total
+    scaled.values.size == numbers.size
+      and magnitude(scaled.values) <= max_total
+      and (scaled.is_rounded
+        or every at, number in numbers { number.is_exactly(scaled.values[at], scaled.exponent) })
   }
 
   var values = List<Int>(), total = 0, is_rounded = false
   for at, number in numbers {
     invariant values.size == at and total == magnitude(values) <= max_total
+    invariant is_rounded or every done in 0..at { numbers[done].is_exactly(values[done], exponent) }
 
     value = try number.in_units_of(exponent)
     if value.abs() > max_total - total { return none }
@@ -106,6 +120,10 @@ fn list_powers_of_ten() -> List<i128> {
 
 // Rounds to the nearest whole number of units. Returns none if that's far above max_total.
 fn Number.in_units_of(self, exponent: Int) -> i128? {
+  claim if result is some(value) and (@digits == 0 or @exponent >= exponent) {
+    @is_exactly(value, exponent)
+  }
+
   if @digits == 0 { return 0 }
   shift = @exponent - exponent
   if shift > total_digits { return none }

@@ -111,6 +111,12 @@ pub fn Study.of_groups(
 ) -> Study {
   proved require magnitude(before.sums.values) + magnitude(after.sums.values) <= max_total
   claim result.before.units() == before.units() and result.after.units() == after.units()
+  claim if is_rounded { result.is_rounded }
+  claim result.exponent == exponent and result.layout == layout
+  claim if is_averaged and not result.is_rounded {
+    before.has_means(result.before) and after.has_means(result.after)
+  }
+
   claim is_averaged or (identical(result.before, before) and identical(result.after, after))
 
   if not is_averaged {
@@ -150,14 +156,23 @@ pub inline fn Group.each_unit(self, f: fn(Int, Int, Int)) {
 // How many clusters to unpack at a time.
 const run_size = 1024
 
+// Whether each value of `means` is exactly the mean of the cluster at its place.
+spec fn Group.has_means(self, means: Group) -> Bool {
+  means.sums.values.size == @sums.values.size
+    and every at, mean in means.sums.values { mean * @sizes.values[at] == @sums.values[at] }
+}
+
 // Also returns whether every mean is a whole number.
 fn Group.averaged(self) -> (Group, Bool) {
   claim result.0.units() == @units()
+  claim if result.1 { @has_means(result.0) }
   claim magnitude(result.0.sums.values) <= magnitude(@sums.values)
 
   var means = Column(), is_whole = true
   @each_unit((_at, sum, size) => {
     invariant means.values.size == _at
+    invariant not is_whole
+      or every at, mean in means.values { mean * @sizes.values[at] == @sums.values[at] }
     invariant magnitude(means.values) <= magnitude(@sums.values[.._at])
 
     if sum % size != 0 { is_whole = false }
@@ -170,6 +185,7 @@ fn Group.averaged(self) -> (Group, Bool) {
 fn mean_of(sum: Int, size: Int) -> Int {
   require size > 0
   claim magnitude_of(result) <= magnitude_of(sum)
+  claim if sum % size == 0 { result * size == sum }
 
   Int(i128(sum).div_round(size, :half_even) else never)
 }
