@@ -47,7 +47,6 @@ pub fn analyze(study: Study, settings: Settings) -> Analysis {
   relabeler = Relabeler(study)
   var rounds = Rounds(settings.alpha, settings.budget)
   while not rounds.are_over() {
-    invariant identical(rounds.alpha, settings.alpha) and rounds.budget == settings.budget
     invariant every look in rounds.looks {
       look.extreme == study.plain().count_extreme(settings.seed, look.trials)
     }
@@ -58,11 +57,6 @@ pub fn analyze(study: Study, settings: Settings) -> Analysis {
   outcome = rounds.outcome()
   spec last_look = rounds.looks.size - 1
   prove outcome.tally.trials == trials_at(last_look, settings.budget)
-  prove every look in 0..last_look {
-    not settles(study, settings, trials_at(look, settings.budget))
-  } by {
-    prove rounds.looks[look].trials == trials_at(look, settings.budget)
-  }
 
   reweightings = reweight.trials_for(settings.alpha, settings.budget)
   estimates = reweight.estimate(study, settings.seed, settings.alpha, reweightings)

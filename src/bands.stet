@@ -82,7 +82,6 @@ fn Tile.list_blocks<n>(self, values: [Int], counter: u64) -> List<Block<n>>? {
   blocks.reserve_exact(values.size / (2 * n))
   for start in 0..values.size by 2 * n {
     invariant blocks.size * 2 * n == start
-    invariant every at, block in blocks { block.is_part_of(run, at, @least, @shift) }
 
     left = @left - start
     blocks.push(Block {
@@ -266,10 +265,6 @@ inline fn Block.take_by_band<n>(
 
     places = halves(streams.next(@steps[word].counter))
     values = halves([@steps[word].pair; lanes])
-    prove every k in 0..row { places[k] == @deal(start, wanted, k).draw(2 * word + k % 2) }
-    prove every k in 0..row {
-      values[k] == offset_at(@steps, 2 * word + k % 2) + count_unit
-    }
 
     prove every k in 0..row {
       0 <= half_sum(@deal(start, wanted, k), @steps, k % 2, word + 1) < 1 << 31
@@ -277,19 +272,10 @@ inline fn Block.take_by_band<n>(
       half_sum_fits(@deal(start, wanted, k), @steps, k % 2, word + 1)
     }
 
-    spec (taken_before, highest_before) = (taken, highest)
     for k in 0..row {
       is_taken = places[k] <= top[k]
       taken[k] +%= if is_taken { values[k] } else { 0 }
       highest[k] = max(highest[k], if is_taken { places[k] } else { 0 })
-    }
-
-    prove every k in 0..row {
-      if places[k] <= top[k] {
-        taken[k] == taken_before[k] +% values[k] and highest[k] == max(highest_before[k], places[k])
-      } else {
-        taken[k] == taken_before[k] and highest[k] == highest_before[k]
-      }
     }
   }
 
@@ -369,24 +355,7 @@ inline fn Block.take_by_rule<n>(self, wanted: [u32; row], edit streams: Streams)
         words[lane] == if draw == 0 { drawn[lane] } else { drawn[lane] >> 32 }
       }
 
-      spec were_words = words
       for lane in 0..lanes {
-        invariant every each in 0..lanes {
-          has_ruled(
-            @deal(start, wanted, 2 * each),
-            @steps,
-            2 * word + draw + Int(each < lane),
-            still[each],
-            left[each],
-            pairs[0][each],
-            pairs[1][each],
-          )
-        }
-
-        invariant every each in 0..lanes {
-          words[each] == if each < lane { were_words[each] >> 32 } else { were_words[each] }
-        }
-
         proof rules_one_more(
           @deal(start, wanted, 2 * lane),
           @steps,

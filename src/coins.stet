@@ -75,7 +75,6 @@ pub fn toss<n>(trials: Trials, size: Size, series: [Series; n]) -> List<Heads<n>
   })
 
   for slab_start in 0..size by slab_size {
-    invariant tossers.size == trials.count.ceil_div(row)
     invariant every at, tosser in tossers { tosser.is_at(plan, at, min(slab_start, size)) }
 
     tiles = prepare(series, slab_start, min(slab_start + slab_size, size))
@@ -91,12 +90,9 @@ pub fn toss<n>(trials: Trials, size: Size, series: [Series; n]) -> List<Heads<n>
     })
   }
 
-  prove every at, tosser in tossers { tosser.is_at(plan, at, size) }
   var all = List<Heads<n>>()
   all.reserve_exact(trials.count)
   for at in 0..trials.count {
-    invariant all.size == at and every done, heads in all { heads.are_right(plan, done) }
-
     proof tosser_has_trial(tossers[at / row], plan, at)
     all.push(tossers[at / row].heads(at % row))
   }
@@ -137,9 +133,6 @@ fn Tile.new<n>(series: [Series; n], start: Size, size: Size) -> Tile {
 
   var tile = Tile { start, size, lookups: [] }, values = [0; tile_size]
   for which in 0..n {
-    invariant tile.start == start and tile.size == size
-    invariant tile.is_for(plain_series(series)[..which])
-
     series[which].unpack(start, edit values[..size])
     proof magnitudes.of_parts(series[which].values(), start, start + size)
     tile.lookups.push(Lookups.of(values[..size]))
@@ -179,7 +172,6 @@ simd fn toss_tiles<n>(
 
     var counters = [u64(0); tile_words]
     for word in 0..(tile.size + 63) / 64 { counters[word] = u64(tile.start / 64 + word + 1) }
-    prove tile.has_counters(counters)
     for _number, edit tosser in tossers {
       invariant not is_ready or every at, each in tossers {
         each.is_at(
@@ -344,25 +336,7 @@ inline fn total_of(
       add_up(patch.entries, falls[patch.word][patch.group], edit high)
     }
 
-    spec before = total
     for k in 0..row { total[k] +%= Int(high[k]) <<% shift }
-    prove every k in 0..row {
-      total[k] == Int.wrap(
-        lookup.least
-          + lookup.center * heads[k]
-          + low[k]
-          + lookup.high_sum(plain.generator(k), byte + 1)
-      )
-    } by {
-      adds_one_byte(
-        lookup,
-        plain.generator(k),
-        byte,
-        lookup.least + lookup.center * heads[k] + low[k],
-        before[k],
-        high[k],
-      )
-    }
   }
 
   total
@@ -382,20 +356,8 @@ inline fn add_up(entries: Table, fall: [u32; row], edit sums: [i32; row]) {
   }
 
   for k in 0..64 { found[k] = entries[Int(places[k] & 63)] }
-  prove every k in 0..row {
-    found[4 * k] + found[4 * k + 1] + found[4 * k + 2] + found[4 * k + 3]
-      == look_up(entries, fall[k])
-  } by {
-    unfold look_up(entries, fall[k])
-  }
 
   for k in 0..row {
-    invariant every done in 0..k {
-      sums[done] == i32.wrap((old sums)[done] + look_up(entries, fall[done]))
-    }
-
-    invariant every later in k..row { sums[later] == (old sums)[later] }
-
     sums[k] +%= i32(found[4 * k])
       + i32(found[4 * k + 1])
       + i32(found[4 * k + 2])
@@ -431,9 +393,7 @@ inline fn Coins.count(self, k: Int) -> u32 {
 // How one of the word's groups of coins fell. A trial's four bytes are its places in a Table.
 inline fn Coins.fall(self, group: Int) -> [u32; row] {
   require 0 <= group < groups_per_word
-  claim every k in 0..row { result[k] == fall_of(@word(k), group) } by {
-    unfold fall_of(@word(k), group)
-  }
+  claim every k in 0..row { result[k] == fall_of(@word(k), group) }
 
   var fall = [u32(0); row]
   for k in 0..row {

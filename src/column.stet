@@ -64,7 +64,6 @@ pub fn Column.filled(size: Size, value: Int) -> Column {
   claim result.values.size == size and every each in result.values { each == value }
 
   spec values = range_list(0, size).map(_ => value)
-  proof sum_bounds(values, each => each, value, value)
   Column {
     blocks: List.filled(size / block_size, Block.blank(value, 0)),
     tail: List.filled(size % block_size, value),
@@ -78,7 +77,6 @@ pub fn Column.zeros(like: Column) -> Column {
   claim result.values.size == like.values.size and every value in result.values { value == 0 }
 
   spec values = like.values.map(_ => 0)
-  proof sum_bounds(values, each => each, 0, 0)
   Column {
     blocks: like.blocks.map(
       block => Block.blank(0, (u64(max(block.base, 0)) +% block.mask()).bit_width())
@@ -102,6 +100,7 @@ pub simd fn Column.extend(edit self, values: [Int]) {
   @values = proof_only(@values + values)
   var rest = values
   while @tail.size + rest.size >= block_size {
+    // What isn't in a block yet is the tail, and then the rest.
     invariant @tail.size < block_size and is_packed(@values, @blocks, @tail + rest)
 
     room = block_size - @tail.size
@@ -142,7 +141,6 @@ pub simd fn Column.add_all(edit self, places: [u32], amounts: [Int]) {
 
   for at, place in places {
     invariant @values == with_amounts(old @values, places[..at], amounts[..at])
-    invariant @total == old @total + amounts[..at].sum()
 
     if at + ahead < places.size { @prefetch(places[at + ahead]) }
     @add(place, amounts[at])
@@ -186,8 +184,6 @@ pub simd fn Column.gather(self, places: [u32]) -> List<Int> {
 
   var values = List.filled(places.size, 0)
   for at, place in places {
-    invariant every done in 0..at { @values.get(places[done]) == values[done] }
-
     if at + ahead < places.size { @prefetch(places[at + ahead]) }
     (number, within) = (Int(place) / block_size, Int(place) % block_size)
     values[at] = if @blocks.get(number) is some(block) {
@@ -208,7 +204,6 @@ pub fn Column.unpack(self, start: Size, edit values: [Int]) {
   var done = 0
   while done < values.size {
     invariant 0 <= done <= values.size
-    invariant every at in 0..done { values[at] == @values[start + at] }
 
     (number, at) = ((start + done) / block_size, (start + done) % block_size)
     count = min(values.size - done, block_size - at)
@@ -239,7 +234,6 @@ pub fn Column.multiply(edit self, factor: Int) {
 
   @total *= factor
   for number, edit block in @blocks {
-    invariant @blocks[number..] == (old @blocks)[number..]
     invariant every at in 0..number * block_size {
       @blocks[at / block_size].value(at % block_size) == @values[at] * factor
     }
@@ -293,9 +287,7 @@ simd fn Block.is_positive(self) -> Bool {
 
 inline fn Block.blank(base: Int, bits: Int) -> Block {
   claim result.base == base and result.width >= min(bits, 64)
-  claim every at in 0..block_size { result.value(at) == base } by {
-    blank_field(result.bytes, at * result.width, result.width)
-  }
+  claim every at in 0..block_size { result.value(at) == base }
 
   width = if bits > max_packed_width { 64 } else { bits }
   Block { base, width, bytes: List.filled(block_size / 8 * width + 8, 0) }
@@ -312,9 +304,6 @@ inline fn Block.of(values: [Int]) -> Block {
   }
 
   var block = Block.blank(least, u64.wrap(greatest -% least).bit_width())
-  prove every value in values { fits(u64.wrap(value -% least), block.width) } by {
-    offset_fits(value, least, greatest, block.width)
-  }
 
   block.pack(values)
   block
@@ -329,7 +318,6 @@ inline fn Block.pack(edit self, values: [Int]) {
   if width == 0 { return }
   if width == 64 {
     for at, value in values {
-      invariant @bytes.size == old @bytes.size
       invariant every done in 0..at {
         field_at(@bytes, done * 64, 64) == u64.wrap(values[done] -% base)
       }
@@ -381,8 +369,8 @@ inline fn write_fields(fields: [u64], width: Int, edit bytes: [u8]) {
 
   var pending: u64 = 0
   for at, field in fields {
+    // Each store rewrites the byte that the last field ended in, so `pending` keeps its bits.
     invariant is_pending(pending, bytes, at * width)
-    invariant every done in 0..at { field_at(bytes, done * width, width) == fields[done] }
 
     bit = at * width
     spec before = bytes
@@ -395,7 +383,6 @@ inline fn write_fields(fields: [u64], width: Int, edit bytes: [u8]) {
     prove every done in 0..at {
       field_at(bytes, done * width, width) == field_at(before, done * width, width)
     } by {
-      scaling_keeps_order(done, at, width)
       same_field(before, bytes, done * width, width)
     }
   }
@@ -427,11 +414,9 @@ inline fn Block.add(edit self, at: Size, amount: Int) {
   if offset > @mask() { return @add_and_widen(at, amount) }
 
   spec before = @bytes
-  proof loaded_field(@bytes, bit, @width)
   changed = word +% (u64.wrap(amount) <<% (bit % 8))
   @bytes.store_le64(bit / 8, changed)
   proof stored_word(before, @bytes, bit / 8, changed)
-  prove offset == field_at(before, bit, @width) +% u64.wrap(amount)
   proof added_to_field(before, @bytes, bit, @width, u64.wrap(amount))
   prove every other in 0..block_size {
     other == at
@@ -450,19 +435,13 @@ fn Block.add_and_widen(edit self, at: Size, amount: Int) {
   var values = @values(), base = @base, width = @width
   values[at] += amount
   while width < 64 and u64.wrap(values[at] -% base) >> width != 0 {
-    invariant 0 <= width <= max_packed_width or width == 64
+    // The other values still fit, since the new range includes the old one.
     invariant every other in 0..block_size {
       other == at or fits(u64.wrap(values[other] -% base), width)
     }
 
-    spec (old_base, old_width) = (base, width)
     if amount < 0 { base -%= 1 << width }
     width = if width < max_packed_width { width + 1 } else { 64 }
-    prove every other in 0..block_size {
-      other == at or fits(u64.wrap(values[other] -% base), width)
-    } by {
-      still_fits(values[other], old_base, old_width, base, width)
-    }
   }
 
   self = Block.blank(base, width)

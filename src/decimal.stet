@@ -96,7 +96,6 @@ fn scale_to(numbers: [Number], exponent: Int) -> Scaled? {
   var values = List<Int>(), total = 0, is_rounded = false
   for at, number in numbers {
     invariant values.size == at and total == magnitude(values) <= max_total
-    invariant is_rounded or every done in 0..at { numbers[done].is_exactly(values[done], exponent) }
 
     value = try number.in_units_of(exponent)
     if value.abs() > max_total - total { return none }

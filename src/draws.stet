@@ -107,8 +107,6 @@ pub simd fn Steps.offer_to(self, edit pickers: [Picker; 2]) {
   for _word, step in @list {
     spec count = min(2 * _word, @run.values.size)
 
-    invariant first.is_after(pickers[0].streams, @run.counter, _word)
-    invariant second.is_after(pickers[1].streams, @run.counter, _word)
     invariant every lane in 0..lanes { first_picks.has_dealt(pickers[0], lane, @run, count) }
     invariant every lane in 0..lanes { second_picks.has_dealt(pickers[1], lane, @run, count) }
 

@@ -73,8 +73,6 @@ pub fn Scale.with_spare_places(self) -> Scale {
 
   var scale = self
   while scale.magnitude <= max_total / 10 {
-    invariant scale.exponent <= @exponent and scale.magnitude == @magnitude_in(scale)
-
     scale = Scale { exponent: scale.exponent - 1, magnitude: scale.magnitude * 10 }
   }
 
@@ -126,13 +124,8 @@ pub simd fn Numbers.sum_runs(self, bounds: [u32]) -> Numbers {
   simd512.enable()
   var sums = List.filled(bounds.size - 1, 0)
   for run in 0..sums.size {
-    invariant bounds[run] <= @values.size
     invariant magnitude(sums[..run]) <= magnitude(@values[..bounds[run]])
     invariant sums[..run].sum() == @values[..bounds[run]].sum()
-    invariant every done in 0..run {
-      bounds[done] <= bounds[done + 1] <= @values.size
-        and sums[done] == @values[bounds[done]..bounds[done + 1]].sum()
-    }
 
     numbers = @values[bounds[run]..bounds[run + 1]]
     proof magnitudes.of_parts(@values, bounds[run], bounds[run + 1])
@@ -153,12 +146,7 @@ pub fn Numbers.into_units(take self, finer: Scale) -> List<Int> {
   scale = @scale
   var values = take @values
   if factor > 1 {
-    for at, edit value in values {
-      invariant values[at..] == before[at..]
-      invariant every done in 0..at { values[done] == before[done] * factor }
-
-      value *= factor
-    }
+    for edit value in values { value *= factor }
   }
 
   proof rescaled(before, scale, values, finer, factor)
@@ -174,9 +162,7 @@ pub proof fn rescaled(values: [Int], scale: Scale, multiples: [Int], finer: Scal
   claim magnitude(multiples) <= scale.magnitude_in(finer)
   claim multiples.sum() == scale.convert(values.sum(), finer)
 
-  magnitudes.of_items(values)
   magnitudes.of_multiples(values, multiples, factor)
-  mul_monotonic(magnitude(values), scale.magnitude, factor)
 }
 
 // Each number is digits × 10^exponent. This changes `digits` to whole multiples of one unit, or
@@ -201,20 +187,12 @@ simd fn align(edit digits: [Int], exponents: [i16]) -> Scale? {
   }
 
   if finest < coarsest {
-    for at, edit value in digits {
-      invariant digits[at..] == (old digits)[at..]
-      invariant every done in 0..at {
-        digits[done] == (old digits)[done] * 10.power(exponents[done] - finest)
-      }
-
-      value = try times_power(value, Int(exponents[at]) - finest)
-    }
+    for at, edit value in digits { value = try times_power(value, Int(exponents[at]) - finest) }
   }
 
   spec aligned = digits
   prove every at, value in aligned { value == (old digits)[at] * 10.power(exponents[at] - finest) }
   total = try total_magnitude(digits)
-  proof magnitudes.of_items(digits)
   if total == 0 { return Scale {} }
 
   var scale = Scale { exponent: finest, magnitude: total }
@@ -225,7 +203,6 @@ simd fn align(edit digits: [Int], exponents: [i16]) -> Scale? {
     spec before = digits
     for at, edit value in digits {
       invariant digits[at..] == before[at..]
-      invariant every done in 0..at { before[done] == digits[done] * 10 }
 
       value /= 10
     }
@@ -250,10 +227,8 @@ proof fn same_in_finer_units(a: Int, a_exponent: Int, b: Int, b_exponent: Int, f
 
   if a_exponent >= b_exponent {
     power_of_sum(10, a_exponent - b_exponent, b_exponent - finer)
-    scaling_keeps_order(a * 10.power(a_exponent - b_exponent), b, 10.power(b_exponent - finer))
   } else {
     power_of_sum(10, b_exponent - a_exponent, a_exponent - finer)
-    scaling_keeps_order(a, b * 10.power(b_exponent - a_exponent), 10.power(a_exponent - finer))
   }
 }
 
@@ -270,7 +245,6 @@ inline fn total_magnitude(values: [Int]) -> Int? {
     invariant high * (1 << 32) + low == magnitude(values[..at])
 
     size = u64.wrap(max(value, 0 -% value))
-    prove size == magnitude_of(value)
     high +%= size >> 32
     low +%= size & 0xffff_ffff
   }

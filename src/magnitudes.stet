@@ -15,8 +15,6 @@ pub inline fn add_up(values: [Int]) -> Int {
 
   var sum = 0
   for at, value in values {
-    invariant sum == values[..at].sum()
-
     proof of_parts(values, 0, at + 1)
     sum +%= value
   }
@@ -30,10 +28,6 @@ pub proof fn of_parts(values: [Int], start: Int, end: Int) {
   claim magnitude(values[..end]) <= magnitude(values)
 }
 
-pub proof fn of_items(values: [Int]) {
-  claim every value in values { magnitude_of(value) <= magnitude(values) }
-}
-
 pub proof fn of_multiples(values: [Int], multiples: [Int], factor: Int) {
   require factor >= 0, multiples.size == values.size
   require every at, value in values { multiples[at] == value * factor }
@@ -42,9 +36,4 @@ pub proof fn of_multiples(values: [Int], multiples: [Int], factor: Int) {
 
   last = values.size - 1
   if last >= 0 { of_multiples(values[..last], multiples[..last], factor) }
-}
-
-pub proof fn of_positives(values: [Int]) {
-  require every value in values { value > 0 }
-  claim magnitude(values) == values.sum()
 }

@@ -98,13 +98,6 @@ pub spec fn Deal.sum(self, values: [Int]) -> Int {
   @sum(values[..last]) + if @takes(last) { values[last] } else { 0 }
 }
 
-pub proof fn takes_one_more(deal: Deal, values: [Int], at: Int) {
-  require 0 <= at < values.size
-  claim deal.wanted(at + 1) == deal.wanted(at) - Int(deal.takes(at))
-  claim deal.sum(values[..at + 1])
-    == deal.sum(values[..at]) + if deal.takes(at) { values[at] } else { 0 }
-}
-
 // It never takes too many, or leaves too few to choose from.
 pub proof fn can_always_finish(deal: Deal, at: Int) {
   require 0 <= deal.quota <= deal.size, 0 <= at <= deal.size
@@ -140,7 +133,6 @@ pub proof fn rest_goes_on(deal: Deal, values: [Int], start: Int, end: Int) {
   if end > start {
     rest_goes_on(deal, values, start, end - 1)
     words_add_up(deal.generator, start / 2, (end - 1 - start) / 2)
-    prove deal.rest(start).draw(end - 1 - start) == deal.draw(end - 1)
   }
 }
 
@@ -285,7 +277,6 @@ pub proof fn coins_go_on(generator: Generator, values: [Int], start: Int, end: I
   if end > start {
     coins_go_on(generator, values, start, end - 1)
     words_add_up(generator, start / 64, (end - 1 - start) / 64)
-    prove rest.is_heads(end - 1 - start) == generator.is_heads(end - 1)
   }
 }
 

@@ -124,7 +124,6 @@ fn list_spans(pools: [Pool]) -> List<Span> {
   var spans = List<Span>(), counter: u64 = 1
   for at, pool in pools {
     invariant are_in_order(spans, plain) and counter == 1 + model.count_words(plain[..at])
-    invariant end_of(spans, spans.size).leads_to(Place { pool: at, start: 0 }, plain)
 
     var start: Size = 0
     while start < pool.size() {
@@ -171,6 +170,7 @@ fn Tile.new(pool: Pool, span: Span) -> Tile {
   var buffer = [0; tile_size]
   pool.unpack(span.start, edit buffer[..span.size])
   (values, left) = (buffer[..span.size], pool.size() - span.start)
+  prove values.size == span.size and span.size <= left < one
   method: Method = match take Bands.of(values, left, span.counter) {
     some(banded) => :by_bands(banded)
     none => :by_rule(Steps.of(values, left, span.counter))
@@ -197,20 +197,17 @@ fn offer_tiles(tiles: [Tile], edit task: [[Picker; 2]], first: Int, progress: Pr
   }
 
   for _number, edit pickers in task {
-    invariant every at, each in task {
-      plan.has_twins_at(
-        each,
-        first + at,
-        end_of(spans, if at < _number { done + tiles.size } else { done }),
-      )
-    }
-
     for _at, tile in tiles {
       invariant plan.has_twins_at(pickers, first + _number, end_of(spans, done + _at))
 
       spec (span, trial) = (spans[done + _at], 2 * lanes * (first + _number))
-      proof moves_on(plan, pickers[0], trial, end_of(spans, done + _at), span.first())
-      proof moves_on(plan, pickers[1], trial + lanes, end_of(spans, done + _at), span.first())
+
+      // Both batches start the span where they ended the last one.
+      proof {
+        moves_on(plan, pickers[0], trial, end_of(spans, done + _at), span.first())
+        moves_on(plan, pickers[1], trial + lanes, end_of(spans, done + _at), span.first())
+      }
+
       tile.offer_to(
         edit pickers,
         proof_only(plan),

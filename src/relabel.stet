@@ -117,7 +117,6 @@ proof fn is_new_or_known(groups: model.Groups, before: Int, after: Int, size: In
 
   model.distinct_has(seen, size)
   model.lacks_size(groups.before, size, before)
-  model.lacks_size(groups.after, size, after)
 }
 
 fn Relabeler.pools(self) -> List<Pool> {

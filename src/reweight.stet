@@ -120,7 +120,6 @@ fn weigh_group(group: Group, trials: Trials) -> List<Mean> {
     return heads.map(kept => Mean { sum: kept.sums[0], size: kept.count * size })
   }
 
-  proof magnitudes.of_positives(group.sizes.values)
   heads = coins.toss<2>(trials, group.units(), [:of(group.sums), :of(group.sizes)])
   heads.map(kept => Mean { sum: kept.sums[0], size: kept.sums[1] })
 }
@@ -134,7 +133,6 @@ fn weigh_pairs(study: Study, trials: Trials) -> List<Means> {
     return heads.map(kept => Means.of_pairs(kept.sums, kept.count * size))
   }
 
-  proof magnitudes.of_positives(before.sizes.values)
   heads =
     coins.toss<3>(trials, before.units(), [:of(before.sums), :of(after.sums), :of(before.sizes)])
   heads.map(kept => Means.of_pairs(kept.sums, kept.sums[2]))

@@ -74,7 +74,6 @@ pub fn Study.new(before: Sample, after: Sample, is_averaged: Bool = false) -> St
   scaled = decimal.scale(before.numbers + after.numbers, with_spare_places: is_averaged)
   before_group = group_of(before, scaled.values[..before.numbers.size])
   after_values = scaled.values[before.numbers.size..]
-  proof magnitudes.of_parts(scaled.values, before.numbers.size, scaled.values.size)
   after_group = if before.layout is :pairs {
     partners = find_partners(before, after)
     add_up_by_owner(after_values, after.owners.map(owner => partners[owner]), partners.size)
@@ -236,8 +235,6 @@ fn add_up_by_owner(values: [Int], owners: [Size], count: Size) -> LooseGroup {
 
   var group = LooseGroup { sums: List.filled(count, 0), sizes: List.filled(count, 0) }
   for at, owner in owners {
-    invariant group.accounts_for(values[..at])
-
     group.sums[owner] += values[at]
     group.sizes[owner] += 1
   }

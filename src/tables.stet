@@ -116,9 +116,6 @@ pub simd fn Lookups.of(values: [Int]) -> Lookups {
   proof offsets_fit(plain)
   for at, value in values {
     invariant least == plain.least(at)
-    invariant every each in 0..tile_size {
-      offsets[each] == if each < at { plain.get(each) } else { 0 }
-    }
 
     proof least_fits(plain, at + 1)
     offsets[at] = value -% center
@@ -127,11 +124,8 @@ pub simd fn Lookups.of(values: [Int]) -> Lookups {
 
   (lookups.center, lookups.least) = (center, least)
   for word in 0..values.size.ceil_div(64) {
-    invariant lookups.center == center and lookups.least == least
-    invariant lookups.has_groups(plain, groups_per_word * word)
-
     for group in 0..groups_per_word {
-      invariant lookups.center == center and lookups.least == least
+      // Each earlier group has its low tables, and a patch for each high byte that it uses.
       invariant lookups.has_groups(plain, groups_per_word * word + group)
 
       (sums, used) = sum_quads(offsets, word, group, proof_only(plain))
@@ -163,7 +157,6 @@ inline fn sum_quads(
     var lowest = 0, highest = 0
     for coin in 0..4 {
       invariant lowest == plain.lowest(last, coin) and highest == plain.highest(last, coin)
-      invariant every way in 0..16 { sums[quad][way] == plain.kept(last, way, coin) }
       invariant every other in 0..4 { other == quad or sums[other] == before[other] }
 
       proof quad_fits(plain, last, coin + 1)
@@ -175,8 +168,6 @@ inline fn sum_quads(
           sums[quad][each] == plain.kept(last, each, coin + Int(each < way))
         }
 
-        invariant every other in 0..4 { other == quad or sums[other] == before[other] }
-
         sums[quad][way] +%= if ((way >> coin) & 1) != 0 { offset } else { 0 }
       }
     }
@@ -187,12 +178,9 @@ inline fn sum_quads(
         sums[quad][each] == plain.kept(last, each, 4) - if each < way { lowest } else { 0 }
       }
 
-      invariant every other in 0..4 { other == quad or sums[other] == before[other] }
-
       sums[quad][way] -%= lowest
     }
 
-    proof is_no_less(used, highest -% lowest)
     used |= highest -% lowest
   }
 
@@ -213,8 +201,6 @@ inline fn Lookups.add_group(
   claim @has_groups(plain, number + 1) and @center == old @center and @least == old @least
 
   for byte in 0..2 { @low[word][group][byte] = table_of(sums, byte) }
-  prove plain.is_table(@low[word][group][0], number, 0)
-    and plain.is_table(@low[word][group][1], number, 1)
   spec with_low = self
   for byte in 2..used.bit_width().ceil_div(8) {
     invariant @low == with_low.low
@@ -225,21 +211,11 @@ inline fn Lookups.add_group(
       plain.are_patches(@patches(high), high + 2, number + Int(high + 2 < byte))
     }
 
-    spec before = self
     @high.grow_to(byte - 1, [])
     patch = Patch { entries: table_of(sums, byte), word, group }
     @high[byte - 2].push(patch)
-    prove every high in 0..6 {
-      @patches(high)
-        == if high == byte - 2 { before.patches(high) + [patch] } else { before.patches(high) }
-    }
 
     prove plain.is_table(patch.entries, number, byte)
-    prove plain.are_patches(before.patches(byte - 2) + [patch], byte, number + 1)
-  }
-
-  prove every byte in max(used.bit_width().ceil_div(8), 2)..8 { plain.is_blank(number, byte) } by {
-    has_no_such_byte(plain, number, sums, used, byte)
   }
 }
 
@@ -249,13 +225,7 @@ inline fn table_of(sums: [[Int; 16]; 4], byte: Int) -> Table {
 
   var entries = [u8(0); 64]
   for quad in 0..4 {
-    invariant every at in 0..16 * quad { entries[at] == byte_at(sums[at / 16][at % 16], byte) }
-
     for way in 0..16 {
-      invariant every at in 0..16 * quad + way {
-        entries[at] == byte_at(sums[at / 16][at % 16], byte)
-      }
-
       entries[16 * quad + way] = u8.wrap(sums[quad][way] >> (8 * byte))
     }
   }

@@ -15,7 +15,6 @@ pub fn Tally.new() -> Tally { Tally { scale: Scale {}, sums: Column(), sizes: Co
 // Zeros, with room to add sums and sizes like those of `like`.
 pub fn Tally.zeros(like: Tally) -> Tally {
   sums = Column.zeros(like.sums)
-  proof sum_bounds(sums.values, value => magnitudes.magnitude_of(value), 0, 0)
   Tally { scale: Scale {}, sums, sizes: Column.zeros(like.sizes) }
 }
 

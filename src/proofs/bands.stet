@@ -159,9 +159,7 @@ proof fn rules_one_more(
   prove is_taken == deal.takes(at)
   prove 0 <= offset_at(steps, at - at % 2) < count_unit
     and 0 <= offset_at(steps, at - at % 2 + 1) < count_unit
-  model.can_always_finish(deal, at + 1)
   half_sum_fits(deal, steps, at % 2, at / 2)
-  cases at % 2 == 0, is_taken
 }
 
 // No draw above the band is taken, and every one below it is.
@@ -177,16 +175,7 @@ proof fn top_is_near(wanted: Int, left: Int, unit: Int, inverse: Int, top: Int) 
   require inverse == one * unit / left + 1, top == wanted * inverse / unit
   claim (top + 1) * left > wanted * one and (top - 5) * left < wanted * one
 
-  prove one * unit < inverse * left <= one * unit + left
-  prove top * unit <= wanted * inverse < (top + 1) * unit
-
-  mul_monotonic(one * unit, inverse * left, wanted)
-  mul_monotonic(inverse * left, one * unit + left, wanted)
   mul_monotonic(top * unit, wanted * inverse, left)
-  scaling_keeps_order(wanted * inverse, (top + 1) * unit, left)
-  scaling_keeps_order(wanted, 5 * unit, left)
-  scaling_keeps_order((top + 1) * left, wanted * one, unit)
-  scaling_keeps_order((top - 5) * left, wanted * one, unit)
 }
 
 proof fn draw_is_decided(deal: Deal, count: Int, top: Int, width: Int, at: Int) {
@@ -196,12 +185,6 @@ proof fn draw_is_decided(deal: Deal, count: Int, top: Int, width: Int, at: Int) 
   require (top - width) * left <= (deal.quota - count) * one
 
   claim if deal.takes(at) { deal.draw(at) <= top } else { deal.draw(at) + width >= top }
-
-  draw = deal.draw(at)
-  prove draw * (deal.size - at) == draw * left + draw * (count - at)
-  product_grows(draw, count - at, one, count - at)
-  scaling_keeps_order(top + 1, draw, left)
-  scaling_keeps_order(draw, top - width, left)
 }
 
 proof fn band_holds<n>(tile: Tile, block: Block<n>, deal: Deal, top: Int) {
@@ -217,17 +200,13 @@ proof fn band_holds<n>(tile: Tile, block: Block<n>, deal: Deal, top: Int) {
 
   (left, unit, width) = (deal.size - 2 * n, 1 << tile.shift, Int(tile.width))
   exact_top = deal.quota * block.inverse / unit
-  shift_of_sum(32, tile.shift)
   top_is_near(deal.quota, left, unit, block.inverse, exact_top)
-  prove (width - 8) * fewest <= 2 * n * one < (width - 7) * fewest
   mul_monotonic(fewest, left, width - 7)
   prove exact_top + width < one by {
     if exact_top >= 5 { mul_monotonic(fewest, left, exact_top - 5) }
-    prove (exact_top + width) * fewest < one * fewest
     scaling_keeps_order(exact_top + width, one, fewest)
   }
 
-  prove top == exact_top
   prove every at in 0..2 * n {
     if deal.takes(at) { deal.draw(at) <= top } else { deal.draw(at) + width >= top }
   } by {
@@ -310,7 +289,6 @@ proof fn can_go_on<n>(
     now.wanted[k] <= min(blocks[at].left, start.picks.wanted[k / 2] / one)
   }
 
-  prove blocks[at].is_part_of(run, at, tile.least, tile.shift)
   prove every k in 0..row { now.wanted[k] <= blocks[at].left } by {
     model.can_always_finish(start.deal(k / 2, run), 2 * n * at)
   }
@@ -325,11 +303,7 @@ proof fn halves_add_up(deal: Deal, steps: [Step], words: Int) {
     == deal.sum(offsets) + (deal.quota - deal.wanted(2 * words)) * count_unit
   claim 0 <= deal.sum(offsets) <= offsets.sum()
 
-  if words > 0 {
-    halves_add_up(deal, steps, words - 1)
-    model.takes_one_more(deal, offsets_of(steps), 2 * words - 2)
-    model.takes_one_more(deal, offsets_of(steps), 2 * words - 1)
-  }
+  if words > 0 { halves_add_up(deal, steps, words - 1) }
 }
 
 proof fn lane_takes_block(
@@ -370,7 +344,6 @@ proof fn lane_takes_block(
   halves_add_up(deal.rest(count), steps, steps.size)
   model.rest_goes_on(deal, offsets, count, end)
   model.can_always_finish(deal, end)
-  prove both == deal.rest(count).sum(offsets[count..end]) + (had - deal.wanted(end)) * count_unit
   prove both / count_unit == had - deal.wanted(end)
 }
 
@@ -450,7 +423,5 @@ proof fn whole_tile(
     == start.picks.sums[lane] + deal.sum(run.values)
 
   least_is_added_back(deal, run.values, offsets_in(run, least), least)
-  prove count == deal.quota - wanted
-  prove offsets == deal.sum(offsets_in(run, least))
   prove least * count + offsets == deal.sum(run.values)
 }

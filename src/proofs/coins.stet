@@ -12,35 +12,8 @@ spec fn count_bits(word: u64, bits: Int) -> Int {
 
 spec fn join(low: u32, high: u32) -> u64 { u64(low) | (u64(high) <<% 32) }
 
-proof fn counts_a_half(half: u32) {
-  claim half.count_ones() == count_bits(u64(half), 32) by { unfold count_bits(u64(half), 32) 33 }
-}
-
-proof fn joined_has_bit(low: u32, high: u32, k: Int) {
-  require 0 <= k < 32
-  claim has_bit(join(low, high), k) == has_bit(u64(low), k) by bits
-  claim has_bit(join(low, high), 32 + k) == has_bit(u64(high), k) by bits
-}
-
-proof fn counts_each_half(low: u32, high: u32, bits: Int) {
-  require 0 <= bits <= 32
-
-  spec word = join(low, high)
-  claim count_bits(word, bits) == count_bits(u64(low), bits)
-  claim count_bits(word, 32 + bits) == count_bits(word, 32) + count_bits(u64(high), bits)
-
-  if bits > 0 {
-    counts_each_half(low, high, bits - 1)
-    joined_has_bit(low, high, bits - 1)
-  }
-}
-
 proof fn counts_both_halves(low: u32, high: u32) {
   claim low.count_ones() + high.count_ones() == count_bits(join(low, high), 64)
-
-  counts_a_half(low)
-  counts_a_half(high)
-  counts_each_half(low, high, 32)
 }
 
 proof fn masks_both_halves(low: u32, high: u32, mask: u64) {
@@ -169,22 +142,6 @@ proof fn finds_one_more(
   claim plain.has_found(after, lookups, groups_per_word * word + group + 1)
 }
 
-proof fn adds_one_byte(
-  lookups: Lookups,
-  coins: Generator,
-  byte: Int,
-  rest: Int,
-  total: Int,
-  high: i32,
-) {
-  require 0 <= byte < min(lookups.high.size, 6), high == tables.patch_sum(lookups.high[byte], coins)
-  require total == Int.wrap(rest + lookups.high_sum(coins, byte))
-  claim total +% (Int(high) <<% (16 + 8 * byte))
-      == Int.wrap(rest + lookups.high_sum(coins, byte + 1)) by {
-    cases byte
-  }
-}
-
 spec fn PlainCoins.has_added(self, before: [Int; row], after: [Int; row], values: [Int]) -> Bool {
   every k in 0..row {
     after[k] == Int.wrap(before[k] + @generator(k).sum_heads(values))
@@ -298,14 +255,6 @@ proof fn gets_to_the_end<n>(
   } by {
     trial_gets_to_the_end(before, after, plan, k, number * row + k, tile)
   }
-}
-
-spec fn Heads.are_right<n>(self, plan: Plan, trial: Int) -> Bool {
-  plan.series.size == n
-    and @count == plan.trials.generator(trial).count_heads(plan.size)
-    and every which, values in plan.series {
-      @sums[which] == plan.trials.generator(trial).sum_heads(values)
-    }
 }
 
 proof fn tosser_has_trial<n>(tosser: Tosser<n>, plan: Plan, trial: Int) {

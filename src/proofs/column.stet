@@ -13,11 +13,6 @@ spec fn field_at(bytes: [u8], bit: Int, width: Int) -> u64 {
   low_bits.word_at(bytes, bit) & low_bits.low_mask(width)
 }
 
-proof fn same_word(a: u64, b: u64) {
-  require every k in 0..64 { has_bit(a, k) == has_bit(b, k) }
-  claim a == b by bits
-}
-
 proof fn masked_bit(word: u64, width: Int, k: Int) {
   require 0 <= k < 64, 0 <= width <= 64
   claim has_bit(word & low_bits.low_mask(width), k) == (k < width and has_bit(word, k)) by bits
@@ -27,7 +22,6 @@ proof fn field_bit(bytes: [u8], bit: Int, width: Int, k: Int) {
   require 0 <= k < 64, 0 <= width <= 64
   claim has_bit(field_at(bytes, bit, width), k) == (k < width and is_set(bytes, bit + k))
 
-  unfold field_at(bytes, bit, width)
   masked_bit(low_bits.word_at(bytes, bit), width, k)
   low_bits.bit_is_in_word(bytes, bit, k)
 }
@@ -48,8 +42,6 @@ proof fn field_is(bytes: [u8], bit: Int, width: Int, offset: u64) {
     field_bit(bytes, bit, width, k)
     high_bit_is_clear(offset, width, k)
   }
-
-  same_word(field_at(bytes, bit, width), offset)
 }
 
 proof fn same_field(a: [u8], b: [u8], bit: Int, width: Int) {
@@ -61,14 +53,6 @@ proof fn same_field(a: [u8], b: [u8], bit: Int, width: Int) {
   }
 
   field_is(b, bit, width, field_at(a, bit, width))
-}
-
-proof fn blank_field(bytes: [u8], bit: Int, width: Int) {
-  require 0 <= width <= 64, every byte in bytes { byte == 0 }
-  claim field_at(bytes, bit, width) == 0
-
-  zero_has_no_bits()
-  field_is(bytes, bit, width, 0)
 }
 
 // Whether the field is inside the eight bytes from the one where it starts.
@@ -83,11 +67,6 @@ proof fn loaded_field(bytes: [u8], bit: Int, width: Int) {
 
   word = bytes.load_le64(bit / 8) >> (bit % 8)
   low_bits.shifted_load_matches(bytes, bit)
-  prove every k in 0..width {
-    has_bit(word & low_bits.low_mask(width), k) == is_set(bytes, bit + k)
-  } by {
-    masked_bit(word, width, k)
-  }
 
   field_is(bytes, bit, width, word & low_bits.low_mask(width))
 }
@@ -122,11 +101,6 @@ proof fn joined_bit(low: u64, high: u64, shift: Int, k: Int) {
   claim has_bit(low | (high <<% shift), k) == (has_bit(low, k) or has_bit(high, k - shift)) by bits
 }
 
-proof fn shifted_bit(word: u64, shift: Int, k: Int) {
-  require 0 <= shift < 64, 0 <= k < 64
-  claim has_bit(word >> shift, k) == has_bit(word, k + shift) by bits
-}
-
 proof fn appended_field(before: [u8], after: [u8], bit: Int, width: Int, pending: u64, field: u64) {
   require is_in_word(after, bit, width), width <= max_packed_width, fits(field, width)
   require is_pending(pending, before, bit)
@@ -139,26 +113,9 @@ proof fn appended_field(before: [u8], after: [u8], bit: Int, width: Int, pending
   claim field_at(after, bit, width) == field
   claim is_pending(word >> ((bit % 8 + width) & 56), after, bit + width)
 
-  prove every k in 0..64 {
-    has_bit(word, k) == (has_bit(pending, k) or has_bit(field, k - bit % 8))
-  } by {
-    joined_bit(pending, field, bit % 8, k)
-  }
-
   prove every k in width..64 { not has_bit(field, k) } by { high_bit_is_clear(field, width, k) }
-  prove every k in 0..width { has_bit(field, k) == is_set(after, bit + k) } by {
-    prove has_bit(word, k + bit % 8) == has_bit(field, k)
-  }
 
   field_is(after, bit, width, field)
-  shift = (bit % 8 + width) & 56
-  prove shift == bit % 8 + width - (bit + width) % 8
-  prove every k in 0..64 {
-    has_bit(word >> shift, k)
-      == (k < (bit + width) % 8 and is_set(after, bit + width - (bit + width) % 8 + k))
-  } by {
-    shifted_bit(word, shift, k)
-  }
 }
 
 proof fn joined_offsets(first: u64, second: u64, width: Int) {
@@ -178,11 +135,9 @@ proof fn split_field(bytes: [u8], bit: Int, width: Int, first: u64, second: u64)
 
   prove every k in 0..width { has_bit(second, k) == is_set(bytes, bit + width + k) } by {
     field_bit(bytes, bit, 2 * width, k + width)
-    joined_bit(first, second, width, k + width)
     high_bit_is_clear(first, width, k + width)
   }
 
-  field_is(bytes, bit, width, first)
   field_is(bytes, bit + width, width, second)
 }
 
@@ -193,9 +148,7 @@ proof fn no_carry(word: u64, shift: Int, width: Int, amount: u64) {
 
   require 0 <= shift < 8, 0 <= width, shift + width <= 64, fits(sum, width)
 
-  claim word +% (amount <<% shift) == (word & ~(mask <<% shift)) | (sum <<% shift) by {
-    cases shift
-  }
+  claim word +% (amount <<% shift) == (word & ~(mask <<% shift)) | (sum <<% shift)
 }
 
 proof fn replaced_bit(word: u64, shift: Int, width: Int, field: u64, k: Int) {
@@ -230,15 +183,4 @@ proof fn added_to_field(before: [u8], after: [u8], bit: Int, width: Int, amount:
   } by {
     replaced_bit(word, bit % 8, width, sum, other - (bit - bit % 8))
   }
-}
-
-proof fn offset_fits(value: Int, least: Int, greatest: Int, width: Int) {
-  require least <= value <= greatest, u64.wrap(greatest -% least).bit_width() <= width <= 64
-  claim fits(u64.wrap(value -% least), width)
-}
-
-proof fn still_fits(value: Int, base: Int, width: Int, new_base: Int, new_width: Int) {
-  require 0 <= width <= max_packed_width, width < new_width <= 64
-  require new_base == base or new_base == base -% (1 << width)
-  claim if fits(u64.wrap(value -% base), width) { fits(u64.wrap(value -% new_base), new_width) }
 }

@@ -167,7 +167,6 @@ proof fn can_start(plan: Plan, arrived: Picker, started: Picker, trial: Int, spa
         == generator.sum_deals(plan.pools, span.pool) + deal.sum(values[..span.start])
   } by {
     generator = plan.trials.generator(trial + lane)
-    prove plan.has_lane_at(arrived, lane, trial + lane, span.first())
     model.words_add_up(generator, model.count_words(plan.pools[..span.pool]), span.start / 2)
     model.can_always_finish(generator.deal(plan.pools, span.pool), span.start)
   }

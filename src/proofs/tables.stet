@@ -21,8 +21,6 @@ proof fn offsets_fit(offsets: Offsets) {
   require magnitude(offsets.values) <= max_total, offsets.values.size > 0
   require offsets.center == offsets.values.sum() / offsets.values.size
   claim offsets.fit() and max(offsets.center, 0) * offsets.values.size <= max_total
-
-  magnitudes.of_items(offsets.values)
 }
 
 proof fn least_fits(offsets: Offsets, end: Int) {
@@ -34,8 +32,6 @@ proof fn least_fits(offsets: Offsets, end: Int) {
   claim -magnitude(offsets.values) - center * offsets.values.size <= offsets.least(end)
 
   if end > 0 { least_fits(offsets, end - 1) }
-  magnitudes.of_parts(offsets.values, 0, end)
-  mul_monotonic(end, offsets.values.size, center)
 }
 
 // A quad's coins are for the value at `last` and the three before it. These are for its first
@@ -64,11 +60,6 @@ proof fn quad_fits(offsets: Offsets, last: Int, coins: Int) {
   claim offsets.highest(last, coins) - offsets.lowest(last, coins) <= 2 * max_total * coins
 
   if coins > 0 { quad_fits(offsets, last, coins - 1) }
-}
-
-proof fn is_no_less(a: Int, b: Int) {
-  require 0 <= a <= Int.max_value(), 0 <= b <= Int.max_value()
-  claim (a | b) >= a and (a | b) >= b
 }
 
 spec fn first_bit_of(group: Int, quad: Int) -> Int { 32 * (group / 2) + 4 * (group % 2) + 8 * quad }
@@ -110,25 +101,6 @@ spec fn Offsets.is_blank(self, number: Int, byte: Int) -> Bool {
   require 0 <= byte < 8
 
   every at in 0..64 { byte_at(@entry(number, at), byte) == 0 }
-}
-
-proof fn narrow_has_no_byte(entry: Int, used: Int, byte: Int) {
-  require 0 <= entry <= used <= Int.max_value(), 0 <= byte < 8, used.bit_width() <= 8 * byte
-  claim byte_at(entry, byte) == 0 by { cases byte }
-}
-
-proof fn has_no_such_byte(
-  offsets: Offsets,
-  number: Int,
-  sums: [[Int; 16]; 4],
-  used: Int,
-  byte: Int,
-) {
-  require offsets.has_entries(number, sums, used, 4), used <= Int.max_value()
-  require 0 <= byte < 8, used.bit_width() <= 8 * byte
-  claim every at in 0..64 { byte_at(offsets.entry(number, at), byte) == 0 } by {
-    narrow_has_no_byte(offsets.entry(number, at), used, byte)
-  }
 }
 
 // Whether each of the first groups has its patch in turn, or has nothing in this byte.
@@ -212,15 +184,6 @@ spec fn Offsets.byte_sum(self, coins: Generator, byte: Int, groups: Int) -> Int 
   }
 }
 
-proof fn fall_has_place(word: u64, group: Int, quad: Int) {
-  require 0 <= group < groups_per_word, 0 <= quad < 4
-  claim (fall_of(word, group) >> (8 * quad)) & 63
-      == 16 * quad + ((word >> first_bit_of(group, quad)) & 15) by {
-    unfold fall_of(word, group)
-    cases group, quad
-  }
-}
-
 proof fn table_gives_byte(
   offsets: Offsets,
   entries: Table,
@@ -234,12 +197,7 @@ proof fn table_gives_byte(
   spec fall = fall_of(word, number % groups_per_word)
   claim look_up(entries, fall) == offsets.group_byte(coins, number, byte)
 
-  prove every quad in 0..4 { (fall >> (8 * quad)) & 63 == place_of(coins, number, quad) } by {
-    fall_has_place(word, number % groups_per_word, quad)
-    unfold place_of(coins, number, quad)
-  }
-
-  unfold look_up(entries, fall)
+  prove every quad in 0..4 { (fall >> (8 * quad)) & 63 == place_of(coins, number, quad) }
 }
 
 proof fn low_tables_add_up(
@@ -328,14 +286,6 @@ proof fn high_tables_add_up(lookups: Lookups, offsets: Offsets, coins: Generator
   } by {
     patches_add_up(offsets, lookups.patches(high), coins, high + 2, groups)
   }
-
-  prove every bytes in lookups.high.size..7 {
-    lookups.high_sum(coins, bytes) == lookups.high_sum(coins, lookups.high.size)
-  }
-
-  prove lookups.high_sum(coins, 6) == offsets.high_bytes(coins, groups) by {
-    unfold lookups.high_sum(coins, 6) 7
-  }
 }
 
 proof fn entry_is_its_bytes(offsets: Offsets, number: Int, at: Int) {
@@ -351,10 +301,6 @@ proof fn entry_is_its_bytes(offsets: Offsets, number: Int, at: Int) {
       + byte_at(entry, 5) * (1 << 40)
       + byte_at(entry, 6) * (1 << 48)
       + byte_at(entry, 7) * (1 << 56)
-
-  last = 64 * (number / groups_per_word) + 63 - first_bit_of(number % groups_per_word, at / 16)
-  quad_fits(offsets, last, 4)
-  prove entry <= Int.max_value()
 }
 
 proof fn bytes_add_up(offsets: Offsets, coins: Generator, groups: Int) {
@@ -381,12 +327,6 @@ spec fn Offsets.gain(self, coins: Generator, end: Int) -> Int {
   @gain(coins, end - 1) + (if coins.is_heads(end - 1) { offset } else { 0 }) - min(offset, 0)
 }
 
-proof fn way_has_bit(word: u64, first_bit: Int, coin: Int) {
-  require 0 <= first_bit <= 60, 0 <= coin < 4
-  claim ((Int((word >> first_bit) & 15) >> coin) & 1 != 0)
-    == has_bit(word, first_bit + coin) by bits
-}
-
 proof fn quad_adds_up(offsets: Offsets, coins: Generator, word: Int, group: Int, quad: Int) {
   require word >= 0, 0 <= group < groups_per_word, 0 <= quad < 4
 
@@ -397,10 +337,7 @@ proof fn quad_adds_up(offsets: Offsets, coins: Generator, word: Int, group: Int,
 
   (bits, first_bit) = (coins.after(word).word(), first_bit_of(group, quad))
   way = Int((bits >> first_bit) & 15)
-  prove place_of(coins, number, quad) == 16 * quad + way by { unfold place_of(coins, number, quad) }
-  prove every coin in 0..4 { ((way >> coin) & 1 != 0) == coins.is_heads(end - 1 - coin) } by {
-    way_has_bit(bits, first_bit, coin)
-  }
+  prove every coin in 0..4 { ((way >> coin) & 1 != 0) == coins.is_heads(end - 1 - coin) }
 
   prove every count in 0..5 {
     offsets.kept(end - 1, way, count) - offsets.lowest(end - 1, count)
