@@ -1,6 +1,6 @@
 // The plain version of a trial, which takes one value at a time. It's never built: the claims on
 // the vector code say that it gives these answers. Its sums are exact, and it calls none of the
-// program's code.
+// program's code. The spec's rules on relabeling are proved of it, at the end of this file.
 part proofs/model
 
 import ./magnitudes { magnitude, magnitude_of }
@@ -57,11 +57,6 @@ pub spec fn Generator.after(self, words: Int) -> Generator {
   if words <= 0 { self } else { @after(words - 1).next() }
 }
 
-pub proof fn words_add_up(generator: Generator, first: Int, more: Int) {
-  require first >= 0, more >= 0
-  claim generator.after(first).after(more) == generator.after(first + more)
-}
-
 // Picks `quota` of a pool's `size` values, by selection sampling.
 pub spec data Deal { generator: Generator, size: Int, quota: Int }
 
@@ -96,44 +91,6 @@ pub spec fn Deal.sum(self, values: [Int]) -> Int {
   last = values.size - 1
   if last < 0 { return 0 }
   @sum(values[..last]) + if @takes(last) { values[last] } else { 0 }
-}
-
-// It never takes too many, or leaves too few to choose from.
-pub proof fn can_always_finish(deal: Deal, at: Int) {
-  require 0 <= deal.quota <= deal.size, 0 <= at <= deal.size
-  claim 0 <= deal.wanted(at) <= deal.size - at
-
-  if at > 0 { can_always_finish(deal, at - 1) }
-}
-
-// Whatever its random numbers are, a deal takes exactly its quota.
-pub proof fn takes_its_quota(deal: Deal) {
-  require 0 <= deal.quota <= deal.size
-  claim range_list(0, deal.size).count(at => deal.takes(at)) == deal.quota
-
-  prove every end in 0..deal.size + 1 {
-    range_list(0, end).count(at => deal.takes(at)) == deal.quota - deal.wanted(end)
-  }
-
-  can_always_finish(deal, deal.size)
-}
-
-// What's left of a deal, after an even number of values.
-pub spec fn Deal.rest(self, start: Int) -> Deal {
-  Deal { generator: @generator.after(start / 2), size: @size - start, quota: @wanted(start) }
-}
-
-pub proof fn rest_goes_on(deal: Deal, values: [Int], start: Int, end: Int) {
-  require 0 <= start <= end <= values.size, start % 2 == 0
-  decreases end
-  claim deal.rest(start).wanted(end - start) == deal.wanted(end)
-  claim deal.sum(values[..end])
-    == deal.sum(values[..start]) + deal.rest(start).sum(values[start..end])
-
-  if end > start {
-    rest_goes_on(deal, values, start, end - 1)
-    words_add_up(deal.generator, start / 2, (end - 1 - start) / 2)
-  }
 }
 
 // Some values that may trade places, and how many of them are labeled "after".
@@ -205,6 +162,89 @@ pub spec fn Groups.pool(self, size: Int) -> Pool {
 // A cluster only trades places with one of the same size.
 pub spec fn Groups.pools(self) -> [Pool] { @sizes().map(size => @pool(size)) }
 
+// A random word has the coins for 64 values, with the first in its top bit.
+pub spec fn Generator.is_heads(self, at: Int) -> Bool {
+  has_bit(@after(at / 64).word(), 63 - at % 64)
+}
+
+pub spec fn Generator.count_heads(self, coins: Int) -> Int {
+  claim 0 <= result <= max(coins, 0)
+
+  if coins <= 0 { 0 } else { @count_heads(coins - 1) + Int(@is_heads(coins - 1)) }
+}
+
+// The sum of the values whose coins are heads.
+pub spec fn Generator.sum_heads(self, values: [Int]) -> Int {
+  claim -magnitude(values) <= result <= magnitude(values)
+
+  last = values.size - 1
+  if last < 0 { return 0 }
+  @sum_heads(values[..last]) + if @is_heads(last) { values[last] } else { 0 }
+}
+
+pub spec fn differences(values: [Int], less: [Int]) -> [Int] {
+  claim result.size == min(values.size, less.size)
+  claim every at, difference in result { difference == values[at] - less[at] }
+
+  range_list(0, min(values.size, less.size)).map(at => values[at] - less[at])
+}
+
+// The sum of the after group, once each pair whose coin is heads has swapped its two sides.
+pub spec fn Generator.sum_swaps(self, before: [Int], after: [Int]) -> Int {
+  require before.size == after.size
+
+  last = after.size - 1
+  if last < 0 { return 0 }
+  @sum_swaps(before[..last], after[..last])
+    + if @is_heads(last) { before[last] } else { after[last] }
+}
+
+// The sum of the values that a trial labels "after".
+pub spec fn Groups.relabel(self, generator: Generator) -> Int {
+  opaque
+
+  if @is_paired {
+    generator.sum_swaps(@before.sums, @after.sums)
+  } else {
+    generator.sum_deals(@pools(), @pools().size)
+  }
+}
+
+// The distance between the two means, times both sizes, if the after group has this sum. No
+// relabeling changes the sizes.
+pub spec fn Groups.distance(self, after_sum: Int) -> Int {
+  before_sum = @before.sums.sum() + @after.sums.sum() - after_sum
+  magnitude_of(after_sum * @before.sizes.sum() - before_sum * @after.sizes.sum())
+}
+
+// A tie with what was measured is extreme.
+pub spec fn Groups.is_extreme(self, seed: u64, trial: Int) -> Bool {
+  @distance(@relabel(Generator.for_trial(seed, 1, trial))) >= @distance(@after.sums.sum())
+}
+
+// Of the trials before `end`.
+pub spec fn Groups.count_extreme(self, seed: u64, end: Int) -> Int {
+  claim 0 <= result <= max(end, 0)
+
+  if end <= 0 {
+    0
+  } else {
+    @count_extreme(seed, end - 1) + Int(@is_extreme(seed, end - 1))
+  }
+}
+
+// Whatever its random numbers are, a deal takes exactly its quota.
+pub proof fn takes_its_quota(deal: Deal) {
+  require 0 <= deal.quota <= deal.size
+  claim range_list(0, deal.size).count(at => deal.takes(at)) == deal.quota
+
+  prove every end in 0..deal.size + 1 {
+    range_list(0, end).count(at => deal.takes(at)) == deal.quota - deal.wanted(end)
+  }
+
+  can_always_finish(deal, deal.size)
+}
+
 // Every cluster is in exactly one pool, and that's the one for its size.
 pub proof fn each_cluster_has_one_pool(groups: Groups) {
   claim every size in groups.before.sizes + groups.after.sizes {
@@ -243,104 +283,4 @@ pub proof fn dealing_keeps_both_sizes(generator: Generator, groups: Groups) {
   each_once(groups.before.sizes + groups.after.sizes)
   shares_add_up(groups.after, sizes, groups.after.sums.size)
   quotas_add_up(generator, groups, sizes.size)
-}
-
-// A random word has the coins for 64 values, with the first in its top bit.
-pub spec fn Generator.is_heads(self, at: Int) -> Bool {
-  has_bit(@after(at / 64).word(), 63 - at % 64)
-}
-
-pub spec fn Generator.count_heads(self, coins: Int) -> Int {
-  claim 0 <= result <= max(coins, 0)
-
-  if coins <= 0 { 0 } else { @count_heads(coins - 1) + Int(@is_heads(coins - 1)) }
-}
-
-// The sum of the values whose coins are heads.
-pub spec fn Generator.sum_heads(self, values: [Int]) -> Int {
-  claim -magnitude(values) <= result <= magnitude(values)
-
-  last = values.size - 1
-  if last < 0 { return 0 }
-  @sum_heads(values[..last]) + if @is_heads(last) { values[last] } else { 0 }
-}
-
-pub proof fn coins_go_on(generator: Generator, values: [Int], start: Int, end: Int) {
-  require 0 <= start <= end <= values.size, start % 64 == 0
-  decreases end
-
-  spec rest = generator.after(start / 64)
-  claim generator.count_heads(end) == generator.count_heads(start) + rest.count_heads(end - start)
-  claim generator.sum_heads(values[..end])
-    == generator.sum_heads(values[..start]) + rest.sum_heads(values[start..end])
-
-  if end > start {
-    coins_go_on(generator, values, start, end - 1)
-    words_add_up(generator, start / 64, (end - 1 - start) / 64)
-  }
-}
-
-pub spec fn differences(values: [Int], less: [Int]) -> [Int] {
-  claim result.size == min(values.size, less.size)
-  claim every at, difference in result { difference == values[at] - less[at] }
-
-  range_list(0, min(values.size, less.size)).map(at => values[at] - less[at])
-}
-
-// The sum of the after group, once each pair whose coin is heads has swapped its two sides.
-pub spec fn Generator.sum_swaps(self, before: [Int], after: [Int]) -> Int {
-  require before.size == after.size
-
-  last = after.size - 1
-  if last < 0 { return 0 }
-  @sum_swaps(before[..last], after[..last])
-    + if @is_heads(last) { before[last] } else { after[last] }
-}
-
-// A swap adds the difference between the pair's sides.
-pub proof fn swaps_add_differences(generator: Generator, before: [Int], after: [Int]) {
-  require before.size == after.size
-  claim generator.sum_swaps(before, after)
-    == after.sum() + generator.sum_heads(differences(before, after))
-  claim magnitude(differences(before, after)) <= magnitude(before) + magnitude(after)
-
-  last = after.size - 1
-  if last >= 0 {
-    swaps_add_differences(generator, before[..last], after[..last])
-    prove differences(before, after)[..last] == differences(before[..last], after[..last])
-  }
-}
-
-// The sum of the values that a trial labels "after".
-pub spec fn Groups.relabel(self, generator: Generator) -> Int {
-  opaque
-
-  if @is_paired {
-    generator.sum_swaps(@before.sums, @after.sums)
-  } else {
-    generator.sum_deals(@pools(), @pools().size)
-  }
-}
-
-// The distance between the two means, times both sizes, if the after group has this sum. No
-// relabeling changes the sizes.
-pub spec fn Groups.distance(self, after_sum: Int) -> Int {
-  before_sum = @before.sums.sum() + @after.sums.sum() - after_sum
-  magnitude_of(after_sum * @before.sizes.sum() - before_sum * @after.sizes.sum())
-}
-
-// A tie with what was measured is extreme.
-pub spec fn Groups.is_extreme(self, seed: u64, trial: Int) -> Bool {
-  @distance(@relabel(Generator.for_trial(seed, 1, trial))) >= @distance(@after.sums.sum())
-}
-
-// Of the trials before `end`.
-pub spec fn Groups.count_extreme(self, seed: u64, end: Int) -> Int {
-  claim 0 <= result <= max(end, 0)
-
-  if end <= 0 {
-    0
-  } else {
-    @count_extreme(seed, end - 1) + Int(@is_extreme(seed, end - 1))
-  }
 }

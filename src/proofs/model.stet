@@ -1,5 +1,65 @@
-// Lemmas about sorting clusters into pools.
+// Lemmas about taking a trial a part at a time, and about sorting clusters into pools.
 part of model
+
+pub proof fn words_add_up(generator: Generator, first: Int, more: Int) {
+  require first >= 0, more >= 0
+  claim generator.after(first).after(more) == generator.after(first + more)
+}
+
+// It never takes too many, or leaves too few to choose from.
+pub proof fn can_always_finish(deal: Deal, at: Int) {
+  require 0 <= deal.quota <= deal.size, 0 <= at <= deal.size
+  claim 0 <= deal.wanted(at) <= deal.size - at
+
+  if at > 0 { can_always_finish(deal, at - 1) }
+}
+
+// What's left of a deal, after an even number of values.
+pub spec fn Deal.rest(self, start: Int) -> Deal {
+  Deal { generator: @generator.after(start / 2), size: @size - start, quota: @wanted(start) }
+}
+
+pub proof fn rest_goes_on(deal: Deal, values: [Int], start: Int, end: Int) {
+  require 0 <= start <= end <= values.size, start % 2 == 0
+  decreases end
+  claim deal.rest(start).wanted(end - start) == deal.wanted(end)
+  claim deal.sum(values[..end])
+    == deal.sum(values[..start]) + deal.rest(start).sum(values[start..end])
+
+  if end > start {
+    rest_goes_on(deal, values, start, end - 1)
+    words_add_up(deal.generator, start / 2, (end - 1 - start) / 2)
+  }
+}
+
+pub proof fn coins_go_on(generator: Generator, values: [Int], start: Int, end: Int) {
+  require 0 <= start <= end <= values.size, start % 64 == 0
+  decreases end
+
+  spec rest = generator.after(start / 64)
+  claim generator.count_heads(end) == generator.count_heads(start) + rest.count_heads(end - start)
+  claim generator.sum_heads(values[..end])
+    == generator.sum_heads(values[..start]) + rest.sum_heads(values[start..end])
+
+  if end > start {
+    coins_go_on(generator, values, start, end - 1)
+    words_add_up(generator, start / 64, (end - 1 - start) / 64)
+  }
+}
+
+// A swap adds the difference between the pair's sides.
+pub proof fn swaps_add_differences(generator: Generator, before: [Int], after: [Int]) {
+  require before.size == after.size
+  claim generator.sum_swaps(before, after)
+    == after.sum() + generator.sum_heads(differences(before, after))
+  claim magnitude(differences(before, after)) <= magnitude(before) + magnitude(after)
+
+  last = after.size - 1
+  if last >= 0 {
+    swaps_add_differences(generator, before[..last], after[..last])
+    prove differences(before, after)[..last] == differences(before[..last], after[..last])
+  }
+}
 
 proof fn each_once(sizes: [Int]) {
   claim every size: Int { distinct(sizes).count_of(size) == Int(sizes.has(size)) }
