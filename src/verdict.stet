@@ -72,7 +72,7 @@ pub fn Rounds.next_end(self) -> Int {
 
 // `extreme` is the count for the next round.
 pub fn Rounds.add(edit self, extreme: Int) {
-  require not @are_over()
+  proved require not @are_over()
   claim @tally.extreme == old @tally.extreme + extreme and @looks == old @looks + [@tally]
   claim identical(@alpha, old @alpha) and @budget == old @budget
 
@@ -81,7 +81,7 @@ pub fn Rounds.add(edit self, extreme: Int) {
 }
 
 pub fn Rounds.outcome(self) -> Outcome {
-  require @are_over()
+  proved require @are_over()
   claim result.tally == @tally and 1 <= @tally.trials <= @budget
   claim (result.verdict is :undecided)
     == not meets_stopping_test(@tally.trials, @tally.extreme, @alpha)
