@@ -103,7 +103,7 @@ pub fn toss<n>(trials: Trials, size: Size, series: [Series; n]) -> List<Heads<n>
 // A row of trials in progress.
 data Tosser<n> { early: Streams, late: Streams, counts: [Int; row], sums: [[Int; row]; n] }
 
-fn Tosser.heads<n>(self, k: Int) -> Heads<n> {
+inline fn Tosser.heads<n>(self, k: Int) -> Heads<n> {
   require 0 <= k < row
   claim result.count == @counts[k] and every which in 0..n { result.sums[which] == @sums[which][k] }
 
