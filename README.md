@@ -74,30 +74,48 @@ the change did nothing at all. So if the groups differ a lot in both size and sp
 interval for the difference, and not by the verdict.
 
 ## What's proved, and what's tested
+src/model.stet is a plain version of the relabelings, which takes one value at a time and has exact
+sums. The proofs compare the program with it. They're about runs that finish, and don't rule out a
+panic.
+
 Proved, for every input:
-- In one draw of the rule that deals out values or clusters, each lane takes or leaves that one
-  whole. If it could still end with exactly its quota before the draw, it can after, whatever its
-  random number. That a whole relabeling ends with its quota is only tested, and so is the shortcut
-  that large groups take in place of most draws (src/bands.stet).
-- The verdict is undecided exactly when the stopping test isn't met, and then the whole budget was
-  spent. The count of relabelings is never above the budget. Any other verdict is on the side of
-  alpha that the count is. The stopping test's formula is only tested.
-- Given its sum, a relabeling counts as extreme exactly when its means are at least as far apart as
-  the measured ones, including ties.
-- Where files are read a line at a time, scaling the values to whole numbers drops none, and leaves
-  a total that fits in 64 bits. For the quick reader, which takes most files, that's only tested.
+- **The count.** Given the two groups' sums and sizes, the count of extreme trials is the plain
+  version's, for any seed. That covers values, pairs and clusters, the draws, the bands that large
+  groups use, the coins and their tables, and how trials are shared among lanes and cores. A tie
+  counts as extreme. Printing the count is only tested.
+- **Relabeling.** Each lane ends every pool with exactly its quota, which is the after group's share
+  of it, and every cluster is in just one pool, the one for its size. So each group keeps its number
+  of clusters and of values. A trial takes a cluster's whole sum or none of it, and one whole side
+  of each pair. Finding which lines make up a cluster or a pair is only tested.
+- **The verdict.** Each trial is counted once, and the budget is never overspent. It stops at the
+  first look that meets the stopping test. The verdict is undecided exactly when that test isn't
+  met, and then the whole budget was spent. Any other verdict is on the side of alpha that the count
+  is. The claims spell out the test's formula, but its risk of 1 in 1,000 is only tested.
+- **Totals.** Whichever reader takes the files, the scaled values' magnitudes add up to at most
+  10^18, and that's what makes each trial's unchecked sum exact.
+- **Scaling.** It drops no number. The quick reader's scaling changes none, in a piece or when it
+  joins pieces or files, and adding numbers to their ids' sums loses nothing from the total. The
+  other reader's scaling, and averaging, change none without marking the result as rounded. These
+  claims are on each step. That the readers pass every line's number through those steps is only
+  tested, and so is the note that says values were rounded.
+- **Columns.** A packed column gives back what was put in it, added to it or multiplied, and its
+  total is the sum of its values.
+- **Reweighting.** Each toss of the coins keeps the plain version's count and sums. Turning those
+  into intervals is only tested.
 
 Only tested:
-- For a given seed, the count of extreme trials equals a plain version's, for values, pairs and
-  clusters. One plain version is in src/plain.tests. Another, in test/plain_counts.py, checks the
-  built program on one core and on several, with the vector instructions of the machine it runs on.
-  On large files, it checks the exact sum of one trial.
-- The shortcut for large groups makes the same picks as the rule.
-- Real relabelings keep both groups' sizes, split no cluster, and swap only within pairs.
+- That the compiled vector code does what its source says. test/plain_counts.py runs three builds:
+  one with this machine's widest vectors, one without AVX-512 and one with no vectors. Their reports
+  have to be the same, on one core and on several, and their counts have to be those of a plain
+  version in Python. On large files, it checks the exact sum of one trial. Nothing is run on another
+  kind of processor, such as ARM. src/plain.tests has a third plain version, for the tests in src/.
+- The stopping test agrees with binomial chances that are worked out another way, and for six values
+  of alpha, its risk over the default budget is under 1 in 1,000.
 - Subsets are equally likely. The intervals match a plain version's, and on normal data they hold
   the true value about 95% of the time.
-- Reading, rounding and averaging the values, and the report's wording. The quick reader is compared
-  with the line-at-a-time one, on generated files and damaged ones.
+- Reading numbers and ids from lines, which way a value is rounded, and the report's wording. The
+  quick reader is compared with the line-at-a-time one, on generated files and damaged ones.
 
-Checked at run time: indexes, and arithmetic other than that of the vector loops, the hashes and the
-bit-packing.
+Checked at run time: that every cluster has a value, that a pair's two sides have the same size,
+that the quick reader matches each pair once, and that a pool has under 2^32 members. So are
+indexes, and arithmetic that isn't written to wrap.

@@ -22,8 +22,8 @@ pub spec fn trials_at(look: Int, budget: Int) -> Int {
   min(if look <= 0 { 2000 } else { 2 * trials_at(look - 1, budget) }, budget)
 }
 
-// The stopping test, as NOTES.md gives it: (trials + 1) × P(this many extreme | p = alpha) is at
-// most 1 in 1,000.
+// The stopping test: (trials + 1) × P(this many extreme | p = alpha) is at most 1 in 1,000. Keep
+// this apart from Tally.is_settled, so that a slip in one isn't in both.
 pub spec fn meets_stopping_test(trials: Int, extreme: Int, alpha: F64) -> Bool {
   opaque
 
