@@ -172,6 +172,19 @@ test "an average that has to be rounded is reported" with scenarios {
     .contains("Note: Values were rounded to the nearest 1e-17.\n")
 }
 
+// Each cluster has three whole numbers, with one of these sums.
+fn triples(prefix: Str, sums: [Int]) -> Text {
+  List
+    .filled_by(sums.size, at => "{prefix}{at} {sums[at] - 2}\n" + "{prefix}{at} 1\n".repeat(2))
+    .join("")
+}
+
+test "averaging clusters of one size changes neither the count nor the verdict" with scenarios {
+  (before, after) = (triples("b", [6, 3, 3, 4, 3]), triples("a", [5, 5, 5, 5, 7]))
+  stdout = resample(before, after, "--clusters --budget 2000 {each("", "--average")}").stdout
+  expect stdout.contains("extreme in 188 of 2,000") and stdout.contains("Verdict: within chance.")
+}
+
 test "--average needs ids" with scenarios {
   result = resample("1", "2", "--average")
   expect result.exit_code == 2 and result.stderr.contains("--average needs --pairs or --clusters")
