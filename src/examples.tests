@@ -28,17 +28,19 @@ fn lines_with_ids(prefix: Str, clusters: [Cluster]) -> List<Text> {
   lines
 }
 
-pub fn clustered_study(groups: Groups) -> Study {
+pub fn clustered_study(groups: Groups, is_averaged: Bool = false) -> Study {
   Study(
     sample_of(:clusters, lines_with_ids("b", groups.before)),
     sample_of(:clusters, lines_with_ids("a", groups.after)),
+    is_averaged,
   )
 }
 
 // The after file lists the pairs in the opposite order.
-pub fn paired_study(groups: Groups) -> Study {
+pub fn paired_study(groups: Groups, is_averaged: Bool = false) -> Study {
   Study(
     sample_of(:pairs, lines_with_ids("p", groups.before)),
     sample_of(:pairs, lines_with_ids("p", groups.after).reversed()),
+    is_averaged,
   )
 }

@@ -59,6 +59,49 @@ test "so it is for pairs" (pairs: Pairs, seed: u64, trials: u8) {
     == plain.count_extreme(groups, seed, 0, trials)
 }
 
+// Multiplying every value by one number changes no trial's answer. With this one, the values have
+// too many digits to be kept.
+const long_factor = 1_234_567_890_123_456_789
+
+fn times(clusters: [List<Value>], factor: Int) -> List<plain.Cluster> {
+  clusters.map(values => values.map(value => value * factor))
+}
+
+// Six times the mean of one, two or three values is a whole number.
+fn whole_means(clusters: [List<Value>]) -> List<plain.Cluster> {
+  clusters.map(values => List.filled(1, 6 * widen(values).sum() / values.size))
+}
+
+// Whatever the program has to round, its count is compared with one that rounds nothing.
+fn expect_exact_count(before: [List<Value>], after: [List<Value>], is_paired: Bool, seed: u64) {
+  for (factor, is_averaged) in [(1, true), (long_factor, false), (long_factor, true)] {
+    written = plain.Groups { before: times(before, factor), after: times(after, factor) }
+    study = if is_paired {
+      paired_study(written, is_averaged)
+    } else {
+      clustered_study(written, is_averaged)
+    }
+
+    exact = if is_averaged {
+      plain.Groups { before: whole_means(before), after: whole_means(after), is_paired }
+    } else {
+      plain.Groups { before: times(before, 1), after: times(after, 1), is_paired }
+    }
+
+    expect Relabeler(study).count_extreme(seed, 0, 40) == plain.count_extreme(exact, seed, 0, 40)
+  }
+}
+
+test "rounding loses no tie among clusters" (before: Clusters, after: Clusters, seed: u64) {
+  expect_exact_count(before, after, is_paired: false, seed: seed)
+}
+
+test "rounding loses no tie among pairs" (pairs: Pairs, seed: u64) {
+  before = pairs.map(pair => pair.map(values => values.0))
+  after = pairs.map(pair => pair.map(values => values.1))
+  expect_exact_count(before, after, is_paired: true, seed: seed)
+}
+
 // Each value is a different bit, so a lane's sum shows exactly which values it labeled "after".
 fn clusters_of_bits(first_bit: Int, shapes: Clusters) -> List<plain.Cluster> {
   var clusters = List<plain.Cluster>()
