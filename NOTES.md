@@ -6,6 +6,18 @@
 - **What settles a verdict?** The spec gives no level and no risk. The verdict is whether the
   two-sided p-value is below `--alpha` (0.05). It's settled once the chance that endless trials would
   give the other verdict is at most 1 in 1,000.
+- **What is a tie, once values have been rounded?** A relabeling counts as extreme if rounding could
+  have hidden a tie, which is when its means are at most four units of the last place closer than
+  the measured ones. So the count can be above that of exact fractions, but not below. That only
+  shows if the groups differ in just their last place or two. The alternative is sums of any
+  length, which don't fit in lanes.
+- **What is the verdict if hardly any clusters can trade places?** Ten clusters of 50 to 150 values
+  near 100, against ten near 200, are called "within chance", with notes that say why and suggest
+  `--average`. The alternatives are a verdict of its own, or keeping only the count of clusters.
+- **Should the verdict allow for unequal spreads?** It compares plain means. With one true mean, 200
+  values against 20 that spread five times as widely are called different in nearly half of all
+  runs. README.md warns of that, but the report doesn't. The alternative is a studentized
+  difference, which needs each trial's sum of squares too.
 
 ## Rules that must always hold
 1. For a given seed, I get the count of extreme trials that a plain, one-at-a-time version gets, on

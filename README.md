@@ -82,7 +82,9 @@ Proved, for every input:
 - **The count.** Given the two groups' sums and sizes, the count of extreme trials is the plain
   version's, for any seed. That covers values, pairs and clusters, the draws, the bands that large
   groups use, the coins and their tables, and how trials are shared among lanes and cores. A tie
-  counts as extreme. Printing the count is only tested.
+  counts as extreme, and if values were rounded, so does a miss by up to four units of their last
+  place. That this keeps every tie among the values as you wrote them is only tested, and so is
+  printing the count.
 - **Relabeling.** Each lane ends every pool with exactly its quota, which is the after group's share
   of it, and every cluster is in just one pool, the one for its size. So each group keeps its number
   of clusters and of values. A trial takes a cluster's whole sum or none of it, and one whole side

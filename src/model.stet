@@ -150,7 +150,7 @@ pub spec fn distinct(sizes: [Int]) -> [Int] {
   if earlier.has(last) { earlier } else { earlier + [last] }
 }
 
-pub spec data Groups { before: Group, after: Group, is_paired: Bool }
+pub spec data Groups { before: Group, after: Group, is_paired: Bool, is_rounded: Bool }
   where not is_paired or before.sizes == after.sizes
 
 pub spec fn Groups.sizes(self) -> [Int] { distinct(@before.sizes + @after.sizes) }
@@ -217,9 +217,11 @@ pub spec fn Groups.distance(self, after_sum: Int) -> Int {
   magnitude_of(after_sum * @before.sizes.sum() - before_sum * @after.sizes.sum())
 }
 
-// A tie with what was measured is extreme.
+// A tie with what was measured is extreme. If values were rounded, so is a trial whose means are
+// up to four units closer together.
 pub spec fn Groups.is_extreme(self, seed: u64, trial: Int) -> Bool {
-  @distance(@relabel(Generator.for_trial(seed, 1, trial))) >= @distance(@after.sums.sum())
+  slack = if @is_rounded { 4 * @before.sizes.sum() * @after.sizes.sum() } else { 0 }
+  @distance(@relabel(Generator.for_trial(seed, 1, trial))) + slack >= @distance(@after.sums.sum())
 }
 
 // Of the trials before `end`.

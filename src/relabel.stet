@@ -7,7 +7,7 @@ import ./streams { Trials }
 import ./study { Study }
 
 // The totals that no relabeling changes, and the measured sum of the after group.
-data Totals { before_size: Size, after_size: Size, both_sum: Int, after_sum: Int }
+data Totals { before_size: Size, after_size: Size, both_sum: Int, after_sum: Int, is_rounded: Bool }
 
 // A trial either deals out each pool again, or tosses a coin for each pair, and swaps its sides on
 // heads. If all clusters have one size, the only pool is the study's own groups.
@@ -22,6 +22,7 @@ pub type Relabeler { pub readonly study: read Study, totals: Totals, moves: Move
   claim @totals.after_size == @study.after.sizes.values.sum()
   claim @totals.both_sum == @study.before.sums.values.sum() + @study.after.sums.values.sum()
   claim @totals.after_sum == @study.after.sums.values.sum()
+  claim @totals.is_rounded == @study.is_rounded
 
 spec fn Moves.suit(self, groups: model.Groups) -> Bool {
   match self {
@@ -44,6 +45,7 @@ pub fn Relabeler.new(study: Study) -> Relabeler {
     after_size: study.after.size(),
     both_sum: study.before.total() + study.after.total(),
     after_sum: study.after.total(),
+    is_rounded: study.is_rounded,
   }
 
   moves: Moves = match study.layout {
@@ -211,12 +213,19 @@ fn Relabeler.after_sums(self, trials: Trials) -> List<Int> {
 }
 
 fn Totals.is_extreme(self, after_sum: Int) -> Bool {
-  claim result == (@means_apart(after_sum) >= @means_apart(@after_sum))
+  claim result == (@means_apart(after_sum) + @slack() >= @means_apart(@after_sum))
 
   // The measured labeling and its equals are never overlooked.
   claim if after_sum == @after_sum { result }
 
-  @gap(after_sum) >= @gap(@after_sum)
+  @gap(after_sum) + @slack() >= @gap(@after_sum)
+}
+
+// The most by which rounding can make a tie fall short of the measured gap. Scaling moves a value
+// by up to half a unit, and averaging by as much again. So each of the four means in the two gaps
+// is within one unit of its true value.
+fn Totals.slack(self) -> i128 {
+  if @is_rounded { 4 * i128(@before_size) * @after_size } else { 0 }
 }
 
 // |after_sum / after_size - before_sum / before_size|, multiplied by both sizes.

@@ -36,7 +36,12 @@ pub spec fn Group.plain(self) -> model.Group {
 }
 
 pub spec fn Study.plain(self) -> model.Groups {
-  model.Groups { before: @before.plain(), after: @after.plain(), is_paired: @layout is :pairs }
+  model.Groups {
+    before: @before.plain(),
+    after: @after.plain(),
+    is_paired: @layout is :pairs,
+    is_rounded: @is_rounded,
+  }
 }
 
 pub type Side = before | after
