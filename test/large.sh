@@ -31,3 +31,9 @@ check --pairs
 generate 0 b 10 > before
 generate 1 a 10 > after
 check --clusters
+
+# Two pairs, whose lines take turns.
+generate 0 '' 0 | awk '{ print "host" NR % 2, $0 }' > before
+generate 1 '' 0 | awk '{ print "host" NR % 2, $0 }' > after
+timeout 20 "$PROGRAM" before after --pairs > out || { echo "two long pairs: exit code $?"; exit 1; }
+grep -q '^Before: 1,000,000 values in 2 pairs' out
