@@ -22,6 +22,13 @@ const part_size = 24 * 1024
 // Each part looks through all the hashes, so a huge table has larger parts and not more of them.
 const max_parts = 16
 
+// While a part is filled, an id looks for room in this many buckets, and is then set aside as a
+// spill. Different ids hardly ever go that far, but many copies of one id do.
+const max_walk = 64
+
+// Different ids leave only a few spills, at the end of each part.
+const max_spills = 256 * max_parts
+
 // `hashes` is only kept for the table to grow by.
 pub type Ids {
   rests: Rests = Rests {},
@@ -33,13 +40,19 @@ pub type Ids {
 pub fn Ids.new() -> Ids { Ids {} }
 
 // A table that's only for find_all, in which an id's number is its place among these. Of an id that
-// comes up several times, only one place is ever found. Returns none if there are too many.
+// comes up several times, only one place is ever found. Returns none if there are too many, or if
+// they repeat so often that placing them would be slow, since each copy walks past the earlier
+// ones.
 pub fn Ids.of(take rests: Rests, hashes: [List<u32>]) -> Ids? {
   if rests.count > max_ids { return none }
   if rests.count == 0 { return Ids() }
 
-  (buckets, number_bits) = fill_buckets(rests.count, hashes.map(batch => batch[..]))
-  Ids { rests, buckets, number_bits }
+  (buckets, number_bits, spills) = fill_buckets(rests.count, hashes.map(batch => batch[..]))
+  if spills.size > max_spills { return none }
+
+  var ids = Ids { rests, buckets, number_bits }
+  ids.place_spills(spills)
+  ids
 }
 
 pub fn Ids.count(self) -> Size { @rests.count }
@@ -115,11 +128,20 @@ pub simd fn Ids.find_all(self, batch: Names) -> List<u32>? {
 }
 
 fn Ids.grow_to(edit self, capacity: Size) {
-  (@buckets, @number_bits) = fill_buckets(capacity, [@hashes[..]])
+  (buckets, number_bits, spills) = fill_buckets(capacity, [@hashes[..]])
+  (@buckets, @number_bits) = (buckets, number_bits)
+  @place_spills(spills)
+}
+
+fn Ids.place_spills(edit self, spills: [Spill]) {
+  for Spill { hash, number } in spills {
+    bucket = probe(@buckets, @number_bits, hash, _ => false).0
+    place(edit @buckets[bucket], @number_bits, hash, number)
+  }
 }
 
 // The ids are numbered in the order of their hashes, through all the batches.
-fn fill_buckets(capacity: Size, batches: [[u32]]) -> (List<Bucket>, NumberBits) {
+fn fill_buckets(capacity: Size, batches: [[u32]]) -> (List<Bucket>, NumberBits, List<Spill>) {
   total = capacity.ceil_div(ids_per_bucket)
   bits: NumberBits = (total * ids_per_bucket).bit_width()
   var buckets = List.filled(total, [u32(0); bucket_size])
@@ -142,18 +164,13 @@ fn fill_buckets(capacity: Size, batches: [[u32]]) -> (List<Bucket>, NumberBits) 
     spilled
   })
 
-  for Spill { hash, number } in spills.flatten() {
-    bucket = probe(buckets, bits, hash, _ => false).0
-    place(edit buckets[bucket], bits, hash, number)
-  }
-
-  (buckets, bits)
+  (buckets, bits, spills.flatten())
 }
 
 // Where some buckets start, among all of a table's.
 data Part { first: Size, total: Size, bits: NumberBits }
 
-// An id that found no room before the end of its part.
+// An id that found no room near its home, or before the end of its part.
 data Spill { hash: u32, number: Size }
 
 // Places the ids whose homes are in these buckets.
@@ -181,8 +198,9 @@ simd fn fill_part(
       at = start + masks.first_set_bit(ours)
       ours = masks.clear_first_set_bit(ours)
       var bucket = home_of(total, hashes[at]) - first
-      while bucket < buckets.size and buckets[bucket][bucket_size - 1] != 0 { bucket += 1 }
-      if bucket < buckets.size {
+      end = min(bucket + max_walk, buckets.size)
+      while bucket < end and buckets[bucket][bucket_size - 1] != 0 { bucket += 1 }
+      if bucket < end {
         place(edit buckets[bucket], bits, hashes[at], first_number + at)
       } else {
         spilled.push(Spill { hash: hashes[at], number: first_number + at })

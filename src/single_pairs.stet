@@ -76,5 +76,5 @@ fn read_unordered(input: Input) -> (Tally, Ids)? {
     return none
   }
 
-  (take file.tally, Ids.of(take file.rests, file.hashes) else fail GaveUp {})
+  (take file.tally, try Ids.of(take file.rests, file.hashes))
 }
