@@ -43,5 +43,6 @@ test show {
   9.996, 3, 0      => "10.00"
   9.996, 3, -20    => "1.000e-19"
   -36.0, 3, 307    => "-3.60e308"
+  5e-324, 3, 0     => "5.00e-324"
   1.0 / 3.0, 40, 0 => "0.333333333333333"
 }
