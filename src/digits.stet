@@ -46,3 +46,12 @@ test show {
   5e-324, 3, 0     => "5.00e-324"
   1.0 / 3.0, 40, 0 => "0.333333333333333"
 }
+
+test "a number of any size reads back as what was shown" {
+  for place in -323..=307 {
+    for digits in [1, -25, 999] {
+      x = F64.from_decimal(digits, place - "{digits.abs()}".size + 1)
+      expect show(x, 3).to_float() == x
+    }
+  }
+}
