@@ -18,7 +18,8 @@ pub fn show(x: F64, significant: Int, exponent: Int = 0) -> Text {
   // Digits before the point are kept, since zeros in their place would be wrong.
   wanted = if is_plain { max(significant, first + 1) } else { significant }
   last = first + 1 - min(wanted, max_digits)
-  rounded = (x.abs() / F64.from_decimal(1, last - exponent)).round().to_int()
+  (digits, place) = x.decimal_digits() else panic("results are finite")
+  rounded = F64.from_decimal(digits.abs(), place + exponent - last).round().to_int()
     else panic("it has at most {max_digits + 1} digits")
 
   sign = if x < 0.0 { "-" } else { "" }
