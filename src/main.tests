@@ -185,6 +185,18 @@ test "averaging clusters of one size changes neither the count nor the verdict" 
   expect stdout.contains("extreme in 188 of 2,000") and stdout.contains("Verdict: within chance.")
 }
 
+// A hundred events, a second apart, as stamped in nanoseconds by a clock that's this far ahead.
+fn timestamps(ahead: Int) -> Text {
+  List
+    .filled_by(100, at => "e{at} {1_799_290_000_000_000_000 + at * 1_000_000_007 + ahead}\n")
+    .join("")
+}
+
+test "a shift in the last place that's kept isn't called within chance" with scenarios {
+  stdout = resample(timestamps(0), timestamps(3000), "--pairs").stdout
+  expect stdout.contains("3000.00 to 3000.00") and not stdout.contains("within chance")
+}
+
 test "--average needs ids" with scenarios {
   result = resample("1", "2", "--average")
   expect result.exit_code == 2 and result.stderr.contains("--average needs --pairs or --clusters")
