@@ -1,0 +1,57 @@
+import ./examples { clustered_study, paired_study, study_of }
+import ./plain
+
+type Value = Int where 0 <= it <= 6
+type Pairs = List<(Value, Value)> where 6 <= it.size <= 20
+type Shift = Int where -3 <= it <= 3
+type Layout = values | pairs | averages
+
+// Adding an offset to every value, or changing their unit, changes no exact trial's answer.
+data Units { offset: Int, step: Int }
+
+fn Units.triple_from(self, value: Int) -> plain.Cluster { [value, value, value + @step] }
+
+fn study_in(units: Units, pairs: Pairs, shift: Shift, layout: Layout) -> Study {
+  before = pairs.map(pair => units.offset + pair.0 * units.step)
+  after = pairs.map(pair => units.offset + (pair.1 + shift) * units.step)
+  match layout {
+    :values => study_of(before, after)
+    :pairs => paired_study(plain.Groups.of_values(before, after))
+    :averages => {
+      groups = plain.Groups {
+        before: before.map(value => units.triple_from(value)),
+        after: after.map(value => units.triple_from(value)),
+      }
+
+      clustered_study(groups, is_averaged: true)
+    }
+  }
+}
+
+const settings = Settings { seed: 1, alpha: 0.05, budget: 400 }
+
+fn verdict_of(study: Study) -> Text {
+  report = describe(study, settings, analysis.analyze(study, settings))
+  (report.cut_text("Verdict: ").1 else panic("a report has a verdict")).cut('.').0
+}
+
+test "however much of the values is rounded away, the verdict is never the opposite one" (
+  pairs: Pairs,
+  shift: Shift,
+  layout: Layout,
+) {
+  exact = verdict_of(study_in(Units { offset: 0, step: 1 }, pairs, shift, layout))
+  for power in 2..=10 {
+    study = study_in(Units { offset: 9 * 10.pow(18), step: 7.pow(power) }, pairs, shift, layout)
+    found = verdict_of(study)
+    if exact == "within chance" { expect found != "different" }
+
+    // If the whole difference is rounded away, the report shows it as 0.
+    if exact == "different" and study.before.total() != study.after.total() {
+      expect found != "within chance"
+    }
+
+    // With over 10,000 units to a step, rounding doesn't matter at all.
+    if power == 10 { expect study.is_rounded and found == exact }
+  }
+}
