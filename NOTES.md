@@ -8,9 +8,11 @@
   give the other verdict is at most 1 in 1,000.
 - **What is a tie, once values have been rounded?** A relabeling counts as extreme if rounding could
   have hidden a tie, which is when its means are at most four units of the last place closer than
-  the measured ones. So the count can be above that of exact fractions, but not below. That only
-  shows if the groups differ in just their last place or two. The alternative is sums of any
-  length, which don't fit in lanes.
+  the measured ones. So the count can be above that of exact fractions, but not below. If the
+  groups differ in just their last places, it can be far above, and the verdict is "none". Two
+  such cases are still called "within chance", with only the note on rounding: a difference that's
+  rounded away altogether, and one next to an outlier some 10^16 times its size, such as 2^64 - 1
+  among milliseconds. The alternative is a second sum in each lane, for the digits that were lost.
 - **What is the verdict if hardly any clusters can trade places?** Ten clusters of 50 to 150 values
   near 100, against ten near 200, are called "within chance", with notes that say why and suggest
   `--average`. The alternatives are a verdict of its own, or keeping only the count of clusters.
@@ -33,6 +35,9 @@
 - Values are exact while their magnitudes add up to at most 10^18 units of the last decimal place
   that any of them uses. Otherwise all are rounded, half to even, to the finest place where they do,
   and the report says so. So it does when `--average` has to round a mean.
+- Rounding is too coarse if the difference, and both ends of its interval if it has one, are under
+  1,000 units of the place rounded to, and not all 0. The report then has a note, and says "none" in
+  place of "within chance".
 - A value is a decimal number in the range of a 64-bit float. `nan`, `inf`, units and a header line
   are refused. Ids are compared byte for byte, and hold no space, tab or comma.
 - A mean is over values, so a larger cluster weighs more, unless `--average` is given.

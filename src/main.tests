@@ -195,6 +195,19 @@ fn timestamps(ahead: Int) -> Text {
 test "a shift in the last place that's kept isn't called within chance" with scenarios {
   stdout = resample(timestamps(0), timestamps(3000), "--pairs").stdout
   expect stdout.contains("3000.00 to 3000.00") and not stdout.contains("within chance")
+  expect stdout.ends_with("""
+    Verdict: none. Rounding left too few digits of the difference.
+
+    Note: Values were rounded to the nearest 1e3.
+    Note: So p may be far too high. Subtract an offset from every value, and try again.
+
+    """)
+}
+
+test "rounded values keep their verdict if they're alike, or differ by many units" with scenarios {
+  (ahead, verdict) = each((0, "within chance"), (1_000_000, "different"))
+  stdout = resample(timestamps(0), timestamps(ahead), "--pairs").stdout
+  expect stdout.contains("Verdict: {verdict}.") and not stdout.contains("too high")
 }
 
 test "--average needs ids" with scenarios {

@@ -2,15 +2,15 @@
 import unicode
 import ./analysis { Analysis, Settings }
 import ./digits
-import ./reweight { Estimate, NoInterval }
+import ./reweight { Estimate, NoInterval, Quantity }
 import ./study { Group, Study }
-import ./verdict { Outcome, Verdict }
+import ./verdict { Verdict }
 
 pub fn describe(study: Study, settings: Settings, analysis: Analysis) -> Text {
   var sections: List<Text> = [
     describe_groups(study),
     describe_estimates(study, settings, analysis),
-    describe_outcome(analysis.outcome, settings),
+    describe_outcome(study, settings, analysis),
   ]
   notes = list_notes(study, settings, analysis)
   if not notes.is_empty() { sections.push(notes.map(note => "Note: {note}").join("\n")) }
@@ -88,6 +88,10 @@ fn list_notes(study: Study, settings: Settings, analysis: Analysis) -> List<Text
     notes.push("Values were rounded to the nearest 1e{study.exponent}.")
   }
 
+  if is_too_coarse(study, analysis) {
+    notes.push("So p may be far too high. Subtract an offset from every value, and try again.")
+  }
+
   if has_intervals(analysis) and reweight.is_too_small(study, settings.alpha) {
     notes.push("A group is too small for this level, so the intervals are too narrow.")
   }
@@ -95,19 +99,34 @@ fn list_notes(study: Study, settings: Settings, analysis: Analysis) -> List<Text
   notes
 }
 
-fn describe_outcome(outcome: Outcome, settings: Settings) -> Text {
-  tally = outcome.tally
+fn describe_outcome(study: Study, settings: Settings, analysis: Analysis) -> Text {
+  tally = analysis.outcome.tally
   share = "{tally.extreme.with_commas()} of {counted(tally.trials, "relabeling")}"
   p_value = digits.show(tally.p_value(), 3)
+  verdict =
+    describe_verdict(analysis.outcome.verdict, settings.alpha, is_too_coarse(study, analysis))
   """
     Chance looked as extreme in {share} (p = {p_value}, seed {settings.seed}).
-    Verdict: {describe_verdict(outcome.verdict, settings.alpha)}
+    Verdict: {verdict}
     """
 }
 
-fn describe_verdict(verdict: Verdict, alpha: F64) -> Text {
+// Next to a difference of this many units, the four that are allowed for a tie hardly move p.
+const min_rounded_difference = 1000.0
+
+// Whether the allowance for ties that rounding hides could make p far too high. It can't if the
+// groups are exactly alike, since every trial is then a tie anyway.
+fn is_too_coarse(study: Study, analysis: Analysis) -> Bool {
+  difference = analysis.estimates[Int(Quantity.difference)]
+  var largest = (difference.value else panic("only a ratio can have no value")).abs()
+  if difference.bounds is :between(ends) { largest = max(largest, max(-ends.low, ends.high)) }
+  study.is_rounded and 0.0 < largest < min_rounded_difference
+}
+
+fn describe_verdict(verdict: Verdict, alpha: F64, is_coarse: Bool) -> Text {
   match verdict {
     :different => "different. The p-value has settled below {alpha}."
+    :within_chance if is_coarse => "none. Rounding left too few digits of the difference."
     :within_chance => "within chance. The p-value has settled above {alpha}."
     :undecided => "undecided. The budget ran out before the p-value settled on one side of {alpha}."
   }

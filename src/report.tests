@@ -52,6 +52,6 @@ test "however much of the values is rounded away, the verdict is never the oppos
     }
 
     // With over 10,000 units to a step, rounding doesn't matter at all.
-    if power == 10 { expect study.is_rounded and found == exact }
+    if power == 10 { expect found == exact }
   }
 }
