@@ -95,14 +95,16 @@ Proved, for every input:
 - **The verdict.** Each trial is counted once, and the budget is never overspent. It stops at the
   first look that meets the stopping test. The verdict is undecided exactly when that test isn't
   met, and then the whole budget was spent. Any other verdict is on the side of alpha that the count
-  is. The claims spell out the test's formula, but its risk of 1 in 1,000 is only tested.
+  is. The claims spell out the test's formula, but its risk of 1 in 1,000 is only tested. So is
+  when the report says "none" in place of "within chance".
 - **Totals.** Whichever reader takes the files, the scaled values' magnitudes add up to at most
   10^18, and that's what makes each trial's unchecked sum exact.
 - **Scaling.** It drops no number. The quick reader's scaling changes none, in a piece or when it
   joins pieces or files, and adding numbers to their ids' sums loses nothing from the total. The
   other reader's scaling, and averaging, change none without marking the result as rounded. These
   claims are on each step. That the readers pass every line's number through those steps is only
-  tested, and so is the note that says values were rounded.
+  tested. So is all the rest of rounding: that it's only done when it has to be, that it goes to the
+  nearest unit, and that the report says so.
 - **Columns.** A packed column gives back what was put in it, added to it or multiplied, and its
   total is the sum of its values.
 - **Reweighting.** Each toss of the coins keeps the plain version's count and sums. Turning those
@@ -118,8 +120,8 @@ Only tested:
   of alpha, its risk over the default budget is under 1 in 1,000.
 - Subsets are equally likely. The intervals match a plain version's, and on normal data they hold
   the true value about 95% of the time.
-- Reading numbers and ids from lines, which way a value is rounded, and the report's wording. The
-  quick reader is compared with the line-at-a-time one, on generated files and damaged ones.
+- Reading numbers and ids from lines, and the report's wording. The quick reader is compared with
+  the line-at-a-time one, on generated files and damaged ones.
 
 Checked at run time: that every cluster has a value, that a pair's two sides have the same size,
 that the quick reader matches each pair once, and that a pool has under 2^32 members. So are
