@@ -20,6 +20,11 @@
   values against 20 that spread five times as widely are called different in nearly half of all
   runs. README.md warns of that, but the report doesn't. The alternative is a studentized
   difference, which needs each trial's sum of squares too.
+- **What is the interval for a group whose values are all the same?** With 200 zeros, as for a rare
+  failure that wasn't seen, it's "0 to 0", with no note, though the true rate could well be 1%. The
+  alternatives are a note, or no interval.
+- **May an id start with `#`?** A line such as `#2 5.1` is skipped as a comment, and only the count
+  of values shows it. The alternative is to refuse a comment that reads as an id and a value.
 
 ## Rules that must always hold
 1. For a given seed, I get the count of extreme trials that a plain, one-at-a-time version gets, on
