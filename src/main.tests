@@ -226,3 +226,65 @@ test "the report counts the clusters that had none to trade with" with scenarios
   expect resample(before, after, "--clusters").stdout.contains("Note: 2 clusters never moved")
   expect not resample(before, after, "--clusters --average").stdout.contains("never moved")
 }
+
+test "the note on few ways appears when the least p equals alpha, and not below it" with scenarios {
+  (alpha, is_noted) = each((0.0625, true), (0.0626, false))
+  (before, after) = ("1 0\n2 0\n3 0\n4 0\n5 0\n", "1 1\n2 2\n3 3\n4 4\n5 5\n")
+  stdout = resample(before, after, "--pairs --alpha {alpha} --budget 2000").stdout
+  expect stdout.contains("so few ways to relabel") == is_noted
+}
+
+// Compares two groups of nanosecond timestamps, which are rounded to the nearest 100.
+fn resample_overlapping_stamps(step: Int) -> CommandResult {
+  resample(
+    stamps_at([0, 3, 5, 8, 9, 12, 14, 17, 19, 21].map(steps => 1 + steps * step)),
+    stamps_at([1, 2, 6, 7, 10, 11, 15, 16, 20, 22].map(steps => 1 + steps * step)),
+  )
+}
+
+fn stamps_at(offsets: [Int]) -> Text {
+  offsets.map(offset => "{1_800_000_000_000_000_000 + offset}\n").join("")
+}
+
+test "rounding is too coarse for an interval of hundreds of units" with scenarios {
+  stdout = """
+    Before: 10 values
+    After:  10 values
+
+                               estimate  95% interval
+    mean before     1.80000000000011e18  1.80000000000006e18 to 1.80000000000016e18
+    mean after      1.80000000000011e18  1.80000000000006e18 to 1.80000000000016e18
+    after - before                 2000  -71000 to 74000
+    after / before     1.00000000000000  0.999999999999961 to 1.00000000000004
+    The intervals come from 10,000 reweightings.
+
+    Chance looked as extreme in 1,941 of 2,000 relabelings (p = 0.971, seed 1).
+    Verdict: none. Rounding left too few digits of the difference.
+
+    Note: Values were rounded to the nearest 1e2.
+    Note: So p may be far too high. Subtract an offset from every value, and try again.
+
+    """
+  expect resample_overlapping_stamps(10_000) == CommandResult { stdout }
+}
+
+test "it isn't for an interval of thousands, even around a small difference" with scenarios {
+  stdout = """
+    Before: 10 values
+    After:  10 values
+
+                              estimate  95% interval
+    mean before     1.8000000000011e18  1.8000000000006e18 to 1.8000000000016e18
+    mean after      1.8000000000011e18  1.8000000000006e18 to 1.8000000000016e18
+    after - before               20000  -710000 to 740000
+    after / before    1.00000000000001  0.99999999999961 to 1.00000000000041
+    The intervals come from 10,000 reweightings.
+
+    Chance looked as extreme in 1,941 of 2,000 relabelings (p = 0.971, seed 1).
+    Verdict: within chance. The p-value has settled above 0.05.
+
+    Note: Values were rounded to the nearest 1e2.
+
+    """
+  expect resample_overlapping_stamps(100_000) == CommandResult { stdout }
+}

@@ -55,3 +55,32 @@ test "however much of the values is rounded away, the verdict is never the oppos
     if power == 10 { expect found == exact }
   }
 }
+
+// The report on a study whose trials came out this way, with these ends for the difference.
+fn report_with(study: Study, verdict: Verdict, difference: F64, ends: (F64, F64)?) -> Text {
+  var found = analysis.analyze(study, Settings { ..settings, budget: 1 })
+  found.outcome.verdict = verdict
+  edit estimate = found.estimates[Int(Quantity.difference)]
+  estimate.value = difference
+  if ends is some((low, high)) { estimate.bounds = :between(reweight.Interval { low, high }) }
+  describe(study, settings, found)
+}
+
+fn study_of_sizes(before: Size, after: Size, is_rounded: Bool = false) -> Study {
+  offset = if is_rounded { 10.pow(18) } else { 0 }
+  study_of(List.filled_by(before, at => offset + at), List.filled_by(after, at => offset + at))
+}
+
+test "rounding is too coarse until the difference or one of its ends is 1,000 units" {
+  (difference, ends, is_coarse): (F64, (F64, F64)?, Bool) = each(
+    (999.9, none, true),
+    (1000.0, none, false),
+    (-1000.0, none, false),
+    (1.0, (-999.9, 999.9), true),
+    (1.0, (-1000.0, 2.0), false),
+    (1.0, (-2.0, 1000.0), false),
+  )
+  report = report_with(study_of_sizes(8, 8, is_rounded: true), :within_chance, difference, ends)
+  expect report.contains("Verdict: none. Rounding") == is_coarse
+  expect report.contains("p may be far too high") == is_coarse
+}
