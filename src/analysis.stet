@@ -1,6 +1,6 @@
 // Runs all the trials for a study.
 import ./relabel { Relabeler }
-import ./reweight { Estimate }
+import ./reweight { Estimate, Quantity }
 import ./study { Study }
 import ./verdict { Alpha, Budget, Outcome, Rounds, meets_stopping_test, trials_at }
 
@@ -13,6 +13,9 @@ pub data Analysis {
   reweightings: Int,
   estimates: List<Estimate>,
 }
+
+// The estimate of after - before.
+pub fn Analysis.difference(self) -> read Estimate { @estimates[Int(Quantity.difference)] }
 
 // Whether the plain version's count would settle the verdict after this many trials.
 spec fn settles(study: Study, settings: Settings, trials: Int) -> Bool {

@@ -2,7 +2,7 @@
 import unicode
 import ./analysis { Analysis, Settings }
 import ./digits
-import ./reweight { Estimate, NoInterval, Quantity }
+import ./reweight { Estimate, NoInterval }
 import ./study { Group, Study }
 import ./verdict { Verdict }
 
@@ -103,12 +103,34 @@ fn describe_outcome(study: Study, settings: Settings, analysis: Analysis) -> Tex
   tally = analysis.outcome.tally
   share = "{tally.extreme.with_commas()} of {counted(tally.trials, "relabeling")}"
   p_value = digits.show(tally.p_value(), 3)
-  verdict =
-    describe_verdict(analysis.outcome.verdict, settings.alpha, is_too_coarse(study, analysis))
+  verdict = match find_doubt(study, analysis) {
+    some(doubt) => "none. {doubt.reason}"
+    none => describe_verdict(analysis.outcome.verdict, settings.alpha)
+  }
+
   """
     Chance looked as extreme in {share} (p = {p_value}, seed {settings.seed}).
     Verdict: {verdict}
     """
+}
+
+// Why a verdict that has settled is withheld.
+table Doubt  | reason: Str {
+  too_coarse | "Rounding left too few digits of the difference."
+}
+
+// Returns none if the verdict can be given.
+fn find_doubt(study: Study, analysis: Analysis) -> Doubt? {
+  spec found = analysis.outcome.verdict
+
+  // If the budget ran out, I'm told so.
+  claim if found is :undecided { result is none }
+
+  if analysis.outcome.verdict is :within_chance and is_too_coarse(study, analysis) {
+    return :too_coarse
+  }
+
+  none
 }
 
 // Next to a difference of this many units, the four that are allowed for a tie hardly move p.
@@ -117,16 +139,15 @@ const min_rounded_difference = 1000.0
 // Whether the allowance for ties that rounding hides could make p far too high. It can't if the
 // groups are exactly alike, since every trial is then a tie anyway.
 fn is_too_coarse(study: Study, analysis: Analysis) -> Bool {
-  difference = analysis.estimates[Int(Quantity.difference)]
+  difference = analysis.difference()
   var largest = (difference.value else panic("only a ratio can have no value")).abs()
   if difference.bounds is :between(ends) { largest = max(largest, max(-ends.low, ends.high)) }
   study.is_rounded and 0.0 < largest < min_rounded_difference
 }
 
-fn describe_verdict(verdict: Verdict, alpha: F64, is_coarse: Bool) -> Text {
+fn describe_verdict(verdict: Verdict, alpha: F64) -> Text {
   match verdict {
     :different => "different. The p-value has settled below {alpha}."
-    :within_chance if is_coarse => "none. Rounding left too few digits of the difference."
     :within_chance => "within chance. The p-value has settled above {alpha}."
     :undecided => "undecided. The budget ran out before the p-value settled on one side of {alpha}."
   }

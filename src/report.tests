@@ -1,5 +1,6 @@
 import ./examples { clustered_study, paired_study, study_of }
 import ./plain
+import ./reweight { Interval, Quantity }
 
 type Value = Int where 0 <= it <= 6
 type Pairs = List<(Value, Value)> where 6 <= it.size <= 20
@@ -62,7 +63,7 @@ fn report_with(study: Study, verdict: Verdict, difference: F64, ends: (F64, F64)
   found.outcome.verdict = verdict
   edit estimate = found.estimates[Int(Quantity.difference)]
   estimate.value = difference
-  if ends is some((low, high)) { estimate.bounds = :between(reweight.Interval { low, high }) }
+  if ends is some((low, high)) { estimate.bounds = :between(Interval { low, high }) }
   describe(study, settings, found)
 }
 
