@@ -288,3 +288,41 @@ test "it isn't for an interval of thousands, even around a small difference" wit
     """
   expect resample_overlapping_stamps(100_000) == CommandResult { stdout }
 }
+
+// Six clusters near `level`, the first of this size and each of the others one larger.
+fn growing_clusters(prefix: Str, level: Int, first_size: Size) -> Text {
+  var text = ""
+  for id in 0..6 {
+    for at in 0..first_size + id { text.add("{prefix}{id} {level + id + at % 2}\n") }
+  }
+
+  text
+}
+
+test "clusters that can't trade places get no verdict" with scenarios {
+  stdout = """
+    Before: 21 values in 6 clusters
+    After:  57 values in 6 clusters
+
+                    estimate  95% interval
+    mean before        103.8  101.0 to 105.0
+    mean after         203.3  201.0 to 205.0
+    after - before      99.5  97.1 to 102.7
+    after / before     1.959  1.928 to 2.015
+    The intervals come from 10,000 reweightings.
+
+    Chance looked as extreme in 2,000 of 2,000 relabelings (p = 1.00, seed 1).
+    Verdict: none. There are too few ways to relabel these groups.
+
+    Note: There are so few ways to relabel these groups that p can't settle below 1.00.
+    Note: 12 clusters never moved, having none of the same size to trade with. Try --average.
+
+    """
+  expect resample(growing_clusters("b", 100, 1), growing_clusters("a", 200, 7), "--clusters")
+    == CommandResult { stdout }
+}
+
+test "nor do three values against three" with scenarios {
+  expect resample("100\n101\n102\n", "200\n201\n202\n").stdout
+    .contains("\nVerdict: none. There are too few ways to relabel these groups.\n")
+}
