@@ -103,7 +103,7 @@ fn describe_outcome(study: Study, settings: Settings, analysis: Analysis) -> Tex
   tally = analysis.outcome.tally
   share = "{tally.extreme.with_commas()} of {counted(tally.trials, "relabeling")}"
   p_value = digits.show(tally.p_value(), 3)
-  verdict = match find_doubt(study, analysis) {
+  verdict = match find_doubt(study, settings, analysis) {
     some(doubt) => "none. {doubt.reason}"
     none => describe_verdict(analysis.outcome.verdict, settings.alpha)
   }
@@ -120,11 +120,16 @@ table Doubt  | reason: Str {
 }
 
 // Returns none if the verdict can be given.
-fn find_doubt(study: Study, analysis: Analysis) -> Doubt? {
+fn find_doubt(study: Study, settings: Settings, analysis: Analysis) -> Doubt? {
   spec found = analysis.outcome.verdict
 
   // If the budget ran out, I'm told so.
   claim if found is :undecided { result is none }
+
+  // I'm never told "within chance" if no values could have put p below alpha.
+  claim if found is :within_chance and analysis.least_p_value >= settings.alpha {
+    result is not none
+  }
 
   if analysis.outcome.verdict is :within_chance and is_too_coarse(study, analysis) {
     return :too_coarse
