@@ -13,9 +13,6 @@
   such cases are still called "within chance", with only the note on rounding: a difference that's
   rounded away altogether, and one next to an outlier some 10^16 times its size, such as 2^64 - 1
   among milliseconds. The alternative is a second sum in each lane, for the digits that were lost.
-- **What is the verdict if hardly any clusters can trade places?** Ten clusters of 50 to 150 values
-  near 100, against ten near 200, are called "within chance", with notes that say why and suggest
-  `--average`. The alternatives are a verdict of its own, or keeping only the count of clusters.
 - **Should the verdict allow for unequal spreads?** It compares plain means. With one true mean, 200
   values against 20 that spread five times as widely are called different in nearly half of all
   runs. README.md warns of that, but the report doesn't. The alternative is a studentized
@@ -35,6 +32,7 @@
    overspent.
 5. A relabeling that ties with what I measured counts as extreme, so ties can't fake a difference.
 6. None of my values is dropped, misread or rounded without my being told.
+7. I'm never told "within chance" when there are too few ways to relabel for p to be below alpha.
 
 ## Other rules
 - Values are exact while their magnitudes add up to at most 10^18 units of the last decimal place

@@ -64,9 +64,14 @@ p-value is the share that are. Trials double until the verdict is one of these:
 - **within chance:** p has settled above alpha. That doesn't show that the groups are alike, and the
   interval says how large a difference could still be there.
 - **undecided:** the budget ran out first. A larger one helps, unless p is alpha itself.
-- **none:** p has settled above alpha, but the values had to be rounded so coarsely that it may be
-  far too high. That takes values with ten or more leading digits in common, like timestamps.
-  Subtract an offset from all of them, or with `--pairs`, each pair's first value from both sides.
+- **none:** p has settled, but the verdict could mislead. The line gives the first of these reasons
+  that applies:
+  - **Too few ways to relabel,** in place of "within chance". No values could have put p below
+    alpha, as with three against three, or clusters whose sizes don't match. Measure more, or for
+    such clusters, use `--average`.
+  - **Rounding,** in place of "within chance". The values had to be rounded so coarsely that p may
+    be far too high. That takes values with ten or more leading digits in common, like timestamps.
+    Subtract an offset from all of them, or with `--pairs`, each pair's first value from both sides.
 
 At most 1 run in 1,000 settles on a verdict that endless trials wouldn't give.
 

@@ -74,7 +74,7 @@ table explain(reason: NoInterval) -> Str {
 
 fn list_notes(study: Study, settings: Settings, analysis: Analysis) -> List<Text> {
   var notes = List<Text>()
-  if analysis.least_p_value >= settings.alpha {
+  if has_too_few_ways(settings, analysis) {
     least = digits.show(analysis.least_p_value, 3)
     notes.push("There are so few ways to relabel these groups that p can't settle below {least}.")
   }
@@ -115,8 +115,9 @@ fn describe_outcome(study: Study, settings: Settings, analysis: Analysis) -> Tex
 }
 
 // Why a verdict that has settled is withheld.
-table Doubt  | reason: Str {
-  too_coarse | "Rounding left too few digits of the difference."
+table Doubt    | reason: Str {
+  too_few_ways | "There are too few ways to relabel these groups."
+  too_coarse   | "Rounding left too few digits of the difference."
 }
 
 // Returns none if the verdict can be given.
@@ -131,11 +132,20 @@ fn find_doubt(study: Study, settings: Settings, analysis: Analysis) -> Doubt? {
     result is not none
   }
 
-  if analysis.outcome.verdict is :within_chance and is_too_coarse(study, analysis) {
-    return :too_coarse
-  }
+  // A verdict is only withheld for a reason that's true of it.
+  claim (result == :too_few_ways)
+    == (found is :within_chance and analysis.least_p_value >= settings.alpha)
+  claim if result == :too_coarse { found is :within_chance and study.is_rounded }
 
-  none
+  match analysis.outcome.verdict {
+    :within_chance if has_too_few_ways(settings, analysis) => :too_few_ways
+    :within_chance if is_too_coarse(study, analysis) => :too_coarse
+    else => none
+  }
+}
+
+fn has_too_few_ways(settings: Settings, analysis: Analysis) -> Bool {
+  analysis.least_p_value >= settings.alpha
 }
 
 // Next to a difference of this many units, the four that are allowed for a tie hardly move p.
