@@ -85,3 +85,20 @@ test "rounding is too coarse until the difference or one of its ends is 1,000 un
   expect report.contains("Verdict: none. Rounding") == is_coarse
   expect report.contains("p may be far too high") == is_coarse
 }
+
+// For each size, `after` has one cluster, and `before` has the rest of a pool.
+fn one_from_each(pools: [(Size, Size)]) -> Study {
+  clustered_study(plain.Groups {
+    before: pools.flat_map(((size, count)) => List.filled(count - 1, List.filled(size, 1))),
+    after: pools.map(((size, _)) => List.filled(size, 1)),
+  })
+}
+
+test "there can be too few ways for a tiny alpha too" {
+  (study, alpha) = each(
+    (one_from_each([(3, 5), (4, 5), (5, 5), (1, 125), (2, 125)]), 5.12e-7),  // That's 1 in 5^9.
+    (study_of_sizes(511, 511), 1e-307),                                      // There are 1e306.
+  )
+  tiny = Settings { seed: 1, alpha, budget: 20 }
+  expect describe(study, tiny, analysis.analyze(study, tiny)).contains("none. There are too few")
+}
