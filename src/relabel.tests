@@ -158,6 +158,36 @@ test "the least p-value counts the relabelings, and their mirror images" {
   expect Relabeler(clustered_study(groups)).least_p_value().is_near(2.0 / 12.0, 1e-12)
 }
 
+type Share = Int where 1 <= it <= 5
+type Shares = List<(Share, Share)> where 1 <= it.size <= 5
+
+// By Pascal's triangle.
+fn ways_to_split(before: Int, after: Int) -> Int {
+  if before == 0 or after == 0 { return 1 }
+  ways_to_split(before - 1, after) + ways_to_split(before, after - 1)
+}
+
+test "it's the nearest F64 to the exact share, as an alpha that equals it is" (shares: Shares) {
+  var groups = plain.Groups { before: [], after: [] }, ways = 1
+  for at, (before, after) in shares {
+    groups.before.grow_by(before, List.filled(at + 1, 1))
+    groups.after.grow_by(after, List.filled(at + 1, 1))
+    ways *= ways_to_split(before, after)
+  }
+
+  always_extreme = if shares.all(((before, after)) => before == after) { 2.0 } else { 1.0 }
+  expect Relabeler(clustered_study(groups)).least_p_value() == always_extreme / F64(ways)
+}
+
+test "it's only 0 if it's too small for an F64" {
+  for size in 500..550 by 3 {
+    ln_ways = F64(2 * size + 1).ln_gamma() - 2.0 * F64(size + 1).ln_gamma()
+    expected = (F64(2).ln() - ln_ways).exp()
+    least = Relabeler(study_of(List.filled(size, 1), List.filled(size, 2))).least_p_value()
+    expect (least - expected).abs() <= expected * 1e-9
+  }
+}
+
 test "no trial is lost or repeated when there are too many to run together" {
   set_time_limit(120s)
   (before, after, end) = ([1, 2, 6], [3, 0, 9], trials_at_once + 27)
