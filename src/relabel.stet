@@ -138,20 +138,25 @@ pub fn Relabeler.least_p_value(self) -> F64 {
 
   pools = @pools()
   has_mirror = pools.all(pool => 2 * pool.quota() == pool.size())
-  var least = if has_mirror { 2.0 } else { 1.0 }
-  for pool in pools { least /= count_subsets(pool.size(), pool.quota()) }
-  least
+
+  // Dividing only once gives the same F64 as an alpha that's equal. Ways are counted in a tiny
+  // unit, so that they only overflow if the answer is 0 anyway.
+  one_way = F64(1).ldexp(-128)
+  var ways = one_way
+  for pool in pools { ways = times_subsets(ways, pool.size(), pool.quota()) }
+  (if has_mirror { 2.0 } else { 1.0 }) * one_way / ways
 }
 
-// It's an infinity if there are too many for an F64.
-fn count_subsets(size: Size, quota: Size) -> F64 {
-  var subsets = 1.0
-  for picked in 1..=quota {
-    subsets = subsets * F64(size - quota + picked) / F64(picked)
-    if subsets == F64.infinity() { break }
+// Multiplies by the number of ways to pick the quota. It's an infinity if that's too large.
+fn times_subsets(factor: F64, size: Size, quota: Size) -> F64 {
+  fewer = min(quota, size - quota)
+  var product = factor
+  for picked in 1..=fewer {
+    product = product * F64(size - fewer + picked) / F64(picked)
+    if product == F64.infinity() { break }
   }
 
-  subsets
+  product
 }
 
 // The clusters that never change groups, because the other group has none of their size.
