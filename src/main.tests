@@ -326,3 +326,47 @@ test "nor do three values against three" with scenarios {
   expect resample("100\n101\n102\n", "200\n201\n202\n").stdout
     .contains("\nVerdict: none. There are too few ways to relabel these groups.\n")
 }
+
+test "many calm values against a few noisy ones aren't called different" with scenarios {
+  stdout = """
+    Before: 40 values
+    After:  6 values
+
+                    estimate  95% interval
+    mean before       100.00  99.76 to 100.23
+    mean after           106  87.5 to 123
+    after - before      6.00  -12.5 to 22.5
+    after / before      1.06  0.875 to 1.23
+    The intervals come from 10,000 reweightings.
+
+    Chance looked as extreme in 54 of 2,000 relabelings (p = 0.0275, seed 1).
+    Verdict: none. The p-value and the interval for the difference disagree.
+
+    Note: Relabeling can mislead when groups differ in both size and spread. Go by the interval.
+
+    """
+  expect resample("99\n100\n101\n100\n".repeat(10), "80\n95\n104\n112\n118\n127\n")
+    == CommandResult { stdout }
+}
+
+test "many noisy values don't hide a real difference from a few calm ones" with scenarios {
+  stdout = """
+    Before: 40 values
+    After:  6 values
+
+                    estimate  95% interval
+    mean before          100  93.0 to 107
+    mean after         110.0  109.0 to 111.0
+    after - before      10.0  3.00 to 16.9
+    after / before      1.10  1.03 to 1.18
+    The intervals come from 10,000 reweightings.
+
+    Chance looked as extreme in 585 of 2,000 relabelings (p = 0.293, seed 1).
+    Verdict: none. The p-value and the interval for the difference disagree.
+
+    Note: Relabeling can mislead when groups differ in both size and spread. Go by the interval.
+
+    """
+  expect resample("70\n85\n100\n115\n130\n".repeat(8), "109\n110\n111\n110\n109\n111\n")
+    == CommandResult { stdout }
+}
