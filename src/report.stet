@@ -132,6 +132,15 @@ fn find_doubt(study: Study, settings: Settings, analysis: Analysis) -> Doubt? {
     result is not none
   }
 
+  // With groups of unequal size, no verdict that I'm given contradicts the interval.
+  claim if result is none and study.before.size() != study.after.size() {
+    if analysis.difference().bounds is :between(ends) {
+      not (found is :different and ends.low < 0.0 < ends.high)
+        and not (found is :within_chance and 0.0 < ends.low <= ends.high)
+        and not (found is :within_chance and ends.low <= ends.high < 0.0)
+    }
+  }
+
   // A verdict is only withheld for a reason that's true of it.
   claim (result == :too_few_ways)
     == (found is :within_chance and analysis.least_p_value >= settings.alpha)

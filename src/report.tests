@@ -102,3 +102,27 @@ test "there can be too few ways for a tiny alpha too" {
   tiny = Settings { seed: 1, alpha, budget: 20 }
   expect describe(study, tiny, analysis.analyze(study, tiny)).contains("none. There are too few")
 }
+
+// Returns the ends of the interval for the difference, as they're printed.
+fn printed_ends(report: Str) -> (F64, F64) {
+  row = report.lines().first_where(line => line.starts_with("after - before"))
+    else panic("not a number")
+  [.., low, "to", high] = row.words().list() else panic("no interval")
+  (low.to_float() else panic("not a number"), high.to_float() else panic("not a number"))
+}
+
+test "whatever their spreads, unequal groups get no verdict against the printed interval" (
+  pairs: Pairs,
+  shift: Shift,
+  is_swapped: Bool,
+) {
+  for (many_spread, few_spread) in [(1, 10), (10, 1)] {
+    many = pairs.flat_map(pair => [pair.0 - 3, 3 - pair.0].map(value => value * many_spread))
+    few = pairs[..6].map(pair => (pair.1 - 3) * few_spread + 3 * shift)
+    study = if is_swapped { study_of(few, many) } else { study_of(many, few) }
+    report = describe(study, settings, analysis.analyze(study, settings))
+    (low, high) = printed_ends(report)
+    if report.contains("Verdict: different") { expect low >= 0.0 or high <= 0.0 }
+    if report.contains("Verdict: within chance") { expect low <= 0.0 <= high }
+  }
+}
