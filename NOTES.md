@@ -13,10 +13,6 @@
   such cases are still called "within chance", with only the note on rounding: a difference that's
   rounded away altogether, and one next to an outlier some 10^16 times its size, such as 2^64 - 1
   among milliseconds. The alternative is a second sum in each lane, for the digits that were lost.
-- **Should the verdict allow for unequal spreads?** It compares plain means. With one true mean, 200
-  values against 20 that spread five times as widely are called different in nearly half of all
-  runs. README.md warns of that, but the report doesn't. The alternative is a studentized
-  difference, which needs each trial's sum of squares too.
 - **What is the interval for a group whose values are all the same?** With 200 zeros, as for a rare
   failure that wasn't seen, it's "0 to 0", with no note, though the true rate could well be 1%. The
   alternatives are a note, or no interval.
@@ -33,6 +29,8 @@
 5. A relabeling that ties with what I measured counts as extreme, so ties can't fake a difference.
 6. None of my values is dropped, misread or rounded without my being told.
 7. I'm never told "within chance" when there are too few ways to relabel for p to be below alpha.
+8. If the groups' counts of values differ, "different" and "within chance" never contradict the
+   interval for the difference.
 
 ## Other rules
 - Values are exact while their magnitudes add up to at most 10^18 units of the last decimal place

@@ -72,14 +72,18 @@ p-value is the share that are. Trials double until the verdict is one of these:
   - **Rounding,** in place of "within chance". The values had to be rounded so coarsely that p may
     be far too high. That takes values with ten or more leading digits in common, like timestamps.
     Subtract an offset from all of them, or with `--pairs`, each pair's first value from both sides.
+  - **The p-value and the interval disagree,** in place of either verdict, if the groups have
+    different counts of values (or of averages). "Different" is withheld if the ends of the interval
+    for after - before have opposite signs, and "within chance" if they have the same sign. An end
+    of exactly 0, or no interval, withholds nothing. Relabeling compares plain means and supposes
+    that the change did nothing at all, so it misleads when groups differ in both size and spread.
+    Go by the interval.
 
 At most 1 run in 1,000 settles on a verdict that endless trials wouldn't give.
 
 The intervals are percentiles of the double-or-nothing bootstrap, which gives each value, pair or
 cluster a weight of 0 or 2. Like a t interval, they run narrow for a small and skewed group: with ten
-log-normal values, a mean's 95% interval held the true mean 90% of the time. Relabeling supposes that
-the change did nothing at all. So if the groups differ a lot in both size and spread, go by the
-interval for the difference, and not by the verdict.
+log-normal values, a mean's 95% interval held the true mean 90% of the time.
 
 ## What's proved, and what's tested
 src/model.stet is a plain version of the relabelings, which takes one value at a time and has exact

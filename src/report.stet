@@ -96,6 +96,12 @@ fn list_notes(study: Study, settings: Settings, analysis: Analysis) -> List<Text
     notes.push("A group is too small for this level, so the intervals are too narrow.")
   }
 
+  if find_doubt(study, settings, analysis) == :disagreement {
+    notes.push(
+      "Relabeling can mislead when groups differ in both size and spread. Go by the interval."
+    )
+  }
+
   notes
 }
 
@@ -114,10 +120,11 @@ fn describe_outcome(study: Study, settings: Settings, analysis: Analysis) -> Tex
     """
 }
 
-// Why a verdict that has settled is withheld.
+// Why a verdict that has settled is withheld. If several apply, the first is given.
 table Doubt    | reason: Str {
   too_few_ways | "There are too few ways to relabel these groups."
   too_coarse   | "Rounding left too few digits of the difference."
+  disagreement | "The p-value and the interval for the difference disagree."
 }
 
 // Returns none if the verdict can be given.
@@ -145,11 +152,33 @@ fn find_doubt(study: Study, settings: Settings, analysis: Analysis) -> Doubt? {
   claim (result == :too_few_ways)
     == (found is :within_chance and analysis.least_p_value >= settings.alpha)
   claim if result == :too_coarse { found is :within_chance and study.is_rounded }
+  claim if result == :disagreement {
+    study.before.size() != study.after.size()
+      and analysis.difference().bounds is :between(ends)
+      and if found is :different {
+        ends.low < 0.0 < ends.high
+      } else {
+        0.0 < ends.low or ends.high < 0.0
+      }
+  }
 
   match analysis.outcome.verdict {
     :within_chance if has_too_few_ways(settings, analysis) => :too_few_ways
     :within_chance if is_too_coarse(study, analysis) => :too_coarse
-    else => none
+    else => if contradicts_interval(study, analysis) { :disagreement } else { none }
+  }
+}
+
+// Relabeling gives both groups one spread, and the interval doesn't. That only matters much if
+// their sizes differ. An end of exactly 0 fits either verdict.
+fn contradicts_interval(study: Study, analysis: Analysis) -> Bool {
+  if study.before.size() == study.after.size() { return false }
+
+  :between(ends) = analysis.difference().bounds else return false
+  match analysis.outcome.verdict {
+    :different => ends.low < 0.0 < ends.high
+    :within_chance => 0.0 < ends.low or ends.high < 0.0
+    :undecided => false
   }
 }
 

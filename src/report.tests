@@ -106,7 +106,7 @@ test "there can be too few ways for a tiny alpha too" {
 // Returns the ends of the interval for the difference, as they're printed.
 fn printed_ends(report: Str) -> (F64, F64) {
   row = report.lines().first_where(line => line.starts_with("after - before"))
-    else panic("not a number")
+    else panic("no difference")
   [.., low, "to", high] = row.words().list() else panic("no interval")
   (low.to_float() else panic("not a number"), high.to_float() else panic("not a number"))
 }
@@ -125,4 +125,53 @@ test "whatever their spreads, unequal groups get no verdict against the printed 
     if report.contains("Verdict: different") { expect low >= 0.0 or high <= 0.0 }
     if report.contains("Verdict: within chance") { expect low <= 0.0 <= high }
   }
+}
+
+const disagreement = "Verdict: none. The p-value and the interval for the difference disagree."
+
+test "a verdict is withheld by the signs of the interval's ends, if the sizes differ" {
+  (ends, contradicted): ((F64, F64)?, Verdict?) = each(
+    ((-1.0, 2.0), :different),
+    ((1.0, 2.0), :within_chance),
+    ((-2.0, -1.0), :within_chance),
+    ((0.0, 2.0), none),
+    ((-2.0, 0.0), none),
+    ((0.0, 0.0), none),
+    (none, none),
+  )
+  (verdict, after_size) = (each(Verdict.all), each(7, 8, 9))
+  report = report_with(study_of_sizes(8, after_size), verdict, 1.0, ends)
+  is_withheld = after_size != 8 and contradicted == verdict
+  expect report.contains(disagreement) == is_withheld
+  expect report.contains("Go by the interval.") == is_withheld
+  expect report.contains("Verdict: {verdict.name.replace("_", " ")}.") != is_withheld
+}
+
+test "a group's size is its count of values, or of averages" {
+  (before, after, is_averaged, is_withheld): (List<Int>, List<Int>, Bool, Bool) = each(
+    ([2, 2], [1, 1, 2], false, false),
+    ([2, 2], [1, 1, 2], true, true),
+    ([2, 2], [1, 2], false, true),
+    ([2, 2], [1, 2], true, false),
+  )
+  groups = plain.Groups {
+    before: before.map(size => List.filled(size, 1)),
+    after: after.map(size => List.filled(size, 2)),
+  }
+
+  report = report_with(clustered_study(groups, is_averaged), :different, 1.0, (-1.0, 2.0))
+  expect report.contains(disagreement) == is_withheld
+}
+
+test "the reason for none is the first of too few ways, rounding and disagreement" {
+  (before_size, is_rounded, verdict, ends, reason) = each(
+    (2, true, Verdict.within_chance, (1.0, 2.0), "There are too few ways"),
+    (2, false, Verdict.within_chance, (1.0, 2.0), "There are too few ways"),
+    (9, true, Verdict.within_chance, (1.0, 2.0), "Rounding left"),
+    (9, false, Verdict.within_chance, (1.0, 2.0), "The p-value and the interval"),
+    (2, true, Verdict.different, (-1.0, 2.0), "The p-value and the interval"),
+  )
+  report = report_with(study_of_sizes(before_size, 3, is_rounded), verdict, 1.0, ends)
+  expect report.contains("Verdict: none. {reason}")
+  expect report.contains("Go by the interval.") == report.contains(disagreement)
 }
