@@ -175,3 +175,27 @@ test "the reason for none is the first of too few ways, rounding and disagreemen
   expect report.contains("Verdict: none. {reason}")
   expect report.contains("Go by the interval.") == report.contains(disagreement)
 }
+
+type Bit = Int where 0 <= it <= 1
+type Bits = List<Bit> where 1 <= it.size <= 4
+type FewClusters = List<Bits> where 1 <= it.size <= 3
+
+const no_spread = "Note: A group shows no spread"
+
+test "an interval for a mean has no width just when the report warns of it, once" (
+  before: FewClusters,
+  after: FewClusters,
+  is_averaged: Bool,
+) {
+  groups = plain.Groups {
+    before: before.map(bits => bits.map(bit => Int(bit))),
+    after: after.map(bits => bits.map(bit => Int(bit))),
+  }
+
+  study = clustered_study(groups, is_averaged)
+  found = analysis.analyze(study, settings)
+  has_no_width = found.estimates[..2].any(
+    mean => mean.bounds is :between(ends) and ends.high - ends.low <= ends.high * 1e-9
+  )
+  expect describe(study, settings, found).count(no_spread) == if has_no_width { 1 } else { 0 }
+}
