@@ -13,9 +13,6 @@
   such cases are still called "within chance", with only the note on rounding: a difference that's
   rounded away altogether, and one next to an outlier some 10^16 times its size, such as 2^64 - 1
   among milliseconds. The alternative is a second sum in each lane, for the digits that were lost.
-- **What is the interval for a group whose values are all the same?** With 200 zeros, as for a rare
-  failure that wasn't seen, it's "0 to 0", with no note, though the true rate could well be 1%. The
-  alternatives are a note, or no interval.
 - **May an id start with `#`?** A line such as `#2 5.1` is skipped as a comment, and only the count
   of values shows it. The alternative is to refuse a comment that reads as an id and a value.
 
@@ -52,4 +49,6 @@
   would fall beyond one end.
 - The report has a note if there are too few relabelings for p to be below alpha, if some clusters
   had none to trade with, or if a group is too small for the intervals' level (under six, at 95%).
+  If it has intervals, it also notes when all of a group's values are equal after any rounding (with
+  ids, all of its ids' means). Only the note on disagreement comes after that one.
 - Without `--pairs`, the two groups together hold fewer than 2^32 values, or clusters of one size.

@@ -83,7 +83,8 @@ At most 1 run in 1,000 settles on a verdict that endless trials wouldn't give.
 
 The intervals are percentiles of the double-or-nothing bootstrap, which gives each value, pair or
 cluster a weight of 0 or 2. Like a t interval, they run narrow for a small and skewed group: with ten
-log-normal values, a mean's 95% interval held the true mean 90% of the time.
+log-normal values, a mean's 95% interval held the true mean 90% of the time. A group whose values
+are all equal gets an interval with no width, and a note that rare values may have been missed.
 
 ## What's proved, and what's tested
 src/model.stet is a plain version of the relabelings, which takes one value at a time and has exact

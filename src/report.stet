@@ -96,6 +96,12 @@ fn list_notes(study: Study, settings: Settings, analysis: Analysis) -> List<Text
     notes.push("A group is too small for this level, so the intervals are too narrow.")
   }
 
+  if has_intervals(analysis) and not (study.before.has_spread() and study.after.has_spread()) {
+    notes.push(
+      "A group shows no spread, so its interval has no width. Rare values may have been missed."
+    )
+  }
+
   if find_doubt(study, settings, analysis) == :disagreement {
     notes.push(
       "Relabeling can mislead when groups differ in both size and spread. Go by the interval."

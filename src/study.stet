@@ -18,6 +18,38 @@ pub fn Group.units(self) -> Size { @sums.size() }
 
 pub fn Group.total(self) -> Int { @sums.total }
 
+// Whether any cluster's mean isn't exactly the first one's. It seldom has to look far.
+pub fn Group.has_spread(self) -> Bool {
+  claim result == not every at in 0..@units() { @has_first_mean(at) }
+
+  var first_sum = [0], first_size = [0], sums = [0; run_size], sizes = [0; run_size]
+  @sums.unpack(0, edit first_sum)
+  @sizes.unpack(0, edit first_size)
+  for start in 0..@units() by run_size {
+    invariant every at in 0..min(start, @units()) { @has_first_mean(at) }
+
+    count = min(@units() - start, run_size)
+    @sums.unpack(start, edit sums[..count])
+    @sizes.unpack(start, edit sizes[..count])
+    for k in 0..count {
+      invariant every at in 0..start + k { @has_first_mean(at) }
+
+      if i128(sums[k]) * first_size[0] != i128(first_sum[0]) * sizes[k] {
+        prove not @has_first_mean(start + k)
+        return true
+      }
+    }
+  }
+
+  false
+}
+
+spec fn Group.has_first_mean(self, at: Int) -> Bool {
+  require 0 <= at < @units()
+
+  @sums.values[at] * @sizes.values[0] == @sums.values[0] * @sizes.values[at]
+}
+
 // Values are in units of 10^exponent.
 // In a study of pairs, a pair's two sides are at the same index of the two groups.
 pub type Study {
