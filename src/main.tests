@@ -268,6 +268,30 @@ test "rounding is too coarse for an interval of hundreds of units" with scenario
   expect resample_overlapping_stamps(10_000) == CommandResult { stdout }
 }
 
+test "it is for a difference that's rounded away altogether" with scenarios {
+  stdout = """
+    Before: 10 values
+    After:  10 values
+
+                      estimate  95% interval
+    mean before     1.80000e18  1.80000e18 to 1.80000e18
+    mean after      1.80000e18  1.80000e18 to 1.80000e18
+    after - before           0  0 to 0
+    after / before     1.00000  1.00000 to 1.00000
+    The intervals come from 10,000 reweightings.
+
+    Chance looked as extreme in 2,000 of 2,000 relabelings (p = 1.00, seed 1).
+    Verdict: none. Rounding left too few digits of the difference.
+
+    Note: Values were rounded to the nearest 1e2.
+    Note: So p may be far too high. Subtract an offset from every value, and try again.
+    Note: A group shows no spread, so its interval has no width. Rare values may have been missed.
+
+    """
+  (before, after) = (List.filled_by(10, at => at), List.filled_by(10, at => at + 20))
+  expect resample(stamps_at(before), stamps_at(after)) == CommandResult { stdout }
+}
+
 test "it isn't for an interval of thousands, even around a small difference" with scenarios {
   stdout = """
     Before: 10 values
