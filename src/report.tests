@@ -42,15 +42,11 @@ test "however much of the values is rounded away, the verdict is never the oppos
   layout: Layout,
 ) {
   exact = verdict_of(study_in(Units { offset: 0, step: 1 }, pairs, shift, layout))
-  for power in 2..=10 {
+  for power in 0..=10 {
     study = study_in(Units { offset: 9 * 10.pow(18), step: 7.pow(power) }, pairs, shift, layout)
     found = verdict_of(study)
     if exact == "within chance" { expect found != "different" }
-
-    // If the whole difference is rounded away, the report shows it as 0.
-    if exact == "different" and study.before.total() != study.after.total() {
-      expect found != "within chance"
-    }
+    if exact == "different" { expect found != "within chance" }
 
     // With over 10,000 units to a step, rounding doesn't matter at all.
     if power == 10 { expect found == exact }
