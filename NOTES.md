@@ -6,13 +6,6 @@
 - **What settles a verdict?** The spec gives no level and no risk. The verdict is whether the
   two-sided p-value is below `--alpha` (0.05). It's settled once the chance that endless trials would
   give the other verdict is at most 1 in 1,000.
-- **What is a tie, once values have been rounded?** A relabeling counts as extreme if rounding could
-  have hidden a tie, which is when its means are at most four units of the last place closer than
-  the measured ones. So the count can be above that of exact fractions, but not below. If the
-  groups differ in just their last places, it can be far above, and the verdict is "none". Two
-  such cases are still called "within chance", with only the note on rounding: a difference that's
-  rounded away altogether, and one next to an outlier some 10^16 times its size, such as 2^64 - 1
-  among milliseconds. The alternative is a second sum in each lane, for the digits that were lost.
 - **May an id start with `#`?** A line such as `#2 5.1` is skipped as a comment, and only the count
   of values shows it. The alternative is to refuse a comment that reads as an id and a value.
 
@@ -34,8 +27,11 @@
   that any of them uses. Otherwise all are rounded, half to even, to the finest place where they do,
   and the report says so. So it does when `--average` has to round a mean.
 - Rounding is too coarse if the difference, and both ends of its interval if it has one, are under
-  1,000 units of the place rounded to, and not all 0. The report then has a note, and says "none" in
-  place of "within chance".
+  1,000 units of the place rounded to, even if they're all 0 and the files are alike. The report
+  then has a note, and says "none" in place of "within chance".
+- Once values are rounded, a relabeling counts as extreme if its means are at most four units of the
+  last place closer than the measured ones. So the count can be above that of exact fractions, but
+  not below.
 - A value is a decimal number in the range of a 64-bit float. `nan`, `inf`, units and a header line
   are refused. Ids are compared byte for byte, and hold no space, tab or comma.
 - A mean is over values, so a larger cluster weighs more, unless `--average` is given.

@@ -70,7 +70,8 @@ p-value is the share that are. Trials double until the verdict is one of these:
     alpha, as with three against three, or clusters whose sizes don't match. Measure more, or for
     such clusters, use `--average`.
   - **Rounding,** in place of "within chance". The values had to be rounded so coarsely that p may
-    be far too high. That takes values with ten or more leading digits in common, like timestamps.
+    be far too high: the difference and its interval are under 1,000 units of the place rounded to,
+    or are all 0. That happens to values with ten or more leading digits in common, like timestamps.
     Subtract an offset from all of them, or with `--pairs`, each pair's first value from both sides.
   - **The p-value and the interval disagree,** in place of either verdict, if the groups have
     different counts of values (or of averages). "Different" is withheld if the ends of the interval
@@ -80,6 +81,9 @@ p-value is the share that are. Trials double until the verdict is one of these:
     Go by the interval.
 
 At most 1 run in 1,000 settles on a verdict that endless trials wouldn't give.
+
+An outlier some 10^16 times the difference, such as 2^64 - 1 among milliseconds, has the other values
+rounded too coarsely to show it. That may still give "within chance", with just the note on rounding.
 
 The intervals are percentiles of the double-or-nothing bootstrap, which gives each value, pair or
 cluster a weight of 0 or 2. Like a t interval, they run narrow for a small and skewed group: with ten

@@ -204,10 +204,10 @@ test "a shift in the last place that's kept isn't called within chance" with sce
     """)
 }
 
-test "rounded values keep their verdict if they're alike, or differ by many units" with scenarios {
-  (ahead, verdict) = each((0, "within chance"), (1_000_000, "different"))
+test "rounded values get a verdict if they differ by many units, and none if alike" with scenarios {
+  (ahead, verdict) = each((0, "none"), (1_000_000, "different"))
   stdout = resample(timestamps(0), timestamps(ahead), "--pairs").stdout
-  expect stdout.contains("Verdict: {verdict}.") and not stdout.contains("too high")
+  expect stdout.contains("Verdict: {verdict}.") and stdout.contains("too high") == (ahead == 0)
 }
 
 test "--average needs ids" with scenarios {

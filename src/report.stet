@@ -195,13 +195,13 @@ fn has_too_few_ways(settings: Settings, analysis: Analysis) -> Bool {
 // Next to a difference of this many units, the four that are allowed for a tie hardly move p.
 const min_rounded_difference = 1000.0
 
-// Whether the allowance for ties that rounding hides could make p far too high. It can't if the
-// groups are exactly alike, since every trial is then a tie anyway.
+// Whether rounding, or the allowance for ties that it hides, could make p far too high. Groups that
+// are exactly alike once they're rounded may not have been before.
 fn is_too_coarse(study: Study, analysis: Analysis) -> Bool {
   difference = analysis.difference()
   var largest = (difference.value else panic("only a ratio can have no value")).abs()
   if difference.bounds is :between(ends) { largest = max(largest, max(-ends.low, ends.high)) }
-  study.is_rounded and 0.0 < largest < min_rounded_difference
+  study.is_rounded and largest < min_rounded_difference
 }
 
 fn describe_verdict(verdict: Verdict, alpha: F64) -> Text {

@@ -70,6 +70,8 @@ fn study_of_sizes(before: Size, after: Size, is_rounded: Bool = false) -> Study 
 
 test "rounding is too coarse until the difference or one of its ends is 1,000 units" {
   (difference, ends, is_coarse): (F64, (F64, F64)?, Bool) = each(
+    (0.0, none, true),
+    (0.0, (0.0, 0.0), true),
     (999.9, none, true),
     (1000.0, none, false),
     (-1000.0, none, false),
