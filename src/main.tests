@@ -127,6 +127,11 @@ test "a line with no id, or with more than an id and a value, is refused" with s
   expect resample(line, "y 1", "--clusters") == refusal("a:1: {bad.message}")
 }
 
+test "a line whose id starts with # is refused, and not taken for a comment" with scenarios {
+  message = "a:2: this could be a comment or a value: rename the id, or put a space after the #"
+  expect resample("1 5\n#2 5.1\n3 6\n", "1 7\n#2 8.1\n3 9\n", "--pairs") == refusal(message)
+}
+
 test "a cluster can't be in both groups" with scenarios {
   expect resample("x 1\ny 2\n", "z 3\ny 4\n", "--clusters")
     == refusal("cluster y is in both files: rename one, or use --pairs")
