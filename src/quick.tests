@@ -4,7 +4,7 @@ import sim
 import system { FakeDisk }
 import ./input { max_overhang }
 import ./names { max_id_size }
-import ./sample { Sample }
+import ./sample { BadLine, Sample }
 import ./study { Group }
 
 with Fs, Disk, FileInfo, FileControl = FakeDisk.new()
@@ -206,6 +206,29 @@ test "so it is for every short line after one with the same id" {
       }
     }
   }
+}
+
+test "neither reader drops a value, whatever its id and wherever its line is" (
+  count: u8,
+  piece_size: u8,
+  is_paired: Bool,
+) {
+  layout: Layout = if is_paired { :pairs } else { :clusters }
+  id = sim.one_of(["#", "#", " #", "x#"]) + sim.one_of(["2", "#", "é", "x".repeat(max_id_size)])
+  var before = List.filled_by(count, at => "b{at} {at}")
+  var after = List.filled_by(count, at => "{if is_paired { "b" } else { "a" }}{at} {at}")
+  line = "{id}{sim.one_of([" ", ",", "\t", " , "])}{any_number()}"
+  before.insert(Sim.below(before.size + 1), line)
+  after.insert(Sim.below(after.size + 1), if is_paired { line } else { "z 1" })
+  ending = sim.one_of(["\n", "\r\n"])
+  (Fs.files["a"], Fs.files["b"]) = (concat([before.join(ending)]), concat([after.join(ending)]))
+
+  if read_study("a", "b", layout, false, 1 + Int(piece_size)) is some(study) {
+    expect study.before.size() == before.size and study.after.size() == after.size
+  }
+
+  found = plain_sample("a", layout) catch BadLine(_) { return }
+  expect found.numbers.size == before.size
 }
 
 test "ids that don't match up are left to the plain reader" {
