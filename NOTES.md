@@ -6,8 +6,6 @@
 - **What settles a verdict?** The spec gives no level and no risk. The verdict is whether the
   two-sided p-value is below `--alpha` (0.05). It's settled once the chance that endless trials would
   give the other verdict is at most 1 in 1,000.
-- **May an id start with `#`?** A line such as `#2 5.1` is skipped as a comment, and only the count
-  of values shows it. The alternative is to refuse a comment that reads as an id and a value.
 
 ## Rules that must always hold
 1. For a given seed, I get the count of extreme trials that a plain, one-at-a-time version gets, on
@@ -17,7 +15,7 @@
 4. If the budget runs out before the verdict settles, I'm told "undecided". The budget is never
    overspent.
 5. A relabeling that ties with what I measured counts as extreme, so ties can't fake a difference.
-6. None of my values is dropped, misread or rounded without my being told.
+6. None of my values is dropped, misread or rounded without my being told, whatever the file's size.
 7. I'm never told "within chance" when there are too few ways to relabel for p to be below alpha.
 8. If the groups' counts of values differ, "different" and "within chance" never contradict the
    interval for the difference.

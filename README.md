@@ -41,6 +41,10 @@ core. That gives the same report, but takes longer and several times the memory.
 Each file has one value per line. Blank lines, and lines that start with `#`, are skipped. With
 `--pairs` or `--clusters`, a line has an id and then a value, as in `host3 12.5` or `host3,12.5`.
 
+An id can't start with `#`. Under those options, a line such as `#2 5.1`, which reads as an id and a
+value, is refused: rename the id, or put a space after the `#` to make it a comment. `# 2 5.1`,
+`# 5.1` and `#id,value` are comments. So a line whose id is just `#` is skipped, with no warning.
+
 | Option | Meaning |
 |-|-|
 | `--pairs` | Each id was measured both before and after, the same number of times. A relabeling swaps an id's two sides, or leaves them. |

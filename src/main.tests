@@ -132,6 +132,19 @@ test "a line whose id starts with # is refused, and not taken for a comment" wit
   expect resample("1 5\n#2 5.1\n3 6\n", "1 7\n#2 8.1\n3 9\n", "--pairs") == refusal(message)
 }
 
+test "so is any other that reads as such an id and a value, in either file" with scenarios {
+  line = each("#2,5.1", " \t#host\t-1e3 \r", "## 5", "#2 , .5")
+  expect resample("x 1\n", "y 2\n\n{line}", "--clusters {each("", "--average")}")
+    == refusal("b:3: {BadLine.hash_id.message}")
+}
+
+test "other comments stay comments, and so does that one if lines have no ids" with scenarios {
+  line =
+    each("#", "#2", "# 2 5.1", "# 5.1", "#,5.1", "#id,value", "#2 5.1 ms", "#2 nan", "#2 1e999")
+  expect resample("{line}\nx 1\n", "x 2\n", "--pairs") == resample("x 1\n", "x 2\n", "--pairs")
+  expect resample("{line}\n#2 5.1\n1\n", "2\n") == resample("1\n", "2\n")
+}
+
 test "a cluster can't be in both groups" with scenarios {
   expect resample("x 1\ny 2\n", "z 3\ny 4\n", "--clusters")
     == refusal("cluster y is in both files: rename one, or use --pairs")

@@ -144,7 +144,8 @@ fn cut_any_lines(text: [u8], edit found: Lines) -> Cuts? {
   var last = text[..0]
   for at in 0..found.count {
     line = found.line(text, at)
-    (id, value) = try sample.split_id(sample.content_of(line) else continue)
+    parts = sample.id_and_value(line) catch _ { return none }
+    (id, value) = parts else continue
     if id.size > max_id_size or not found.set_number(kept, value) { return none }
     if id != last {
       starts.push(u32(found.starts[at] + line.size - line.trim_start().size))

@@ -53,12 +53,12 @@ fn any_number() -> Text {
   }
 }
 
-fn any_file(lines: [Text]) -> Text {
+fn any_file(lines: [Text], comment: Str) -> Text {
   var text: Text = sim.one_of(["", "", "\u{feff}"])
   ending = sim.one_of(["\n", "\n", "\r\n"])
   for line in lines {
     text.add(match Sim.below(24) {
-      0 => "{sim.one_of(["", " ", "# 1", "#x 2.5", "\r"])}{ending}{line}{ending}"
+      0 => "{sim.one_of(["", " ", "# 1", comment, "\r"])}{ending}{line}{ending}"
       1 => " {line}\t{ending}"
       else => "{line}{ending}"
     })
@@ -67,7 +67,7 @@ fn any_file(lines: [Text]) -> Text {
   if Sim.below(3) == 0 { text.trim_end() } else { text }
 }
 
-fn any_values(count: Int) -> Text { any_file(List.filled_by(count, _ => any_number())) }
+fn any_values(count: Int) -> Text { any_file(List.filled_by(count, _ => any_number()), "#x 2.5") }
 
 test "values of any form are read as the plain reader reads them" (count: u8, piece_size: u8) {
   (before, after) = (any_values(1 + Int(count)), any_values(1 + Sim.below(5)))
@@ -155,7 +155,7 @@ fn any_lines_with_ids(names: [Text], sizes: [Int]) -> Text {
   }
 
   for _ in 0..sim.one_of([0, 2, all.size]) { all.swap(Sim.below(all.size), Sim.below(all.size)) }
-  any_file(all)
+  any_file(all, sim.one_of(["# x 2.5", "#id,value"]))
 }
 
 fn any_files(layout: Layout, count: Int, is_averaged: Bool) -> (Text, Text) {

@@ -21,6 +21,7 @@ pub type Sample {
 pub table BadLine | message: Str {
   not_a_number    | "expected a number, such as 12.5 or 1e-3, in the range of a 64-bit float"
   no_id           | "expected an id and then a number, with a space or a comma between them"
+  hash_id         | "this could be a comment or a value: rename the id, or put a space after the #"
 }
 
 const separators = ascii_set(" \t,")
@@ -28,13 +29,13 @@ const separators = ascii_set(" \t,")
 pub fn Sample.new(layout: Layout) -> Sample { Sample { layout } }
 
 pub fn Sample.add_line(edit self, line: [u8]) {
-  text = content_of(line) else return
   if @layout is :independent {
+    text = content_of(line) else return
     @numbers.push(decimal.parse(text) else fail BadLine.not_a_number)
     return
   }
 
-  (id, value) = split_id(text) else fail BadLine.no_id
+  (id, value) = id_and_value(line) else return
   @numbers.push(decimal.parse(value) else fail BadLine.not_a_number)
   @owners.push(@ids.get_or_insert(id, @ids.size))
 }
@@ -45,7 +46,17 @@ pub fn content_of(line: [u8]) -> [u8]? {
   if text.is_empty() or text.starts_with("#") { none } else { text }
 }
 
-pub fn split_id(text: [u8]) -> ([u8], [u8])? {
+// Returns none for a blank line or a comment. A comment such as `#2 5.1` is refused, since it may
+// be a measurement.
+pub fn id_and_value(line: [u8]) -> ([u8], [u8])? {
+  if content_of(line) is some(text) { return split_id(text) else fail BadLine.no_id }
+
+  (id, value) = try split_id(line.trim())
+  if id != "#" and decimal.parse(value) is not none { fail BadLine.hash_id }
+  none
+}
+
+fn split_id(text: [u8]) -> ([u8], [u8])? {
   id_end = try text.find_in(separators)
   if id_end == 0 { return none }
   rest = text[id_end..].trim_start()
