@@ -86,8 +86,9 @@ p-value is the share that are. Trials double until the verdict is one of these:
 
 At most 1 run in 1,000 settles on a verdict that endless trials wouldn't give.
 
-An outlier some 10^16 times the difference, such as 2^64 - 1 among milliseconds, has the other values
-rounded too coarsely to show it. That may still give "within chance", with just the note on rounding.
+Beside an outlier some 10^16 times the difference, such as 2^64 - 1 among milliseconds, the other
+values are rounded too coarsely to show it. That may still give "within chance", with the note on
+rounding.
 
 The intervals are percentiles of the double-or-nothing bootstrap, which gives each value, pair or
 cluster a weight of 0 or 2. Like a t interval, they run narrow for a small and skewed group: with ten
@@ -113,8 +114,15 @@ Proved, for every input:
 - **The verdict.** Each trial is counted once, and the budget is never overspent. It stops at the
   first look that meets the stopping test. The verdict is undecided exactly when that test isn't
   met, and then the whole budget was spent. Any other verdict is on the side of alpha that the count
-  is. The claims spell out the test's formula, but its risk of 1 in 1,000 is only tested. So is
-  when the report says "none" in place of "within chance".
+  is. The claims spell out the test's formula, but its risk of 1 in 1,000 is only tested.
+- **Withholding a verdict.** Given the least p that the groups allow, "within chance" is withheld if
+  that isn't below alpha. Given the interval for the difference, groups with unequal counts of
+  values get no verdict that contradicts it. Neither reason is given unless it's true, and
+  "undecided" is never withheld. Rounding is only the reason if values were rounded. Working out the
+  least p and the interval is only tested, and so are the limit of 1,000 units, the order of the
+  last two reasons, and printing the verdict.
+- **No spread.** A group is found to have none exactly when all its values, or its ids' means, are
+  equal after any rounding. That the report then has the note is only tested.
 - **Totals.** Whichever reader takes the files, the scaled values' magnitudes add up to at most
   10^18, and that's what makes each trial's unchecked sum exact.
 - **Scaling.** It drops no number. The quick reader's scaling changes none, in a piece or when it
@@ -138,8 +146,8 @@ Only tested:
   of alpha, its risk over the default budget is under 1 in 1,000.
 - Subsets are equally likely. The intervals match a plain version's, and on normal data they hold
   the true value about 95% of the time.
-- Reading numbers and ids from lines, and the report's wording. The quick reader is compared with
-  the line-at-a-time one, on generated files and damaged ones.
+- Reading numbers and ids from lines, telling them from comments, and the report's wording. The
+  quick reader is compared with the line-at-a-time one, on generated files and damaged ones.
 
 Checked at run time: that every cluster has a value, that a pair's two sides have the same size,
 that the quick reader matches each pair once, and that a pool has under 2^32 members. So are
