@@ -26,18 +26,13 @@ pub fn Group.has_spread(self) -> Bool {
   @sums.unpack(0, edit first_sum)
   @sizes.unpack(0, edit first_size)
   for start in 0..@units() by run_size {
-    invariant every at in 0..min(start, @units()) { @has_first_mean(at) }
-
     count = min(@units() - start, run_size)
     @sums.unpack(start, edit sums[..count])
     @sizes.unpack(start, edit sizes[..count])
     for k in 0..count {
       invariant every at in 0..start + k { @has_first_mean(at) }
 
-      if i128(sums[k]) * first_size[0] != i128(first_sum[0]) * sizes[k] {
-        prove not @has_first_mean(start + k)
-        return true
-      }
+      if i128(sums[k]) * first_size[0] != i128(first_sum[0]) * sizes[k] { return true }
     }
   }
 
