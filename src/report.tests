@@ -31,8 +31,9 @@ fn study_in(units: Units, pairs: Pairs, shift: Shift, layout: Layout) -> Study {
 
 const settings = Settings { seed: 1, alpha: 0.05, budget: 400 }
 
-fn verdict_of(study: Study) -> Text {
-  report = describe(study, settings, analysis.analyze(study, settings))
+fn report_on(study: Study) -> Text { describe(study, settings, analysis.analyze(study, settings)) }
+
+fn verdict_in(report: Str) -> Text {
   (report.cut_text("Verdict: ").1 else panic("a report has a verdict")).cut('.').0
 }
 
@@ -41,16 +42,24 @@ test "however much of the values is rounded away, the verdict is never the oppos
   shift: Shift,
   layout: Layout,
 ) {
-  exact = verdict_of(study_in(Units { offset: 0, step: 1 }, pairs, shift, layout))
+  exact_report = report_on(study_in(Units { offset: 0, step: 1 }, pairs, shift, layout))
+  (exact, are_alike) = (verdict_in(exact_report), printed_ends(exact_report) == (0.0, 0.0))
   for power in 0..=10 {
     study = study_in(Units { offset: 9 * 10.pow(18), step: 7.pow(power) }, pairs, shift, layout)
-    found = verdict_of(study)
+    found = verdict_in(report_on(study))
     if exact == "within chance" { expect found != "different" }
     if exact == "different" { expect found != "within chance" }
 
-    // With over 10,000 units to a step, rounding doesn't matter at all.
-    if power == 10 { expect found == exact }
+    // With over 10,000 units to a step, rounding only matters if the groups are exactly alike.
+    if power == 10 {
+      expect found == if are_alike and study.is_rounded { "none" } else { exact }
+    }
   }
+}
+
+test "equal values get no verdict if they were rounded" {
+  (value, verdict) = each((9 * 10.pow(18) + 1, "none"), (9 * 10.pow(18), "within chance"))
+  expect verdict_in(report_on(study_of(List.filled(6, value), List.filled(6, value)))) == verdict
 }
 
 // The report on a study whose trials came out this way, with these ends for the difference.
@@ -118,7 +127,7 @@ test "whatever their spreads, unequal groups get no verdict against the printed 
     many = pairs.flat_map(pair => [pair.0 - 3, 3 - pair.0].map(value => value * many_spread))
     few = pairs[..6].map(pair => (pair.1 - 3) * few_spread + 3 * shift)
     study = if is_swapped { study_of(few, many) } else { study_of(many, few) }
-    report = describe(study, settings, analysis.analyze(study, settings))
+    report = report_on(study)
     (low, high) = printed_ends(report)
     if report.contains("Verdict: different") { expect low >= 0.0 or high <= 0.0 }
     if report.contains("Verdict: within chance") { expect low <= 0.0 <= high }
