@@ -33,6 +33,7 @@ pub fn clustered_study(groups: Groups, is_averaged: Bool = false) -> Study {
     sample_of(:clusters, lines_with_ids("b", groups.before)),
     sample_of(:clusters, lines_with_ids("a", groups.after)),
     is_averaged,
+    with_members: true,
   )
 }
 
@@ -42,5 +43,6 @@ pub fn paired_study(groups: Groups, is_averaged: Bool = false) -> Study {
     sample_of(:pairs, lines_with_ids("p", groups.before)),
     sample_of(:pairs, lines_with_ids("p", groups.after).reversed()),
     is_averaged,
+    with_members: true,
   )
 }

@@ -5,9 +5,12 @@ import ./magnitudes { magnitude, magnitude_of }
 import ./model
 import ./sample { Layout, Sample }
 
-// A trial only sees each cluster's sum and its number of values, so it can't split one. An
-// independent value is a cluster of one.
-pub data Group { sums: Column, sizes: Column }
+// One value, and the number of its cluster or pair.
+pub data Member { value: Int, unit: Size }
+
+// A trial of means only sees each cluster's sum and its number of values, so it can't split one. An
+// independent value is a cluster of one. `listed` is empty unless the members were asked for.
+pub data Group { sums: Column, sizes: Column, listed: List<Member> = [] }
   where sums.size() == sizes.size() > 0, sizes.is_positive(), sizes.total <= max_total
 
 // The number of measurements.
@@ -17,6 +20,19 @@ pub fn Group.size(self) -> Size { @sizes.total }
 pub fn Group.units(self) -> Size { @sums.size() }
 
 pub fn Group.total(self) -> Int { @sums.total }
+
+// The sum of a cluster of one is its value, so that needn't be listed.
+pub fn Group.has_members(self) -> Bool { @size() == @units() or @size() == @listed.size }
+
+pub fn Group.members(self) -> List<Member> {
+  require @has_members()
+
+  if @size() > @units() { return @listed }
+
+  var members = List<Member>()
+  @each_unit((unit, value, _) => members.push(Member { value, unit }))
+  members
+}
 
 // Whether any cluster's mean isn't exactly the first one's. It seldom has to look far.
 pub fn Group.has_spread(self) -> Bool {
@@ -91,7 +107,13 @@ BadStudy is Shown {
 }
 
 // With `is_averaged`, the values that share an id in a file are replaced by one, their mean.
-pub fn Study.new(before: Sample, after: Sample, is_averaged: Bool = false) -> Study {
+// Only a percentile needs `with_members`, which takes more memory.
+pub fn Study.new(
+  before: Sample,
+  after: Sample,
+  is_averaged: Bool = false,
+  with_members: Bool = false,
+) -> Study {
   require before.layout == after.layout
 
   // Every value that was read is counted, in its own group.
@@ -104,13 +126,14 @@ pub fn Study.new(before: Sample, after: Sample, is_averaged: Bool = false) -> St
   if before.layout is :clusters { check_apart(before, after) }
 
   scaled = decimal.scale(before.numbers + after.numbers, with_spare_places: is_averaged)
-  before_group = group_of(before, scaled.values[..before.numbers.size])
+  before_group = group_of(before, scaled.values[..before.numbers.size], with_members)
   after_values = scaled.values[before.numbers.size..]
   after_group = if before.layout is :pairs {
     partners = find_partners(before, after)
-    add_up_by_owner(after_values, after.owners.map(owner => partners[owner]), partners.size)
+    owners = after.owners.map(owner => partners[owner])
+    add_up_by_owner(after_values, owners, partners.size, with_members)
   } else {
-    group_of(after, after_values)
+    group_of(after, after_values, with_members)
   }
 
   if before.layout is :pairs {
@@ -240,9 +263,11 @@ fn find_partners(before: Sample, after: Sample) -> List<Size> {
   partners
 }
 
-data LooseGroup { sums: List<Int>, sizes: List<Int> }
+data LooseGroup { sums: List<Int>, sizes: List<Int>, listed: List<Member> = [] }
 
-fn LooseGroup.packed(self) -> Group { Group { sums: Column.of(@sums), sizes: Column.of(@sizes) } }
+fn LooseGroup.packed(self) -> Group {
+  Group { sums: Column.of(@sums), sizes: Column.of(@sizes), listed: @listed }
+}
 
 spec fn LooseGroup.accounts_for(self, values: [Int]) -> Bool {
   @sums.sum() == values.sum()
@@ -250,7 +275,7 @@ spec fn LooseGroup.accounts_for(self, values: [Int]) -> Bool {
     and magnitude(@sums) <= magnitude(values)
 }
 
-fn group_of(sample: Sample, values: [Int]) -> LooseGroup {
+fn group_of(sample: Sample, values: [Int], with_members: Bool) -> LooseGroup {
   require values.size == sample.numbers.size
   claim result.accounts_for(values)
 
@@ -258,10 +283,10 @@ fn group_of(sample: Sample, values: [Int]) -> LooseGroup {
     return LooseGroup { sums: values, sizes: List.filled(values.size, 1) }
   }
 
-  add_up_by_owner(values, sample.owners, sample.ids.size)
+  add_up_by_owner(values, sample.owners, sample.ids.size, with_members)
 }
 
-fn add_up_by_owner(values: [Int], owners: [Size], count: Size) -> LooseGroup {
+fn add_up_by_owner(values: [Int], owners: [Size], count: Size, with_members: Bool) -> LooseGroup {
   require values.size == owners.size
   claim result.accounts_for(values)
 
@@ -269,6 +294,10 @@ fn add_up_by_owner(values: [Int], owners: [Size], count: Size) -> LooseGroup {
   for at, owner in owners {
     group.sums[owner] += values[at]
     group.sizes[owner] += 1
+  }
+
+  if with_members {
+    group.listed = List.filled_by(values.size, at => Member { value: values[at], unit: owners[at] })
   }
 
   group
