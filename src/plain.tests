@@ -120,3 +120,12 @@ pub fn count_extreme(groups: Groups, seed: u64, first: Int, end: Int) -> Int {
 
   count
 }
+
+// The smallest value with at least this many thousandths of a percent of them at or below it.
+pub fn percentile(values: [Int], thousandths: Int) -> Int? {
+  sorted = values.sorted()
+  at = try sorted.find_where(
+    value => 100_000 * sorted.partition_point(other => other <= value) >= thousandths * values.size
+  )
+  sorted[at]
+}
