@@ -129,3 +129,28 @@ pub fn percentile(values: [Int], thousandths: Int) -> Int? {
   )
   sorted[at]
 }
+
+// For a percentile, 64 trials share a random word for each cluster, and each has a bit of it.
+pub fn shared_coins(size: Int, seed: u64, salt: u64, trial: Int) -> List<Bool> {
+  key = scramble(scramble(seed +% salt *% golden_ratio) +% u64(trial / 64 + 1) *% golden_ratio)
+  List.filled_by(
+    size,
+    at => (scramble(key +% u64(at + 1) *% golden_ratio) >> (trial % 64)) % 2 == 1,
+  )
+}
+
+// For a percentile, clusters are dealt in their own order. The last `after_count` were measured
+// after, and true stands for that group.
+pub fn Generator.labels_by_size(edit self, sizes: [Int], after_count: Int) -> List<Bool> {
+  var labels = List<Bool>(), wanted = copy sizes[sizes.size - after_count..]
+  for at, size in sizes {
+    left = sizes[at..].count(other => other == size)
+    is_picked = Int(@next() % (1 << 32)) * left / (1 << 32) < wanted.count(other => other == size)
+    labels.push(is_picked)
+    if is_picked {
+      _ = wanted.remove(wanted.find(size) else panic("it was wanted"))
+    }
+  }
+
+  labels
+}

@@ -129,7 +129,7 @@ pub inline fn halves(words: [u64; lanes]) -> [u32; 2 * lanes] {
 }
 
 // The word at this position, counting from 1, of the SplitMix64 sequence that starts from `key`.
-inline fn split_mix(key: u64, position: u64) -> u64 {
+pub inline fn split_mix(key: u64, position: u64) -> u64 {
   claim result == model.split_mix(key, position)
 
   var word = key +% position *% 0x9e37_79b9_7f4a_7c15

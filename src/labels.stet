@@ -1,0 +1,79 @@
+// Random labels for a batch of trials of a percentile, which has to know where each cluster went.
+// A batch has a word for each cluster, and a trial in each of its bits.
+import cpu/simd512
+import ./draws { one, takes }
+import ./ranked { batch_size }
+import ./streams { Purpose, Streams, Trials, lanes, split_mix }
+
+// Tosses a coin for each of `count` clusters, in each trial. Heads is a set bit.
+pub simd fn toss(seed: u64, purpose: Purpose, batch: Size, count: Size) -> List<u64> {
+  simd512.enable()
+  key = split_mix(split_mix(seed, purpose.salt), u64(batch + 1))
+  List.filled_by(count, at => split_mix(key, u64(at + 1)))
+}
+
+// Deals out clusters by selection sampling, as picks.stet does, but in their own order. Those of
+// one size make a pool, and `pools` has the number of each cluster's.
+pub type Dealer { pools: List<Size>, shares: List<Share> }
+
+// How many clusters a pool has, and how many of them were measured after.
+data Share { count: u32 = 0, quota: u32 = 0 }
+
+// `sizes` has the before group's clusters, and from `first_after` on, the after group's.
+pub fn Dealer.new(sizes: [Int], first_after: Size) -> Dealer {
+  // In this order, finding a cluster's pool takes no more steps than it has values.
+  pool_sizes = Set.of(sizes).keys().sorted()
+  var pools = List<Size>(), shares = List.filled(pool_sizes.size, Share {})
+  for at, size in sizes {
+    pool = pool_sizes.find(size) else panic("every size has a pool")
+    pools.push(pool)
+    shares[pool].count += 1
+    if at >= first_after { shares[pool].quota += 1 }
+  }
+
+  Dealer { pools, shares }
+}
+
+// A batch is this many vectors of trials.
+const rows = batch_size / lanes
+
+// How many of a pool's clusters are still to come, and how many each trial wants, times `one`.
+data Progress { left: u64, wanted: [[u64; lanes]; rows] }
+
+// A trial's bit is set for the clusters that it labels "after".
+pub simd fn Dealer.deal(self, seed: u64, batch: Size) -> List<u64> {
+  simd512.enable()
+  trials = Trials { seed, purpose: :relabel, first: batch * batch_size, count: batch_size }
+  var streams = List.filled_by(rows, row => Streams(trials, row * lanes))
+  var progress = @shares.map(share => Progress {
+    left: share.count,
+    wanted: [[u64(share.quota) * one; lanes]; rows],
+  })
+
+  var labels = List.filled(@pools.size, u64(0))
+  for at, pool in @pools { labels[at] = progress[pool].offer(edit streams, u64(at + 1)) }
+
+  labels
+}
+
+// Offers a pool's next cluster to every trial, and returns a bit for each that takes it.
+inline fn Progress.offer(edit self, edit streams: [Streams], counter: u64) -> u64 {
+  require streams.size == rows
+
+  lefts = [@left; lanes]
+  var taken: u64 = 0
+  for row in 0..rows {
+    words = streams[row].next(counter)
+    var bits: u8 = 0
+    for lane in 0..lanes {
+      is_taken = takes(words[lane], lefts[lane], @wanted[row][lane])
+      @wanted[row][lane] -%= if is_taken { one } else { 0 }
+      bits |= if is_taken { u8(1) << lane } else { 0 }
+    }
+
+    taken |= u64(bits) << (row * lanes)
+  }
+
+  @left -= 1
+  taken
+}
