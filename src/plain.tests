@@ -154,3 +154,45 @@ pub fn Generator.labels_by_size(edit self, sizes: [Int], after_count: Int) -> Li
 
   labels
 }
+
+fn relabel_for_percentile(take groups: Groups, seed: u64, trial: Int) -> Groups {
+  if groups.is_paired {
+    for at, is_heads in shared_coins(groups.before.size, seed, 1, trial) {
+      if is_heads { swap(edit groups.before[at], edit groups.after[at]) }
+    }
+
+    return groups
+  }
+
+  var generator = Generator(seed, 1, trial), result = Groups { before: [], after: [] }
+  clusters = groups.before + groups.after
+  labels = generator.labels_by_size(clusters.map(cluster => cluster.size), groups.after.size)
+  for at, is_after in labels {
+    if is_after { result.after.push(clusters[at]) } else { result.before.push(clusters[at]) }
+  }
+
+  result
+}
+
+fn percentile_gap(groups: Groups, thousandths: Int) -> Int {
+  before = percentile(groups.before.flatten(), thousandths) else panic("a group has values")
+  after = percentile(groups.after.flatten(), thousandths) else panic("a group has values")
+  (after - before).abs()
+}
+
+pub fn count_extreme_percentiles(
+  groups: Groups,
+  thousandths: Int,
+  seed: u64,
+  first: Int,
+  end: Int,
+) -> Int {
+  var count = 0
+  measured = percentile_gap(groups, thousandths)
+  for trial in first..end {
+    by_chance = percentile_gap(relabel_for_percentile(groups, seed, trial), thousandths)
+    if by_chance >= measured { count += 1 }
+  }
+
+  count
+}

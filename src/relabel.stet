@@ -165,7 +165,7 @@ pub fn Relabeler.count_stuck(self) -> Int {
 }
 
 // Each trial in progress takes a little memory, so a long round is run this many at a time.
-const trials_at_once = 4096
+pub const trials_at_once = 4096
 
 // Runs the trials from `first` up to, but not including, `end`.
 pub fn Relabeler.count_extreme(self, seed: u64, first: Int, end: Int) -> Int {
