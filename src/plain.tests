@@ -139,6 +139,15 @@ pub fn shared_coins(size: Int, seed: u64, salt: u64, trial: Int) -> List<Bool> {
   )
 }
 
+pub fn keep_shared_heads(clusters: [Cluster], seed: u64, salt: u64, trial: Int) -> List<Int> {
+  var kept = List<Int>()
+  for at, is_heads in shared_coins(clusters.size, seed, salt, trial) {
+    if is_heads { kept.extend(clusters[at]) }
+  }
+
+  kept
+}
+
 // For a percentile, clusters are dealt in their own order. The last `after_count` were measured
 // after, and true stands for that group.
 pub fn Generator.labels_by_size(edit self, sizes: [Int], after_count: Int) -> List<Bool> {

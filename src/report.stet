@@ -67,9 +67,10 @@ fn show_within(x: F64, width: F64, exponent: Int) -> Text {
 }
 
 table explain(reason: NoInterval) -> Str {
-  :too_few_values   => "a group has only one value, pair or cluster"
-  :too_few_trials   => "too few trials for this level"
-  :before_near_zero => "the mean before could be 0"
+  :too_few_for_percentile => "too few values for this percentile"
+  :too_few_values         => "a group has only one value, pair or cluster"
+  :too_few_trials         => "too few trials for this level"
+  :before_near_zero       => "the mean before could be 0"
 }
 
 fn list_notes(study: Study, settings: Settings, analysis: Analysis) -> List<Text> {

@@ -1,15 +1,20 @@
-// Intervals for the means, their difference and their ratio, by the double-or-nothing bootstrap.
+// Intervals for the means or percentiles, their difference and their ratio, by the
+// double-or-nothing bootstrap.
 //
 // A trial gives each value a weight of 0 or 2, by the toss of a coin. Those have the mean and the
 // variance of the ordinary bootstrap's weights, but cost one random bit each, and give intervals
 // that hold up better in small groups (Hartigan 1969, "Using subsample values as typical values").
-// The 2 cancels out of a mean, so a trial just takes the mean of the values that it kept.
+// The 2 cancels out, so a trial just takes the mean or the percentile of the values that it kept.
 // A cluster's values share one coin, and so do a pair's two sides.
+import parallel
 import sorted/numbers
 import ./coins { Heads }
 import ./decimal
+import ./labels
 import ./magnitudes
-import ./streams { Trials }
+import ./percentile { Percentile }
+import ./ranked { Ranked, batch_size }
+import ./streams { Purpose, Trials }
 import ./study { Group, Study }
 import ./verdict { Alpha, Budget }
 
@@ -23,10 +28,10 @@ pub table Quantity | title: Str {
 pub data Interval { low: F64, high: F64 }
 
 // Why an estimate has no interval.
-pub type NoInterval = too_few_values | too_few_trials | before_near_zero
+pub type NoInterval = too_few_for_percentile | too_few_values | too_few_trials | before_near_zero
 pub type Bounds = between(Interval) | missing(NoInterval)
 
-// All but a ratio are in the study's units. A ratio has no value if the mean before is 0.
+// All but a ratio are in the study's units. A ratio has no value if its divisor is 0.
 pub data Estimate { quantity: Quantity, value: F64?, bounds: Bounds }
 
 // The trials that should fall beyond each end of an interval, and the fewest that will do.
@@ -46,26 +51,51 @@ pub fn is_too_small(study: Study, alpha: Alpha) -> Bool {
   F64(2).ldexp(-min(study.before.units(), study.after.units())) > alpha
 }
 
-// Returns an estimate for each Quantity, in order.
-pub fn estimate(study: Study, seed: u64, alpha: Alpha, trials: Size) -> List<Estimate> {
-  measured = Means { before: Mean.of(study.before), after: Mean.of(study.after) }
-  has_spread = study.before.units() > 1 and study.after.units() > 1
-  reweighted = if has_spread { reweight(study, seed, trials) } else { List<Means>() }
+// Whether either group has too few values for the percentile, if there is one.
+pub fn lacks_values(study: Study, percentile: Percentile?) -> Bool {
+  percentile is some(chosen) and min(study.before.size(), study.after.size()) < chosen.min_values()
+}
+
+// Why no reweighting could give these groups an interval.
+fn find_obstacle(study: Study, percentile: Percentile?) -> NoInterval? {
+  if lacks_values(study, percentile) { return :too_few_for_percentile }
+  if study.before.units() > 1 and study.after.units() > 1 { none } else { :too_few_values }
+}
+
+// Returns an estimate for each Quantity, in order. With no percentile, they're of the means.
+pub fn estimate(
+  study: Study,
+  seed: u64,
+  alpha: Alpha,
+  trials: Size,
+  percentile: Percentile? = none,
+) -> List<Estimate> {
+  obstacle = find_obstacle(study, percentile)
+  count = if obstacle is none { trials } else { 0 }
+  (measured, reweighted) = match percentile {
+    some(chosen) => reweight_percentiles(study, chosen, seed, count)
+    none => (Means.of(study), reweight(study, seed, count))
+  }
+
   Quantity.all.map(quantity => {
-    bounds: Bounds = if has_spread {
-      find_bounds(quantity, measured, reweighted, alpha)
-    } else {
-      :missing(:too_few_values)
+    bounds: Bounds = match obstacle {
+      some(reason) => :missing(reason)
+      none => find_bounds(quantity, measured, reweighted, alpha)
     }
 
     Estimate { quantity, value: measured.value(quantity), bounds }
   })
 }
 
+// A percentile is one of the values, so it's kept as the mean of just that one.
 data Mean { sum: Int, size: Int }
 data Means { before: Mean, after: Mean }
 
 fn Mean.of(group: Group) -> Mean { Mean { sum: group.total(), size: group.size() } }
+
+fn Means.of(study: Study) -> Means {
+  Means { before: Mean.of(study.before), after: Mean.of(study.after) }
+}
 
 fn Mean.value(self) -> F64 { F64(@sum) / F64(@size) }
 
@@ -140,6 +170,49 @@ fn weigh_pairs(study: Study, trials: Trials) -> List<Means> {
 
 fn Means.of_pairs(sums: [Int], size: Int) -> Means {
   Means { before: Mean { sum: sums[0], size }, after: Mean { sum: sums[1], size } }
+}
+
+// Returns the measured percentiles, and those of each trial that kept some of both groups.
+fn reweight_percentiles(
+  study: Study,
+  percentile: Percentile,
+  seed: u64,
+  count: Size,
+) -> (Means, List<Means>) {
+  // A pair's two sides get the same coin.
+  after_purpose: Purpose = if study.layout is :pairs { :weigh_before } else { :weigh_after }
+  (before, kept_before) = weigh_ranks(study.before, percentile, seed, :weigh_before, count)
+  (after, kept_after) = weigh_ranks(study.after, percentile, seed, after_purpose, count)
+
+  var trials = List<Means>()
+  for at in 0..count {
+    (some(old_value), some(new_value)) = (kept_before[at], kept_after[at]) else continue
+    trials.push(Means.of_percentiles(old_value, new_value))
+  }
+
+  (Means.of_percentiles(before, after), trials)
+}
+
+fn Means.of_percentiles(before: Int, after: Int) -> Means {
+  Means { before: Mean { sum: before, size: 1 }, after: Mean { sum: after, size: 1 } }
+}
+
+// Returns the percentile of the whole group, and that of what each trial keeps of it.
+fn weigh_ranks(
+  group: Group,
+  percentile: Percentile,
+  seed: u64,
+  purpose: Purpose,
+  count: Size,
+) -> (Int, List<Int?>) {
+  ranked = Ranked(group.members())
+  measured = ranked.percentiles(percentile, List.filled(group.units(), u64.max_value()))[0]
+    else panic("a group has values")
+  batches = parallel.filled_by(count.ceil_div(batch_size), batch => {
+    ranked.percentiles(percentile, labels.toss(seed, purpose, batch, group.units()))
+  })
+
+  (measured, List.filled_by(count, at => batches[at / batch_size][at % batch_size]))
 }
 
 // Leaves alpha / 2 of the trials beyond each end.

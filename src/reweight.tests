@@ -114,3 +114,79 @@ test "one value, or a handful of trials, gives no interval" {
   expect estimate_of(study_of([1], [2, 3]), :difference).bounds == :missing(:too_few_values)
   expect estimate_of(study_of([1, 2], [2, 3]), :after, 100).bounds == :missing(:too_few_trials)
 }
+
+const median = Percentile { thousandths: 50_000 }
+
+fn plain_quantities(before: [Int], after: [Int], percentile: Percentile) -> [F64; 4]? {
+  old_value = F64(try plain.percentile(before, percentile.thousandths))
+  new_value = F64(try plain.percentile(after, percentile.thousandths))
+  [old_value, new_value, new_value - old_value, new_value / old_value]
+}
+
+test "a percentile's estimates and intervals are the plain version's, in every layout" {
+  set_time_limit(120s)
+  (seed, percentile) = (u64(each(1, 2)), Percentile { thousandths: each(27_500, 50_000, 72_500) })
+  (sizes, is_paired): (List<Int>, Bool) = each(
+    (List.filled(20, 1), false),
+    (List.filled(20, 1), true),
+    ([7, 1, 9, 3], false),  // Some trials keep none of these.
+    ([7, 1, 9, 3], true),
+  )
+  var rng = random.new(seed)
+  groups = plain.Groups {
+    before: sizes.map(size => List.filled_by(size, _ => 1 + rng.below(900))),
+    after: sizes.map(size => List.filled_by(size, _ => 1 + rng.below(900))),
+    is_paired,
+  }
+
+  var trials = List<[F64; 4]>()
+  for trial in 0..203 {
+    before = plain.keep_shared_heads(groups.before, seed, 2, trial)
+    after = plain.keep_shared_heads(groups.after, seed, if is_paired { 2 } else { 3 }, trial)
+    trials.push(plain_quantities(before, after, percentile) else continue)
+  }
+
+  measured = plain_quantities(groups.before.flatten(), groups.after.flatten(), percentile)
+    else panic("the groups have values")
+  study = if is_paired { paired_study(groups) } else { clustered_study(groups) }
+  for at, found in estimate(study, seed, 0.25, 203, percentile) {
+    values = trials.map(trial => trial[at]).sorted_by(value => value)
+    expect found.value == measured[at]
+    expect found.interval()
+      == Interval { low: values[values.size / 8], high: values[values.size - 1 - values.size / 8] }
+  }
+}
+
+test "about 95% of a median's intervals hold the true value" {
+  set_time_limit(120s)
+  var rng = random.new(1), hits = [0; 4]
+  truths = [10_000.0, 12_000.0, 2000.0, 1.2]
+  for run in 0..200 {
+    before = List.filled_by(21, _ => (1e4 * rng.normal().exp()).round().to_int_clamped())
+    after = List.filled_by(25, _ => (1.2e4 * rng.normal().exp()).round().to_int_clamped())
+    for at, found in estimate(study_of(before, after), u64(run), 0.05, 384, median) {
+      if found.interval().low <= truths[at] <= found.interval().high { hits[at] += 1 }
+    }
+  }
+
+  // That's three standard errors on each side of 190.
+  for count in hits { expect 181 <= count <= 199 }
+}
+
+test "too few values for a percentile give no interval, ahead of any other reason" {
+  (before, after, trials, reason): (List<Size>, List<Size>, Size, NoInterval) = each(
+    ([4, 5], [5, 5], 2000, :too_few_for_percentile),
+    ([5, 5], [4, 5], 2000, :too_few_for_percentile),
+    ([9], [5, 5], 10, :too_few_for_percentile),
+    ([10], [5, 5], 2000, :too_few_values),
+    ([5, 5], [5, 5], 10, :too_few_trials),
+  )
+  study = clustered_study(plain.Groups {
+    before: before.map(size => List.filled(size, 2)),
+    after: after.map(size => List.filled(size, 3)),
+  })
+
+  found = estimate(study, 1, 0.05, trials, median)
+  expect found.map(each_one => each_one.value) == [2.0, 3.0, 1.0, 1.5]
+  expect found.all(each_one => each_one.bounds == :missing(reason))
+}
