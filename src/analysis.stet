@@ -1,10 +1,13 @@
 // Runs all the trials for a study.
+import ./percentile { Percentile }
 import ./relabel { Relabeler }
+import ./relabel_ranks { RankRelabeler }
 import ./reweight { Estimate, Quantity }
 import ./study { Study }
 import ./verdict { Alpha, Budget, Outcome, Rounds, meets_stopping_test, trials_at }
 
-pub data Settings { seed: u64, alpha: Alpha, budget: Budget }
+// With no percentile, the groups' means are compared.
+pub data Settings { seed: u64, alpha: Alpha, budget: Budget, percentile: Percentile? = none }
 
 pub data Analysis {
   outcome: Outcome,
@@ -48,13 +51,18 @@ pub fn analyze(study: Study, settings: Settings) -> Analysis {
     or (found is :different) == (F64(tally.extreme) < settings.alpha * F64(tally.trials))
 
   relabeler = Relabeler(study)
+  by_rank = settings.percentile.map(percentile => RankRelabeler(study, percentile))
   var rounds = Rounds(settings.alpha, settings.budget)
   while not rounds.are_over() {
     invariant every look in rounds.looks {
       look.extreme == study.plain().count_extreme(settings.seed, look.trials)
     }
 
-    rounds.add(relabeler.count_extreme(settings.seed, rounds.tally.trials, rounds.next_end()))
+    (first, end) = (rounds.tally.trials, rounds.next_end())
+    rounds.add(match by_rank {
+      some(ranks) => ranks.count_extreme(settings.seed, first, end)
+      none => relabeler.count_extreme(settings.seed, first, end)
+    })
   }
 
   outcome = rounds.outcome()
@@ -62,7 +70,8 @@ pub fn analyze(study: Study, settings: Settings) -> Analysis {
   prove outcome.tally.trials == trials_at(last_look, settings.budget)
 
   reweightings = reweight.trials_for(settings.alpha, settings.budget)
-  estimates = reweight.estimate(study, settings.seed, settings.alpha, reweightings)
+  estimates =
+    reweight.estimate(study, settings.seed, settings.alpha, reweightings, settings.percentile)
   Analysis {
     outcome,
     least_p_value: relabeler.least_p_value(),

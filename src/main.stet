@@ -6,6 +6,7 @@ import cli
 import io
 import system
 import ./analysis { Settings }
+import ./percentile { Percentile }
 import ./quick
 import ./report
 import ./sample { BadLine, Layout, Sample }
@@ -19,6 +20,7 @@ data Options {
   pairs: Bool,               // lines are ID VALUE, and each id was measured both before and after
   clusters: Bool,            // lines are ID VALUE, and values with the same id stay together
   average: Bool,             // count each id's values in a file as one value, their mean
+  percentile: Percentile?,   // compare this percentile, such as 50 or 99.9, in place of the mean
   alpha: Alpha = 0.05,       // call the groups different if the p-value is below this
   budget: Budget = 100_000,  // run at most this many trials of each kind
   seed: u64 = 1,             // the same seed gives the same report
@@ -26,7 +28,9 @@ data Options {
   where not (pairs and clusters), "give either --pairs or --clusters",
     pairs or clusters or not average, "--average needs --pairs or --clusters"
 
-Options is cli.Cli { before as "BEFORE", after as "AFTER" }
+Options is cli.Cli {
+  before as "BEFORE", after as "AFTER", percentile as "--percentile P"
+}
 
 fn Options.layout(self) -> Layout {
   if @pairs { :pairs } else if @clusters { :clusters } else { :independent }
@@ -65,18 +69,31 @@ fn read_study(options: Options) -> Study {
     options.average,
     quick.usual_piece_size(layout),
   )
-  if take quickly_read is some(study) { return study }
+
+  // The quick reader only keeps each id's sum, and a percentile needs every value.
+  with_members = options.percentile is not none
+  if take quickly_read is some(study) {
+    if not with_members or (study.before.has_members() and study.after.has_members()) {
+      return study
+    }
+  }
 
   before = read_sample(options.before.path(), options.before.text(), layout)
   after = read_sample(options.after.path(), options.after.text(), layout)
-  Study(before, after, is_averaged: options.average) catch e {
+  Study(before, after, is_averaged: options.average, with_members: with_members) catch e {
     fail Failure { exit_code: bad_data, message: "{e}" }
   }
 }
 
 fn run(options: Options) {
   study = read_study(options)
-  settings = Settings { seed: options.seed, alpha: options.alpha, budget: options.budget }
+  settings = Settings {
+    seed: options.seed,
+    alpha: options.alpha,
+    budget: options.budget,
+    percentile: options.percentile,
+  }
+
   text = report.describe(study, settings, analysis.analyze(study, settings))
   io.with_stdout(print => print(text)) catch e {
     fail Failure { exit_code: output_lost, message: "the report is incomplete: {e}" }

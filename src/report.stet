@@ -2,7 +2,8 @@
 import unicode
 import ./analysis { Analysis, Settings }
 import ./digits
-import ./reweight { Estimate, NoInterval }
+import ./percentile { Percentile }
+import ./reweight { Estimate, NoInterval, Quantity }
 import ./study { Group, Study }
 import ./verdict { Verdict }
 
@@ -34,7 +35,10 @@ fn describe_group(study: Study, group: Group) -> Text {
 fn describe_estimates(study: Study, settings: Settings, analysis: Analysis) -> Text {
   percent = (100.0 - 100.0 * settings.alpha).round_to(12)
   var rows: List<List<Text>> = [["", "estimate", "{percent}% interval"]]
-  for estimate in analysis.estimates { rows.push(estimate_row(estimate, study.exponent)) }
+  for estimate in analysis.estimates {
+    rows.push(estimate_row(estimate, study.exponent, settings.percentile))
+  }
+
   var text: Text = unicode.format_table(rows, [:left, :right, :left]).trim_end()
   if has_intervals(analysis) {
     text += "\nThe intervals come from {counted(analysis.reweightings, "reweighting")}."
@@ -47,17 +51,25 @@ fn has_intervals(analysis: Analysis) -> Bool {
   analysis.estimates.any(estimate => estimate.bounds is :between(_))
 }
 
-fn estimate_row(estimate: Estimate, study_exponent: Int) -> List<Text> {
+fn estimate_row(estimate: Estimate, study_exponent: Int, percentile: Percentile?) -> List<Text> {
   exponent = if estimate.quantity is :ratio { 0 } else { study_exponent }
   width = if estimate.bounds is :between(interval) { interval.high - interval.low } else { 0.0 }
   value = estimate.value.map(x => show_within(x, width, exponent)) else "none"
   bounds = match estimate.bounds {
     :between(ends) =>
       "{show_within(ends.low, width, exponent)} to {show_within(ends.high, width, exponent)}"
-    :missing(reason) => "none: {explain(reason)}"
+    :missing(reason) => "none: {explain(reason, percentile)}"
   }
 
-  [estimate.quantity.title, value, bounds]
+  [title_of(estimate.quantity, percentile), value, bounds]
+}
+
+fn title_of(quantity: Quantity, percentile: Percentile?) -> Text {
+  match quantity {
+    :before | :after => "{percentile.map(chosen => "p{chosen}") else "mean"} {quantity.name}"
+    :difference => "after - before"
+    :ratio => "after / before"
+  }
 }
 
 // Shows enough digits to resolve a tenth of the interval's width, and never fewer than three.
@@ -66,11 +78,13 @@ fn show_within(x: F64, width: F64, exponent: Int) -> Text {
   digits.show(x, max(3, digits.first_place(x) - digits.first_place(width) + 2), exponent)
 }
 
-table explain(reason: NoInterval) -> Str {
-  :too_few_for_percentile => "too few values for this percentile"
-  :too_few_values         => "a group has only one value, pair or cluster"
-  :too_few_trials         => "too few trials for this level"
-  :before_near_zero       => "the mean before could be 0"
+fn explain(reason: NoInterval, percentile: Percentile?) -> Text {
+  match reason {
+    :too_few_for_percentile => "too few values for this percentile"
+    :too_few_values => "a group has only one value, pair or cluster"
+    :too_few_trials => "too few trials for this level"
+    :before_near_zero => "{percentile.map(chosen => "p{chosen}") else "the mean"} before could be 0"
+  }
 }
 
 fn list_notes(study: Study, settings: Settings, analysis: Analysis) -> List<Text> {

@@ -1,6 +1,6 @@
 import ./examples { clustered_study, paired_study, study_of }
 import ./plain
-import ./reweight { Interval, Quantity }
+import ./reweight { Interval }
 
 type Value = Int where 0 <= it <= 6
 type Pairs = List<(Value, Value)> where 6 <= it.size <= 20

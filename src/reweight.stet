@@ -18,12 +18,7 @@ import ./streams { Purpose, Trials }
 import ./study { Group, Study }
 import ./verdict { Alpha, Budget }
 
-pub table Quantity | title: Str {
-  before           | "mean before"
-  after            | "mean after"
-  difference       | "after - before"
-  ratio            | "after / before"
-}
+pub type Quantity = before | after | difference | ratio
 
 pub data Interval { low: F64, high: F64 }
 
