@@ -601,3 +601,49 @@ fn with_ids(prefix: Str, clusters: [plain.Cluster]) -> Text {
     .filled_by(clusters.size, id => clusters[id].map(value => "{prefix}{id} {value}\n").join(""))
     .join("")
 }
+
+test "one value too few for a percentile gives estimates, but no intervals and no verdict"
+    with scenarios {
+  set_time_limit(120s)
+  before = one_per_line("""
+    11 11 14 10 10 11 10 10 10 11 10 10 10 11 11 11 10 10 10 11 10 10 11 11 11 10 10 10 11 11 10 10
+    10 10 10 12 11 10 10 11 10 11 10 10 10 10 10 10 11 10 10 10 10 10 10 10 10 11 10 11 11 10 11 10
+    10 10 11 10 11 10 10 10 10 11 10 10 10 11 11 11 14 11 10 11 10 10 11 10 10 10 10 11 10 11 11 10
+    11 11 11 10 10 10 10 10 10 14 10 10 10 11 11 11 10 10 11 11 10 11 11 10 10 10 10 11 11 10 10 10
+    11 10 10 10 13 11 11 11 10 10 11 10 11 11 10 10 10 10 10 11 10 10 11 10 10 11 10 11 10 11 10 11
+    11 11 10 10 11 10
+    """)
+  after = one_per_line("""
+    21 21 20 20 20 21 20 20 20 24 21 20 21 21 20 20 20 20 21 20 20 21 21 20 21 20 21 20 20 21 20 20
+    21 20 21 20 24 20 21 20 21 20 20 20 20 21 21 21 21 21 21 21 21 20 20 21 21 21 21 21 20 20 21 24
+    20 21 20 20 20 20 21 20 20 20 20 21 20 21 21 20 21 20 20 20 21 20 21 20 21 20 20 20 21 20 20 20
+    20 20 21 20 21 20 20 21 20 20 20 20 20 20 21 21 20 20 24 21 20 21 20 20 20 20 20 20 20 20 21 20
+    21 20 21 21 20 20 21 20 20 21 20 20 20 20 20 20 21 20 22 20 21 23 20 21 21 20 20 21 20 20 20 20
+    20 20 20 21 21 21 20
+    """)
+  stdout = """
+    Before: 166 values
+    After:  167 values
+
+                    estimate  95% interval
+    p97 before       12.0000  none: too few values for this percentile
+    p97 after        22.0000  none: too few values for this percentile
+    after - before   10.0000  none: too few values for this percentile
+    after / before   1.83333  none: too few values for this percentile
+
+    Chance looked as extreme in 0 of 2,000 relabelings (p = 0.000500, seed 1).
+    Verdict: none. There are too few values for this percentile.
+
+    Note: p97 needs at least 167 values in each group.
+
+    """
+  expect resample(before, after, "--percentile 97") == CommandResult { stdout }
+}
+
+test "with --average, it's averages that are needed" with scenarios {
+  (before, after) = (triples("b", [6, 3, 3, 4, 3]), triples("a", [5, 5, 5, 5, 7]))
+  options = "--clusters --percentile 50 --budget 300"
+  expect resample(before, after, "{options} --average").stdout
+    .contains("Note: p50 needs at least 10 averages in each group.\n")
+  expect not resample(before, after, options).stdout.contains("needs at least")
+}

@@ -27,9 +27,13 @@ fn describe_groups(study: Study) -> Text {
 }
 
 fn describe_group(study: Study, group: Group) -> Text {
-  values = counted(group.size(), if study.is_averaged { "average" } else { "value" })
+  values = count_values(study, group.size())
   if study.layout is :independent { return values }
   "{values} in {counted(group.units(), study.layout.unit)}"
+}
+
+fn count_values(study: Study, count: Int) -> Text {
+  counted(count, if study.is_averaged { "average" } else { "value" })
 }
 
 fn describe_estimates(study: Study, settings: Settings, analysis: Analysis) -> Text {
@@ -89,6 +93,11 @@ fn explain(reason: NoInterval, percentile: Percentile?) -> Text {
 
 fn list_notes(study: Study, settings: Settings, analysis: Analysis) -> List<Text> {
   var notes = List<Text>()
+  if settings.percentile is some(percentile) and reweight.lacks_values(study, percentile) {
+    needed = count_values(study, percentile.min_values())
+    notes.push("p{percentile} needs at least {needed} in each group.")
+  }
+
   if has_too_few_ways(settings, analysis) {
     least = digits.show(analysis.least_p_value, 3)
     notes.push("There are so few ways to relabel these groups that p can't settle below {least}.")
@@ -142,15 +151,21 @@ fn describe_outcome(study: Study, settings: Settings, analysis: Analysis) -> Tex
 }
 
 // Why a verdict that has settled is withheld. If several apply, the first is given.
-table Doubt    | reason: Str {
-  too_few_ways | "There are too few ways to relabel these groups."
-  too_coarse   | "Rounding left too few digits of the difference."
-  disagreement | "The p-value and the interval for the difference disagree."
+table Doubt      | reason: Str {
+  too_few_values | "There are too few values for this percentile."
+  too_few_ways   | "There are too few ways to relabel these groups."
+  too_coarse     | "Rounding left too few digits of the difference."
+  disagreement   | "The p-value and the interval for the difference disagree."
 }
 
 // Returns none if the verdict can be given.
 fn find_doubt(study: Study, settings: Settings, analysis: Analysis) -> Doubt? {
   spec found = analysis.outcome.verdict
+  spec fewer = min(study.before.size(), study.after.size())
+
+  // A group needs 500 / min(P, 100 - P) values, and P is in thousandths.
+  spec has_too_few = settings.percentile is some(percentile)
+    and fewer * min(percentile.thousandths, 100_000 - percentile.thousandths) < 500_000
 
   // If the budget ran out, I'm told so.
   claim if found is :undecided { result is none }
@@ -159,6 +174,9 @@ fn find_doubt(study: Study, settings: Settings, analysis: Analysis) -> Doubt? {
   claim if found is :within_chance and analysis.least_p_value >= settings.alpha {
     result is not none
   }
+
+  // I'm never given a verdict from too few values for my percentile, and that's the first reason.
+  claim (result == :too_few_values) == (found is not :undecided and has_too_few)
 
   // With groups of unequal size, no verdict that I'm given contradicts the interval.
   claim if result is none and study.before.size() != study.after.size() {
@@ -171,7 +189,7 @@ fn find_doubt(study: Study, settings: Settings, analysis: Analysis) -> Doubt? {
 
   // A verdict is only withheld for a reason that's true of it.
   claim (result == :too_few_ways)
-    == (found is :within_chance and analysis.least_p_value >= settings.alpha)
+    == (found is :within_chance and not has_too_few and analysis.least_p_value >= settings.alpha)
   claim if result == :too_coarse { found is :within_chance and study.is_rounded }
   claim if result == :disagreement {
     study.before.size() != study.after.size()
@@ -184,6 +202,8 @@ fn find_doubt(study: Study, settings: Settings, analysis: Analysis) -> Doubt? {
   }
 
   match analysis.outcome.verdict {
+    :different | :within_chance if reweight.lacks_values(study, settings.percentile) =>
+      :too_few_values
     :within_chance if has_too_few_ways(settings, analysis) => :too_few_ways
     :within_chance if is_too_coarse(study, analysis) => :too_coarse
     else => if contradicts_interval(study, analysis) { :disagreement } else { none }

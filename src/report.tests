@@ -63,13 +63,19 @@ test "equal values get no verdict if they were rounded" {
 }
 
 // The report on a study whose trials came out this way, with these ends for the difference.
-fn report_with(study: Study, verdict: Verdict, difference: F64, ends: (F64, F64)?) -> Text {
-  var found = analysis.analyze(study, Settings { ..settings, budget: 1 })
+fn report_with(
+  study: Study,
+  verdict: Verdict,
+  difference: F64,
+  ends: (F64, F64)?,
+  percentile: Percentile? = none,
+) -> Text {
+  var found = analysis.analyze(study, Settings { ..settings, budget: 1, percentile })
   found.outcome.verdict = verdict
   edit estimate = found.estimates[Int(Quantity.difference)]
   estimate.value = difference
   if ends is some((low, high)) { estimate.bounds = :between(Interval { low, high }) }
-  describe(study, settings, found)
+  describe(study, Settings { ..settings, percentile }, found)
 }
 
 fn study_of_sizes(before: Size, after: Size, is_rounded: Bool = false) -> Study {
@@ -226,6 +232,33 @@ test "the note on no spread follows the older ones, and that on disagreement is 
     Note: A group is too small for this level, so the intervals are too narrow.
     {no_spread}, so its interval has no width. Rare values may have been missed.
     Note: Relabeling can mislead when groups differ in both size and spread. Go by the interval.
+
+    """)
+}
+
+const median = Percentile { thousandths: 50_000 }
+const too_few = "Verdict: none. There are too few values for this percentile."
+
+test "too few values in either group withhold any verdict but undecided" {
+  (before_size, after_size, verdict) = (each(9, 10), each(9, 10), each(Verdict.all))
+  report = report_with(study_of_sizes(before_size, after_size), verdict, 1.0, none, median)
+  is_short = before_size == 9 or after_size == 9
+  is_withheld = is_short and verdict != :undecided
+  expect report.contains(too_few) == is_withheld
+  expect report.contains("Verdict: {verdict.name.replace("_", " ")}.") != is_withheld
+  expect report.contains("Note: p50 needs at least 10 values in each group.") == is_short
+}
+
+test "that's the first reason, and the first note" {
+  study = study_of_sizes(2, 3, is_rounded: true)
+  report = report_with(study, :within_chance, 1.0, none, Percentile { thousandths: 99_900 })
+  expect report.ends_with("""
+    {too_few}
+
+    Note: p99.9 needs at least 5,000 values in each group.
+    Note: There are so few ways to relabel these groups that p can't settle below 0.100.
+    Note: Values were rounded to the nearest 1e1.
+    Note: So p may be far too high. Subtract an offset from every value, and try again.
 
     """)
 }
