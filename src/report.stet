@@ -55,6 +55,10 @@ fn has_intervals(analysis: Analysis) -> Bool {
   analysis.estimates.any(estimate => estimate.bounds is :between(_))
 }
 
+fn has_no_width(analysis: Analysis, quantity: Quantity) -> Bool {
+  analysis.estimates[Int(quantity)].bounds is :between(ends) and ends.low == ends.high
+}
+
 fn estimate_row(estimate: Estimate, study_exponent: Int, percentile: Percentile?) -> List<Text> {
   exponent = if estimate.quantity is :ratio { 0 } else { study_exponent }
   width = if estimate.bounds is :between(interval) { interval.high - interval.low } else { 0.0 }
@@ -120,7 +124,14 @@ fn list_notes(study: Study, settings: Settings, analysis: Analysis) -> List<Text
     notes.push("A group is too small for this level, so the intervals are too narrow.")
   }
 
-  if has_intervals(analysis) and not (study.before.has_spread() and study.after.has_spread()) {
+  if settings.percentile is not none {
+    if has_no_width(analysis, :before) or has_no_width(analysis, :after) {
+      notes.push(
+        "A group's interval has no width. A change smaller than the step between its values may not show."
+      )
+    }
+  } else if has_intervals(analysis)
+      and not (study.before.has_spread() and study.after.has_spread()) {
     notes.push(
       "A group shows no spread, so its interval has no width. Rare values may have been missed."
     )

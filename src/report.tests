@@ -31,7 +31,10 @@ fn study_in(units: Units, pairs: Pairs, shift: Shift, layout: Layout) -> Study {
 
 const settings = Settings { seed: 1, alpha: 0.05, budget: 400 }
 
-fn report_on(study: Study) -> Text { describe(study, settings, analysis.analyze(study, settings)) }
+fn report_on(study: Study, percentile: Percentile? = none) -> Text {
+  chosen = Settings { ..settings, percentile }
+  describe(study, chosen, analysis.analyze(study, chosen))
+}
 
 fn verdict_in(report: Str) -> Text {
   (report.cut_text("Verdict: ").1 else panic("a report has a verdict")).cut('.').0
@@ -261,4 +264,21 @@ test "that's the first reason, and the first note" {
     Note: So p may be far too high. Subtract an offset from every value, and try again.
 
     """)
+}
+
+const no_width = "Note: A group's interval has no width."
+
+test "a percentile's interval with no width is noted once, in place of no spread" {
+  (flat, mostly_flat) = (List.filled(21, 5), List.filled(20, 5) + [9])
+  spread = List.filled_by(21, at => at + 1)
+  (before, after, notes) = each(
+    (flat, flat, 1),
+    (mostly_flat, spread, 1),
+    (spread, mostly_flat, 1),
+    (spread, spread, 0),                        // As pairs, only their difference has no width.
+    (List.filled(9, 5), List.filled(9, 5), 0),  // These have no intervals.
+  )
+  study = paired_study(plain.Groups.of_values(before, after))
+  report = report_on(study, median)
+  expect report.count(no_width) == notes and not report.contains(no_spread)
 }
