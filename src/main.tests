@@ -647,3 +647,62 @@ test "with --average, it's averages that are needed" with scenarios {
     .contains("Note: p50 needs at least 10 averages in each group.\n")
   expect not resample(before, after, options).stdout.contains("needs at least")
 }
+
+test "repeated values don't hide a shift in the median" with scenarios {
+  before = one_per_line("10 9 10 10 10 10 10 10 10 10 10 10 10 9 10 10 10 10 10 10 10")
+  after = one_per_line("11 11 11 11 11 11 11 11 11 11 11 12 11 11 11 12 11 11 11 11 11")
+  stdout = """
+    Before: 21 values
+    After:  21 values
+
+                    estimate  95% interval
+    p50 before       10.0000  10.0000 to 10.0000
+    p50 after        11.0000  11.0000 to 11.0000
+    after - before   1.00000  1.00000 to 1.00000
+    after / before   1.10000  1.10000 to 1.10000
+    The intervals come from 10,000 reweightings.
+
+    Chance looked as extreme in 2,000 of 2,000 relabelings (p = 1.00, seed 1).
+    Verdict: none. The p-value and the interval for the difference disagree.
+
+    Note: A group's interval has no width. A change smaller than the step between its values may not show.
+    Note: Relabeling can mislead about a percentile. Go by the interval.
+
+    """
+  expect resample(before, after, "--percentile 50") == CommandResult { stdout }
+}
+
+test "nor do pairs that lie far apart" with scenarios {
+  before = one_per_line("""
+    job0,10 job1,20 job2,40 job3,80 job4,160 job5,320 job6,640 job7,1280 job8,2560 job9,5120
+    job10,10240 job11,20480 job12,40960
+    """)
+  after = one_per_line("""
+    job1,23 job10,10243 job9,5123 job5,323 job11,20483 job2,43 job3,83 job7,1283 job8,2563 job4,163
+    job0,13 job6,643 job12,40963
+    """)
+  stdout = """
+    Before: 13 values in 13 pairs
+    After:  13 values in 13 pairs
+
+                    estimate  95% interval
+    p50 before           640  40.0 to 5120
+    p50 after            643  43.0 to 5123
+    after - before   3.00000  3.00000 to 3.00000
+    after / before     1.005  1.001 to 1.075
+    The intervals come from 10,000 reweightings.
+
+    Chance looked as extreme in 2,000 of 2,000 relabelings (p = 1.00, seed 1).
+    Verdict: none. The p-value and the interval for the difference disagree.
+
+    Note: Relabeling can mislead about a percentile. Go by the interval.
+
+    """
+  expect resample(before, after, "--pairs --percentile 50") == CommandResult { stdout }
+}
+
+test "a huge outlier rounds a median's difference away, and gets no verdict" with scenarios {
+  (before, after) = ("1\n2\n".repeat(10) + "1e20\n", "11\n12\n".repeat(10) + "12\n")
+  expect resample(before, after, "--percentile 50 --budget 300").stdout
+    .contains("\nVerdict: none. Rounding left too few digits of the difference.\n")
+}

@@ -138,9 +138,11 @@ fn list_notes(study: Study, settings: Settings, analysis: Analysis) -> List<Text
   }
 
   if find_doubt(study, settings, analysis) == :disagreement {
-    notes.push(
-      "Relabeling can mislead when groups differ in both size and spread. Go by the interval."
-    )
+    notes.push(match settings.percentile {
+      some(_) => "Relabeling can mislead about a percentile. Go by the interval."
+      none =>
+        "Relabeling can mislead when groups differ in both size and spread. Go by the interval."
+    })
   }
 
   notes
@@ -189,8 +191,10 @@ fn find_doubt(study: Study, settings: Settings, analysis: Analysis) -> Doubt? {
   // I'm never given a verdict from too few values for my percentile, and that's the first reason.
   claim (result == :too_few_values) == (found is not :undecided and has_too_few)
 
-  // With groups of unequal size, no verdict that I'm given contradicts the interval.
-  claim if result is none and study.before.size() != study.after.size() {
+  // With a percentile, or groups of unequal size, no verdict that I'm given contradicts the
+  // interval.
+  spec must_agree = settings.percentile is not none or study.before.size() != study.after.size()
+  claim if result is none and must_agree {
     if analysis.difference().bounds is :between(ends) {
       not (found is :different and ends.low < 0.0 < ends.high)
         and not (found is :within_chance and 0.0 < ends.low <= ends.high)
@@ -203,7 +207,7 @@ fn find_doubt(study: Study, settings: Settings, analysis: Analysis) -> Doubt? {
     == (found is :within_chance and not has_too_few and analysis.least_p_value >= settings.alpha)
   claim if result == :too_coarse { found is :within_chance and study.is_rounded }
   claim if result == :disagreement {
-    study.before.size() != study.after.size()
+    must_agree
       and analysis.difference().bounds is :between(ends)
       and if found is :different {
         ends.low < 0.0 < ends.high
@@ -217,14 +221,14 @@ fn find_doubt(study: Study, settings: Settings, analysis: Analysis) -> Doubt? {
       :too_few_values
     :within_chance if has_too_few_ways(settings, analysis) => :too_few_ways
     :within_chance if is_too_coarse(study, analysis) => :too_coarse
-    else => if contradicts_interval(study, analysis) { :disagreement } else { none }
+    else => if contradicts_interval(study, settings, analysis) { :disagreement } else { none }
   }
 }
 
-// Relabeling gives both groups one spread, and the interval doesn't. That only matters much if
-// their sizes differ. An end of exactly 0 fits either verdict.
-fn contradicts_interval(study: Study, analysis: Analysis) -> Bool {
-  if study.before.size() == study.after.size() { return false }
+// Relabeling gives both groups one spread, and the interval doesn't. For means, that only matters
+// much if their sizes differ. An end of exactly 0 fits either verdict.
+fn contradicts_interval(study: Study, settings: Settings, analysis: Analysis) -> Bool {
+  if settings.percentile is none and study.before.size() == study.after.size() { return false }
 
   :between(ends) = analysis.difference().bounds else return false
   match analysis.outcome.verdict {

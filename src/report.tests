@@ -145,7 +145,7 @@ test "whatever their spreads, unequal groups get no verdict against the printed 
 
 const disagreement = "Verdict: none. The p-value and the interval for the difference disagree."
 
-test "a verdict is withheld by the signs of the interval's ends, if the sizes differ" {
+test "a verdict is withheld by the signs of the interval's ends, for unequal sizes or a percentile" {
   (ends, contradicted): ((F64, F64)?, Verdict?) = each(
     ((-1.0, 2.0), :different),
     ((1.0, 2.0), :within_chance),
@@ -155,9 +155,10 @@ test "a verdict is withheld by the signs of the interval's ends, if the sizes di
     ((0.0, 0.0), none),
     (none, none),
   )
-  (verdict, after_size) = (each(Verdict.all), each(7, 8, 9))
-  report = report_with(study_of_sizes(8, after_size), verdict, 1.0, ends)
-  is_withheld = after_size != 8 and contradicted == verdict
+  (verdict, after_size) = (each(Verdict.all), each(10, 11, 12))
+  percentile: Percentile? = each(none, median)
+  report = report_with(study_of_sizes(11, after_size), verdict, 1.0, ends, percentile)
+  is_withheld = (after_size != 11 or percentile is not none) and contradicted == verdict
   expect report.contains(disagreement) == is_withheld
   expect report.contains("Go by the interval.") == is_withheld
   expect report.contains("Verdict: {verdict.name.replace("_", " ")}.") != is_withheld
@@ -281,4 +282,17 @@ test "a percentile's interval with no width is noted once, in place of no spread
   study = paired_study(plain.Groups.of_values(before, after))
   report = report_on(study, median)
   expect report.count(no_width) == notes and not report.contains(no_spread)
+}
+
+type Tens = List<(Value, Value)> where 10 <= it.size <= 20
+
+test "whatever the values, a percentile gets no verdict against the printed interval" (
+  pairs: Tens,
+  shift: Shift,
+  layout: Layout,
+) {
+  report = report_on(study_in(Units { offset: 0, step: 1 }, pairs, shift, layout), median)
+  (low, high) = printed_ends(report)
+  if report.contains("Verdict: different") { expect low >= 0.0 or high <= 0.0 }
+  if report.contains("Verdict: within chance") { expect low <= 0.0 <= high }
 }
