@@ -1,15 +1,28 @@
 // Random labels for a batch of trials of a percentile, which has to know where each cluster went.
-// A batch has a word for each cluster, and a trial in each of its bits.
 import cpu/simd512
 import ./draws { one, takes }
-import ./ranked { batch_size }
 import ./streams { Purpose, Streams, Trials, lanes, split_mix }
 
-// Tosses a coin for each of `count` clusters, in each trial. Heads is a set bit.
-pub simd fn toss(seed: u64, purpose: Purpose, batch: Size, count: Size) -> List<u64> {
-  simd512.enable()
-  key = split_mix(split_mix(seed, purpose.salt), u64(batch + 1))
-  List.filled_by(count, at => split_mix(key, u64(at + 1)))
+pub const batch_size = 64
+
+// A batch has a word for each cluster, and a trial in each of its bits. Working out a word of coins
+// from the cluster's number is several times quicker than fetching one from a long list.
+pub type Labels = tossed(key: u64) | listed(List<u64>)
+
+pub inline fn Labels.word(self, unit: Size) -> u64 {
+  match self {
+    :tossed(key) => split_mix(key, u64(unit + 1))
+    :listed(words) => words[unit]
+  }
+}
+
+pub inline fn Labels.prefetch(self, unit: Size) {
+  if self is :listed(words) { words.prefetch(unit) }
+}
+
+// Tosses a coin for each cluster, in each trial. Heads is a set bit.
+pub fn toss(seed: u64, purpose: Purpose, batch: Size) -> Labels {
+  :tossed(split_mix(split_mix(seed, purpose.salt), u64(batch + 1)))
 }
 
 // Deals out clusters by selection sampling, as picks.stet does, but in their own order. Those of

@@ -2,11 +2,13 @@ import ./plain
 
 fn lane_of(words: [u64], lane: Int) -> List<Bool> { words.map(word => (word >> lane) % 2 == 1) }
 
+fn Labels.first_words(self, count: Size) -> List<u64> { List.filled_by(count, unit => @word(unit)) }
+
 type ClusterSize = Int where 1 <= it <= 4
 type Sizes = List<ClusterSize> where 1 <= it.size <= 9
 
 test "each trial's coins are the plain version's" (seed: u64, batch: u32, purpose: Purpose) {
-  words = toss(seed, purpose, batch, 11)
+  words = toss(seed, purpose, batch).first_words(11)
   for lane in 0..batch_size {
     expect lane_of(words, lane)
       == plain.shared_coins(11, seed, purpose.salt, Int(batch) * batch_size + lane)
@@ -44,7 +46,7 @@ fn expect_equally_likely(ways: Int, label: fn(Size) -> List<u64>) {
 }
 
 test "all ways for the coins to fall are equally likely, and so are all deals" {
-  expect_equally_likely(16, batch => toss(1, :relabel, batch, 4))
+  expect_equally_likely(16, batch => toss(1, :relabel, batch).first_words(4))
 
   // There are six ways to deal the ones, and three to deal the twos.
   dealer = Dealer([1, 2, 2, 1, 1, 2, 1], 4)

@@ -5,11 +5,9 @@
 // the time doesn't depend on how the values or the clusters lie.
 import parallel
 import cpu/simd512
+import ./labels { Labels, batch_size }
 import ./percentile { Percentile }
 import ./study { Member }
-
-// A batch has a word for each cluster, and a trial in each of its bits.
-pub const batch_size = 64
 
 const block_size = 1024
 type Counts = [u16; batch_size]
@@ -24,7 +22,7 @@ pub fn Ranked.new(take members: List<Member>) -> Ranked {
 
 // A trial keeps a whole cluster if its bit of that cluster's word is set. One that keeps nothing
 // has no percentile.
-pub fn Ranked.percentiles(self, percentile: Percentile, kept: [u64]) -> List<Int?> {
+pub fn Ranked.percentiles(self, percentile: Percentile, kept: Labels) -> List<Int?> {
   blocks = List.filled_by(@members.size.ceil_div(block_size), block => {
     count_kept(@members[block * block_size..min((block + 1) * block_size, @members.size)], kept)
   })
@@ -36,7 +34,7 @@ pub fn Ranked.percentiles(self, percentile: Percentile, kept: [u64]) -> List<Int
 }
 
 // Returns the place of the member that a trial keeps as its `rank`-th, counting from 1.
-fn Ranked.find_rank(self, rank: Size, kept: [u64], lane: Int, blocks: [Counts]) -> Size {
+fn Ranked.find_rank(self, rank: Size, kept: Labels, lane: Int, blocks: [Counts]) -> Size {
   require 0 <= lane < batch_size
 
   var block: Size = 0, seen = 0
@@ -47,19 +45,23 @@ fn Ranked.find_rank(self, rank: Size, kept: [u64], lane: Int, blocks: [Counts]) 
 
   var at: Size = block * block_size
   loop {
-    seen += Int(is_set(kept[@members[at].unit], lane))
+    seen += Int(is_set(kept.word(@members[at].unit), lane))
     if seen == rank { return at }
     at += 1
   }
 }
 
-simd fn count_kept(members: [Member], kept: [u64]) -> Counts {
+// How many members ahead to ask for memory.
+const ahead = 32
+
+simd fn count_kept(members: [Member], kept: Labels) -> Counts {
   require members.size <= block_size
 
   simd512.enable()
   var counts: Counts = [0; batch_size]
-  for member in members {
-    word = kept[member.unit]
+  for at, member in members {
+    if members.get(at + ahead) is some(later) { kept.prefetch(later.unit) }
+    word = kept.word(member.unit)
     for lane in 0..batch_size {
       counts[lane] +%= if is_set(word, lane) { 1 } else { 0 }
     }

@@ -2,7 +2,7 @@ import random
 import ./plain
 
 fn expect_plain_percentiles(members: [Member], percentile: Percentile, kept: [u64], lanes: [Int]) {
-  found = Ranked(members).percentiles(percentile, kept)
+  found = Ranked(members).percentiles(percentile, :listed(kept))
   expect found.size == batch_size
   for lane in lanes {
     values = members.filter(member => (kept[member.unit] >> lane) % 2 == 1).map(one => one.value)
@@ -45,6 +45,7 @@ test "so it does over several blocks, whether clusters are mixed or lie apart" {
 test "a rank can be on either side of a block's edge" {
   ranked = Ranked(List.filled_by(2000, at => Member { value: 2000 - at, unit: 0 }))
   for rank in block_size - 1..=block_size + 1 {
-    expect ranked.percentiles(Percentile { thousandths: 50 * rank }, [1])[..2] == [rank, none]
+    expect ranked.percentiles(Percentile { thousandths: 50 * rank }, :listed([1]))[..2]
+      == [rank, none]
   }
 }

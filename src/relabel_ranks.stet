@@ -1,8 +1,8 @@
 // Counts the random relabelings whose percentiles are at least as far apart as the measured ones.
 import parallel
-import ./labels { Dealer }
+import ./labels { Dealer, batch_size }
 import ./percentile { Percentile }
-import ./ranked { Ranked, batch_size }
+import ./ranked { Ranked }
 import ./relabel { trials_at_once }
 import ./study { Member, Study }
 
@@ -72,17 +72,20 @@ fn Moves.relabel(self, seed: u64, batch: Size) -> List<u64> {
   match self {
     :deal(dealer) => dealer.deal(seed, batch)
     :swap(pairs) => {
-      heads = labels.toss(seed, :relabel, batch, pairs)
-      List.filled_by(2 * pairs, at => if at < pairs { heads[at] } else { ~heads[at - pairs] })
+      heads = labels.toss(seed, :relabel, batch)
+      List.filled_by(2 * pairs, at => if at < pairs {
+        heads.word(at)
+      } else {
+        ~heads.word(at - pairs)
+      })
     }
   }
 }
 
 // Each trial puts the clusters whose bit is set in one group, and all the others in the other.
 fn find_gaps(both: Ranked, percentile: Percentile, take words: List<u64>) -> List<Int> {
-  afters = both.percentiles(percentile, words)
-  for edit word in words { word = ~word }
-  befores = both.percentiles(percentile, words)
+  befores = both.percentiles(percentile, :listed(words.map(word => ~word)))
+  afters = both.percentiles(percentile, :listed(words))
   List.filled_by(batch_size, lane => {
     (some(before), some(after)) =
       (befores[lane], afters[lane]) else panic("a relabeling empties neither group")

@@ -10,10 +10,10 @@ import parallel
 import sorted/numbers
 import ./coins { Heads }
 import ./decimal
-import ./labels
+import ./labels { batch_size }
 import ./magnitudes
 import ./percentile { Percentile }
-import ./ranked { Ranked, batch_size }
+import ./ranked { Ranked }
 import ./streams { Purpose, Trials }
 import ./study { Group, Study }
 import ./verdict { Alpha, Budget }
@@ -201,10 +201,10 @@ fn weigh_ranks(
   count: Size,
 ) -> (Int, List<Int?>) {
   ranked = Ranked(group.members())
-  measured = ranked.percentiles(percentile, List.filled(group.units(), u64.max_value()))[0]
+  measured = ranked.percentiles(percentile, :listed(List.filled(group.units(), u64.max_value())))[0]
     else panic("a group has values")
   batches = parallel.filled_by(count.ceil_div(batch_size), batch => {
-    ranked.percentiles(percentile, labels.toss(seed, purpose, batch, group.units()))
+    ranked.percentiles(percentile, labels.toss(seed, purpose, batch))
   })
 
   (measured, List.filled_by(count, at => batches[at / batch_size][at % batch_size]))
