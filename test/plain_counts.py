@@ -4,10 +4,12 @@
 Unlike the tests in src/, this runs the program as it was built, on all cores and then on one. It
 also builds it for processors that have fewer vector instructions, and expects the same reports.
 """
+import math
 import os
 import random
 import re
 import subprocess
+from collections import Counter
 from fractions import Fraction
 
 MASK = 2**64 - 1
@@ -70,6 +72,33 @@ def distance(before, after):
     return abs(mean(after) - mean(before))
 
 
+def shared_coins(seed, salt, trial, count):
+    key = split_mix(split_mix(seed, salt), trial // 64 + 1)
+    return [split_mix(key, at + 1) >> trial % 64 & 1 for at in range(count)]
+
+
+def relabel_for_percentile(before, after, layout, seed, trial):
+    if layout == "--pairs":
+        coins = shared_coins(seed, 1, trial, len(before))
+        return zip(*(pair[::-1] if coin else pair for pair, coin in zip(zip(before, after), coins)))
+
+    dealt, left, wanted = ([], []), Counter(map(len, before + after)), Counter(map(len, after))
+    for cluster, word in zip(before + after, random_words(seed, trial)):
+        is_after = word % 2**32 * left[len(cluster)] < wanted[len(cluster)] * 2**32
+        left[len(cluster)] -= 1
+        wanted[len(cluster)] -= is_after
+        dealt[is_after].append(cluster)
+    return dealt
+
+
+def percentile_gap(before, after, percent):
+    def percentile(clusters):
+        values = sorted(value for cluster in clusters for value in cluster)
+        return values[math.ceil(len(values) * Fraction(percent) / 100) - 1]
+
+    return abs(percentile(after) - percentile(before))
+
+
 def write(name, clusters, layout, order=None):
     """The clusters hold whole numbers, which are written as tenths."""
     with open(name, "w") as file:
@@ -78,9 +107,9 @@ def write(name, clusters, layout, order=None):
             file.writelines(f"{label}{value / 10}\n" for value in clusters[at])
 
 
-def run(layout, seed, trials):
+def run(layout, seed, trials, more=""):
     """Returns the program's count of extreme trials, and its report."""
-    options = f"before after {layout} --seed {seed} --budget {trials}".split()
+    options = f"before after {layout} --seed {seed} --budget {trials} {more}".split()
     report, *others = (subprocess.check_output([each, *options], text=True) for each in PROGRAMS)
     for program, other in zip(PROGRAMS[1:], others):
         assert other == report, f"{options}: expected\n{report}but {program} gave\n{other}"
@@ -111,7 +140,19 @@ def check(layout, count, rng):
 
     found, report = run(layout, seed, TRIALS)
     assert found == expected, f"{layout} --seed {seed}: expected {expected}, but got\n{report}"
-    return report
+
+    percent = rng.choice(["50", "7", "87.5", "99.9"])
+    measured = percentile_gap(before, after, percent)
+    expected = sum(
+        percentile_gap(*relabel_for_percentile(before, after, layout, seed, trial), percent)
+        >= measured
+        for trial in range(TRIALS)
+    )
+
+    option = f"--percentile {percent}"
+    found, other = run(layout, seed, TRIALS, option)
+    assert found == expected, f"{layout} {option}: expected {expected}, but got\n{other}"
+    return report, other
 
 
 def check_large(layout, count, rng):
