@@ -1,6 +1,7 @@
 // Random labels for a batch of trials of a percentile, which has to know where each cluster went.
 import cpu/simd512
 import ./draws { one, takes }
+import ./model
 import ./streams { Purpose, Streams, Trials, lanes, split_mix }
 
 pub const batch_size = 64
@@ -9,7 +10,16 @@ pub const batch_size = 64
 // from the cluster's number is several times quicker than fetching one from a long list.
 pub type Labels = tossed(key: u64) | listed(List<u64>)
 
+pub spec fn Labels.has(self, unit: Int, lane: Int) -> Bool {
+  match self {
+    :tossed(key) => has_bit(model.split_mix(key, u64.wrap(unit + 1)), lane)
+    :listed(words) => words.get(unit) is some(word) and has_bit(word, lane)
+  }
+}
+
 pub inline fn Labels.word(self, unit: Size) -> u64 {
+  claim every lane in 0..batch_size { has_bit(result, lane) == @has(unit, lane) }
+
   match self {
     :tossed(key) => split_mix(key, u64(unit + 1))
     :listed(words) => words[unit]

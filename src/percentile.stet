@@ -28,6 +28,9 @@ pub Percentile is FromText {
 
 // The percentile of this many values is the k-th smallest, counting from 1. Returns k.
 pub fn Percentile.rank(self, count: Size) -> Size {
+  // That many are at least P% of them, and one fewer aren't.
+  claim 100_000 * (result - 1) < @thousandths * count <= 100_000 * result
+
   Size((i128(count) * @thousandths + (whole - 1)) / whole)
 }
 
