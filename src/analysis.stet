@@ -20,11 +20,20 @@ pub data Analysis {
 // The estimate of after - before.
 pub fn Analysis.difference(self) -> read Estimate { @estimates[Int(Quantity.difference)] }
 
+// The plain version's count of extreme trials, among the first so many.
+spec fn plain_count(study: Study, settings: Settings, trials: Int) -> Int {
+  match settings.percentile {
+    some(percentile) =>
+      study.plain_ranks(percentile.thousandths).count_extreme(settings.seed, trials)
+    none => study.plain().count_extreme(settings.seed, trials)
+  }
+}
+
 // Whether the plain version's count would settle the verdict after this many trials.
 spec fn settles(study: Study, settings: Settings, trials: Int) -> Bool {
   require 0 <= trials <= settings.budget
 
-  meets_stopping_test(trials, study.plain().count_extreme(settings.seed, trials), settings.alpha)
+  meets_stopping_test(trials, plain_count(study, settings, trials), settings.alpha)
 }
 
 pub fn analyze(study: Study, settings: Settings) -> Analysis {
@@ -32,7 +41,7 @@ pub fn analyze(study: Study, settings: Settings) -> Analysis {
   spec found = result.outcome.verdict
 
   // For a given seed, the count of extreme trials is the plain version's, so each is counted once.
-  claim tally.extreme == study.plain().count_extreme(settings.seed, tally.trials)
+  claim tally.extreme == plain_count(study, settings, tally.trials)
 
   // The budget is never overspent. If it runs out before the verdict settles, that's undecided.
   claim 1 <= tally.trials <= settings.budget
@@ -55,7 +64,7 @@ pub fn analyze(study: Study, settings: Settings) -> Analysis {
   var rounds = Rounds(settings.alpha, settings.budget)
   while not rounds.are_over() {
     invariant every look in rounds.looks {
-      look.extreme == study.plain().count_extreme(settings.seed, look.trials)
+      look.extreme == plain_count(study, settings, look.trials)
     }
 
     (first, end) = (rounds.tally.trials, rounds.next_end())

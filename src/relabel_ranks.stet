@@ -1,6 +1,9 @@
 // Counts the random relabelings whose percentiles are at least as far apart as the measured ones.
+part proofs/relabel_ranks
+
 import parallel
-import ./labels { Dealer, batch_size }
+import ./labels { Dealer, Labels, batch_size }
+import ./model_ranks { Groups, values_where }
 import ./percentile { Percentile }
 import ./ranked { Ranked }
 import ./relabel { trials_at_once }
@@ -12,9 +15,21 @@ type Moves = deal(Dealer) | swap(pairs: Size)
 
 // `both` has both groups' values. The after group's clusters, or sides of pairs, are numbered on
 // from the before group's.
-pub type RankRelabeler { percentile: Percentile, both: Ranked, moves: Moves, least_extreme: Int }
+pub type RankRelabeler {
+  percentile: Percentile,
+  both: Ranked,
+  moves: Moves,
+  least_extreme: Int,
+  pub readonly plain: ProofOnly<Groups>,
+}
+  claim @plain.thousandths == @percentile.thousandths
+  claim has_both(@both.given, @plain) and @moves.suit(@plain)
+  claim @plain.measured_gap() == @least_extreme + if @plain.is_rounded { 4 } else { 0 }
 
 pub fn RankRelabeler.new(study: Study, percentile: Percentile) -> RankRelabeler {
+  spec plain = study.plain_ranks(percentile.thousandths)
+  claim result.plain == plain
+
   (before, after) = (study.before, study.after)
   first_after = before.units()
   both = Ranked(
@@ -29,11 +44,14 @@ pub fn RankRelabeler.new(study: Study, percentile: Percentile) -> RankRelabeler 
 
   // As with means, rounding moves each of the four percentiles in two gaps by up to one unit.
   measured = List.filled(first_after, u64(0)) + List.filled(after.units(), u64.max_value())
+  proof is_as_measured(both.given, plain, measured)
   least_extreme = find_gaps(both, percentile, measured)[0] - if study.is_rounded { 4 } else { 0 }
-  RankRelabeler { percentile, both, moves, least_extreme }
+  RankRelabeler { percentile, both, moves, least_extreme, plain: proof_only(plain) }
 }
 
 fn list_sizes(study: Study) -> List<Int> {
+  claim result == study.before.sizes.values + study.after.sizes.values
+
   seam = study.before.units()
   var sizes = List.filled(seam + study.after.units(), 0)
   study.before.sizes.unpack(0, edit sizes[..seam])
@@ -44,10 +62,16 @@ fn list_sizes(study: Study) -> List<Int> {
 // Runs the trials from `first` up to, but not including, `end`.
 pub fn RankRelabeler.count_extreme(self, seed: u64, first: Int, end: Int) -> Int {
   require 0 <= first <= end
+  claim result == @plain.count_extreme(seed, end) - @plain.count_extreme(seed, first)
 
   var count = 0
   for start in first..end by trials_at_once {
-    for gap in @gaps(seed, start, min(trials_at_once, end - start)) {
+    invariant count
+      == @plain.count_extreme(seed, min(start, end)) - @plain.count_extreme(seed, first)
+
+    for _at, gap in @gaps(seed, start, min(trials_at_once, end - start)) {
+      invariant count == @plain.count_extreme(seed, start + _at) - @plain.count_extreme(seed, first)
+
       if gap >= @least_extreme { count += 1 }
     }
   }
@@ -58,18 +82,42 @@ pub fn RankRelabeler.count_extreme(self, seed: u64, first: Int, end: Int) -> Int
 // Returns the distance between the groups' percentiles in each of `count` trials.
 fn RankRelabeler.gaps(self, seed: u64, first: Int, count: Size) -> List<Int> {
   require first >= 0
+  claim result.size == count
+  claim every at, gap in result { gap == @plain.relabeled_gap(seed, first + at) }
 
   (first_batch, skipped) = (first / batch_size, first % batch_size)
-  batches = parallel.filled_by((skipped + count).ceil_div(batch_size), at => {
-    find_gaps(@both, @percentile, @moves.relabel(seed, first_batch + at))
-  })
-
+  batches = parallel.filled_by(
+    (skipped + count).ceil_div(batch_size),
+    at => @batch_gaps(seed, first_batch + at),
+  )
   List.filled_by(count, at => batches[(skipped + at) / batch_size][(skipped + at) % batch_size])
 }
 
+fn RankRelabeler.batch_gaps(self, seed: u64, batch: Size) -> List<Int> {
+  claim result.size == batch_size
+  claim every lane, gap in result { gap == @plain.relabeled_gap(seed, batch * batch_size + lane) }
+
+  words = @relabel(seed, batch)
+  prove every lane in 0..batch_size {
+    gap_in(@both.given, words, lane, @plain.thousandths)
+      == @plain.relabeled_gap(seed, batch * batch_size + lane)
+  } by {
+    is_as_relabeled(@both.given, @plain, words, lane, seed, batch * batch_size + lane)
+  }
+
+  find_gaps(@both, @percentile, words)
+}
+
 // A trial's bit is set for each cluster, or side of a pair, that it labels "after".
-fn Moves.relabel(self, seed: u64, batch: Size) -> List<u64> {
-  match self {
+fn RankRelabeler.relabel(self, seed: u64, batch: Size) -> List<u64> {
+  claim result.size == @plain.before.sizes.size + @plain.after.sizes.size
+  claim every unit, word in result {
+    every lane in 0..batch_size {
+      has_bit(word, lane) == @plain.is_after(seed, batch * batch_size + lane, unit)
+    }
+  }
+
+  match @moves {
     :deal(dealer) => dealer.deal(seed, batch)
     :swap(pairs) => {
       heads = labels.toss(seed, :relabel, batch)
@@ -84,8 +132,40 @@ fn Moves.relabel(self, seed: u64, batch: Size) -> List<u64> {
 
 // Each trial puts the clusters whose bit is set in one group, and all the others in the other.
 fn find_gaps(both: Ranked, percentile: Percentile, take words: List<u64>) -> List<Int> {
-  befores = both.percentiles(percentile, :listed(words.map(word => ~word)))
-  afters = both.percentiles(percentile, :listed(words))
+  proved require every member in both.given { member.unit < words.size }
+  claim result.size == batch_size
+  claim every lane, gap in result {
+    gap == gap_in(both.given, words, lane, percentile.thousandths)
+  }
+
+  spec given = words
+  is_before: Labels = :listed(words.map(word => ~word))
+  is_after: Labels = :listed(words)
+  befores = both.percentiles(percentile, is_before)
+  afters = both.percentiles(percentile, is_after)
+  prove every lane in 0..batch_size {
+    values_where(both.given, unit => is_before.has(unit, lane))
+        == side_in(both.given, given, lane, false)
+      and values_where(both.given, unit => is_after.has(unit, lane))
+        == side_in(both.given, given, lane, true)
+  } by {
+    prove every word in given { has_bit(~word, lane) == not has_bit(word, lane) }
+    prove every member in both.given {
+      is_before.has(member.unit, lane) == not label_in(given, lane, member.unit)
+    }
+
+    model_ranks.takes_the_same(
+      both.given,
+      unit => is_before.has(unit, lane),
+      unit => label_in(given, lane, unit) == false,
+    )
+    model_ranks.takes_the_same(
+      both.given,
+      unit => is_after.has(unit, lane),
+      unit => label_in(given, lane, unit) == true,
+    )
+  }
+
   List.filled_by(batch_size, lane => {
     (some(before), some(after)) =
       (befores[lane], afters[lane]) else panic("a relabeling empties neither group")

@@ -10,8 +10,9 @@ import parallel
 import sorted/numbers
 import ./coins { Heads }
 import ./decimal
-import ./labels { batch_size }
+import ./labels { Labels, batch_size }
 import ./magnitudes
+import ./model_ranks { percentile_of }
 import ./percentile { Percentile }
 import ./ranked { Ranked }
 import ./streams { Purpose, Trials }
@@ -200,12 +201,31 @@ fn weigh_ranks(
   purpose: Purpose,
   count: Size,
 ) -> (Int, List<Int?>) {
+  spec plain = group.plain_ranks()
+  claim result.0 == percentile_of(plain.values(), percentile.thousandths)
+  claim result.1.size == count and every trial, found in result.1 {
+    found == percentile_of(plain.reweight(seed, purpose.salt, trial), percentile.thousandths)
+  }
+
   ranked = Ranked(group.members())
-  measured = ranked.percentiles(percentile, :listed(List.filled(group.units(), u64.max_value())))[0]
-    else panic("a group has values")
+  everything: Labels = :listed(List.filled(group.units(), u64.max_value()))
+  measured = ranked.percentiles(percentile, everything)[0] else panic("a group has values")
   batches = parallel.filled_by(count.ceil_div(batch_size), batch => {
     ranked.percentiles(percentile, labels.toss(seed, purpose, batch))
   })
+
+  proof model_ranks.takes_all(plain.members, unit => everything.has(unit, 0))
+  prove every trial in 0..count {
+    batches[trial / batch_size][trial % batch_size]
+      == percentile_of(plain.reweight(seed, purpose.salt, trial), percentile.thousandths)
+  } by {
+    coins = labels.toss(seed, purpose, trial / batch_size)
+    model_ranks.takes_the_same(
+      plain.members,
+      unit => coins.has(unit, trial % batch_size),
+      unit => model_ranks.is_heads(seed, purpose.salt, trial, unit),
+    )
+  }
 
   (measured, List.filled_by(count, at => batches[at / batch_size][at % batch_size]))
 }

@@ -3,6 +3,7 @@ import ./column { Column }
 import ./decimal { max_total }
 import ./magnitudes { magnitude, magnitude_of }
 import ./model
+import ./model_ranks
 import ./sample { Layout, Sample }
 
 // One value, and the number of its cluster or pair.
@@ -11,7 +12,10 @@ pub data Member { value: Int, unit: Size }
 // A trial of means only sees each cluster's sum and its number of values, so it can't split one. An
 // independent value is a cluster of one. `listed` is empty unless the members were asked for.
 pub data Group { sums: Column, sizes: Column, listed: List<Member> = [] }
-  where sums.size() == sizes.size() > 0, sizes.is_positive(), sizes.total <= max_total
+  where sums.size() == sizes.size() > 0,
+    sizes.is_positive(),
+    sizes.total <= max_total,
+    every member in listed { member.unit < sums.size() }
 
 // The number of measurements.
 pub fn Group.size(self) -> Size { @sizes.total }
@@ -26,11 +30,19 @@ pub fn Group.has_members(self) -> Bool { @size() == @units() or @size() == @list
 
 pub fn Group.members(self) -> List<Member> {
   require @has_members()
+  claim result == @plain_ranks().members
+  claim every member in result { member.unit < @units() }
 
   if @size() > @units() { return @listed }
 
   var members = List<Member>()
-  @each_unit((unit, value, _) => members.push(Member { value, unit }))
+  @each_unit((unit, value, _) => {
+    invariant members.size == unit
+    invariant every at, member in members { member.value == @sums.values[at] and member.unit == at }
+
+    members.push(Member { value, unit })
+  })
+
   members
 }
 
@@ -84,6 +96,33 @@ pub spec fn Study.plain(self) -> model.Groups {
     after: @after.plain(),
     is_paired: @layout is :pairs,
     is_rounded: @is_rounded,
+  }
+}
+
+// The first clusters, each taken for a single value.
+spec fn Group.first_singles(self, count: Int) -> [Member] {
+  require 0 <= count <= @units()
+  claim result.size == count
+  claim every at, member in result { member.value == @sums.values[at] and member.unit == at }
+
+  if count == 0 { return [] }
+  @first_singles(count - 1) + [Member { value: @sums.values[count - 1], unit: count - 1 }]
+}
+
+pub spec fn Group.plain_ranks(self) -> model_ranks.Group {
+  model_ranks.Group {
+    members: if @sizes.total > @sums.values.size { @listed } else { @first_singles(@units()) },
+    sizes: @sizes.values,
+  }
+}
+
+pub spec fn Study.plain_ranks(self, thousandths: Int) -> model_ranks.Groups {
+  model_ranks.Groups {
+    before: @before.plain_ranks(),
+    after: @after.plain_ranks(),
+    is_paired: @layout is :pairs,
+    is_rounded: @is_rounded,
+    thousandths,
   }
 }
 
