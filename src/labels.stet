@@ -84,7 +84,6 @@ pub fn Dealer.new(sizes: [Int], first_after: Size) -> Dealer {
 
   var shares = List.filled(pool_sizes.size, Share {})
   for at, pool in pools {
-    invariant shares.size == pool_sizes.size
     invariant every unit, its_pool in pools {
       shares[its_pool].count == sizes[..at].count_of(sizes[unit])
         and shares[its_pool].quota == sizes[min(first_after, at)..at].count_of(sizes[unit])

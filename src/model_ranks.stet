@@ -170,8 +170,6 @@ pub proof fn can_always_finish(deal: Deal, size: Int, at: Int) {
 pub proof fn takes_the_same(members: [Member], is_taken: fn(Int) -> Bool, other: fn(Int) -> Bool) {
   require every member in members { is_taken(member.unit) == other(member.unit) }
   claim values_where(members, is_taken) == values_where(members, other)
-
-  filter_same(members, member => is_taken(member.unit), member => other(member.unit))
 }
 
 pub proof fn takes_all(members: [Member], is_taken: fn(Int) -> Bool) {

@@ -42,9 +42,10 @@ pub fn RankRelabeler.new(study: Study, percentile: Percentile) -> RankRelabeler 
     :pairs => :swap(first_after)
   }
 
-  // As with means, rounding moves each of the four percentiles in two gaps by up to one unit.
   measured = List.filled(first_after, u64(0)) + List.filled(after.units(), u64.max_value())
   proof is_as_measured(both.given, plain, measured)
+
+  // As with means, rounding moves each of the four percentiles in two gaps by up to one unit.
   least_extreme = find_gaps(both, percentile, measured)[0] - if study.is_rounded { 4 } else { 0 }
   RankRelabeler { percentile, both, moves, least_extreme, plain: proof_only(plain) }
 }
@@ -149,16 +150,10 @@ fn find_gaps(both: Ranked, percentile: Percentile, take words: List<u64>) -> Lis
       and values_where(both.given, unit => is_after.has(unit, lane))
         == side_in(both.given, given, lane, true)
   } by {
-    prove every word in given { has_bit(~word, lane) == not has_bit(word, lane) }
     prove every member in both.given {
       is_before.has(member.unit, lane) == not label_in(given, lane, member.unit)
     }
 
-    model_ranks.takes_the_same(
-      both.given,
-      unit => is_before.has(unit, lane),
-      unit => label_in(given, lane, unit) == false,
-    )
     model_ranks.takes_the_same(
       both.given,
       unit => is_after.has(unit, lane),

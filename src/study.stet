@@ -36,13 +36,7 @@ pub fn Group.members(self) -> List<Member> {
   if @size() > @units() { return @listed }
 
   var members = List<Member>()
-  @each_unit((unit, value, _) => {
-    invariant members.size == unit
-    invariant every at, member in members { member.value == @sums.values[at] and member.unit == at }
-
-    members.push(Member { value, unit })
-  })
-
+  @each_unit((unit, value, _) => members.push(Member { value, unit }))
   members
 }
 

@@ -33,8 +33,6 @@ proof fn one_more_block(members: [Member], kept: Labels, lane: Int, block: Int) 
   claim plain_count(first_blocks(members, block + 1), kept, lane)
     == plain_count(first_blocks(members, block), kept, lane)
       + plain_count(one_block(members, block), kept, lane)
-
-  prove first_blocks(members, block + 1) == first_blocks(members, block) + one_block(members, block)
 }
 
 proof fn blocks_add_up(members: [Member], kept: Labels, lane: Int, blocks: [Counts], end: Int) {
@@ -42,10 +40,7 @@ proof fn blocks_add_up(members: [Member], kept: Labels, lane: Int, blocks: [Coun
   claim blocks[..end].sum(counts => Int(counts[lane]))
     == plain_count(first_blocks(members, end), kept, lane)
 
-  if end > 0 {
-    blocks_add_up(members, kept, lane, blocks, end - 1)
-    one_more_block(members, kept, lane, end - 1)
-  }
+  if end > 0 { blocks_add_up(members, kept, lane, blocks, end - 1) }
 }
 
 // How many of the members that a trial keeps are at or below a limit.
@@ -74,7 +69,6 @@ proof fn has_no_percentile(
   claim percentile_of(values_where(given, unit => kept.has(unit, lane)), thousandths) is none
 
   counts_values(given, kept, lane, 0)
-  unfold percentile_of(values_where(given, unit => kept.has(unit, lane)), thousandths)
 }
 
 proof fn sorted_counts(members: [Member], kept: Labels, lane: Int, at: Int, limit: Int) {
@@ -118,14 +112,11 @@ proof fn is_percentile(
   claim percentile_of(values, thousandths) == members[at].value
 
   prove given.has(members[at])
-  prove values.has(members[at].value)
   prove every value in values {
     reaches(values, thousandths, value) == (value >= members[at].value)
   } by {
     counts_values(given, kept, lane, value)
     sorted_counts(members, kept, lane, at, value)
-    prove count_up_to(given, kept, lane, value) == count_up_to(members, kept, lane, value)
-    prove plain_count(given, kept, lane) == plain_count(members, kept, lane)
   }
 
   is_least_to_reach(values, thousandths, members[at].value)

@@ -66,7 +66,6 @@ proof fn side_has_two_parts(both: [Member], groups: Groups, words: [u64], lane: 
       + values_where(groups.after.members, unit => label_in(words, lane, offset + unit) == label)
 
   moved = both[groups.before.members.size..]
-  prove both == groups.before.members + moved
   renumbering_keeps_values(
     moved,
     groups.after.members,
@@ -110,15 +109,5 @@ proof fn is_as_relabeled(
     side_in(both, words, lane, label) == groups.relabel(seed, trial, label)
   } by {
     side_has_two_parts(both, groups, words, lane, label)
-    model_ranks.takes_the_same(
-      groups.before.members,
-      unit => label_in(words, lane, unit) == label,
-      unit => groups.is_after(seed, trial, unit) == label,
-    )
-    model_ranks.takes_the_same(
-      groups.after.members,
-      unit => label_in(words, lane, offset + unit) == label,
-      unit => groups.is_after(seed, trial, offset + unit) == label,
-    )
   }
 }
