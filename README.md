@@ -1,7 +1,8 @@
 # resample
 
 Compares measurements from before and after a change, and says how firm the difference is. It runs
-thousands of random relabelings and reweightings, side by side in SIMD lanes, on every core.
+thousands of random relabelings and reweightings, side by side in SIMD lanes, on every core. It
+compares means, or with `--percentile`, medians and other percentiles.
 
     stet build -o tmp/resample
     printf '%s\n' 102.1 99.8 103.5 101.2 100.4 104.0 101.9 100.7 102.8 101.1 > tmp/before.txt
@@ -32,10 +33,16 @@ These are for request timings with three decimals, on four cores with AVX-512.
 | 2 million pairs, in different orders | 0.25 s | 54 MB |
 | 20,000 clusters of 50 to 150 values | 0.03 s | 9 MB |
 | 200,000 values, with p so near alpha that all 100,000 relabelings are run | 2.7 s | 8 MB |
+| With `--percentile`: 2 million values, 1% apart | 2.7 s | 360 MB |
+| With `--percentile`: 2 million pairs, in different orders | 2.1 s | 330 MB |
+| With `--percentile`: 20,000 clusters of 100 values | 1.8 s | 260 MB |
+| With `--percentile`: 1.3 million clusters of one or two values, shuffled | 4.5 s | 480 MB |
 
-With only AVX2, they take about two to five times as long. A pipe, an id of over 128 bytes, a line of over
-1 KB or values that have to be rounded can make the program read both files a line at a time, on one
-core. That gives the same report, but takes longer and several times the memory.
+With only AVX2, means take about two to five times as long, and percentiles up to twice as long. A
+pipe, an id of over 128 bytes, a line of over 1 KB or values that have to be rounded can make the
+program read both files a line at a time, on one core. So does `--percentile` without `--average`,
+if an id has several values in a file. That gives the same report, but takes longer and several
+times the memory.
 
 ## Input and options
 Each file has one value per line. Blank lines, and lines that start with `#`, are skipped. With
@@ -50,6 +57,7 @@ value, is refused: rename the id, or put a space after the `#` to make it a comm
 | `--pairs` | Each id was measured both before and after, the same number of times. A relabeling swaps an id's two sides, or leaves them. |
 | `--clusters` | Values with the same id aren't independent, like timings from one process, so they move together. An id is in one file only. |
 | `--average` | With either of those, count each id's values in a file as one value, their mean. |
+| `--percentile P` | Compare the groups' P-th percentiles in place of their means. P is in plain digits, like `50` or `99.9`, above 0 and below 100, with at most three decimal places. |
 | `--alpha N` | The p-value below which the groups are called different (0.05). Intervals are at the level 1 - N. |
 | `--budget N` | The most relabelings to run, and the most reweightings (100,000). |
 | `--seed N` | The same files, options and seed give the same report (1). |
@@ -70,6 +78,7 @@ p-value is the share that are. Trials double until the verdict is one of these:
 - **undecided:** the budget ran out first. A larger one helps, unless p is alpha itself.
 - **none:** p has settled, but the verdict could mislead. The line gives the first of these reasons
   that applies:
+  - **Too few values for this percentile,** in place of either verdict. See "Percentiles".
   - **Too few ways to relabel,** in place of "within chance". No values could have put p below
     alpha, as with three against three, or clusters whose sizes don't match. Measure more, or for
     such clusters, use `--average`.
@@ -78,11 +87,11 @@ p-value is the share that are. Trials double until the verdict is one of these:
     or are all 0. That happens to values with ten or more leading digits in common, like timestamps.
     Subtract an offset from all of them, or with `--pairs`, each pair's first value from both sides.
   - **The p-value and the interval disagree,** in place of either verdict, if the groups have
-    different counts of values (or of averages). "Different" is withheld if the ends of the interval
-    for after - before have opposite signs, and "within chance" if they have the same sign. An end
-    of exactly 0, or no interval, withholds nothing. Relabeling compares plain means and supposes
-    that the change did nothing at all, so it misleads when groups differ in both size and spread.
-    Go by the interval.
+    different counts of values (or of averages), or with `--percentile`, whatever their counts.
+    "Different" is withheld if the ends of the interval for after - before have opposite signs, and
+    "within chance" if they have the same sign. An end of exactly 0, or no interval, withholds
+    nothing. Relabeling compares plain means and supposes that the change did nothing at all, so it
+    misleads when groups differ in both size and spread. Go by the interval.
 
 At most 1 run in 1,000 settles on a verdict that endless trials wouldn't give.
 
@@ -95,34 +104,87 @@ cluster a weight of 0 or 2. Like a t interval, they run narrow for a small and s
 log-normal values, a mean's 95% interval held the true mean 90% of the time. A group whose values
 are all equal gets an interval with no width, and a note that rare values may have been missed.
 
+## Percentiles
+A few spikes can hide a shift from the means. Each of these files has one, and their means are
+"within chance":
+
+    printf '%s\n' 102.1 99.8 103.5 101.2 100.4 104.0 101.9 100.7 102.8 101.1 640.2 100.9 > tmp/before.txt
+    printf '%s\n' 106.9 105.2 107.6 104.8 106.3 108.4 105.9 107.1 415.0 106.5 105.5 107.9 > tmp/after.txt
+    tmp/resample tmp/before.txt tmp/after.txt --percentile 50
+
+Their medians aren't:
+
+    Before: 12 values
+    After:  12 values
+
+                    estimate  95% interval
+    p50 before         101.2  100.7 to 102.8
+    p50 after          106.5  105.5 to 107.6
+    after - before      5.30  3.10 to 6.70
+    after / before     1.052  1.030 to 1.066
+    The intervals come from 10,000 reweightings.
+
+    Chance looked as extreme in 4 of 2,000 relabelings (p = 0.00250, seed 1).
+    Verdict: different. The p-value has settled below 0.05.
+
+- The percentile of n values is the k-th smallest, where k is n × P / 100, worked out exactly and
+  rounded up. Nothing is interpolated, so the median of 12 values is the sixth.
+- A relabeling is extreme if its groups' percentiles are at least as far apart as yours, in either
+  direction. A reweighting takes the percentile of the values that it kept. A seed doesn't give the
+  trials that it gives for means.
+- With `--pairs` or `--clusters`, the percentile is over all of a group's values, and trials move,
+  keep and drop whole pairs and clusters. With `--average`, it's over the ids' means.
+- Each group needs at least 500 / min(P, 100 - P) values, or averages, rounded up: 10 for the
+  median, 500 for p99 and 5,000 for p99.9. With fewer, you get the estimates, the count and a note,
+  but no intervals, and "none" in place of "different" or "within chance".
+- Relabeling can mislead about a percentile even in groups of equal size, such as when values
+  repeat, spreads differ or pairs lie far apart. So a verdict that disagrees with the interval is
+  withheld, whatever the groups' sizes. Go by the interval.
+- If the interval for either group's percentile has no width, a note says so, in place of the one on
+  no spread. A change smaller than the step between its values may not show.
+- All else is as for means, including rounding. Values are rounded until their magnitudes add up to
+  at most 10^18 units, so **a huge outlier can still round the rest away,** though it hardly moves a
+  percentile. Beside 1e20, timings of 1 and of 12 both become 0. The report says when it has
+  rounded. Replace such an outlier with a smaller value that's still the largest.
+
 ## What's proved, and what's tested
 src/model.stet is a plain version of the relabelings, which takes one value at a time and has exact
-sums. The proofs compare the program with it. They're about runs that finish, and don't rule out a
-panic.
+sums, and src/model_ranks.stet is one for percentiles. The proofs compare the program with them.
+They're about runs that finish, and don't rule out a panic.
 
 Proved, for every input:
-- **The count.** Given the two groups' sums and sizes, the count of extreme trials is the plain
+- **The count, for means.** Given the two groups' sums and sizes, the count of extreme trials is the plain
   version's, for any seed. That covers values, pairs and clusters, the draws, the bands that large
   groups use, the coins and their tables, and how trials are shared among lanes and cores. A tie
   counts as extreme, and if values were rounded, so does a miss by up to four units of their last
   place. That this keeps every tie among the values as you wrote them is only tested, and so is
   printing the count.
-- **Relabeling.** Each lane ends every pool with exactly its quota, which is the after group's share
+- **Relabeling, for means.** Each lane ends every pool with exactly its quota, which is the after group's share
   of it, and every cluster is in just one pool, the one for its size. So each group keeps its number
   of clusters and of values. A trial takes a cluster's whole sum or none of it, and one whole side
   of each pair. Finding which lines make up a cluster or a pair is only tested.
+- **Percentiles.** Given each group's values, after any rounding, and which cluster or pair each is
+  in, every measured, relabeled and reweighted percentile is the smallest of that group's values
+  with at least P% of them at or below it. The count of extreme trials is the plain version's, for
+  any seed and however trials are shared among cores, with the same allowance for ties. A trial
+  takes all of a cluster's values or none. A relabeling leaves each group its number of clusters of
+  each size, or one side of each pair. Reading P, listing each value with its cluster, giving a
+  pair's sides one coin in a reweighting, and turning percentiles into the printed rows are only
+  tested.
 - **The verdict.** Each trial is counted once, and the budget is never overspent. It stops at the
   first look that meets the stopping test. The verdict is undecided exactly when that test isn't
   met, and then the whole budget was spent. Any other verdict is on the side of alpha that the count
   is. The claims spell out the test's formula, but its risk of 1 in 1,000 is only tested.
 - **Withholding a verdict.** Given the least p that the groups allow, "within chance" is withheld if
-  that isn't below alpha. Given the interval for the difference, groups with unequal counts of
-  values get no verdict that contradicts it. Neither reason is given unless it's true, and
+  that isn't below alpha. Given the interval for the difference, no verdict contradicts it for a
+  percentile, or for groups with unequal counts of values. Too few values for a percentile withhold
+  both verdicts, ahead of any other reason. None of those reasons is given unless it's true, and
   "undecided" is never withheld. Rounding is only the reason if values were rounded. Working out the
   least p and the interval is only tested, and so are the limit of 1,000 units, the order of the
   last two reasons, and printing the verdict.
 - **No spread.** A group is found to have none exactly when all its values, or its ids' means, are
-  equal after any rounding. That the report then has the note is only tested.
+  equal after any rounding. That the report then has the note is only tested, and so is the note on
+  a percentile's interval with no width.
 - **Totals.** Whichever reader takes the files, the scaled values' magnitudes add up to at most
   10^18, and that's what makes each trial's unchecked sum exact.
 - **Scaling.** It drops no number. The quick reader's scaling changes none, in a piece or when it
@@ -133,22 +195,24 @@ Proved, for every input:
   nearest unit, and that the report says so.
 - **Columns.** A packed column gives back what was put in it, added to it or multiplied, and its
   total is the sum of its values.
-- **Reweighting.** Each toss of the coins keeps the plain version's count and sums. Turning those
-  into intervals is only tested.
+- **Reweighting, for means.** Each toss of the coins keeps the plain version's count and sums.
+  Turning those into intervals is only tested.
 
 Only tested:
 - That the compiled vector code does what its source says. test/plain_counts.py runs three builds:
   one with this machine's widest vectors, one without AVX-512 and one with no vectors. Their reports
   have to be the same, on one core and on several, and their counts have to be those of a plain
-  version in Python. On large files, it checks the exact sum of one trial. Nothing is run on another
-  kind of processor, such as ARM. src/plain.tests has a third plain version, for the tests in src/.
+  version in Python, for means and for percentiles. On large files, it checks the exact sum of one
+  trial of means. Nothing is run on another kind of processor, such as ARM. src/plain.tests has a
+  third plain version, for the tests in src/.
 - The stopping test agrees with binomial chances that are worked out another way, and for six values
   of alpha, its risk over the default budget is under 1 in 1,000.
 - Subsets are equally likely. The intervals match a plain version's, and on normal data they hold
-  the true value about 95% of the time.
+  the true value about 95% of the time. So do a median's, on log-normal data.
 - Reading numbers and ids from lines, telling them from comments, and the report's wording. The
   quick reader is compared with the line-at-a-time one, on generated files and damaged ones.
 
 Checked at run time: that every cluster has a value, that a pair's two sides have the same size,
-that the quick reader matches each pair once, and that a pool has under 2^32 members. So are
-indexes, and arithmetic that isn't written to wrap.
+that the quick reader matches each pair once, that a pool has under 2^32 members, and that as many
+values are listed for a percentile as were read. So are indexes, and arithmetic that isn't written
+to wrap.
