@@ -153,16 +153,16 @@ sums, and src/model_ranks.stet is one for percentiles. The proofs compare the pr
 They're about runs that finish, and don't rule out a panic.
 
 Proved, for every input:
-- **The count, for means.** Given the two groups' sums and sizes, the count of extreme trials is the plain
-  version's, for any seed. That covers values, pairs and clusters, the draws, the bands that large
-  groups use, the coins and their tables, and how trials are shared among lanes and cores. A tie
-  counts as extreme, and if values were rounded, so does a miss by up to four units of their last
-  place. That this keeps every tie among the values as you wrote them is only tested, and so is
+- **The count, for means.** Given the two groups' sums and sizes, the count of extreme trials is the
+  plain version's, for any seed. That covers values, pairs and clusters, the draws, the bands that
+  large groups use, the coins and their tables, and how trials are shared among lanes and cores. A
+  tie counts as extreme, and if values were rounded, so does a miss by up to four units of their
+  last place. That this keeps every tie among the values as you wrote them is only tested, and so is
   printing the count.
-- **Relabeling, for means.** Each lane ends every pool with exactly its quota, which is the after group's share
-  of it, and every cluster is in just one pool, the one for its size. So each group keeps its number
-  of clusters and of values. A trial takes a cluster's whole sum or none of it, and one whole side
-  of each pair. Finding which lines make up a cluster or a pair is only tested.
+- **Relabeling, for means.** Each lane ends every pool with exactly its quota, which is the after
+  group's share of it, and every cluster is in just one pool, the one for its size. So each group
+  keeps its number of clusters and of values. A trial takes a cluster's whole sum or none of it, and
+  one whole side of each pair. Finding which lines make up a cluster or a pair is only tested.
 - **Percentiles.** Given each group's values, after any rounding, and which cluster or pair each is
   in, every measured, relabeled and reweighted percentile is the smallest of that group's values
   with at least P% of them at or below it. The count of extreme trials is the plain version's, for
