@@ -1,5 +1,6 @@
 // Reads one group's measurements, a line at a time.
 import ./decimal
+import ./limit { Limit }
 
 // How the values belong together. `unit` is what a trial relabels or reweights as a whole.
 pub table Layout | unit: Str {
@@ -9,12 +10,14 @@ pub table Layout | unit: Str {
 }
 
 // Where lines have ids, `ids` numbers them in order of first use, and `owners` has the number of
-// each value's id.
+// each value's id. If there's a limit, `is_above` says whether each value was written above it.
 pub type Sample {
   pub readonly layout: Layout,
+  limit: Limit? = none,
   pub readonly numbers: List<decimal.Number> = [],
   pub readonly ids: Map<List<u8>, Size> = Map(),
   pub readonly owners: List<Size> = [],
+  pub readonly is_above: List<Bool> = [],
 }
   claim @layout is :independent or @owners.size == @numbers.size
 
@@ -26,18 +29,36 @@ pub table BadLine | message: Str {
 
 const separators = ascii_set(" \t,")
 
-pub fn Sample.new(layout: Layout) -> Sample { Sample { layout } }
+pub fn Sample.new(layout: Layout, limit: Limit? = none) -> Sample { Sample { layout, limit } }
 
 pub fn Sample.add_line(edit self, line: [u8]) {
   if @layout is :independent {
     text = content_of(line) else return
     @numbers.push(decimal.parse(text) else fail BadLine.not_a_number)
+    if @limit is some(limit) { @is_above.push(limit.is_exceeded_by(text)) }
     return
   }
 
   (id, value) = id_and_value(line) else return
   @numbers.push(decimal.parse(value) else fail BadLine.not_a_number)
   @owners.push(@ids.get_or_insert(id, @ids.size))
+  if @limit is some(limit) { @is_above.push(limit.is_exceeded_by(value)) }
+}
+
+// The sample that the other values' lines would have given by themselves, with no limit.
+pub fn Sample.without(self, is_left_out: [Bool]) -> Sample {
+  require is_left_out.size == @numbers.size
+
+  var rest = Sample(@layout)
+  for at, number in @numbers {
+    if is_left_out[at] { continue }
+    rest.numbers.push(number)
+    if @layout is not :independent {
+      rest.owners.push(rest.ids.get_or_insert(@ids.key_at(@owners[at]), rest.ids.size))
+    }
+  }
+
+  rest
 }
 
 // Returns none for a blank line or a comment.

@@ -154,10 +154,7 @@ pub fn Study.new(
     result.before.size() == before.numbers.size and result.after.size() == after.numbers.size
   }
 
-  if before.numbers.is_empty() { fail BadStudy.empty(:before) }
-  if after.numbers.is_empty() { fail BadStudy.empty(:after) }
-  if before.layout is :clusters { check_apart(before, after) }
-
+  check_groups(before, after)
   scaled = decimal.scale(before.numbers + after.numbers, with_spare_places: is_averaged)
   before_group = group_of(before, scaled.values[..before.numbers.size], with_members)
   after_values = scaled.values[before.numbers.size..]
@@ -275,6 +272,12 @@ fn mean_of(sum: Int, size: Int) -> Int {
   claim if sum % size == 0 { result * size == sum }
 
   Int(i128(sum).div_round(size, :half_even) else never)
+}
+
+pub fn check_groups(before: Sample, after: Sample) {
+  if before.numbers.is_empty() { fail BadStudy.empty(:before) }
+  if after.numbers.is_empty() { fail BadStudy.empty(:after) }
+  if before.layout is :clusters { check_apart(before, after) }
 }
 
 // A cluster with values in both groups couldn't be given one label.
