@@ -5,30 +5,96 @@ import ./study { Side }
 
 pub data Counts { before: Size, after: Size }
 
-// What the user has to be told.
-pub data LeftOut { limit: Limit, above: Counts }
+// What the user has to be told. `unmatched` counts the values that weren't above the limit, but had
+// to go so that each pair's sides still match.
+pub data LeftOut { limit: Limit, above: Counts, unmatched: Counts }
 
-pub data NothingLeft { side: Side }
+pub type NothingLeft = in_group(Side) | in_pairs
 
-pub NothingLeft is Shown {
-  fn text(self) -> Text { "--drop-above leaves no values in the {@side.name} file" }
+NothingLeft is Shown {
+  fn text(self) -> Text {
+    match self {
+      :in_group(side) => "--drop-above leaves no values in the {side.name} file"
+      :in_pairs => "--drop-above leaves no pair with a value in both files"
+    }
+  }
 }
 
 // The samples have to have been read with this limit. Returns none if no value is above it.
-pub fn leave_out(edit before: Sample, edit after: Sample, limit: Limit) -> LeftOut? {
+pub fn leave_out(
+  edit before: Sample,
+  edit after: Sample,
+  limit: Limit,
+  is_averaged: Bool,
+) -> LeftOut? {
   require before.layout == after.layout
 
   above = Counts { before: count_marked(before.is_above), after: count_marked(after.is_above) }
   if above.before == 0 and above.after == 0 { return none }
 
-  // Leaving a line out mustn't hide a mistake.
+  // The checks are on all the lines, since leaving one out mustn't hide a mistake.
   study.check_groups(before, after)
-  if above.before == before.numbers.size { fail NothingLeft { side: :before } }
-  if above.after == after.numbers.size { fail NothingLeft { side: :after } }
+  marks = if before.layout is :pairs {
+    mark_pairs(before, after, is_averaged)
+  } else {
+    Marks { before: before.is_above, after: after.is_above }
+  }
 
-  before = before.without(before.is_above)
-  after = after.without(after.is_above)
-  LeftOut { limit, above }
+  if above.before == before.numbers.size { fail NothingLeft.in_group(:before) }
+  if above.after == after.numbers.size { fail NothingLeft.in_group(:after) }
+  if not marks.before.has(false) { fail NothingLeft.in_pairs }
+
+  before = before.without(marks.before)
+  after = after.without(marks.after)
+  unmatched = Counts {
+    before: count_marked(marks.before) - above.before,
+    after: count_marked(marks.after) - above.after,
+  }
+
+  LeftOut { limit, above, unmatched }
 }
 
+// Whether each value is to be left out.
+data Marks { before: List<Bool>, after: List<Bool> }
+
 fn count_marked(marks: [Bool]) -> Size { marks.count(is_marked => is_marked) }
+
+// It first refuses pairs that didn't match to begin with.
+fn mark_pairs(before: Sample, after: Sample, is_averaged: Bool) -> Marks {
+  partners = study.find_partners(before, after)
+  after_pairs = after.owners.map(owner => partners[owner])
+  before_sizes = Sizes.of(before.owners, before.is_above, partners.size)
+  after_sizes = Sizes.of(after_pairs, after.is_above, partners.size)
+  if not is_averaged { study.check_even(before, before_sizes.all, after_sizes.all) }
+
+  Marks {
+    before: mark_side(before.owners, before.is_above, after_sizes.remaining, is_averaged),
+    after: mark_side(after_pairs, after.is_above, before_sizes.remaining, is_averaged),
+  }
+}
+
+// How many values each pair has on one side, in all and without those above the limit.
+data Sizes { all: List<Int>, remaining: List<Int> }
+
+fn Sizes.of(pairs: [Size], is_above: [Bool], count: Size) -> Sizes {
+  var sizes = Sizes { all: List.filled(count, 0), remaining: List.filled(count, 0) }
+  for at, pair in pairs {
+    sizes.all[pair] += 1
+    if not is_above[at] { sizes.remaining[pair] += 1 }
+  }
+
+  sizes
+}
+
+// A side keeps no more values than remain on the other, or for an average, any number if some do.
+// They're chosen by their order, since going by size would skew the group.
+fn mark_side(pairs: [Size], is_above: [Bool], other_side: [Int], is_averaged: Bool) -> List<Bool> {
+  var marks = List<Bool>(), room = copy other_side
+  for at, pair in pairs {
+    is_kept = not is_above[at] and room[pair] > 0
+    if is_kept and not is_averaged { room[pair] -= 1 }
+    marks.push(not is_kept)
+  }
+
+  marks
+}

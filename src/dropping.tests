@@ -1,5 +1,6 @@
 import sim
 import ./sample { Layout }
+import ./study { Study }
 
 data Line { id: Int, value: Int }
 
@@ -35,7 +36,7 @@ test "what remains is what the files would give with those lines deleted" (count
   after_rest = after_lines.filter(line => line.value <= most)
   if before_rest.is_empty() or after_rest.is_empty() {
     side: Side = if before_rest.is_empty() { :before } else { :after }
-    expect leave_out(edit before, edit after, limit) fails NothingLeft { side }
+    expect leave_out(edit before, edit after, limit, false) fails NothingLeft.in_group(side)
     return
   }
 
@@ -44,7 +45,72 @@ test "what remains is what the files would give with those lines deleted" (count
     after: after_lines.size - after_rest.size,
   }
 
-  found = leave_out(edit before, edit after, limit)
-  expect found == if above.before + above.after == 0 { none } else { LeftOut { limit, above } }
+  told = LeftOut { limit, above, unmatched: Counts { before: 0, after: 0 } }
+  found = leave_out(edit before, edit after, limit, sim.one_of([false, true]))
+  expect found == if above.before + above.after == 0 { none } else { told }
   expect has_just(before, before_rest) and has_just(after, after_rest)
+}
+
+// The lines that have a counterpart among the other file's.
+fn matched(lines: [Line], others: [Line], is_averaged: Bool) -> List<Line> {
+  var kept = List<Line>()
+  for at, line in lines {
+    earlier = if is_averaged { 0 } else { lines[..at].count(other => other.id == line.id) }
+    if others.count(other => other.id == line.id) > earlier { kept.push(line) }
+  }
+
+  kept
+}
+
+test "pairs that matched still do, and every value is either kept or counted" (
+  count: u8,
+  is_averaged: Bool,
+) {
+  before_lines = any_lines(1 + count % 16, 0)
+  var after_lines = before_lines.map(line => Line { id: line.id, value: Sim.below(20) - 5 })
+  if is_averaged {
+    after_lines.extend(before_lines[..Sim.below(before_lines.size)])
+  }
+
+  for at in 0..after_lines.size { after_lines.swap(at, Sim.below(at + 1)) }
+
+  most = Sim.below(22) - 6
+  limit = limit_at(most)
+  var before = sample_of(:pairs, before_lines, limit), after = sample_of(:pairs, after_lines, limit)
+  before_rest = before_lines.filter(line => line.value <= most)
+  after_rest = after_lines.filter(line => line.value <= most)
+  before_kept = matched(before_rest, after_rest, is_averaged)
+  after_kept = matched(after_rest, before_rest, is_averaged)
+  if before_kept.is_empty() {
+    reason: NothingLeft = if before_rest.is_empty() {
+      :in_group(:before)
+    } else if after_rest.is_empty() {
+      :in_group(:after)
+    } else {
+      :in_pairs
+    }
+
+    _ = leave_out(edit before, edit after, limit, is_averaged) catch NothingLeft(found) {
+      expect found == reason
+      return
+    }
+
+    panic("nothing was left, so it should have failed")
+  }
+
+  above = Counts {
+    before: before_lines.size - before_rest.size,
+    after: after_lines.size - after_rest.size,
+  }
+
+  unmatched = Counts {
+    before: before_rest.size - before_kept.size,
+    after: after_rest.size - after_kept.size,
+  }
+
+  told = LeftOut { limit, above, unmatched }
+  found = leave_out(edit before, edit after, limit, is_averaged)
+  expect found == if above.before + above.after == 0 { none } else { told }
+  expect has_just(before, before_kept) and has_just(after, after_kept)
+  _ = Study(before, after, is_averaged)
 }

@@ -166,12 +166,8 @@ pub fn Study.new(
     group_of(after, after_values, with_members)
   }
 
-  if before.layout is :pairs {
-    for id, at in before.ids {
-      if not is_averaged and before_group.sizes[at] != after_group.sizes[at] {
-        fail BadStudy.uneven_pair(id.utf8_lossy())
-      }
-    }
+  if before.layout is :pairs and not is_averaged {
+    check_even(before, before_group.sizes, after_group.sizes)
   }
 
   Study.of_groups(
@@ -288,7 +284,7 @@ fn check_apart(before: Sample, after: Sample) {
 }
 
 // Returns the number that each of after's ids has in `before`.
-fn find_partners(before: Sample, after: Sample) -> List<Size> {
+pub fn find_partners(before: Sample, after: Sample) -> List<Size> {
   partners = after.ids.map(
     (id, _) => before.ids.get(id) else fail BadStudy.unpaired(id.utf8_lossy(), :before)
   )
@@ -297,6 +293,13 @@ fn find_partners(before: Sample, after: Sample) -> List<Size> {
   }
 
   partners
+}
+
+// Both lists of sizes go by the numbers that the ids have in `before`.
+pub fn check_even(before: Sample, before_sizes: [Int], after_sizes: [Int]) {
+  for id, at in before.ids {
+    if before_sizes[at] != after_sizes[at] { fail BadStudy.uneven_pair(id.utf8_lossy()) }
+  }
 }
 
 data LooseGroup { sums: List<Int>, sizes: List<Int>, listed: List<Member> = [] }
