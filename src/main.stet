@@ -6,6 +6,8 @@ import cli
 import io
 import system
 import ./analysis { Settings }
+import ./dropping { LeftOut }
+import ./limit { Limit }
 import ./percentile { Percentile }
 import ./quick
 import ./report
@@ -21,6 +23,7 @@ data Options {
   clusters: Bool,            // lines are ID VALUE, and values with the same id stay together
   average: Bool,             // count each id's values in a file as one value, their mean
   percentile: Percentile?,   // compare this percentile, such as 50 or 99.9, in place of the mean
+  drop_above: Limit?,        // leave out every value above this, such as a timeout
   alpha: Alpha = 0.05,       // call the groups different if the p-value is below this
   budget: Budget = 100_000,  // run at most this many trials of each kind
   seed: u64 = 1,             // the same seed gives the same report
@@ -29,7 +32,10 @@ data Options {
     pairs or clusters or not average, "--average needs --pairs or --clusters"
 
 Options is cli.Cli {
-  before as "BEFORE", after as "AFTER", percentile as "--percentile P"
+  before as "BEFORE",
+  after as "AFTER",
+  percentile as "--percentile P",
+  drop_above as "--drop-above N"
 }
 
 fn Options.layout(self) -> Layout {
@@ -42,8 +48,8 @@ const bad_data: u8 = 1
 const unreadable: u8 = 2
 const output_lost: u8 = 3
 
-fn read_sample(path: Path, name: Str, layout: Layout) -> Sample {
-  var sample = Sample(layout), line_number = 0
+fn read_sample(path: Path, name: Str, layout: Layout, limit: Limit?) -> Sample {
+  var sample = Sample(layout, limit), line_number = 0
   io.reader(path).each_line(line => {
     line_number += 1
     sample.add_line(line)
@@ -60,9 +66,12 @@ fn read_sample(path: Path, name: Str, layout: Layout) -> Sample {
   sample
 }
 
-fn read_study(options: Options) -> Study {
+// The quick reader only keeps each id's sum, and a limit or a percentile needs every value.
+fn read_quickly(options: Options) -> Study? {
+  if options.drop_above is not none { return none }
+
   layout = options.layout()
-  quickly_read = quick.read_study(
+  study = try quick.read_study(
     options.before.path(),
     options.after.path(),
     layout,
@@ -70,23 +79,31 @@ fn read_study(options: Options) -> Study {
     quick.usual_piece_size(layout),
   )
 
-  // The quick reader only keeps each id's sum, and a percentile needs every value.
-  with_members = options.percentile is not none
-  if take quickly_read is some(study) {
-    if not with_members or (study.before.has_members() and study.after.has_members()) {
-      return study
-    }
-  }
+  has_members = study.before.has_members() and study.after.has_members()
+  if options.percentile is none or has_members { study } else { none }
+}
 
-  before = read_sample(options.before.path(), options.before.text(), layout)
-  after = read_sample(options.after.path(), options.after.text(), layout)
-  Study(before, after, is_averaged: options.average, with_members: with_members) catch e {
+fn read_study(options: Options) -> (Study, LeftOut?) {
+  if take read_quickly(options) is some(study) { return (study, none) }
+
+  (layout, limit) = (options.layout(), options.drop_above)
+  var before = read_sample(options.before.path(), options.before.text(), layout, limit)
+  var after = read_sample(options.after.path(), options.after.text(), layout, limit)
+  {
+    left_out = if limit is some(given) {
+      dropping.leave_out(edit before, edit after, given, options.average)
+    } else {
+      none
+    }
+
+    (Study(before, after, options.average, with_members: options.percentile is not none), left_out)
+  } catch e {
     fail Failure { exit_code: bad_data, message: "{e}" }
   }
 }
 
 fn run(options: Options) {
-  study = read_study(options)
+  (study, left_out) = read_study(options)
   settings = Settings {
     seed: options.seed,
     alpha: options.alpha,
@@ -94,7 +111,7 @@ fn run(options: Options) {
     percentile: options.percentile,
   }
 
-  text = report.describe(study, settings, analysis.analyze(study, settings))
+  text = report.describe(study, settings, analysis.analyze(study, settings), left_out)
   io.with_stdout(print => print(text)) catch e {
     fail Failure { exit_code: output_lost, message: "the report is incomplete: {e}" }
   }

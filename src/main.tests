@@ -706,3 +706,201 @@ test "a huge outlier rounds a median's difference away, and gets no verdict" wit
   expect resample(before, after, "--percentile 50 --budget 300").stdout
     .contains("\nVerdict: none. Rounding left too few digits of the difference.\n")
 }
+
+test "timeouts are left out, and counted" with scenarios {
+  before = one_per_line("102.1 30000 99.8 103.5 101.2 100.4 104.0 30000 101.9 100.7 102.8 101.1")
+  after = one_per_line("106.9 105.2 107.6 104.8 106.3 108.4 105.9 107.1 106.5 105.5")
+  stdout = """
+    Before: 10 values
+    After:  10 values
+
+                    estimate  95% interval
+    mean before        101.8  100.8 to 102.7
+    mean after         106.4  105.6 to 107.3
+    after - before      4.67  3.40 to 5.92
+    after / before     1.046  1.033 to 1.059
+    The intervals come from 10,000 reweightings.
+
+    Chance looked as extreme in 0 of 2,000 relabelings (p = 0.000500, seed 1).
+    Verdict: different. The p-value has settled below 0.05.
+
+    Note: Values above 5000 were left out: 2 before, 0 after.
+
+    """
+  expect resample(before, after, "--drop-above 5000") == CommandResult { stdout }
+}
+
+test "a value is compared with the limit as it's written, and may equal it" with scenarios {
+  before = one_per_line("940 1000.0 955 1000.00000000000001 910 985 970 925")
+  after = one_per_line("960 1e3 1000 930 1001 990 975 945 2e3")
+  stdout = """
+    Before: 7 values
+    After:  7 values
+
+                    estimate  95% interval
+    mean before          955  925 to 985
+    mean after           971  945 to 997
+    after - before      16.4  -22.5 to 55.0
+    after / before     1.017  0.977 to 1.060
+    The intervals come from 10,000 reweightings.
+
+    Chance looked as extreme in 714 of 2,000 relabelings (p = 0.357, seed 1).
+    Verdict: within chance. The p-value has settled above 0.05.
+
+    Note: Values above 1e3 were left out: 1 before, 2 after.
+
+    """
+  expect resample(before, after, "--drop-above 1e3") == CommandResult { stdout }
+}
+
+test "a huge marker causes no rounding, and its note comes first" with scenarios {
+  before = one_per_line("102.1 99.8 103.5 101.2 100.4 104.0 101.9 100.7 102.8 101.1")
+  after = one_per_line("106.9 105.2 18446744073709551615 104.8 106.3 108.4 105.9 107.1 106.5 105.5")
+  stdout = """
+    Before: 10 values
+    After:  9 values
+
+                    estimate  95% interval
+    p50 before       101.200  none: too few values for this percentile
+    p50 after        106.300  none: too few values for this percentile
+    after - before   5.10000  none: too few values for this percentile
+    after / before   1.05040  none: too few values for this percentile
+
+    Chance looked as extreme in 5 of 2,000 relabelings (p = 0.00300, seed 1).
+    Verdict: none. There are too few values for this percentile.
+
+    Note: Values above 5000 were left out: 0 before, 1 after.
+    Note: p50 needs at least 10 values in each group.
+
+    """
+  expect resample(before, after, "--percentile 50 --drop-above 5000") == CommandResult { stdout }
+}
+
+test "values are left out before they're averaged" with scenarios {
+  before = one_per_line(
+    "b1,100 b2,103 b1,102 b3,30000 b4,99 b2,30000 b5,104 b6,98 b6,101 b7,102 b8,100 b3,30000"
+  )
+  after = one_per_line("a1,105 a2,30000 a2,103 a2,108 a3,107 a4,101 a5,106 a6,104 a6,109 a7,103")
+  stdout = """
+    Before: 7 averages in 7 clusters
+    After:  7 averages in 7 clusters
+
+                    estimate  95% interval
+    mean before        101.2  99.5 to 103.0
+    mean after         104.9  103.0 to 106.5
+    after - before      3.64  0.833 to 6.00
+    after / before     1.036  1.008 to 1.060
+    The intervals come from 10,000 reweightings.
+
+    Chance looked as extreme in 18 of 2,000 relabelings (p = 0.00950, seed 1).
+    Verdict: different. The p-value has settled below 0.05.
+
+    Note: Values above 5000 were left out: 3 before, 1 after.
+
+    """
+  expect resample(before, after, "--clusters --average --drop-above 5000")
+    == CommandResult { stdout }
+}
+
+test "there's no note if no value is above the limit" with scenarios {
+  before = one_per_line("102.1 99.8 103.5 101.2 100.4 104.0 101.9 100.7 102.8 101.1")
+  after = one_per_line("106.9 105.2 107.6 104.8 106.3 108.4 105.9 107.1 106.5 105.5")
+  stdout = """
+    Before: 10 values
+    After:  10 values
+
+                    estimate  95% interval
+    mean before        101.8  100.8 to 102.7
+    mean after         106.4  105.6 to 107.3
+    after - before      4.67  3.40 to 5.92
+    after / before     1.046  1.033 to 1.059
+    The intervals come from 10,000 reweightings.
+
+    Chance looked as extreme in 0 of 2,000 relabelings (p = 0.000500, seed 1).
+    Verdict: different. The p-value has settled below 0.05.
+
+    """
+  expect resample(before, after, "--drop-above 108.4") == CommandResult { stdout }
+}
+
+test "a group that's left with nothing is refused, and the option is named" with scenarios {
+  slow = one_per_line("106.9 105.2 107.6 104.8 106.3 108.4 105.9 107.1 106.5 105.5")
+  fast = one_per_line("102.1 99.8 103.5 101.2 100.4 104.0 101.9 100.7 102.8 101.1")
+  (before, after, side) = each((fast, slow, "after"), (slow, fast, "before"))
+  expect resample(before, after, "--drop-above 104")
+    == refusal("--drop-above leaves no values in the {side} file")
+}
+
+test "a wrong limit is refused, and the option is named" with scenarios {
+  result = resample(low, high, "--drop-above {each("5s", "5,000", "nan", "inf", "1e309", "")}")
+  expect result.exit_code == 2 and result.stdout == "" and result.stderr.contains("--drop-above")
+}
+
+test "a limit may have a sign, and the note has it as it was typed" with scenarios {
+  limit = each("-2", "-.2E1", "-2.", "+00.50")
+  expect resample("-3\n-2\n" + "1\n".repeat(1200), "-4\n", "--drop-above {limit}").stdout
+    .contains("\n\nNote: Values above {limit} were left out: 1,200 before, 0 after.\n")
+}
+
+test "a mistake is refused as before, even on a line that would be left out" with scenarios {
+  (before, after, options) = each(
+    ("h1 100\nh2 103\nh3 99\nhost7 101\n", "h4 105\nhost7 30000\nh5 107\n", "--clusters"),
+    ("x 1\ny 30000", "y 30000", "--clusters"),
+    ("x 1\n#2 30000", "y 1", "--clusters"),
+    ("x 1\n30000", "y 1", "--clusters"),
+    ("1\n30000ms", "1", ""),
+    ("1\n1e309", "1", ""),
+    ("30000", "# none", ""),
+    ("x 1\ny 30000", "x 1", "--pairs"),
+    ("x 30000", "x 1\ny 30000", "--pairs --average"),
+    ("x 1\nx 30000", "x 1", "--pairs"),
+  )
+  refused = resample(before, after, options)
+  expect refused.exit_code == 1
+  expect resample(before, after, "{options} --drop-above 5000") == refused
+}
+
+// The report, with these notes ahead of any that it has.
+fn with_notes(result: CommandResult, notes: [Str]) -> CommandResult {
+  (top, others) = result.stdout.cut_text("\nNote: ")
+  added = notes.map(note => "Note: {note}\n").join("")
+  CommandResult { stdout: "{top}\n{added}{others.map(rest => "Note: {rest}") else ""}" }
+}
+
+test "the report is the one for the values that remain, with any other options" with scenarios {
+  layout = each("--pairs", "--clusters")
+  options = "{layout} {each("", "--average")} {each("", "--percentile 50")} --budget 300 --seed 7"
+  (x, y, z) = if layout == "--pairs" { ("a", "b", "c") } else { ("x", "y", "z") }
+  (before, after) = ("b 7\nc 1\na 2\nc 5\n", "{z} 4\n{x} 3\n{z} 9\n{y} 8\n")
+  by_hand = resample(before, after, options)
+  expect resample("a 1e30\n{before}", "{after}{x} 9.01\n", "{options} --drop-above 9")
+    == with_notes(by_hand, ["Values above 9 were left out: 1 before, 1 after."])
+  expect resample(before, after, "{options} --drop-above 9") == by_hand
+}
+
+test "a pair that loses one side loses the other, and that's noted" with scenarios {
+  options = "--pairs {each("", "--average")} {each("", "--percentile 50")} --budget 300"
+  (before, after) = ("a 1\nb 99\nc 3\nd 99\ne 5\nf 6", "f 9\ne 99\nd 99\nc 4\nb 7\na 3")
+  notes = [
+    "Values above 50 were left out: 2 before, 2 after.",
+    "So were others, to keep each pair's sides matched: 1 before, 1 after.",
+  ]
+  expect resample(before, after, "{options} --drop-above 50")
+    == with_notes(resample("a 1\nc 3\nf 6", "f 9\nc 4\na 3", options), notes)
+}
+
+test "a pair's longer side loses its last values, unless it's averaged" with scenarios {
+  (before, after) = ("a 99\na 1\na 2\nb 3\nb 4", "a 9\na 5\na 6\nb 7\nb 8")
+  above = "Values above 50 were left out: 1 before, 0 after."
+  unmatched = "So were others, to keep each pair's sides matched: 0 before, 1 after."
+  rest = "a 1\na 2\nb 3\nb 4"
+  expect resample(before, after, "--pairs --drop-above 50")
+    == with_notes(resample(rest, "a 9\na 5\nb 7\nb 8", "--pairs"), [above, unmatched])
+  expect resample(before, after, "--pairs --average --drop-above 50")
+    == with_notes(resample(rest, after, "--pairs --average"), [above])
+}
+
+test "it's refused if no pair is left" with scenarios {
+  expect resample("a 1\nb 99", "a 99\nb 2", "--pairs {each("", "--average")} --drop-above 50")
+    == refusal("--drop-above leaves no pair with a value in both files")
+}

@@ -2,18 +2,24 @@
 import unicode
 import ./analysis { Analysis, Settings }
 import ./digits
+import ./dropping { Counts, LeftOut }
 import ./percentile { Percentile }
 import ./reweight { Estimate, NoInterval, Quantity }
 import ./study { Group, Study }
 import ./verdict { Verdict }
 
-pub fn describe(study: Study, settings: Settings, analysis: Analysis) -> Text {
+pub fn describe(
+  study: Study,
+  settings: Settings,
+  analysis: Analysis,
+  left_out: LeftOut? = none,
+) -> Text {
   var sections: List<Text> = [
     describe_groups(study),
     describe_estimates(study, settings, analysis),
     describe_outcome(study, settings, analysis),
   ]
-  notes = list_notes(study, settings, analysis)
+  notes = list_left_out(left_out) + list_notes(study, settings, analysis)
   if not notes.is_empty() { sections.push(notes.map(note => "Note: {note}").join("\n")) }
 
   sections.join("\n\n") + "\n"
@@ -93,6 +99,20 @@ fn explain(reason: NoInterval, percentile: Percentile?) -> Text {
     :too_few_trials => "too few trials for this level"
     :before_near_zero => "{percentile.map(chosen => "p{chosen}") else "the mean"} before could be 0"
   }
+}
+
+fn list_left_out(left_out: LeftOut?) -> List<Text> {
+  LeftOut { limit, above, unmatched } = left_out else return []
+  var notes: List<Text> = ["Values above {limit} were left out: {describe_counts(above)}."]
+  if unmatched.before > 0 or unmatched.after > 0 {
+    notes.push("So were others, to keep each pair's sides matched: {describe_counts(unmatched)}.")
+  }
+
+  notes
+}
+
+fn describe_counts(counts: Counts) -> Text {
+  "{counts.before.with_commas()} before, {counts.after.with_commas()} after"
 }
 
 fn list_notes(study: Study, settings: Settings, analysis: Analysis) -> List<Text> {
