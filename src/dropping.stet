@@ -1,6 +1,6 @@
 // Leaves out the values that are above the limit of --drop-above.
 import ./limit { Limit }
-import ./sample { Sample }
+import ./sample { Sample, unmarked }
 import ./study { Side }
 
 pub data Counts { before: Size, after: Size }
@@ -28,6 +28,32 @@ pub fn leave_out(
   is_averaged: Bool,
 ) -> LeftOut? {
   require before.layout == after.layout
+  require before.is_above.size == before.numbers.size, after.is_above.size == after.numbers.size
+
+  // If no value is above the limit, nothing changes, and there's nothing to tell.
+  claim if not (old before.is_above).has(true) and not (old after.is_above).has(true) {
+    succeeds and result is none and identical(before, old before) and identical(after, old after)
+  }
+
+  // No value that's above the limit remains.
+  claim if succeeds {
+    has_none_above(before, old before) and has_none_above(after, old after)
+  }
+
+  // Without pairs, every other value remains.
+  claim if succeeds and (old before.layout) is not :pairs and result is not none {
+    before.numbers == unmarked(old before.numbers, old before.is_above)
+      and after.numbers == unmarked(old after.numbers, old after.is_above)
+  }
+
+  // None of my values is lost without my being told, and for the right reason.
+  claim if succeeds {
+    match result {
+      none => identical(before, old before) and identical(after, old after)
+      some(told) => is_counted(before, old before, told.above.before, told.unmatched.before)
+        and is_counted(after, old after, told.above.after, told.unmatched.after)
+    }
+  }
 
   above = Counts { before: count_marked(before.is_above), after: count_marked(after.is_above) }
   if above.before == 0 and above.after == 0 { return none }
@@ -54,6 +80,19 @@ pub fn leave_out(
   LeftOut { limit, above, unmatched }
 }
 
+spec fn has_none_above(rest: Sample, whole: Sample) -> Bool {
+  every number in rest.numbers {
+    any at in 0..whole.numbers.size {
+      whole.numbers[at] == number and whole.is_above.get(at) == false
+    }
+  }
+}
+
+spec fn is_counted(rest: Sample, whole: Sample, above: Int, unmatched: Int) -> Bool {
+  above == whole.is_above.count(is_above => is_above)
+    and rest.numbers.size + above + unmatched == whole.numbers.size
+}
+
 // Whether each value is to be left out.
 data Marks { before: List<Bool>, after: List<Bool> }
 
@@ -73,12 +112,35 @@ fn mark_pairs(before: Sample, after: Sample, is_averaged: Bool) -> Marks {
   }
 }
 
+spec fn count_unmarked(pairs: [Size], marks: [Bool], pair: Int) -> Int {
+  require marks.size == pairs.size
+  claim result >= 0
+
+  last = pairs.size - 1
+  if last < 0 { return 0 }
+  earlier = count_unmarked(pairs[..last], marks[..last], pair)
+  if pairs[last] == pair and not marks[last] { earlier + 1 } else { earlier }
+}
+
+// How many values a pair's side keeps, if so many remain on it and on the other.
+spec fn to_keep(own: Int, others: Int, is_averaged: Bool) -> Int {
+  if others <= 0 { 0 } else if is_averaged { own } else { min(own, others) }
+}
+
 // How many values each pair has on one side, in all and without those above the limit.
 data Sizes { all: List<Int>, remaining: List<Int> }
 
 fn Sizes.of(pairs: [Size], is_above: [Bool], count: Size) -> Sizes {
+  require is_above.size == pairs.size
+  claim result.remaining.size == count
+  claim every pair, size in result.remaining { size == count_unmarked(pairs, is_above, pair) }
+
   var sizes = Sizes { all: List.filled(count, 0), remaining: List.filled(count, 0) }
   for at, pair in pairs {
+    invariant every each, size in sizes.remaining {
+      size == count_unmarked(pairs[..at], is_above[..at], each)
+    }
+
     sizes.all[pair] += 1
     if not is_above[at] { sizes.remaining[pair] += 1 }
   }
@@ -89,8 +151,25 @@ fn Sizes.of(pairs: [Size], is_above: [Bool], count: Size) -> Sizes {
 // A side keeps no more values than remain on the other, or for an average, any number if some do.
 // They're chosen by their order, since going by size would skew the group.
 fn mark_side(pairs: [Size], is_above: [Bool], other_side: [Int], is_averaged: Bool) -> List<Bool> {
+  require is_above.size == pairs.size
+  claim result.size == pairs.size
+  claim every at in 0..pairs.size { result[at] or not is_above[at] }
+
+  // No more are left out than have to be.
+  claim every pair, others in other_side {
+    count_unmarked(pairs, result, pair)
+      == to_keep(count_unmarked(pairs, is_above, pair), others, is_averaged)
+  }
+
   var marks = List<Bool>(), room = copy other_side
   for at, pair in pairs {
+    invariant marks.size == at and room.size == other_side.size
+    invariant every each, others in other_side {
+      kept = count_unmarked(pairs[..at], marks, each)
+      kept == to_keep(count_unmarked(pairs[..at], is_above[..at], each), others, is_averaged)
+        and room[each] == if is_averaged { others } else { others - kept }
+    }
+
     is_kept = not is_above[at] and room[pair] > 0
     if is_kept and not is_averaged { room[pair] -= 1 }
     marks.push(not is_kept)

@@ -45,12 +45,29 @@ pub fn Sample.add_line(edit self, line: [u8]) {
   if @limit is some(limit) { @is_above.push(limit.is_exceeded_by(value)) }
 }
 
+// The numbers that aren't marked, in their order.
+pub spec fn unmarked(numbers: [decimal.Number], marks: [Bool]) -> [decimal.Number] {
+  require marks.size == numbers.size
+  claim result.size == numbers.size - marks.count(is_marked => is_marked)
+  claim every number in result {
+    any at in 0..numbers.size { numbers[at] == number and not marks[at] }
+  }
+
+  last = numbers.size - 1
+  if last < 0 { return [] }
+  earlier = unmarked(numbers[..last], marks[..last])
+  if marks[last] { earlier } else { earlier + [numbers[last]] }
+}
+
 // The sample that the other values' lines would have given by themselves, with no limit.
 pub fn Sample.without(self, is_left_out: [Bool]) -> Sample {
   require is_left_out.size == @numbers.size
+  claim result.numbers == unmarked(@numbers, is_left_out)
 
   var rest = Sample(@layout)
   for at, number in @numbers {
+    invariant rest.numbers == unmarked(@numbers[..at], is_left_out[..at])
+
     if is_left_out[at] { continue }
     rest.numbers.push(number)
     if @layout is not :independent {
