@@ -37,12 +37,15 @@ These are for request timings with three decimals, on four cores with AVX-512.
 | With `--percentile`: 2 million pairs, in different orders | 2.1 s | 330 MB |
 | With `--percentile`: 20,000 clusters of 100 values | 1.8 s | 260 MB |
 | With `--percentile`: 1.3 million clusters of one or two values, shuffled | 4.5 s | 480 MB |
+| With `--drop-above`: 2 million values, of which 2% time out | 1.0 s | 220 MB |
+| With `--drop-above`: 2 million pairs, with ids of 36 bytes in different orders | 5.3 s | 760 MB |
+| With `--drop-above` and `--percentile`: 1.3 million clusters, shuffled | 5.4 s | 530 MB |
 
 With only AVX2, means take about two to five times as long, and percentiles up to twice as long. A
 pipe, an id of over 128 bytes, a line of over 1 KB or values that have to be rounded can make the
-program read both files a line at a time, on one core. So does `--percentile` without `--average`,
-if an id has several values in a file. That gives the same report, but takes longer and several
-times the memory.
+program read both files a line at a time, on one core. So does `--drop-above`, and so does
+`--percentile` without `--average`, if an id has several values in a file. That gives the same
+report, but takes longer and several times the memory.
 
 ## Input and options
 Each file has one value per line. Blank lines, and lines that start with `#`, are skipped. With
@@ -58,6 +61,7 @@ value, is refused: rename the id, or put a space after the `#` to make it a comm
 | `--clusters` | Values with the same id aren't independent, like timings from one process, so they move together. An id is in one file only. |
 | `--average` | With either of those, count each id's values in a file as one value, their mean. |
 | `--percentile P` | Compare the groups' P-th percentiles in place of their means. P is in plain digits, like `50` or `99.9`, above 0 and below 100, with at most three decimal places. |
+| `--drop-above N` | Leave out every value above N, such as a timeout. N has any form that a value in a file may. |
 | `--alpha N` | The p-value below which the groups are called different (0.05). Intervals are at the level 1 - N. |
 | `--budget N` | The most relabelings to run, and the most reweightings (100,000). |
 | `--seed N` | The same files, options and seed give the same report (1). |
@@ -65,8 +69,9 @@ value, is refused: rename the id, or put a space after the `#` to make it a comm
 A cluster only trades places with one of the same size, so that each group keeps its number of
 values. If few of your clusters share a size, use `--average`.
 
-The exit code is 0 for any report, whatever its verdict, 1 for a mistake in the data, 2 for a wrong
-option or a file that can't be read, and 3 if the report couldn't be written.
+The exit code is 0 for any report, whatever its verdict, 1 for a mistake in the data or a group that
+`--drop-above` leaves with nothing, 2 for a wrong option or a file that can't be read, and 3 if the
+report couldn't be written.
 
 ## Reading the report
 A relabeling is extreme if its means are at least as far apart as yours, in either direction. The
@@ -100,9 +105,10 @@ values are rounded too coarsely to show it. That may still give "within chance",
 rounding.
 
 The intervals are percentiles of the double-or-nothing bootstrap, which gives each value, pair or
-cluster a weight of 0 or 2. Like a t interval, they run narrow for a small and skewed group: with ten
-log-normal values, a mean's 95% interval held the true mean 90% of the time. A group whose values
-are all equal gets an interval with no width, and a note that rare values may have been missed.
+cluster a weight of 0 or 2. Like a t interval, they run narrow for a small and skewed group: with
+ten log-normal values, a mean's 95% interval held the true mean 90% of the time. A group whose
+values are all equal gets an interval with no width, and a note that rare values may have been
+missed.
 
 ## Percentiles
 A few spikes can hide a shift from the means. Each of these files has one, and their means are
@@ -145,7 +151,50 @@ Their medians aren't:
 - All else is as for means, including rounding. Values are rounded until their magnitudes add up to
   at most 10^18 units, so **a huge outlier can still round the rest away,** though it hardly moves a
   percentile. Beside 1e20, timings of 1 and of 12 both become 0. The report says when it has
-  rounded. Replace such an outlier with a smaller value that's still the largest.
+  rounded. Replace such an outlier with a smaller value that's still the largest, or leave it out
+  with `--drop-above`.
+
+## Leaving out timeouts
+A request that times out may be logged as 30000, or as a huge marker, and a few of those can hide a
+real shift. `--drop-above N` leaves out every value above N, and works with all the other options:
+
+    printf '%s\n' 102.1 30000 99.8 103.5 101.2 100.4 104.0 30000 101.9 100.7 102.8 101.1 > tmp/before.txt
+    printf '%s\n' 106.9 105.2 107.6 104.8 106.3 108.4 105.9 107.1 106.5 105.5 > tmp/after.txt
+    tmp/resample tmp/before.txt tmp/after.txt --drop-above 5000
+
+The report is the one for the values that remain, with a note ahead of any others:
+
+    Before: 10 values
+    After:  10 values
+
+                    estimate  95% interval
+    mean before        101.8  100.8 to 102.7
+    mean after         106.4  105.6 to 107.3
+    after - before      4.67  3.40 to 5.92
+    after / before     1.046  1.033 to 1.059
+    The intervals come from 10,000 reweightings.
+
+    Chance looked as extreme in 0 of 2,000 relabelings (p = 0.000500, seed 1).
+    Verdict: different. The p-value has settled below 0.05.
+
+    Note: Values above 5000 were left out: 2 before, 0 after.
+
+**This can hide timeouts becoming more common.** The estimates and the verdict are only about the
+values that remain. A change that makes more requests time out can look harmless, or even faster, if
+it was the slow ones that timed out. So compare the note's two counts, each as a share of its file.
+
+- Each value is compared with N exactly as it's written, before any rounding or averaging. One that
+  equals N stays. If none is above N, the report is the same as without the option.
+- A mistake in the data is still refused, even on a line that would be left out. So is a group
+  that's left with nothing.
+- With `--clusters`, a cluster that loses values is smaller, so it may have fewer to trade with.
+  `--average` avoids that.
+- With `--pairs`, a pair's sides have to stay matched. So if one is left with fewer values, the
+  other loses as many, starting from its last line, and a pair with an empty side goes altogether.
+  With `--average`, sides may differ in size, so only the latter applies. It's refused if no pair is
+  left. A second note counts the values that went for this reason:
+
+      Note: So were others, to keep each pair's sides matched: 0 before, 2 after.
 
 ## What's proved, and what's tested
 src/model.stet is a plain version of the relabelings, which takes one value at a time and has exact
@@ -185,6 +234,13 @@ Proved, for every input:
 - **No spread.** A group is found to have none exactly when all its values, or its ids' means, are
   equal after any rounding. That the report then has the note is only tested, and so is the note on
   a percentile's interval with no width.
+- **Leaving values out.** Given which values are above N, none of those is among the values that go
+  on to be scaled and compared, and if there are none, nothing is changed. Without `--pairs`, all
+  the others go on, in order. With it, a side is cut down to just as many values as remain on the
+  other, or with `--average`, only if none do, given which pair each value is in. The counts for the
+  two notes cover every value that's left out, and the first is of those above N. Comparing a value
+  with N is only tested, against exact arithmetic. So are keeping each value with its id, setting
+  each side of a pair against the right other one, refusing mistakes, and printing the notes.
 - **Totals.** Whichever reader takes the files, the scaled values' magnitudes add up to at most
   10^18, and that's what makes each trial's unchecked sum exact.
 - **Scaling.** It drops no number. The quick reader's scaling changes none, in a piece or when it
