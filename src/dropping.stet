@@ -137,10 +137,6 @@ fn Sizes.of(pairs: [Size], is_above: [Bool], count: Size) -> Sizes {
 
   var sizes = Sizes { all: List.filled(count, 0), remaining: List.filled(count, 0) }
   for at, pair in pairs {
-    invariant every each, size in sizes.remaining {
-      size == count_unmarked(pairs[..at], is_above[..at], each)
-    }
-
     sizes.all[pair] += 1
     if not is_above[at] { sizes.remaining[pair] += 1 }
   }

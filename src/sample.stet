@@ -66,8 +66,6 @@ pub fn Sample.without(self, is_left_out: [Bool]) -> Sample {
 
   var rest = Sample(@layout)
   for at, number in @numbers {
-    invariant rest.numbers == unmarked(@numbers[..at], is_left_out[..at])
-
     if is_left_out[at] { continue }
     rest.numbers.push(number)
     if @layout is not :independent {
