@@ -38,8 +38,8 @@ These are for request timings with three decimals, on four cores with AVX-512.
 | With `--percentile`: 20,000 clusters of 100 values | 1.8 s | 260 MB |
 | With `--percentile`: 1.3 million clusters of one or two values, shuffled | 4.5 s | 480 MB |
 | With `--drop-above`: 2 million values, of which 2% time out | 1.0 s | 220 MB |
-| With `--drop-above`: 2 million pairs, with ids of 36 bytes in different orders | 5.3 s | 760 MB |
-| With `--drop-above` and `--percentile`: 1.3 million clusters, shuffled | 5.4 s | 530 MB |
+| With `--drop-above`: 2 million pairs of 17-digit values, with 36-byte ids in different orders | 5.3 s | 760 MB |
+| With `--drop-above` and `--percentile`: 1.3 million clusters of 17-digit values, shuffled | 5.4 s | 530 MB |
 
 With only AVX2, means take about two to five times as long, and percentiles up to twice as long. A
 pipe, an id of over 128 bytes, a line of over 1 KB or values that have to be rounded can make the
@@ -240,7 +240,8 @@ Proved, for every input:
   other, or with `--average`, only if none do, given which pair each value is in. The counts for the
   two notes cover every value that's left out, and the first is of those above N. Comparing a value
   with N is only tested, against exact arithmetic. So are keeping each value with its id, setting
-  each side of a pair against the right other one, refusing mistakes, and printing the notes.
+  each side of a pair against the right other one, refusing mistakes, that the command analyzes what
+  this step leaves, and printing the notes.
 - **Totals.** Whichever reader takes the files, the scaled values' magnitudes add up to at most
   10^18, and that's what makes each trial's unchecked sum exact.
 - **Scaling.** It drops no number. The quick reader's scaling changes none, in a piece or when it
