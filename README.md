@@ -197,65 +197,58 @@ it was the slow ones that timed out. So compare the note's two counts, each as a
       Note: So were others, to keep each pair's sides matched: 0 before, 2 after.
 
 ## What's proved, and what's tested
-src/model.stet is a plain version of the relabelings, which takes one value at a time and has exact
-sums, and src/model_ranks.stet is one for percentiles. The proofs compare the program with them.
-They're about runs that finish, and don't rule out a panic.
+The proofs compare the program with plain versions that take one value at a time and have exact
+sums: src/model.stet for means, and src/model_ranks.stet for percentiles. They're about runs that
+finish, and don't rule out a panic.
+
+Two jobs are only tested, and every rule below depends on them:
+- **Reading your input:** the options, each line's number, and which group, cluster or pair it's in.
+- **Making the report:** working out the means and all the intervals, and printing the estimates,
+  the count, the verdict and the notes.
 
 Proved, for every input:
-- **The count, for means.** Given the two groups' sums and sizes, the count of extreme trials is the
-  plain version's, for any seed. That covers values, pairs and clusters, the draws, the bands that
-  large groups use, the coins and their tables, and how trials are shared among lanes and cores. A
-  tie counts as extreme, and if values were rounded, so does a miss by up to four units of their
-  last place. That this keeps every tie among the values as you wrote them is only tested, and so is
-  printing the count.
-- **Relabeling, for means.** Each lane ends every pool with exactly its quota, which is the after
-  group's share of it, and every cluster is in just one pool, the one for its size. So each group
-  keeps its number of clusters and of values. A trial takes a cluster's whole sum or none of it, and
-  one whole side of each pair. Finding which lines make up a cluster or a pair is only tested.
-- **Percentiles.** Given each group's values, after any rounding, and which cluster or pair each is
-  in, every measured, relabeled and reweighted percentile is the smallest of that group's values
-  with at least P% of them at or below it. The count of extreme trials is the plain version's, for
-  any seed and however trials are shared among cores, with the same allowance for ties. A trial
-  takes all of a cluster's values or none. A relabeling leaves each group its number of clusters of
-  each size, or one side of each pair. Reading P, listing each value with its cluster, giving a
-  pair's sides one coin in a reweighting, and turning percentiles into the printed rows are only
+- **The count.** For any seed, the count of extreme trials is the plain version's, however the work
+  is shared among lanes and cores. That holds for means and percentiles, and for values, pairs and
+  clusters. A tie counts as extreme. If values were rounded, so does a miss by up to four units of
+  the place rounded to. That this catches every tie among the values as you wrote them is only
   tested.
-- **The verdict.** Each trial is counted once, and the budget is never overspent. It stops at the
-  first look that meets the stopping test. The verdict is undecided exactly when that test isn't
-  met, and then the whole budget was spent. Any other verdict is on the side of alpha that the count
-  is. The claims spell out the test's formula, but its risk of 1 in 1,000 is only tested.
-- **Withholding a verdict.** Given the least p that the groups allow, "within chance" is withheld if
-  that isn't below alpha. Given the interval for the difference, no verdict contradicts it for a
-  percentile, or for groups with unequal counts of values. Too few values for a percentile withhold
-  both verdicts, ahead of any other reason. None of those reasons is given unless it's true, and
-  "undecided" is never withheld. Rounding is only the reason if values were rounded. Working out the
-  least p and the interval is only tested, and so are the limit of 1,000 units, the order of the
-  last two reasons, and printing the verdict.
+- **Relabeling.** Each group keeps its number of clusters and of values. No cluster is split, and
+  each group gets one whole side of every pair.
+- **Reweighting.** A trial keeps all of a cluster or none, by the plain version's coins. For means,
+  the sums of what it keeps are exact. That it's given the right values to add up, and that a pair's
+  two sides share one coin, are only tested.
+- **Percentiles.** Every measured, relabeled and reweighted percentile is the smallest of that
+  group's values, after any rounding, with at least P% of them at or below it.
+- **The verdict.** Relabeling stops at the first look where the verdict has settled, and never goes
+  over the budget. The verdict is "undecided" exactly when the whole budget didn't settle it. Any
+  other verdict is on the same side of alpha as the share of extreme trials. The risk of 1 in 1,000
+  is only tested, and so is keeping the reweightings within the budget.
+- **Withholding a verdict.** "Undecided" is never withheld. For the other two:
+  - With too few values for a percentile, neither is given, and that's the reason you're told.
+  - "Within chance" isn't given unless the least p that the groups allow is below alpha. Working out
+    that p is only tested.
+  - With a percentile, or unequal counts of values, neither contradicts the interval for the
+    difference. That's no safeguard if the report has no interval.
+  - None of those three reasons is given unless it's true, and rounding is only the reason if values
+    were rounded. That coarse rounding does withhold "within chance" is only tested, and so is its
+    coming ahead of a disagreement.
 - **No spread.** A group is found to have none exactly when all its values, or its ids' means, are
-  equal after any rounding. That the report then has the note is only tested, and so is the note on
-  a percentile's interval with no width.
-- **Leaving values out.** Given which values are above N, none of those is among the values that go
-  on to be scaled and compared, and if there are none, nothing is changed. Without `--pairs`, all
-  the others go on, in order. With it, a side is cut down to just as many values as remain on the
-  other, or with `--average`, only if none do, given which pair each value is in. The counts for the
-  two notes cover every value that's left out, and the first is of those above N. Comparing a value
-  with N is only tested, against exact arithmetic. So are keeping each value with its id, setting
-  each side of a pair against the right other one, refusing mistakes, that the command analyzes what
-  this step leaves, and printing the notes.
-- **Totals.** Whichever reader takes the files, the scaled values' magnitudes add up to at most
-  10^18, and that's what makes each trial's unchecked sum exact.
-- **Scaling.** It drops no number. The quick reader's scaling changes none, in a piece or when it
-  joins pieces or files, and adding numbers to their ids' sums loses nothing from the total. The
-  other reader's scaling, and averaging, change none without marking the result as rounded. These
-  claims are on each step. That the readers pass every line's number through those steps is only
-  tested. So is all the rest of rounding: that it's only done when it has to be, that it goes to the
-  nearest unit, and that the report says so.
-- **Columns.** A packed column gives back what was put in it, added to it or multiplied, and its
-  total is the sum of its values.
-- **Reweighting, for means.** Each toss of the coins keeps the plain version's count and sums.
-  Turning those into intervals is only tested.
+  equal after any rounding. Finding that a percentile's interval has no width is only tested.
+- **Leaving values out.** The step for `--drop-above` keeps no value that was found to be above N,
+  and if there's none, it changes nothing. It counts the values above N, and any others that it
+  leaves out. Without `--pairs`, it keeps all the others, in order. Comparing a value with N is only
+  tested, against exact arithmetic. So are keeping each value with its id, refusing just what should
+  be refused, and analyzing what the step leaves.
+- **Matching pairs after that.** Given how many values remain on a pair's other side, a side loses
+  no more than it must. Giving it the right number, and which of its values go, are only tested.
+  Nothing shows that the values that stay are a fair sample, and they may not be: see REVIEWS.md.
+- **Exact sums.** Values are turned into whole numbers of one unit, small enough that no trial's sum
+  can overflow. Each step that converts or averages them loses none, and changes none without
+  marking the result as rounded. Storing them changes none, and adding them up by id keeps their
+  total. That every value goes through those steps is only tested. So is rounding only when it's
+  needed, and to the nearest unit.
 
-Only tested:
+Also only tested:
 - That the compiled vector code does what its source says. test/plain_counts.py runs three builds:
   one with this machine's widest vectors, one without AVX-512 and one with no vectors. Their reports
   have to be the same, on one core and on several, and their counts have to be those of a plain
@@ -264,12 +257,13 @@ Only tested:
   third plain version, for the tests in src/.
 - The stopping test agrees with binomial chances that are worked out another way, and for six values
   of alpha, its risk over the default budget is under 1 in 1,000.
-- Subsets are equally likely. The intervals match a plain version's, and on normal data they hold
-  the true value about 95% of the time. So do a median's, on log-normal data.
-- Reading numbers and ids from lines, telling them from comments, and the report's wording. The
-  quick reader is compared with the line-at-a-time one, on generated files and damaged ones.
+- Each way to choose the after group is equally likely.
+- The intervals match a plain version's, and on normal data they hold the true value about 95% of
+  the time. So do a median's, on log-normal data.
+- Reading files on all cores gives what reading them a line at a time does, on generated files and
+  damaged ones.
 
 Checked at run time: that every cluster has a value, that a pair's two sides have the same size,
-that the quick reader matches each pair once, that a pool has under 2^32 members, and that as many
-values are listed for a percentile as were read. So are indexes, and arithmetic that isn't written
-to wrap.
+that reading on all cores matches each pair once, that fewer than 2^32 values or clusters trade
+places with each other, and that as many values are listed for a percentile as were read. So are
+indexes, and arithmetic that isn't written to wrap.
