@@ -904,3 +904,63 @@ test "it's refused if no pair is left" with scenarios {
   expect resample("a 1\nb 99", "a 99\nb 2", "--pairs {each("", "--average")} --drop-above 50")
     == refusal("--drop-above leaves no pair with a value in both files")
 }
+
+test "a timeout among runs that speed up doesn't make up a difference" with scenarios {
+  var before = "", after = ""
+  for id in 1..=10 {
+    before.add("p{id} {120 + id}\np{id} {110 + id}\np{id} {100 + id}\n")
+    after.add("p{id} {120 + id}\np{id} 30000\np{id} {100 + id}\n")
+  }
+
+  stdout = """
+    Before: 20 values in 10 pairs
+    After:  20 values in 10 pairs
+
+                    estimate  95% interval
+    mean before        115.5  113.3 to 117.7
+    mean after         115.5  113.3 to 117.7
+    after - before         0  0 to 0
+    after / before   1.00000  1.00000 to 1.00000
+    The intervals come from 10,000 reweightings.
+
+    Chance looked as extreme in 2,000 of 2,000 relabelings (p = 1.00, seed 1).
+    Verdict: within chance. The p-value has settled above 0.05.
+
+    Note: Values above 5000 were left out: 0 before, 10 after.
+    Note: So were others, to keep each pair's sides matched: 10 before, 0 after.
+
+    """
+  expect resample(before, after, "--pairs --drop-above 5000") == CommandResult { stdout }
+}
+
+test "runs are matched within their id, wherever its lines are in each file" with scenarios {
+  before = one_per_line("""
+    q1,30000 q1,104 q1,101 q2,151 q2,30000 q2,98 q3,148 q3,103 q3,100 q4,30000 q4,30000 q4,102
+    q5,155 q5,107 q5,103 q6,146 q6,99 q6,97 q7,153 q7,105 q7,30000 q8,150 q8,102 q8,99
+    q9,149 q9,101 q9,100
+    """)
+  after = one_per_line("""
+    q9,151 q8,157 q7,156 q6,30000 q5,161 q4,157 q3,30000 q2,154 q1,158
+    q9,108 q8,105 q7,30000 q6,104 q5,110 q4,108 q3,105 q2,30000 q1,109
+    q9,104 q8,101 q7,107 q6,99 q5,109 q4,30000 q3,106 q2,103 q1,104
+    """)
+  stdout = """
+    Before: 18 values in 8 pairs
+    After:  18 values in 8 pairs
+
+                    estimate  95% interval
+    mean before          115  103 to 126
+    mean after           119  107 to 129
+    after - before      4.11  3.67 to 4.50
+    after / before    1.0357  1.0307 to 1.0392
+    The intervals come from 10,000 reweightings.
+
+    Chance looked as extreme in 13 of 2,000 relabelings (p = 0.00700, seed 1).
+    Verdict: different. The p-value has settled below 0.05.
+
+    Note: Values above 5000 were left out: 5 before, 5 after.
+    Note: So were others, to keep each pair's sides matched: 4 before, 4 after.
+
+    """
+  expect resample(before, after, "--pairs --drop-above 5000") == CommandResult { stdout }
+}
