@@ -1,4 +1,6 @@
 import sim
+import ./analysis { Settings }
+import ./percentile { Percentile }
 import ./sample { Layout }
 import ./study { Study }
 
@@ -113,4 +115,41 @@ test "pairs that matched still do, and every value is either kept or counted" (
   expect found == if above.before + above.after == 0 { none } else { told }
   expect has_just(before, before_kept) and has_just(after, after_kept)
   _ = Study(before, after, is_averaged)
+}
+
+// Another file with the same runs in the same order for each id, but with the ids mixed anew.
+fn remixed(lines: [Line]) -> List<Line> {
+  var ids = lines.map(line => line.id), waiting = copy lines, mixed = List<Line>()
+  for at in 0..ids.size { ids.swap(at, Sim.below(at + 1)) }
+  for id in ids {
+    next = waiting.find_where(line => line.id == id) else panic("each id comes up as often")
+    mixed.push(waiting.remove(next))
+  }
+
+  mixed
+}
+
+fn with_timeouts(lines: [Line], one_in: Int) -> List<Line> {
+  lines.map(line => if Sim.below(one_in) == 0 { Line { ..line, value: 30_000 } } else { line })
+}
+
+test "files that only differ in which runs timed out never show a difference" (
+  count: u8,
+  percentile: Percentile,
+  seed: u64,
+) {
+  // The last line never times out, so a pair is always left.
+  (runs, last) = (any_lines(count % 32, 0), [Line { id: 5, value: 1 }])
+  limit = limit_at(5000)
+  var before = sample_of(:pairs, with_timeouts(runs, sim.one_of([3, 1000])) + last, limit)
+  var after = sample_of(:pairs, with_timeouts(remixed(runs), sim.one_of([2, 8])) + last, limit)
+  _ = leave_out(edit before, edit after, limit, false)
+
+  study = Study(before, after, with_members: true)
+  for compared in [none, some(percentile)] {
+    found =
+      analysis.analyze(study, Settings { seed, alpha: 0.2, budget: 100, percentile: compared })
+    expect found.difference().value == 0.0 and found.outcome.verdict is not :different
+    if found.difference().bounds is :between(ends) { expect ends.low == 0.0 and ends.high == 0.0 }
+  }
 }
