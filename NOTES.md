@@ -1,12 +1,7 @@
 # Notes
 
 ## Open questions about the spec
-- **What should `--drop-above` do to a pair that it leaves uneven, or with only one side?** The
-  ticket asks for the report on the values that remain, and for no new refusal. But a relabeling
-  can't swap such a pair without changing the groups' sizes (rule 2). So the fewest further values
-  are left out that make it match again, and a second note counts them (rule 6). Leaving out the
-  whole pair would be simpler to explain, but if 2% time out, it would lose most pairs of 100 values
-  a side.
+None.
 
 ## Rules that must always hold
 1. For a given seed, I get the count of extreme trials that a plain, one-at-a-time version gets, on
@@ -27,6 +22,8 @@
     difference, whatever the groups' sizes, or from too few values.
 12. With `--drop-above N`, no value above N is part of any estimate, interval or relabeling.
 13. If no value is above N, the report is exactly what it is without `--drop-above`.
+14. With `--pairs --drop-above` and no `--average`, a file and a copy in which some values timed out
+    never show a difference other than 0.
 
 ## Other rules
 - Values are exact while their magnitudes add up to at most 10^18 units of the last decimal place
@@ -61,7 +58,4 @@
 - With `--drop-above`, the report is the one for the files without the lines that were left out, so
   an id's place in the order is that of its first line that remains. Mistakes are looked for in the
   whole files first, and are given ahead of a group that's left with nothing.
-- With `--drop-above` and `--pairs`, each side of a pair keeps only as many of its remaining values
-  as the other has, from the top of its file. With `--average`, it keeps them all unless the other
-  has none. If no pair is left, that counts as a group left with nothing.
 - Without `--pairs`, the two groups together hold fewer than 2^32 values, or clusters of one size.

@@ -189,10 +189,12 @@ it was the slow ones that timed out. So compare the note's two counts, each as a
   that's left with nothing.
 - With `--clusters`, a cluster that loses values is smaller, so it may have fewer to trade with.
   `--average` avoids that.
-- With `--pairs`, a pair's sides have to stay matched. So if one is left with fewer values, the
-  other loses as many, starting from its last line, and a pair with an empty side goes altogether.
-  With `--average`, sides may differ in size, so only the latter applies. It's refused if no pair is
-  left. A second note counts the values that went for this reason:
+- With `--pairs`, an id's first line in one file goes with its first in the other, its second with
+  its second, and so on. When a value is above N, the one that it goes with is left out too, and the
+  rest of the pair stays. **`--average` doesn't match runs in this way.** Each side keeps all of its
+  values that aren't above N, unless the other has none, so if runs drift, as in a warm-up, timeouts
+  can shift a side's mean. Either way, it's refused if no pair is left. A second note counts the
+  values that went without being above N themselves:
 
       Note: So were others, to keep each pair's sides matched: 0 before, 2 after.
 
@@ -239,9 +241,11 @@ Proved, for every input:
   leaves out. Without `--pairs`, it keeps all the others, in order. Comparing a value with N is only
   tested, against exact arithmetic. So are keeping each value with its id, refusing just what should
   be refused, and analyzing what the step leaves.
-- **Matching pairs after that.** Given how many values remain on a pair's other side, a side loses
-  no more than it must. Giving it the right number, and which of its values go, are only tested.
-  Nothing shows that the values that stay are a fair sample, and they may not be: see REVIEWS.md.
+- **Matching pairs after that.** Given which pair each line is in, a pair's n-th lines in the two
+  files are both left out if either is above N, and otherwise both stay. With `--average`, a value
+  that isn't above N goes only if none remains on its pair's other side. Giving those steps the
+  right pairs and counts is only tested. So is the result, that without `--average`, a file and a
+  copy with timeouts differ by exactly 0.
 - **Exact sums.** Values are turned into whole numbers of one unit, small enough that no trial's sum
   can overflow. Each step that converts or averages them loses none, and changes none without
   marking the result as rounded. Storing them changes none, and adding them up by id keeps their

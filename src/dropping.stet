@@ -104,12 +104,16 @@ fn mark_pairs(before: Sample, after: Sample, is_averaged: Bool) -> Marks {
   after_pairs = after.owners.map(owner => partners[owner])
   before_sizes = Sizes.of(before.owners, before.is_above, partners.size)
   after_sizes = Sizes.of(after_pairs, after.is_above, partners.size)
-  if not is_averaged { study.check_even(before, before_sizes.all, after_sizes.all) }
-
-  Marks {
-    before: mark_side(before.owners, before.is_above, after_sizes.remaining, is_averaged),
-    after: mark_side(after_pairs, after.is_above, before_sizes.remaining, is_averaged),
+  if is_averaged {
+    return Marks {
+      before: mark_averaged(before.owners, before.is_above, after_sizes.remaining),
+      after: mark_averaged(after_pairs, after.is_above, before_sizes.remaining),
+    }
   }
+
+  study.check_even(before, before_sizes.all, after_sizes.all)
+  above = Marks { before: before.is_above, after: after.is_above }
+  mark_runs(before.owners, after_pairs, above, before_sizes.all)
 }
 
 spec fn count_unmarked(pairs: [Size], marks: [Bool], pair: Int) -> Int {
@@ -122,17 +126,13 @@ spec fn count_unmarked(pairs: [Size], marks: [Bool], pair: Int) -> Int {
   if pairs[last] == pair and not marks[last] { earlier + 1 } else { earlier }
 }
 
-// How many values a pair's side keeps, if so many remain on it and on the other.
-spec fn to_keep(own: Int, others: Int, is_averaged: Bool) -> Int {
-  if others <= 0 { 0 } else if is_averaged { own } else { min(own, others) }
-}
-
 // How many values each pair has on one side, in all and without those above the limit.
 data Sizes { all: List<Int>, remaining: List<Int> }
 
 fn Sizes.of(pairs: [Size], is_above: [Bool], count: Size) -> Sizes {
   require is_above.size == pairs.size
-  claim result.remaining.size == count
+  claim result.all.size == count and result.remaining.size == count
+  claim every pair, size in result.all { size == pairs.count(other => other == pair) }
   claim every pair, size in result.remaining { size == count_unmarked(pairs, is_above, pair) }
 
   var sizes = Sizes { all: List.filled(count, 0), remaining: List.filled(count, 0) }
@@ -144,32 +144,114 @@ fn Sizes.of(pairs: [Size], is_above: [Bool], count: Size) -> Sizes {
   sizes
 }
 
-// A side keeps no more values than remain on the other, or for an average, any number if some do.
-// They're chosen by their order, since going by size would skew the group.
-fn mark_side(pairs: [Size], is_above: [Bool], other_side: [Int], is_averaged: Bool) -> List<Bool> {
+// A side that's to be averaged keeps any number of values, so long as some remain on the other.
+fn mark_averaged(pairs: [Size], is_above: [Bool], other_side: [Int]) -> List<Bool> {
   require is_above.size == pairs.size
   claim result.size == pairs.size
-  claim every at in 0..pairs.size { result[at] or not is_above[at] }
+  claim every at, pair in pairs { result[at] == (is_above[at] or other_side[pair] <= 0) }
 
-  // No more are left out than have to be.
-  claim every pair, others in other_side {
-    count_unmarked(pairs, result, pair)
-      == to_keep(count_unmarked(pairs, is_above, pair), others, is_averaged)
+  List.filled_by(pairs.size, at => is_above[at] or other_side[pairs[at]] <= 0)
+}
+
+// How many of its pair's lines come before this one in its file.
+spec fn run_at(pairs: [Size], at: Int) -> Int {
+  require 0 <= at < pairs.size
+
+  pairs[..at].count(pair => pair == pairs[at])
+}
+
+spec fn has_sizes(pairs: [Size], sizes: [Int]) -> Bool {
+  every pair, size in sizes { size == pairs.count(other => other == pair) }
+}
+
+// A pair's first line in one file goes with its first in the other, and so on. Runs often drift, as
+// in a warm-up, so leaving out any other line in its place would skew the group.
+fn mark_runs(before: [Size], after: [Size], above: Marks, sizes: [Int]) -> Marks {
+  require above.before.size == before.size, above.after.size == after.size
+  proved require has_sizes(before, sizes), has_sizes(after, sizes)
+  claim result.before.size == before.size and result.after.size == after.size
+  claim every at, is_above in above.before { result.before[at] or not is_above }
+  claim every at, is_above in above.after { result.after[at] or not is_above }
+
+  // Two lines that go together are both left out if either is above the limit, and else both stay.
+  claim every b in 0..before.size {
+    every a in 0..after.size {
+      if before[b] == after[a] and run_at(before, b) == run_at(after, a) {
+        result.before[b] == (above.before[b] or above.after[a])
+          and result.after[a] == result.before[b]
+      }
+    }
   }
 
-  var marks = List<Bool>(), room = copy other_side
-  for at, pair in pairs {
-    invariant marks.size == at and room.size == other_side.size
-    invariant every each, others in other_side {
-      kept = count_unmarked(pairs[..at], marks, each)
-      kept == to_keep(count_unmarked(pairs[..at], is_above[..at], each), others, is_averaged)
-        and room[each] == if is_averaged { others } else { others - kept }
+  (before_places, after_places) = (sorted_places(before, sizes), sorted_places(after, sizes))
+  before_sorted = put_in_places(above.before, before_places)
+  after_sorted = put_in_places(above.after, after_places)
+  Marks {
+    before: before_places.map(place => before_sorted[place] or after_sorted[place]),
+    after: after_places.map(place => before_sorted[place] or after_sorted[place]),
+  }
+}
+
+// Returns the place that each line would have if the file were sorted by pair, and then by run.
+fn sorted_places(pairs: [Size], sizes: [Int]) -> List<Int> {
+  proved require has_sizes(pairs, sizes)
+  claim result.size == pairs.size and are_distinct(result)
+  claim every at, pair in pairs {
+    pair < sizes.size and result[at] == sizes[..pair].sum() + run_at(pairs, at)
+  }
+
+  var next = List<Int>(), total = 0
+  for _pair, size in sizes {
+    invariant total == sizes[.._pair].sum() and next.size == _pair
+    invariant every pair, start in next { start == sizes[..pair].sum() }
+
+    next.push(total)
+    total += size
+  }
+
+  var places = List<Int>()
+  for _at, pair in pairs {
+    invariant places.size == _at and next.size == sizes.size
+    invariant every each, place in next {
+      place == sizes[..each].sum() + pairs[.._at].count(other => other == each)
     }
 
-    is_kept = not is_above[at] and room[pair] > 0
-    if is_kept and not is_averaged { room[pair] -= 1 }
-    marks.push(not is_kept)
+    invariant every line, place in places {
+      pairs[line] < sizes.size and place == sizes[..pairs[line]].sum() + run_at(pairs, line)
+    }
+
+    places.push(next[pair])
+    next[pair] += 1
   }
 
-  marks
+  prove every at in 0..pairs.size {
+    every earlier in 0..at { places[earlier] != places[at] }
+  } by {
+    places_differ(pairs, sizes, earlier, at)
+  }
+
+  places
+}
+
+proof fn places_differ(pairs: [Size], sizes: [Int], earlier: Int, at: Int) {
+  require has_sizes(pairs, sizes), 0 <= earlier < at < pairs.size
+  require pairs[earlier] < sizes.size, pairs[at] < sizes.size
+  claim sizes[..pairs[earlier]].sum() + run_at(pairs, earlier)
+    != sizes[..pairs[at]].sum() + run_at(pairs, at)
+}
+
+spec fn are_distinct(places: [Int]) -> Bool {
+  every at, place in places {
+    every earlier in 0..at { places[earlier] != place }
+  }
+}
+
+fn put_in_places(marks: [Bool], places: [Int]) -> List<Bool> {
+  require places.size == marks.size
+  proved require are_distinct(places)
+  claim every at, place in places { result.get(place) == marks[at] }
+
+  var sorted = List.filled(marks.size, false)
+  for at, place in places { sorted[place] = marks[at] }
+  sorted
 }

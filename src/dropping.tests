@@ -53,12 +53,15 @@ test "what remains is what the files would give with those lines deleted" (count
   expect has_just(before, before_rest) and has_just(after, after_rest)
 }
 
-// The lines that have a counterpart among the other file's.
-fn matched(lines: [Line], others: [Line], is_averaged: Bool) -> List<Line> {
+// The lines that aren't above the limit, and go with one in the other file that isn't either. For
+// an average, that's any line with the same id.
+fn matched(lines: [Line], others: [Line], most: Int, is_averaged: Bool) -> List<Line> {
   var kept = List<Line>()
   for at, line in lines {
-    earlier = if is_averaged { 0 } else { lines[..at].count(other => other.id == line.id) }
-    if others.count(other => other.id == line.id) > earlier { kept.push(line) }
+    run = lines[..at].count(other => other.id == line.id)
+    theirs = others.filter(other => other.id == line.id)
+    partners = if is_averaged { theirs[..] } else { theirs[run..run + 1] }
+    if line.value <= most and partners.any(other => other.value <= most) { kept.push(line) }
   }
 
   kept
@@ -81,8 +84,8 @@ test "pairs that matched still do, and every value is either kept or counted" (
   var before = sample_of(:pairs, before_lines, limit), after = sample_of(:pairs, after_lines, limit)
   before_rest = before_lines.filter(line => line.value <= most)
   after_rest = after_lines.filter(line => line.value <= most)
-  before_kept = matched(before_rest, after_rest, is_averaged)
-  after_kept = matched(after_rest, before_rest, is_averaged)
+  before_kept = matched(before_lines, after_lines, most, is_averaged)
+  after_kept = matched(after_lines, before_lines, most, is_averaged)
   if before_kept.is_empty() {
     reason: NothingLeft = if before_rest.is_empty() {
       :in_group(:before)

@@ -873,7 +873,7 @@ test "the report is the one for the values that remain, with any other options" 
   (x, y, z) = if layout == "--pairs" { ("a", "b", "c") } else { ("x", "y", "z") }
   (before, after) = ("b 7\nc 1\na 2\nc 5\n", "{z} 4\n{x} 3\n{z} 9\n{y} 8\n")
   by_hand = resample(before, after, options)
-  expect resample("a 1e30\n{before}", "{after}{x} 9.01\n", "{options} --drop-above 9")
+  expect resample("a 1e30\n{before}", "{x} 9.01\n{after}", "{options} --drop-above 9")
     == with_notes(by_hand, ["Values above 9 were left out: 1 before, 1 after."])
   expect resample(before, after, "{options} --drop-above 9") == by_hand
 }
@@ -889,19 +889,25 @@ test "a pair that loses one side loses the other, and that's noted" with scenari
     == with_notes(resample("a 1\nc 3\nf 6", "f 9\nc 4\na 3", options), notes)
 }
 
-test "a pair's longer side loses its last values, unless it's averaged" with scenarios {
+test "a value that's left out takes the one that it goes with, unless they're averaged"
+    with scenarios {
   (before, after) = ("a 99\na 1\na 2\nb 3\nb 4", "a 9\na 5\na 6\nb 7\nb 8")
   above = "Values above 50 were left out: 1 before, 0 after."
   unmatched = "So were others, to keep each pair's sides matched: 0 before, 1 after."
   rest = "a 1\na 2\nb 3\nb 4"
   expect resample(before, after, "--pairs --drop-above 50")
-    == with_notes(resample(rest, "a 9\na 5\nb 7\nb 8", "--pairs"), [above, unmatched])
+    == with_notes(resample(rest, "a 5\na 6\nb 7\nb 8", "--pairs"), [above, unmatched])
   expect resample(before, after, "--pairs --average --drop-above 50")
     == with_notes(resample(rest, after, "--pairs --average"), [above])
 }
 
 test "it's refused if no pair is left" with scenarios {
   expect resample("a 1\nb 99", "a 99\nb 2", "--pairs {each("", "--average")} --drop-above 50")
+    == refusal("--drop-above leaves no pair with a value in both files")
+}
+
+test "so it is if each side has a value left, but from different runs" with scenarios {
+  expect resample("a 1\na 99", "a 99\na 2", "--pairs --drop-above 50")
     == refusal("--drop-above leaves no pair with a value in both files")
 }
 

@@ -297,8 +297,13 @@ pub fn find_partners(before: Sample, after: Sample) -> List<Size> {
 
 // Both lists of sizes go by the numbers that the ids have in `before`.
 pub fn check_even(before: Sample, before_sizes: [Int], after_sizes: [Int]) {
-  for id, at in before.ids {
-    if before_sizes[at] != after_sizes[at] { fail BadStudy.uneven_pair(id.utf8_lossy()) }
+  require before_sizes.size == after_sizes.size
+  claim if succeeds { before_sizes == after_sizes }
+
+  for at, size in before_sizes {
+    if size != after_sizes[at] {
+      fail BadStudy.uneven_pair(before.ids.key_at(at).utf8_lossy())
+    }
   }
 }
 

@@ -3,7 +3,7 @@
 import os
 import random
 import subprocess
-from collections import Counter
+from collections import Counter, defaultdict
 from fractions import Fraction
 
 NEAR_LIMIT = ["100", "1e2", "+100.000", "99." + "9" * 25, "100." + "0" * 24 + "1"]
@@ -19,12 +19,15 @@ def run(before, after, options):
     return subprocess.run(command, capture_output=True, text=True, timeout=120)
 
 
-def matched(lines, others, is_averaged):
-    theirs, seen = Counter(id for id, _ in others), Counter()
+def matched(lines, others, above, is_averaged):
+    """An id's n-th line goes with its n-th in the other file, or for an average, with any."""
+    are_fine, seen = defaultdict(list), Counter()
+    for id, value in others:
+        are_fine[id].append(value not in above)
     for id, value in lines:
-        seen[id] += 1
-        if theirs[id] >= (1 if is_averaged else seen[id]):
+        if value not in above and (any(are_fine[id]) if is_averaged else are_fine[id][seen[id]]):
             yield id, value
+        seen[id] += 1
 
 
 def note(start, had, left):
@@ -37,7 +40,8 @@ def check(files, options, limit):
              if Fraction(value) > Fraction(limit)}
     kept = rest = [[line for line in lines if line[1] not in above] for lines in files]
     if "--pairs" in options:
-        kept = [list(matched(*sides, "--average" in options)) for sides in (rest, rest[::-1])]
+        is_averaged = "--average" in options
+        kept = [list(matched(*sides, above, is_averaged)) for sides in (files, files[::-1])]
 
     case = f"{options} --drop-above {limit}"
     found = run(*files, case)
