@@ -970,3 +970,60 @@ test "runs are matched within their id, wherever its lines are in each file" wit
     """
   expect resample(before, after, "--pairs --drop-above 5000") == CommandResult { stdout }
 }
+
+// So many clusters that each have this many of one value.
+fn alike_clusters(prefix: Str, count: Size, size: Size, value: Int) -> Text {
+  with_ids(prefix, List.filled(count, List.filled(size, value)))
+}
+
+test "clusters that can't trade don't hide a difference between equal counts of values"
+    with scenarios {
+  before = alike_clusters("b", 10, 2, 100) + alike_clusters("c", 5, 1, 150)
+  after = alike_clusters("a", 5, 4, 200) + alike_clusters("d", 5, 1, 150)
+  stdout = """
+    Before: 25 values in 15 clusters
+    After:  25 values in 10 clusters
+
+                    estimate  95% interval
+    mean before          110  100 to 121
+    mean after           190  150 to 200
+    after - before      80.0  44.4 to 92.1
+    after / before      1.73  1.41 to 1.90
+    The intervals come from 10,000 reweightings.
+
+    Chance looked as extreme in 2,000 of 2,000 relabelings (p = 1.00, seed 1).
+    Verdict: none. The p-value and the interval for the difference disagree.
+
+    Note: 15 clusters never moved, having none of the same size to trade with. Try --average.
+    Note: Relabeling can mislead when groups differ in both size and spread. Go by the interval.
+
+    """
+  expect resample(before, after, "--clusters") == CommandResult { stdout }
+}
+
+test "nor do clusters that all can, but seldom do" with scenarios {
+  before = alike_clusters("b", 21, 2, 100)
+    + alike_clusters("c", 1, 4, 200)
+    + alike_clusters("e", 2, 1, 150)
+  after = alike_clusters("a", 11, 4, 200)
+    + alike_clusters("d", 1, 2, 100)
+    + alike_clusters("f", 2, 1, 150)
+  stdout = """
+    Before: 48 values in 24 clusters
+    After:  48 values in 14 clusters
+
+                    estimate  95% interval
+    mean before          110  100 to 125
+    mean after           194  181 to 200
+    after - before      83.3  64.1 to 98.3
+    after / before      1.75  1.52 to 1.98
+    The intervals come from 10,000 reweightings.
+
+    Chance looked as extreme in 2,000 of 2,000 relabelings (p = 1.00, seed 1).
+    Verdict: none. The p-value and the interval for the difference disagree.
+
+    Note: Relabeling can mislead when groups differ in both size and spread. Go by the interval.
+
+    """
+  expect resample(before, after, "--clusters") == CommandResult { stdout }
+}
