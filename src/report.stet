@@ -211,9 +211,11 @@ fn find_doubt(study: Study, settings: Settings, analysis: Analysis) -> Doubt? {
   // I'm never given a verdict from too few values for my percentile, and that's the first reason.
   claim (result == :too_few_values) == (found is not :undecided and has_too_few)
 
-  // With a percentile, or groups of unequal size, no verdict that I'm given contradicts the
-  // interval.
-  spec must_agree = settings.percentile is not none or study.before.size() != study.after.size()
+  // With a percentile, or groups that differ in their counts of values or of clusters of any size,
+  // no verdict that I'm given contradicts the interval.
+  spec must_agree = settings.percentile is not none
+    or study.before.size() != study.after.size()
+    or not is_permutation(study.before.sizes.values, study.after.sizes.values)
   claim if result is none and must_agree {
     if analysis.difference().bounds is :between(ends) {
       not (found is :different and ends.low < 0.0 < ends.high)
