@@ -13,8 +13,8 @@ None.
 5. A relabeling that ties with what I measured counts as extreme, so ties can't fake a difference.
 6. None of my values is dropped, misread or rounded without my being told, whatever the file's size.
 7. I'm never told "within chance" when there are too few ways to relabel for p to be below alpha.
-8. If the groups' counts of values differ, "different" and "within chance" never contradict the
-   interval for the difference.
+8. If the groups have different counts of values, or different numbers of clusters of any size,
+   "different" and "within chance" never contradict the interval for the difference.
 9. Every percentile, whether measured, relabeled or reweighted, is the smallest of that group's
    values with at least P% of them at or below it.
 10. Rules 1 to 7 hold with `--percentile` too.
@@ -37,7 +37,8 @@ None.
   exact fractions, but not below.
 - A value is a decimal number in the range of a 64-bit float. `nan`, `inf`, units and a header line
   are refused. Ids are compared byte for byte, and hold no space, tab or comma.
-- A mean is over values, so a larger cluster weighs more, unless `--average` is given.
+- A mean is over values, so a larger cluster weighs more, unless `--average` is given. Then every
+  cluster's size is one, for rule 8 too.
 - The order of the lines is part of the input: another order gives other trials for the same seed.
 - The verdict is looked at after 2,000 relabelings, after each doubling, and when the budget ends.
   The printed p is (extreme + 1) / (trials + 1).

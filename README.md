@@ -91,12 +91,13 @@ p-value is the share that are. Trials double until the verdict is one of these:
     be far too high: the difference and its interval are under 1,000 units of the place rounded to,
     or are all 0. That happens to values with ten or more leading digits in common, like timestamps.
     Subtract an offset from all of them, or with `--pairs`, each pair's first value from both sides.
-  - **The p-value and the interval disagree,** in place of either verdict, if the groups have
-    different counts of values (or of averages), or with `--percentile`, whatever their counts.
-    "Different" is withheld if the ends of the interval for after - before have opposite signs, and
-    "within chance" if they have the same sign. An end of exactly 0, or no interval, withholds
-    nothing. Relabeling compares plain means and supposes that the change did nothing at all, so it
-    misleads when groups differ in both size and spread. Go by the interval.
+  - **The p-value and the interval disagree,** in place of either verdict, unless the groups have
+    the same number of clusters of each size. A lone value, or an average, is a cluster of one, and
+    pairs always match. With `--percentile`, there's no such exception. "Different" is withheld if
+    the ends of the interval for after - before have opposite signs, and "within chance" if they
+    have the same sign. An end of exactly 0, or no interval, withholds nothing. Relabeling compares
+    plain means and supposes that the change did nothing at all, so it misleads when groups differ
+    in both size and spread. Go by the interval.
 
 At most 1 run in 1,000 settles on a verdict that endless trials wouldn't give.
 
@@ -229,8 +230,8 @@ Proved, for every input:
   - With too few values for a percentile, neither is given, and that's the reason you're told.
   - "Within chance" isn't given unless the least p that the groups allow is below alpha. Working out
     that p is only tested.
-  - With a percentile, or unequal counts of values, neither contradicts the interval for the
-    difference. That's no safeguard if the report has no interval.
+  - With a percentile, unequal counts of values, or unequal numbers of clusters of any size, neither
+    contradicts the interval for the difference. That's no safeguard if the report has no interval.
   - None of those three reasons is given unless it's true, and rounding is only the reason if values
     were rounded. That coarse rounding does withhold "within chance" is only tested, and so is its
     coming ahead of a disagreement.

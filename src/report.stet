@@ -248,16 +248,16 @@ fn find_doubt(study: Study, settings: Settings, analysis: Analysis) -> Doubt? {
 }
 
 // Relabeling gives both groups one spread, and the interval doesn't. For means, that only matters
-// much if their sizes differ. An end of exactly 0 fits either verdict.
+// much if the groups aren't balanced. An end of exactly 0 fits either verdict.
 fn contradicts_interval(study: Study, settings: Settings, analysis: Analysis) -> Bool {
-  if settings.percentile is none and study.before.size() == study.after.size() { return false }
-
   :between(ends) = analysis.difference().bounds else return false
-  match analysis.outcome.verdict {
+  disagrees = match analysis.outcome.verdict {
     :different => ends.low < 0.0 < ends.high
     :within_chance => 0.0 < ends.low or ends.high < 0.0
     :undecided => false
   }
+
+  disagrees and (settings.percentile is not none or not study.is_balanced())
 }
 
 fn has_too_few_ways(settings: Settings, analysis: Analysis) -> Bool {

@@ -164,12 +164,15 @@ test "a verdict is withheld by the signs of the interval's ends, for unequal siz
   expect report.contains("Verdict: {verdict.name.replace("_", " ")}.") != is_withheld
 }
 
-test "a group's size is its count of values, or of averages" {
+test "groups are only let off if they have as many clusters of each size, and an average is one value" {
   (before, after, is_averaged, is_withheld): (List<Int>, List<Int>, Bool, Bool) = each(
-    ([2, 2], [1, 1, 2], false, false),
+    ([2, 2], [1, 1, 2], false, true),
     ([2, 2], [1, 1, 2], true, true),
     ([2, 2], [1, 2], false, true),
     ([2, 2], [1, 2], true, false),
+    ([1, 2, 2], [2, 1, 2], false, false),
+    ([2, 2], [1, 3], false, true),
+    ([1, 2, 2, 2, 3], [1, 1, 2, 3, 3], false, true),
   )
   groups = plain.Groups {
     before: before.map(size => List.filled(size, 1)),

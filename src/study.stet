@@ -80,6 +80,36 @@ pub type Study {
   // However the files were read, no sum of their values can overflow.
   claim magnitude(@before.sums.values) + magnitude(@after.sums.values) <= max_total
 
+// Whether the groups have the same number of clusters of each size.
+pub fn Study.is_balanced(self) -> Bool {
+  claim result == is_permutation(@before.sizes.values, @after.sizes.values)
+  claim if result { @before.size() == @after.size() }
+
+  if @before.size() != @after.size() { return false }
+  @before.sizes.matches(@after.sizes) or @before.count_by_size() == @after.count_by_size()
+}
+
+// How many clusters it has of each size.
+fn Group.count_by_size(self) -> Map<Int, Int> {
+  claim is_tally_of(result, @sizes.values)
+
+  var counts = Map<Int, Int>()
+  @each_unit((_at, _, size) => {
+    invariant is_tally_of(counts, @sizes.values[.._at])
+
+    counts.get_or_insert(size, 0) += 1
+  })
+
+  counts
+}
+
+spec fn is_tally_of(counts: Map<Int, Int>, sizes: [Int]) -> Bool {
+  every size: Int {
+    counts.has(size) == (sizes.count_of(size) > 0)
+      and (counts.get(size) else 0) == sizes.count_of(size)
+  }
+}
+
 pub spec fn Group.plain(self) -> model.Group {
   model.Group { sums: @sums.values, sizes: @sizes.values }
 }
