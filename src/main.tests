@@ -145,6 +145,13 @@ test "other comments stay comments, and so does that one if lines have no ids" w
   expect resample("{line}\n#2 5.1\n1\n", "2\n") == resample("1\n", "2\n")
 }
 
+test "a line with a semicolon and a decimal comma is refused, and not misread" with scenarios {
+  message =
+    "a:3: this has both a semicolon and a comma: use a decimal point, and a space after the id"
+  (before, after) = ("h1 101.7\nh2,103.2\nh3;109,4\nh4 99.8\n", "g1 201.7\ng2 203.2\ng3 209.4\n")
+  expect resample(before, after, "--clusters") == refusal(message)
+}
+
 test "a cluster can't be in both groups" with scenarios {
   expect resample("x 1\ny 2\n", "z 3\ny 4\n", "--clusters")
     == refusal("cluster y is in both files: rename one, or use --pairs")
