@@ -79,7 +79,7 @@ fn damaged(text: Str) -> List<u8> {
   var bytes = copy text.bytes
   for _ in 0..=Sim.below(2) {
     bytes[Sim.below(bytes.size)] =
-      sim.one_of(concat(["\n\r\t ,.-+#e/:0", [u8(0), 0x0b, 0xb0, 0xff]]))
+      sim.one_of(concat(["\n\r\t ,;.-+#e/:0", [u8(0), 0x0b, 0xb0, 0xff]]))
   }
 
   bytes
@@ -229,6 +229,54 @@ test "neither reader drops a value, whatever its id and wherever its line is" (
 
   found = plain_sample("a", layout) catch BadLine(_) { return }
   expect found.numbers.size == before.size
+}
+
+// Files of ordinary lines, but for these, which are anywhere in one of them. With pairs, the other
+// file has them too, since they'd be refused anyway if it didn't.
+fn files_with(odd: Str, layout: Layout, count: Size) -> (Text, Text) {
+  (separator, ending) = (sim.one_of([" ", ",", "\t"]), sim.one_of(["\n", "\r\n"]))
+  files = ["b", if layout is :pairs { "b" } else { "a" }].map(prefix => {
+    List.filled_by(1 + count, at => {
+      if layout is :independent { "{at}" } else { "{prefix}{at}{separator}{at}" }
+    })
+  })
+
+  var first = copy files[0], second = copy files[1]
+  first.insert(Sim.below(first.size + 1), odd)
+  if layout is :pairs { second.insert(Sim.below(second.size + 1), odd) }
+  (one, other) = (first.join(ending) + sim.one_of(["", ending]), second.join(ending))
+  if Sim.below(2) == 0 { (one, other) } else { (other, one) }
+}
+
+// What each reader makes of the files, unless it refuses them or gives up.
+fn studies_of(before: Str, after: Str, layout: Layout, piece_size: Size) -> List<Study> {
+  (Fs.files["a"], Fs.files["b"]) = (copy before.bytes, copy after.bytes)
+  var studies = List<Study>()
+  if read_study("a", "b", layout, false, piece_size) is some(study) { studies.push(study) }
+  samples = (plain_sample("a", layout), plain_sample("b", layout)) catch BadLine(_) {
+    return studies
+  }
+
+  studies.push(Study(samples.0, samples.1))
+  studies
+}
+
+test "neither reader takes a spreadsheet's value for another, wherever its line is" (
+  count: u8,
+  piece_size: u16,
+  is_paired: Bool,
+  whole: u16,
+  tenths: u8,
+) {
+  layout: Layout = if is_paired { :pairs } else { :clusters }
+  (id, value) = ("x{any_id(Sim.below(6), Sim.below(99))}", "{Int(whole) + 1},{tenths % 10}")
+  (before, after) = files_with("{id}{sim.one_of([";", "; ", ";1;"])}{value}", layout, count)
+  for study in studies_of(before, after, layout, 1 + Int(piece_size)) {
+    expected = F64(Int(count) * (Int(count) + 1))
+      + (F64(whole) + 1.0 + F64(tenths % 10) / 10.0) * if is_paired { 2.0 } else { 1.0 }
+    total = F64.from_decimal(study.before.total() + study.after.total(), study.exponent)
+    expect total.is_near(expected, 1e-9)
+  }
 }
 
 test "ids that don't match up are left to the plain reader" {
