@@ -24,6 +24,8 @@ None.
 13. If no value is above N, the report is exactly what it is without `--drop-above`.
 14. With `--pairs --drop-above` and no `--average`, a file and a copy in which some values timed out
     never show a difference other than 0.
+15. With ids, a line with both a semicolon and a comma is refused unless it's a comment, anywhere in
+    a file of any size.
 
 ## Other rules
 - Values are exact while their magnitudes add up to at most 10^18 units of the last decimal place

@@ -55,6 +55,11 @@ An id can't start with `#`. Under those options, a line such as `#2 5.1`, which 
 value, is refused: rename the id, or put a space after the `#` to make it a comment. `# 2 5.1`,
 `# 5.1` and `#id,value` are comments. So a line whose id is just `#` is skipped, with no warning.
 
+A value needs a decimal point. Under those options, a line with both a semicolon and a comma, such
+as a spreadsheet's `h3;109,4`, is refused unless it's a comment. So an id with a semicolon needs a
+space after it, as in `web;1 12.5`. Other decimal commas aren't always caught: `h3:109,4` is read as
+the id `h3:109` and the value 4, and so is `109,4` as the id `109`.
+
 | Option | Meaning |
 |-|-|
 | `--pairs` | Each id was measured both before and after, the same number of times. A relabeling swaps an id's two sides, or leaves them. |

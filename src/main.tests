@@ -152,6 +152,18 @@ test "a line with a semicolon and a decimal comma is refused, and not misread" w
   expect resample(before, after, "--clusters") == refusal(message)
 }
 
+test "so is any other line with both, in either file and with any options" with scenarios {
+  line = each("web;1,12.5", "h3,109;4", "h3;109,4;ms", ",;")
+  options = each("--pairs", "--clusters --average", "--pairs --percentile 50 --drop-above 1")
+  expect resample("x 1\n", "x 2\n\n{line}", options)
+    == refusal("b:3: {BadLine.decimal_comma.message}")
+}
+
+test "a comment may have both, and an id a semicolon" with scenarios {
+  expect resample("# host; ms, warm\nweb;1 12.5\ndb,3\n", "db,4\nweb;1\t7\n", "--pairs")
+    == resample("web 12.5\ndb 3\n", "db 4\nweb 7\n", "--pairs")
+}
+
 test "a cluster can't be in both groups" with scenarios {
   expect resample("x 1\ny 2\n", "z 3\ny 4\n", "--clusters")
     == refusal("cluster y is in both files: rename one, or use --pairs")

@@ -76,6 +76,7 @@ simd fn cut_short_lines(text: [u8], found: Lines) -> Cuts? {
   }
 
   if not spans.are_plain(text) { return none }
+  if sample.may_have_decimal_comma(text[found.starts[0]..found.starts[found.count]]) { return none }
 
   bounds.push(u32(found.count))
   Cuts { spans, bounds }

@@ -271,12 +271,20 @@ test "neither reader takes a spreadsheet's value for another, wherever its line 
   layout: Layout = if is_paired { :pairs } else { :clusters }
   (id, value) = ("x{any_id(Sim.below(6), Sim.below(99))}", "{Int(whole) + 1},{tenths % 10}")
   (before, after) = files_with("{id}{sim.one_of([";", "; ", ";1;"])}{value}", layout, count)
-  for study in studies_of(before, after, layout, 1 + Int(piece_size)) {
-    expected = F64(Int(count) * (Int(count) + 1))
-      + (F64(whole) + 1.0 + F64(tenths % 10) / 10.0) * if is_paired { 2.0 } else { 1.0 }
-    total = F64.from_decimal(study.before.total() + study.after.total(), study.exponent)
-    expect total.is_near(expected, 1e-9)
-  }
+  written = F64(Int(count) * (Int(count) + 1))
+    + (F64(whole) + 1.0 + F64(tenths % 10) / 10.0) * if is_paired { 2.0 } else { 1.0 }
+  expect studies_of(before, after, layout, 1 + Int(piece_size)).all(study => {
+    F64.from_decimal(study.before.total() + study.after.total(), study.exponent)
+      .is_near(written, 1e-9)
+  })
+}
+
+test "an id with a semicolon is still read quickly, even among lines with commas" (
+  count: u8,
+  piece_size: u16,
+) {
+  (before, after) = files_with("web;1 12.5", :pairs, count)
+  expect compare(before, after, :pairs, 1 + Int(piece_size))
 }
 
 test "ids that don't match up are left to the plain reader" {

@@ -25,6 +25,7 @@ pub table BadLine | message: Str {
   not_a_number    | "expected a number, such as 12.5 or 1e-3, in the range of a 64-bit float"
   no_id           | "expected an id and then a number, with a space or a comma between them"
   hash_id         | "this could be a comment or a value: rename the id, or put a space after the #"
+  decimal_comma   | "this has both a semicolon and a comma: use a decimal point, and a space after the id"
 }
 
 const separators = ascii_set(" \t,")
@@ -85,11 +86,19 @@ pub fn content_of(line: [u8]) -> [u8]? {
 // Returns none for a blank line or a comment. A comment such as `#2 5.1` is refused, since it may
 // be a measurement.
 pub fn id_and_value(line: [u8]) -> ([u8], [u8])? {
-  if content_of(line) is some(text) { return split_id(text) else fail BadLine.no_id }
+  if content_of(line) is some(text) {
+    if may_have_decimal_comma(text) { fail BadLine.decimal_comma }
+    return split_id(text) else fail BadLine.no_id
+  }
 
   (id, value) = try split_id(line.trim())
   if id != "#" and decimal.parse(value) is not none { fail BadLine.hash_id }
   none
+}
+
+// A spreadsheet's `h3;109,4` would otherwise be read as the id `h3;109` and the value 4.
+pub fn may_have_decimal_comma(text: [u8]) -> Bool {
+  text.find(';') is not none and text.find(',') is not none
 }
 
 fn split_id(text: [u8]) -> ([u8], [u8])? {

@@ -38,9 +38,15 @@ generate 1 '' 0 | awk '{ print "host" NR % 2, $0 }' > after
 timeout 20 "$PROGRAM" before after --pairs > out || { echo "two long pairs: exit code $?"; exit 1; }
 grep -q '^Before: 1,000,000 values in 2 pairs' out
 
-# One line in a million has an id that starts with #. It mustn't be skipped as a comment.
+# One line in a million is changed by the sed command $1, and has to be refused with the words $2.
+check_refused() {
+  sed "765432$1" whole > after
+  code=0
+  "$PROGRAM" before after ${3-} > out 2>&1 || code=$?
+  [ "$code" = 1 ] && grep -q "after:765432: .*$2" out || { echo "$1: $code"; cat out; exit 1; }
+}
+
 generate 0 b 10 > before
-generate 1 a 10 | sed '765432s/^/#/' > after
-code=0
-"$PROGRAM" before after --clusters > out 2>&1 || code=$?
-[ "$code" = 1 ] && grep -q 'after:765432: ' out || { echo "a hidden line: $code"; cat out; exit 1; }
+generate 1 a 10 > whole
+check_refused 's/^/#/' 'rename the id' --clusters
+check_refused 'y/ ./;,/' 'decimal point' --clusters
