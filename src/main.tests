@@ -21,6 +21,13 @@ test "comments, blank lines, spaces and CR LF aren't values" with scenarios {
     .starts_with("Before: 2 values\nAfter:  1 value\n")
 }
 
+test "a comment that runs on past a carriage return is refused, and swallows no values"
+    with scenarios {
+  message =
+    "b:3: this comment has more text after a carriage return: end each line with a line feed"
+  expect resample("1\n2\n3\n4\n", "1\n2\n# note\r3\r4\r") == refusal(message)
+}
+
 test "a line that isn't one number is refused, and named" with scenarios {
   line = each("12ms", "1,5", "1 2", "nan")
   expect resample("1\n", "1\n\n{line}\n") == refusal("b:3: {BadLine.not_a_number.message}")
