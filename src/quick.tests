@@ -279,6 +279,24 @@ test "neither reader takes a spreadsheet's value for another, wherever its line 
   })
 }
 
+test "neither reader loses a value, whatever is before it and however that ends" (
+  count: u8,
+  piece_size: u8,
+) {
+  set_time_limit(120s)
+  layout = sim.one_of(Layout.all)
+  value: Str = if layout is :independent { "7" } else { "x 7" }
+  for line in [value, "#", " # a note", ""] {
+    for ending in ["\r", "\r\r \t", "\r# more\r", "\r \r\n", "\n\r"] {
+      (before, after) = files_with("{line}{ending}{value}", layout, count % 16)
+      added = (if line == value { 2 } else { 1 }) * if layout is :pairs { 2 } else { 1 }
+      for study in studies_of(before, after, layout, 16 + Int(piece_size)) {
+        expect study.before.size() + study.after.size() == 2 * (1 + count % 16) + added
+      }
+    }
+  }
+}
+
 test "an id with a semicolon is still read quickly, even among lines with commas" (
   count: u8,
   piece_size: u16,
