@@ -25,7 +25,8 @@ None.
 14. With `--pairs --drop-above` and no `--average`, a file and a copy in which some values timed out
     never show a difference other than 0.
 15. With ids, a line with both a semicolon and a comma is refused unless it's a comment, anywhere in
-    a file of any size.
+    a file of any size. So, with or without ids, is a comment that has more than white space after a
+    carriage return.
 
 ## Other rules
 - Values are exact while their magnitudes add up to at most 10^18 units of the last decimal place
@@ -39,6 +40,8 @@ None.
   exact fractions, but not below.
 - A value is a decimal number in the range of a 64-bit float. `nan`, `inf`, units and a header line
   are refused. Ids are compared byte for byte, and hold no space, tab or comma.
+- White space is spaces, tabs, form feeds and carriage returns. A comment starts at its `#`, so a
+  carriage return before that is allowed.
 - A mean is over values, so a larger cluster weighs more, unless `--average` is given. Then every
   cluster's size is one, for rule 8 too.
 - The order of the lines is part of the input: another order gives other trials for the same seed.

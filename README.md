@@ -50,6 +50,8 @@ report, but takes longer and several times the memory.
 ## Input and options
 Each file has one value per line. Blank lines, and lines that start with `#`, are skipped. With
 `--pairs` or `--clusters`, a line has an id and then a value, as in `host3 12.5` or `host3,12.5`.
+Lines end with LF or CR LF. A comment that has more text after a lone CR is refused, since that
+could be values.
 
 An id can't start with `#`. Under those options, a line such as `#2 5.1`, which reads as an id and a
 value, is refused: rename the id, or put a space after the `#` to make it a comment. `# 2 5.1`,

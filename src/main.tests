@@ -28,6 +28,19 @@ test "a comment that runs on past a carriage return is refused, and swallows no 
   expect resample("1\n2\n3\n4\n", "1\n2\n# note\r3\r4\r") == refusal(message)
 }
 
+test "so it is with ids, and whatever the text is" with scenarios {
+  comment = each("# note\rx 3", "#\r# more", " # note\r\r \tx\r")
+  options = each("--pairs", "--clusters --drop-above 9")
+  expect resample("x 1\r\n{comment}\n", "y 2\n", options)
+    == refusal("a:2: {BadLine.run_on_comment.message}")
+}
+
+test "a comment may have carriage returns before it, or with only white space after them"
+    with scenarios {
+  comment = each("# end\r", "# end\r\r\n", "# end\r \t\r\n", "\r# end\n")
+  expect resample("1\n2\n{comment}", "3\n") == resample("1\n2\n", "3\n")
+}
+
 test "a line that isn't one number is refused, and named" with scenarios {
   line = each("12ms", "1,5", "1 2", "nan")
   expect resample("1\n", "1\n\n{line}\n") == refusal("b:3: {BadLine.not_a_number.message}")
@@ -169,6 +182,29 @@ test "so is any other line with both, in either file and with any options" with 
 test "a comment may have both, and an id a semicolon" with scenarios {
   expect resample("# host; ms, warm\nweb;1 12.5\ndb,3\n", "db,4\nweb;1\t7\n", "--pairs")
     == resample("web 12.5\ndb 3\n", "db 4\nweb 7\n", "--pairs")
+}
+
+test "they may in a file with CR LF too" with scenarios {
+  before = "# host; ms, warm\r\nweb;1 102.1\r\nweb;2 99.8\r\nweb;3 103.5\r\nweb;4 101.2\r\n"
+    + "web;5 100.4\r\nweb;6 104.0\r\nweb;7 101.9\r\n# end\r \r\n"
+  after = "# host,ms\r\ndb1,106.9\r\ndb2,105.2\r\ndb3,107.6\r\ndb4,104.8\r\n"
+    + "db5,106.3\r\ndb6,108.4\r\ndb7,105.9\r\n# end\r"
+  stdout = """
+    Before: 7 values in 7 clusters
+    After:  7 values in 7 clusters
+
+                    estimate  95% interval
+    mean before        101.8  100.5 to 103.2
+    mean after         106.4  105.2 to 107.7
+    after - before      4.60  2.78 to 6.43
+    after / before     1.045  1.027 to 1.064
+    The intervals come from 10,000 reweightings.
+
+    Chance looked as extreme in 2 of 2,000 relabelings (p = 0.00150, seed 1).
+    Verdict: different. The p-value has settled below 0.05.
+
+    """
+  expect resample(before, after, "--clusters") == CommandResult { stdout }
 }
 
 test "a cluster can't be in both groups" with scenarios {

@@ -18,7 +18,8 @@ pub simd fn read_values(text: [u8], from: Size, to: Size) -> Numbers? {
       if found.leads[at] == 0 {
         found.move_number(at, kept)
       } else {
-        content = sample.content_of(found.line(text, at)) else continue
+        line = sample.content_of(found.line(text, at)) catch _ { return none }
+        content = line else continue
         if not found.set_number(kept, content) { return none }
       }
 

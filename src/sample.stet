@@ -26,6 +26,7 @@ pub table BadLine | message: Str {
   no_id           | "expected an id and then a number, with a space or a comma between them"
   hash_id         | "this could be a comment or a value: rename the id, or put a space after the #"
   decimal_comma   | "this has both a semicolon and a comma: use a decimal point, and a space after the id"
+  run_on_comment  | "this comment has more text after a carriage return: end each line with a line feed"
 }
 
 const separators = ascii_set(" \t,")
@@ -77,10 +78,15 @@ pub fn Sample.without(self, is_left_out: [Bool]) -> Sample {
   rest
 }
 
-// Returns none for a blank line or a comment.
+// Returns none for a blank line or a comment. A comment that runs on past a CR is refused, since
+// what follows may be values.
 pub fn content_of(line: [u8]) -> [u8]? {
   text = line.trim()
-  if text.is_empty() or text.starts_with("#") { none } else { text }
+  if text.is_empty() { return none }
+  if not text.starts_with("#") { return text }
+
+  if text.has('\r') { fail BadLine.run_on_comment }
+  none
 }
 
 // Returns none for a blank line or a comment. A comment such as `#2 5.1` is refused, since it may

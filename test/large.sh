@@ -50,3 +50,8 @@ generate 0 b 10 > before
 generate 1 a 10 > whole
 check_refused 's/^/#/' 'rename the id' --clusters
 check_refused 'y/ ./;,/' 'decimal point' --clusters
+check_refused 's/^/# note\r/' 'carriage return' --clusters
+
+generate 0 '' 0 > before
+generate 1 '' 0 > whole
+check_refused 's/^/# note\r/' 'carriage return'
