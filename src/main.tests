@@ -710,6 +710,31 @@ test "with --average, it's averages that are needed" with scenarios {
   expect not resample(before, after, options).stdout.contains("needs at least")
 }
 
+test "a median isn't within chance if no values could have made it different" with scenarios {
+  set_time_limit(120s)
+  before = one_per_line("101 102 103 104 105 106 107 108 109 110")
+  after = one_per_line("100 202 203 204 205 206 207 208 209 210")
+  stdout = """
+    Before: 10 values
+    After:  10 values
+
+                    estimate  99.9% interval
+    p50 before         105.0  101.0 to 110.0
+    p50 after            205  100 to 210
+    after - before       100  -8.00 to 107
+    after / before      1.95  0.926 to 2.06
+    The intervals come from 100,000 reweightings.
+
+    Chance looked as extreme in 23 of 2,000 relabelings (p = 0.0120, seed 1).
+    Verdict: none. There are too few ways to relabel these groups.
+
+    Note: There are so few ways to relabel these groups that p can't settle below 0.00136.
+    Note: A group is too small for this level, so the intervals are too narrow.
+
+    """
+  expect resample(before, after, "--percentile 50 --alpha 0.001") == CommandResult { stdout }
+}
+
 test "repeated values don't hide a shift in the median" with scenarios {
   before = one_per_line("10 9 10 10 10 10 10 10 10 10 10 10 10 9 10 10 10 10 10 10 10")
   after = one_per_line("11 11 11 11 11 11 11 11 11 11 11 12 11 11 11 12 11 11 11 11 11")
