@@ -205,3 +205,33 @@ pub fn count_extreme_percentiles(
 
   count
 }
+
+// Every way to relabel two groups in which each value moves alone.
+fn all_relabelings(before: [Int], after: [Int], is_paired: Bool) -> List<Groups> {
+  values = before + after
+  var all = List<Groups>()
+  for labels in 0..1 << values.size {
+    are_apart = (labels ^ (labels >> before.size)) % (1 << before.size) == (1 << before.size) - 1
+    if labels.count_ones() != after.size or (is_paired and not are_apart) { continue }
+
+    var groups = Groups { before: [], after: [] }
+    for at, value in values {
+      if (labels >> at) % 2 == 1 { groups.after.push([value]) } else { groups.before.push([value]) }
+    }
+
+    all.push(groups)
+  }
+
+  all
+}
+
+// The share of them that are extreme. With no percentile, the means are compared.
+pub fn exact_p_value(before: [Int], after: [Int], is_paired: Bool, thousandths: Int?) -> F64 {
+  measured = gap(Groups.of_values(before, after), thousandths)
+  all = all_relabelings(before, after, is_paired)
+  F64(all.count(groups => gap(groups, thousandths) >= measured)) / F64(all.size)
+}
+
+fn gap(groups: Groups, thousandths: Int?) -> i128 {
+  if thousandths is some(chosen) { percentile_gap(groups, chosen) } else { distance(groups).0 }
+}
