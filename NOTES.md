@@ -17,7 +17,8 @@ None.
    "different" and "within chance" never contradict the interval for the difference.
 9. Every percentile, whether measured, relabeled or reweighted, is the smallest of that group's
    values with at least P% of them at or below it.
-10. Rules 1 to 7 hold with `--percentile` too.
+10. Rules 1 to 7 hold with `--percentile` too, but for rule 7 if a cluster has several values that
+    aren't averaged. That goes by the least p for means.
 11. With `--percentile`, I'm never told "different" or "within chance" against the interval for the
     difference, whatever the groups' sizes, or from too few values.
 12. With `--drop-above N`, no value above N is part of any estimate, interval or relabeling.

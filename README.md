@@ -151,6 +151,11 @@ Their medians aren't:
 - Each group needs at least 500 / min(P, 100 - P) values, or averages, rounded up: 10 for the
   median, 500 for p99 and 5,000 for p99.9. With fewer, you get the estimates, the count and a note,
   but no intervals, and "none" in place of "different" or "within chance".
+- Many relabelings leave both percentiles where they were, so p can't get as low as it can for
+  means: for the medians of ten against ten, not below 0.00136. "Too few ways to relabel" goes by
+  the least p that any values could give. But if a cluster has several values, and they aren't
+  averaged, it goes by the figure for means, which may be too low. Then **"within chance" may be
+  given though no values could have been "different".**
 - Relabeling can mislead about a percentile even in groups of equal size, such as when values
   repeat, spreads differ or pairs lie far apart. So a verdict that disagrees with the interval is
   withheld, whatever the groups' sizes. Go by the interval.
@@ -236,7 +241,7 @@ Proved, for every input:
 - **Withholding a verdict.** "Undecided" is never withheld. For the other two:
   - With too few values for a percentile, neither is given, and that's the reason you're told.
   - "Within chance" isn't given unless the least p that the groups allow is below alpha. Working out
-    that p is only tested.
+    that p is only tested, and for a percentile of clusters with several values, it may be too low.
   - With a percentile, unequal counts of values, or unequal numbers of clusters of any size, neither
     contradicts the interval for the difference. That's no safeguard if the report has no interval.
   - None of those three reasons is given unless it's true, and rounding is only the reason if values

@@ -83,7 +83,7 @@ pub fn analyze(study: Study, settings: Settings) -> Analysis {
     reweight.estimate(study, settings.seed, settings.alpha, reweightings, settings.percentile)
   Analysis {
     outcome,
-    least_p_value: relabeler.least_p_value(),
+    least_p_value: relabeler.least_p_value(settings.percentile),
     stuck_clusters: relabeler.count_stuck(),
     reweightings,
     estimates,

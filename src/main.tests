@@ -735,6 +735,13 @@ test "a median isn't within chance if no values could have made it different" wi
   expect resample(before, after, "--percentile 50 --alpha 0.001") == CommandResult { stdout }
 }
 
+test "the note goes by that least p for averages too, even if alpha equals it" with scenarios {
+  (alpha, is_noted) = each((0.2, true), (0.201, false))
+  options = "--clusters --average --percentile 50 --alpha {alpha} --budget 100"
+  stdout = resample(triples("b", [3, 6, 9]), triples("a", [12, 15, 18]), options).stdout
+  expect stdout.contains("p can't settle below 0.200.") == is_noted
+}
+
 test "repeated values don't hide a shift in the median" with scenarios {
   before = one_per_line("10 9 10 10 10 10 10 10 10 10 10 10 10 9 10 10 10 10 10 10 10")
   after = one_per_line("11 11 11 11 11 11 11 11 11 11 11 12 11 11 11 12 11 11 11 11 11")

@@ -188,6 +188,34 @@ test "it's only 0 if it's too small for an F64" {
   }
 }
 
+const median = Percentile { thousandths: 50_000 }
+
+// The chance that a deal gives the first group `low` chosen values, and the second `high` others.
+fn chance_of_keeping(low: Int, first: Int, high: Int, second: Int) -> F64 {
+  var chance = 1.0
+  for at in 0..low { chance *= F64(first - at) / F64(first + second - at) }
+  for at in 0..high { chance *= F64(second - at) / F64(first + second - low - at) }
+  chance
+}
+
+test "a percentile's is right even if the relabelings are too many for an F64" {
+  for size in 400..1000 by 14 {
+    expected = 2.0 * chance_of_keeping(size / 2, size, size / 2 + 1, size)
+    expect (least_p_value_by_rank(median, size, size) - expected).abs() <= expected * 1e-9
+  }
+
+  expect least_p_value_by_rank(median, 2_000_000, 2_000_000) == 0.0
+}
+
+test "with several values in a cluster, a percentile's is that of means" {
+  relabeler = Relabeler(clustered_study(plain.Groups {
+    before: [[1, 2], [3], [4]],
+    after: [[5, 6], [7], [8]],
+  }))
+
+  expect relabeler.least_p_value(median) == relabeler.least_p_value()
+}
+
 test "no trial is lost or repeated when there are too many to run together" {
   set_time_limit(120s)
   (before, after, end) = ([1, 2, 6], [3, 0, 9], trials_at_once + 27)
