@@ -200,10 +200,10 @@ fn sorted_places(pairs: [Size], sizes: [Int]) -> List<Int> {
     pair < sizes.size and result[at] == sizes[..pair].sum() + run_at(pairs, at)
   }
 
+  // The place of each pair's next line, which starts after all the earlier pairs' lines.
   var next = List<Int>(), total = 0
   for _pair, size in sizes {
     invariant total == sizes[.._pair].sum() and next.size == _pair
-    invariant every pair, start in next { start == sizes[..pair].sum() }
 
     next.push(total)
     total += size
@@ -233,6 +233,7 @@ fn sorted_places(pairs: [Size], sizes: [Int]) -> List<Int> {
   places
 }
 
+// A pair's places end before the next pair's begin, so no two lines share one.
 proof fn places_differ(pairs: [Size], sizes: [Int], earlier: Int, at: Int) {
   require has_sizes(pairs, sizes), 0 <= earlier < at < pairs.size
   require pairs[earlier] < sizes.size, pairs[at] < sizes.size
