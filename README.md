@@ -57,10 +57,10 @@ An id can't start with `#`. Under those options, a line such as `#2 5.1`, which 
 value, is refused: rename the id, or put a space after the `#` to make it a comment. `# 2 5.1`,
 `# 5.1` and `#id,value` are comments. So a line whose id is just `#` is skipped, with no warning.
 
-A value needs a decimal point. Under those options, a line with both a semicolon and a comma, such
+Write fractions with a decimal point. With ids, a line that has both a semicolon and a comma, such
 as a spreadsheet's `h3;109,4`, is refused unless it's a comment. So an id with a semicolon needs a
-space after it, as in `web;1 12.5`. Other decimal commas aren't always caught: `h3:109,4` is read as
-the id `h3:109` and the value 4, and so is `109,4` as the id `109`.
+space after it, as in `web;1 12.5`. Other decimal commas aren't always caught: with ids, `h3:109,4`
+and `109,4` are each read as an id and the value 4.
 
 | Option | Meaning |
 |-|-|
@@ -151,11 +151,11 @@ Their medians aren't:
 - Each group needs at least 500 / min(P, 100 - P) values, or averages, rounded up: 10 for the
   median, 500 for p99 and 5,000 for p99.9. With fewer, you get the estimates, the count and a note,
   but no intervals, and "none" in place of "different" or "within chance".
-- Many relabelings leave both percentiles where they were, so p can't get as low as it can for
-  means: for the medians of ten against ten, not below 0.00136. "Too few ways to relabel" goes by
-  the least p that any values could give. But if a cluster has several values, and they aren't
-  averaged, it goes by the figure for means, which may be too low. Then **"within chance" may be
-  given though no values could have been "different".**
+- Without `--pairs`, many relabelings leave both percentiles where they were, so p may not get as
+  low as it can for means: for the medians of ten against ten, not below 0.00136. "Too few ways to
+  relabel" goes by the least p that any values could give. But if a cluster has several values, and
+  they aren't averaged, it goes by the figure for means, which may be too low. Then **"within
+  chance" may be given though no values could have been "different".**
 - Relabeling can mislead about a percentile even in groups of equal size, such as when values
   repeat, spreads differ or pairs lie far apart. So a verdict that disagrees with the interval is
   withheld, whatever the groups' sizes. Go by the interval.
