@@ -16,6 +16,41 @@ fn refusal(message: Str) -> CommandResult {
   CommandResult { exit_code: 1, stderr: "resample: {message}\n" }
 }
 
+fn one_per_line(words: Str) -> Text { words.words().map(word => "{word}\n").join("") }
+
+// A file with each cluster's lines together. An id is the prefix and the cluster's number.
+fn with_ids(prefix: Str, clusters: [plain.Cluster]) -> Text {
+  List
+    .filled_by(clusters.size, id => clusters[id].map(value => "{prefix}{id} {value}\n").join(""))
+    .join("")
+}
+
+const low = "1\n2\n3\n4\n5\n6\n7\n8\n"
+const high = "11\n12\n13\n14\n15\n16\n17\n18\n"
+
+// Relabeling these often gives a tie, and their means aren't whole numbers.
+const low_triples = with_ids("b", [[4, 1, 1], [1, 1, 1], [1, 1, 1], [2, 1, 1], [1, 1, 1]])
+const high_triples = with_ids("a", [[3, 1, 1], [3, 1, 1], [3, 1, 1], [3, 1, 1], [5, 1, 1]])
+
+const fast = one_per_line("102.1 99.8 103.5 101.2 100.4 104.0 101.9 100.7 102.8 101.1")
+const slow = one_per_line("106.9 105.2 107.6 104.8 106.3 108.4 105.9 107.1 106.5 105.5")
+
+const fast_against_slow = """
+  Before: 10 values
+  After:  10 values
+
+                  estimate  95% interval
+  mean before        101.8  100.8 to 102.7
+  mean after         106.4  105.6 to 107.3
+  after - before      4.67  3.40 to 5.92
+  after / before     1.046  1.033 to 1.059
+  The intervals come from 10,000 reweightings.
+
+  Chance looked as extreme in 0 of 2,000 relabelings (p = 0.000500, seed 1).
+  Verdict: different. The p-value has settled below 0.05.
+
+  """
+
 test "comments, blank lines, spaces and CR LF aren't values" with scenarios {
   expect resample("# ms\r\n 1.5 \r\n\r\n-2e0", "3\n").stdout
     .starts_with("Before: 2 values\nAfter:  1 value\n")
@@ -68,9 +103,6 @@ test "a missing file, help, and a reader that goes away" with scenarios {
     expect process.wait_for_exit(1m) == 141
   })
 }
-
-const low = "1\n2\n3\n4\n5\n6\n7\n8\n"
-const high = "11\n12\n13\n14\n15\n16\n17\n18\n"
 
 test "each verdict is reported" with scenarios {
   (after, options, verdict) = each(
@@ -252,16 +284,9 @@ test "an average that has to be rounded is reported" with scenarios {
     .contains("Note: Values were rounded to the nearest 1e-17.\n")
 }
 
-// Each cluster has three whole numbers, with one of these sums.
-fn triples(prefix: Str, sums: [Int]) -> Text {
-  List
-    .filled_by(sums.size, at => "{prefix}{at} {sums[at] - 2}\n" + "{prefix}{at} 1\n".repeat(2))
-    .join("")
-}
-
 test "averaging clusters of one size changes neither the count nor the verdict" with scenarios {
-  (before, after) = (triples("b", [6, 3, 3, 4, 3]), triples("a", [5, 5, 5, 5, 7]))
-  stdout = resample(before, after, "--clusters --budget 2000 {each("", "--average")}").stdout
+  options = "--clusters --budget 2000 {each("", "--average")}"
+  stdout = resample(low_triples, high_triples, options).stdout
   expect stdout.contains("extreme in 188 of 2,000") and stdout.contains("Verdict: within chance.")
 }
 
@@ -393,17 +418,10 @@ test "it isn't for an interval of thousands, even around a small difference" wit
   expect resample_overlapping_stamps(100_000) == CommandResult { stdout }
 }
 
-// Six clusters near `level`, the first of this size and each of the others one larger.
-fn growing_clusters(prefix: Str, level: Int, first_size: Size) -> Text {
-  var text = ""
-  for id in 0..6 {
-    for at in 0..first_size + id { text.add("{prefix}{id} {level + id + at % 2}\n") }
-  }
-
-  text
-}
-
 test "clusters that can't trade places get no verdict" with scenarios {
+  // They have 1 to 6 values before, and 7 to 12 after.
+  before = List.filled_by(6, id => List.filled_by(1 + id, at => 100 + id + at % 2))
+  after = List.filled_by(6, id => List.filled_by(7 + id, at => 200 + id + at % 2))
   stdout = """
     Before: 21 values in 6 clusters
     After:  57 values in 6 clusters
@@ -422,7 +440,7 @@ test "clusters that can't trade places get no verdict" with scenarios {
     Note: 12 clusters never moved, having none of the same size to trade with. Try --average.
 
     """
-  expect resample(growing_clusters("b", 100, 1), growing_clusters("a", 200, 7), "--clusters")
+  expect resample(with_ids("b", before), with_ids("a", after), "--clusters")
     == CommandResult { stdout }
 }
 
@@ -498,8 +516,6 @@ test "an interval of 0 to 0 for a group of zeros comes with a warning" with scen
   expect resample(before, after, "--pairs --alpha 0.0625 --budget 2000") == CommandResult { stdout }
 }
 
-fn one_per_line(words: Str) -> Text { words.words().map(word => "{word}\n").join("") }
-
 test "medians show a shift that spikes would hide" with scenarios {
   set_time_limit(120s)
   before = one_per_line("""
@@ -563,28 +579,14 @@ test "a percentile's rank is exact, and its title has no needless zeros" with sc
   expect resample(before, after, "--percentile 7.0 --budget 150") == CommandResult { stdout }
 }
 
-// A cluster for each digit of `order`, with the values of that one of the two kinds.
-fn clusters_in_order(prefix: Str, kinds: [[Int; 4]; 2], order: Str) -> Text {
-  var text = ""
-  for id, digit in order.bytes {
-    for value in kinds[Int(digit - '0')] { text.add("{prefix}{id} {value}\n") }
-  }
-
-  text
-}
-
 test "with clusters, a percentile is over all of a group's values" with scenarios {
   set_time_limit(120s)
-  before = clusters_in_order(
-    "old",
-    [[19, 22, 23, 32], [20, 21, 22, 30]],
-    "1010010011110100110010101110001011",
-  )
-  after = clusters_in_order(
-    "new",
-    [[10, 13, 14, 58], [11, 12, 13, 56]],
-    "0101100101000111101110000000100111",
-  )
+
+  // Each group has two kinds of cluster, in the order of these digits.
+  old_kinds: List<plain.Cluster> = [[19, 22, 23, 32], [20, 21, 22, 30]]
+  new_kinds: List<plain.Cluster> = [[10, 13, 14, 58], [11, 12, 13, 56]]
+  before = "1010010011110100110010101110001011".bytes.map(digit => old_kinds[digit - '0'])
+  after = "0101100101000111101110000000100111".bytes.map(digit => new_kinds[digit - '0'])
   stdout = """
     Before: 136 values in 34 clusters
     After:  136 values in 34 clusters
@@ -600,7 +602,8 @@ test "with clusters, a percentile is over all of a group's values" with scenario
     Verdict: different. The p-value has settled below 0.05.
 
     """
-  expect resample(before, after, "--clusters --percentile 87.5") == CommandResult { stdout }
+  expect resample(with_ids("old", before), with_ids("new", after), "--clusters --percentile 87.5")
+    == CommandResult { stdout }
 }
 
 test "with --average, it's over the ids' means" with scenarios {
@@ -658,12 +661,6 @@ test "a percentile's printed count is the plain version's, whichever reader it t
     .contains("as extreme in {extreme} of 199 relabelings")
 }
 
-fn with_ids(prefix: Str, clusters: [plain.Cluster]) -> Text {
-  List
-    .filled_by(clusters.size, id => clusters[id].map(value => "{prefix}{id} {value}\n").join(""))
-    .join("")
-}
-
 test "one value too few for a percentile gives estimates, but no intervals and no verdict"
     with scenarios {
   set_time_limit(120s)
@@ -703,11 +700,10 @@ test "one value too few for a percentile gives estimates, but no intervals and n
 }
 
 test "with --average, it's averages that are needed" with scenarios {
-  (before, after) = (triples("b", [6, 3, 3, 4, 3]), triples("a", [5, 5, 5, 5, 7]))
   options = "--clusters --percentile 50 --budget 300"
-  expect resample(before, after, "{options} --average").stdout
+  expect resample(low_triples, high_triples, "{options} --average").stdout
     .contains("Note: p50 needs at least 10 averages in each group.\n")
-  expect not resample(before, after, options).stdout.contains("needs at least")
+  expect not resample(low_triples, high_triples, options).stdout.contains("needs at least")
 }
 
 test "a median isn't within chance if no values could have made it different" with scenarios {
@@ -738,8 +734,9 @@ test "a median isn't within chance if no values could have made it different" wi
 test "the note goes by that least p for averages too, even if alpha equals it" with scenarios {
   (alpha, is_noted) = each((0.2, true), (0.201, false))
   options = "--clusters --average --percentile 50 --alpha {alpha} --budget 100"
-  stdout = resample(triples("b", [3, 6, 9]), triples("a", [12, 15, 18]), options).stdout
-  expect stdout.contains("p can't settle below 0.200.") == is_noted
+  before = with_ids("b", [[1, 1, 1], [4, 1, 1], [7, 1, 1]])
+  after = with_ids("a", [[10, 1, 1], [13, 1, 1], [16, 1, 1]])
+  expect resample(before, after, options).stdout.contains("p can't settle below 0.200.") == is_noted
 }
 
 test "repeated values don't hide a shift in the median" with scenarios {
@@ -802,26 +799,9 @@ test "a huge outlier rounds a median's difference away, and gets no verdict" wit
 }
 
 test "timeouts are left out, and counted" with scenarios {
-  before = one_per_line("102.1 30000 99.8 103.5 101.2 100.4 104.0 30000 101.9 100.7 102.8 101.1")
-  after = one_per_line("106.9 105.2 107.6 104.8 106.3 108.4 105.9 107.1 106.5 105.5")
-  stdout = """
-    Before: 10 values
-    After:  10 values
-
-                    estimate  95% interval
-    mean before        101.8  100.8 to 102.7
-    mean after         106.4  105.6 to 107.3
-    after - before      4.67  3.40 to 5.92
-    after / before     1.046  1.033 to 1.059
-    The intervals come from 10,000 reweightings.
-
-    Chance looked as extreme in 0 of 2,000 relabelings (p = 0.000500, seed 1).
-    Verdict: different. The p-value has settled below 0.05.
-
-    Note: Values above 5000 were left out: 2 before, 0 after.
-
-    """
-  expect resample(before, after, "--drop-above 5000") == CommandResult { stdout }
+  before = fast.replace("99.8", "30000\n99.8").replace("101.9", "30000\n101.9")
+  stdout = "{fast_against_slow}\nNote: Values above 5000 were left out: 2 before, 0 after.\n"
+  expect resample(before, slow, "--drop-above 5000") == CommandResult { stdout }
 }
 
 test "a value is compared with the limit as it's written, and may equal it" with scenarios {
@@ -848,8 +828,7 @@ test "a value is compared with the limit as it's written, and may equal it" with
 }
 
 test "a huge marker causes no rounding, and its note comes first" with scenarios {
-  before = one_per_line("102.1 99.8 103.5 101.2 100.4 104.0 101.9 100.7 102.8 101.1")
-  after = one_per_line("106.9 105.2 18446744073709551615 104.8 106.3 108.4 105.9 107.1 106.5 105.5")
+  after = slow.replace("107.6", "18446744073709551615")
   stdout = """
     Before: 10 values
     After:  9 values
@@ -867,7 +846,7 @@ test "a huge marker causes no rounding, and its note comes first" with scenarios
     Note: p50 needs at least 10 values in each group.
 
     """
-  expect resample(before, after, "--percentile 50 --drop-above 5000") == CommandResult { stdout }
+  expect resample(fast, after, "--percentile 50 --drop-above 5000") == CommandResult { stdout }
 }
 
 test "values are left out before they're averaged" with scenarios {
@@ -897,29 +876,10 @@ test "values are left out before they're averaged" with scenarios {
 }
 
 test "there's no note if no value is above the limit" with scenarios {
-  before = one_per_line("102.1 99.8 103.5 101.2 100.4 104.0 101.9 100.7 102.8 101.1")
-  after = one_per_line("106.9 105.2 107.6 104.8 106.3 108.4 105.9 107.1 106.5 105.5")
-  stdout = """
-    Before: 10 values
-    After:  10 values
-
-                    estimate  95% interval
-    mean before        101.8  100.8 to 102.7
-    mean after         106.4  105.6 to 107.3
-    after - before      4.67  3.40 to 5.92
-    after / before     1.046  1.033 to 1.059
-    The intervals come from 10,000 reweightings.
-
-    Chance looked as extreme in 0 of 2,000 relabelings (p = 0.000500, seed 1).
-    Verdict: different. The p-value has settled below 0.05.
-
-    """
-  expect resample(before, after, "--drop-above 108.4") == CommandResult { stdout }
+  expect resample(fast, slow, "--drop-above 108.4") == CommandResult { stdout: fast_against_slow }
 }
 
 test "a group that's left with nothing is refused, and the option is named" with scenarios {
-  slow = one_per_line("106.9 105.2 107.6 104.8 106.3 108.4 105.9 107.1 106.5 105.5")
-  fast = one_per_line("102.1 99.8 103.5 101.2 100.4 104.0 101.9 100.7 102.8 101.1")
   (before, after, side) = each((fast, slow, "after"), (slow, fast, "before"))
   expect resample(before, after, "--drop-above 104")
     == refusal("--drop-above leaves no values in the {side} file")
@@ -1065,15 +1025,10 @@ test "runs are matched within their id, wherever its lines are in each file" wit
   expect resample(before, after, "--pairs --drop-above 5000") == CommandResult { stdout }
 }
 
-// So many clusters that each have this many of one value.
-fn alike_clusters(prefix: Str, count: Size, size: Size, value: Int) -> Text {
-  with_ids(prefix, List.filled(count, List.filled(size, value)))
-}
-
 test "clusters that can't trade don't hide a difference between equal counts of values"
     with scenarios {
-  before = alike_clusters("b", 10, 2, 100) + alike_clusters("c", 5, 1, 150)
-  after = alike_clusters("a", 5, 4, 200) + alike_clusters("d", 5, 1, 150)
+  before = with_ids("b", List.filled(10, [100, 100])) + with_ids("c", List.filled(5, [150]))
+  after = with_ids("a", List.filled(5, [200, 200, 200, 200])) + with_ids("d", List.filled(5, [150]))
   stdout = """
     Before: 25 values in 15 clusters
     After:  25 values in 10 clusters
@@ -1096,12 +1051,9 @@ test "clusters that can't trade don't hide a difference between equal counts of 
 }
 
 test "nor do clusters that all can, but seldom do" with scenarios {
-  before = alike_clusters("b", 21, 2, 100)
-    + alike_clusters("c", 1, 4, 200)
-    + alike_clusters("e", 2, 1, 150)
-  after = alike_clusters("a", 11, 4, 200)
-    + alike_clusters("d", 1, 2, 100)
-    + alike_clusters("f", 2, 1, 150)
+  (two, four): (plain.Cluster, plain.Cluster) = ([100, 100], [200, 200, 200, 200])
+  before = with_ids("b", List.filled(21, two) + [four, [150], [150]])
+  after = with_ids("a", List.filled(11, four) + [two, [150], [150]])
   stdout = """
     Before: 48 values in 24 clusters
     After:  48 values in 14 clusters
