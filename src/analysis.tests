@@ -14,7 +14,7 @@ test "a verdict that takes several rounds has the plain version's count of them 
     == plain.count_extreme(plain.Groups.of_values(before, after), 1, 0, trials)
 }
 
-test "so has a percentile's" {
+test "a percentile's verdict that takes several rounds has the plain version's count of them all" {
   set_time_limit(120s)
 
   // Of the 20 ways to split these, four are extreme, so p is 0.2.
@@ -63,7 +63,11 @@ test "some values give the least p-value, for means and for any percentile" {
 
 type FewValues = List<i8> where 1 <= it.size <= 5
 
-test "no values give a lower one" (before: FewValues, after: FewValues, percentile: Percentile?) {
+test "no values give a p-value below the least one" (
+  before: FewValues,
+  after: FewValues,
+  percentile: Percentile?,
+) {
   (old_values, new_values) = (before.map(value => Int(value)), after.map(value => Int(value)))
   thousandths = percentile.map(chosen => Int(chosen.thousandths))
   expect least_p_value(study_of(old_values, new_values), thousandths)

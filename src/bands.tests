@@ -35,7 +35,7 @@ test "bands make the rule's picks" (seed: u64, size: u32, shrink: u8, shares: [u
   expect_picks_by_rule(scattered(500_009), left, wanted, seed)
 }
 
-test "so they do when a lane wants almost none of the values, or almost all" {
+test "bands make the rule's picks when a lane wants almost none of the values, or almost all" {
   left = edges[each(0..edges.size)]
   few = each(
     [0, 1, 2, 15, 16, 17, 48, 49],

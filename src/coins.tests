@@ -34,7 +34,7 @@ test "a few large values of any width are kept whole" (values: List<i32>, at: u8
   expect_plain_heads([with_outliers, with_outliers.map(value => -value)], 1, 0, row)
 }
 
-test "so it is for any number of trials" {
+test "each lane keeps the plain version's values, for any number of trials" {
   expect_plain_heads(
     [scattered(70, 1), scattered(70, 99)],
     1,

@@ -67,7 +67,7 @@ fn matched(lines: [Line], others: [Line], most: Int, is_averaged: Bool) -> List<
   kept
 }
 
-test "pairs that matched still do, and every value is either kept or counted" (
+test "pairs still match once values are left out, and every value is either kept or counted" (
   count: u8,
   is_averaged: Bool,
 ) {

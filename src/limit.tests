@@ -11,7 +11,7 @@ test "a limit has any form that a value may, and is shown as it was typed" {
   expect Limit.read(text).map(limit => "{limit}") == text
 }
 
-test "anything else is refused" {
+test "a limit that isn't a number in range is refused" {
   text = each("", "-", ".", "5s", "5,000", " 5", "1e", "0x10", "nan", "inf", "1e309", "1e-400")
   expect Limit.read(text) is none
 }
@@ -69,7 +69,7 @@ fn any_near(digits: Str, exponent: Int) -> (Text, Integer) {
   )
 }
 
-test "it agrees with exact whole numbers" (size: u8) {
+test "comparing a value with a limit agrees with exact whole numbers" (size: u8) {
   digits = List.filled_by(size % 32, _ => Text(sim.one_of(["0", "0", "1", "5", "9"]))).join("")
   exponent = Sim.below(80) - 40
   (value, value_units) = any_near(digits, exponent)

@@ -33,45 +33,7 @@ pub const high = "11\n12\n13\n14\n15\n16\n17\n18\n"
 pub const low_triples = with_ids("b", [[4, 1, 1], [1, 1, 1], [1, 1, 1], [2, 1, 1], [1, 1, 1]])
 pub const high_triples = with_ids("a", [[3, 1, 1], [3, 1, 1], [3, 1, 1], [3, 1, 1], [5, 1, 1]])
 
-pub const fast = one_per_line("102.1 99.8 103.5 101.2 100.4 104.0 101.9 100.7 102.8 101.1")
-pub const slow = one_per_line("106.9 105.2 107.6 104.8 106.3 108.4 105.9 107.1 106.5 105.5")
-
-pub const fast_against_slow = """
-  Before: 10 values
-  After:  10 values
-
-                  estimate  95% interval
-  mean before        101.8  100.8 to 102.7
-  mean after         106.4  105.6 to 107.3
-  after - before      4.67  3.40 to 5.92
-  after / before     1.046  1.033 to 1.059
-  The intervals come from 10,000 reweightings.
-
-  Chance looked as extreme in 0 of 2,000 relabelings (p = 0.000500, seed 1).
-  Verdict: different. The p-value has settled below 0.05.
-
-  """
-
-test "a missing file, help, and a reader that goes away" with scenarios {
-  scenarios.run(main, autostart: false, files: [("a", "1\n")], () => {
-    expect run_command("a x")
-      == CommandResult { exit_code: 2, stderr: "resample: \"x\": no such file or folder\n" }
-    expect run_command("a").exit_code == 2
-    expect run_command("--help").stdout.contains("usage")
-
-    process = start_command("a a")
-    process.close_output()
-    expect process.wait_for_exit(1m) == 141
-  })
-}
-
-test "an option that's out of range is refused" with scenarios {
-  result =
-    resample(low, high, each("--alpha 0", "--alpha 1", "--alpha nan", "--budget 0", "--seed -1"))
-  expect result.exit_code == 2 and result.stdout == ""
-}
-
-test "the whole report" with scenarios {
+test "the report has the groups, the estimates, the count and the verdict" with scenarios {
   stdout = """
     Before: 8 values
     After:  8 values
@@ -88,6 +50,25 @@ test "the whole report" with scenarios {
 
     """
   expect resample(low, high) == CommandResult { stdout }
+}
+
+test "a missing file, help, and a reader that goes away each get their own answer" with scenarios {
+  scenarios.run(main, autostart: false, files: [("a", "1\n")], () => {
+    expect run_command("a x")
+      == CommandResult { exit_code: 2, stderr: "resample: \"x\": no such file or folder\n" }
+    expect run_command("a").exit_code == 2
+    expect run_command("--help").stdout.contains("usage")
+
+    process = start_command("a a")
+    process.close_output()
+    expect process.wait_for_exit(1m) == 141
+  })
+}
+
+test "an option that's out of range is refused" with scenarios {
+  result =
+    resample(low, high, each("--alpha 0", "--alpha 1", "--alpha nan", "--budget 0", "--seed -1"))
+  expect result.exit_code == 2 and result.stdout == ""
 }
 
 test "--pairs and --clusters don't go together" with scenarios {

@@ -18,7 +18,7 @@ test "anything but plain digits between 0 and 100, with up to three places, is r
   for text in not_plain { expect Percentile.read(text) is none }
 }
 
-test "it reads back as it's shown" (percentile: Percentile) {
+test "a percentile reads back as it's shown" (percentile: Percentile) {
   expect Percentile.read("{percentile}") == percentile
 }
 

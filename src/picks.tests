@@ -67,7 +67,7 @@ test "the picks are the plain version's across tiles and slabs, and after an odd
   expect_plain_picks(pools, scattered(size), 1, 2 * lanes + 1)
 }
 
-test "so they are when an outlier keeps one tile of a long pool from using bands" {
+test "the picks are the plain version's when an outlier keeps one tile from using bands" {
   var values = scattered(8 * tile_size)
   values[tile_size + 5] = 1 << 50
   expect_plain_picks(

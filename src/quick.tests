@@ -89,7 +89,7 @@ test "a damaged file is never read in another way than the plain reader's" (piec
   _ = compare(damaged(any_values(3)), "1", :independent, 1 + Int(piece_size))
 }
 
-test "so it is for every short line" {
+test "no short line is read in another way than the plain reader's" {
   set_time_limit(120s)
   marks = ["", "0", "75", ".", "-", " ", "\r"]
   for first in marks {
@@ -183,7 +183,7 @@ test "ids are read as the plain reader reads them" (
   expect compare(before, after, layout, 1 + Int(piece_size), is_averaged)
 }
 
-test "damaged files with ids are never read in another way" (
+test "damaged files with ids are never read in another way than the plain reader's" (
   piece_size: u8,
   is_paired: Bool,
   is_averaged: Bool,
@@ -194,7 +194,7 @@ test "damaged files with ids are never read in another way" (
   _ = compare(before, damaged(after), layout, 1 + Int(piece_size), is_averaged)
 }
 
-test "so it is for every short line after one with the same id" {
+test "no short line after one with the same id is read in another way than the plain reader's" {
   set_time_limit(120s)
   marks = ["", "x", "5", " ", ",", "#", "-"]
   for first in marks {
@@ -297,7 +297,7 @@ test "neither reader loses a value, whatever is before it and however that ends"
   }
 }
 
-test "an id with a semicolon is still read quickly, even among lines with commas" (
+test "an id with a semicolon is read quickly, even among lines with commas" (
   count: u8,
   piece_size: u16,
 ) {

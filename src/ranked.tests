@@ -27,7 +27,7 @@ test "each trial gets the percentile of the clusters that it keeps" (
   )
 }
 
-test "so it does over several blocks, whether clusters are mixed or lie apart" {
+test "each trial gets its percentile over several blocks, whether clusters are mixed or lie apart" {
   set_time_limit(120s)
   var rng = random.new(1)
   (size, are_apart) = (each(2 * block_size, 3 * block_size + 1), each(false, true))

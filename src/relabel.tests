@@ -12,7 +12,7 @@ fn widen(values: [Value]) -> List<Int> { values.map(value => Int(value)) }
 
 fn extreme_of(study: Study, trials: Int) -> Int { Relabeler(study).count_extreme(1, 0, trials) }
 
-test "the count of extreme trials is the plain version's" (
+test "the count of extreme means is the plain version's" (
   before: Values,
   after: Values,
   seed: u64,
@@ -25,7 +25,7 @@ test "the count of extreme trials is the plain version's" (
     == plain.count_extreme(plain.Groups.of_values(old_values, new_values), seed, first, end)
 }
 
-test "so it is for long groups, and for values whose total barely fits" {
+test "the count is the plain version's for long groups, and for values whose total barely fits" {
   (before, after): (List<Int>, List<Int>) = each(
     (List.filled_by(301, at => at * 7919 % 1000), List.filled_by(200, at => at * 6007 % 1040)),
     ([-299_999_999_999_999_999, 1, 2], [299_999_999_999_999_998, 400_000_000_000_000_000]),
@@ -35,7 +35,12 @@ test "so it is for long groups, and for values whose total barely fits" {
   expect extreme_of(study_of(before, after), 203) == expected
 }
 
-test "so it is for clusters" (before: Clusters, after: Clusters, seed: u64, trials: u8) {
+test "the count of extreme means is the plain version's for clusters" (
+  before: Clusters,
+  after: Clusters,
+  seed: u64,
+  trials: u8,
+) {
   groups = plain.Groups {
     before: before.map(values => widen(values)),
     after: after.map(values => widen(values)),
@@ -48,7 +53,11 @@ test "so it is for clusters" (before: Clusters, after: Clusters, seed: u64, tria
 type Pair = List<(Value, Value)> where 1 <= it.size <= 3
 type Pairs = List<Pair> where it.size > 0
 
-test "so it is for pairs" (pairs: Pairs, seed: u64, trials: u8) {
+test "the count of extreme means is the plain version's for pairs" (
+  pairs: Pairs,
+  seed: u64,
+  trials: u8,
+) {
   groups = plain.Groups {
     before: pairs.map(pair => pair.map(values => Int(values.0))),
     after: pairs.map(pair => pair.map(values => Int(values.1))),
@@ -167,7 +176,9 @@ fn ways_to_split(before: Int, after: Int) -> Int {
   ways_to_split(before - 1, after) + ways_to_split(before, after - 1)
 }
 
-test "it's the nearest F64 to the exact share, as an alpha that equals it is" (shares: Shares) {
+test "the least p-value is the nearest F64 to the exact share, as an alpha that equals it is" (
+  shares: Shares,
+) {
   var groups = plain.Groups { before: [], after: [] }, ways = 1
   for at, (before, after) in shares {
     groups.before.grow_by(before, List.filled(at + 1, 1))
@@ -179,7 +190,7 @@ test "it's the nearest F64 to the exact share, as an alpha that equals it is" (s
   expect Relabeler(clustered_study(groups)).least_p_value() == always_extreme / F64(ways)
 }
 
-test "it's only 0 if it's too small for an F64" {
+test "the least p-value is only 0 if it's too small for an F64" {
   for size in 500..550 by 3 {
     ln_ways = F64(2 * size + 1).ln_gamma() - 2.0 * F64(size + 1).ln_gamma()
     expected = (F64(2).ln() - ln_ways).exp()
@@ -198,7 +209,7 @@ fn chance_of_keeping(low: Int, first: Int, high: Int, second: Int) -> F64 {
   chance
 }
 
-test "a percentile's is right even if the relabelings are too many for an F64" {
+test "a percentile's least p-value is right even if the relabelings are too many for an F64" {
   for size in 400..1000 by 14 {
     expected = 2.0 * chance_of_keeping(size / 2, size, size / 2 + 1, size)
     expect (least_p_value_by_rank(median, size, size) - expected).abs() <= expected * 1e-9
@@ -207,7 +218,7 @@ test "a percentile's is right even if the relabelings are too many for an F64" {
   expect least_p_value_by_rank(median, 2_000_000, 2_000_000) == 0.0
 }
 
-test "with several values in a cluster, a percentile's is that of means" {
+test "with several values in a cluster, a percentile's least p-value is that of means" {
   relabeler = Relabeler(clustered_study(plain.Groups {
     before: [[1, 2], [3], [4]],
     after: [[5, 6], [7], [8]],

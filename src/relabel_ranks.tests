@@ -14,7 +14,7 @@ const median = Percentile { thousandths: 50_000 }
 
 fn times(values: [Value], factor: Int) -> List<Int> { values.map(value => value * factor) }
 
-test "the count of extreme trials is the plain version's" (
+test "the count of extreme percentiles is the plain version's" (
   before: Values,
   after: Values,
   percentile: Percentile,
@@ -70,7 +70,7 @@ fn expect_exact_count(
   }
 }
 
-test "so it is for clusters and their averages, and rounding loses no tie" (
+test "the count is the plain version's for clusters and their averages, even after rounding" (
   before: Clusters,
   after: Clusters,
   percentile: Percentile,
@@ -79,7 +79,11 @@ test "so it is for clusters and their averages, and rounding loses no tie" (
   expect_exact_count(before, after, false, percentile, seed)
 }
 
-test "so it is for pairs" (pairs: Pairs, percentile: Percentile, seed: u64) {
+test "the count is the plain version's for pairs and their averages, even after rounding" (
+  pairs: Pairs,
+  percentile: Percentile,
+  seed: u64,
+) {
   before = pairs.map(pair => pair.map(values => values.0))
   after = pairs.map(pair => pair.map(values => values.1))
   expect_exact_count(before, after, true, percentile, seed)

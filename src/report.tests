@@ -164,7 +164,7 @@ test "a verdict is withheld by the signs of the interval's ends, for unequal siz
   expect report.contains("Verdict: {verdict.name.replace("_", " ")}.") != is_withheld
 }
 
-test "groups are only let off if they have as many clusters of each size, and an average is one value" {
+test "a verdict may only disagree if the clusters' sizes match, and an average's size is one" {
   (before, after, is_averaged, is_withheld): (List<Int>, List<Int>, Bool, Bool) = each(
     ([2, 2], [1, 1, 2], false, true),
     ([2, 2], [1, 1, 2], true, true),
@@ -233,7 +233,7 @@ test "spread is judged exactly, but after any rounding" {
   expect not study_of([10 * large, 10 * large + 1], [1]).before.has_spread()
 }
 
-test "the note on no spread follows the older ones, and that on disagreement is last" {
+test "the note on no spread follows that on a small group, and that on disagreement is last" {
   report = report_with(study_of([1, 1, 1], [1, 2, 3, 4, 5]), :different, 1.0, (-1.0, 2.0))
   expect report.ends_with("""
     Note: A group is too small for this level, so the intervals are too narrow.
@@ -256,7 +256,7 @@ test "too few values in either group withhold any verdict but undecided" {
   expect report.contains("Note: p50 needs at least 10 values in each group.") == is_short
 }
 
-test "that's the first reason, and the first note" {
+test "too few values for a percentile is the first reason for none, and the first note" {
   study = study_of_sizes(2, 3, is_rounded: true)
   report = report_with(study, :within_chance, 1.0, none, Percentile { thousandths: 99_900 })
   expect report.ends_with("""

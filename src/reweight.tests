@@ -42,7 +42,7 @@ test "the intervals are the percentiles of the plain version's trials" (seed: u6
   expect_plain_intervals(study_of(before, after), plain.Groups.of_values(before, after), seed)
 }
 
-test "so they are for clusters, of one size or of several" (seed: u64) {
+test "the intervals are the plain version's for clusters, of one size or of several" (seed: u64) {
   groups = plain.Groups {
     before: [[31, 47], [12, 15], [90, 2], [44, 41]],
     after: [[59], [26, 53, 58], [97, 93], [23], [84, 62, 64, 33]],
@@ -51,7 +51,7 @@ test "so they are for clusters, of one size or of several" (seed: u64) {
   expect_plain_intervals(clustered_study(groups), groups, seed)
 }
 
-test "so they are for pairs" (seed: u64) {
+test "the intervals are the plain version's for pairs" (seed: u64) {
   groups = plain.Groups {
     before: [[31], [12, 15], [90], [44], [27]],
     after: [[35], [11, 19], [97], [43], [28]],

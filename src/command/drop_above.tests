@@ -1,6 +1,25 @@
 // Leaving out timeouts, with --drop-above.
 import server/scenarios { CommandResult }
-import ../main { fast, fast_against_slow, one_per_line, refusal, resample, slow }
+import ../main { one_per_line, refusal, resample }
+
+const fast = one_per_line("102.1 99.8 103.5 101.2 100.4 104.0 101.9 100.7 102.8 101.1")
+const slow = one_per_line("106.9 105.2 107.6 104.8 106.3 108.4 105.9 107.1 106.5 105.5")
+
+const fast_against_slow = """
+  Before: 10 values
+  After:  10 values
+
+                  estimate  95% interval
+  mean before        101.8  100.8 to 102.7
+  mean after         106.4  105.6 to 107.3
+  after - before      4.67  3.40 to 5.92
+  after / before     1.046  1.033 to 1.059
+  The intervals come from 10,000 reweightings.
+
+  Chance looked as extreme in 0 of 2,000 relabelings (p = 0.000500, seed 1).
+  Verdict: different. The p-value has settled below 0.05.
+
+  """
 
 test "timeouts are left out, and counted" with scenarios {
   before = fast.replace("99.8", "30000\n99.8").replace("101.9", "30000\n101.9")
