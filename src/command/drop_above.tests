@@ -174,6 +174,35 @@ test "a value that's left out takes the one that it goes with, unless they're av
     == with_notes(resample(rest, after, "--pairs --average"), [above])
 }
 
+test "an averaged pair only goes if one of its sides has nothing left" with scenarios {
+  before = one_per_line("""
+    a,120 a,30000 a,100 b,131 b,111 c,30000 d,140 d,118 e,98 f,105 f,107 g,150 g,30000 h,88 h,92
+    i,101
+    """)
+  after = one_per_line("""
+    i,104 i,106 h,95 g,153 g,157 f,30000 f,110 e,103 d,131 d,133 d,135 c,77 c,79 b,124 a,113 a,115
+    """)
+  stdout = """
+    Before: 8 averages in 8 pairs
+    After:  8 averages in 8 pairs
+
+                    estimate  95% interval
+    mean before          113  98.0 to 129
+    mean after           117  103 to 133
+    after - before      4.25  3.67 to 5.00
+    after / before     1.038  1.031 to 1.047
+    The intervals come from 10,000 reweightings.
+
+    Chance looked as extreme in 13 of 2,000 relabelings (p = 0.00700, seed 1).
+    Verdict: different. The p-value has settled below 0.05.
+
+    Note: Values above 5000 were left out: 3 before, 1 after.
+    Note: So were others, to keep each pair's sides matched: 0 before, 2 after.
+
+    """
+  expect resample(before, after, "--pairs --average --drop-above 5000") == CommandResult { stdout }
+}
+
 test "a limit that leaves no pair is refused" with scenarios {
   expect resample("a 1\nb 99", "a 99\nb 2", "--pairs {each("", "--average")} --drop-above 50")
     == refusal("--drop-above leaves no pair with a value in both files")
@@ -181,7 +210,7 @@ test "a limit that leaves no pair is refused" with scenarios {
 
 test "a limit is refused if each side of a pair has a value left, but from different runs"
     with scenarios {
-  expect resample("a 1\na 99", "a 99\na 2", "--pairs --drop-above 50")
+  expect resample("a 1\na 30000\n", "a 30000\na 2\n", "--pairs --drop-above 5000")
     == refusal("--drop-above leaves no pair with a value in both files")
 }
 
@@ -243,4 +272,34 @@ test "runs are matched within their id, wherever its lines are in each file" wit
 
     """
   expect resample(before, after, "--pairs --drop-above 5000") == CommandResult { stdout }
+}
+
+test "both notes on what was left out come before one on a withheld verdict" with scenarios {
+  before = one_per_line("""
+    a,10 a,12 b,14 b,11 c,30000 c,13 d,9 d,15 e,12 e,12 f,16 f,10 g,11 g,13 h,14 h,9
+    """)
+  after = one_per_line("""
+    h,17 g,15 f,19 e,14 d,12 c,16 b,18 a,13 h,13 g,16 f,30000 e,17 d,19 c,15 b,14 a,16
+    """)
+  stdout = """
+    Before: 14 values in 8 pairs
+    After:  14 values in 8 pairs
+
+                    estimate  95% interval
+    p50 before          12.0  10.0 to 14.0
+    p50 after           15.0  13.0 to 17.0
+    after - before      3.00  2.00 to 5.00
+    after / before      1.25  1.15 to 1.42
+    The intervals come from 10,000 reweightings.
+
+    Chance looked as extreme in 223 of 2,000 relabelings (p = 0.112, seed 1).
+    Verdict: none. The p-value and the interval for the difference disagree.
+
+    Note: Values above 5000 were left out: 1 before, 1 after.
+    Note: So were others, to keep each pair's sides matched: 1 before, 1 after.
+    Note: Relabeling can mislead about a percentile. Go by the interval.
+
+    """
+  expect resample(before, after, "--pairs --percentile 50 --drop-above 5000")
+    == CommandResult { stdout }
 }

@@ -19,6 +19,11 @@ test "a pair needs both of its sides, with as many values on each" with scenario
   expect resample("x 1\ny 2", after, "--pairs") == refusal(message)
 }
 
+test "a pair that's missing is named, when the others are in another order" with scenarios {
+  expect resample("login 12.5\nsearch 40\ncart 22\n", "search 41\nlogin 13\n", "--pairs")
+    == refusal("pair cart isn't in the after file")
+}
+
 test "a cluster can't be in both groups" with scenarios {
   expect resample("x 1\ny 2\n", "z 3\ny 4\n", "--clusters")
     == refusal("cluster y is in both files: rename one, or use --pairs")

@@ -1,6 +1,6 @@
 // When an interval is missing or can't be trusted, and what the report says of it.
 import server/scenarios { CommandResult }
-import ../main { high, low, resample }
+import ../main { high, low, one_per_line, resample }
 
 test "the report says why an interval is missing" with scenarios {
   (before, options, reason) = each(
@@ -9,6 +9,29 @@ test "the report says why an interval is missing" with scenarios {
     ("-1\n1\n", "", "the mean before could be 0"),
   )
   expect resample(before, high, options).stdout.contains("  none: {reason}\n")
+}
+
+test "a group of one value gets no intervals, but can get a verdict" with scenarios {
+  before = "250\n"
+  after = one_per_line("""
+    201 198 205 199 203 197 202 204 200 196 206 195 207 194 208 193 209 192 210 191 211 190 212
+    189 213 188 214 187 215
+    """)
+  stdout = """
+    Before: 1 value
+    After:  29 values
+
+                    estimate  95% interval
+    mean before      250.000  none: a group has only one value, pair or cluster
+    mean after       201.000  none: a group has only one value, pair or cluster
+    after - before  -49.0000  none: a group has only one value, pair or cluster
+    after / before  0.804000  none: a group has only one value, pair or cluster
+
+    Chance looked as extreme in 124 of 4,000 relabelings (p = 0.0312, seed 1).
+    Verdict: different. The p-value has settled below 0.05.
+
+    """
+  expect resample(before, after) == CommandResult { stdout }
 }
 
 test "five values are too few for a 95% interval, and six are enough" with scenarios {

@@ -213,6 +213,29 @@ test "a median isn't within chance if no values could have made it different" wi
   expect resample(before, after, "--percentile 50 --alpha 0.001") == CommandResult { stdout }
 }
 
+test "unequal groups can have too few ways for a median, even with no intervals" with scenarios {
+  before = one_per_line("101 102 103 104 105 106 107 108 109 110")
+  after = one_per_line("100 202 203 204 205 206 207 208 209 210 211 212 213")
+  stdout = """
+    Before: 10 values
+    After:  13 values
+
+                    estimate  99.99% interval
+    p50 before       105.000  none: too few trials for this level
+    p50 after        207.000  none: too few trials for this level
+    after - before   102.000  none: too few trials for this level
+    after / before   1.97143  none: too few trials for this level
+
+    Chance looked as extreme in 12 of 4,000 relabelings (p = 0.00325, seed 1).
+    Verdict: none. There are too few ways to relabel these groups.
+
+    Note: There are so few ways to relabel these groups that p can't settle below 0.000184.
+
+    """
+  expect resample(before, after, "--percentile 50 --alpha 0.0001 --budget 4000")
+    == CommandResult { stdout }
+}
+
 test "the note on few ways goes by a median's least p for averages, even if alpha equals it"
     with scenarios {
   (alpha, is_noted) = each((0.2, true), (0.201, false))

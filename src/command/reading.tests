@@ -1,11 +1,34 @@
 // How the command reads a line: its value, its id, and comments.
 import server/scenarios { CommandResult }
-import ../main { refusal, resample }
+import ../main { one_per_line, refusal, resample }
 import ../sample { BadLine }
 
 test "comments, blank lines, spaces and CR LF aren't values" with scenarios {
   expect resample("# ms\r\n 1.5 \r\n\r\n-2e0", "3\n").stdout
     .starts_with("Before: 2 values\nAfter:  1 value\n")
+}
+
+test "a file may have a byte order mark, and its values signs, exponents and bare points"
+    with scenarios {
+  set_time_limit(120s)
+  before = one_per_line("\u{feff}-1.5 +2 -.25 3e-1 -2.75 0.5 -1 -0.8")
+  after = one_per_line("1.25 -5E-1 2.5 +0.75 3. 0 -1.1 1.9")
+  stdout = """
+    Before: 8 values
+    After:  8 values
+
+                    estimate  92% interval
+    mean before       -0.438  -1.50 to 0.567
+    mean after         0.975  -0.117 to 2.08
+    after - before      1.41  -0.117 to 2.90
+    after / before  -2.22857  none: the mean before could be 0
+    The intervals come from 6,250 reweightings.
+
+    Chance looked as extreme in 4,678 of 64,000 relabelings (p = 0.0731, seed 7).
+    Verdict: different. The p-value has settled below 0.08.
+
+    """
+  expect resample(before, after, "--seed 7 --alpha 0.08") == CommandResult { stdout }
 }
 
 test "a line that isn't one number is refused, and named" with scenarios {

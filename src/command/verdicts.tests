@@ -1,6 +1,6 @@
 // The count and the verdict for means, and when a verdict is withheld.
 import server/scenarios { CommandResult }
-import ../main { high, low, resample, with_ids }
+import ../main { high, low, one_per_line, resample, with_ids }
 import ../plain
 
 test "each verdict is reported" with scenarios {
@@ -105,6 +105,32 @@ test "many noisy values don't hide a real difference from a few calm ones" with 
     """
   expect resample("70\n85\n100\n115\n130\n".repeat(8), "109\n110\n111\n110\n109\n111\n")
     == CommandResult { stdout }
+}
+
+test "groups with as many clusters of each size get a verdict, even against the interval"
+    with scenarios {
+  before = one_per_line("""
+    b0,101 b1,99 b1,99 b2,103 b2,103 b3,104 b3,104 b4,105 b5,98 b6,100 b6,99 b7,98
+    """)
+  after = one_per_line("""
+    a0,108 a0,110 a1,101 a2,100 a3,109 a3,108 a4,105 a4,107 a5,109 a6,101 a7,102 a7,102
+    """)
+  stdout = """
+    Before: 12 values in 8 clusters
+    After:  12 values in 8 clusters
+
+                    estimate  95% interval
+    mean before        101.1  98.8 to 103.5
+    mean after         105.2  101.2 to 108.5
+    after - before      4.08  -0.250 to 7.75
+    after / before     1.040  0.998 to 1.078
+    The intervals come from 10,000 reweightings.
+
+    Chance looked as extreme in 130 of 4,000 relabelings (p = 0.0327, seed 1).
+    Verdict: different. The p-value has settled below 0.05.
+
+    """
+  expect resample(before, after, "--clusters") == CommandResult { stdout }
 }
 
 test "clusters that can't trade don't hide a difference between equal counts of values"
