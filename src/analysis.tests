@@ -1,4 +1,4 @@
-import ./examples { clustered_study, paired_study, study_of }
+import ./examples { clustered_study, median, paired_study, study_of }
 import ./plain
 
 test "a verdict that takes several rounds has the plain version's count of them all" {
@@ -19,13 +19,7 @@ test "a percentile's verdict that takes several rounds has the plain version's c
 
   // Of the 20 ways to split these, four are extreme, so p is 0.2.
   (before, after) = ([1, 2, 3], [4, 5, 6])
-  settings = Settings {
-    seed: 1,
-    alpha: 0.2,
-    budget: 4321,
-    percentile: Percentile { thousandths: 50_000 },
-  }
-
+  settings = Settings { seed: 1, alpha: 0.2, budget: 4321, percentile: median }
   outcome = analyze(study_of(before, after), settings).outcome
   expect outcome.verdict is :undecided and outcome.tally.trials == 4321
   expect outcome.tally.extreme

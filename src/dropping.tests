@@ -1,5 +1,6 @@
 import sim
 import ./analysis { Settings }
+import ./examples { sample_of }
 import ./percentile { Percentile }
 import ./sample { Layout }
 import ./study { Study }
@@ -8,17 +9,16 @@ data Line { id: Int, value: Int }
 
 fn limit_at(most: Int) -> Limit { Limit.read("{most}") else panic("that's a number") }
 
-fn sample_of(layout: Layout, lines: [Line], limit: Limit? = none) -> Sample {
-  var sample = Sample(layout, limit)
-  for Line { id, value } in lines {
-    sample.add_line(if layout is :independent { "{value}" } else { "id{id} {value}" })
-  }
-
-  sample
+fn written(layout: Layout, lines: [Line]) -> List<Text> {
+  lines.map(line => if layout is :independent {
+    "{line.value}"
+  } else {
+    "id{line.id} {line.value}"
+  })
 }
 
 fn has_just(sample: Sample, lines: [Line]) -> Bool {
-  wanted = sample_of(sample.layout, lines)
+  wanted = sample_of(sample.layout, written(sample.layout, lines))
   sample.numbers == wanted.numbers
     and sample.owners == wanted.owners
     and sample.ids.entry_list() == wanted.ids.entry_list()
@@ -33,7 +33,8 @@ test "what remains is what the files would give with those lines deleted" (count
   (before_lines, after_lines) = (any_lines(1 + count % 16, 0), any_lines(1 + count / 16, 5))
   most = Sim.below(22) - 6
   limit = limit_at(most)
-  var before = sample_of(layout, before_lines, limit), after = sample_of(layout, after_lines, limit)
+  var before = sample_of(layout, written(layout, before_lines), limit)
+  var after = sample_of(layout, written(layout, after_lines), limit)
   before_rest = before_lines.filter(line => line.value <= most)
   after_rest = after_lines.filter(line => line.value <= most)
   if before_rest.is_empty() or after_rest.is_empty() {
@@ -81,7 +82,8 @@ test "pairs still match once values are left out, and every value is either kept
 
   most = Sim.below(22) - 6
   limit = limit_at(most)
-  var before = sample_of(:pairs, before_lines, limit), after = sample_of(:pairs, after_lines, limit)
+  var before = sample_of(:pairs, written(:pairs, before_lines), limit)
+  var after = sample_of(:pairs, written(:pairs, after_lines), limit)
   before_rest = before_lines.filter(line => line.value <= most)
   after_rest = after_lines.filter(line => line.value <= most)
   before_kept = matched(before_lines, after_lines, most, is_averaged)
@@ -144,8 +146,10 @@ test "files that only differ in which runs timed out never show a difference" (
   // The last line never times out, so a pair is always left.
   (runs, last) = (any_lines(count % 32, 0), [Line { id: 5, value: 1 }])
   limit = limit_at(5000)
-  var before = sample_of(:pairs, with_timeouts(runs, sim.one_of([3, 1000])) + last, limit)
-  var after = sample_of(:pairs, with_timeouts(remixed(runs), sim.one_of([2, 8])) + last, limit)
+  before_lines = with_timeouts(runs, sim.one_of([3, 1000])) + last
+  after_lines = with_timeouts(remixed(runs), sim.one_of([2, 8])) + last
+  var before = sample_of(:pairs, written(:pairs, before_lines), limit)
+  var after = sample_of(:pairs, written(:pairs, after_lines), limit)
   _ = leave_out(edit before, edit after, limit, false)
 
   study = Study(before, after, with_members: true)

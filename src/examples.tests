@@ -1,10 +1,14 @@
 // Builds studies for tests, by way of the lines that a user would write.
+import ./limit { Limit }
+import ./percentile { Percentile }
 import ./plain { Cluster, Groups }
 import ./sample { Layout, Sample }
 import ./study { Study }
 
-fn sample_of(layout: Layout, lines: [Text]) -> Sample {
-  var sample = Sample(layout)
+pub const median = Percentile { thousandths: 50_000 }
+
+pub fn sample_of(layout: Layout, lines: [Text], limit: Limit? = none) -> Sample {
+  var sample = Sample(layout, limit)
   for line in lines { sample.add_line(line) }
   sample
 }

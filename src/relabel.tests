@@ -1,14 +1,7 @@
-import ./examples { clustered_study, paired_study, study_of }
+import ./examples { clustered_study, median, paired_study, study_of }
 import ./plain
 import ./streams { lanes }
-
-// With so few values, ties are common.
-type Value = Int where -3 <= it <= 6
-type Values = List<Value> where it.size > 0
-type SmallCluster = List<Value> where 1 <= it.size <= 3
-type Clusters = List<SmallCluster> where 1 <= it.size <= 9
-
-fn widen(values: [Value]) -> List<Int> { values.map(value => Int(value)) }
+import ./ties { Clusters, Pairs, Values, widen }
 
 fn extreme_of(study: Study, trials: Int) -> Int { Relabeler(study).count_extreme(1, 0, trials) }
 
@@ -41,74 +34,35 @@ test "the count of extreme means is the plain version's for clusters" (
   seed: u64,
   trials: u8,
 ) {
-  groups = plain.Groups {
-    before: before.map(values => widen(values)),
-    after: after.map(values => widen(values)),
-  }
-
+  groups = ties.of_clusters(before, after)
   expect Relabeler(clustered_study(groups)).count_extreme(seed, 0, trials)
     == plain.count_extreme(groups, seed, 0, trials)
 }
-
-type Pair = List<(Value, Value)> where 1 <= it.size <= 3
-type Pairs = List<Pair> where it.size > 0
 
 test "the count of extreme means is the plain version's for pairs" (
   pairs: Pairs,
   seed: u64,
   trials: u8,
 ) {
-  groups = plain.Groups {
-    before: pairs.map(pair => pair.map(values => Int(values.0))),
-    after: pairs.map(pair => pair.map(values => Int(values.1))),
-    is_paired: true,
-  }
-
+  groups = ties.of_pairs(pairs)
   expect Relabeler(paired_study(groups)).count_extreme(seed, 0, trials)
     == plain.count_extreme(groups, seed, 0, trials)
 }
 
-// Multiplying every value by one number changes no trial's answer. With this one, the values have
-// too many digits to be kept.
-const long_factor = 1_234_567_890_123_456_789
-
-fn times(clusters: [List<Value>], factor: Int) -> List<plain.Cluster> {
-  clusters.map(values => values.map(value => value * factor))
-}
-
-// Six times the mean of one, two or three values is a whole number.
-fn whole_means(clusters: [List<Value>]) -> List<plain.Cluster> {
-  clusters.map(values => List.filled(1, 6 * widen(values).sum() / values.size))
-}
-
-// Whatever the program has to round, its count is compared with one that rounds nothing.
-fn expect_exact_count(before: [List<Value>], after: [List<Value>], is_paired: Bool, seed: u64) {
-  for (factor, is_averaged) in [(1, true), (long_factor, false), (long_factor, true)] {
-    written = plain.Groups { before: times(before, factor), after: times(after, factor) }
-    study = if is_paired {
-      paired_study(written, is_averaged)
-    } else {
-      clustered_study(written, is_averaged)
-    }
-
-    exact = if is_averaged {
-      plain.Groups { before: whole_means(before), after: whole_means(after), is_paired }
-    } else {
-      plain.Groups { before: times(before, 1), after: times(after, 1), is_paired }
-    }
-
-    expect Relabeler(study).count_extreme(seed, 0, 40) == plain.count_extreme(exact, seed, 0, 40)
-  }
+fn expect_exact_means(groups: plain.Groups, seed: u64) {
+  ties.expect_exact_count(
+    groups,
+    study => Relabeler(study).count_extreme(seed, 0, 40),
+    exact => plain.count_extreme(exact, seed, 0, 40),
+  )
 }
 
 test "rounding loses no tie among clusters" (before: Clusters, after: Clusters, seed: u64) {
-  expect_exact_count(before, after, is_paired: false, seed: seed)
+  expect_exact_means(ties.of_clusters(before, after), seed)
 }
 
 test "rounding loses no tie among pairs" (pairs: Pairs, seed: u64) {
-  before = pairs.map(pair => pair.map(values => values.0))
-  after = pairs.map(pair => pair.map(values => values.1))
-  expect_exact_count(before, after, is_paired: true, seed: seed)
+  expect_exact_means(ties.of_pairs(pairs), seed)
 }
 
 // Each value is a different bit, so a lane's sum shows exactly which values it labeled "after".
@@ -198,8 +152,6 @@ test "the least p-value is only 0 if it's too small for an F64" {
     expect (least - expected).abs() <= expected * 1e-9
   }
 }
-
-const median = Percentile { thousandths: 50_000 }
 
 // The chance that a deal gives the first group `low` chosen values, and the second `high` others.
 fn chance_of_keeping(low: Int, first: Int, high: Int, second: Int) -> F64 {

@@ -1,92 +1,50 @@
-import ./examples { clustered_study, paired_study, study_of }
+import ./examples { median, study_of }
 import ./plain
+import ./ties { Clusters, Pairs, Values, widen }
 
-// With so few values, ties are common.
-type Value = Int where -3 <= it <= 6
-type Values = List<Value> where 1 <= it.size <= 12
-type SmallCluster = List<Value> where 1 <= it.size <= 3
-type Clusters = List<SmallCluster> where 1 <= it.size <= 6
-type Pair = List<(Value, Value)> where 1 <= it.size <= 3
-type Pairs = List<Pair> where 1 <= it.size <= 6
+// The plain version sorts each trial's values, so these are smaller than for means.
+type FewValues = Values where it.size <= 12
+type FewClusters = Clusters where it.size <= 6
+type FewPairs = Pairs where it.size <= 6
 type FewTrials = Int where 0 <= it <= 100
 
-const median = Percentile { thousandths: 50_000 }
-
-fn times(values: [Value], factor: Int) -> List<Int> { values.map(value => value * factor) }
-
 test "the count of extreme percentiles is the plain version's" (
-  before: Values,
-  after: Values,
+  before: FewValues,
+  after: FewValues,
   percentile: Percentile,
   seed: u64,
   first: u32,
   trials: FewTrials,
 ) {
-  (old_values, new_values) = (times(before, 1), times(after, 1))
+  (old_values, new_values) = (widen(before), widen(after))
   (groups, end) = (plain.Groups.of_values(old_values, new_values), Int(first) + trials)
   expect RankRelabeler(study_of(old_values, new_values), percentile).count_extreme(seed, first, end)
     == plain.count_extreme_percentiles(groups, percentile.thousandths, seed, first, end)
 }
 
-// Multiplying every value by one number changes no trial's answer. With this one, the values have
-// too many digits to be kept.
-const long_factor = 1_234_567_890_123_456_789
-
-// Six times the mean of one, two or three values is a whole number.
-fn whole_means(clusters: [List<Value>]) -> List<plain.Cluster> {
-  clusters.map(values => List.filled(1, times(values, 6).sum() / values.size))
-}
-
-// Whatever the program has to round, its count is compared with one that rounds nothing.
-fn expect_exact_count(
-  before: [List<Value>],
-  after: [List<Value>],
-  is_paired: Bool,
-  percentile: Percentile,
-  seed: u64,
-) {
-  for is_averaged in [false, true] {
-    exact = plain.Groups {
-      before: if is_averaged { whole_means(before) } else { before.map(all => times(all, 1)) },
-      after: if is_averaged { whole_means(after) } else { after.map(all => times(all, 1)) },
-      is_paired,
-    }
-
-    expected = plain.count_extreme_percentiles(exact, percentile.thousandths, seed, 0, 40)
-    for factor in [1, long_factor] {
-      written = plain.Groups {
-        before: before.map(values => times(values, factor)),
-        after: after.map(values => times(values, factor)),
-      }
-
-      study = if is_paired {
-        paired_study(written, is_averaged)
-      } else {
-        clustered_study(written, is_averaged)
-      }
-
-      expect RankRelabeler(study, percentile).count_extreme(seed, 0, 40) == expected
-    }
-  }
+fn expect_exact_percentiles(groups: plain.Groups, percentile: Percentile, seed: u64) {
+  ties.expect_exact_count(
+    groups,
+    study => RankRelabeler(study, percentile).count_extreme(seed, 0, 40),
+    exact => plain.count_extreme_percentiles(exact, percentile.thousandths, seed, 0, 40),
+  )
 }
 
 test "the count is the plain version's for clusters and their averages, even after rounding" (
-  before: Clusters,
-  after: Clusters,
+  before: FewClusters,
+  after: FewClusters,
   percentile: Percentile,
   seed: u64,
 ) {
-  expect_exact_count(before, after, false, percentile, seed)
+  expect_exact_percentiles(ties.of_clusters(before, after), percentile, seed)
 }
 
 test "the count is the plain version's for pairs and their averages, even after rounding" (
-  pairs: Pairs,
+  pairs: FewPairs,
   percentile: Percentile,
   seed: u64,
 ) {
-  before = pairs.map(pair => pair.map(values => values.0))
-  after = pairs.map(pair => pair.map(values => values.1))
-  expect_exact_count(before, after, true, percentile, seed)
+  expect_exact_percentiles(ties.of_pairs(pairs), percentile, seed)
 }
 
 test "once values are rounded, a miss by four units is a tie, and one by five isn't" {

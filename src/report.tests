@@ -1,4 +1,4 @@
-import ./examples { clustered_study, paired_study, study_of }
+import ./examples { clustered_study, median, paired_study, study_of }
 import ./plain
 import ./reweight { Interval }
 
@@ -243,7 +243,6 @@ test "the note on no spread follows that on a small group, and that on disagreem
     """)
 }
 
-const median = Percentile { thousandths: 50_000 }
 const too_few = "Verdict: none. There are too few values for this percentile."
 
 test "too few values in either group withhold any verdict but undecided" {

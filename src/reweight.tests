@@ -1,5 +1,5 @@
 import random
-import ./examples { clustered_study, paired_study, study_of }
+import ./examples { clustered_study, median, paired_study, study_of }
 import ./plain
 
 fn estimate_of(study: Study, quantity: Quantity, trials: Size = 2000) -> Estimate {
@@ -114,8 +114,6 @@ test "one value, or a handful of trials, gives no interval" {
   expect estimate_of(study_of([1], [2, 3]), :difference).bounds == :missing(:too_few_values)
   expect estimate_of(study_of([1, 2], [2, 3]), :after, 100).bounds == :missing(:too_few_trials)
 }
-
-const median = Percentile { thousandths: 50_000 }
 
 fn plain_quantities(before: [Int], after: [Int], percentile: Percentile) -> [F64; 4]? {
   old_value = F64(try plain.percentile(before, percentile.thousandths))

@@ -1,4 +1,4 @@
-import ./examples { clustered_study, paired_study, study_of }
+import ./examples { clustered_study, paired_study, sample_of, study_of }
 import ./plain
 
 fn Group.clusters(self) -> List<plain.Cluster> {
@@ -26,8 +26,6 @@ test "an independent value, or an average, is a cluster of one" {
 }
 
 test "members aren't kept unless they're asked for" {
-  var before = Sample(:clusters), after = Sample(:clusters)
-  for line in ["x 1", "x 2"] { before.add_line(line) }
-  after.add_line("y 3")
+  (before, after) = (sample_of(:clusters, ["x 1", "x 2"]), sample_of(:clusters, ["y 3"]))
   expect not Study(before, after).before.has_members()
 }
