@@ -1,5 +1,7 @@
 // Runs all the trials for a study.
+import ./least_p
 import ./percentile { Percentile }
+import ./pools { Pools }
 import ./relabel { Relabeler }
 import ./relabel_ranks { RankRelabeler }
 import ./reweight { Estimate, Quantity }
@@ -19,6 +21,8 @@ pub data Analysis {
 
 // The estimate of after - before.
 pub fn Analysis.difference(self) -> read Estimate { @estimates[Int(Quantity.difference)] }
+
+type Relabeling = of_means(Relabeler) | of_percentiles(RankRelabeler)
 
 // The plain version's count of extreme trials, among the first so many.
 spec fn plain_count(study: Study, settings: Settings, trials: Int) -> Int {
@@ -59,8 +63,12 @@ pub fn analyze(study: Study, settings: Settings) -> Analysis {
   claim found is :undecided
     or (found is :different) == (F64(tally.extreme) < settings.alpha * F64(tally.trials))
 
-  relabeler = Relabeler(study)
-  by_rank = settings.percentile.map(percentile => RankRelabeler(study, percentile))
+  pools = Pools(study)
+  relabeling: Relabeling = match settings.percentile {
+    some(percentile) => :of_percentiles(RankRelabeler(study, percentile))
+    none => :of_means(Relabeler(pools))
+  }
+
   var rounds = Rounds(settings.alpha, settings.budget)
   while not rounds.are_over() {
     invariant every look in rounds.looks {
@@ -68,9 +76,9 @@ pub fn analyze(study: Study, settings: Settings) -> Analysis {
     }
 
     (first, end) = (rounds.tally.trials, rounds.next_end())
-    rounds.add(match by_rank {
-      some(ranks) => ranks.count_extreme(settings.seed, first, end)
-      none => relabeler.count_extreme(settings.seed, first, end)
+    rounds.add(match relabeling {
+      :of_percentiles(relabeler) => relabeler.count_extreme(settings.seed, first, end)
+      :of_means(relabeler) => relabeler.count_extreme(settings.seed, first, end)
     })
   }
 
@@ -83,8 +91,8 @@ pub fn analyze(study: Study, settings: Settings) -> Analysis {
     reweight.estimate(study, settings.seed, settings.alpha, reweightings, settings.percentile)
   Analysis {
     outcome,
-    least_p_value: relabeler.least_p_value(settings.percentile),
-    stuck_clusters: relabeler.count_stuck(),
+    least_p_value: least_p.least_p_value(pools, settings.percentile),
+    stuck_clusters: pools.count_stuck(),
     reweightings,
     estimates,
   }
