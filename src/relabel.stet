@@ -7,7 +7,13 @@ import ./streams { Trials }
 import ./study { Study }
 
 // The totals that no relabeling changes, and the measured sum of the after group.
-data Totals { before_size: Size, after_size: Size, both_sum: Int, after_sum: Int, is_rounded: Bool }
+data Totals {
+  before_size: Size,
+  after_size: Size,
+  both_sum: Int,
+  after_sum: Int,
+  tie_allowance: Size,
+}
 
 pub type Relabeler { pub readonly pools: read Pools, totals: Totals }
   claim @totals.are_of(@pools.study)
@@ -17,7 +23,7 @@ spec fn Totals.are_of(self, study: Study) -> Bool {
     and @after_size == study.after.sizes.values.sum()
     and @both_sum == study.before.sums.values.sum() + study.after.sums.values.sum()
     and @after_sum == study.after.sums.values.sum()
-    and @is_rounded == study.is_rounded
+    and @tie_allowance == study.tie_allowance()
 }
 
 pub fn Relabeler.new(pools: Pools) -> Relabeler {
@@ -29,7 +35,7 @@ pub fn Relabeler.new(pools: Pools) -> Relabeler {
     after_size: study.after.size(),
     both_sum: study.before.total() + study.after.total(),
     after_sum: study.after.total(),
-    is_rounded: study.is_rounded,
+    tie_allowance: study.tie_allowance(),
   }
 
   Relabeler { pools, totals }
@@ -99,12 +105,8 @@ fn Totals.is_extreme(self, after_sum: Int) -> Bool {
   @gap(after_sum) + @slack() >= @gap(@after_sum)
 }
 
-// The most by which rounding can make a tie fall short of the measured gap. Scaling moves a value
-// by up to half a unit, and averaging by as much again. So each of the four means in the two gaps
-// is within one unit of its true value.
-fn Totals.slack(self) -> i128 {
-  if @is_rounded { 4 * i128(@before_size) * @after_size } else { 0 }
-}
+// The allowance for ties, times both sizes, as a gap is.
+fn Totals.slack(self) -> i128 { i128(@tie_allowance) * @before_size * @after_size }
 
 // |after_sum / after_size - before_sum / before_size|, multiplied by both sizes.
 spec fn Totals.means_apart(self, after_sum: Int) -> Int {

@@ -45,8 +45,7 @@ pub fn RankRelabeler.new(study: Study, percentile: Percentile) -> RankRelabeler 
   measured = List.filled(first_after, u64(0)) + List.filled(after.units(), u64.max_value())
   proof is_as_measured(both.given, plain, measured)
 
-  // As with means, rounding moves each of the four percentiles in two gaps by up to one unit.
-  least_extreme = find_gaps(both, percentile, measured)[0] - if study.is_rounded { 4 } else { 0 }
+  least_extreme = find_gaps(both, percentile, measured)[0] - study.tie_allowance()
   RankRelabeler { percentile, both, moves, least_extreme, plain: proof_only(plain) }
 }
 

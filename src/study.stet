@@ -80,6 +80,13 @@ pub type Study {
   // However the files were read, no sum of their values can overflow.
   claim magnitude(@before.sums.values) + magnitude(@after.sums.values) <= max_total
 
+// The most units by which rounding can make a tie fall short of the measured gap. Scaling moves a
+// value by up to half a unit, and averaging by as much again. So each of the four means, or
+// percentiles, in the two gaps is within one unit of its true value.
+pub fn Study.tie_allowance(self) -> Size {
+  if @is_rounded { 4 } else { 0 }
+}
+
 // Whether the groups have the same number of clusters of each size.
 pub fn Study.is_balanced(self) -> Bool {
   claim result == is_permutation(@before.sizes.values, @after.sizes.values)
