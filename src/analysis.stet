@@ -22,6 +22,10 @@ pub data Analysis {
 // The estimate of after - before.
 pub fn Analysis.difference(self) -> read Estimate { @estimates[Int(Quantity.difference)] }
 
+pub fn Analysis.has_intervals(self) -> Bool {
+  @estimates.any(estimate => estimate.bounds is :between(_))
+}
+
 type Relabeling = of_means(Relabeler) | of_percentiles(RankRelabeler)
 
 // The plain version's count of extreme trials, among the first so many.

@@ -1,6 +1,7 @@
 // Words the results for a person.
 import unicode
 import ./analysis { Analysis, Settings }
+import ./caveats { Caveats, Doubt, Warning }
 import ./digits
 import ./dropping { Counts, LeftOut }
 import ./percentile { Percentile }
@@ -14,12 +15,14 @@ pub fn describe(
   analysis: Analysis,
   left_out: LeftOut? = none,
 ) -> Text {
+  Caveats { doubt, warnings } = Caveats(study, settings, analysis)
   var sections: List<Text> = [
     describe_groups(study),
     describe_estimates(study, settings, analysis),
-    describe_outcome(study, settings, analysis),
+    describe_outcome(settings, analysis, doubt),
   ]
-  notes = list_left_out(left_out) + list_notes(study, settings, analysis)
+  notes = list_left_out(left_out)
+    + warnings.map(warning => describe_warning(warning, study, settings, analysis))
   if not notes.is_empty() { sections.push(notes.map(note => "Note: {note}").join("\n")) }
 
   sections.join("\n\n") + "\n"
@@ -50,19 +53,11 @@ fn describe_estimates(study: Study, settings: Settings, analysis: Analysis) -> T
   }
 
   var text: Text = unicode.format_table(rows, [:left, :right, :left]).trim_end()
-  if has_intervals(analysis) {
+  if analysis.has_intervals() {
     text += "\nThe intervals come from {counted(analysis.reweightings, "reweighting")}."
   }
 
   text
-}
-
-fn has_intervals(analysis: Analysis) -> Bool {
-  analysis.estimates.any(estimate => estimate.bounds is :between(_))
-}
-
-fn has_no_width(analysis: Analysis, quantity: Quantity) -> Bool {
-  analysis.estimates[Int(quantity)].bounds is :between(ends) and ends.low == ends.high
 }
 
 fn estimate_row(estimate: Estimate, study_exponent: Int, percentile: Percentile?) -> List<Text> {
@@ -95,7 +90,7 @@ fn show_within(x: F64, width: F64, exponent: Int) -> Text {
 fn explain(reason: NoInterval, percentile: Percentile?) -> Text {
   match reason {
     :too_few_for_percentile => "too few values for this percentile"
-    :too_few_values => "a group has only one value, pair or cluster"
+    :group_of_one => "a group has only one value, pair or cluster"
     :too_few_trials => "too few trials for this level"
     :before_near_zero => "{percentile.map(chosen => "p{chosen}") else "the mean"} before could be 0"
   }
@@ -115,65 +110,43 @@ fn describe_counts(counts: Counts) -> Text {
   "{counts.before.with_commas()} before, {counts.after.with_commas()} after"
 }
 
-fn list_notes(study: Study, settings: Settings, analysis: Analysis) -> List<Text> {
-  var notes = List<Text>()
-  if settings.percentile is some(percentile) and reweight.lacks_values(study, percentile) {
-    needed = count_values(study, percentile.min_values())
-    notes.push("p{percentile} needs at least {needed} in each group.")
-  }
-
-  if has_too_few_ways(settings, analysis) {
-    least = digits.show(analysis.least_p_value, 3)
-    notes.push("There are so few ways to relabel these groups that p can't settle below {least}.")
-  }
-
-  if analysis.stuck_clusters > 0 {
-    stuck = counted(analysis.stuck_clusters, "cluster")
-    notes.push("{stuck} never moved, having none of the same size to trade with. Try --average.")
-  }
-
-  if study.is_rounded {
-    notes.push("Values were rounded to the nearest 1e{study.exponent}.")
-  }
-
-  if is_too_coarse(study, analysis) {
-    notes.push("So p may be far too high. Subtract an offset from every value, and try again.")
-  }
-
-  if has_intervals(analysis) and reweight.is_too_small(study, settings.alpha) {
-    notes.push("A group is too small for this level, so the intervals are too narrow.")
-  }
-
-  if settings.percentile is not none {
-    if has_no_width(analysis, :before) or has_no_width(analysis, :after) {
-      notes.push(
-        "A group's interval has no width. A change smaller than the step between its values may not show."
-      )
+fn describe_warning(
+  warning: Warning,
+  study: Study,
+  settings: Settings,
+  analysis: Analysis,
+) -> Text {
+  match warning {
+    :too_few_for_percentile => {
+      percentile = settings.percentile else panic("only a percentile can lack values")
+      "p{percentile} needs at least {count_values(study, percentile.min_values())} in each group."
     }
-  } else if has_intervals(analysis)
-      and not (study.before.has_spread() and study.after.has_spread()) {
-    notes.push(
+    :too_few_ways => {
+      least = digits.show(analysis.least_p_value, 3)
+      "There are so few ways to relabel these groups that p can't settle below {least}."
+    }
+    :stuck_clusters => {
+      stuck = counted(analysis.stuck_clusters, "cluster")
+      "{stuck} never moved, having none of the same size to trade with. Try --average."
+    }
+    :rounded => "Values were rounded to the nearest 1e{study.exponent}."
+    :too_coarse => "So p may be far too high. Subtract an offset from every value, and try again."
+    :small_group => "A group is too small for this level, so the intervals are too narrow."
+    :no_width => "A group's interval has no width. A change smaller than the step between its values may not show."
+    :no_spread =>
       "A group shows no spread, so its interval has no width. Rare values may have been missed."
-    )
+    :disagreement if settings.percentile is none =>
+      "Relabeling can mislead when groups differ in both size and spread. Go by the interval."
+    :disagreement => "Relabeling can mislead about a percentile. Go by the interval."
   }
-
-  if find_doubt(study, settings, analysis) == :disagreement {
-    notes.push(match settings.percentile {
-      some(_) => "Relabeling can mislead about a percentile. Go by the interval."
-      none =>
-        "Relabeling can mislead when groups differ in both size and spread. Go by the interval."
-    })
-  }
-
-  notes
 }
 
-fn describe_outcome(study: Study, settings: Settings, analysis: Analysis) -> Text {
+fn describe_outcome(settings: Settings, analysis: Analysis, doubt: Doubt?) -> Text {
   tally = analysis.outcome.tally
   share = "{tally.extreme.with_commas()} of {counted(tally.trials, "relabeling")}"
   p_value = digits.show(tally.p_value(), 3)
-  verdict = match find_doubt(study, settings, analysis) {
-    some(doubt) => "none. {doubt.reason}"
+  verdict = match doubt {
+    some(reason) => "none. {describe_doubt(reason)}"
     none => describe_verdict(analysis.outcome.verdict, settings.alpha)
   }
 
@@ -183,97 +156,11 @@ fn describe_outcome(study: Study, settings: Settings, analysis: Analysis) -> Tex
     """
 }
 
-// Why a verdict that has settled is withheld. If several apply, the first is given.
-table Doubt      | reason: Str {
-  too_few_values | "There are too few values for this percentile."
-  too_few_ways   | "There are too few ways to relabel these groups."
-  too_coarse     | "Rounding left too few digits of the difference."
-  disagreement   | "The p-value and the interval for the difference disagree."
-}
-
-// Returns none if the verdict can be given.
-fn find_doubt(study: Study, settings: Settings, analysis: Analysis) -> Doubt? {
-  spec found = analysis.outcome.verdict
-  spec fewer = min(study.before.size(), study.after.size())
-
-  // A group needs 500 / min(P, 100 - P) values, and P is in thousandths.
-  spec has_too_few = settings.percentile is some(percentile)
-    and fewer * min(percentile.thousandths, 100_000 - percentile.thousandths) < 500_000
-
-  // If the budget ran out, I'm told so.
-  claim if found is :undecided { result is none }
-
-  // I'm never told "within chance" if no values could have put p below alpha.
-  claim if found is :within_chance and analysis.least_p_value >= settings.alpha {
-    result is not none
-  }
-
-  // I'm never given a verdict from too few values for my percentile, and that's the first reason.
-  claim (result == :too_few_values) == (found is not :undecided and has_too_few)
-
-  // With a percentile, or groups that differ in their counts of values or of clusters of any size,
-  // no verdict that I'm given contradicts the interval.
-  spec must_agree = settings.percentile is not none
-    or study.before.size() != study.after.size()
-    or not is_permutation(study.before.sizes.values, study.after.sizes.values)
-  claim if result is none and must_agree {
-    if analysis.difference().bounds is :between(ends) {
-      not (found is :different and ends.low < 0.0 < ends.high)
-        and not (found is :within_chance and 0.0 < ends.low <= ends.high)
-        and not (found is :within_chance and ends.low <= ends.high < 0.0)
-    }
-  }
-
-  // A verdict is only withheld for a reason that's true of it.
-  claim (result == :too_few_ways)
-    == (found is :within_chance and not has_too_few and analysis.least_p_value >= settings.alpha)
-  claim if result == :too_coarse { found is :within_chance and study.is_rounded }
-  claim if result == :disagreement {
-    must_agree
-      and analysis.difference().bounds is :between(ends)
-      and if found is :different {
-        ends.low < 0.0 < ends.high
-      } else {
-        0.0 < ends.low or ends.high < 0.0
-      }
-  }
-
-  match analysis.outcome.verdict {
-    :different | :within_chance if reweight.lacks_values(study, settings.percentile) =>
-      :too_few_values
-    :within_chance if has_too_few_ways(settings, analysis) => :too_few_ways
-    :within_chance if is_too_coarse(study, analysis) => :too_coarse
-    else => if contradicts_interval(study, settings, analysis) { :disagreement } else { none }
-  }
-}
-
-// Relabeling gives both groups one spread, and the interval doesn't. For means, that only matters
-// much if the groups aren't balanced. An end of exactly 0 fits either verdict.
-fn contradicts_interval(study: Study, settings: Settings, analysis: Analysis) -> Bool {
-  :between(ends) = analysis.difference().bounds else return false
-  disagrees = match analysis.outcome.verdict {
-    :different => ends.low < 0.0 < ends.high
-    :within_chance => 0.0 < ends.low or ends.high < 0.0
-    :undecided => false
-  }
-
-  disagrees and (settings.percentile is not none or not study.is_balanced())
-}
-
-fn has_too_few_ways(settings: Settings, analysis: Analysis) -> Bool {
-  analysis.least_p_value >= settings.alpha
-}
-
-// Next to a difference of this many units, the four that are allowed for a tie hardly move p.
-const min_rounded_difference = 1000.0
-
-// Whether rounding, or the allowance for ties that it hides, could make p far too high. Groups that
-// are exactly alike once they're rounded may not have been before.
-fn is_too_coarse(study: Study, analysis: Analysis) -> Bool {
-  difference = analysis.difference()
-  var largest = (difference.value else panic("only a ratio can have no value")).abs()
-  if difference.bounds is :between(ends) { largest = max(largest, max(-ends.low, ends.high)) }
-  study.is_rounded and largest < min_rounded_difference
+table describe_doubt(doubt: Doubt) -> Str {
+  :too_few_for_percentile => "There are too few values for this percentile."
+  :too_few_ways           => "There are too few ways to relabel these groups."
+  :too_coarse             => "Rounding left too few digits of the difference."
+  :disagreement           => "The p-value and the interval for the difference disagree."
 }
 
 fn describe_verdict(verdict: Verdict, alpha: F64) -> Text {

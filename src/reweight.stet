@@ -24,7 +24,7 @@ pub type Quantity = before | after | difference | ratio
 pub data Interval { low: F64, high: F64 }
 
 // Why an estimate has no interval.
-pub type NoInterval = too_few_for_percentile | too_few_values | too_few_trials | before_near_zero
+pub type NoInterval = too_few_for_percentile | group_of_one | too_few_trials | before_near_zero
 pub type Bounds = between(Interval) | missing(NoInterval)
 
 // All but a ratio are in the study's units. A ratio has no value if its divisor is 0.
@@ -55,7 +55,7 @@ pub fn lacks_values(study: Study, percentile: Percentile?) -> Bool {
 // Why no reweighting could give these groups an interval.
 fn find_obstacle(study: Study, percentile: Percentile?) -> NoInterval? {
   if lacks_values(study, percentile) { return :too_few_for_percentile }
-  if study.before.units() > 1 and study.after.units() > 1 { none } else { :too_few_values }
+  if study.before.units() > 1 and study.after.units() > 1 { none } else { :group_of_one }
 }
 
 // Returns an estimate for each Quantity, in order. With no percentile, they're of the means.

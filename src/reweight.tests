@@ -111,7 +111,7 @@ test "a ratio has no interval if the mean before could be 0" {
 }
 
 test "one value, or a handful of trials, gives no interval" {
-  expect estimate_of(study_of([1], [2, 3]), :difference).bounds == :missing(:too_few_values)
+  expect estimate_of(study_of([1], [2, 3]), :difference).bounds == :missing(:group_of_one)
   expect estimate_of(study_of([1, 2], [2, 3]), :after, 100).bounds == :missing(:too_few_trials)
 }
 
@@ -176,7 +176,7 @@ test "too few values for a percentile give no interval, ahead of any other reaso
     ([4, 5], [5, 5], 2000, :too_few_for_percentile),
     ([5, 5], [4, 5], 2000, :too_few_for_percentile),
     ([9], [5, 5], 10, :too_few_for_percentile),
-    ([10], [5, 5], 2000, :too_few_values),
+    ([10], [5, 5], 2000, :group_of_one),
     ([5, 5], [5, 5], 10, :too_few_trials),
   )
   study = clustered_study(plain.Groups {
