@@ -1,8 +1,8 @@
 // The plain version of a percentile and of its trials. Like model.stet, it's never built, and it
 // calls none of the program's code.
+import ./group { Member }
 import ./magnitudes { magnitude_of }
 import ./model { Generator, is_wanted, split_mix }
-import ./study { Member }
 
 // Whether at least P% of the values are at or below this one. P is in thousandths.
 pub spec fn reaches(values: [Int], thousandths: Int, value: Int) -> Bool {

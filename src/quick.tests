@@ -2,10 +2,10 @@
 import io
 import sim
 import system { FakeDisk }
+import ./group { Group }
 import ./input { max_overhang }
 import ./names { max_id_size }
 import ./sample { BadLine, Sample }
-import ./study { Group }
 
 with Fs, Disk, FileInfo, FileControl = FakeDisk.new()
 

@@ -7,10 +7,10 @@ part proofs/ranked
 
 import parallel
 import cpu/simd512
+import ./group { Member }
 import ./labels { Labels, batch_size }
 import ./model_ranks { percentile_of, reaches, values_where }
 import ./percentile { Percentile }
-import ./study { Member }
 
 const block_size = 1024
 type Counts = [u16; batch_size]

@@ -2,12 +2,13 @@
 part proofs/relabel_ranks
 
 import parallel
+import ./group { Member }
 import ./labels { Dealer, Labels, batch_size }
 import ./model_ranks { Groups, values_where }
 import ./percentile { Percentile }
 import ./ranked { Ranked }
 import ./relabel { trials_at_once }
-import ./study { Member, Study }
+import ./study { Study }
 
 // A trial either deals out the clusters again, or tosses a coin for each pair, and swaps its sides
 // on heads.

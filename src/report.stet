@@ -4,9 +4,10 @@ import ./analysis { Analysis, Settings }
 import ./caveats { Caveats, Doubt, Warning }
 import ./digits
 import ./dropping { Counts, LeftOut }
+import ./group { Group }
 import ./percentile { Percentile }
 import ./reweight { Estimate, NoInterval, Quantity }
-import ./study { Group, Study }
+import ./study { Study }
 import ./verdict { Verdict }
 
 pub fn describe(

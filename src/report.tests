@@ -220,19 +220,6 @@ test "an interval for a mean has no width just when the report warns of it, once
   expect describe(study, settings, found).count(no_spread) == if has_no_width { 1 } else { 0 }
 }
 
-test "one value that differs is spread, wherever it is in a long group" {
-  var values = List.filled(5000, 7)
-  expect not study_of(values, [1]).before.has_spread()
-  values[each(0, 1023, 1024, 4096, 4999)] += 1
-  expect study_of(values, [1]).before.has_spread()
-}
-
-test "spread is judged exactly, but after any rounding" {
-  large = 10.pow(17)
-  expect study_of([large, large + 1], [1]).before.has_spread()
-  expect not study_of([10 * large, 10 * large + 1], [1]).before.has_spread()
-}
-
 test "the note on no spread follows that on a small group, and that on disagreement is last" {
   report = report_with(study_of([1, 1, 1], [1, 2, 3, 4, 5]), :different, 1.0, (-1.0, 2.0))
   expect report.ends_with("""

@@ -10,13 +10,14 @@ import parallel
 import sorted/numbers
 import ./coins { Heads }
 import ./decimal
+import ./group { Group }
 import ./labels { Labels, batch_size }
 import ./magnitudes
 import ./model_ranks { percentile_of }
 import ./percentile { Percentile }
 import ./ranked { Ranked }
 import ./streams { Purpose, Trials }
-import ./study { Group, Study }
+import ./study { Study }
 import ./verdict { Alpha, Budget }
 
 pub type Quantity = before | after | difference | ratio

@@ -1,71 +1,12 @@
-// The two groups, in the form that trials walk through.
+// The two groups that are compared, and how their values were scaled.
+import ./averages { are_means_of }
 import ./column { Column }
 import ./decimal { max_total }
-import ./magnitudes { magnitude, magnitude_of }
+import ./group { Group, Member }
+import ./magnitudes { magnitude }
 import ./model
 import ./model_ranks
 import ./sample { Layout, Sample }
-
-// One value, and the number of its cluster or pair.
-pub data Member { value: Int, unit: Size }
-
-// A trial of means only sees each cluster's sum and its number of values, so it can't split one. An
-// independent value is a cluster of one. `listed` is empty unless the members were asked for.
-pub data Group { sums: Column, sizes: Column, listed: List<Member> = [] }
-  where sums.size() == sizes.size() > 0,
-    sizes.is_positive(),
-    sizes.total <= max_total,
-    every member in listed { member.unit < sums.size() }
-
-// The number of measurements.
-pub fn Group.size(self) -> Size { @sizes.total }
-
-// The number of values, pairs or clusters.
-pub fn Group.units(self) -> Size { @sums.size() }
-
-pub fn Group.total(self) -> Int { @sums.total }
-
-// The sum of a cluster of one is its value, so that needn't be listed.
-pub fn Group.has_members(self) -> Bool { @size() == @units() or @size() == @listed.size }
-
-pub fn Group.members(self) -> List<Member> {
-  require @has_members()
-  claim result == @plain_ranks().members
-  claim every member in result { member.unit < @units() }
-
-  if @size() > @units() { return @listed }
-
-  var members = List<Member>()
-  @each_unit((unit, value, _) => members.push(Member { value, unit }))
-  members
-}
-
-// Whether any cluster's mean isn't exactly the first one's. It seldom has to look far.
-pub fn Group.has_spread(self) -> Bool {
-  claim result == not every at in 0..@units() { @has_first_mean(at) }
-
-  var first_sum = [0], first_size = [0], sums = [0; run_size], sizes = [0; run_size]
-  @sums.unpack(0, edit first_sum)
-  @sizes.unpack(0, edit first_size)
-  for start in 0..@units() by run_size {
-    count = min(@units() - start, run_size)
-    @sums.unpack(start, edit sums[..count])
-    @sizes.unpack(start, edit sizes[..count])
-    for k in 0..count {
-      invariant every at in 0..start + k { @has_first_mean(at) }
-
-      if i128(sums[k]) * first_size[0] != i128(first_sum[0]) * sizes[k] { return true }
-    }
-  }
-
-  false
-}
-
-spec fn Group.has_first_mean(self, at: Int) -> Bool {
-  require 0 <= at < @units()
-
-  @sums.values[at] * @sizes.values[0] == @sums.values[0] * @sizes.values[at]
-}
 
 // Values are in units of 10^exponent.
 // In a study of pairs, a pair's two sides are at the same index of the two groups.
@@ -96,54 +37,12 @@ pub fn Study.is_balanced(self) -> Bool {
   @before.sizes.matches(@after.sizes) or @before.count_by_size() == @after.count_by_size()
 }
 
-// How many clusters it has of each size.
-fn Group.count_by_size(self) -> Map<Int, Int> {
-  claim is_tally_of(result, @sizes.values)
-
-  var counts = Map<Int, Int>()
-  @each_unit((_at, _, size) => {
-    invariant is_tally_of(counts, @sizes.values[.._at])
-
-    counts.get_or_insert(size, 0) += 1
-  })
-
-  counts
-}
-
-spec fn is_tally_of(counts: Map<Int, Int>, sizes: [Int]) -> Bool {
-  every size: Int {
-    counts.has(size) == (sizes.count_of(size) > 0)
-      and (counts.get(size) else 0) == sizes.count_of(size)
-  }
-}
-
-pub spec fn Group.plain(self) -> model.Group {
-  model.Group { sums: @sums.values, sizes: @sizes.values }
-}
-
 pub spec fn Study.plain(self) -> model.Groups {
   model.Groups {
     before: @before.plain(),
     after: @after.plain(),
     is_paired: @layout is :pairs,
     is_rounded: @is_rounded,
-  }
-}
-
-// The first clusters, each taken for a single value.
-spec fn Group.first_singles(self, count: Int) -> [Member] {
-  require 0 <= count <= @units()
-  claim result.size == count
-  claim every at, member in result { member.value == @sums.values[at] and member.unit == at }
-
-  if count == 0 { return [] }
-  @first_singles(count - 1) + [Member { value: @sums.values[count - 1], unit: count - 1 }]
-}
-
-pub spec fn Group.plain_ranks(self) -> model_ranks.Group {
-  model_ranks.Group {
-    members: if @sizes.total > @sums.values.size { @listed } else { @first_singles(@units()) },
-    sizes: @sizes.values,
   }
 }
 
@@ -231,7 +130,7 @@ pub fn Study.of_groups(
   claim if is_rounded { result.is_rounded }
   claim result.exponent == exponent and result.layout == layout
   claim if is_averaged and not result.is_rounded {
-    before.has_means(result.before) and after.has_means(result.after)
+    are_means_of(result.before, before) and are_means_of(result.after, after)
   }
 
   claim is_averaged or (identical(result.before, before) and identical(result.after, after))
@@ -240,8 +139,8 @@ pub fn Study.of_groups(
     return Study { layout, before, after, exponent, is_rounded, is_averaged }
   }
 
-  (before_means, is_before_whole) = before.averaged()
-  (after_means, is_after_whole) = after.averaged()
+  (before_means, is_before_whole) = averages.average(before)
+  (after_means, is_after_whole) = averages.average(after)
   Study {
     layout,
     before: before_means,
@@ -250,61 +149,6 @@ pub fn Study.of_groups(
     is_rounded: is_rounded or not (is_before_whole and is_after_whole),
     is_averaged,
   }
-}
-
-// Calls `f` with the place, the sum and the size of each cluster.
-pub inline fn Group.each_unit(self, f: fn(Int, Int, Int)) {
-  var sums = [0; run_size], sizes = [0; run_size]
-  for at in 0..@units() {
-    invariant every k in at..min(at.round_up(run_size), @units()) {
-      sums[k % run_size] == @sums.values[k] and sizes[k % run_size] == @sizes.values[k]
-    }
-
-    if at % run_size == 0 {
-      count = min(@units() - at, run_size)
-      @sums.unpack(at, edit sums[..count])
-      @sizes.unpack(at, edit sizes[..count])
-    }
-
-    f(at, sums[at % run_size], sizes[at % run_size])
-  }
-}
-
-// How many clusters to unpack at a time.
-const run_size = 1024
-
-// Whether each value of `means` is exactly the mean of the cluster at its place.
-spec fn Group.has_means(self, means: Group) -> Bool {
-  means.sums.values.size == @sums.values.size
-    and every at, mean in means.sums.values { mean * @sizes.values[at] == @sums.values[at] }
-}
-
-// Also returns whether every mean is a whole number.
-fn Group.averaged(self) -> (Group, Bool) {
-  claim result.0.units() == @units()
-  claim if result.1 { @has_means(result.0) }
-  claim magnitude(result.0.sums.values) <= magnitude(@sums.values)
-
-  var means = Column(), is_whole = true
-  @each_unit((_at, sum, size) => {
-    invariant means.values.size == _at
-    invariant not is_whole
-      or every at, mean in means.values { mean * @sizes.values[at] == @sums.values[at] }
-    invariant magnitude(means.values) <= magnitude(@sums.values[.._at])
-
-    if sum % size != 0 { is_whole = false }
-    means.push(mean_of(sum, size))
-  })
-
-  (Group { sums: means, sizes: Column.filled(@units(), 1) }, is_whole)
-}
-
-fn mean_of(sum: Int, size: Int) -> Int {
-  require size > 0
-  claim magnitude_of(result) <= magnitude_of(sum)
-  claim if sum % size == 0 { result * size == sum }
-
-  Int(i128(sum).div_round(size, :half_even) else never)
 }
 
 pub fn check_groups(before: Sample, after: Sample) {

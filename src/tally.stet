@@ -1,8 +1,8 @@
 // What's been read of a group so far, in the finest units that any of it needs.
 import ./column { Column, with_amounts }
 import ./exact { Numbers, Scale, are_same_numbers }
+import ./group { Group }
 import ./magnitudes { magnitude }
-import ./study { Group }
 
 // The files have to be read in a slower way.
 pub data GaveUp {}

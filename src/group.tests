@@ -1,5 +1,6 @@
 import ./examples { clustered_study, paired_study, sample_of, study_of }
 import ./plain
+import ./study { Study }
 
 fn Group.clusters(self) -> List<plain.Cluster> {
   var clusters = List.filled(@units(), List<Int>())
@@ -28,4 +29,17 @@ test "an independent value, or an average, is a cluster of one" {
 test "members aren't kept unless they're asked for" {
   (before, after) = (sample_of(:clusters, ["x 1", "x 2"]), sample_of(:clusters, ["y 3"]))
   expect not Study(before, after).before.has_members()
+}
+
+test "one value that differs is spread, wherever it is in a long group" {
+  var values = List.filled(5000, 7)
+  expect not study_of(values, [1]).before.has_spread()
+  values[each(0, 1023, 1024, 4096, 4999)] += 1
+  expect study_of(values, [1]).before.has_spread()
+}
+
+test "spread is judged exactly, but after any rounding" {
+  large = 10.pow(17)
+  expect study_of([large, large + 1], [1]).before.has_spread()
+  expect not study_of([10 * large, 10 * large + 1], [1]).before.has_spread()
 }
