@@ -1,7 +1,8 @@
 // Leaves out the values that are above the limit of --drop-above.
+import ./grouping { has_sizes }
 import ./limit { Limit }
+import ./matching { Pairing, Side }
 import ./sample { Sample, unmarked }
-import ./study { Side }
 
 pub data Counts { before: Size, after: Size }
 
@@ -59,7 +60,7 @@ pub fn leave_out(
   if above.before == 0 and above.after == 0 { return none }
 
   // The checks are on all the lines, since leaving one out mustn't hide a mistake.
-  study.check_groups(before, after)
+  matching.check_groups(before, after)
   marks = if before.layout is :pairs {
     mark_pairs(before, after, is_averaged)
   } else {
@@ -100,20 +101,18 @@ fn count_marked(marks: [Bool]) -> Size { marks.count(is_marked => is_marked) }
 
 // It first refuses pairs that didn't match to begin with.
 fn mark_pairs(before: Sample, after: Sample, is_averaged: Bool) -> Marks {
-  partners = study.find_partners(before, after)
-  after_pairs = after.owners.map(owner => partners[owner])
-  before_sizes = Sizes.of(before.owners, before.is_above, partners.size)
-  after_sizes = Sizes.of(after_pairs, after.is_above, partners.size)
+  Pairing { after_owners, before_sizes, .. } = Pairing(before, after, is_averaged)
   if is_averaged {
+    before_remaining = count_remaining(before.owners, before.is_above, before_sizes.size)
+    after_remaining = count_remaining(after_owners, after.is_above, before_sizes.size)
     return Marks {
-      before: mark_averaged(before.owners, before.is_above, after_sizes.remaining),
-      after: mark_averaged(after_pairs, after.is_above, before_sizes.remaining),
+      before: mark_averaged(before.owners, before.is_above, after_remaining),
+      after: mark_averaged(after_owners, after.is_above, before_remaining),
     }
   }
 
-  study.check_even(before, before_sizes.all, after_sizes.all)
   above = Marks { before: before.is_above, after: after.is_above }
-  mark_runs(before.owners, after_pairs, above, before_sizes.all)
+  mark_runs(before.owners, after_owners, above, before_sizes)
 }
 
 spec fn count_unmarked(pairs: [Size], marks: [Bool], pair: Int) -> Int {
@@ -126,19 +125,15 @@ spec fn count_unmarked(pairs: [Size], marks: [Bool], pair: Int) -> Int {
   if pairs[last] == pair and not marks[last] { earlier + 1 } else { earlier }
 }
 
-// How many values each pair has on one side, in all and without those above the limit.
-data Sizes { all: List<Int>, remaining: List<Int> }
-
-fn Sizes.of(pairs: [Size], is_above: [Bool], count: Size) -> Sizes {
+// How many values each pair has on one side, without those above the limit.
+fn count_remaining(pairs: [Size], is_above: [Bool], count: Size) -> List<Int> {
   require is_above.size == pairs.size
-  claim result.all.size == count and result.remaining.size == count
-  claim every pair, size in result.all { size == pairs.count(other => other == pair) }
-  claim every pair, size in result.remaining { size == count_unmarked(pairs, is_above, pair) }
+  claim result.size == count
+  claim every pair, size in result { size == count_unmarked(pairs, is_above, pair) }
 
-  var sizes = Sizes { all: List.filled(count, 0), remaining: List.filled(count, 0) }
+  var sizes = List.filled(count, 0)
   for at, pair in pairs {
-    sizes.all[pair] += 1
-    if not is_above[at] { sizes.remaining[pair] += 1 }
+    if not is_above[at] { sizes[pair] += 1 }
   }
 
   sizes
@@ -158,10 +153,6 @@ spec fn run_at(pairs: [Size], at: Int) -> Int {
   require 0 <= at < pairs.size
 
   pairs[..at].count(pair => pair == pairs[at])
-}
-
-spec fn has_sizes(pairs: [Size], sizes: [Int]) -> Bool {
-  every pair, size in sizes { size == pairs.count(other => other == pair) }
 }
 
 // A pair's first line in one file goes with its first in the other, and so on. Runs often drift, as

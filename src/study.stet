@@ -1,9 +1,10 @@
 // The two groups that are compared, and how their values were scaled.
 import ./averages { are_means_of }
-import ./column { Column }
 import ./decimal { max_total }
-import ./group { Group, Member }
+import ./group { Group }
+import ./grouping { add_up_by_owner, group_of }
 import ./magnitudes { magnitude }
+import ./matching { Pairing }
 import ./model
 import ./model_ranks
 import ./sample { Layout, Sample }
@@ -56,25 +57,6 @@ pub spec fn Study.plain_ranks(self, thousandths: Int) -> model_ranks.Groups {
   }
 }
 
-pub type Side = before | after
-
-pub type BadStudy =
-  | empty(Side)
-  | cluster_in_both(id: Text)
-  | unpaired(id: Text, missing_from: Side)
-  | uneven_pair(id: Text)
-
-BadStudy is Shown {
-  fn text(self) -> Text {
-    match self {
-      :empty(side) => "the {side.name} file has no values"
-      :cluster_in_both(id) => "cluster {id} is in both files: rename one, or use --pairs"
-      :unpaired(id, side) => "pair {id} isn't in the {side.name} file"
-      :uneven_pair(id) => "pair {id} has more values in one file: try --average"
-    }
-  }
-}
-
 // With `is_averaged`, the values that share an id in a file are replaced by one, their mean.
 // Only a percentile needs `with_members`, which takes more memory.
 pub fn Study.new(
@@ -90,29 +72,22 @@ pub fn Study.new(
     result.before.size() == before.numbers.size and result.after.size() == after.numbers.size
   }
 
-  check_groups(before, after)
+  matching.check_groups(before, after)
   scaled = decimal.scale(before.numbers + after.numbers, with_spare_places: is_averaged)
-  before_group = group_of(before, scaled.values[..before.numbers.size], with_members)
+  before_values = scaled.values[..before.numbers.size]
   after_values = scaled.values[before.numbers.size..]
-  after_group = if before.layout is :pairs {
-    partners = find_partners(before, after)
-    owners = after.owners.map(owner => partners[owner])
-    add_up_by_owner(after_values, owners, partners.size, with_members)
+  (before_group, after_group) = if before.layout is :pairs {
+    pairing = Pairing(before, after, is_averaged)
+    (
+      add_up_by_owner(before_values, before.owners, pairing.before_sizes, with_members),
+      add_up_by_owner(after_values, pairing.after_owners, pairing.after_sizes, with_members),
+    )
   } else {
-    group_of(after, after_values, with_members)
-  }
-
-  if before.layout is :pairs and not is_averaged {
-    check_even(before, before_group.sizes, after_group.sizes)
+    (group_of(before, before_values, with_members), group_of(after, after_values, with_members))
   }
 
   Study.of_groups(
-    before.layout,
-    before_group.packed(),
-    after_group.packed(),
-    scaled.exponent,
-    scaled.is_rounded,
-    is_averaged,
+    before.layout, before_group, after_group, scaled.exponent, scaled.is_rounded, is_averaged,
   )
 }
 
@@ -149,81 +124,4 @@ pub fn Study.of_groups(
     is_rounded: is_rounded or not (is_before_whole and is_after_whole),
     is_averaged,
   }
-}
-
-pub fn check_groups(before: Sample, after: Sample) {
-  if before.numbers.is_empty() { fail BadStudy.empty(:before) }
-  if after.numbers.is_empty() { fail BadStudy.empty(:after) }
-  if before.layout is :clusters { check_apart(before, after) }
-}
-
-// A cluster with values in both groups couldn't be given one label.
-fn check_apart(before: Sample, after: Sample) {
-  for id, _ in after.ids {
-    if before.ids.has(id) { fail BadStudy.cluster_in_both(id.utf8_lossy()) }
-  }
-}
-
-// Returns the number that each of after's ids has in `before`.
-pub fn find_partners(before: Sample, after: Sample) -> List<Size> {
-  partners = after.ids.map(
-    (id, _) => before.ids.get(id) else fail BadStudy.unpaired(id.utf8_lossy(), :before)
-  )
-  for id, _ in before.ids {
-    if not after.ids.has(id) { fail BadStudy.unpaired(id.utf8_lossy(), :after) }
-  }
-
-  partners
-}
-
-// Both lists of sizes go by the numbers that the ids have in `before`.
-pub fn check_even(before: Sample, before_sizes: [Int], after_sizes: [Int]) {
-  require before_sizes.size == after_sizes.size
-  claim if succeeds { before_sizes == after_sizes }
-
-  for at, size in before_sizes {
-    if size != after_sizes[at] {
-      fail BadStudy.uneven_pair(before.ids.key_at(at).utf8_lossy())
-    }
-  }
-}
-
-data LooseGroup { sums: List<Int>, sizes: List<Int>, listed: List<Member> = [] }
-
-fn LooseGroup.packed(self) -> Group {
-  Group { sums: Column.of(@sums), sizes: Column.of(@sizes), listed: @listed }
-}
-
-spec fn LooseGroup.accounts_for(self, values: [Int]) -> Bool {
-  @sums.sum() == values.sum()
-    and @sizes.sum() == values.size
-    and magnitude(@sums) <= magnitude(values)
-}
-
-fn group_of(sample: Sample, values: [Int], with_members: Bool) -> LooseGroup {
-  require values.size == sample.numbers.size
-  claim result.accounts_for(values)
-
-  if sample.layout is :independent {
-    return LooseGroup { sums: values, sizes: List.filled(values.size, 1) }
-  }
-
-  add_up_by_owner(values, sample.owners, sample.ids.size, with_members)
-}
-
-fn add_up_by_owner(values: [Int], owners: [Size], count: Size, with_members: Bool) -> LooseGroup {
-  require values.size == owners.size
-  claim result.accounts_for(values)
-
-  var group = LooseGroup { sums: List.filled(count, 0), sizes: List.filled(count, 0) }
-  for at, owner in owners {
-    group.sums[owner] += values[at]
-    group.sizes[owner] += 1
-  }
-
-  if with_members {
-    group.listed = List.filled_by(values.size, at => Member { value: values[at], unit: owners[at] })
-  }
-
-  group
 }
