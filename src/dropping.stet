@@ -21,14 +21,9 @@ NothingLeft is Shown {
   }
 }
 
-// The samples have to have been read with this limit. Returns none if no value is above it.
-pub fn leave_out(
-  edit before: Sample,
-  edit after: Sample,
-  limit: Limit,
-  is_averaged: Bool,
-) -> LeftOut? {
-  require before.layout == after.layout
+// Returns none if no value is above the limit that the samples were read with.
+pub fn leave_out(edit before: Sample, edit after: Sample, is_averaged: Bool) -> LeftOut? {
+  require before.layout == after.layout, before.limit is not none, before.limit == after.limit
   require before.is_above.size == before.numbers.size, after.is_above.size == after.numbers.size
 
   // If no value is above the limit, nothing changes, and there's nothing to tell.
@@ -56,6 +51,7 @@ pub fn leave_out(
     }
   }
 
+  limit = before.limit else never
   above = Counts { before: count_marked(before.is_above), after: count_marked(after.is_above) }
   if above.before == 0 and above.after == 0 { return none }
 

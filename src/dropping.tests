@@ -39,7 +39,7 @@ test "what remains is what the files would give with those lines deleted" (count
   after_rest = after_lines.filter(line => line.value <= most)
   if before_rest.is_empty() or after_rest.is_empty() {
     side: Side = if before_rest.is_empty() { :before } else { :after }
-    expect leave_out(edit before, edit after, limit, false) fails NothingLeft.in_group(side)
+    expect leave_out(edit before, edit after, false) fails NothingLeft.in_group(side)
     return
   }
 
@@ -49,7 +49,7 @@ test "what remains is what the files would give with those lines deleted" (count
   }
 
   told = LeftOut { limit, above, unmatched: Counts { before: 0, after: 0 } }
-  found = leave_out(edit before, edit after, limit, sim.one_of([false, true]))
+  found = leave_out(edit before, edit after, sim.one_of([false, true]))
   expect found == if above.before + above.after == 0 { none } else { told }
   expect has_just(before, before_rest) and has_just(after, after_rest)
 }
@@ -97,7 +97,7 @@ test "pairs still match once values are left out, and every value is either kept
       :in_pairs
     }
 
-    _ = leave_out(edit before, edit after, limit, is_averaged) catch NothingLeft(found) {
+    _ = leave_out(edit before, edit after, is_averaged) catch NothingLeft(found) {
       expect found == reason
       return
     }
@@ -116,7 +116,7 @@ test "pairs still match once values are left out, and every value is either kept
   }
 
   told = LeftOut { limit, above, unmatched }
-  found = leave_out(edit before, edit after, limit, is_averaged)
+  found = leave_out(edit before, edit after, is_averaged)
   expect found == if above.before + above.after == 0 { none } else { told }
   expect has_just(before, before_kept) and has_just(after, after_kept)
   _ = Study(before, after, is_averaged)
@@ -150,7 +150,7 @@ test "files that only differ in which runs timed out never show a difference" (
   after_lines = with_timeouts(remixed(runs), sim.one_of([2, 8])) + last
   var before = sample_of(:pairs, written(:pairs, before_lines), limit)
   var after = sample_of(:pairs, written(:pairs, after_lines), limit)
-  _ = leave_out(edit before, edit after, limit, false)
+  _ = leave_out(edit before, edit after, false)
 
   study = Study(before, after, with_members: true)
   for compared in [none, some(percentile)] {

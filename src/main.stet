@@ -90,10 +90,10 @@ fn read_study(options: Options) -> (Study, LeftOut?) {
   var before = read_sample(options.before.path(), options.before.text(), layout, limit)
   var after = read_sample(options.after.path(), options.after.text(), layout, limit)
   {
-    left_out = if limit is some(given) {
-      dropping.leave_out(edit before, edit after, given, options.average)
-    } else {
+    left_out = if limit is none {
       none
+    } else {
+      dropping.leave_out(edit before, edit after, options.average)
     }
 
     (Study(before, after, options.average, with_members: options.percentile is not none), left_out)

@@ -13,7 +13,7 @@ pub table Layout | unit: Str {
 // each value's id. If there's a limit, `is_above` says whether each value was written above it.
 pub type Sample {
   pub readonly layout: Layout,
-  limit: Limit? = none,
+  pub readonly limit: Limit? = none,
   pub readonly numbers: List<decimal.Number> = [],
   pub readonly ids: Map<List<u8>, Size> = Map(),
   pub readonly owners: List<Size> = [],
