@@ -1,7 +1,10 @@
 // Leaves out the values that are above the limit of --drop-above.
+part proofs/dropping
+
 import ./grouping { has_sizes }
 import ./limit { Limit }
 import ./matching { Pairing, Side }
+import ./runs { put_in_places, run_at, sorted_places }
 import ./sample { Sample, unmarked }
 
 pub data Counts { before: Size, after: Size }
@@ -77,19 +80,6 @@ pub fn leave_out(edit before: Sample, edit after: Sample, is_averaged: Bool) -> 
   LeftOut { limit, above, unmatched }
 }
 
-spec fn has_none_above(rest: Sample, whole: Sample) -> Bool {
-  every number in rest.numbers {
-    any at in 0..whole.numbers.size {
-      whole.numbers[at] == number and whole.is_above.get(at) == false
-    }
-  }
-}
-
-spec fn is_counted(rest: Sample, whole: Sample, above: Int, unmatched: Int) -> Bool {
-  above == whole.is_above.count(is_above => is_above)
-    and rest.numbers.size + above + unmatched == whole.numbers.size
-}
-
 // Whether each value is to be left out.
 data Marks { before: List<Bool>, after: List<Bool> }
 
@@ -109,46 +99,6 @@ fn mark_pairs(before: Sample, after: Sample, is_averaged: Bool) -> Marks {
 
   above = Marks { before: before.is_above, after: after.is_above }
   mark_runs(before.owners, after_owners, above, before_sizes)
-}
-
-spec fn count_unmarked(pairs: [Size], marks: [Bool], pair: Int) -> Int {
-  require marks.size == pairs.size
-  claim result >= 0
-
-  last = pairs.size - 1
-  if last < 0 { return 0 }
-  earlier = count_unmarked(pairs[..last], marks[..last], pair)
-  if pairs[last] == pair and not marks[last] { earlier + 1 } else { earlier }
-}
-
-// How many values each pair has on one side, without those above the limit.
-fn count_remaining(pairs: [Size], is_above: [Bool], count: Size) -> List<Int> {
-  require is_above.size == pairs.size
-  claim result.size == count
-  claim every pair, size in result { size == count_unmarked(pairs, is_above, pair) }
-
-  var sizes = List.filled(count, 0)
-  for at, pair in pairs {
-    if not is_above[at] { sizes[pair] += 1 }
-  }
-
-  sizes
-}
-
-// A side that's to be averaged keeps any number of values, so long as some remain on the other.
-fn mark_averaged(pairs: [Size], is_above: [Bool], other_side: [Int]) -> List<Bool> {
-  require is_above.size == pairs.size
-  claim result.size == pairs.size
-  claim every at, pair in pairs { result[at] == (is_above[at] or other_side[pair] <= 0) }
-
-  List.filled_by(pairs.size, at => is_above[at] or other_side[pairs[at]] <= 0)
-}
-
-// How many of its pair's lines come before this one in its file.
-spec fn run_at(pairs: [Size], at: Int) -> Int {
-  require 0 <= at < pairs.size
-
-  pairs[..at].count(pair => pair == pairs[at])
 }
 
 // A pair's first line in one file goes with its first in the other, and so on. Runs often drift, as
@@ -179,67 +129,25 @@ fn mark_runs(before: [Size], after: [Size], above: Marks, sizes: [Int]) -> Marks
   }
 }
 
-// Returns the place that each line would have if the file were sorted by pair, and then by run.
-fn sorted_places(pairs: [Size], sizes: [Int]) -> List<Int> {
-  proved require has_sizes(pairs, sizes)
-  claim result.size == pairs.size and are_distinct(result)
-  claim every at, pair in pairs {
-    pair < sizes.size and result[at] == sizes[..pair].sum() + run_at(pairs, at)
+// How many values each pair has on one side, without those above the limit.
+fn count_remaining(pairs: [Size], is_above: [Bool], count: Size) -> List<Int> {
+  require is_above.size == pairs.size
+  claim result.size == count
+  claim every pair, size in result { size == count_unmarked(pairs, is_above, pair) }
+
+  var sizes = List.filled(count, 0)
+  for at, pair in pairs {
+    if not is_above[at] { sizes[pair] += 1 }
   }
 
-  // The place of each pair's next line, which starts after all the earlier pairs' lines.
-  var next = List<Int>(), total = 0
-  for _pair, size in sizes {
-    invariant total == sizes[.._pair].sum() and next.size == _pair
-
-    next.push(total)
-    total += size
-  }
-
-  var places = List<Int>()
-  for _at, pair in pairs {
-    invariant places.size == _at and next.size == sizes.size
-    invariant every each, place in next {
-      place == sizes[..each].sum() + pairs[.._at].count(other => other == each)
-    }
-
-    invariant every line, place in places {
-      pairs[line] < sizes.size and place == sizes[..pairs[line]].sum() + run_at(pairs, line)
-    }
-
-    places.push(next[pair])
-    next[pair] += 1
-  }
-
-  prove every at in 0..pairs.size {
-    every earlier in 0..at { places[earlier] != places[at] }
-  } by {
-    places_differ(pairs, sizes, earlier, at)
-  }
-
-  places
+  sizes
 }
 
-// A pair's places end before the next pair's begin, so no two lines share one.
-proof fn places_differ(pairs: [Size], sizes: [Int], earlier: Int, at: Int) {
-  require has_sizes(pairs, sizes), 0 <= earlier < at < pairs.size
-  require pairs[earlier] < sizes.size, pairs[at] < sizes.size
-  claim sizes[..pairs[earlier]].sum() + run_at(pairs, earlier)
-    != sizes[..pairs[at]].sum() + run_at(pairs, at)
-}
+// A side that's to be averaged keeps any number of values, so long as some remain on the other.
+fn mark_averaged(pairs: [Size], is_above: [Bool], other_side: [Int]) -> List<Bool> {
+  require is_above.size == pairs.size
+  claim result.size == pairs.size
+  claim every at, pair in pairs { result[at] == (is_above[at] or other_side[pair] <= 0) }
 
-spec fn are_distinct(places: [Int]) -> Bool {
-  every at, place in places {
-    every earlier in 0..at { places[earlier] != place }
-  }
-}
-
-fn put_in_places(marks: [Bool], places: [Int]) -> List<Bool> {
-  require places.size == marks.size
-  proved require are_distinct(places)
-  claim every at, place in places { result.get(place) == marks[at] }
-
-  var sorted = List.filled(marks.size, false)
-  for at, place in places { sorted[place] = marks[at] }
-  sorted
+  List.filled_by(pairs.size, at => is_above[at] or other_side[pairs[at]] <= 0)
 }
