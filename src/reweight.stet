@@ -71,7 +71,7 @@ pub fn estimate(
   count = if obstacle is none { trials } else { 0 }
   (measured, reweighted) = match percentile {
     some(chosen) => reweight_percentiles(study, chosen, seed, count)
-    none => (Means.of(study), reweight(study, seed, count))
+    none => (Statistics.of_means(study), reweight(study, seed, count))
   }
 
   Quantity.all.map(quantity => {
@@ -84,25 +84,31 @@ pub fn estimate(
   })
 }
 
-// A percentile is one of the values, so it's kept as the mean of just that one.
-data Mean { sum: Int, size: Int }
-data Means { before: Mean, after: Mean }
+// A mean is a sum over a count. A percentile is one of the values, over 1.
+data Fraction { numerator: Int, denominator: Int }
 
-fn Mean.of(group: Group) -> Mean { Mean { sum: group.total(), size: group.size() } }
+// Both groups' means, or both groups' percentiles.
+data Statistics { before: Fraction, after: Fraction }
 
-fn Means.of(study: Study) -> Means {
-  Means { before: Mean.of(study.before), after: Mean.of(study.after) }
+fn mean_of(sum: Int, count: Int) -> Fraction { Fraction { numerator: sum, denominator: count } }
+
+fn Statistics.of_means(study: Study) -> Statistics {
+  Statistics {
+    before: mean_of(study.before.total(), study.before.size()),
+    after: mean_of(study.after.total(), study.after.size()),
+  }
 }
 
-fn Mean.value(self) -> F64 { F64(@sum) / F64(@size) }
+fn Fraction.value(self) -> F64 { F64(@numerator) / F64(@denominator) }
 
-inline fn Means.value(self, quantity: Quantity) -> F64? {
+inline fn Statistics.value(self, quantity: Quantity) -> F64? {
   // Subtracting whole numbers keeps a small difference between two large means.
-  (before, after) = (i128(@before.sum) * @after.size, i128(@after.sum) * @before.size)
+  before = i128(@before.numerator) * @after.denominator
+  after = i128(@after.numerator) * @before.denominator
   match quantity {
     :before => @before.value()
     :after => @after.value()
-    :difference => F64(after - before) / (F64(@before.size) * F64(@after.size))
+    :difference => F64(after - before) / (F64(@before.denominator) * F64(@after.denominator))
     :ratio => if before == 0 { none } else { F64(after) / F64(before) }
   }
 }
@@ -111,8 +117,8 @@ inline fn Means.value(self, quantity: Quantity) -> F64? {
 const trials_at_once = 16_384
 
 // A trial that keeps nothing of a group has no mean, and is left out.
-fn reweight(study: Study, seed: u64, count: Size) -> List<Means> {
-  var means = List<Means>()
+fn reweight(study: Study, seed: u64, count: Size) -> List<Statistics> {
+  var means = List<Statistics>()
   means.reserve_exact(count)
   for first in 0..count by trials_at_once {
     trials = Trials {
@@ -123,50 +129,50 @@ fn reweight(study: Study, seed: u64, count: Size) -> List<Means> {
     }
 
     for trial in weigh(study, trials) {
-      if trial.before.size > 0 and trial.after.size > 0 { means.push(trial) }
+      if trial.before.denominator > 0 and trial.after.denominator > 0 { means.push(trial) }
     }
   }
 
   means
 }
 
-fn weigh(study: Study, trials: Trials) -> List<Means> {
+fn weigh(study: Study, trials: Trials) -> List<Statistics> {
   if study.layout is :pairs { return weigh_pairs(study, trials) }
 
   before = weigh_group(study.before, trials)
   after = weigh_group(study.after, Trials { ..trials, purpose: :weigh_after })
-  List.filled_by(trials.count, at => Means { before: before[at], after: after[at] })
+  List.filled_by(trials.count, at => Statistics { before: before[at], after: after[at] })
 }
 
 // If all clusters have one size, counting heads saves a walk through their sizes.
-fn weigh_group(group: Group, trials: Trials) -> List<Mean> {
+fn weigh_group(group: Group, trials: Trials) -> List<Fraction> {
   proved require magnitudes.magnitude(group.sums.values) <= decimal.max_total
 
   if group.sizes.common_value() is some(size) {
     heads = coins.toss<1>(trials, group.units(), [:of(group.sums)])
-    return heads.map(kept => Mean { sum: kept.sums[0], size: kept.count * size })
+    return heads.map(kept => mean_of(kept.sums[0], kept.count * size))
   }
 
   heads = coins.toss<2>(trials, group.units(), [:of(group.sums), :of(group.sizes)])
-  heads.map(kept => Mean { sum: kept.sums[0], size: kept.sums[1] })
+  heads.map(kept => mean_of(kept.sums[0], kept.sums[1]))
 }
 
-fn weigh_pairs(study: Study, trials: Trials) -> List<Means> {
+fn weigh_pairs(study: Study, trials: Trials) -> List<Statistics> {
   require study.layout is :pairs
 
   (before, after) = (study.before, study.after)
   if before.sizes.common_value() is some(size) {
     heads = coins.toss<2>(trials, before.units(), [:of(before.sums), :of(after.sums)])
-    return heads.map(kept => Means.of_pairs(kept.sums, kept.count * size))
+    return heads.map(kept => Statistics.of_pairs(kept.sums, kept.count * size))
   }
 
   heads =
     coins.toss<3>(trials, before.units(), [:of(before.sums), :of(after.sums), :of(before.sizes)])
-  heads.map(kept => Means.of_pairs(kept.sums, kept.sums[2]))
+  heads.map(kept => Statistics.of_pairs(kept.sums, kept.sums[2]))
 }
 
-fn Means.of_pairs(sums: [Int], size: Int) -> Means {
-  Means { before: Mean { sum: sums[0], size }, after: Mean { sum: sums[1], size } }
+fn Statistics.of_pairs(sums: [Int], size: Int) -> Statistics {
+  Statistics { before: mean_of(sums[0], size), after: mean_of(sums[1], size) }
 }
 
 // Returns the measured percentiles, and those of each trial that kept some of both groups.
@@ -175,23 +181,26 @@ fn reweight_percentiles(
   percentile: Percentile,
   seed: u64,
   count: Size,
-) -> (Means, List<Means>) {
+) -> (Statistics, List<Statistics>) {
   // A pair's two sides get the same coin.
   after_purpose: Purpose = if study.layout is :pairs { :weigh_before } else { :weigh_after }
   (before, kept_before) = weigh_ranks(study.before, percentile, seed, :weigh_before, count)
   (after, kept_after) = weigh_ranks(study.after, percentile, seed, after_purpose, count)
 
-  var trials = List<Means>()
+  var trials = List<Statistics>()
   for at in 0..count {
     (some(old_value), some(new_value)) = (kept_before[at], kept_after[at]) else continue
-    trials.push(Means.of_percentiles(old_value, new_value))
+    trials.push(Statistics.of_percentiles(old_value, new_value))
   }
 
-  (Means.of_percentiles(before, after), trials)
+  (Statistics.of_percentiles(before, after), trials)
 }
 
-fn Means.of_percentiles(before: Int, after: Int) -> Means {
-  Means { before: Mean { sum: before, size: 1 }, after: Mean { sum: after, size: 1 } }
+fn Statistics.of_percentiles(before: Int, after: Int) -> Statistics {
+  Statistics {
+    before: Fraction { numerator: before, denominator: 1 },
+    after: Fraction { numerator: after, denominator: 1 },
+  }
 }
 
 // Returns the percentile of the whole group, and that of what each trial keeps of it.
@@ -232,14 +241,19 @@ fn weigh_ranks(
 }
 
 // Leaves alpha / 2 of the trials beyond each end.
-fn find_bounds(quantity: Quantity, measured: Means, trials: [Means], alpha: Alpha) -> Bounds {
+fn find_bounds(
+  quantity: Quantity,
+  measured: Statistics,
+  trials: [Statistics],
+  alpha: Alpha,
+) -> Bounds {
   tail = (F64(trials.size) * alpha / 2.0).floor().to_int() else panic("it's a share of a size")
   if tail < min_tail_trials { return :missing(:too_few_trials) }
 
   // A ratio passes through infinity as its divisor reaches 0, so a trial that gets there or past
   // it is beyond both ends.
   var values = trials.filter_map(trial => {
-    has_crossed_zero = trial.before.sum.sign() != measured.before.sum.sign()
+    has_crossed_zero = trial.before.numerator.sign() != measured.before.numerator.sign()
     if quantity is :ratio and has_crossed_zero { none } else { trial.value(quantity) }
   })
 

@@ -64,14 +64,14 @@ test "the intervals are the plain version's for pairs" (seed: u64) {
 test "no trial is lost or repeated when there are too many to run together" {
   set_time_limit(120s)
   (before, after) = ([31, 47, 12], [59, 26, 53, 58])
-  var expected = List<Means>()
+  var expected = List<Statistics>()
   for trial in 0..trials_at_once + 20 {
     kept_before = plain.keep_heads(before, 1, 2, trial)
     kept_after = plain.keep_heads(after, 1, 3, trial)
     if kept_before.is_empty() or kept_after.is_empty() { continue }
-    expected.push(Means {
-      before: Mean { sum: kept_before.sum(), size: kept_before.size },
-      after: Mean { sum: kept_after.sum(), size: kept_after.size },
+    expected.push(Statistics {
+      before: Fraction { numerator: kept_before.sum(), denominator: kept_before.size },
+      after: Fraction { numerator: kept_after.sum(), denominator: kept_after.size },
     })
   }
 
