@@ -2,8 +2,8 @@
 import io
 import ./exact { Numbers }
 import ./lines { margin }
+import ./partial { GaveUp }
 import ./pieces { Runs }
-import ./tally { GaveUp }
 
 // A piece has the lines that start in it, and the last of them may run on for this many bytes.
 pub const max_overhang = 1024

@@ -4,15 +4,14 @@
 // rounded. sample.stet then reads the files from the start, a line at a time, and words any
 // mistake.
 import cores
-import ./column { Column }
 import ./exact { are_same_numbers }
 import ./ids { Ids }
 import ./input { Input }
+import ./partial { GaveUp, PartialGroup, Sums }
 import ./pieces { Runs }
 import ./sample { Layout }
 import ./single_pairs
 import ./study { Study }
-import ./tally { GaveUp, Tally }
 
 // A piece has several thousand lines, so that all that's made of it fits in a core's cache.
 pub fn usual_piece_size(layout: Layout) -> Size {
@@ -29,44 +28,43 @@ pub fn read_study(
 ) -> Study? {
   {
     (before_input, after_input) = (Input(before, piece_size), Input(after, piece_size))
-    (before_tally, after_tally) = match layout {
+    (before_group, after_group) = match layout {
       :independent => (read_values(before_input), read_values(after_input))
       :clusters => read_clusters(before_input, after_input)
       :pairs => single_pairs.read(before_input, after_input)
         else read_pairs(before_input, after_input, is_averaged)
     }
 
-    join(layout, before_tally, after_tally, is_averaged)
+    join(layout, before_group, after_group, is_averaged)
   } catch _ {
     none
   }
 }
 
-fn read_values(input: Input) -> Tally {
-  var tally = cores.fold(
+fn read_values(input: Input) -> PartialGroup {
+  values = cores.fold(
     input.starts(),
     :in_order,
-    Tally(),
+    Sums(),
     start => input.read_values(start),
-    (edit tally, take found) => tally.append(found, []),
+    (edit all, take found) => all.append(found),
   )
 
-  tally.sizes = Column.filled(tally.sums.size(), 1)
-  tally
+  PartialGroup.of_singles(values)
 }
 
-fn read_clusters(before: Input, after: Input) -> (Tally, Tally) {
-  (before_tally, ids) = read_new_ids(before, Ids())
-  (before_tally, read_new_ids(after, ids).0)
+fn read_clusters(before: Input, after: Input) -> (PartialGroup, PartialGroup) {
+  (before_group, ids) = read_new_ids(before, Ids())
+  (before_group, read_new_ids(after, ids).0)
 }
 
 // Adds a file's ids to `known`, which mustn't have any of them yet.
-fn read_new_ids(input: Input, take known: Ids) -> (Tally, Ids) {
+fn read_new_ids(input: Input, take known: Ids) -> (PartialGroup, Ids) {
   first_number = known.count()
   cores.fold(
     input.starts(),
     :in_order,
-    (Tally(), known),
+    (PartialGroup {}, known),
     start => input.read_runs(start),
     (edit state, take runs) => {
       Runs { ids: batch, sums, sizes } = take runs
@@ -86,49 +84,58 @@ fn read_new_ids(input: Input, take known: Ids) -> (Tally, Ids) {
   )
 }
 
-fn read_pairs(before: Input, after: Input, is_averaged: Bool) -> (Tally, Tally) {
-  (before_tally, ids) = read_new_ids(before, Ids())
-  var after_tally = cores.fold(
+fn read_pairs(before: Input, after: Input, is_averaged: Bool) -> (PartialGroup, PartialGroup) {
+  (before_group, ids) = read_new_ids(before, Ids())
+  var after_group = cores.fold(
     after.starts(),
     :any_order,
-    Tally.zeros(before_tally),
+    PartialGroup.zeros(before_group),
     start => {
       runs = after.read_runs(start)
       numbers = ids.find_all(runs.ids) else fail GaveUp {}
       (numbers, take runs.sums, take runs.sizes)
     },
-    (edit tally, take found) => tally.add(found.0, take found.1, found.2),
+    (edit group, take found) => group.add(found.0, take found.1, found.2),
   )
 
   if is_averaged {
-    after_tally.sizes.each_run((_, sizes) => {
+    after_group.sizes.each_run((_, sizes) => {
       if sizes.has(0) { fail GaveUp {} }
     })
   } else {
-    if not after_tally.sizes.matches(before_tally.sizes) { fail GaveUp {} }
-    after_tally.sizes = before_tally.sizes
+    if not after_group.sizes.matches(before_group.sizes) { fail GaveUp {} }
+
+    // Sizes that are packed the same way are quicker to compare again.
+    after_group.sizes = before_group.sizes
   }
 
-  (before_tally, after_tally)
+  (before_group, after_group)
 }
 
-fn join(layout: Layout, take before: Tally, take after: Tally, is_averaged: Bool) -> Study {
+fn join(
+  layout: Layout,
+  take before: PartialGroup,
+  take after: PartialGroup,
+  is_averaged: Bool,
+) -> Study {
   // Every number is kept as it was, in its own group.
   claim if succeeds and not is_averaged {
     are_same_numbers(
-      result.before.sums.values, result.exponent, before.sums.values, before.scale.exponent,
+      result.before.sums.values, result.exponent, before.sums.column.values,
+      before.sums.scale.exponent,
     )
       and are_same_numbers(
-        result.after.sums.values, result.exponent, after.sums.values, after.scale.exponent,
+        result.after.sums.values, result.exponent, after.sums.column.values,
+        after.sums.scale.exponent,
       )
   }
 
-  if before.sums.size() == 0 or after.sums.size() == 0 { fail GaveUp {} }
+  if before.sums.column.size() == 0 or after.sums.column.size() == 0 { fail GaveUp {} }
 
-  joined = before.scale.joined(after.scale) else fail GaveUp {}
+  joined = before.sums.scale.joined(after.sums.scale) else fail GaveUp {}
   scale = if is_averaged { joined.with_spare_places() } else { joined }
-  proof exact.converts_in_steps(before.scale, joined, scale)
-  proof exact.converts_in_steps(after.scale, joined, scale)
+  proof exact.converts_in_steps(before.sums.scale, joined, scale)
+  proof exact.converts_in_steps(after.sums.scale, joined, scale)
   Study.of_groups(
     layout,
     before.into_group(scale),

@@ -2,19 +2,18 @@
 // work. The after file is read first, so that looking up each line of the before file in turn gives
 // both groups in that file's order.
 import cores
-import ./column { Column }
 import ./exact { Numbers }
 import ./ids { Ids }
 import ./input { Input }
 import ./names { Rests }
-import ./tally { GaveUp, Tally }
+import ./partial { GaveUp, PartialGroup, Sums }
 
-data Matched { before: Tally = Tally(), after: Tally = Tally(), seen: List<u64> }
+data Matched { before: Sums = Sums(), after: Sums = Sums(), seen: List<u64> }
 
 // Returns none unless each id has exactly one line in each file.
-pub fn read(before: Input, after: Input) -> (Tally, Tally)? {
+pub fn read(before: Input, after: Input) -> (PartialGroup, PartialGroup)? {
   (unordered, ids) = try read_unordered(after)
-  count = unordered.sums.size()
+  count = unordered.column.size()
   var matched = cores.fold(
     before.starts(),
     :in_order,
@@ -25,38 +24,36 @@ pub fn read(before: Input, after: Input) -> (Tally, Tally)? {
       numbers = ids.find_all(runs.ids) else fail GaveUp {}
 
       // Their total fit when the after file was read, so if it doesn't now, one was matched twice.
-      partners = Numbers.in_units(unordered.sums.gather(numbers), unordered.scale.exponent)
+      partners = Numbers.in_units(unordered.column.gather(numbers), unordered.scale.exponent)
         else fail NotSingle {}
       (take runs.sums, partners, numbers)
     },
     (edit matched, take found) => {
-      matched.before.append(take found.0, [])
+      matched.before.append(take found.0)
       for number in found.2 {
         (word, bit) = (number / 64, u64(1) << (number % 64))
         if (matched.seen[word] & bit) != 0 { fail NotSingle {} }
         matched.seen[word] |= bit
       }
 
-      matched.after.append(take found.1, [])
+      matched.after.append(take found.1)
     },
   ) catch NotSingle(_) {
     return none
   }
 
   // No line of the after file was matched twice, so now none is left over, such as a repeated id's.
-  if matched.after.sums.size() != count { return none }
+  if matched.after.column.size() != count { return none }
 
-  matched.before.sizes = Column.filled(count, 1)
-  matched.after.sizes = Column.filled(count, 1)
-  (take matched.before, take matched.after)
+  (PartialGroup.of_singles(take matched.before), PartialGroup.of_singles(take matched.after))
 }
 
 type NotSingle {}
 
 // Each piece's hashes stay in a list of their own, whose memory the columns can use later.
-data Unordered { tally: Tally = Tally(), rests: Rests = Rests {}, hashes: List<List<u32>> = [] }
+data Unordered { sums: Sums = Sums(), rests: Rests = Rests {}, hashes: List<List<u32>> = [] }
 
-fn read_unordered(input: Input) -> (Tally, Ids)? {
+fn read_unordered(input: Input) -> (Sums, Ids)? {
   starts = input.starts()
   file = cores.fold(
     starts,
@@ -68,7 +65,7 @@ fn read_unordered(input: Input) -> (Tally, Ids)? {
       (take runs.sums, take runs.ids)
     },
     (edit all, take found) => {
-      all.tally.append(take found.0, [])
+      all.sums.append(take found.0)
       all.rests.append(found.1.rests, expected: found.1.rests.count * starts.size * 9 / 8)
       all.hashes.push(take found.1.hashes)
     },
@@ -76,5 +73,5 @@ fn read_unordered(input: Input) -> (Tally, Ids)? {
     return none
   }
 
-  (take file.tally, try Ids.of(take file.rests, file.hashes))
+  (take file.sums, try Ids.of(take file.rests, file.hashes))
 }
