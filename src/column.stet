@@ -217,8 +217,8 @@ pub fn Column.unpack(self, start: Size, edit values: [Int]) {
   }
 }
 
-// Calls `f` with the start and the values of each of some runs that cover the column.
-pub fn Column.each_run<E>(self, f: fn(Size, [Int]) fails E) {
+// Calls `f` with the start and the values of each chunk of the column, in order.
+pub fn Column.each_chunk<E>(self, f: fn(Size, [Int]) fails E) {
   var values = [0; block_size]
   for start in 0..@size() by block_size {
     count = min(@size() - start, block_size)

@@ -6,9 +6,9 @@ fn spread(size: Size, base: Int, bits: Int) -> List<Int> {
 
 fn Column.unpacked(self) -> List<Int> {
   var values = List<Int>()
-  @each_run((start, run) => {
+  @each_chunk((start, chunk) => {
     expect start == values.size
-    values.extend(run)
+    values.extend(chunk)
   })
 
   values
@@ -22,7 +22,7 @@ test "values of any width come back as they went in" {
   expect column.gather([9, 4098, 0, 4095]) == [values[9], values[4098], values[0], values[4095]]
 }
 
-test "a column can be written and read in any runs" (cut: u16, start: u16, count: u16) {
+test "a column can be written and read in chunks of any size" (cut: u16, start: u16, count: u16) {
   values = spread(2 * block_size + 100, 1_000_000_000_000, 17)
   var column = Column.of(values[..Int(cut) % values.size])
   column.extend(values[Int(cut) % values.size..])

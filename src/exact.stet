@@ -111,25 +111,25 @@ pub simd fn Numbers.in_units(take values: List<Int>, exponent: Int) -> Numbers? 
 }
 
 // Adds up the numbers between each bound and the next.
-pub simd fn Numbers.sum_runs(self, bounds: [u32]) -> Numbers {
+pub simd fn Numbers.sum_streaks(self, bounds: [u32]) -> Numbers {
   require bounds.size > 0, bounds[0] == 0, bounds[bounds.size - 1] == @values.size
   claim result.scale == @scale and result.values.size == bounds.size - 1
-  claim every run, sum in result.values {
-    bounds[run] <= bounds[run + 1] <= @values.size
-      and sum == @values[bounds[run]..bounds[run + 1]].sum()
+  claim every streak, sum in result.values {
+    bounds[streak] <= bounds[streak + 1] <= @values.size
+      and sum == @values[bounds[streak]..bounds[streak + 1]].sum()
   }
 
   claim result.values.sum() == @values.sum()
 
   simd512.enable()
   var sums = List.filled(bounds.size - 1, 0)
-  for run in 0..sums.size {
-    invariant magnitude(sums[..run]) <= magnitude(@values[..bounds[run]])
-    invariant sums[..run].sum() == @values[..bounds[run]].sum()
+  for streak in 0..sums.size {
+    invariant magnitude(sums[..streak]) <= magnitude(@values[..bounds[streak]])
+    invariant sums[..streak].sum() == @values[..bounds[streak]].sum()
 
-    numbers = @values[bounds[run]..bounds[run + 1]]
-    proof magnitudes.of_parts(@values, bounds[run], bounds[run + 1])
-    sums[run] = magnitudes.add_up(numbers)
+    numbers = @values[bounds[streak]..bounds[streak + 1]]
+    proof magnitudes.of_parts(@values, bounds[streak], bounds[streak + 1])
+    sums[streak] = magnitudes.add_up(numbers)
   }
 
   Numbers { scale: @scale, values: sums }

@@ -39,23 +39,23 @@ pub fn Group.members(self) -> List<Member> {
 }
 
 // How many clusters to unpack at a time.
-const run_size = 1024
+const chunk_size = 1024
 
 // Calls `f` with the place, the sum and the size of each cluster.
 pub inline fn Group.each_unit(self, f: fn(Int, Int, Int)) {
-  var sums = [0; run_size], sizes = [0; run_size]
+  var sums = [0; chunk_size], sizes = [0; chunk_size]
   for at in 0..@units() {
-    invariant every k in at..min(at.round_up(run_size), @units()) {
-      sums[k % run_size] == @sums.values[k] and sizes[k % run_size] == @sizes.values[k]
+    invariant every k in at..min(at.round_up(chunk_size), @units()) {
+      sums[k % chunk_size] == @sums.values[k] and sizes[k % chunk_size] == @sizes.values[k]
     }
 
-    if at % run_size == 0 {
-      count = min(@units() - at, run_size)
+    if at % chunk_size == 0 {
+      count = min(@units() - at, chunk_size)
       @sums.unpack(at, edit sums[..count])
       @sizes.unpack(at, edit sizes[..count])
     }
 
-    f(at, sums[at % run_size], sizes[at % run_size])
+    f(at, sums[at % chunk_size], sizes[at % chunk_size])
   }
 }
 
@@ -63,11 +63,11 @@ pub inline fn Group.each_unit(self, f: fn(Int, Int, Int)) {
 pub fn Group.has_spread(self) -> Bool {
   claim result == not every at in 0..@units() { @has_first_mean(at) }
 
-  var first_sum = [0], first_size = [0], sums = [0; run_size], sizes = [0; run_size]
+  var first_sum = [0], first_size = [0], sums = [0; chunk_size], sizes = [0; chunk_size]
   @sums.unpack(0, edit first_sum)
   @sizes.unpack(0, edit first_size)
-  for start in 0..@units() by run_size {
-    count = min(@units() - start, run_size)
+  for start in 0..@units() by chunk_size {
+    count = min(@units() - start, chunk_size)
     @sums.unpack(start, edit sums[..count])
     @sizes.unpack(start, edit sizes[..count])
     for k in 0..count {

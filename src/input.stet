@@ -3,7 +3,7 @@ import io
 import ./exact { Numbers }
 import ./lines { margin }
 import ./partial { GaveUp }
-import ./pieces { Runs }
+import ./pieces { Streaks }
 
 // A piece has the lines that start in it, and the last of them may run on for this many bytes.
 pub const max_overhang = 1024
@@ -27,9 +27,9 @@ pub fn Input.read_values(self, start: Int) -> Numbers {
   pieces.read_values(piece.text, piece.from, piece.to) else fail GaveUp {}
 }
 
-pub fn Input.read_runs(self, start: Int) -> Runs {
+pub fn Input.read_streaks(self, start: Int) -> Streaks {
   piece = @read_piece(start)
-  pieces.read_runs(piece.text, piece.from, piece.to) else fail GaveUp {}
+  pieces.read_streaks(piece.text, piece.from, piece.to) else fail GaveUp {}
 }
 
 // text[from..to] is whole lines, each with its LF, and has a margin on both sides.

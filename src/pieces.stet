@@ -31,16 +31,16 @@ pub simd fn read_values(text: [u8], from: Size, to: Size) -> Numbers? {
   Numbers.of(take found.digits, found.exponents[..kept])
 }
 
-// Lines in a row that have the same id make a run, or now and then several. Each run has an id, a
-// sum and a size.
-pub data Runs { ids: Names, sums: Numbers, sizes: List<Int> }
+// Lines in a row that have the same id make a streak, or now and then several. Each streak has an
+// id, a sum and a size.
+pub data Streaks { ids: Names, sums: Numbers, sizes: List<Int> }
 
-// `bounds` says where each run's numbers start, and where the last one's end.
+// `bounds` says where each streak's numbers start, and where the last one's end.
 data Cuts { spans: Spans, bounds: List<u32> }
 
 // Reads text[from..to], which has an id and a value on each line.
-pub simd fn read_runs(text: [u8], from: Size, to: Size) -> Runs? {
-  claim if result is some(runs) { runs.sums.values.size == runs.sizes.size }
+pub simd fn read_streaks(text: [u8], from: Size, to: Size) -> Streaks? {
+  claim if result is some(streaks) { streaks.sums.values.size == streaks.sizes.size }
 
   simd512.enable()
   var found = Lines.of(text, from, to)
@@ -51,11 +51,11 @@ pub simd fn read_runs(text: [u8], from: Size, to: Size) -> Runs? {
   found.digits.truncate(kept)
   numbers = try Numbers.of(take found.digits, found.exponents[..kept])
   if count == kept {
-    return Runs { ids, sums: numbers, sizes: List.filled(count, 1) }
+    return Streaks { ids, sums: numbers, sizes: List.filled(count, 1) }
   }
 
-  sizes = List.filled_by(count, run => Int(bounds[run + 1]) - bounds[run])
-  Runs { ids, sums: numbers.sum_runs(bounds), sizes }
+  sizes = List.filled_by(count, streak => Int(bounds[streak + 1]) - bounds[streak])
+  Streaks { ids, sums: numbers.sum_streaks(bounds), sizes }
 }
 
 // Returns none unless every line is just an id, one separator and a short number.

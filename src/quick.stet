@@ -8,7 +8,7 @@ import ./exact { are_same_numbers }
 import ./ids { Ids }
 import ./input { Input }
 import ./partial { GaveUp, PartialGroup, Sums }
-import ./pieces { Runs }
+import ./pieces { Streaks }
 import ./sample { Layout }
 import ./single_pairs
 import ./study { Study }
@@ -65,9 +65,9 @@ fn read_new_ids(input: Input, take known: Ids) -> (PartialGroup, Ids) {
     input.starts(),
     :in_order,
     (PartialGroup {}, known),
-    start => input.read_runs(start),
-    (edit state, take runs) => {
-      Runs { ids: batch, sums, sizes } = take runs
+    start => input.read_streaks(start),
+    (edit state, take streaks) => {
+      Streaks { ids: batch, sums, sizes } = take streaks
       edit ids = state.1
       count = ids.count()
       var numbers = ids.add_all(batch) else fail GaveUp {}
@@ -91,15 +91,15 @@ fn read_pairs(before: Input, after: Input, is_averaged: Bool) -> (PartialGroup, 
     :any_order,
     PartialGroup.zeros(before_group),
     start => {
-      runs = after.read_runs(start)
-      numbers = ids.find_all(runs.ids) else fail GaveUp {}
-      (numbers, take runs.sums, take runs.sizes)
+      streaks = after.read_streaks(start)
+      numbers = ids.find_all(streaks.ids) else fail GaveUp {}
+      (numbers, take streaks.sums, take streaks.sizes)
     },
     (edit group, take found) => group.add(found.0, take found.1, found.2),
   )
 
   if is_averaged {
-    after_group.sizes.each_run((_, sizes) => {
+    after_group.sizes.each_chunk((_, sizes) => {
       if sizes.has(0) { fail GaveUp {} }
     })
   } else {

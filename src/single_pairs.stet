@@ -19,14 +19,14 @@ pub fn read(before: Input, after: Input) -> (PartialGroup, PartialGroup)? {
     :in_order,
     Matched { seen: List.filled(count.ceil_div(64), 0) },
     start => {
-      runs = before.read_runs(start)
-      if runs.sizes.sum() > runs.sizes.size { fail NotSingle {} }
-      numbers = ids.find_all(runs.ids) else fail GaveUp {}
+      streaks = before.read_streaks(start)
+      if streaks.sizes.sum() > streaks.sizes.size { fail NotSingle {} }
+      numbers = ids.find_all(streaks.ids) else fail GaveUp {}
 
       // Their total fit when the after file was read, so if it doesn't now, one was matched twice.
       partners = Numbers.in_units(unordered.column.gather(numbers), unordered.scale.exponent)
         else fail NotSingle {}
-      (take runs.sums, partners, numbers)
+      (take streaks.sums, partners, numbers)
     },
     (edit matched, take found) => {
       matched.before.append(take found.0)
@@ -60,9 +60,9 @@ fn read_unordered(input: Input) -> (Sums, Ids)? {
     :in_order,
     Unordered {},
     start => {
-      runs = input.read_runs(start)
-      if runs.sizes.sum() > runs.sizes.size { fail NotSingle {} }
-      (take runs.sums, take runs.ids)
+      streaks = input.read_streaks(start)
+      if streaks.sizes.sum() > streaks.sizes.size { fail NotSingle {} }
+      (take streaks.sums, take streaks.ids)
     },
     (edit all, take found) => {
       all.sums.append(take found.0)

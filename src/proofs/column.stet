@@ -1,4 +1,4 @@
-// Lemmas about the bits of a block. A field is a run of bits, with the lowest first.
+// Lemmas about the bits of a block. A field is some adjacent bits, with the lowest first.
 part of column
 
 spec fn is_set(bytes: [u8], bit: Int) -> Bool { low_bits.bit_at(bytes, bit) == 1 }
