@@ -7,7 +7,7 @@
 part proofs/bands
 
 import cpu/simd512
-import ./draws { Picker, Run, one }
+import ./draws { Picker, Stretch, one }
 import ./model { Deal }
 import ./streams { Streams, halves, lanes }
 
@@ -38,20 +38,20 @@ pub const tile_size = 1536
 // `width` is at least that of any of its blocks' bands, with room for their rounding.
 type Tile { left: Size, least: Int, shift: Int where 0 <= it < 32, width: u32 }
 
-pub type Bands { tile: Tile, blocks: Blocks, pub readonly run: ProofOnly<Run> }
+pub type Bands { tile: Tile, blocks: Blocks, pub readonly stretch: ProofOnly<Stretch> }
   claim match @blocks {
-    :of_16(blocks) => @tile.holds(blocks, @run)
-    :of_24(blocks) => @tile.holds(blocks, @run)
-    :of_32(blocks) => @tile.holds(blocks, @run)
-    :of_48(blocks) => @tile.holds(blocks, @run)
+    :of_16(blocks) => @tile.holds(blocks, @stretch)
+    :of_24(blocks) => @tile.holds(blocks, @stretch)
+    :of_32(blocks) => @tile.holds(blocks, @stretch)
+    :of_48(blocks) => @tile.holds(blocks, @stretch)
   }
 
 // `left` counts the pool's values from the first of these on. Returns none if they don't suit
 // bands.
 pub fn Bands.of(values: [Int], left: Size, counter: u64) -> Bands? {
-  spec run = Run { values, left, counter }
-  proved require run.is_valid()
-  claim if result is some(banded) { banded.run == run }
+  spec stretch = Stretch { values, left, counter }
+  proved require stretch.is_valid()
+  claim if result is some(banded) { banded.stretch == stretch }
 
   if values.size != tile_size or left - tile_size < min_left { return none }
 
@@ -68,15 +68,15 @@ pub fn Bands.of(values: [Int], left: Size, counter: u64) -> Bands? {
 
   // Rounding `inverse` up raises the top of a band by under left / 2^shift, which is under 6.
   width = u32((length << 32) / fewest + 8)
-  Bands { tile: Tile { ..tile, width }, blocks, run: proof_only(run) }
+  Bands { tile: Tile { ..tile, width }, blocks, stretch: proof_only(stretch) }
 }
 
 // Returns none if a block's offsets could add up to count_unit.
 fn Tile.list_blocks<n>(self, values: [Int], counter: u64) -> List<Block<n>>? {
-  spec run = Run { values, left: @left, counter }
+  spec stretch = Stretch { values, left: @left, counter }
   proved require values.size == tile_size and @left >= tile_size + min_left
   proved require every value in values { value >= @least }
-  claim if result is some(blocks) { are_blocks_of(blocks, run, @least, @shift) }
+  claim if result is some(blocks) { are_blocks_of(blocks, stretch, @least, @shift) }
 
   var blocks = List<Block<n>>()
   blocks.reserve_exact(values.size / (2 * n))
@@ -128,23 +128,28 @@ inline fn list_steps<n>(values: [Int], least: Int, counter: u64) -> [Step; n]? {
 }
 
 pub fn Bands.offer_to(self, edit picker: Picker) {
-  proved require picker.is_ready(@run)
-  claim picker.has_dealt(old picker, @run)
+  proved require picker.is_ready(@stretch)
+  claim picker.has_dealt(old picker, @stretch)
 
   match @blocks {
-    :of_16(blocks) => offer_blocks(@tile, blocks, edit picker, @run)
-    :of_24(blocks) => offer_blocks(@tile, blocks, edit picker, @run)
-    :of_32(blocks) => offer_blocks(@tile, blocks, edit picker, @run)
-    :of_48(blocks) => offer_blocks(@tile, blocks, edit picker, @run)
+    :of_16(blocks) => offer_blocks(@tile, blocks, edit picker, @stretch)
+    :of_24(blocks) => offer_blocks(@tile, blocks, edit picker, @stretch)
+    :of_32(blocks) => offer_blocks(@tile, blocks, edit picker, @stretch)
+    :of_48(blocks) => offer_blocks(@tile, blocks, edit picker, @stretch)
   }
 }
 
 // A row has a place for each of a word's two draws. Counts and sums are the same in both places.
 const row = 2 * lanes
 
-simd fn offer_blocks<n>(tile: Tile, blocks: [Block<n>], edit picker: Picker, run: ProofOnly<Run>) {
-  proved require tile.holds(blocks, run) and picker.is_ready(run)
-  claim picker.has_dealt(old picker, run)
+simd fn offer_blocks<n>(
+  tile: Tile,
+  blocks: [Block<n>],
+  edit picker: Picker,
+  stretch: ProofOnly<Stretch>,
+) {
+  proved require tile.holds(blocks, stretch) and picker.is_ready(stretch)
+  claim picker.has_dealt(old picker, stretch)
 
   simd512.enable()
   var streams = Streams.zeros(), wanted = [u32(0); row], total = [u32(0); row]
@@ -162,15 +167,15 @@ simd fn offer_blocks<n>(tile: Tile, blocks: [Block<n>], edit picker: Picker, run
   var at: Size = 0
   while at < blocks.size {
     invariant at <= blocks.size
-    invariant Progress { streams, wanted, total }.is_after<n>(start, run, tile.least, at)
+    invariant Progress { streams, wanted, total }.is_after<n>(start, stretch, tile.least, at)
 
     // A block that's in doubt ends this loop, so that the rare case takes none of its registers.
     while at < blocks.size and not always_in_doubt {
       invariant at <= blocks.size
-      invariant Progress { streams, wanted, total }.is_after<n>(start, run, tile.least, at)
+      invariant Progress { streams, wanted, total }.is_after<n>(start, stretch, tile.least, at)
 
       spec before = Progress { streams, wanted, total }
-      proof can_go_on(tile, blocks, run, start, at, before)
+      proof can_go_on(tile, blocks, stretch, start, at, before)
       var ahead = Streams.zeros()
       ahead.copy_from(streams)
       (taken, is_sure) = blocks[at].take_by_band(tile, wanted, edit ahead)
@@ -178,7 +183,7 @@ simd fn offer_blocks<n>(tile: Tile, blocks: [Block<n>], edit picker: Picker, run
 
       streams.copy_from(ahead)
       count_in(taken, edit wanted, edit total)
-      proof one_more_block(tile, blocks, run, start, at, before, taken, Progress {
+      proof one_more_block(tile, blocks, stretch, start, at, before, taken, Progress {
         streams,
         wanted,
         total,
@@ -189,10 +194,10 @@ simd fn offer_blocks<n>(tile: Tile, blocks: [Block<n>], edit picker: Picker, run
 
     if at == blocks.size { break }
     spec before = Progress { streams, wanted, total }
-    proof can_go_on(tile, blocks, run, start, at, before)
+    proof can_go_on(tile, blocks, stretch, start, at, before)
     redone = blocks[at].take_by_rule(wanted, edit streams)
     count_in(redone, edit wanted, edit total)
-    proof one_more_block(tile, blocks, run, start, at, before, redone, Progress {
+    proof one_more_block(tile, blocks, stretch, start, at, before, redone, Progress {
       streams,
       wanted,
       total,
@@ -204,7 +209,7 @@ simd fn offer_blocks<n>(tile: Tile, blocks: [Block<n>], edit picker: Picker, run
   picker.streams.copy_from(streams)
   for lane in 0..lanes {
     invariant picker.streams == streams
-    invariant every done in 0..lane { picker.picks.has_dealt(start, done, run, tile_size) }
+    invariant every done in 0..lane { picker.picks.has_dealt(start, done, stretch, tile_size) }
     invariant every later in lane..lanes { picker.picks.sums[later] == start.picks.sums[later] }
 
     count = wanted_before[2 * lane + 1] -% wanted[2 * lane]
@@ -212,7 +217,7 @@ simd fn offer_blocks<n>(tile: Tile, blocks: [Block<n>], edit picker: Picker, run
     proof whole_tile(
       start,
       lane,
-      run,
+      stretch,
       tile.least,
       wanted[2 * lane],
       total[2 * lane],

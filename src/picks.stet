@@ -9,7 +9,7 @@ import parallel
 import ./bands { Bands, tile_size }
 import ./column { Column }
 import ./decimal { max_total }
-import ./draws { Picker, Run, Steps, one }
+import ./draws { Picker, Steps, Stretch, one }
 import ./model
 import ./streams { Streams, Trials, lanes }
 
@@ -165,7 +165,7 @@ fn Tile.new(pool: Pool, span: Span) -> Tile {
   require span.size % 2 == 0 or span.start + span.size == pool.size()
   claim result.quota == if span.start == 0 { some(pool.quota()) } else { none }
   claim span.start + span.size <= pool.size()
-    and result.run() == span.run(pool.before.values + pool.after.values)
+    and result.stretch() == span.stretch(pool.before.values + pool.after.values)
 
   var buffer = [0; tile_size]
   pool.unpack(span.start, edit buffer[..span.size])

@@ -37,21 +37,21 @@ proof fn below_count_unit(bits: u64, first: u64, second: u64) {
 
 spec fn Block.counter<n>(self) -> u64 { @steps[0].counter }
 
-spec fn Block.is_part_of<n>(self, run: Run, number: Int, least: Int, shift: Int) -> Bool {
+spec fn Block.is_part_of<n>(self, stretch: Stretch, number: Int, least: Int, shift: Int) -> Bool {
   start = 2 * n * number
   0 <= shift
-    and 0 <= start <= run.values.size - 2 * n
-    and @left == run.left - start
+    and 0 <= start <= stretch.values.size - 2 * n
+    and @left == stretch.left - start
     and @left > 2 * n
     and @inverse == (1 << (32 + shift)) / (@left - 2 * n) + 1
-    and @counter() == u64.wrap(run.counter + n * number)
+    and @counter() == u64.wrap(stretch.counter + n * number)
     and are_steps(@steps, @counter())
-    and every at in 0..2 * n { offset_at(@steps, at) == run.values[start + at] - least }
+    and every at in 0..2 * n { offset_at(@steps, at) == stretch.values[start + at] - least }
 }
 
-spec fn are_blocks_of<n>(blocks: [Block<n>], run: Run, least: Int, shift: Int) -> Bool {
-  blocks.size * 2 * n == run.values.size == tile_size
-    and every number, block in blocks { block.is_part_of(run, number, least, shift) }
+spec fn are_blocks_of<n>(blocks: [Block<n>], stretch: Stretch, least: Int, shift: Int) -> Bool {
+  blocks.size * 2 * n == stretch.values.size == tile_size
+    and every number, block in blocks { block.is_part_of(stretch, number, least, shift) }
 }
 
 // Whether the shift and the width are right for blocks of this many words.
@@ -64,8 +64,8 @@ spec fn Tile.suits(self, words: Int) -> Bool {
     and @width == (2 * words * one) / fewest + 8
 }
 
-spec fn Tile.holds<n>(self, blocks: [Block<n>], run: Run) -> Bool {
-  @left == run.left and @suits(n) and are_blocks_of(blocks, run, @least, @shift)
+spec fn Tile.holds<n>(self, blocks: [Block<n>], stretch: Stretch) -> Bool {
+  @left == stretch.left and @suits(n) and are_blocks_of(blocks, stretch, @least, @shift)
 }
 
 spec fn Block.fits<n>(self, tile: Tile) -> Bool {
@@ -232,13 +232,13 @@ spec fn is_counted_in(
 
 spec data Progress { streams: Streams, wanted: [u32; row], total: [u32; row] }
 
-spec fn offsets_in(run: Run, least: Int) -> [Int] {
+spec fn offsets_in(stretch: Stretch, least: Int) -> [Int] {
   opaque
 
-  claim result.size == run.values.size
-    and every at, offset in result { offset == run.values[at] - least }
+  claim result.size == stretch.values.size
+    and every at, offset in result { offset == stretch.values[at] - least }
 
-  run.values.map(value => value - least)
+  stretch.values.map(value => value - least)
 }
 
 // A lane's state after `count` values, which are `blocks` blocks. Its total wraps, but what it has
@@ -259,13 +259,19 @@ spec fn has_banded(
     and total == (sum + (deal.quota - wanted) * count_unit) % one
 }
 
-spec fn Progress.is_after<n>(self, start: Picker, run: Run, least: Int, blocks: Int) -> Bool {
-  0 <= 2 * n * blocks <= run.values.size
-    and @streams.is_after(start.streams, run.counter, n * blocks)
+spec fn Progress.is_after<n>(
+  self,
+  start: Picker,
+  stretch: Stretch,
+  least: Int,
+  blocks: Int,
+) -> Bool {
+  0 <= 2 * n * blocks <= stretch.values.size
+    and @streams.is_after(start.streams, stretch.counter, n * blocks)
     and every k in 0..row {
       has_banded(
-        start.deal(k / 2, run),
-        offsets_in(run, least),
+        start.deal(k / 2, stretch),
+        offsets_in(stretch, least),
         2 * n * blocks,
         blocks,
         @wanted[k],
@@ -277,20 +283,20 @@ spec fn Progress.is_after<n>(self, start: Picker, run: Run, least: Int, blocks: 
 proof fn can_go_on<n>(
   tile: Tile,
   blocks: [Block<n>],
-  run: Run,
+  stretch: Stretch,
   start: Picker,
   at: Int,
   now: Progress,
 ) {
-  require tile.holds(blocks, run), start.is_ready(run), 0 <= at < blocks.size
-  require now.is_after<n>(start, run, tile.least, at)
+  require tile.holds(blocks, stretch), start.is_ready(stretch), 0 <= at < blocks.size
+  require now.is_after<n>(start, stretch, tile.least, at)
   claim blocks[at].fits(tile) and are_steps(blocks[at].steps, blocks[at].counter())
   claim every k in 0..row {
     now.wanted[k] <= min(blocks[at].left, start.picks.wanted[k / 2] / one)
   }
 
   prove every k in 0..row { now.wanted[k] <= blocks[at].left } by {
-    model.can_always_finish(start.deal(k / 2, run), 2 * n * at)
+    model.can_always_finish(start.deal(k / 2, stretch), 2 * n * at)
   }
 }
 
@@ -350,37 +356,44 @@ proof fn lane_takes_block(
 proof fn one_more_block<n>(
   tile: Tile,
   blocks: [Block<n>],
-  run: Run,
+  stretch: Stretch,
   start: Picker,
   at: Int,
   before: Progress,
   taken: [u32; row],
   now: Progress,
 ) {
-  require tile.holds(blocks, run), start.is_ready(run), 0 <= at < blocks.size
-  require before.is_after<n>(start, run, tile.least, at)
+  require tile.holds(blocks, stretch), start.is_ready(stretch), 0 <= at < blocks.size
+  require before.is_after<n>(start, stretch, tile.least, at)
   require now.streams.is_after(before.streams, blocks[at].counter(), n)
   require blocks[at].are_picks(taken, before.streams, before.wanted)
   require every k in 0..row {
     is_counted_in(taken, k, before.wanted[k], now.wanted[k], before.total[k], now.total[k])
   }
 
-  claim now.is_after<n>(start, run, tile.least, at + 1)
+  claim now.is_after<n>(start, stretch, tile.least, at + 1)
 
-  (block, offsets, count) = (blocks[at], offsets_in(run, tile.least), 2 * n * at)
-  prove block.is_part_of(run, at, tile.least, tile.shift)
+  (block, offsets, count) = (blocks[at], offsets_in(stretch, tile.least), 2 * n * at)
+  prove block.is_part_of(stretch, at, tile.least, tile.shift)
   prove offsets_of(block.steps) == offsets[count..count + 2 * n]
-  streams.goes_on(start.streams, before.streams, now.streams, run.counter, n * at, n)
+  streams.goes_on(start.streams, before.streams, now.streams, stretch.counter, n * at, n)
   prove every k in 0..row {
-    block.deal(before.streams, before.wanted, k) == start.deal(k / 2, run).rest(count)
+    block.deal(before.streams, before.wanted, k) == start.deal(k / 2, stretch).rest(count)
   }
 
   prove every k in 0..row {
-    has_banded(start.deal(k / 2, run), offsets, count + 2 * n, at + 1, now.wanted[k], now.total[k])
+    has_banded(
+      start.deal(k / 2, stretch),
+      offsets,
+      count + 2 * n,
+      at + 1,
+      now.wanted[k],
+      now.total[k],
+    )
   } by {
     both = (taken[k - k % 2] + taken[k - k % 2 + 1]) % one
     lane_takes_block(
-      start.deal(k / 2, run),
+      start.deal(k / 2, stretch),
       offsets,
       block.steps,
       count,
@@ -405,23 +418,26 @@ proof fn least_is_added_back(deal: Deal, values: [Int], offsets: [Int], least: I
 proof fn whole_tile(
   start: Picker,
   lane: Int,
-  run: Run,
+  stretch: Stretch,
   least: Int,
   wanted: u32,
   total: u32,
   count: u32,
   offsets: u32,
 ) {
-  require 0 <= lane < lanes, start.is_ready(run), run.values.size == tile_size, run.left < one
+  require 0 <= lane < lanes,
+    start.is_ready(stretch),
+    stretch.values.size == tile_size,
+    stretch.left < one
 
-  spec deal = start.deal(lane, run)
+  spec deal = start.deal(lane, stretch)
 
-  require has_banded(deal, offsets_in(run, least), tile_size, tile_size / 16, wanted, total)
+  require has_banded(deal, offsets_in(stretch, least), tile_size, tile_size / 16, wanted, total)
   require count == u32.wrap(deal.quota - wanted), offsets == total -% (count <<% count_shift)
 
   claim start.picks.sums[lane] +% (least *% Int(count) +% Int(offsets))
-    == start.picks.sums[lane] + deal.sum(run.values)
+    == start.picks.sums[lane] + deal.sum(stretch.values)
 
-  least_is_added_back(deal, run.values, offsets_in(run, least), least)
-  prove least * count + offsets == deal.sum(run.values)
+  least_is_added_back(deal, stretch.values, offsets_in(stretch, least), least)
+  prove least * count + offsets == deal.sum(stretch.values)
 }

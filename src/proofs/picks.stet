@@ -49,22 +49,22 @@ spec fn are_in_order(spans: [Span], pools: [model.Pool]) -> Bool {
   }
 }
 
-spec fn Span.run(self, pool: [Int]) -> Run {
+spec fn Span.stretch(self, pool: [Int]) -> Stretch {
   require @start + @size <= pool.size
 
-  Run { values: pool[@start..@start + @size], left: pool.size - @start, counter: @counter }
+  Stretch { values: pool[@start..@start + @size], left: pool.size - @start, counter: @counter }
 }
 
-spec fn Tile.run(self) -> Run {
+spec fn Tile.stretch(self) -> Stretch {
   match @method {
-    :by_rule(steps) => steps.run
-    :by_bands(banded) => banded.run
+    :by_rule(steps) => steps.stretch
+    :by_bands(banded) => banded.stretch
   }
 }
 
 spec fn Tile.is_for(self, pools: [model.Pool], span: Span) -> Bool {
   span.is_in(pools)
-    and @run() == span.run(pools[span.pool].values)
+    and @stretch() == span.stretch(pools[span.pool].values)
     and if span.start == 0 { @quota == pools[span.pool].quota } else { @quota is none }
 }
 
@@ -133,7 +133,7 @@ spec fn Plan.has_started(self, picker: Picker, trial: Int, span: Span) -> Bool {
   every lane in 0..lanes {
     generator = @trials.generator(trial + lane)
     (deal, values) = (generator.deal(@pools, span.pool), @pools[span.pool].values)
-    picker.deal(lane, span.run(values)) == deal.rest(span.start)
+    picker.deal(lane, span.stretch(values)) == deal.rest(span.start)
       and picker.picks.sums[lane]
         == generator.sum_deals(@pools, span.pool) + deal.sum(values[..span.start])
   }
@@ -152,7 +152,7 @@ proof fn can_start(plan: Plan, arrived: Picker, started: Picker, trial: Int, spa
   }
 
   claim plan.has_started(started, trial, span)
-  claim started.is_ready(span.run(plan.pools[span.pool].values))
+  claim started.is_ready(span.stretch(plan.pools[span.pool].values))
 
   values = plan.pools[span.pool].values
   magnitudes.of_parts(values, span.start, span.start + span.size)
@@ -160,7 +160,7 @@ proof fn can_start(plan: Plan, arrived: Picker, started: Picker, trial: Int, spa
   prove every lane in 0..lanes {
     generator = plan.trials.generator(trial + lane)
     deal = generator.deal(plan.pools, span.pool)
-    started.deal(lane, span.run(values)) == deal.rest(span.start)
+    started.deal(lane, span.stretch(values)) == deal.rest(span.start)
       and started.picks.wanted[lane] == deal.wanted(span.start) * one
       and deal.wanted(span.start) <= values.size - span.start
       and started.picks.sums[lane]
@@ -177,7 +177,7 @@ proof fn gets_to_the_end(plan: Plan, started: Picker, ended: Picker, trial: Int,
 
   spec values = plan.pools[span.pool].values
 
-  require ended.has_dealt(started, span.run(values))
+  require ended.has_dealt(started, span.stretch(values))
 
   claim plan.has_picker_at(ended, trial, span.end())
   claim ended.picks.can_finish(values.size - span.start - span.size)
@@ -190,7 +190,7 @@ proof fn gets_to_the_end(plan: Plan, started: Picker, ended: Picker, trial: Int,
   } by {
     generator = plan.trials.generator(trial + lane)
     deal = generator.deal(plan.pools, span.pool)
-    prove ended.picks.has_dealt(started, lane, span.run(values), span.size)
+    prove ended.picks.has_dealt(started, lane, span.stretch(values), span.size)
     model.rest_goes_on(deal, values, span.start, end)
     model.can_always_finish(deal, end)
     model.words_add_up(generator, words, span.start / 2)
