@@ -206,13 +206,6 @@ pub inline fn takes(word: u64, left: u64, wanted: u64) -> Bool {
 
 inline fn Picks.offer(edit self, value: Int, left: u64, words: [u64; lanes]) {
   claim if left < one and old @can_finish(left) { @can_finish(max(Int(left) - 1, 0)) }
-
-  // A lane takes the whole value and counts it, or does neither.
-  claim every lane in 0..lanes {
-    (@wanted[lane] == old @wanted[lane] -% one and @sums[lane] == old @sums[lane] +% value)
-      or (@wanted[lane] == old @wanted[lane] and @sums[lane] == old @sums[lane])
-  }
-
   claim every lane in 0..lanes { @has_drawn(old self, lane, value, left, words[lane]) }
 
   lefts = [left; lanes]

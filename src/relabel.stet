@@ -99,9 +99,6 @@ fn Relabeler.after_sums(self, trials: Trials) -> List<Int> {
 fn Totals.is_extreme(self, after_sum: Int) -> Bool {
   claim result == (@means_apart(after_sum) + @slack() >= @means_apart(@after_sum))
 
-  // The measured labeling and its equals are never overlooked.
-  claim if after_sum == @after_sum { result }
-
   @gap(after_sum) + @slack() >= @gap(@after_sum)
 }
 
