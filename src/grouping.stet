@@ -25,12 +25,11 @@ pub fn group_of(sample: Sample, values: [Int], with_members: Bool) -> Group {
 }
 
 pub spec fn has_sizes(owners: [Size], sizes: [Int]) -> Bool {
-  sizes.sum() == owners.size
-    and every owner, size in sizes { size == owners.count(other => other == owner) }
+  every owner, size in sizes { size == owners.count(other => other == owner) }
 }
 
 pub fn count_by_owner(owners: [Size], count: Size) -> List<Int> {
-  claim result.size == count and has_sizes(owners, result)
+  claim result.size == count and result.sum() == owners.size and has_sizes(owners, result)
 
   var sizes = List.filled(count, 0)
   for owner in owners { sizes[owner] += 1 }
@@ -39,11 +38,16 @@ pub fn count_by_owner(owners: [Size], count: Size) -> List<Int> {
 
 pub fn add_up_by_owner(values: [Int], owners: [Size], sizes: [Int], with_members: Bool) -> Group {
   require values.size == owners.size
-  proved require has_sizes(owners, sizes)
+  proved require sizes.sum() == values.size
   claim accounts_for(result, values)
 
   var sums = List.filled(sizes.size, 0), listed = List<Member>()
-  for at, owner in owners { sums[owner] += values[at] }
+  for at, owner in owners {
+    invariant sums.sum() == values[..at].sum() and magnitude(sums) <= magnitude(values[..at])
+
+    sums[owner] += values[at]
+  }
+
   if with_members {
     listed = List.filled_by(values.size, at => Member { value: values[at], unit: owners[at] })
   }

@@ -42,6 +42,8 @@ pub data Pairing { after_owners: List<Size>, before_sizes: List<Int>, after_size
 pub fn Pairing.new(before: Sample, after: Sample, is_averaged: Bool) -> Pairing {
   claim if succeeds {
     result.after_owners.size == after.owners.size
+      and result.before_sizes.sum() == before.owners.size
+      and result.after_sizes.sum() == after.owners.size
       and has_sizes(before.owners, result.before_sizes)
       and has_sizes(result.after_owners, result.after_sizes)
       and (is_averaged or result.before_sizes == result.after_sizes)
