@@ -338,10 +338,6 @@ inline fn Block.take_by_rule<n>(self, wanted: [u32; row], edit streams: Streams)
 
     var words = streams.next(@steps[word].counter)
     spec drawn = words
-    prove every lane in 0..lanes {
-      drawn[lane] % one == @deal(start, wanted, 2 * lane).draw(2 * word)
-        and drawn[lane] >> 32 == @deal(start, wanted, 2 * lane).draw(2 * word + 1)
-    }
 
     for draw in 0..2 {
       invariant every lane in 0..lanes {

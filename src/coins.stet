@@ -75,8 +75,6 @@ pub fn toss<n>(trials: Trials, size: Size, series: [Series; n]) -> List<Heads<n>
   })
 
   for slab_start in 0..size by slab_size {
-    invariant every at, tosser in tossers { tosser.is_at(plan, at, min(slab_start, size)) }
-
     tiles = prepare(series, slab_start, min(slab_start + slab_size, size))
     slab: ProofOnly<Slab> =
       proof_only(Slab { plan, start: slab_start, end: min(slab_start + slab_size, size) })

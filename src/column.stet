@@ -203,8 +203,6 @@ pub fn Column.unpack(self, start: Size, edit values: [Int]) {
 
   var done = 0
   while done < values.size {
-    invariant 0 <= done <= values.size
-
     (number, at) = ((start + done) / block_size, (start + done) % block_size)
     count = min(values.size - done, block_size - at)
     if number < @blocks.size {
@@ -422,7 +420,6 @@ inline fn Block.add(edit self, at: Size, amount: Int) {
     other == at
       or field_at(@bytes, other * @width, @width) == field_at(before, other * @width, @width)
   } by {
-    scaling_keeps_order(other, at, @width)
     same_field(before, @bytes, other * @width, @width)
   }
 }

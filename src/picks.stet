@@ -170,7 +170,6 @@ fn Tile.new(pool: Pool, span: Span) -> Tile {
   var buffer = [0; tile_size]
   pool.unpack(span.start, edit buffer[..span.size])
   (values, left) = (buffer[..span.size], pool.size() - span.start)
-  prove values.size == span.size and span.size <= left < one
   method: Method = match take Bands.of(values, left, span.counter) {
     some(banded) => :by_bands(banded)
     none => :by_rule(Steps.of(values, left, span.counter))
@@ -198,8 +197,6 @@ fn offer_tiles(tiles: [Tile], edit task: [[Picker; 2]], first: Int, progress: Pr
 
   for _number, edit pickers in task {
     for _at, tile in tiles {
-      invariant plan.has_twins_at(pickers, first + _number, end_of(spans, done + _at))
-
       spec (span, trial) = (spans[done + _at], 2 * lanes * (first + _number))
 
       // Both batches start the span where they ended the last one.

@@ -153,12 +153,6 @@ fn find_gaps(both: Ranked, percentile: Percentile, take words: List<u64>) -> Lis
     prove every member in both.given {
       is_before.has(member.unit, lane) == not label_in(given, lane, member.unit)
     }
-
-    model_ranks.takes_the_same(
-      both.given,
-      unit => is_after.has(unit, lane),
-      unit => label_in(given, lane, unit) == true,
-    )
   }
 
   List.filled_by(batch_size, lane => {

@@ -202,10 +202,7 @@ proof fn band_holds<n>(tile: Tile, block: Block<n>, deal: Deal, top: Int) {
   exact_top = deal.quota * block.inverse / unit
   top_is_near(deal.quota, left, unit, block.inverse, exact_top)
   mul_monotonic(fewest, left, width - 7)
-  prove exact_top + width < one by {
-    if exact_top >= 5 { mul_monotonic(fewest, left, exact_top - 5) }
-    scaling_keeps_order(exact_top + width, one, fewest)
-  }
+  prove exact_top + width < one
 
   prove every at in 0..2 * n {
     if deal.takes(at) { deal.draw(at) <= top } else { deal.draw(at) + width >= top }

@@ -96,11 +96,6 @@ spec fn is_pending(pending: u64, bytes: [u8], bit: Int) -> Bool {
   }
 }
 
-proof fn joined_bit(low: u64, high: u64, shift: Int, k: Int) {
-  require 0 <= shift < 64, 0 <= k < 64
-  claim has_bit(low | (high <<% shift), k) == (has_bit(low, k) or has_bit(high, k - shift)) by bits
-}
-
 proof fn appended_field(before: [u8], after: [u8], bit: Int, width: Int, pending: u64, field: u64) {
   require is_in_word(after, bit, width), width <= max_packed_width, fits(field, width)
   require is_pending(pending, before, bit)
@@ -130,7 +125,6 @@ proof fn split_field(bytes: [u8], bit: Int, width: Int, first: u64, second: u64)
 
   prove every k in 0..width { has_bit(first, k) == is_set(bytes, bit + k) } by {
     field_bit(bytes, bit, 2 * width, k)
-    joined_bit(first, second, width, k)
   }
 
   prove every k in 0..width { has_bit(second, k) == is_set(bytes, bit + width + k) } by {
