@@ -59,4 +59,3 @@ These are for means and percentiles alike. The limits in README.md give their kn
 - The values that a percentile needs are counted however few pairs or clusters they're in. With
   fewer, "undecided" has the note too.
 - With `--drop-above`, a mistake in the data is given ahead of a group that's left with nothing.
-- Without `--pairs`, the two groups together hold fewer than 2^32 values, or clusters of one size.
