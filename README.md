@@ -31,7 +31,7 @@ That prints:
     Chance looked as extreme in 0 of 2,000 relabelings (p = 0.000500, seed 1).
     Verdict: different. The p-value has settled below 0.05.
 
-The values fell by about 2.48, and probably by between 1.13 and 3.82. No relabeling put the means
+The mean fell by about 2.48, and probably by between 1.13 and 3.82. No relabeling put the means
 that far apart, so the verdict is "different". Read "Limits" below before you rely on a report.
 
 ## Input
